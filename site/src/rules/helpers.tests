@@ -1,5 +1,6 @@
 import time { Date }
 import ./days { Day, Span, day_of }
+import ./house { Amount, Bill, BillKind, House, Id, Person, Room, Stay, unsaved }
 
 // Reads "2026-12-31", or "03-01" for a day in 2027.
 pub fn day(text: Str) -> Day {
@@ -8,3 +9,59 @@ pub fn day(text: Str) -> Day {
 }
 
 pub fn span(first: Str, last: Str) -> Span { Span { first: day(first), last: day(last) } }
+
+pub const ana: Id = 1
+pub const ben: Id = 2
+pub const cy: Id = 3
+pub const large: Id = 4
+pub const medium: Id = 5
+pub const small: Id = 6
+
+// Three housemates, and rooms that take 50%, 30% and 20% of the rent. The stays get ids from 10 on,
+// and the bills from 1000.
+pub fn house_with(stays: [Stay], bills: List<Bill> = []) -> House {
+  House {
+    name: "Test house",
+    people: [
+      Person { id: ana, name: "Ana", color: 0 },
+      Person { id: ben, name: "Ben", color: 1 },
+      Person { id: cy, name: "Cy", color: 2 },
+    ],
+    rooms: [
+      Room { id: large, name: "Large", size: 5 },
+      Room { id: medium, name: "Medium", size: 3 },
+      Room { id: small, name: "Small", size: 2 },
+    ],
+    stays: List.filled_by(stays.size, i => Stay { ..stays[i], id: Id(10 + i) }),
+    bills: List.filled_by(bills.size, i => Bill { ..bills[i], id: Id(1000 + i) }),
+    next_id: 2000,
+  }
+}
+
+pub fn tenancy(person: Id, room: Id, first: Str = "01-01", last: Str = "2099-12-31") -> Stay {
+  Stay { id: unsaved, kind: :tenancy, person, room, span: span(first, last) }
+}
+
+pub fn trip(person: Id, first: Str, last: Str) -> Stay {
+  Stay { id: unsaved, kind: :trip, person, span: span(first, last) }
+}
+
+pub fn guest(person: Id, first: Str, last: Str) -> Stay {
+  Stay { id: unsaved, kind: :guest, person, span: span(first, last) }
+}
+
+pub fn everyone() -> List<Stay> {
+  [tenancy(ana, large), tenancy(ben, medium), tenancy(cy, small)]
+}
+
+// April has 30 days, which keeps the sums easy to do by hand.
+pub fn april_bill(kind: BillKind, amount: Amount, paid_by: Id? = none) -> Bill {
+  Bill {
+    id: unsaved,
+    kind,
+    name: "April {kind.name}",
+    amount,
+    span: span("04-01", "04-30"),
+    paid_by,
+  }
+}

@@ -1,0 +1,109 @@
+// The changes that can be made to a house.
+import ./days { Day, Span }
+import ./house { Bill, EmptyRoomRule, House, Id, Person, Repayment, Room, Stay, unsaved }
+
+// A `put` replaces the thing that has the same id, or else adds it.
+pub type Change =
+  | put_person(Person)
+  | put_room(Room)
+  | put_stay(Stay)
+  | put_bill(Bill)
+  | put_repayment(Repayment)
+  | move_in(person: Person, room: Room, span: Span)
+  | change_rooms(tenancy: Id, room: Id, day: Day)
+  | set_span(id: Id, span: Span)
+  | set_empty_room_rule(EmptyRoomRule)
+  | remove(Id)
+
+// Returns none if the change names something that has gone, as when another tab has removed it.
+pub fn changed(house: House, change: Change) -> House? {
+  var next = house
+  match change {
+    :put_person(person) => _ = put_person(edit next, person)
+    :put_room(room) => _ = put_room(edit next, room)
+    :put_stay(stay) => put_stay(edit next, stay)
+    :put_bill(bill) => {
+      id = id_for(edit next, bill.id)
+      put(edit next.bills, Bill { ..bill, id }, it => it.id == id)
+    }
+    :put_repayment(repayment) => {
+      id = id_for(edit next, repayment.id)
+      put(edit next.repayments, Repayment { ..repayment, id }, it => it.id == id)
+    }
+    :move_in(newcomer, their_room, span) => {
+      person = put_person(edit next, newcomer)
+      room = put_room(edit next, their_room)
+      put_stay(edit next, Stay { id: unsaved, kind: :tenancy, person, room, span })
+    }
+    :change_rooms(id, room, day) => {
+      tenancy = try house.stay(id)
+      if tenancy.kind != :tenancy or not tenancy.span.first < day <= tenancy.span.last {
+        return none
+      }
+
+      put_stay(edit next, Stay { ..tenancy, span: Span { ..tenancy.span, last: day - 1 } })
+      put_stay(edit next, Stay {
+        ..tenancy,
+        id: unsaved,
+        room,
+        span: Span { ..tenancy.span, first: day },
+      })
+    }
+    :set_span(id, span) => set_span(edit next, id, span)
+    :set_empty_room_rule(rule) => next.empty_room_rule = rule
+    :remove(id) => remove(edit next, id)
+  }
+
+  if next.is_sound() { next } else { none }
+}
+
+fn id_for(edit house: House, id: Id) -> Id {
+  if id != unsaved { return id }
+  house.next_id += 1
+  house.next_id - 1
+}
+
+fn put<T>(edit items: List<T>, take item: T, is_same: fn(T) -> Bool) {
+  if items.find_where(is_same) is some(at) { items[at] = item } else { items.push(item) }
+}
+
+fn put_person(edit house: House, person: Person) -> Id {
+  id = id_for(edit house, person.id)
+  put(edit house.people, Person { ..person, id }, it => it.id == id)
+  id
+}
+
+fn put_room(edit house: House, room: Room) -> Id {
+  id = id_for(edit house, room.id)
+  put(edit house.rooms, Room { ..room, id }, it => it.id == id)
+  id
+}
+
+fn put_stay(edit house: House, stay: Stay) {
+  id = id_for(edit house, stay.id)
+  put(edit house.stays, Stay { ..stay, id }, it => it.id == id)
+}
+
+fn set_span(edit house: House, id: Id, span: Span) {
+  for edit stay in house.stays {
+    if stay.id == id { stay.span = span }
+  }
+
+  for edit bill in house.bills {
+    if bill.id == id { bill.span = span }
+  }
+}
+
+// A housemate or a room takes along whatever names it, except that a bill only loses its payer.
+fn remove(edit house: House, id: Id) {
+  house.people.retain(person => person.id != id)
+  house.rooms.retain(room => room.id != id)
+  house.stays.retain(stay => stay.id != id and stay.person != id and stay.room != id)
+  house.bills.retain(bill => bill.id != id)
+  house.repayments.retain(
+    it => it.id != id and it.from != :housemate(id) and it.to != :housemate(id)
+  )
+  for edit bill in house.bills {
+    if bill.paid_by == id { bill.paid_by = none }
+  }
+}

@@ -1,0 +1,51 @@
+import ./helpers {
+  ana, april_bill, ben, cy, day, everyone, house_with, large, medium, small, span, tenancy, trip,
+}
+
+fn after(house: House, change: Change) -> House {
+  changed(house, change) else panic("it was refused")
+}
+
+test "moving in adds the housemate, the room and the tenancy together" {
+  (person, room) = (Person { id: unsaved, name: "Di" }, Room { id: unsaved, name: "Loft", size: 9 })
+  house = after(House("Ours"), :move_in(person, room, span("04-01", "04-30")))
+  expect house.people == [Person { ..person, id: 1 }] and house.rooms == [Room { ..room, id: 2 }]
+  expect house.stays == [Stay { ..tenancy(1, 2, first: "04-01", last: "04-30"), id: 3 }]
+}
+
+test "changing rooms leaves no gap and no overlap" {
+  house = after(house_with([tenancy(ana, large)]), :change_rooms(10, small, day("04-16")))
+  expect house.stays.map(stay => (stay.room else unsaved, stay.span))
+    == [(large, span("01-01", "04-15")), (small, Span.onward(day("04-16")))]
+}
+
+test "rooms can only be changed during the tenancy, after its first day" {
+  house = house_with([tenancy(ana, large, first: "04-01", last: "04-30")])
+  expect changed(house, :change_rooms(10, small, day(each("03-31", "04-01", "05-01")))) is none
+  expect changed(house, :change_rooms(10, small, day(each("04-02", "04-30")))) is not none
+}
+
+test "removing a housemate takes their spans and repayments, but keeps the bills that they paid" {
+  var house = house_with(everyone(), bills: [april_bill(:usage, 30, paid_by: ana)])
+  repaid = Repayment {
+    id: unsaved,
+    from: :housemate(ben),
+    to: :housemate(ana),
+    amount: 10,
+    day: day("05-01"),
+  }
+
+  house = after(after(house, :put_repayment(repaid)), :remove(ana))
+  expect house.stays.map(stay => stay.person) == [ben, cy] and house.repayments.is_empty()
+  expect house.bills.size == 1 and house.bills[0].paid_by is none
+}
+
+test "removing a room takes only its tenancies" {
+  house = after(house_with(everyone() + [trip(ben, "04-01", "04-02")]), :remove(medium))
+  expect house.stays.map(stay => stay.id) == [10, 12, 13]
+}
+
+test "a span for a housemate who has gone is refused" {
+  house = after(house_with(everyone()), :remove(ana))
+  expect changed(house, :put_stay(trip(ana, "04-01", "04-02"))) is none
+}

@@ -1,0 +1,111 @@
+// Everything that the housemates have entered. All the shares are worked out from one of these.
+import json { Json }
+import ./days { Day, Span }
+
+pub type Id = u32
+
+// The id of something that hasn't been put in a house yet.
+pub const unsaved: Id = 0
+
+pub type Money = Decimal(2)
+
+pub type Amount = Money
+  where 0.01 <= it <= 9_999_999.99, "Enter an amount from 0.01 to 9,999,999.99."
+
+// The style sheet has this many colors for housemates.
+pub const color_count = 10
+pub type Color = Int where 0 <= it < color_count
+
+pub data Person { key id: Id, name: Text, color: Color = 0 }
+
+// Only the ratio between sizes matters, so they can be floor areas, points or advertised rents.
+pub type RoomSize = Int where 1 <= it <= 999_999, "Enter a whole number from 1 to 999,999."
+pub data Room { key id: Id, name: Text, size: RoomSize }
+
+pub table StayKind | title: Str {
+  tenancy          | "Tenancy"
+  trip             | "Trip"
+  guest            | "Guest"
+}
+
+// A span on a housemate's row. For a guest, `person` is the host.
+pub data Stay {
+  key id: Id,
+  kind: StayKind,
+  person: Id,
+  span: Span,
+  room: Id? = none,
+  label: Text = "",
+} where (kind == :tenancy) == (room is not none)
+
+pub table BillKind | title: Str | follows: Str {
+  rent             | "Rent"     | "rooms held"
+  standing         | "Standing" | "tenancy"
+  usage            | "Usage"    | "nights at home"
+}
+
+// Without a `paid_by`, everyone pays their own share directly, so nobody is owed anything.
+pub data Bill {
+  key id: Id,
+  kind: BillKind,
+  name: Text,
+  amount: Amount,
+  span: Span,
+  paid_by: Id? = none,
+}
+
+// The landlord is charged for whatever no housemate is.
+pub type Payer = housemate(Id) | landlord
+
+pub data Repayment { key id: Id, from: Payer, to: Payer, amount: Amount, day: Day }
+
+pub type EmptyRoomRule = tenants_pay | landlord_pays
+
+pub data House {
+  name: Text,
+  people: List<Person>,
+  rooms: List<Room>,
+  stays: List<Stay>,
+  bills: List<Bill>,
+  repayments: List<Repayment> = [],
+  empty_room_rule: EmptyRoomRule = :tenants_pay,
+  next_id: Id = 1,
+}
+
+pub House is Json
+
+pub fn House.new(name: Str) -> House { House { name, people: [], rooms: [], stays: [], bills: [] } }
+
+pub fn House.person(self, id: Id) -> read Person? { @people.first_where(person => person.id == id) }
+pub fn House.room(self, id: Id) -> read Room? { @rooms.first_where(room => room.id == id) }
+pub fn House.stay(self, id: Id) -> read Stay? { @stays.first_where(stay => stay.id == id) }
+pub fn House.bill(self, id: Id) -> read Bill? { @bills.first_where(bill => bill.id == id) }
+
+// Every list of shares or balances is in this order: the housemates, and then the landlord.
+pub fn House.payers(self) -> List<Payer> {
+  @people.map(person => Payer.housemate(person.id)) + [Payer.landlord]
+}
+
+// No two things share an id, and nothing names a housemate or a room that isn't there.
+pub fn House.is_sound(self) -> Bool {
+  ids = @people.map(it => it.id)
+    + @rooms.map(it => it.id)
+    + @stays.map(it => it.id)
+    + @bills.map(it => it.id)
+    + @repayments.map(it => it.id)
+  payers = @payers()
+
+  Set.of(ids).size == ids.size
+    and unsaved < @next_id < Id.max_value()
+    and ids.all(id => unsaved < id < @next_id)
+    and @stays.all(stay => @person(stay.person) is not none)
+    and @stays.filter_map(stay => stay.room).all(id => @room(id) is not none)
+    and @bills.filter_map(bill => bill.paid_by).all(id => @person(id) is not none)
+    and @repayments.all(paid => payers.has(paid.from) and payers.has(paid.to))
+}
+
+// Reads a house that was saved in the browser or in a file.
+pub fn read_house(text: Str) -> House? {
+  house = try json.try_decode<House>(text)
+  if house.is_sound() { house } else { none }
+}

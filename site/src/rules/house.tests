@@ -1,0 +1,25 @@
+import ./helpers { ana, april_bill, everyone, house_with, tenancy, trip }
+
+test "a saved house reads back" {
+  house = house_with(everyone() + [trip(ana, "04-02", "04-05")], bills: [
+    april_bill(:rent, 10.01, paid_by: ana),
+  ])
+  expect read_house(json.encode(house)) == house
+}
+
+test "a file that isn't a house is refused" (text: Text) {
+  expect read_house(text) is none
+  expect read_house(each("", "\{}", "[]", `{"name": "package"}`)) is none
+}
+
+test "a house that names something missing, or repeats an id, is refused" {
+  sound = house_with(everyone())
+  damaged = each(
+    house_with([trip(99, "04-02", "04-05")]),
+    house_with([tenancy(ana, 99)]),
+    house_with([], bills: [april_bill(:rent, 1, paid_by: 99)]),
+    House { ..sound, people: sound.people + sound.people },
+    House { ..sound, next_id: 12 },
+  )
+  expect read_house(json.encode(damaged)) is none
+}
