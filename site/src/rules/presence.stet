@@ -1,0 +1,61 @@
+// Who was there on a day.
+import ./days { Day }
+import ./house { BillKind, House, Id, Stay, StayKind }
+
+// One housemate on one day.
+pub data Presence { is_tenant: Bool, rooms: List<Id> = [], is_away: Bool = false, guests: Size = 0 }
+
+pub fn Presence.is_home(self) -> Bool { @is_tenant and not @is_away }
+
+// A guest counts for their host, even if the host isn't there.
+pub fn Presence.sleepers(self) -> Size {
+  @guests + if @is_home() { 1 } else { 0 }
+}
+
+// Each housemate's presence, with only the facts that this kind of bill goes by. So a trip can't
+// reach the rent, and doesn't cut its breakdown into more stretches.
+pub fn roll_call(house: House, kind: BillKind, day: Day) -> List<Presence> {
+  claim result.size == house.people.size
+  claim every i, person in house.people { describes(result[i], house, kind, person.id, day) }
+
+  tenancies = stays_on(house, :tenancy, day)
+  trips = stays_on(house, :trip, day)
+  guests = stays_on(house, :guest, day)
+  house.people.map(person => {
+    is_tenant = tenancies.any(stay => stay.person == person.id)
+    match kind {
+      :rent => Presence { is_tenant, rooms: rooms_of(person.id, tenancies) }
+      :standing => Presence { is_tenant }
+      :usage => Presence {
+        is_tenant,
+        is_away: is_tenant and trips.any(stay => stay.person == person.id),
+        guests: guests.count(stay => stay.person == person.id),
+      }
+    }
+  })
+}
+
+pub fn stays_on(house: House, kind: StayKind, day: Day) -> List<Stay> {
+  house.stays.filter(stay => stay.kind == kind and stay.span.has(day))
+}
+
+fn rooms_of(person: Id, tenancies: [Stay]) -> List<Id> {
+  claim every room: Id {
+    result.has(room) == any stay in tenancies { stay.person == person and stay.room == room }
+  }
+
+  tenancies.filter_map(stay => if stay.person == person { stay.room } else { none })
+}
+
+pub spec fn has_stay(house: House, kind: StayKind, person: Id, day: Day) -> Bool {
+  any stay in house.stays {
+    stay.kind == kind and stay.person == person and stay.span.first <= day <= stay.span.last
+  }
+}
+
+pub spec fn describes(it: Presence, house: House, kind: BillKind, person: Id, day: Day) -> Bool {
+  guests = stays_on(house, :guest, day).count(stay => stay.person == person)
+  it.is_tenant == has_stay(house, :tenancy, person, day)
+    and it.is_away == (kind == :usage and it.is_tenant and has_stay(house, :trip, person, day))
+    and it.guests == (if kind == :usage { guests } else { 0 })
+}
