@@ -1,6 +1,6 @@
 import time { Date }
 import ./days { Day, Span, day_of }
-import ./house { Amount, Bill, BillKind, House, Id, Person, Room, Stay, unsaved }
+import ./house { Amount, Bill, BillKind, House, Id, Person, Room, Stay, StayKind, unsaved }
 
 // Reads "2026-12-31", or "03-01" for a day in 2027.
 pub fn day(text: Str) -> Day {
@@ -64,4 +64,15 @@ pub fn april_bill(kind: BillKind, amount: Amount, paid_by: Id? = none) -> Bill {
     span: span("04-01", "04-30"),
     paid_by,
   }
+}
+
+// A stay for a generated test. There are few people, rooms and days, so that stays often overlap.
+pub type Third = Int where 0 <= it < 3
+pub type Offset = Int where -3 <= it <= 33
+pub data Sketch { kind: StayKind, person: Third, room: Third, from: Offset, to: Offset }
+
+pub fn Sketch.stay(self) -> Stay {
+  room: Id? = if @kind == :tenancy { Id(large + @room) } else { none }
+  days = Span.between(day("04-01") + @from, day("04-01") + @to)
+  Stay { id: unsaved, kind: @kind, person: Id(ana + @person), room, span: days }
 }
