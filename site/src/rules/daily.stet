@@ -16,6 +16,9 @@ pub fn charge_day(
 ) -> List<Size> {
   // No day is dropped, in whole or in part, however empty the house is.
   claim result.size == roll.size + 1 and result.sum() == whole_day
+  claim if kind == :rent { only_tenants_pay(result, roll) }
+  claim if kind == :standing { is_divided(result, whole_day, one_per_tenant(roll)) }
+  claim if kind == :usage { follows_nights(result, roll) }
 
   match kind {
     :rent => charge_rent(roll, rooms, rule)
@@ -26,12 +29,15 @@ pub fn charge_day(
 
 fn charge_rent(roll: [Presence], rooms: [Room], rule: EmptyRoomRule) -> List<Size> {
   claim result.size == roll.size + 1 and result.sum() == whole_day
+  claim only_tenants_pay(result, roll)
 
   if rooms.is_empty() { return divide(whole_day, tenants(roll)) }
   room_parts = apportion(whole_day, rooms.map(room => Size(room.size)))
   var parts = List.filled(roll.size + 1, Size(0))
   for at, room in rooms {
     invariant parts.size == roll.size + 1 and parts.sum() == room_parts[..at].sum()
+
+    invariant only_tenants_pay(parts, roll)
 
     add_each(edit parts, divide(room_parts[at], room_weights(room, roll, rule)))
   }
@@ -47,27 +53,17 @@ fn room_weights(room: Room, roll: [Presence], rule: EmptyRoomRule) -> List<Size>
 }
 
 // The fridge runs even when nobody sleeps here, so the tenants share such a night equally.
-pub fn usage_weights(roll: [Presence]) -> List<Size> {
+fn usage_weights(roll: [Presence]) -> List<Size> {
   sleepers = roll.map(it => it.sleepers())
   if sleepers.sum() > 0 { sleepers } else { tenants(roll) }
 }
 
 fn tenants(roll: [Presence]) -> List<Size> { roll.map(it => one_if(it.is_tenant)) }
 
-// If no housemate has any weight, it all goes to the landlord.
-pub fn divide(parts: Size, weights: [Size]) -> List<Size> {
-  claim result.size == weights.size + 1 and result.sum() == parts
-  claim result[weights.size] == (if weights.sum() == 0 { parts } else { 0 })
-  claim every i, weight in weights {
-    if weight == 0 { result[i] == 0 } else { is_near(result[i], parts, weight, weights.sum()) }
-  }
+fn divide(parts: Size, weights: [Size]) -> List<Size> {
+  claim is_divided(result, parts, weights)
 
   apportion(parts, weights + [one_if(weights.sum() == 0)])
-}
-
-// The share is less than one unit from `total * weight / whole`.
-pub spec fn is_near(share: Int, total: Int, weight: Int, whole: Int) -> Bool {
-  -whole < total * weight - share * whole < whole
 }
 
 fn one_if(condition: Bool) -> Size {
@@ -84,4 +80,37 @@ pub fn add_each(edit totals: List<Size>, more: [Size]) {
 
     totals[at] += number
   }
+}
+
+// The housemates share the total by their weights. If none has any, it all goes to the landlord.
+pub spec fn is_divided(parts: [Size], total: Size, weights: [Size]) -> Bool {
+  parts.size == weights.size + 1
+    and parts.sum() == total
+    and parts[weights.size] == (if weights.sum() == 0 { total } else { 0 })
+    and every i, weight in weights {
+      if weight == 0 { parts[i] == 0 } else { is_near(parts[i], total, weight, weights.sum()) }
+    }
+}
+
+// The share is less than one unit from `total * weight / whole`.
+pub spec fn is_near(share: Int, total: Int, weight: Int, whole: Int) -> Bool {
+  -whole < total * weight - share * whole < whole
+}
+
+pub spec fn only_tenants_pay(parts: [Size], roll: [Presence]) -> Bool {
+  every i, it in roll { it.is_tenant or not it.rooms.is_empty() or parts[i] == 0 }
+}
+
+pub spec fn follows_nights(parts: [Size], roll: [Presence]) -> Bool {
+  if head_counts(roll).sum() > 0 {
+    is_divided(parts, whole_day, head_counts(roll))
+  } else {
+    is_divided(parts, whole_day, one_per_tenant(roll))
+  }
+}
+
+pub spec fn head_counts(roll: [Presence]) -> [Size] { roll.map(it => it.sleepers()) }
+
+pub spec fn one_per_tenant(roll: [Presence]) -> [Size] {
+  roll.map(it => Size(if it.is_tenant { 1 } else { 0 }))
 }

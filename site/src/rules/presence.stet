@@ -3,13 +3,13 @@ import ./days { Day }
 import ./house { BillKind, House, Id, Stay, StayKind }
 
 // One housemate on one day.
-pub data Presence { is_tenant: Bool, rooms: List<Id> = [], is_away: Bool = false, guests: Size = 0 }
+pub data Presence { is_tenant: Bool, rooms: List<Id> = [], is_away: Bool = false, guests: u32 = 0 }
 
 pub fn Presence.is_home(self) -> Bool { @is_tenant and not @is_away }
 
 // A guest counts for their host, even if the host isn't there.
 pub fn Presence.sleepers(self) -> Size {
-  @guests + if @is_home() { 1 } else { 0 }
+  Size(@guests) + if @is_home() { 1 } else { 0 }
 }
 
 // Each housemate's presence, with only the facts that this kind of bill goes by. So a trip can't
@@ -29,7 +29,7 @@ pub fn roll_call(house: House, kind: BillKind, day: Day) -> List<Presence> {
       :usage => Presence {
         is_tenant,
         is_away: is_tenant and trips.any(stay => stay.person == person.id),
-        guests: guests.count(stay => stay.person == person.id),
+        guests: u32(guests.count(stay => stay.person == person.id)),
       }
     }
   })

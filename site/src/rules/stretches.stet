@@ -1,5 +1,5 @@
 // Cuts a span into stretches of days in which nothing changes.
-import ./daily { add_each, charge_day, whole_day }
+import ./daily { add_each, charge_day, follows_nights, whole_day }
 import ./days { Day, Span }
 import ./house { BillKind, House }
 import ./presence { Presence, roll_call }
@@ -38,10 +38,13 @@ pub fn single_days(house: House, kind: BillKind, span: Span) -> List<Stretch> {
 
 pub spec fn is_one_day(it: Stretch, house: House, kind: BillKind) -> Bool {
   it.span.first == it.span.last
+    and roll_call(house, kind, it.span.first) returns _
     and it.roll == roll_call(house, kind, it.span.first)
+    and charge_day(kind, it.roll, house.rooms, house.empty_room_rule) returns _
     and it.parts == charge_day(kind, it.roll, house.rooms, house.empty_room_rule)
     and it.parts.size == house.people.size + 1
     and it.parts.sum() == whole_day
+    and (kind != :usage or follows_nights(it.parts, it.roll))
 }
 
 // Joins the days that follow each other and have the same roll.
