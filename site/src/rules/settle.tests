@@ -1,0 +1,42 @@
+import ./helpers { ana, april_bill, ben, cy, day, everyone, house_with, large, tenancy }
+import ./house { Repayment }
+import ./split { split }
+
+fn balances_in(house: House) -> List<Int> {
+  balances_of(house, house.bills.map(bill => split(house, bill)))
+}
+
+test "whoever paid a bill is owed the others' shares, less what's been repaid" {
+  bills = [april_bill(:rent, 1000, paid_by: ana), april_bill(:usage, 90, paid_by: cy)]
+  var house = house_with(everyone(), bills: bills)
+  expect balances_in(house) == [47_000, -33_000, -14_000, 0]
+  house.repayments.push(Repayment {
+    id: 99,
+    from: :housemate(ben),
+    to: :housemate(ana),
+    amount: 300,
+    day: day("05-01"),
+  })
+
+  expect balances_in(house) == [17_000, -3000, -14_000, 0]
+}
+
+test "a bill that no one person paid leaves nobody owed" {
+  expect balances_in(house_with(everyone(), bills: [april_bill(:rent, 1000)])) == [0, 0, 0, 0]
+}
+
+test "the landlord owes for the days before anyone moved in" {
+  house =
+    house_with([tenancy(ana, large, first: "04-11")], bills: [april_bill(:usage, 90, paid_by: ana)])
+  expect balances_in(house) == [3000, 0, 0, -3000]
+}
+
+expect transfers_to_settle([0, 0]) == []
+
+expect transfers_to_settle([-2, 7, -8, 3]).map(it => (it.from, it.to, it.cents))
+  == [(2, 1, 7), (0, 3, 2), (2, 3, 1)]
+
+test "settling takes fewer transfers than there are payers" (drawn: List<i32>) {
+  others = drawn.map(it => Int(it))
+  expect transfers_to_settle(others + [-others.sum()]).size <= others.size
+}
