@@ -1,0 +1,49 @@
+import icons { Icon }
+import locale
+import ../rules/days { date_of }
+import ../state/store
+import ../state/viewport { Zoom }
+import ./axis { Axis, Backdrop }
+import ./housemate_rows { HousemateRows }
+
+pub view Calendar() {
+  <section class="panel calendar" aria-label="Calendar">
+    <Navigation/>
+    <div class="calendar-body">
+      <Backdrop/>
+      <Axis/>
+      <HousemateRows/>
+    </div>
+  </section>
+}
+
+view Navigation() {
+  live first = locale.date(date_of(viewport.days.first), :month_and_year)
+  live last = locale.date(date_of(viewport.days.last), :month_and_year)
+
+  <header class="row">
+    <h2>
+      if @first == @last { {@first} } else { "{@first} – {@last}" }
+    </h2>
+    <div class="row end paging">
+      <button class="ghost icon small" aria-label="Earlier" on.click={viewport.step(-1)}>
+        <Icon name={icons.chevron_left}/>
+      </button>
+      <button class="ghost small" on.click={viewport.go_to(store.today)}>"Today"</button>
+      <button class="ghost icon small" aria-label="Later" on.click={viewport.step(1)}>
+        <Icon name={icons.chevron_right}/>
+      </button>
+    </div>
+    <div class="segmented" role="group" aria-label="Zoom">
+      for zoom in Zoom.all {
+        <button
+          class="small"
+          aria-pressed={zoom == viewport.zoom}
+          on.click={viewport.set_zoom(zoom)}
+        >
+          {zoom.title}
+        </button>
+      }
+    </div>
+  </header>
+}

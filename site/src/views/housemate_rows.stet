@@ -1,0 +1,44 @@
+// A row for each housemate, with their tenancies above their trips and guests.
+import icons { Icon }
+import ../rules/house { Person, Stay }
+import ../rules/lanes { lane_count, lanes_for }
+import ../state/store
+import ../state/viewport
+import ./bar { Bar, Placed }
+import ./wording { stay_text, stay_title }
+
+pub view HousemateRows() {
+  <h3 class="group-title">"Housemates"</h3>
+  for person in store.saved.people { <HousemateRow person={person}/> }
+}
+
+view HousemateRow(person: Person) {
+  live stays = store.saved.stays.filter(it => it.person == person.id and viewport.shows(it.span))
+  live tenancies = @stays.filter(it => it.kind == :tenancy)
+  live others = @stays.filter(it => it.kind != :tenancy)
+  live upper = lanes_for(@tenancies.map(it => it.span))
+  live lower = lanes_for(@others.map(it => it.span))
+
+  <div class="calendar-row housemate color-{person.color}" role="group" aria-label={person.name}>
+    <div class="row-label"><span class="name dotted">{person.name}</span></div>
+    <div class="track" style.--lanes={lane_count(@upper) + lane_count(@lower)}>
+      for i, stay in @tenancies { <StayBar stay={stay} lane={@upper[i]}/> }
+      for i, stay in @others {
+        <StayBar stay={stay} lane={lane_count(@upper) + @lower[i]}/>
+      }
+    </div>
+  </div>
+}
+
+view StayBar(stay: Stay, lane: Int) {
+  <Bar name={stay_text(stay)} span={stay.span} lane={lane} class={stay.kind.name}>
+    <span class="bar-title">
+      match stay.kind {
+        :tenancy => <Icon name={icons.key_round}/>
+        :trip => <Icon name={icons.plane}/>
+        :guest => <Icon name={icons.user_plus}/>
+      }
+      <span>{stay_title(stay)}</span>
+    </span>
+  </Bar>
+}

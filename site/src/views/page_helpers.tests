@@ -1,0 +1,23 @@
+// In a page test, today is March 1, 2027.
+import json
+import test_tabs { BrowserTab, css, open_blank_tab }
+import ../rules/house { House }
+
+// Opens the page on this house, with just April in view.
+pub fn open_april(house: House) -> BrowserTab {
+  tab = open_blank_tab()
+  tab.store(:local, "house", json.encode(house))
+  tab.visit("/")
+  tab.click("Month")
+  tab.click("Later")
+  tab
+}
+
+// The first and last days of April that an element is drawn over, going by its pixels.
+pub fn days_under(tab: BrowserTab, target: Str) -> (Int, Int) {
+  (axis, box) = (tab.bounding_box(css("#axis")), tab.bounding_box(target))
+  (left, right) = ((box.x - axis.x) / axis.width, (box.x + box.width - axis.x) / axis.width)
+  (whole(left * 30.0) + 1, whole(right * 30.0))
+}
+
+pub fn whole(number: F64) -> Int { number.round().to_int() else panic("not a number") }

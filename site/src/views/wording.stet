@@ -1,0 +1,35 @@
+// How the page writes dates, money and names.
+import locale
+import ../rules/days { Day, Span, date_of }
+import ../rules/house { Id, Stay }
+import ../state/store
+
+// The year is left out of dates within half a year of today, where it's obvious.
+pub fn day_text(day: Day) -> Text {
+  locale.date(date_of(day), if (day - store.today).abs() < 183 { :month_and_day } else { :medium })
+}
+
+pub fn span_text(span: Span) -> Text {
+  if span.is_open() { return "from {day_text(span.first)}" }
+  if span.length() == 1 { return day_text(span.first) }
+  "{day_text(span.first)} – {day_text(span.last)}"
+}
+
+pub fn person_name(id: Id) -> Text { store.saved.person(id)?.name else "Someone" }
+
+// What's written on a stay's bar.
+pub fn stay_title(stay: Stay) -> Text {
+  if stay.room is some(id) { return store.saved.room(id)?.name else "A room" }
+  if not stay.label.is_empty() { return stay.label }
+  if stay.kind == :trip { "Away" } else { "Guest" }
+}
+
+pub fn stay_text(stay: Stay) -> Text {
+  name = person_name(stay.person)
+  label = if stay.label.is_empty() { "" } else { " ({stay.label})" }
+  match stay.kind {
+    :tenancy => "{name} in {stay_title(stay)}"
+    :trip => "{name} away{label}"
+    :guest => "{name}’s guest{label}"
+  }
+}

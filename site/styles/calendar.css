@@ -1,0 +1,146 @@
+/* Every row is a label beside a track, and things are placed along a track in percent. */
+
+.calendar {
+  --label-width: 9.5rem;
+  --lane-height: 26px;
+
+  .paging { --gap: 0; }
+}
+
+.calendar-body {
+  position: relative;
+  isolation: isolate;
+  margin-top: 0.6rem;
+  user-select: none;
+  -webkit-user-select: none;
+}
+
+.calendar-row {
+  display: grid;
+  grid-template-columns: var(--label-width) minmax(0, 1fr);
+  border-top: 1px solid var(--rule);
+}
+
+.group-title {
+  margin: 0;
+  padding: 0.7rem 0 0.25rem;
+  font: 650 0.7rem var(--font-sans);
+  letter-spacing: 0.06em;
+  text-transform: uppercase;
+
+  small { margin-left: 0.6em; font: 400 0.75rem var(--font-sans); letter-spacing: 0; text-transform: none; }
+}
+
+.row-label {
+  display: flex;
+  flex-direction: column;
+  justify-content: center;
+  min-width: 0;
+  padding-right: 0.6rem;
+  line-height: 1.3;
+
+  .name { overflow: hidden; font-weight: 600; text-overflow: ellipsis; white-space: nowrap; }
+}
+
+.track {
+  position: relative;
+  grid-column: -2;
+  height: calc(var(--lanes, 1) * var(--lane-height) + 5px);
+}
+
+.placed { position: absolute; top: 0; bottom: 0; }
+
+.in-lane {
+  top: calc(var(--lane) * var(--lane-height) + 4px);
+  height: calc(var(--lane-height) - 3px);
+}
+
+/* The axis and the backdrop */
+
+.axis {
+  --lane-height: 34px;
+  border-top: 0;
+
+  .month { overflow: hidden; padding-left: 0.4rem; font-size: 0.8rem; font-weight: 600; white-space: nowrap; }
+
+  .day-number {
+    top: 1.3rem;
+    display: flex;
+    justify-content: center;
+    color: var(--muted-foreground);
+    font-size: 0.7rem;
+    white-space: nowrap;
+  }
+}
+
+.backdrop {
+  position: absolute;
+  inset: 0 0 0 var(--label-width);
+  z-index: -1;
+
+  .weekend { top: 39px; background: light-dark(#8a6d3b0d, #ffffff06); }
+  .month-line { border-left: 1px solid var(--rule); }
+
+  .today {
+    top: 39px;
+    background:
+      radial-gradient(circle at 50% 3px, var(--primary-text) 3px, transparent 3.5px),
+      linear-gradient(var(--primary-text) 0 0) center / 1px 100% no-repeat;
+  }
+}
+
+/* Bars */
+
+.bar {
+  position: absolute;
+  inset: 0;
+  display: flex;
+  justify-content: start;
+  width: 100%;
+  min-width: 0;
+  min-height: 0;
+  padding: 0;
+  border-radius: 7px;
+  font-size: 0.75rem;
+  font-weight: 600;
+
+  &.cut-start { border-start-start-radius: 0; border-end-start-radius: 0; }
+  &.cut-end { border-start-end-radius: 0; border-end-end-radius: 0; }
+
+  &.tenancy { background: var(--person); color: var(--ink-on-color); box-shadow: 0 0 0 1px var(--sheet); }
+
+  &.trip {
+    border: 1.5px dashed var(--person);
+    background: repeating-linear-gradient(
+      135deg, var(--sheet) 0 4px, color-mix(in srgb, var(--person) 22%, var(--sheet)) 4px 8px
+    );
+  }
+
+  &.guest { border: 1.5px solid var(--person); background: color-mix(in srgb, var(--person) 35%, var(--sheet)); }
+}
+
+.bar-title {
+  display: flex;
+  align-items: center;
+  gap: 0.3em;
+  min-width: 0;
+  overflow: hidden;
+  white-space: nowrap;
+
+  > :first-child { margin-left: 9px; }
+  span { overflow: hidden; text-overflow: ellipsis; }
+  svg { flex: none; width: 12px; height: 12px; }
+}
+
+@media (pointer: coarse) {
+  .housemate { --lane-height: 34px; }
+}
+
+/* On a phone, each label goes above its track. */
+@media (width <= 700px) {
+  .calendar { --label-width: 0px; }
+  .calendar-row { grid-template-columns: minmax(0, 1fr); }
+  .row-label { flex-direction: row; justify-content: space-between; align-items: baseline; padding: 0.3rem 0 0; }
+  .axis .month { padding-left: 2px; font-size: 0.7rem; }
+  .axis .day-number:not(.monday) { display: none; }
+}

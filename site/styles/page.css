@@ -1,0 +1,66 @@
+/* The frame of the page, and what its parts have in common. */
+
+:root {
+  --font-heading: "Iowan Old Style", "Palatino Linotype", Charter, "Bitstream Charter", Georgia, serif;
+  --paper: light-dark(#f6f1e8, #171412);
+  --sheet: light-dark(#fffdf9, #221e1b);
+  --rule: light-dark(#e7dfd2, #39332e);
+  --ink-on-color: #241d17;
+}
+
+html, body { background: var(--paper); }
+
+/* One color for each housemate. Dark text can be read on all of them. */
+.color-0 { --person: #f29b7c; }
+.color-1 { --person: #6cc0b4; }
+.color-2 { --person: #efc25c; }
+.color-3 { --person: #9aa8ee; }
+.color-4 { --person: #e79ac4; }
+.color-5 { --person: #a5c96e; }
+.color-6 { --person: #74bde8; }
+.color-7 { --person: #c7a17e; }
+.color-8 { --person: #c39be6; }
+.color-9 { --person: #e97f89; }
+
+.dotted::before {
+  content: "";
+  display: inline-block;
+  width: 0.7em;
+  height: 0.7em;
+  margin-right: 0.45em;
+  border-radius: 50%;
+  background: var(--person);
+}
+
+.app {
+  max-width: 110rem;
+  margin: auto;
+  padding: 0 1.25rem 2.5rem;
+  font-variant-numeric: tabular-nums;
+}
+
+.top-bar {
+  display: flex;
+  flex-wrap: wrap;
+  align-items: center;
+  gap: 0.5rem 0.75rem;
+  padding: 0.8rem 0;
+
+  hgroup { display: block; flex: 1; min-width: 10rem; }
+  h1 { font-size: 1.35rem; line-height: 1.15; }
+  p { margin: 0; font-size: 0.85rem; overflow-wrap: anywhere; }
+}
+
+.panel {
+  min-width: 0;
+  padding: 0.9rem 1rem 1rem;
+  border: 1px solid var(--rule);
+  border-radius: 14px;
+  background: var(--sheet);
+
+  h2 { font: 700 1.25rem var(--font-heading); }
+}
+
+@media (width <= 700px) {
+  .app { padding-inline: 0.6rem; }
+}
