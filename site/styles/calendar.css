@@ -40,6 +40,8 @@
   line-height: 1.3;
 
   .name { overflow: hidden; font-weight: 600; text-overflow: ellipsis; white-space: nowrap; }
+  .total { padding-left: 1rem; font-size: 0.8rem; white-space: nowrap; }
+  small { font-size: 0.75rem; }
 }
 
 .track {
@@ -130,6 +132,65 @@
   > :first-child { margin-left: 9px; }
   span { overflow: hidden; text-overflow: ellipsis; }
   svg { flex: none; width: 12px; height: 12px; }
+}
+
+/* Bills */
+
+.bills { --lane-height: 46px; }
+
+.bar.bill {
+  flex-direction: column;
+  align-items: stretch;
+  gap: 0;
+  overflow: hidden;
+  background: light-dark(#ece4d6, #3d3630);
+  box-shadow: 0 0 0 1.5px var(--sheet);
+
+  .bar-title { height: 19px; }
+  .amount { font-weight: 400; }
+}
+
+.mosaic {
+  position: relative;
+  flex: 1;
+
+  .placed { display: flex; flex-direction: column; box-shadow: -1px 0 var(--sheet); }
+}
+
+/* The house */
+
+.sleepers {
+  --lane-height: 30px;
+
+  .placed { top: 4px; bottom: 3px; display: flex; align-items: end; }
+}
+
+.room {
+  --lane-height: 19px;
+
+  .row-label { flex-direction: row; align-items: center; justify-content: space-between; gap: 0.4rem; }
+  .row-label .name { font-size: 0.8rem; font-weight: 400; }
+  .placed { top: 3px; bottom: 3px; display: flex; align-items: center; }
+}
+
+.heads, .holders { display: flex; flex: 1; flex-direction: column; }
+.holders { height: 8px; }
+
+.vacant {
+  container-type: inline-size;
+  display: grid;
+  flex: 1;
+  place-content: center;
+  height: 100%;
+  border: 1px dashed var(--muted-foreground);
+  border-radius: 5px;
+  color: var(--muted-foreground);
+  font-size: 0.7rem;
+  line-height: 1;
+}
+
+@container (width < 38px) {
+  .vacant span { display: none; }
 }
 
 @media (pointer: coarse) {

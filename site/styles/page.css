@@ -22,6 +22,11 @@ html, body { background: var(--paper); }
 .color-8 { --person: #c39be6; }
 .color-9 { --person: #e97f89; }
 
+/* The color after the housemates' is the landlord's. */
+.color-10 { --person: repeating-linear-gradient(135deg, #9a938b 0 2px, #c9c3bb 2px 4px); }
+
+.band { background: var(--person); }
+
 .dotted::before {
   content: "";
   display: inline-block;

@@ -4,6 +4,8 @@ import ../rules/days { date_of }
 import ../state/store
 import ../state/viewport { Zoom }
 import ./axis { Axis, Backdrop }
+import ./bill_rows { BillRows }
+import ./house_rows { HouseRows }
 import ./housemate_rows { HousemateRows }
 
 pub view Calendar() {
@@ -13,6 +15,8 @@ pub view Calendar() {
       <Backdrop/>
       <Axis/>
       <HousemateRows/>
+      <BillRows/>
+      <HouseRows/>
     </div>
   </section>
 }

@@ -1,6 +1,6 @@
-import test_tabs { css, open_tab }
-import ../rules/helpers { ana, ben, guest, house_with, large, tenancy, trip }
-import ./page_helpers { days_under, open_april }
+import test_tabs { css, open_tab, role }
+import ../rules/helpers { ana, april_bill, ben, everyone, guest, house_with, large, tenancy, trip }
+import ./page_helpers { days_under, open_april, whole }
 
 with test_tabs
 
@@ -33,4 +33,34 @@ test "each span is drawn over its own days, and none hides another" {
   expect days_under(tab, css(".trip")) == (5, 9)
   expect days_under(tab, css(".guest")) == (9, 30)
   expect not tab.bounding_box(css(".trip")).overlaps(tab.bounding_box(css(".guest")))
+}
+
+test "each housemate's total covers the bills in view, and no others" {
+  bills = [april_bill(:rent, 1000), april_bill(:usage, 90)]
+  tab = open_april(house_with(everyone() + [trip(ana, "04-01", "04-10")], bills: bills))
+  expect tab.texts(css(".total")) == ["$520.00", "$335.00", "$235.00"]
+  tab.click("Later")
+  expect tab.texts(css(".total")) == ["$0.00", "$0.00", "$0.00"]
+}
+
+test "the area of a housemate's color on a bill is their share of it" {
+  tab = open_april(house_with(everyone() + [trip(ana, "04-01", "04-12")], bills: [
+    april_bill(:usage, 100),
+  ]))
+  bar = tab.bounding_box(css(".mosaic"))
+  for color, percent in [20, 40, 40] {
+    var area = 0.0
+    for box in tab.bounding_boxes(css(".mosaic .color-{color}")) { area += box.width * box.height }
+    expect whole(100.0 * area / (bar.width * bar.height)) == percent
+  }
+}
+
+test "the house's rows show how many sleep here, and when a room is empty" {
+  stays = [tenancy(ana, large, last: "04-20"), guest(ana, "04-05", "04-09")]
+  tab = open_april(house_with(stays))
+  expect days_under(tab, role(:img, "2 sleeping here, Apr 5 – Apr 9")) == (5, 9)
+  expect days_under(tab, css(".sleepers .vacant")) == (21, 30)
+  expect days_under(tab, css("[aria-label=Large] .color-0")) == (1, 20)
+  expect days_under(tab, css("[aria-label=Large] .vacant")) == (21, 30)
+  expect tab.texts(css(".room small")) == ["50%", "30%", "20%"]
 }

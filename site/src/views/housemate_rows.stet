@@ -2,17 +2,18 @@
 import icons { Icon }
 import ../rules/house { Person, Stay }
 import ../rules/lanes { lane_count, lanes_for }
+import ../state/ledger
 import ../state/store
 import ../state/viewport
 import ./bar { Bar, Placed }
-import ./wording { stay_text, stay_title }
+import ./wording { money, stay_text, stay_title }
 
 pub view HousemateRows() {
-  <h3 class="group-title">"Housemates"</h3>
-  for person in store.saved.people { <HousemateRow person={person}/> }
+  <h3 class="group-title">"Housemates " <small>"and their shares of the bills in view"</small></h3>
+  for payer, person in store.saved.people { <HousemateRow person={person} payer={payer}/> }
 }
 
-view HousemateRow(person: Person) {
+view HousemateRow(person: Person, payer: Size) {
   live stays = store.saved.stays.filter(it => it.person == person.id and viewport.shows(it.span))
   live tenancies = @stays.filter(it => it.kind == :tenancy)
   live others = @stays.filter(it => it.kind != :tenancy)
@@ -20,7 +21,10 @@ view HousemateRow(person: Person) {
   live lower = lanes_for(@others.map(it => it.span))
 
   <div class="calendar-row housemate color-{person.color}" role="group" aria-label={person.name}>
-    <div class="row-label"><span class="name dotted">{person.name}</span></div>
+    <div class="row-label">
+      <span class="name dotted">{person.name}</span>
+      <span class="total">{money(ledger.cents_in_view(payer))}</span>
+    </div>
     <div class="track" style.--lanes={lane_count(@upper) + lane_count(@lower)}>
       for i, stay in @tenancies { <StayBar stay={stay} lane={@upper[i]}/> }
       for i, stay in @others {

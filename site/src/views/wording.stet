@@ -4,6 +4,8 @@ import ../rules/days { Day, Span, date_of }
 import ../rules/house { Id, Stay }
 import ../state/store
 
+pub fn money(cents: Int) -> Text { locale.money_minor(cents, "USD") }
+
 // The year is left out of dates within half a year of today, where it's obvious.
 pub fn day_text(day: Day) -> Text {
   locale.date(date_of(day), if (day - store.today).abs() < 183 { :month_and_day } else { :medium })

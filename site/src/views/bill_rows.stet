@@ -1,0 +1,51 @@
+// A row for each kind of bill. Each bar is colored by who pays for each of its days, so the area of
+// someone's color is their share.
+import ../rules/house { BillKind }
+import ../rules/lanes { lane_count, lanes_for }
+import ../rules/split { Split }
+import ../state/ledger
+import ../state/store
+import ../state/viewport
+import ./bar { Bar, Placed }
+import ./payers { Bands }
+import ./wording { money }
+
+pub view BillRows() {
+  <h3 class="group-title">"Bills " <small>"colored by who pays for each day"</small></h3>
+  for kind in BillKind.all { <BillRow kind={kind}/> }
+}
+
+view BillRow(kind: BillKind) {
+  live bills = store.saved.bills.filter(it => it.kind == kind and viewport.shows(it.span))
+  live lanes = lanes_for(@bills.map(it => it.span))
+
+  <div class="calendar-row bills" role="group" aria-label="{kind.title} bills">
+    <div class="row-label">
+      <span class="name">{kind.title}</span><small>"by {kind.follows}"</small>
+    </div>
+    <div class="track" style.--lanes={lane_count(@lanes)}>
+      for i, bill in @bills {
+        split = ledger.splits.first_where(it => it.bill.id == bill.id) else continue
+        <BillBar split={split} lane={@lanes[i]}/>
+      }
+    </div>
+  </div>
+}
+
+view BillBar(split: Split, lane: Int) {
+  live bill = split.bill
+  live amount = money(@bill.amount.units)
+
+  frame = @bill.span.overlap(viewport.days) else return
+
+  <Bar name="{@bill.name}, {@amount}" span={@bill.span} lane={lane} class="bill">
+    <span class="bar-title">
+      <span>{@bill.name} " " <span class="amount">{@amount}</span></span>
+    </span>
+    <span class="mosaic">
+      for i, stretch in split.stretches key i {
+        <Placed span={stretch.span} frame={frame}><Bands weights={stretch.parts}/></Placed>
+      }
+    </span>
+  </Bar>
+}

@@ -1,0 +1,72 @@
+// Rows that follow from the housemates' spans: who sleeps here each night, and who holds each room.
+import locale
+import ../rules/house { Room }
+import ../rules/stretches { Stretch, stretches_of }
+import ../state/ledger
+import ../state/viewport
+import ./bar { Placed }
+import ./payers { Bands }
+import ./wording { span_text }
+
+live nights = stretches_of(ledger.house, :usage, viewport.days)
+live lettings = stretches_of(ledger.house, :rent, viewport.days)
+
+pub view HouseRows() {
+  <h3 class="group-title">"The house"</h3>
+  <SleepersRow/>
+  for room in ledger.house.rooms { <RoomRow room={room}/> }
+}
+
+fn sleepers(stretch: Stretch) -> List<Size> { stretch.roll.map(it => it.sleepers()) }
+
+view SleepersRow() {
+  live most = @nights.map(stretch => sleepers(stretch).sum()).max() else 0
+
+  <div class="calendar-row sleepers">
+    <div class="row-label"><span class="name">"Sleeping here"</span></div>
+    <div class="track">
+      for i, stretch in @nights key i {
+        count = sleepers(stretch).sum()
+        description = "{count} sleeping here, {span_text(stretch.span)}"
+        <Placed
+          span={stretch.span}
+          frame={viewport.days}
+          role="img"
+          aria-label={description}
+          data-tip={description}
+        >
+          if count == 0 {
+            <span class="vacant"><span>"nobody"</span></span>
+          } else {
+            <span class="heads" style.height="{100 * count / @most}%">
+              <Bands weights={sleepers(stretch)}/>
+            </span>
+          }
+        </Placed>
+      }
+    </div>
+  </div>
+}
+
+view RoomRow(room: Room) {
+  live fraction = F64(room.size) / F64(ledger.house.rooms.sum(it => it.size))
+
+  <div class="calendar-row room" role="group" aria-label={room.name}>
+    <div class="row-label">
+      <span class="name">{room.name}</span>
+      <small data-tip="Its part of the rent">{locale.percent(@fraction, max_decimals: 1)}</small>
+    </div>
+    <div class="track">
+      for i, stretch in @lettings key i {
+        holders = stretch.roll.map(it => Size(if it.rooms.has(room.id) { 1 } else { 0 }))
+        <Placed span={stretch.span} frame={viewport.days}>
+          if holders.sum() == 0 {
+            <span class="vacant"><span>"empty"</span></span>
+          } else {
+            <span class="holders"><Bands weights={holders}/></span>
+          }
+        </Placed>
+      }
+    </div>
+  </div>
+}
