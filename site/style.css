@@ -1,5 +1,6 @@
 @import "stet/look";
 @import "./styles/page.css";
 @import "./styles/calendar.css";
+@import "./styles/breakdown.css";
 
 @palette { color: #b4532a; gray: warm; buttons: ink }

@@ -1,5 +1,6 @@
 import widgets/tooltips
 import ./state/store
+import ./views/breakdown { Breakdown }
 import ./views/calendar { Calendar }
 
 view Page() {
@@ -10,6 +11,7 @@ view Page() {
     </header>
     <main>
       <Calendar/>
+      <Breakdown/>
     </main>
     <tooltips.Tooltips/>
   </div>

@@ -82,6 +82,9 @@
 
   .weekend { top: 39px; background: light-dark(#8a6d3b0d, #ffffff06); }
   .month-line { border-left: 1px solid var(--rule); }
+  .stretch { top: 39px; border-left: 1px dashed light-dark(#c9bba5, #5a5048); }
+  .stretch.last { border-right: 1px dashed light-dark(#c9bba5, #5a5048); }
+  .pointed { background: var(--highlight); }
 
   .today {
     top: 39px;
@@ -145,6 +148,8 @@
   overflow: hidden;
   background: light-dark(#ece4d6, #3d3630);
   box-shadow: 0 0 0 1.5px var(--sheet);
+
+  &[aria-pressed="true"] { background: var(--foreground); color: var(--sheet); box-shadow: 0 0 0 2px var(--foreground); z-index: 1; }
 
   .bar-title { height: 19px; }
   .amount { font-weight: 400; }

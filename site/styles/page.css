@@ -5,6 +5,7 @@
   --paper: light-dark(#f6f1e8, #171412);
   --sheet: light-dark(#fffdf9, #221e1b);
   --rule: light-dark(#e7dfd2, #39332e);
+  --highlight: light-dark(#e0a03026, #e0a0301f);
   --ink-on-color: #241d17;
 }
 
@@ -56,6 +57,12 @@ html, body { background: var(--paper); }
   p { margin: 0; font-size: 0.85rem; overflow-wrap: anywhere; }
 }
 
+main {
+  display: grid;
+  grid-template-columns: minmax(0, 1fr) 22.5rem;
+  gap: 1rem;
+}
+
 .panel {
   min-width: 0;
   padding: 0.9rem 1rem 1rem;
@@ -64,6 +71,10 @@ html, body { background: var(--paper); }
   background: var(--sheet);
 
   h2 { font: 700 1.25rem var(--font-heading); }
+}
+
+@media (width <= 1050px) {
+  main { grid-template-columns: minmax(0, 1fr); }
 }
 
 @media (width <= 700px) {

@@ -1,6 +1,7 @@
 // The dates along the top of the calendar, and the lines that run down from them.
 import locale
 import ../rules/days { Day, Span, date_of, month_of }
+import ../state/selection
 import ../state/store
 import ../state/viewport
 import ./bar { Placed }
@@ -50,6 +51,17 @@ pub view Backdrop() {
     }
     for month in @months key month.first {
       <Placed span={month} frame={viewport.days} class="month-line"/>
+    }
+    if selection.split is some(split) {
+      for i, stretch in split.stretches key i {
+        <Placed
+          span={stretch.span}
+          frame={viewport.days}
+          class="stretch"
+          class.last={stretch.span.last == split.bill.span.last}
+          class.pointed={selection.pointed_stretch == i}
+        />
+      }
     }
     <Placed span={Span.between(store.today, store.today)} frame={viewport.days} class="today"/>
   </div>

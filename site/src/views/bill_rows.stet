@@ -4,6 +4,7 @@ import ../rules/house { BillKind }
 import ../rules/lanes { lane_count, lanes_for }
 import ../rules/split { Split }
 import ../state/ledger
+import ../state/selection
 import ../state/store
 import ../state/viewport
 import ./bar { Bar, Placed }
@@ -38,7 +39,14 @@ view BillBar(split: Split, lane: Int) {
 
   frame = @bill.span.overlap(viewport.days) else return
 
-  <Bar name="{@bill.name}, {@amount}" span={@bill.span} lane={lane} class="bill">
+  <Bar
+    name="{@bill.name}, {@amount}"
+    span={@bill.span}
+    lane={lane}
+    class="bill"
+    aria-pressed={selection.split?.bill.id == @bill.id}
+    on.click={selection.choose(@bill.id)}
+  >
     <span class="bar-title">
       <span>{@bill.name} " " <span class="amount">{@amount}</span></span>
     </span>

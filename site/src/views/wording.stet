@@ -17,6 +17,8 @@ pub fn span_text(span: Span) -> Text {
   "{day_text(span.first)} – {day_text(span.last)}"
 }
 
+pub fn day_count(span: Span) -> Text { span.length().with_noun("day", "days") }
+
 pub fn person_name(id: Id) -> Text { store.saved.person(id)?.name else "Someone" }
 
 // What's written on a stay's bar.

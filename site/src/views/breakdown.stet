@@ -1,0 +1,77 @@
+// One bill: everyone's share, and how it comes about in each stretch of days.
+import ../rules/split { Split }
+import ../state/ledger
+import ../state/selection
+import ./payers { payer_color, payer_name }
+import ./story { rule_used, who_was_there }
+import ./wording { day_count, money, person_name, span_text }
+
+pub view Breakdown() {
+  <section class="panel breakdown" aria-label="Breakdown">
+    if selection.split is some(split) {
+      <Heading split={split}/>
+      <Shares split={split}/>
+      <h3 class="group-title">"Stretch by stretch"</h3>
+      <ol class="stretches" key={split.bill.id} on.pointerleave={selection.point_at(none)}>
+        for at in 0..split.stretches.size { <StretchItem split={split} at={at}/> }
+      </ol>
+    } else {
+      <h2>"No bills in view"</h2>
+      <p class="muted">
+        "Add a bill, and everyone’s share of it appears here, stretch by stretch."
+      </p>
+    }
+  </section>
+}
+
+view Heading(split: Split) {
+  bill = split.bill
+
+  <header>
+    <h2>{bill.name}</h2>
+  </header>
+  <p class="muted summary">
+    "{span_text(bill.span)} · {day_count(bill.span)} · by {bill.kind.follows}"
+    if bill.paid_by is some(person) { " · paid by {person_name(person)}" }
+  </p>
+}
+
+view Shares(split: Split) {
+  live largest = split.cents().max() else 0
+
+  <ul class="shares">
+    for payer, share in split.shares key payer {
+      if share.cents == 0 { continue }
+      <li class="color-{payer_color(payer)}">
+        <span class="name">{payer_name(payer)}</span>
+        <span class="band" style.width="{100.0 * F64(share.cents) / F64(@largest)}%"></span>
+        <span class="figure">{money(share.cents)}</span>
+      </li>
+    }
+    <li class="sum">
+      <span class="name">"Total"</span>
+      <span class="figure">{money(split.cents().sum())}</span>
+    </li>
+  </ul>
+}
+
+view StretchItem(split: Split, at: Size) {
+  stretch = split.stretches.get(at) else return
+
+  <li on.pointerenter={selection.point_at(at)}>
+    <h4>
+      <span>{span_text(stretch.span)} " " <small>{day_count(stretch.span)}</small></span>
+      <span>{money(split.cents_in(at).sum())}</span>
+    </h4>
+    <p class="muted who">{who_was_there(ledger.house, split.bill.kind, stretch.roll)}</p>
+    if rule_used(ledger.house, split.bill.kind, stretch.roll) is some(rule) {
+      <p class="rule">{rule}</p>
+    }
+    <p class="amounts">
+      for payer, cents in split.cents_in(at) key payer {
+        if stretch.parts[payer] == 0 { continue }
+        <span class="dotted color-{payer_color(payer)}">"{payer_name(payer)} {money(cents)}"</span>
+      }
+    </p>
+  </li>
+}

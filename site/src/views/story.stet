@@ -1,0 +1,61 @@
+// Puts a stretch of days into words.
+import locale
+import ../rules/house { BillKind, House }
+import ../rules/presence { Presence }
+
+// Who was there, as far as this kind of bill is concerned.
+pub fn who_was_there(house: House, kind: BillKind, roll: [Presence]) -> Text {
+  clauses = match kind {
+    :rent =>
+      house.rooms.map(room => clause(house, roll, it => it.rooms.has(room.id), "in {room.name}"))
+    :standing => [clause(house, roll, it => it.is_tenant, "living here")]
+    :usage => [
+      clause(house, roll, it => it.is_home(), "home"),
+      clause(house, roll, it => it.is_away, "away"),
+    ] + guest_clauses(house, roll)
+  }
+
+  clauses.filter(it => not it.is_empty()).join(" · ")
+}
+
+fn clause(house: House, roll: [Presence], applies: fn(Presence) -> Bool, ending: Str) -> Text {
+  var names = List<Text>()
+  for i, presence in roll {
+    if applies(presence) { names.push(house.people[i].name) }
+  }
+
+  if names.is_empty() { "" } else { "{locale.list(names)} {ending}" }
+}
+
+fn guest_clauses(house: House, roll: [Presence]) -> List<Text> {
+  var clauses = List<Text>()
+  for i, presence in roll {
+    if presence.guests == 0 { continue }
+    clauses.push("{house.people[i].name} has {Int(presence.guests).with_noun("guest", "guests")}")
+  }
+
+  clauses
+}
+
+// The rule for an empty room or an empty house, if one was used.
+pub fn rule_used(house: House, kind: BillKind, roll: [Presence]) -> Text? {
+  if kind == :usage and roll.any(it => it.sleepers() > 0) { return none }
+  if not roll.any(it => it.is_tenant) { return "Nobody lives here, so the landlord is charged." }
+  match kind {
+    :rent => empty_room_rule(house, roll)
+    :standing => none
+    :usage => "Nobody is home, so the tenants share this equally."
+  }
+}
+
+fn empty_room_rule(house: House, roll: [Presence]) -> Text? {
+  empty = house.rooms.filter(room => not roll.any(it => it.rooms.has(room.id)))
+  if empty.is_empty() { return none }
+  (verb, rent) = if empty.size == 1 { ("is", "its rent") } else { ("are", "their rent") }
+  outcome = match house.empty_room_rule {
+    :tenants_pay => "the tenants share {rent} equally"
+    :landlord_pays => "the landlord is charged {rent}"
+  }
+
+  "{locale.list(empty.map(room => room.name))} {verb} empty, so {outcome}."
+}
