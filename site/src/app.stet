@@ -1,18 +1,48 @@
+import widgets/shortcuts { Command }
+import widgets/toasts
 import widgets/tooltips
+import ./state/dragging
 import ./state/store
+import ./state/viewport
 import ./views/breakdown { Breakdown }
 import ./views/calendar { Calendar }
+import ./views/top_bar { TopBar }
+
+type Shortcut = undo | redo
+
+const commands: List<Command<Shortcut>> = [
+  Command { id: Shortcut.undo, label: "Undo", keys: "mod+z" },
+  Command { id: Shortcut.redo, label: "Redo", keys: "mod+shift+z" },
+]
 
 view Page() {
-  <div class="app">
-    <header class="top-bar">
-      <img src="/icon.svg" alt="" width="40" height="40"/>
-      <hgroup><h1>"Who Was Home When"</h1><p>{store.saved.name}</p></hgroup>
-    </header>
+  var listener = shortcuts.Listener()
+
+  fn press(key: KeyEvent) {
+    if key.key == "Escape" { abandon_gesture() }
+    shortcut = @listener.press(key, commands) else return
+    match shortcut {
+      :undo => store.undo_last()
+      :redo => store.redo_last()
+    }
+  }
+
+  <div class="app" on.keydown={press(event)}>
+    <TopBar/>
     <main>
       <Calendar/>
       <Breakdown/>
     </main>
+    <toasts.ToastList/>
     <tooltips.Tooltips/>
   </div>
+}
+
+fn abandon_gesture() { dragging.cancel() }
+
+// A gesture means nothing once the house or the months have changed under it.
+task abandon_stale_gesture {
+  restart on store.saved, viewport.days
+
+  abandon_gesture()
 }

@@ -40,7 +40,8 @@
   line-height: 1.3;
 
   .name { overflow: hidden; font-weight: 600; text-overflow: ellipsis; white-space: nowrap; }
-  .total { padding-left: 1rem; font-size: 0.8rem; white-space: nowrap; }
+  .figures { z-index: 3; padding-left: 1rem; font-size: 0.8rem; white-space: nowrap; }
+  .difference { margin-left: 0.4em; background: var(--sheet); font-weight: 650; }
   small { font-size: 0.75rem; }
 }
 
@@ -108,6 +109,8 @@
   border-radius: 7px;
   font-size: 0.75rem;
   font-weight: 600;
+  cursor: grab;
+  touch-action: pan-y;
 
   &.cut-start { border-start-start-radius: 0; border-end-start-radius: 0; }
   &.cut-end { border-start-end-radius: 0; border-end-end-radius: 0; }
@@ -132,9 +135,52 @@
   overflow: hidden;
   white-space: nowrap;
 
-  > :first-child { margin-left: 9px; }
+  > :first-child { margin-left: 12px; }
   span { overflow: hidden; text-overflow: ellipsis; }
   svg { flex: none; width: 12px; height: 12px; }
+}
+
+/* A grip lies mostly inside its bar, so that two bars that touch each keep their own. */
+.grip {
+  position: absolute;
+  inset-block: 0;
+  z-index: 2;
+  width: clamp(5px, 35%, 12px);
+  cursor: ew-resize;
+  touch-action: pan-y;
+
+  &::after {
+    content: "";
+    position: absolute;
+    top: calc(50% - 6px);
+    left: calc(50% - 1.5px);
+    width: 3px;
+    height: 12px;
+    border-radius: 2px;
+    background: var(--ink-on-color);
+    box-shadow: 0 0 0 1px #fffc;
+    opacity: 0.3;
+    transition: opacity 0.1s;
+  }
+}
+
+.grip-start { left: -1px; }
+.grip-end { right: -1px; }
+.in-lane:is(:hover, .held) .grip::after { opacity: 1; }
+.held { z-index: 3; filter: drop-shadow(0 2px 3px #0004); }
+
+.drag-dates {
+  position: absolute;
+  bottom: calc(100% + 4px);
+  left: 50%;
+  padding: 0.1rem 0.5rem;
+  border-radius: 6px;
+  background: var(--foreground);
+  color: var(--sheet);
+  font-size: 0.75rem;
+  white-space: nowrap;
+  translate: -50%;
+  pointer-events: none;
 }
 
 /* Bills */
@@ -200,6 +246,7 @@
 
 @media (pointer: coarse) {
   .housemate { --lane-height: 34px; }
+  .grip { width: clamp(5px, 35%, 24px); }
 }
 
 /* On a phone, each label goes above its track. */

@@ -1,14 +1,61 @@
 // The house, as it's saved in this browser.
 import locale
 import storage
+import extra/undo
+import widgets/toasts
+import ../rules/changes { Change, changed }
 import ../rules/days { Day, nearest_day }
 import ../rules/example { example_house }
-import ../rules/house { read_house }
+import ../rules/house { House, read_house }
 
 pub var today = read_today()
 
-live slot = storage.slot("house", example_house(@today), from_text: read_house)
+var history = undo.History<House>.new(max_steps: 200)
+
+// Undo would erase what another tab has done, so the history ends there.
+live slot = storage.slot(
+  "house",
+  example_house(@today),
+  from_text: read_house,
+  on.outside_change: @history.clear(),
+)
+
 pub live saved = @slot.value
+pub live can_undo = @history.can_undo()
+pub live can_redo = @history.can_redo()
+
+// Returns false if the change was refused.
+pub fn apply(change: Change) -> ignorable Bool {
+  next = changed(newest(), change) else {
+    toasts.show("That wasn’t saved, because the house has changed in another tab.", kind: :warning)
+    return false
+  }
+
+  save(next)
+  true
+}
+
+pub fn save(next: House) {
+  before = newest()
+  @slot.set(next)
+  if @slot.value != before { @history.record(before) }
+}
+
+pub fn undo_last() {
+  var house = newest()
+  if @history.undo(edit house) { @slot.set(house) }
+}
+
+pub fn redo_last() {
+  var house = newest()
+  if @history.redo(edit house) { @slot.set(house) }
+}
+
+// A tab that was asleep may not have heard of another's changes.
+fn newest() -> House {
+  @slot.read_again()
+  @slot.value
+}
 
 fn read_today() -> Day {
   date = locale.local_date(Clock.now()) else panic("the device's clock has a date")

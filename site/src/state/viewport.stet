@@ -28,3 +28,20 @@ pub fn step(months: Int) { @last_month = month_of(@last_month.first, offset: mon
 pub fn go_to(day: Day) { @last_month = month_of(day) }
 
 pub fn shows(span: Span) -> Bool { @days.overlap(span) is not none }
+
+pub fn nearest_in_view(day: Int) -> Day { day.clamp(@days.first, @days.last) }
+
+// The day that's under this position in the window.
+pub fn day_at(client_x: F64) -> Day {
+  nearest_in_view(@days.first + whole_days(in_days(client_x - axis().x).floor()))
+}
+
+pub fn days_across(pixels: F64) -> Int { whole_days(in_days(pixels).round()) }
+
+fn in_days(pixels: F64) -> F64 { pixels * F64(@days.length()) / axis().width }
+
+fn whole_days(count: F64) -> Int { count.to_int_clamped(-@days.length(), @days.length()) }
+
+fn axis() -> page.Rect {
+  page.rect("#axis") else panic("the calendar is always drawn")
+}

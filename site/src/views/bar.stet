@@ -1,5 +1,8 @@
 // The pieces that every row of the calendar is drawn with.
-import ../rules/days { Span }
+import ../rules/days { Grip, Span }
+import ../rules/house { Id }
+import ../state/dragging
+import ../state/store
 import ../state/viewport
 import ./wording { span_text }
 
@@ -17,21 +20,60 @@ pub view Placed(span: Span, frame: Span, children: view() = view() {}, ...div) {
   </div>
 }
 
-// A stay or a bill.
-pub view Bar(name: Str, span: Span, lane: Int, children: view(), ...button) {
+// A stay or a bill, which can be dragged whole or by either edge.
+pub view Bar(item: Id, name: Str, span: Span, lane: Int, on.pick, children: view(), ...button) {
   live description = "{name}, {span_text(span)}"
+  live is_cut_at_start = span.first < viewport.days.first
+  live is_cut_at_end = span.last > viewport.days.last
+  live is_held = dragging.move?.id == item
 
-  <Placed span={span} frame={viewport.days} class="in-lane" style.--lane={lane}>
+  <Placed
+    span={span}
+    frame={viewport.days}
+    class="in-lane"
+    class.held={@is_held}
+    style.--lane={lane}
+  >
     <button
       type="button"
       class="plain bar"
-      class.cut-start={span.first < viewport.days.first}
-      class.cut-end={span.last > viewport.days.last}
+      class.cut-start={@is_cut_at_start}
+      class.cut-end={@is_cut_at_end}
       aria-label={@description}
       data-tip={@description}
+      on.pointerdown={dragging.begin(event, item, span, :whole)}
+      on.pointermove={dragging.follow(event)}
+      on.click={if event.click_count == 0 or not dragging.has_moved { on.pick() }}
+      on.keydown={nudge(event, item, span)}
       ...
     >
       children()
     </button>
+    if not @is_cut_at_start { <Handle item={item} span={span} grip={:start}/> }
+    if not @is_cut_at_end or span.is_open() { <Handle item={item} span={span} grip={:end}/> }
+    if @is_held and dragging.has_moved { <span class="drag-dates">{span_text(span)}</span> }
   </Placed>
+}
+
+view Handle(item: Id, span: Span, grip: Grip) {
+  <span
+    class="grip grip-{grip.name}"
+    on.pointerdown={dragging.begin(event, item, span, grip)}
+    on.pointermove={dragging.follow(event)}
+  ></span>
+}
+
+fn nudge(key: KeyEvent, item: Id, span: Span) {
+  days = match key.key {
+    "ArrowLeft" => -1
+    "ArrowRight" => 1
+    else => return
+  }
+
+  key.prevent_default()
+  moved = span.dragged(if key.shift { :end } else if key.alt { :start } else { :whole }, days)
+  store.apply(:set_span(item, moved))
+
+  // The calendar follows the bar, which would otherwise lose the focus as it left.
+  if not viewport.shows(moved) { viewport.step(days) }
 }

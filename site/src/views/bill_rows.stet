@@ -40,12 +40,13 @@ view BillBar(split: Split, lane: Int) {
   frame = @bill.span.overlap(viewport.days) else return
 
   <Bar
+    item={@bill.id}
     name="{@bill.name}, {@amount}"
     span={@bill.span}
     lane={lane}
     class="bill"
     aria-pressed={selection.split?.bill.id == @bill.id}
-    on.click={selection.choose(@bill.id)}
+    on.pick={selection.choose(@bill.id)}
   >
     <span class="bar-title">
       <span>{@bill.name} " " <span class="amount">{@amount}</span></span>

@@ -1,6 +1,7 @@
 import icons { Icon }
 import locale
 import ../rules/days { date_of }
+import ../state/dragging
 import ../state/store
 import ../state/viewport { Zoom }
 import ./axis { Axis, Backdrop }
@@ -11,7 +12,11 @@ import ./housemate_rows { HousemateRows }
 pub view Calendar() {
   <section class="panel calendar" aria-label="Calendar">
     <Navigation/>
-    <div class="calendar-body">
+    <div
+      class="calendar-body"
+      on.pointerup={dragging.finish(event)}
+      on.pointercancel={dragging.cancel()}
+    >
       <Backdrop/>
       <Axis/>
       <HousemateRows/>

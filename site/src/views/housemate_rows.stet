@@ -1,6 +1,6 @@
 // A row for each housemate, with their tenancies above their trips and guests.
 import icons { Icon }
-import ../rules/house { Person, Stay }
+import ../rules/house { Id, Person }
 import ../rules/lanes { lane_count, lanes_for }
 import ../state/ledger
 import ../state/store
@@ -14,6 +14,7 @@ pub view HousemateRows() {
 }
 
 view HousemateRow(person: Person, payer: Size) {
+  // Lanes go by what's saved, so that nothing jumps to another while a bar is dragged.
   live stays = store.saved.stays.filter(it => it.person == person.id and viewport.shows(it.span))
   live tenancies = @stays.filter(it => it.kind == :tenancy)
   live others = @stays.filter(it => it.kind != :tenancy)
@@ -23,19 +24,35 @@ view HousemateRow(person: Person, payer: Size) {
   <div class="calendar-row housemate color-{person.color}" role="group" aria-label={person.name}>
     <div class="row-label">
       <span class="name dotted">{person.name}</span>
-      <span class="total">{money(ledger.cents_in_view(payer))}</span>
+      <Total payer={payer}/>
     </div>
     <div class="track" style.--lanes={lane_count(@upper) + lane_count(@lower)}>
-      for i, stay in @tenancies { <StayBar stay={stay} lane={@upper[i]}/> }
+      for i, stay in @tenancies { <StayBar id={stay.id} lane={@upper[i]}/> }
       for i, stay in @others {
-        <StayBar stay={stay} lane={lane_count(@upper) + @lower[i]}/>
+        <StayBar id={stay.id} lane={lane_count(@upper) + @lower[i]}/>
       }
     </div>
   </div>
 }
 
-view StayBar(stay: Stay, lane: Int) {
-  <Bar name={stay_text(stay)} span={stay.span} lane={lane} class={stay.kind.name}>
+view Total(payer: Size) {
+  live difference = ledger.cents_from_drag(payer)
+
+  <span class="figures">
+    <span class="total">{money(ledger.cents_in_view(payer))}</span>
+    if @difference > 0 {
+      <span class="difference danger">"+{money(@difference)}"</span>
+    }
+    if @difference < 0 {
+      <span class="difference success">"−{money(-@difference)}"</span>
+    }
+  </span>
+}
+
+view StayBar(id: Id, lane: Int) {
+  stay = ledger.house.stay(id) else return
+
+  <Bar item={id} name={stay_text(stay)} span={stay.span} lane={lane} class={stay.kind.name}>
     <span class="bar-title">
       match stay.kind {
         :tenancy => <Icon name={icons.key_round}/>

@@ -21,3 +21,17 @@ pub fn days_under(tab: BrowserTab, target: Str) -> (Int, Int) {
 }
 
 pub fn whole(number: F64) -> Int { number.round().to_int() else panic("not a number") }
+
+// Moves the pointer this many days into April, so 10.0 is the line between the 10th and the 11th.
+pub fn point_at_day(tab: BrowserTab, days: F64) {
+  tab.point_at(css("#axis"), tab.bounding_box(css("#axis")).width * days / 30.0, 10.0)
+}
+
+pub fn drag_to(tab: BrowserTab, target: Str, days: F64) {
+  tab.hover(target)
+  tab.pointer_down()
+  point_at_day(tab, days)
+  tab.pointer_up()
+}
+
+pub fn totals(tab: BrowserTab) -> List<Text> { tab.texts(css(".total")) }

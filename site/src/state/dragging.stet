@@ -1,0 +1,65 @@
+// A bar that's being dragged. Nothing is saved until it's let go, so a drag can always be
+// abandoned.
+import ../rules/days { Day, Grip, Span }
+import ../rules/house { Id }
+import ./store
+import ./viewport
+
+// `grabbed` is the day that was taken hold of, which is kept in view.
+data Drag {
+  pointer: Int,
+  id: Id,
+  span: Span,
+  grip: Grip,
+  grabbed: Day,
+  start_x: F64,
+  days: Int = 0,
+}
+
+pub data Move { id: Id, from: Span, to: Span }
+
+var drag: Drag? = none
+
+// The browser sends a click at the end of a drag, and this tells it from a real one.
+pub var has_moved = false
+
+pub live move = @drag.map(held => Move { id: held.id, from: held.span, to: dragged_span(held) })
+
+fn dragged_span(held: Drag) -> Span {
+  if held.days == 0 { return held.span }
+
+  // A tenancy with no end is given one by pulling it in from the edge of the calendar.
+  span = if held.grip == :end { Span { ..held.span, last: held.grabbed } } else { held.span }
+  span.dragged(held.grip, held.days)
+}
+
+pub fn begin(event: PointerEvent, id: Id, span: Span, grip: Grip) {
+  if event.button != 0 { return }
+  grabbed = match grip {
+    :start => span.first
+    :end => min(span.last, viewport.days.last)
+    :whole => viewport.day_at(event.client_x)
+  }
+
+  @drag = Drag { pointer: event.id, id, span, grip, grabbed, start_x: event.client_x }
+  @has_moved = false
+}
+
+pub fn follow(event: PointerEvent) {
+  held = @drag else return
+  if held.pointer != event.id { return }
+  reached =
+    viewport.nearest_in_view(held.grabbed + viewport.days_across(event.client_x - held.start_x))
+  if reached - held.grabbed == held.days { return }
+  @drag = Drag { ..held, days: reached - held.grabbed }
+  @has_moved = true
+}
+
+pub fn finish(event: PointerEvent) {
+  if @drag?.pointer != event.id { return }
+  dropped = @move else return
+  @drag = none
+  if dropped.to != dropped.from { store.apply(:set_span(dropped.id, dropped.to)) }
+}
+
+pub fn cancel() { @drag = none }

@@ -1,0 +1,29 @@
+import icons { Icon }
+import ../state/store
+
+pub view TopBar() {
+  <header class="top-bar">
+    <img src="/icon.svg" alt="" width="40" height="40"/>
+    <hgroup><h1>"Who Was Home When"</h1><p>{store.saved.name}</p></hgroup>
+    <div class="row tools">
+      <button
+        class="ghost icon"
+        aria-label="Undo"
+        data-tip="Undo"
+        disabled={not store.can_undo}
+        on.click={store.undo_last()}
+      >
+        <Icon name={icons.undo_2}/>
+      </button>
+      <button
+        class="ghost icon"
+        aria-label="Redo"
+        data-tip="Redo"
+        disabled={not store.can_redo}
+        on.click={store.redo_last()}
+      >
+        <Icon name={icons.redo_2}/>
+      </button>
+    </div>
+  </header>
+}
