@@ -1,6 +1,7 @@
 import widgets/shortcuts { Command }
 import widgets/toasts
 import widgets/tooltips
+import ./forms/open_form { OpenForm }
 import ./state/dragging
 import ./state/store
 import ./state/viewport
@@ -33,6 +34,7 @@ view Page() {
       <Calendar/>
       <Breakdown/>
     </main>
+    <OpenForm/>
     <toasts.ToastList/>
     <tooltips.Tooltips/>
   </div>

@@ -29,6 +29,10 @@ pub fn go_to(day: Day) { @last_month = month_of(day) }
 
 pub fn shows(span: Span) -> Bool { @days.overlap(span) is not none }
 
+pub fn bring_into_view(span: Span) {
+  if not shows(span) { go_to(span.first) }
+}
+
 pub fn nearest_in_view(day: Int) -> Day { day.clamp(@days.first, @days.last) }
 
 // The day that's under this position in the window.

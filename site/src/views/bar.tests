@@ -1,16 +1,9 @@
 import test_tabs { BrowserTab, css, open_tab }
-import ../rules/helpers { ana, april_bill, everyone, house_with, trip }
-import ./page_helpers { days_under, drag_to, open_april, point_at_day, totals }
+import ./page_helpers { days_under, drag_to, open_busy_april, point_at_day, totals }
 
 with test_tabs
 
 const at_first: List<Text> = ["$170.00", "$125.00", "$95.00"]
-
-// Rent is $10 a day and usage is $3 a day. Ana is away for the first ten nights.
-fn open_house() -> BrowserTab {
-  bills = [april_bill(:rent, 300), april_bill(:usage, 90)]
-  open_april(house_with(everyone() + [trip(ana, "04-01", "04-10")], bills: bills))
-}
 
 fn hold_trip_at(tab: BrowserTab, day: Int) {
   tab.hover(css(".trip ~ .grip-end"))
@@ -19,7 +12,7 @@ fn hold_trip_at(tab: BrowserTab, day: Int) {
 }
 
 test "shares follow an edge while it's held, and it's saved as one step when it's let go" {
-  tab = open_house()
+  tab = open_busy_april()
   expect totals(tab) == at_first
   hold_trip_at(tab, 14)
   expect totals(tab) == ["$166.00", "$127.00", "$97.00"]
@@ -37,7 +30,7 @@ test "shares follow an edge while it's held, and it's saved as one step when it'
 }
 
 test "Escape abandons a drag" {
-  tab = open_house()
+  tab = open_busy_april()
   hold_trip_at(tab, 20)
   tab.press("escape")
   point_at_day(tab, 22.0)
@@ -46,7 +39,7 @@ test "Escape abandons a drag" {
 }
 
 test "a touch that's interrupted changes nothing" {
-  tab = open_house()
+  tab = open_busy_april()
   tab.finger_down(css(".trip"), 60.0, 10.0)
   tab.finger_move(css("#axis"), 300.0, 90.0)
   expect days_under(tab, css(".trip")) != (1, 10)
@@ -55,7 +48,7 @@ test "a touch that's interrupted changes nothing" {
 }
 
 test "an edge stops at the other edge, and at the side of the calendar" {
-  tab = open_house()
+  tab = open_busy_april()
   drag_to(tab, css(".trip ~ .grip-start"), 25.0)
   expect days_under(tab, css(".trip")) == (10, 10)
   drag_to(tab, css(".trip ~ .grip-end"), 36.0)
@@ -63,14 +56,14 @@ test "an edge stops at the other edge, and at the side of the calendar" {
 }
 
 test "pulling in the end of an open tenancy moves the tenant out" {
-  tab = open_house()
+  tab = open_busy_april()
   drag_to(tab, css("[aria-label=Cy] .grip-end"), 20.0)
   expect tab.is_visible("Cy in Small, Jan 1 – Apr 20")
   expect totals(tab) == ["$185.00", "$140.00", "$65.00"]
 }
 
 test "a bill's edge can be dragged too" {
-  tab = open_house()
+  tab = open_busy_april()
   tab.hover(css("[aria-label='Usage bills'] .grip-start"))
   tab.pointer_down()
   point_at_day(tab, 10.0)
@@ -78,7 +71,7 @@ test "a bill's edge can be dragged too" {
 }
 
 test "the arrow keys move a bar, or one of its edges" {
-  tab = open_house()
+  tab = open_busy_april()
   tab.press_in(css(".trip"), "right")
   tab.press("shift+right")
   expect days_under(tab, css(".trip")) == (2, 12)
@@ -87,7 +80,7 @@ test "the arrow keys move a bar, or one of its edges" {
 }
 
 test "a change in another tab ends a drag, and can't be undone from here" {
-  tab = open_house()
+  tab = open_busy_april()
   other = open_tab("/")
   tab.press_in(css(".trip"), "shift+right")
   hold_trip_at(tab, 20)

@@ -2,6 +2,7 @@
 import icons { Icon }
 import ../rules/house { Id, Person }
 import ../rules/lanes { lane_count, lanes_for }
+import ../state/editor
 import ../state/ledger
 import ../state/store
 import ../state/viewport
@@ -52,7 +53,14 @@ view Total(payer: Size) {
 view StayBar(id: Id, lane: Int) {
   stay = ledger.house.stay(id) else return
 
-  <Bar item={id} name={stay_text(stay)} span={stay.span} lane={lane} class={stay.kind.name}>
+  <Bar
+    item={id}
+    name={stay_text(stay)}
+    span={stay.span}
+    lane={lane}
+    class={stay.kind.name}
+    on.pick={editor.open(:stay(stay))}
+  >
     <span class="bar-title">
       match stay.kind {
         :tenancy => <Icon name={icons.key_round}/>

@@ -1,6 +1,7 @@
 // In a page test, today is March 1, 2027.
 import json
 import test_tabs { BrowserTab, css, open_blank_tab }
+import ../rules/helpers { ana, april_bill, everyone, house_with, trip }
 import ../rules/house { House }
 
 // Opens the page on this house, with just April in view.
@@ -11,6 +12,12 @@ pub fn open_april(house: House) -> BrowserTab {
   tab.click("Month")
   tab.click("Later")
   tab
+}
+
+// Rent is $10 a day and usage is $3 a day. Ana is away for the first ten nights.
+pub fn open_busy_april() -> BrowserTab {
+  bills = [april_bill(:rent, 300), april_bill(:usage, 90)]
+  open_april(house_with(everyone() + [trip(ana, "04-01", "04-10")], bills: bills))
 }
 
 // The first and last days of April that an element is drawn over, going by its pixels.

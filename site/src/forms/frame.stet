@@ -1,0 +1,36 @@
+// What every form is drawn in. A click outside doesn't close it, since it may be half filled.
+import widgets/dialog
+import widgets/toasts
+import ../rules/house { Id, unsaved }
+import ../state/editor
+
+pub view Frame(
+  title: Str,
+  advice: Str,
+  on.save,
+  children: view(),
+  more_buttons: view() = view() {},
+) {
+  <dialog.AlertDialog class="editor" aria-label={title} on.close={editor.close()}>
+    <form on.submit={on.save()}>
+      <h2>{title}</h2>
+      children()
+      if not advice.is_empty() { <p class="alert danger" role="alert">{advice}</p> }
+      <footer>
+        more_buttons()
+        <button type="button" class="cancel" on.click={editor.close()}>"Cancel"</button>
+        <button class="primary">"Save"</button>
+      </footer>
+    </form>
+  </dialog.AlertDialog>
+}
+
+pub view DeleteButton(item: Id) {
+  fn delete() {
+    if editor.submit(:remove(item)) { toasts.show("Deleted. Undo brings it back.") }
+  }
+
+  if item != unsaved {
+    <button type="button" class="ghost danger" on.click={delete()}>"Delete"</button>
+  }
+}

@@ -1,0 +1,11 @@
+import ../state/editor
+import ./stay_form { RoomChangeForm, StayForm }
+
+pub view OpenForm() {
+  form = editor.form else return
+
+  match form {
+    :stay(stay) => <StayForm key={stay.id} stay={stay}/>
+    :room_change(tenancy) => <RoomChangeForm tenancy={tenancy}/>
+  }
+}

@@ -1,0 +1,123 @@
+// The forms for a tenancy, a trip or a guest.
+import time { Date }
+import ../rules/days { date_of }
+import ../rules/entries { Mistake, entered_day, entered_span }
+import ../rules/house { Id, Stay, StayKind, unsaved }
+import ../state/editor
+import ../state/store
+import ../state/viewport
+import ../views/wording { person_name, span_text }
+import ./frame { DeleteButton, Frame }
+
+table explanation(kind: StayKind) -> Str {
+  :tenancy => "Rent and standing charges follow these days. Leave the last day blank if there isn’t one yet."
+  :trip    => "Nights away lower usage, and never rent. The last night is the one before coming home."
+  :guest   => "Each night counts toward the host’s usage, as one more person at home."
+}
+
+pub view StayForm(stay: Stay) {
+  var kind = stay.kind
+  var person = stay.person
+  var room = stay.room
+  var label = stay.label
+  var first: Date? = date_of(stay.span.first)
+  var last: Date? = if stay.span.is_open() { none } else { date_of(stay.span.last) }
+  var advice = ""
+  live is_tenancy = @kind == :tenancy
+  live unit = if @is_tenancy { "day" } else { "night" }
+
+  fn save() {
+    span = entered_span(@first, @last, may_be_open: @is_tenancy)
+    entered = if @is_tenancy {
+      Stay { id: stay.id, kind: @kind, person: @person, span, room: chosen_room(@room) }
+    } else {
+      Stay { id: stay.id, kind: @kind, person: @person, span, label: @label.trim() }
+    }
+
+    if editor.submit(:put_stay(entered)) { viewport.bring_into_view(span) }
+  }
+
+  <Frame
+    title="{if stay.id == unsaved { "Add a" } else { "Edit" }} {@kind.name}"
+    advice={@advice}
+    on.save={save() catch mistake { @advice = mistake.advice }}
+  >
+    view more_buttons() {
+      <DeleteButton item={stay.id}/>
+      if stay.id != unsaved and stay.kind == :tenancy {
+        <button type="button" class="ghost" on.click={editor.open(:room_change(stay))}>
+          "Change rooms…"
+        </button>
+      }
+    }
+    <div class="segmented" role="group" aria-label="Kind">
+      for choice in StayKind.all {
+        <button type="button" aria-pressed={choice == @kind} on.click={@kind = choice}>
+          {choice.title}
+        </button>
+      }
+    </div>
+    <div class="pair">
+      <label>
+        if @kind == :guest { "Host" } else { "Who" }
+        <select value={edit @person}>
+          for housemate in store.saved.people {
+            <option value={housemate.id}>{housemate.name}</option>
+          }
+        </select>
+      </label>
+      if @is_tenancy {
+        <RoomField label="Room" room={edit @room}/>
+      } else {
+        <label>
+          if @kind == :guest { "Guest’s name" } else { "Where to" }
+          <input autofocus placeholder="Optional" value={edit @label}/>
+        </label>
+      }
+      <label>"First {@unit}" <input type="date" value={edit @first}/></label>
+      <label>"Last {@unit}" <input type="date" value={edit @last}/></label>
+    </div>
+    <p class="muted">{explanation(@kind)}</p>
+  </Frame>
+}
+
+pub view RoomChangeForm(tenancy: Stay) {
+  var room: Id? = none
+  var date: Date? = date_of(store.today)
+  var advice = ""
+
+  fn save() {
+    day = entered_day(@date)
+    if not tenancy.span.first < day <= tenancy.span.last {
+      fail Mistake {
+        advice: "Choose a day of this tenancy ({span_text(tenancy.span)}), after its first.",
+      }
+    }
+
+    editor.submit(:change_rooms(tenancy.id, chosen_room(@room), day))
+  }
+
+  <Frame
+    title="{person_name(tenancy.person)} changes rooms"
+    advice={@advice}
+    on.save={save() catch mistake { @advice = mistake.advice }}
+  >
+    <div class="pair">
+      <RoomField label="New room" room={edit @room}/>
+      <label>"First day there" <input type="date" value={edit @date}/></label>
+    </div>
+    <p class="muted">"The old room is given up the day before."</p>
+  </Frame>
+}
+
+view RoomField(label: Str, edit room: Id?) {
+  <label>
+    {label}
+    <select value={edit @room}>
+      <option value="">"Choose…"</option>
+      for choice in store.saved.rooms { <option value={choice.id}>{choice.name}</option> }
+    </select>
+  </label>
+}
+
+fn chosen_room(room: Id?) -> Id { room else fail Mistake { advice: "Choose a room." } }

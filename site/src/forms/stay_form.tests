@@ -1,0 +1,53 @@
+import test_tabs { css, role }
+import ../views/page_helpers { days_under, drag_to, open_busy_april, totals }
+
+with test_tabs
+
+test "clicking a bar opens its form, but dragging it doesn't" {
+  tab = open_busy_april()
+  drag_to(tab, css(".trip"), 10.0)
+  expect days_under(tab, css(".trip")) == (6, 15) and tab.count(css("dialog")) == 0
+  tab.click(css(".trip"))
+  expect (tab.value("First night"), tab.value("Last night")) == ("2027-04-06", "2027-04-15")
+  tab.click("Guest")
+  tab.type("Host", "Ben")
+  tab.type("Guest’s name", " Jo ")
+  tab.click("Save")
+  expect tab.name_of(css(".guest")) == "Ben’s guest (Jo), Apr 6 – Apr 15"
+  expect totals(tab) == ["$177.50", "$125.00", "$87.50"]
+}
+
+test "dates in the wrong order are explained, and a canceled form leaves no trace" {
+  tab = open_busy_april()
+  tab.click(css(".trip"))
+  tab.type("Last night", "2027-03-20")
+  tab.click("Save")
+  expect tab.texts(role(:alert)) == ["It can’t end before it starts."]
+  tab.press("escape")
+  expect tab.is_disabled("Undo")
+  tab.click(css(".trip"))
+  expect tab.value("Last night") == "2027-04-10" and tab.texts(role(:alert)).is_empty()
+}
+
+test "a deleted trip comes back with Undo" {
+  tab = open_busy_april()
+  tab.click(css(".trip"))
+  tab.click("Delete")
+  expect totals(tab) == ["$180.00", "$120.00", "$90.00"]
+  tab.click("Undo")
+  expect totals(tab) == ["$170.00", "$125.00", "$95.00"]
+}
+
+test "changing rooms midmonth moves the rent from that day" {
+  tab = open_busy_april()
+  tab.click("Cy in Small, from Jan 1")
+  tab.click("Change rooms…")
+  tab.type("First day there", "2027-04-16")
+  tab.click("Save")
+  expect tab.texts(role(:alert)) == ["Choose a room."]
+  tab.type("New room", "Large")
+  tab.click("Save")
+  expect tab.is_visible("Cy in Small, Jan 1 – Apr 15")
+    and tab.is_visible("Cy in Large, from Apr 16")
+  expect totals(tab) == ["$142.50", "$135.00", "$112.50"]
+}

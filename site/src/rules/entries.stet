@@ -1,0 +1,22 @@
+// Checks what's entered in a form.
+import time { Date }
+import ./days { Day, Span, day_of }
+
+pub data Mistake { advice: Text }
+
+pub fn entered_day(date: Date?) -> Day {
+  given = date else fail Mistake { advice: "Fill in each date." }
+  day_of(given) else fail Mistake { advice: "Choose dates from 2000 to 2099." }
+}
+
+pub fn entered_span(from: Date?, to: Date?, may_be_open: Bool = false) -> Span {
+  first = entered_day(from)
+  if to is none and may_be_open { return Span.onward(first) }
+  last = entered_day(to)
+  if last < first { fail Mistake { advice: "It can’t end before it starts." } }
+  Span { first, last }
+}
+
+expect entered_span(Date.of(27, 4, 1), Date.of(2027, 4, 2)) fails Mistake { .. }
+expect entered_span(Date.of(2027, 4, 1), none) fails Mistake { .. }
+expect entered_span(Date.of(2027, 4, 1), none, may_be_open: true).is_open()

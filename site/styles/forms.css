@@ -1,0 +1,11 @@
+.editor {
+  width: 29rem;
+
+  h2 { font: 700 1.35rem var(--font-heading); overflow-wrap: anywhere; }
+  p { margin: 0; font-size: 0.85rem; }
+  .segmented { display: flex; width: 100%; }
+  .segmented button { flex: 1; }
+  .pair { display: grid; grid-template-columns: repeat(2, minmax(0, 1fr)); gap: 0.9rem 0.75rem; }
+  .pair :is(input, select) { width: 100%; min-width: 0; }
+  .cancel { margin-inline-start: auto; }
+}
