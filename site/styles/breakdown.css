@@ -4,7 +4,8 @@
   display: flex;
   flex-direction: column;
 
-  header { display: flex; align-items: center; justify-content: space-between; gap: 0.5rem; }
+  header { display: flex; align-items: center; }
+  header h2 { flex: 1; }
   h2, p { overflow-wrap: anywhere; }
   p { margin: 0.15rem 0 0; font-size: 0.8rem; line-height: 1.4; }
 }

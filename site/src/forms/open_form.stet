@@ -1,4 +1,5 @@
 import ../state/editor
+import ./bill_form { BillForm }
 import ./stay_form { RoomChangeForm, StayForm }
 
 pub view OpenForm() {
@@ -7,5 +8,6 @@ pub view OpenForm() {
   match form {
     :stay(stay) => <StayForm key={stay.id} stay={stay}/>
     :room_change(tenancy) => <RoomChangeForm tenancy={tenancy}/>
+    :bill(draft) => <BillForm key={draft.id} draft={draft}/>
   }
 }

@@ -60,7 +60,7 @@ pub fn changed(house: House, change: Change) -> House? {
 fn id_for(edit house: House, id: Id) -> Id {
   if id != unsaved { return id }
   house.next_id += 1
-  house.next_id - 1
+  house.newest_id()
 }
 
 fn put<T>(edit items: List<T>, take item: T, is_same: fn(T) -> Bool) {

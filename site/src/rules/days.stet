@@ -48,6 +48,20 @@ pub fn Span.overlap(self, other: Span) -> Span? {
   if first <= last { Span { first, last } } else { none }
 }
 
+// The period that a bill's successor covers. That's as many months again if this is whole months,
+// and otherwise as many days.
+pub fn Span.following(self) -> Span {
+  first = nearest_day(@last + 1)
+  months = date_of(@first).months_until(date_of(first))
+  if months > 0
+      and date_of(@first).plus_months(months) == date_of(first)
+      and date_of(first).plus_months(months) is some(after) {
+    return Span { first, last: nearest_day(after.day_number() - 1) }
+  }
+
+  Span { first, last: nearest_day(@last + @length()) }
+}
+
 // The part of a span that someone has taken hold of.
 pub type Grip = start | end | whole
 

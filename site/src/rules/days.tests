@@ -25,3 +25,13 @@ test "a span that's moved keeps its length, or stays open" {
   expect span("03-10", "03-14").dragged(:whole, -99_999) == span("2000-01-01", "2000-01-05")
   expect Span.onward(day("03-10")).dragged(:whole, -3) == Span.onward(day("03-07"))
 }
+
+test "whole months are followed by whole months, and other periods by as many days" {
+  expect span("01-01", "01-31").following() == span("02-01", "02-28")
+  expect span("01-12", "04-11").following() == span("04-12", "07-11")
+  expect span("01-20", "02-08").following() == span("02-09", "02-28")
+}
+
+test "the following period starts the next day, if the calendar has one" (period: Span) {
+  expect period.following().first == min(period.last + 1, latest_day)
+}

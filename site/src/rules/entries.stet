@@ -1,8 +1,15 @@
 // Checks what's entered in a form.
 import time { Date }
+import unicode
 import ./days { Day, Span, day_of }
 
 pub data Mistake { advice: Text }
+
+pub fn entered_name(typed: Str) -> Text {
+  name = unicode.trim(typed)
+  if name.is_empty() { fail Mistake { advice: "Enter a name." } }
+  name
+}
 
 pub fn entered_day(date: Date?) -> Day {
   given = date else fail Mistake { advice: "Fill in each date." }

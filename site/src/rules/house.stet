@@ -81,6 +81,8 @@ pub fn House.room(self, id: Id) -> read Room? { @rooms.first_where(room => room.
 pub fn House.stay(self, id: Id) -> read Stay? { @stays.first_where(stay => stay.id == id) }
 pub fn House.bill(self, id: Id) -> read Bill? { @bills.first_where(bill => bill.id == id) }
 
+pub fn House.newest_id(self) -> Id { @next_id - 1 }
+
 // Every list of shares or balances is in this order: the housemates, and then the landlord.
 pub fn House.payers(self) -> List<Payer> {
   @people.map(person => Payer.housemate(person.id)) + [Payer.landlord]

@@ -1,13 +1,37 @@
 // The form that's open, if any. Each holds the values that it starts with.
 import ../rules/changes { Change }
-import ../rules/house { Stay }
+import ../rules/days { Span }
+import ../rules/house { Amount, Bill, BillKind, Id, Stay, unsaved }
 import ./store
 
-pub type Form = stay(Stay) | room_change(Stay)
+pub type Form = stay(Stay) | room_change(Stay) | bill(BillDraft)
+
+// A bill that may not have an amount yet.
+pub data BillDraft {
+  id: Id = unsaved,
+  kind: BillKind,
+  name: Text = "",
+  amount: Amount? = none,
+  span: Span,
+  paid_by: Id? = none,
+}
 
 pub var form: Form? = none
 
 pub fn open(chosen: Form) { @form = chosen }
+
+pub fn add_bill(kind: BillKind, span: Span) {
+  open(:bill(BillDraft { kind, span, name: if kind == :rent { "Rent" } else { "" } }))
+}
+
+pub fn edit_bill(take bill: Bill) {
+  Bill { id, kind, name, amount, span, paid_by } = take bill
+  open(:bill(BillDraft { id, kind, name, amount, span, paid_by }))
+}
+
+pub fn repeat_bill(bill: Bill) {
+  edit_bill(Bill { ..bill, id: unsaved, span: bill.span.following() })
+}
 
 pub fn close() { @form = none }
 

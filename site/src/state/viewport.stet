@@ -14,7 +14,7 @@ const narrow_window = 700
 pub var zoom: Zoom = if Window.size().0 <= narrow_window { :month } else { :quarter }
 
 // Bills arrive after the days that they cover, so the calendar looks back from this month.
-var last_month = month_of(store.today)
+pub var last_month = month_of(store.today)
 
 pub live days = Span {
   first: month_of(@last_month.first, offset: 1 - @zoom.months).first,

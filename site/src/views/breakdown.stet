@@ -1,5 +1,7 @@
 // One bill: everyone's share, and how it comes about in each stretch of days.
+import icons { Icon }
 import ../rules/split { Split }
+import ../state/editor
 import ../state/ledger
 import ../state/selection
 import ./payers { payer_color, payer_name }
@@ -29,6 +31,16 @@ view Heading(split: Split) {
 
   <header>
     <h2>{bill.name}</h2>
+    <button
+      class="ghost small"
+      data-tip="Add this bill for the next period"
+      on.click={editor.repeat_bill(bill)}
+    >
+      <Icon name={icons.repeat}/>"Repeat"
+    </button>
+    <button class="ghost small" on.click={editor.edit_bill(bill)}>
+      <Icon name={icons.pencil}/>"Edit"
+    </button>
   </header>
   <p class="muted summary">
     "{span_text(bill.span)} · {day_count(bill.span)} · by {bill.kind.follows}"

@@ -1,5 +1,7 @@
 import icons { Icon }
+import ../state/editor
 import ../state/store
+import ../state/viewport
 
 pub view TopBar() {
   <header class="top-bar">
@@ -23,6 +25,11 @@ pub view TopBar() {
         on.click={store.redo_last()}
       >
         <Icon name={icons.redo_2}/>
+      </button>
+    </div>
+    <div class="row adders">
+      <button class="primary" on.click={editor.add_bill(:usage, viewport.last_month)}>
+        <Icon name={icons.receipt}/>"Add bill"
       </button>
     </div>
   </header>
