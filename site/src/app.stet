@@ -3,6 +3,7 @@ import widgets/toasts
 import widgets/tooltips
 import ./forms/open_form { OpenForm }
 import ./state/dragging
+import ./state/drawing
 import ./state/store
 import ./state/viewport
 import ./views/breakdown { Breakdown }
@@ -40,7 +41,10 @@ view Page() {
   </div>
 }
 
-fn abandon_gesture() { dragging.cancel() }
+fn abandon_gesture() {
+  dragging.cancel()
+  drawing.cancel()
+}
 
 // A gesture means nothing once the house or the months have changed under it.
 task abandon_stale_gesture {

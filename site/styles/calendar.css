@@ -169,6 +169,17 @@
 .in-lane:is(:hover, .held) .grip::after { opacity: 1; }
 .held { z-index: 3; filter: drop-shadow(0 2px 3px #0004); }
 
+.drawable { cursor: crosshair; touch-action: pan-y; }
+
+.stroke {
+  inset-block: 3px;
+  z-index: 3;
+  border: 1.5px dashed var(--foreground);
+  border-radius: 7px;
+  background: var(--highlight);
+  pointer-events: none;
+}
+
 .drag-dates {
   position: absolute;
   bottom: calc(100% + 4px);

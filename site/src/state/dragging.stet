@@ -35,6 +35,9 @@ fn dragged_span(held: Drag) -> Span {
 
 pub fn begin(event: PointerEvent, id: Id, span: Span, grip: Grip) {
   if event.button != 0 { return }
+
+  // The track behind the bar would otherwise take the pointer, to draw with it.
+  event.stop_propagation()
   grabbed = match grip {
     :start => span.first
     :end => min(span.last, viewport.days.last)

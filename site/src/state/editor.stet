@@ -20,6 +20,26 @@ pub var form: Form? = none
 
 pub fn open(chosen: Form) { @form = chosen }
 
+// A new span is most likely a trip if they live here at the time, and otherwise a tenancy.
+pub fn add_stay(person: Id, span: Span) {
+  lives_here = store.saved.stays.any(
+    it => it.person == person and it.kind == :tenancy and it.span.overlap(span) is not none
+  )
+  room = if lives_here {
+    none
+  } else {
+    store.saved.free_room(span.first) else store.saved.rooms.first()?.id
+  }
+
+  open(:stay(Stay {
+    id: unsaved,
+    kind: if room is none { :trip } else { :tenancy },
+    person,
+    span,
+    room,
+  }))
+}
+
 pub fn add_bill(kind: BillKind, span: Span) {
   open(:bill(BillDraft { kind, span, name: if kind == :rent { "Rent" } else { "" } }))
 }

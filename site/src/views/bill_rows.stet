@@ -3,12 +3,14 @@
 import ../rules/house { BillKind }
 import ../rules/lanes { lane_count, lanes_for }
 import ../rules/split { Split }
+import ../state/editor
 import ../state/ledger
 import ../state/selection
 import ../state/store
 import ../state/viewport
 import ./bar { Bar, Placed }
 import ./payers { Bands }
+import ./track { Track }
 import ./wording { money }
 
 pub view BillRows() {
@@ -24,12 +26,12 @@ view BillRow(kind: BillKind) {
     <div class="row-label">
       <span class="name">{kind.title}</span><small>"by {kind.follows}"</small>
     </div>
-    <div class="track" style.--lanes={lane_count(@lanes)}>
+    <Track row={:bills(kind)} lanes={lane_count(@lanes)} on.draw={editor.add_bill(kind, value)}>
       for i, bill in @bills {
         split = ledger.splits.first_where(it => it.bill.id == bill.id) else continue
         <BillBar split={split} lane={@lanes[i]}/>
       }
-    </div>
+    </Track>
   </div>
 }
 

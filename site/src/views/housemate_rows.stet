@@ -7,6 +7,7 @@ import ../state/ledger
 import ../state/store
 import ../state/viewport
 import ./bar { Bar, Placed }
+import ./track { Track }
 import ./wording { money, stay_text, stay_title }
 
 pub view HousemateRows() {
@@ -27,12 +28,16 @@ view HousemateRow(person: Person, payer: Size) {
       <span class="name dotted">{person.name}</span>
       <Total payer={payer}/>
     </div>
-    <div class="track" style.--lanes={lane_count(@upper) + lane_count(@lower)}>
+    <Track
+      row={:housemate(person.id)}
+      lanes={lane_count(@upper) + lane_count(@lower)}
+      on.draw={editor.add_stay(person.id, value)}
+    >
       for i, stay in @tenancies { <StayBar id={stay.id} lane={@upper[i]}/> }
       for i, stay in @others {
         <StayBar id={stay.id} lane={lane_count(@upper) + @lower[i]}/>
       }
-    </div>
+    </Track>
   </div>
 }
 

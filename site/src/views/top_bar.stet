@@ -1,4 +1,6 @@
 import icons { Icon }
+import ../rules/days { Span, nearest_day }
+import ../rules/house { Stay, unsaved }
 import ../state/editor
 import ../state/store
 import ../state/viewport
@@ -28,9 +30,20 @@ pub view TopBar() {
       </button>
     </div>
     <div class="row adders">
+      <button disabled={store.saved.people.is_empty()} on.click={add_trip()}>
+        <Icon name={icons.plane}/>"Trip or guest"
+      </button>
       <button class="primary" on.click={editor.add_bill(:usage, viewport.last_month)}>
         <Icon name={icons.receipt}/>"Add bill"
       </button>
     </div>
   </header>
+}
+
+// The form starts with a long weekend, as near to today as the calendar shows.
+fn add_trip() {
+  person = store.saved.people.first() else return
+  first = viewport.nearest_in_view(store.today)
+  span = Span { first, last: nearest_day(first + 2) }
+  editor.open(:stay(Stay { id: unsaved, kind: :trip, person: person.id, span }))
 }
