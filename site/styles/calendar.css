@@ -5,6 +5,9 @@
   --lane-height: 26px;
 
   .paging { --gap: 0; }
+  footer { display: flex; align-items: center; justify-content: space-between; gap: 1rem; margin-top: 0.4rem; }
+  footer button { flex: none; margin-left: -0.5rem; }
+  footer p { margin: 0; font-size: 0.75rem; text-align: end; }
 }
 
 .calendar-body {
@@ -40,6 +43,8 @@
   line-height: 1.3;
 
   .name { overflow: hidden; font-weight: 600; text-overflow: ellipsis; white-space: nowrap; }
+  button.name { display: block; min-height: 0; padding: 0; border-radius: 3px; text-align: start; }
+  button.name:hover { background: none; text-decoration: underline; }
   .figures { z-index: 3; padding-left: 1rem; font-size: 0.8rem; white-space: nowrap; }
   .difference { margin-left: 0.4em; background: var(--sheet); font-weight: 650; }
   small { font-size: 0.75rem; }

@@ -9,3 +9,12 @@
   .pair :is(input, select) { width: 100%; min-width: 0; }
   .cancel { margin-inline-start: auto; }
 }
+
+.swatches button {
+  width: 2rem;
+  height: 2rem;
+  min-height: 0;
+  border-radius: 50%;
+
+  &[aria-pressed="true"] { box-shadow: 0 0 0 2px var(--sheet), 0 0 0 4px var(--foreground); }
+}

@@ -1,5 +1,7 @@
 import ../state/editor
 import ./bill_form { BillForm }
+import ./person_form { NewcomerForm, PersonForm }
+import ./room_form { RoomForm }
 import ./stay_form { RoomChangeForm, StayForm }
 
 pub view OpenForm() {
@@ -9,5 +11,8 @@ pub view OpenForm() {
     :stay(stay) => <StayForm key={stay.id} stay={stay}/>
     :room_change(tenancy) => <RoomChangeForm tenancy={tenancy}/>
     :bill(draft) => <BillForm key={draft.id} draft={draft}/>
+    :newcomer => <NewcomerForm/>
+    :person(person) => <PersonForm key={person.id} person={person}/>
+    :room(room) => <RoomForm key={room.id} room={room}/>
   }
 }

@@ -5,9 +5,13 @@ import ./days { Day, Span, day_of }
 
 pub data Mistake { advice: Text }
 
-pub fn entered_name(typed: Str) -> Text {
+pub fn entered_name(typed: Str, taken: List<Text> = []) -> Text {
   name = unicode.trim(typed)
   if name.is_empty() { fail Mistake { advice: "Enter a name." } }
+  if taken.any(other => unicode.name_key(other) == unicode.name_key(name)) {
+    fail Mistake { advice: "That name is taken." }
+  }
+
   name
 }
 

@@ -86,6 +86,12 @@ pub fn House.free_room(self, day: Day) -> Id? {
   @rooms.first_where(room => not @stays.any(it => it.room == room.id and it.span.has(day)))?.id
 }
 
+// A new room, of the average size.
+pub fn House.typical_room(self, name: Str) -> Room {
+  size = if @rooms.is_empty() { 10 } else { @rooms.sum(room => room.size) / @rooms.size }
+  Room { id: unsaved, name, size }
+}
+
 pub fn House.newest_id(self) -> Id { @next_id - 1 }
 
 // Every list of shares or balances is in this order: the housemates, and then the landlord.

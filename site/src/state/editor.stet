@@ -1,10 +1,16 @@
 // The form that's open, if any. Each holds the values that it starts with.
 import ../rules/changes { Change }
 import ../rules/days { Span }
-import ../rules/house { Amount, Bill, BillKind, Id, Stay, unsaved }
+import ../rules/house { Amount, Bill, BillKind, Id, Person, Room, Stay, unsaved }
 import ./store
 
-pub type Form = stay(Stay) | room_change(Stay) | bill(BillDraft)
+pub type Form =
+  | stay(Stay)
+  | room_change(Stay)
+  | bill(BillDraft)
+  | newcomer
+  | person(Person)
+  | room(Room)
 
 // A bill that may not have an amount yet.
 pub data BillDraft {

@@ -2,6 +2,7 @@ import icons { Icon }
 import locale
 import ../rules/days { date_of }
 import ../state/dragging
+import ../state/editor
 import ../state/store
 import ../state/viewport { Zoom }
 import ./axis { Axis, Backdrop }
@@ -23,6 +24,15 @@ pub view Calendar() {
       <BillRows/>
       <HouseRows/>
     </div>
+    <footer>
+      <button class="ghost small" on.click={editor.open(:room(store.saved.typical_room("")))}>
+        <Icon name={icons.plus}/>"Add room"
+      </button>
+      <p class="muted">
+        "Drag a bar or its edge, or draw on an empty part of a row."
+        <span class="wide-only">" Arrow keys move a bar, Shift its end and Alt its start."</span>
+      </p>
+    </footer>
   </section>
 }
 

@@ -2,6 +2,7 @@
 import locale
 import ../rules/house { Room }
 import ../rules/stretches { Stretch, stretches_of }
+import ../state/editor
 import ../state/ledger
 import ../state/viewport
 import ./bar { Placed }
@@ -53,7 +54,9 @@ view RoomRow(room: Room) {
 
   <div class="calendar-row room" role="group" aria-label={room.name}>
     <div class="row-label">
-      <span class="name">{room.name}</span>
+      <button class="plain name" aria-label="Edit {room.name}" on.click={editor.open(:room(room))}>
+        {room.name}
+      </button>
       <small data-tip="Its part of the rent">{locale.percent(@fraction, max_decimals: 1)}</small>
     </div>
     <div class="track">

@@ -25,7 +25,13 @@ view HousemateRow(person: Person, payer: Size) {
 
   <div class="calendar-row housemate color-{person.color}" role="group" aria-label={person.name}>
     <div class="row-label">
-      <span class="name dotted">{person.name}</span>
+      <button
+        class="plain name dotted"
+        aria-label="Edit {person.name}"
+        on.click={editor.open(:person(person))}
+      >
+        {person.name}
+      </button>
       <Total payer={payer}/>
     </div>
     <Track

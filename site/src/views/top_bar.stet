@@ -30,8 +30,9 @@ pub view TopBar() {
       </button>
     </div>
     <div class="row adders">
+      <button on.click={editor.open(:newcomer)}><Icon name={icons.plus}/>"Housemate"</button>
       <button disabled={store.saved.people.is_empty()} on.click={add_trip()}>
-        <Icon name={icons.plane}/>"Trip or guest"
+        <Icon name={icons.plus}/>"Trip or guest"
       </button>
       <button class="primary" on.click={editor.add_bill(:usage, viewport.last_month)}>
         <Icon name={icons.receipt}/>"Add bill"

@@ -1,0 +1,123 @@
+// The forms for moving someone in, and for changing or removing a housemate.
+import time { Date }
+import widgets/dialog
+import ../rules/days { date_of }
+import ../rules/entries { entered_name, entered_span }
+import ../rules/house { Color, Id, Person, Room, color_count, unsaved }
+import ../state/editor
+import ../state/store
+import ../state/viewport
+import ./frame { Frame }
+
+const color_names: List<Text> = [
+  "Coral", "Teal", "Gold", "Indigo", "Pink", "Green", "Blue", "Tan", "Violet", "Red",
+]
+
+pub view NewcomerForm() {
+  var name = ""
+  var room = store.saved.free_room(viewport.last_month.last)
+  var first: Date? = date_of(viewport.days.first)
+  var last: Date? = none
+  var advice = ""
+
+  fn save() {
+    person = Person {
+      id: unsaved,
+      name: entered_name(@name, taken: other_names(unsaved)),
+      color: least_used_color(),
+    }
+
+    span = entered_span(@first, @last, may_be_open: true)
+    if editor.submit(:move_in(person, room_for(person, @room), span)) {
+      viewport.bring_into_view(span)
+    }
+  }
+
+  <Frame
+    title="Add a housemate"
+    advice={@advice}
+    on.save={save() catch mistake { @advice = mistake.advice }}
+  >
+    <div class="pair">
+      <label>"Name" <input autofocus value={edit @name}/></label>
+      <label>
+        "Room"
+        <select value={edit @room}>
+          <option value="">"A new room"</option>
+          for choice in store.saved.rooms { <option value={choice.id}>{choice.name}</option> }
+        </select>
+      </label>
+      <label>"First day" <input type="date" value={edit @first}/></label>
+      <label>"Last day, if any" <input type="date" value={edit @last}/></label>
+    </div>
+    if @room is none and store.saved.bills.any(bill => bill.kind == :rent) {
+      <p class="alert warning">
+        "A new room takes a part of every rent bill, including earlier ones, where it counts as empty."
+      </p>
+    }
+  </Frame>
+}
+
+pub view PersonForm(person: Person) {
+  var name = person.name
+  var color = person.color
+  var advice = ""
+
+  fn save() {
+    editor.submit(:put_person(Person {
+      id: person.id,
+      name: entered_name(@name, taken: other_names(person.id)),
+      color: @color,
+    }))
+  }
+
+  <Frame
+    title="Edit housemate"
+    advice={@advice}
+    on.save={save() catch mistake { @advice = mistake.advice }}
+  >
+    view more_buttons() {
+      <button type="button" class="ghost danger" on.click={await remove(person)}>"Remove…"</button>
+    }
+    <label>"Name" <input autofocus value={edit @name}/></label>
+    <div class="row swatches" role="group" aria-label="Color">
+      for choice in 0..color_count {
+        <button
+          type="button"
+          class="plain band color-{choice}"
+          aria-label={color_names[choice]}
+          aria-pressed={choice == @color}
+          on.click={@color = choice}
+        ></button>
+      }
+    </div>
+  </Frame>
+}
+
+fn remove(person: Person) {
+  detail =
+    "Their spans and repayments go too, and every bill is divided as if they’d never lived here. "
+      + "If they’re moving out, end their tenancy instead."
+  if await dialog.confirm(
+    "Remove {person.name}?",
+    detail: detail,
+    accept: "Remove",
+    is_destructive: true,
+  ) {
+    editor.submit(:remove(person.id))
+  }
+}
+
+fn other_names(id: Id) -> List<Text> {
+  store.saved.people.filter(it => it.id != id).map(it => it.name)
+}
+
+fn least_used_color() -> Color {
+  colors = List.filled_by(color_count, i => Color(i))
+  colors.min_by(color => store.saved.people.count(it => it.color == color)) else 0
+}
+
+fn room_for(person: Person, chosen: Id?) -> Room {
+  if chosen is some(id) and store.saved.room(id) is some(room) { return room }
+  store.saved.typical_room("{person.name}’s room")
+}

@@ -1,0 +1,44 @@
+import test_tabs { css, open_tab, role }
+import ../views/page_helpers { open_busy_april, totals }
+
+with test_tabs
+
+test "someone who moves in midmonth to share a room pays from that day" {
+  tab = open_busy_april()
+  tab.click("Housemate")
+  tab.type("Name", " ana")
+  tab.click("Save")
+  expect tab.texts(role(:alert)) == ["That name is taken."]
+  tab.type("Name", "Di")
+  tab.type("Room", "Large")
+  tab.type("First day", "2027-04-21")
+  tab.click("Save")
+  expect totals(tab) == ["$142.50", "$122.50", "$92.50", "$32.50"]
+  expect tab.texts(css(".housemate.color-3 .name")) == ["Di"]
+}
+
+test "a housemate can be renamed, and is only removed once that's confirmed" {
+  tab = open_busy_april()
+  tab.click("Edit Ana")
+  tab.type("Name", "Anna")
+  tab.click("Remove…")
+  tab.press("escape")
+  tab.click("Save")
+  expect tab.texts(css(".housemate .name")) == ["Anna", "Ben", "Cy"]
+  tab.click("Edit Anna")
+  tab.click("Remove…")
+  tab.click("Remove")
+  expect totals(tab) == ["$210.00", "$180.00"]
+}
+
+test "a trip can't be saved for someone whom another tab has removed" {
+  tab = open_busy_april()
+  tab.click(css(".trip"))
+  other = open_tab("/")
+  other.click("Edit Ana")
+  other.click("Remove…")
+  other.click("Remove")
+  tab.click("Save")
+  expect tab.is_visible("That wasn’t saved, because the house has changed in another tab.")
+  expect totals(tab) == ["$210.00", "$180.00"]
+}
