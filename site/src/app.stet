@@ -7,6 +7,7 @@ import ./state/dragging
 import ./state/drawing
 import ./state/store
 import ./state/viewport
+import ./views/bill_table { BillTable }
 import ./views/breakdown { Breakdown }
 import ./views/calendar { Calendar }
 import ./views/top_bar { TopBar }
@@ -35,6 +36,7 @@ view Page() {
     <main>
       <Calendar/>
       <Breakdown/>
+      <BillTable/>
     </main>
     <OpenForm/>
     <dialog.ConfirmDialog/>

@@ -9,7 +9,7 @@ import ./story { rule_used, who_was_there }
 import ./wording { day_count, money, person_name, span_text }
 
 pub view Breakdown() {
-  <section class="panel breakdown" aria-label="Breakdown">
+  <section id="breakdown" class="panel breakdown" aria-label="Breakdown">
     if selection.split is some(split) {
       <Heading split={split}/>
       <Shares split={split}/>
