@@ -10,6 +10,8 @@ import ./state/viewport
 import ./views/bill_table { BillTable }
 import ./views/breakdown { Breakdown }
 import ./views/calendar { Calendar }
+import ./views/house_rules { HouseRules }
+import ./views/settling { Settling }
 import ./views/top_bar { TopBar }
 
 type Shortcut = undo | redo
@@ -37,6 +39,8 @@ view Page() {
       <Calendar/>
       <Breakdown/>
       <BillTable/>
+      <Settling/>
+      <HouseRules/>
     </main>
     <OpenForm/>
     <dialog.ConfirmDialog/>

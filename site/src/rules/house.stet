@@ -57,7 +57,9 @@ pub data Bill {
 // The landlord is charged for whatever no housemate is.
 pub type Payer = housemate(Id) | landlord
 
-pub data Repayment { key id: Id, from: Payer, to: Payer, amount: Amount, day: Day }
+// One repayment may cover many bills, so it can be far larger than any of them.
+pub type RepaidAmount = Money where 0.01 <= it <= 9_999_999_999_999.99
+pub data Repayment { key id: Id, from: Payer, to: Payer, amount: RepaidAmount, day: Day }
 
 pub type EmptyRoomRule = tenants_pay | landlord_pays
 

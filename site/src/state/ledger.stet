@@ -1,6 +1,7 @@
 // The shares that the page shows, which follow a bar while it's dragged.
 import ../rules/changes { changed }
 import ../rules/house { Bill, House }
+import ../rules/settle { balances_of, transfers_to_settle }
 import ../rules/split { Split, split }
 import ./dragging
 import ./store
@@ -17,6 +18,8 @@ pub live splits = List.filled_by(@house.bills.size, i => {
     @saved_splits[i]
   }
 })
+
+pub live transfers = transfers_to_settle(balances_of(@house, @splits))
 
 fn with_drag(saved: House) -> House {
   move = dragging.move else return saved

@@ -1,0 +1,52 @@
+// The rules, in the words that housemates can hold each other to.
+import ../rules/house { EmptyRoomRule }
+import ../state/store
+
+table wording_of(rule: EmptyRoomRule) -> Str {
+  :tenants_pay   => "that day’s tenants, equally"
+  :landlord_pays => "the landlord"
+}
+
+pub view HouseRules() {
+  <section class="panel house-rules">
+    <h2>"House rules"</h2>
+    <p class="muted">
+      "Each bill is spread evenly over its days, and then each day is divided like this."
+    </p>
+    <dl>
+      <Rule title="Rent follows rooms held">
+        "Rooms pay by size, and those who share a room split it equally. Being away changes nothing."
+      </Rule>
+      <Rule title="Standing charges follow tenancy">
+        "Everyone who has a room that day pays the same, home or away."
+      </Rule>
+      <Rule title="Usage follows nights at home">
+        "Everyone who sleeps here that night counts once. A host pays for their guests."
+      </Rule>
+      <Rule title="Odd cents">
+        "Shares are rounded down once for each bill, and the cents left over go to those who lost most by it."
+      </Rule>
+      <Rule title="When a room is empty">
+        <label>
+          "Its rent is charged to"
+          <select
+            value={store.saved.empty_room_rule}
+            on.change={store.apply(:set_empty_room_rule(value))}
+          >
+            for rule in EmptyRoomRule.all { <option value={rule.name}>{wording_of(rule)}</option> }
+          </select>
+        </label>
+      </Rule>
+      <Rule title="When nobody is home">
+        "The fridge still runs, so the tenants share that night’s usage equally."
+      </Rule>
+      <Rule title="When nobody lives here">
+        "The day is charged to the landlord, who gets a line of their own."
+      </Rule>
+    </dl>
+  </section>
+}
+
+view Rule(title: Str, children: view()) {
+  <div><dt>{title}</dt><dd>children()</dd></div>
+}

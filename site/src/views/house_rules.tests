@@ -1,0 +1,14 @@
+import test_tabs { css }
+import ../rules/helpers { ana, april_bill, ben, house_with, large, medium, tenancy }
+import ./page_helpers { open_april }
+
+test "the house chooses who pays for an empty room" with test_tabs {
+  tab = open_april(house_with([tenancy(ana, large), tenancy(ben, medium)], bills: [
+    april_bill(:rent, 100),
+  ]))
+  expect tab.texts(css(".shares li")) == ["Ana $60.00", "Ben $40.00", "Total $100.00"]
+  tab.type("Its rent is charged to", "the landlord")
+  expect tab.texts(css(".shares li"))
+    == ["Ana $50.00", "Ben $30.00", "Landlord $20.00", "Total $100.00"]
+  expect tab.texts(css(".rule")) == ["Small is empty, so the landlord is charged its rent."]
+}
