@@ -11,6 +11,7 @@ import ./views/bill_table { BillTable }
 import ./views/breakdown { Breakdown }
 import ./views/calendar { Calendar }
 import ./views/house_rules { HouseRules }
+import ./views/notices { Notice }
 import ./views/settling { Settling }
 import ./views/top_bar { TopBar }
 
@@ -35,6 +36,7 @@ view Page() {
 
   <div class="app" on.keydown={press(event)}>
     <TopBar/>
+    <Notice/>
     <main>
       <Calendar/>
       <Breakdown/>

@@ -52,9 +52,23 @@ html, body { background: var(--paper); }
   gap: 0.5rem 0.75rem;
   padding: 0.8rem 0;
 
+  .tools { --gap: 0; }
   hgroup { display: block; flex: 1; min-width: 10rem; }
   h1 { font-size: 1.35rem; line-height: 1.15; }
   p { margin: 0; font-size: 0.85rem; overflow-wrap: anywhere; }
+}
+
+.notice {
+  display: flex;
+  flex-wrap: wrap;
+  justify-content: space-between;
+  gap: 0.25rem 1rem;
+  margin: 0 0 0.75rem;
+  padding: 0.45rem 1rem;
+  border-radius: 10px;
+  background: var(--highlight);
+
+  &.urgent { position: sticky; top: 0.5rem; z-index: 5; background: var(--foreground); color: var(--sheet); }
 }
 
 main {

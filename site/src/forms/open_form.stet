@@ -1,5 +1,6 @@
 import ../state/editor
 import ./bill_form { BillForm }
+import ./house_form { HouseForm }
 import ./person_form { NewcomerForm, PersonForm }
 import ./room_form { RoomForm }
 import ./stay_form { RoomChangeForm, StayForm }
@@ -14,5 +15,7 @@ pub view OpenForm() {
     :newcomer => <NewcomerForm/>
     :person(person) => <PersonForm key={person.id} person={person}/>
     :room(room) => <RoomForm key={room.id} room={room}/>
+    :details => <HouseForm is_new={false}/>
+    :new_house => <HouseForm is_new={true}/>
   }
 }

@@ -1,6 +1,6 @@
 // The changes that can be made to a house.
 import ./days { Day, Span }
-import ./house { Bill, EmptyRoomRule, House, Id, Person, Repayment, Room, Stay, unsaved }
+import ./house { Bill, Currency, EmptyRoomRule, House, Id, Person, Repayment, Room, Stay, unsaved }
 
 // A `put` replaces the thing that has the same id, or else adds it.
 pub type Change =
@@ -13,6 +13,7 @@ pub type Change =
   | change_rooms(tenancy: Id, room: Id, day: Day)
   | set_span(id: Id, span: Span)
   | set_empty_room_rule(EmptyRoomRule)
+  | set_details(name: Text, currency: Currency)
   | remove(Id)
 
 // Returns none if the change names something that has gone, as when another tab has removed it.
@@ -51,6 +52,8 @@ pub fn changed(house: House, change: Change) -> House? {
     }
     :set_span(id, span) => set_span(edit next, id, span)
     :set_empty_room_rule(rule) => next.empty_room_rule = rule
+    // Someone who renames the example has made it their own.
+    :set_details(name, currency) => next = House { ..next, name, currency, is_example: false }
     :remove(id) => remove(edit next, id)
   }
 

@@ -27,6 +27,7 @@ pub fn example_house(today: Day) -> House {
     ],
     stays: stays(months),
     bills: bills(months),
+    is_example: true,
     next_id: 30,
   }
 }

@@ -63,6 +63,28 @@ pub data Repayment { key id: Id, from: Payer, to: Payer, amount: RepaidAmount, d
 
 pub type EmptyRoomRule = tenants_pay | landlord_pays
 
+// All of these have a hundred cents to the unit.
+pub type Currency =
+  | usd
+  | eur
+  | gbp
+  | aud
+  | brl
+  | cad
+  | chf
+  | czk
+  | dkk
+  | inr
+  | mxn
+  | nok
+  | nzd
+  | pln
+  | sek
+  | sgd
+  | zar
+
+pub fn Currency.code(self) -> Text { @name.upper_ascii() }
+
 pub data House {
   name: Text,
   people: List<Person>,
@@ -71,6 +93,8 @@ pub data House {
   bills: List<Bill>,
   repayments: List<Repayment> = [],
   empty_room_rule: EmptyRoomRule = :tenants_pay,
+  currency: Currency = :usd,
+  is_example: Bool = false,
   next_id: Id = 1,
 }
 

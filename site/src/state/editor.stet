@@ -11,6 +11,8 @@ pub type Form =
   | newcomer
   | person(Person)
   | room(Room)
+  | details
+  | new_house
 
 // A bill that may not have an amount yet.
 pub data BillDraft {

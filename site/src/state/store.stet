@@ -17,10 +17,13 @@ live slot = storage.slot(
   "house",
   example_house(@today),
   from_text: read_house,
+  shows_notice: false,
   on.outside_change: @history.clear(),
 )
 
 pub live saved = @slot.value
+pub live is_unreadable = @slot.is_unreadable
+pub live has_failed = @slot.has_failed
 pub live can_undo = @history.can_undo()
 pub live can_redo = @history.can_redo()
 

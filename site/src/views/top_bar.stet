@@ -4,6 +4,7 @@ import ../rules/house { Stay, unsaved }
 import ../state/editor
 import ../state/store
 import ../state/viewport
+import ./house_menu { HouseMenu }
 
 pub view TopBar() {
   <header class="top-bar">
@@ -28,6 +29,7 @@ pub view TopBar() {
       >
         <Icon name={icons.redo_2}/>
       </button>
+      <HouseMenu/>
     </div>
     <div class="row adders">
       <button on.click={editor.open(:newcomer)}><Icon name={icons.plus}/>"Housemate"</button>

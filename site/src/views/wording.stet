@@ -4,7 +4,7 @@ import ../rules/days { Day, Span, date_of }
 import ../rules/house { Id, Stay }
 import ../state/store
 
-pub fn money(cents: Int) -> Text { locale.money_minor(cents, "USD") }
+pub fn money(cents: Int) -> Text { locale.money_minor(cents, store.saved.currency.code()) }
 
 // The year is left out of dates within half a year of today, where it's obvious.
 pub fn day_text(day: Day) -> Text {

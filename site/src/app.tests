@@ -1,0 +1,50 @@
+import test_tabs { css, open_blank_tab, open_tab }
+import ./views/page_helpers { open_busy_april, totals }
+
+with test_tabs
+
+test "someone sets up their own house, and finds it again" {
+  set_time_limit(120s)
+  tab = open_tab("/")
+  tab.click("Start your own")
+  tab.type("House name", "Flat 2")
+  tab.type("Currency", "EUR")
+  tab.click("Save")
+  for (button, name) in [("Add the first housemate", "Ida"), ("Housemate", "Max")] {
+    tab.click(button)
+    tab.type("Name", name)
+    tab.press("enter")
+  }
+
+  tab.click("Add bill")
+  tab.click("Rent")
+  tab.type("Name", "Rent")
+  tab.type("Amount", "900.01")
+  tab.click("Save")
+  tab.reload()
+  expect tab.texts(css(".shares li")) == ["Ida €450.01", "Max €450.00", "Total €900.01"]
+  expect tab.texts(css(".room .name")) == ["Ida’s room", "Max’s room"]
+    and tab.count(css(".notice")) == 0
+}
+
+test "a saved house that can't be read is reported, and is kept aside" {
+  tab = open_blank_tab()
+  tab.store(:local, "house", "damaged")
+  tab.visit("/")
+  expect tab.has_text(css(".notice"), "can’t be read")
+  tab.press_in(css(".guest"), "right")
+  expect tab.stored(:local, "house.unread") == "damaged"
+}
+
+test "a change that the browser has no room for is reported, and is stored with the next one" {
+  tab = open_busy_april()
+  tab.set_storage_full(true)
+  tab.press_in(css(".trip"), "shift+right")
+  expect tab.has_text(css(".notice"), "couldn’t store")
+  tab.set_storage_full(false)
+  tab.press("shift+right")
+  expect tab.count(css(".notice")) == 0
+  tab.reload()
+  tab.click("Later")
+  expect totals(tab) == ["$168.00", "$126.00", "$96.00"]
+}

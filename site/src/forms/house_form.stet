@@ -1,0 +1,44 @@
+import ../rules/entries { entered_name }
+import ../rules/house { Currency, House }
+import ../state/editor
+import ../state/store
+import ../state/viewport
+import ./frame { Frame }
+
+// Names this house, or a new one that takes its place.
+pub view HouseForm(is_new: Bool) {
+  var name: Text = if is_new { "" } else { store.saved.name }
+  var currency = store.saved.currency
+  var advice = ""
+
+  fn save() {
+    if is_new {
+      store.save(House { ..House(entered_name(@name)), currency: @currency })
+      viewport.go_to(store.today)
+      editor.close()
+    } else {
+      editor.submit(:set_details(entered_name(@name), @currency))
+    }
+  }
+
+  <Frame
+    title={if is_new { "Start a new house" } else { "Name and currency" }}
+    advice={@advice}
+    on.save={save() catch mistake { @advice = mistake.advice }}
+  >
+    <div class="pair">
+      <label>"House name" <input autofocus value={edit @name}/></label>
+      <label>
+        "Currency"
+        <select value={edit @currency}>
+          for choice in Currency.all { <option value={choice.name}>{choice.code()}</option> }
+        </select>
+      </label>
+    </div>
+    if is_new and not store.saved.is_example {
+      <p class="alert warning">
+        "This replaces {store.saved.name}. To keep that, save it to a file first."
+      </p>
+    }
+  </Frame>
+}

@@ -1,0 +1,42 @@
+import test_tabs { css, open_tab }
+import ../rules/helpers { ana, april_bill, everyone, house_with }
+import ./page_helpers { open_april, open_busy_april, totals }
+
+with test_tabs
+
+test "a house that's saved to a file opens in another browser" {
+  tab = open_busy_april()
+  tab.click("More")
+  tab.click("Save to a file")
+  file = tab.downloads()[0]
+  other = open_tab("/", browser: "laptop")
+  other.add_file(file.name, "application/json", file.body)
+  other.type(css("input[type=file]"), "Test house.json")
+  other.click("Open")
+  expect totals(other) == ["$170.00", "$125.00", "$95.00"]
+}
+
+test "a file that isn't a house changes nothing" {
+  tab = open_tab("/")
+  tab.add_file("notes.json", "application/json", `{"name": "Notes"}`)
+  tab.type(css("input[type=file]"), "notes.json")
+  expect tab.is_visible("That file isn’t a house saved from this page.") and tab.is_disabled("Undo")
+}
+
+test "the summary has each share, and who pays whom" {
+  tab = open_april(house_with(everyone(), bills: [april_bill(:rent, 100, paid_by: ana)]))
+  tab.click("More")
+  tab.click("Copy a summary for the group chat")
+  expect tab.copied() == """
+    Test house
+
+    April rent, Apr 1 – Apr 30: $100.00
+    Ana $50.00
+    Ben $30.00
+    Cy $20.00
+
+    To settle all bills so far:
+    Ben pays Ana $30.00
+    Cy pays Ana $20.00
+    """
+}

@@ -1,0 +1,31 @@
+// What someone should know before they go on, if anything.
+import ../state/editor
+import ../state/store
+
+pub view Notice() {
+  if store.has_failed {
+    <p class="notice urgent" role="alert">
+      "This browser couldn’t store your latest changes. Save the house to a file before you leave."
+    </p>
+  } else if store.is_unreadable {
+    <p class="notice" role="alert">
+      "The house that was saved in this browser can’t be read, so this is the example. If you saved it to a file, open that."
+    </p>
+  } else if store.saved.is_example {
+    <p class="notice">
+      <span>
+        <strong>"This is an example house. "</strong>
+        "Drag the edge of any bar, and watch everyone’s share follow."
+      </span>
+      <button class="link" on.click={editor.open(:new_house)}>"Start your own"</button>
+    </p>
+  } else if store.saved.people.is_empty() {
+    <p class="notice">
+      <span>
+        <strong>"Who lives here? "</strong>
+        "Add each housemate, then draw their trips and add your bills. It all stays in this browser."
+      </span>
+      <button class="link" on.click={editor.open(:newcomer)}>"Add the first housemate"</button>
+    </p>
+  }
+}
