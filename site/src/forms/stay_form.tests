@@ -1,5 +1,6 @@
 import test_tabs { css, role }
-import ../views/page_helpers { days_under, drag_to, open_busy_april, totals }
+import ../rules/helpers { ana, house_with, trip }
+import ../views/page_helpers { days_under, drag_to, open_april, open_busy_april, totals }
 
 with test_tabs
 
@@ -50,4 +51,11 @@ test "changing rooms midmonth moves the rent from that day" {
   expect tab.is_visible("Cy in Small, Jan 1 – Apr 15")
     and tab.is_visible("Cy in Large, from Apr 16")
   expect totals(tab) == ["$142.50", "$135.00", "$112.50"]
+}
+
+test "a trip of one night, which is narrower than its grips, can still be clicked" {
+  tab = open_april(house_with([trip(ana, "04-10", "04-10")]))
+  tab.click("3 months")
+  tab.click(css(".grip-end"))
+  expect tab.value("Last night") == "2027-04-10"
 }

@@ -20,7 +20,8 @@ pub view Placed(span: Span, frame: Span, children: view() = view() {}, ...div) {
   </div>
 }
 
-// A stay or a bill, which can be dragged whole or by either edge.
+// A stay or a bill, which can be dragged whole or by either edge. A short one is all edges, so a
+// click counts there too.
 pub view Bar(item: Id, name: Str, span: Span, lane: Int, on.pick, children: view(), ...button) {
   live description = "{name}, {span_text(span)}"
   live is_cut_at_start = span.first < viewport.days.first
@@ -33,6 +34,7 @@ pub view Bar(item: Id, name: Str, span: Span, lane: Int, on.pick, children: view
     class="in-lane"
     class.held={@is_held}
     style.--lane={lane}
+    on.click={if event.click_count == 0 or not dragging.has_moved { on.pick() }}
   >
     <button
       type="button"
@@ -43,7 +45,6 @@ pub view Bar(item: Id, name: Str, span: Span, lane: Int, on.pick, children: view
       data-tip={@description}
       on.pointerdown={dragging.begin(event, item, span, :whole)}
       on.pointermove={dragging.follow(event)}
-      on.click={if event.click_count == 0 or not dragging.has_moved { on.pick() }}
       on.keydown={nudge(event, item, span)}
       ...
     >
