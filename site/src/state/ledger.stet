@@ -36,10 +36,8 @@ fn is_touched_by_drag(bill: Bill) -> Bool {
 // What a payer is charged for all the bills that are at least partly in view.
 pub fn cents_in_view(payer: Size) -> Int { total_in_view(@splits, payer) }
 
-// How much the drag that's under way has added to that.
-pub fn cents_from_drag(payer: Size) -> Int {
-  cents_in_view(payer) - total_in_view(@saved_splits, payer)
-}
+// The same, as it was before any drag that's under way.
+pub fn saved_cents_in_view(payer: Size) -> Int { total_in_view(@saved_splits, payer) }
 
 fn total_in_view(all: [Split], payer: Size) -> Int {
   all.sum(it => if viewport.shows(it.bill.span) { it.shares[payer].cents } else { 0 })

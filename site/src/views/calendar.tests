@@ -64,3 +64,11 @@ test "the house's rows show how many sleep here, and when a room is empty" {
   expect days_under(tab, css("[aria-label=Large] .vacant")) == (21, 30)
   expect tab.texts(css(".room small")) == ["50%", "30%", "20%"]
 }
+
+test "someone who has left keeps their row for as long as they share a bill in view" {
+  tab = open_tab("/")
+  tab.click("Month")
+  expect tab.texts(css(".housemate .name")) == ["Maya", "Jonas", "Priya", "Theo"]
+  tab.click("Later")
+  expect tab.texts(css(".housemate .name")) == ["Maya", "Priya", "Theo"]
+}

@@ -12,7 +12,15 @@ import ./wording { money, stay_text, stay_title }
 
 pub view HousemateRows() {
   <h3 class="group-title">"Housemates " <small>"and their shares of the bills in view"</small></h3>
-  for payer, person in store.saved.people { <HousemateRow person={person} payer={payer}/> }
+  for payer, person in store.saved.people {
+    if not is_long_gone(person, payer) { <HousemateRow person={person} payer={payer}/> }
+  }
+}
+
+// Those who left before these months, and have no share of their bills, would only be in the way.
+fn is_long_gone(person: Person, payer: Size) -> Bool {
+  last_day = store.saved.stays.filter(it => it.person == person.id).map(it => it.span.last).max()
+  last_day is some(day) and day < viewport.days.first and ledger.saved_cents_in_view(payer) == 0
 }
 
 view HousemateRow(person: Person, payer: Size) {
@@ -48,7 +56,7 @@ view HousemateRow(person: Person, payer: Size) {
 }
 
 view Total(payer: Size) {
-  live difference = ledger.cents_from_drag(payer)
+  live difference = ledger.cents_in_view(payer) - ledger.saved_cents_in_view(payer)
 
   <span class="figures">
     <span class="total">{money(ledger.cents_in_view(payer))}</span>
