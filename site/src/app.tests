@@ -48,3 +48,12 @@ test "a change that the browser has no room for is reported, and is stored with 
   tab.click("Later")
   expect totals(tab) == ["$168.00", "$126.00", "$96.00"]
 }
+
+test "the page fits a phone, where it starts with one month" {
+  tab = open_blank_tab()
+  tab.resize(360, 740)
+  tab.visit("/")
+  expect tab.texts(css(".month")) == ["March"] and not tab.overflows_horizontally(css("html"))
+  tab.tap("Maya in Garden room, from Jan 1")
+  expect not tab.overflows_horizontally(css("dialog"))
+}

@@ -1,6 +1,10 @@
 /* The panels below the calendar. */
 
-.bill-table h2 { margin-bottom: 0.6rem; }
+.bill-table {
+  --background: var(--sheet);
+
+  h2 { margin-bottom: 0.6rem; }
+}
 
 .settling {
   p { margin: 0.15rem 0 0.6rem; font-size: 0.8rem; }

@@ -2,11 +2,23 @@
 
 :root {
   --font-heading: "Iowan Old Style", "Palatino Linotype", Charter, "Bitstream Charter", Georgia, serif;
-  --paper: light-dark(#f6f1e8, #171412);
-  --sheet: light-dark(#fffdf9, #221e1b);
-  --rule: light-dark(#e7dfd2, #39332e);
-  --highlight: light-dark(#e0a03026, #e0a0301f);
+  --paper: #f6f1e8;
+  --sheet: #fffdf9;
+  --rule: #e7dfd2;
+  --strong-rule: #c9bba5;
+  --weekend: #8a6d3b0d;
+  --highlight: #e0a03026;
   --ink-on-color: #241d17;
+}
+
+@media screen and (prefers-color-scheme: dark) {
+  :root {
+    --paper: #171412;
+    --sheet: #221e1b;
+    --rule: #3d3630;
+    --strong-rule: #5a5048;
+    --weekend: #ffffff06;
+  }
 }
 
 html, body { background: var(--paper); }
@@ -43,6 +55,7 @@ html, body { background: var(--paper); }
   margin: auto;
   padding: 0 1.25rem 2.5rem;
   font-variant-numeric: tabular-nums;
+  print-color-adjust: exact;
 }
 
 .top-bar {
@@ -52,6 +65,7 @@ html, body { background: var(--paper); }
   gap: 0.5rem 0.75rem;
   padding: 0.8rem 0;
 
+  .adders button:not(.primary, :hover) { background: var(--sheet); box-shadow: inset 0 0 0 1px var(--rule); }
   .tools { --gap: 0; }
   hgroup { display: block; flex: 1; min-width: 10rem; }
   h1 { font-size: 1.35rem; line-height: 1.15; }
@@ -84,7 +98,7 @@ main {
   border-radius: 14px;
   background: var(--sheet);
 
-  h2 { font: 700 1.25rem var(--font-heading); }
+  h2 { margin: 0; font: 700 1.25rem var(--font-heading); }
 }
 
 @media (width <= 1050px) {
@@ -93,4 +107,9 @@ main {
 
 @media (width <= 700px) {
   .app { padding-inline: 0.6rem; }
+  .top-bar { column-gap: 0.5rem; }
+  .top-bar img { display: none; }
+  .top-bar h1 { font-size: 1.05rem; }
+  .adders { flex: 1 0 100%; }
+  .adders button { flex: auto; padding-inline: 0.5rem; }
 }

@@ -16,7 +16,7 @@ test "a new bill is split and shown, even if it's for another month" {
   tab.type("Paid by", "Ben")
   tab.double_click("Save")
   expect tab.texts(css(".month")) == ["May"] and tab.count(css(".bill")) == 1
-  expect tab.texts(css(".summary")) == ["May 3 – May 9 · 7 days · by tenancy · paid by Ben"]
+  expect tab.texts(css(".summary")) == ["May 3 – May 9 · 7 days Divided by tenancy · paid by Ben"]
   expect tab.texts(css(".shares li")) == ["Ana $33.34", "Ben $33.33", "Cy $33.33", "Total $100.00"]
 }
 

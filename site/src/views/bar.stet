@@ -32,6 +32,7 @@ pub view Bar(item: Id, name: Str, span: Span, lane: Int, on.pick, children: view
     span={span}
     frame={viewport.days}
     class="in-lane"
+    role="presentation"
     class.held={@is_held}
     style.--lane={lane}
     on.click={if event.click_count == 0 or not dragging.has_moved { on.pick() }}

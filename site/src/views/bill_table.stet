@@ -38,7 +38,13 @@ pub view BillTable() {
 
   <section class="panel bill-table">
     <h2>"All bills"</h2>
-    <data_table.Table table={@table} label="All bills" empty="There are no bills yet.">
+    <data_table.Table
+      table={@table}
+      label="All bills"
+      cards={false}
+      class="pin-first"
+      empty="There are no bills yet."
+    >
       view cell(line, field) {
         match field {
           "name" => <button class="link" on.click={show(line)}>{line.name}</button>

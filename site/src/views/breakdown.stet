@@ -43,7 +43,9 @@ view Heading(split: Split) {
     </button>
   </header>
   <p class="muted summary">
-    "{span_text(bill.span)} · {day_count(bill.span)} · by {bill.kind.follows}"
+    "{span_text(bill.span)} · {day_count(bill.span)}"
+    <br/>
+    "Divided by {bill.kind.follows}"
     if bill.paid_by is some(person) { " · paid by {person_name(person)}" }
   </p>
 }

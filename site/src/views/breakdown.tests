@@ -9,7 +9,8 @@ with test_tabs
 test "a usage bill is broken down by who was home" {
   stays = everyone() + [trip(ana, "04-01", "04-10"), guest(ben, "04-21", "05-09")]
   tab = open_april(house_with(stays, bills: [april_bill(:usage, 360, paid_by: cy)]))
-  expect tab.texts(css(".summary")) == ["Apr 1 – Apr 30 · 30 days · by nights at home · paid by Cy"]
+  expect tab.texts(css(".summary"))
+    == ["Apr 1 – Apr 30 · 30 days Divided by nights at home · paid by Cy"]
   expect tab.texts(css(".shares li"))
     == ["Ana $70.00", "Ben $160.00", "Cy $130.00", "Total $360.00"]
   expect tab.texts(css(".who")) == [

@@ -28,7 +28,8 @@ view SleepersRow() {
     <div class="track">
       for i, stretch in @nights key i {
         count = sleepers(stretch).sum()
-        description = "{count} sleeping here, {span_text(stretch.span)}"
+        description =
+          "{if count == 0 { "Nobody" } else { "{count}" }} sleeping here, {span_text(stretch.span)}"
         <Placed
           span={stretch.span}
           frame={viewport.days}
