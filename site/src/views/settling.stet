@@ -22,7 +22,7 @@ pub view Settling() {
           <button
             class="small"
             aria-label="Mark paid: {transfer_text(transfer)}"
-            on.click={if is_single(event) { mark_paid(transfer) }}
+            on.click={mark_paid(transfer)}
           >
             "Mark paid"
           </button>
@@ -44,7 +44,7 @@ view Repayments() {
         <button
           class="ghost icon small"
           aria-label="Delete: {text}"
-          on.click={if is_single(event) { store.apply(:remove(repayment.id)) }}
+          on.click={store.apply(:remove(repayment.id))}
         >
           <Icon name={icons.x}/>
         </button>
@@ -52,9 +52,6 @@ view Repayments() {
     }
   </ul>
 }
-
-// The second half of a double click would land on the row that has moved up.
-fn is_single(click: PointerEvent) -> Bool { click.click_count <= 1 }
 
 pub fn transfer_text(transfer: Transfer) -> Text {
   "{payer_name(transfer.from)} pays {payer_name(transfer.to)}"
