@@ -57,3 +57,8 @@ test "the page fits a phone, where it starts with one month" {
   tab.tap("Maya in Garden room, from Jan 1")
   expect not tab.overflows_horizontally(css("dialog"))
 }
+
+test "the page survives someone clicking and typing at random" {
+  set_time_limit(240s)
+  open_tab("/").run_random_steps(60)
+}

@@ -53,9 +53,17 @@ pub spec fn has_stay(house: House, kind: StayKind, person: Id, day: Day) -> Bool
   }
 }
 
+pub spec fn holds(house: House, person: Id, room: Id, day: Day) -> Bool {
+  any stay in house.stays {
+    stay.room == room and stay.person == person and stay.span.first <= day <= stay.span.last
+  }
+}
+
 pub spec fn describes(it: Presence, house: House, kind: BillKind, person: Id, day: Day) -> Bool {
   guests = stays_on(house, :guest, day).count(stay => stay.person == person)
   it.is_tenant == has_stay(house, :tenancy, person, day)
     and it.is_away == (kind == :usage and it.is_tenant and has_stay(house, :trip, person, day))
     and it.guests == (if kind == :usage { guests } else { 0 })
+    and (it.is_tenant or it.rooms.is_empty())
+    and (kind != :rent or every room: Id { it.rooms.has(room) == holds(house, person, room, day) })
 }
