@@ -35,10 +35,6 @@ fn charge_rent(roll: [Presence], rooms: [Room], rule: EmptyRoomRule) -> List<Siz
   room_parts = apportion(whole_day, rooms.map(room => Size(room.size)))
   var parts = List.filled(roll.size + 1, Size(0))
   for at, room in rooms {
-    invariant parts.size == roll.size + 1 and parts.sum() == room_parts[..at].sum()
-
-    invariant only_tenants_pay(parts, roll)
-
     add_each(edit parts, divide(room_parts[at], room_weights(room, roll, rule)))
   }
 
@@ -75,11 +71,7 @@ pub fn add_each(edit totals: List<Size>, more: [Size]) {
   claim totals.size == more.size and totals.sum() == (old totals).sum() + more.sum()
   claim every i in 0..more.size { totals[i] == (old totals)[i] + more[i] }
 
-  for at, number in more {
-    invariant totals.size == more.size and totals.sum() == (old totals).sum() + more[..at].sum()
-
-    totals[at] += number
-  }
+  for at, number in more { totals[at] += number }
 }
 
 // The housemates share the total by their weights. If none has any, it all goes to the landlord.

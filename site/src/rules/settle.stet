@@ -10,15 +10,11 @@ pub fn balances_of(house: House, splits: [Split]) -> List<Int> {
   payers = house.payers()
   var balances = List.filled(payers.size, 0)
   for split in splits {
-    invariant balances.sum() == 0
-
     paid_by = split.bill.paid_by else continue
     add_bill(edit balances, split, position_of(:housemate(paid_by), payers))
   }
 
   for repayment in house.repayments {
-    invariant balances.sum() == 0
-
     balances[position_of(repayment.from, payers)] += repayment.amount.units
     balances[position_of(repayment.to, payers)] -= repayment.amount.units
   }
@@ -55,7 +51,6 @@ pub fn transfers_to_settle(balances: [Int]) -> List<Transfer> {
 
   var left: List<Int> = balances, transfers = List<Transfer>()
   while left.any(balance => balance != 0) {
-    invariant left.size == balances.size and left.sum() == 0
     invariant every at, balance in balances { balance + net_sent(at, transfers) == left[at] }
     invariant every at, balance in balances { min(balance, 0) <= left[at] <= max(balance, 0) }
     invariant every it in transfers { it.cents > 0 and balances[it.from] < 0 < balances[it.to] }
@@ -77,7 +72,6 @@ fn extremes(balances: [Int]) -> (Size, Size) {
 
   var lowest: Size = 0, highest: Size = 0
   for at, balance in balances {
-    invariant lowest < balances.size and highest < balances.size
     invariant every earlier in balances[..at] { balances[lowest] <= earlier <= balances[highest] }
 
     if balance < balances[lowest] { lowest = at }

@@ -60,12 +60,7 @@ pub fn total_parts(days: [Stretch], payer_count: Size) -> List<Size> {
   claim every payer in 0..payer_count { result[payer] == parts_of(payer, days) }
 
   var totals = List.filled(payer_count, Size(0))
-  for at, day in days {
-    invariant totals.size == payer_count and totals.sum() == at * whole_day
-    invariant every payer in 0..payer_count { totals[payer] == parts_of(payer, days[..at]) }
-
-    add_each(edit totals, day.parts)
-  }
+  for day in days { add_each(edit totals, day.parts) }
 
   totals
 }

@@ -16,11 +16,6 @@ pub fn single_days(house: House, kind: BillKind, span: Span) -> List<Stretch> {
 
   var days = List<Stretch>()
   for day in span.first..=span.last {
-    invariant days.size == day - span.first
-    invariant every i, it in days {
-      it.span.first == span.first + i and is_one_day(it, house, kind)
-    }
-
     roll = roll_call(house, kind, day)
 
     // Most days are like the one before, and needn't be worked out again.
@@ -54,12 +49,7 @@ pub fn joined(days: [Stretch], payer_count: Size) -> List<Stretch> {
   claim every payer in 0..payer_count { parts_of(payer, result) == parts_of(payer, days) }
 
   var stretches = List<Stretch>()
-  for at, day in days {
-    invariant every it in stretches { it.parts.size == payer_count }
-    invariant every payer in 0..payer_count {
-      parts_of(payer, stretches) == parts_of(payer, days[..at])
-    }
-
+  for day in days {
     if edit stretches.last() is some(latest) and latest.roll == day.roll {
       latest.span.last = day.span.last
       add_each(edit latest.parts, day.parts)

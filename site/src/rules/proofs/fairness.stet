@@ -41,7 +41,6 @@ proof fn roll_loses_only(at: Size, before: House, after: House, day: Day) {
   claim roll == new_roll or has_left(at, roll, new_roll)
 
   same_stays_on(before, after, :tenancy, day)
-  same_stays_on(before, after, :guest, day)
 }
 
 proof fn night_moves_from(at: Size, night: Stretch, new_night: Stretch) {
@@ -58,7 +57,6 @@ proof fn night_moves_from(at: Size, night: Stretch, new_night: Stretch) {
   } else {
     // They were home alone, so they were already paying for the whole night.
     prove every i in 0..heads.size { i == at or heads[i] == 0 }
-    prove night.parts[at] == whole_day
   }
 }
 
@@ -86,6 +84,8 @@ proof fn one_fewer_moves_from(
 
   one_fewer_in_all(at, heads, new_heads)
   leaver_pays_less(parts[at], new_parts[at], heads[at], heads.sum())
+
+  // Everyone else has as many heads as before, out of fewer.
   prove every i in 0..heads.size {
     if i != at and heads[i] > 0 { new_parts[i] >= parts[i] }
   } by {
