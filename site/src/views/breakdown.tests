@@ -2,7 +2,7 @@ import test_tabs { css }
 import ../rules/helpers {
   ana, april_bill, ben, cy, everyone, guest, house_with, large, medium, small, tenancy, trip,
 }
-import ./page_helpers { days_under, open_april }
+import ./page_helpers { days_under, open_april, whole }
 
 with test_tabs
 
@@ -24,6 +24,8 @@ test "a usage bill is broken down by who was home" {
     "Ana $30.00 Ben $60.00 Cy $30.00",
   ]
   expect tab.count(css(".rule")) == 0
+  widths = tab.bounding_boxes(css(".shares .band")).map(box => box.width)
+  expect widths.map(width => whole(70.0 * width / widths[0])) == [70, 160, 130]
 }
 
 test "days when the house is empty are charged, and say by which rule" {

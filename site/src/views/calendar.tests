@@ -1,4 +1,4 @@
-import test_tabs { css, open_tab, role }
+import test_tabs { css, open_tab, role, wait }
 import ../rules/helpers { ana, april_bill, ben, everyone, guest, house_with, large, tenancy, trip }
 import ./page_helpers { days_under, open_april, whole }
 
@@ -59,6 +59,8 @@ test "the house's rows show how many sleep here, and when a room is empty" {
   stays = [tenancy(ana, large, last: "04-20"), guest(ana, "04-05", "04-09")]
   tab = open_april(house_with(stays))
   expect days_under(tab, role(:img, "2 sleeping here, Apr 5 – Apr 9")) == (5, 9)
+  heights = tab.bounding_boxes(css(".heads")).map(box => box.height)
+  expect heights.map(height => whole(10.0 * height / heights[0])) == [10, 20, 10]
   expect days_under(tab, css(".sleepers .vacant")) == (21, 30)
   expect days_under(tab, css("[aria-label=Large] .color-0")) == (1, 20)
   expect days_under(tab, css("[aria-label=Large] .vacant")) == (21, 30)
@@ -71,4 +73,16 @@ test "someone who has left keeps their row for as long as they share a bill in v
   expect tab.texts(css(".housemate .name")) == ["Maya", "Jonas", "Priya", "Theo"]
   tab.click("Later")
   expect tab.texts(css(".housemate .name")) == ["Maya", "Priya", "Theo"]
+}
+
+test "weekends are shaded, and the line for today moves with the date" {
+  set_time_limit(120s)
+  tab = open_april(house_with([]))
+  expect days_under(tab, css(".weekend:first-child")) == (3, 3) and tab.count(css(".weekend")) == 8
+  tab.click("Today")
+  for date in ["1", "2"] {
+    number = tab.bounding_box(css(".day-number", text: date))
+    expect whole(tab.bounding_box(css(".today")).x - number.x) == 0
+    wait(16h)
+  }
 }

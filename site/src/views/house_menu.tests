@@ -40,3 +40,15 @@ test "the summary has each share, and who pays whom" {
     Cy pays Ana $20.00
     """
 }
+
+test "renaming the example makes it one's own, in the chosen currency" {
+  tab = open_tab("/")
+  expect tab.has_text(css(".notice"), "example")
+  tab.click("More")
+  tab.click("Name and currency…")
+  tab.type("House name", "The Burrow")
+  tab.type("Currency", "GBP")
+  tab.click("Save")
+  expect tab.is_visible("The Burrow") and tab.count(css(".notice")) == 0
+  expect tab.texts(css(".shares .sum")) == ["Total £312.47"]
+}

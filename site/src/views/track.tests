@@ -1,5 +1,6 @@
 import test_tabs { BrowserTab, css }
-import ./page_helpers { days_under, open_busy_april, point_at_day, totals }
+import ../rules/helpers { ana, house_with, large, tenancy }
+import ./page_helpers { days_under, open_april, open_busy_april, point_at_day, totals }
 
 with test_tabs
 
@@ -19,6 +20,14 @@ test "drawing across a housemate's row, even backward, adds a trip" {
   tab.press("enter")
   expect tab.is_visible("Ben away, Apr 21 – Apr 30")
   expect totals(tab) == ["$175.00", "$115.00", "$100.00"]
+}
+
+test "drawing for someone who doesn't live here adds a tenancy, in a free room" {
+  tab = open_april(house_with([tenancy(ana, large)]))
+  draw(tab, "Ben", 4, 18)
+  tab.pointer_up()
+  tab.click("Save")
+  expect tab.is_visible("Ben in Medium, Apr 4 – Apr 18")
 }
 
 test "drawing across a row of bills adds one of that kind" {
