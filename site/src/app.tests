@@ -1,4 +1,4 @@
-import test_tabs { css, open_blank_tab, open_tab }
+import test_tabs { becomes_true, css, open_blank_tab, open_tab }
 import ./views/page_helpers { open_busy_april, totals }
 
 with test_tabs
@@ -56,6 +56,14 @@ test "the page fits a phone, where it starts with one month" {
   expect tab.texts(css(".month")) == ["March"] and not tab.overflows_horizontally(css("html"))
   tab.tap("Maya in Garden room, from Jan 1")
   expect not tab.overflows_horizontally(css("dialog"))
+}
+
+test "on a phone, tapping a bill brings its shares into sight" {
+  tab = open_blank_tab()
+  tab.resize(360, 740)
+  tab.visit("/")
+  tab.tap("Rent, $2,100.00, Mar 1 – Mar 31")
+  expect becomes_true(2s, () => tab.bounding_box(css(".shares .sum")).y < 740.0)
 }
 
 test "the page survives someone clicking and typing at random" {

@@ -1,6 +1,7 @@
 // A row for each kind of bill. Each bar is colored by who pays for each of its days, so the area of
 // someone's color is their share.
-import ../rules/house { BillKind }
+import page { Window }
+import ../rules/house { BillKind, Id }
 import ../rules/lanes { lane_count, lanes_for }
 import ../rules/split { Split }
 import ../state/editor
@@ -48,7 +49,7 @@ view BillBar(split: Split, lane: Int) {
     lane={lane}
     class="bill"
     aria-pressed={selection.split?.bill.id == @bill.id}
-    on.pick={selection.choose(@bill.id)}
+    on.pick={show_breakdown(@bill.id)}
   >
     <span class="bar-title">
       <span>{@bill.name} " " <span class="amount">{@amount}</span></span>
@@ -59,4 +60,10 @@ view BillBar(split: Split, lane: Int) {
       }
     </span>
   </Bar>
+}
+
+// In a narrow window the breakdown is below the calendar, where it may be out of sight.
+fn show_breakdown(bill: Id) {
+  selection.choose(bill)
+  if Window.matches_media("(width <= 1050px)") { Window.scroll_into_view("shares") }
 }

@@ -53,7 +53,7 @@ view Heading(split: Split) {
 view Shares(split: Split) {
   live largest = split.cents().max() else 0
 
-  <ul class="shares">
+  <ul id="shares" class="shares">
     for payer, share in split.shares key payer {
       if share.cents == 0 { continue }
       <li class="color-{payer_color(payer)}">
