@@ -11,7 +11,9 @@ const attic: Id = 6
 const box_room: Id = 7
 
 pub fn example_house(today: Day) -> House {
-  months = [month_of(today, offset: -2), month_of(today, offset: -1), month_of(today)]
+  // A device whose clock has been reset may be in the calendar's first month.
+  start = month_of(today, offset: -2).first
+  months = [month_of(start), month_of(start, offset: 1), month_of(start, offset: 2)]
   House {
     name: "14 Alder Road",
     people: [
@@ -104,5 +106,7 @@ fn bill(id: Id, kind: BillKind, name: Str, amount: Amount, span: Span, paid_by: 
 }
 
 test "the example is sound, whatever today is" (today: Day) {
-  if today >= month_of(earliest_day, offset: 2).first { expect example_house(today).is_sound() }
+  expect example_house(today).is_sound()
 }
+
+expect example_house(earliest_day).is_sound()
