@@ -1,20 +1,46 @@
 // Who owes whom. Balances are in cents, in the order of `House.payers`, and are above zero for
 // those who are owed.
-import ./house { House, Payer }
+import ./house { House, Payer, Repayment }
 import ./split { Split }
 
 pub fn balances_of(house: House, splits: [Split]) -> List<Int> {
   // Every cent that's owed is owed to someone.
   claim result.sum() == 0
 
+  // Each is owed what they've laid out, less their shares and what's been paid back to them.
+  claim result.size == house.people.size + 1
+  claim if house.payers().all_distinct(it => it) {
+    every at, payer in house.payers() {
+      result[at]
+        == bills_paid(payer, splits)
+          - shares_charged(at, splits)
+          + repaid_by(payer, house.repayments)
+          - repaid_to(payer, house.repayments)
+    }
+  }
+
   payers = house.payers()
   var balances = List.filled(payers.size, 0)
-  for split in splits {
+  for done, split in splits {
+    invariant if payers.all_distinct(it => it) {
+      every at, payer in payers {
+        balances[at] == bills_paid(payer, splits[..done]) - shares_charged(at, splits[..done])
+      }
+    }
+
     paid_by = split.bill.paid_by else continue
     add_bill(edit balances, split, position_of(:housemate(paid_by), payers))
   }
 
-  for repayment in house.repayments {
+  spec billed = balances
+  for done, repayment in house.repayments {
+    invariant if payers.all_distinct(it => it) {
+      every at, payer in payers {
+        repaid = house.repayments[..done]
+        balances[at] == billed[at] + repaid_by(payer, repaid) - repaid_to(payer, repaid)
+      }
+    }
+
     balances[position_of(repayment.from, payers)] += repayment.amount.units
     balances[position_of(repayment.to, payers)] -= repayment.amount.units
   }
@@ -22,8 +48,43 @@ pub fn balances_of(house: House, splits: [Split]) -> List<Int> {
   balances
 }
 
+// The page only opens and saves sound houses, so the claim above covers all that it shows.
+pub proof fn sound_payers_are_distinct(house: House) {
+  require house.is_sound()
+  claim house.payers().all_distinct(it => it)
+}
+
+pub spec fn bills_paid(payer: Payer, splits: [Split]) -> Int {
+  splits.sum(it => if payer is :housemate(id) and it.bill.paid_by == id {
+    it.bill.amount.units
+  } else {
+    0
+  })
+}
+
+// Everyone pays their own share of a bill that no one housemate paid, so it isn't counted.
+pub spec fn shares_charged(at: Int, splits: [Split]) -> Int {
+  splits.sum(it => if it.bill.paid_by is not none and it.shares.get(at) is some(share) {
+    share.cents
+  } else {
+    0
+  })
+}
+
+pub spec fn repaid_by(payer: Payer, repayments: [Repayment]) -> Int {
+  repayments.sum(it => if it.from == payer { it.amount.units } else { 0 })
+}
+
+pub spec fn repaid_to(payer: Payer, repayments: [Repayment]) -> Int {
+  repayments.sum(it => if it.to == payer { it.amount.units } else { 0 })
+}
+
 fn add_bill(edit balances: List<Int>, split: Split, paid_by: Size) {
-  claim balances.sum() == (old balances).sum()
+  claim balances.size == (old balances).size and balances.sum() == (old balances).sum()
+  claim every at, balance in old balances {
+    paid = if at == paid_by { split.bill.amount.units } else { 0 }
+    balances[at] == balance + paid - (split.shares.get(at)?.cents else 0)
+  }
 
   balances[paid_by] += split.bill.amount.units
   for at, share in split.shares {

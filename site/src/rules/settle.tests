@@ -1,5 +1,7 @@
-import ./helpers { ana, april_bill, ben, cy, day, everyone, house_with, large, tenancy }
-import ./house { Repayment }
+import ./helpers {
+  Sketch, Third, ana, april_bill, ben, cy, day, everyone, house_with, large, tenancy,
+}
+import ./house { Amount, BillKind, Id, Money, unsaved }
 import ./split { split }
 
 fn balances_in(house: House) -> List<Int> {
@@ -29,6 +31,29 @@ test "the landlord owes for the days before anyone moved in" {
   house =
     house_with([tenancy(ana, large, first: "04-11")], bills: [april_bill(:usage, 90, paid_by: ana)])
   expect balances_in(house) == [3000, 0, 0, -3000]
+}
+
+test "each transfer that's recorded as repaid counts toward settling, and the last leaves all even" (
+  sketches: List<Sketch>,
+  paid: List<(BillKind, Amount, Third)>,
+) {
+  bills = paid.map(((kind, amount, person)) => april_bill(kind, amount, paid_by: Id(ana + person)))
+  var house = house_with(sketches.map(it => it.stay()), bills: bills)
+  var owed = balances_in(house).sum(balance => max(balance, 0))
+  for transfer in transfers_to_settle(balances_in(house)) {
+    house.repayments.push(Repayment {
+      id: unsaved,
+      from: house.payers()[transfer.from],
+      to: house.payers()[transfer.to],
+      amount: Money.units(transfer.cents),
+      day: day("05-01"),
+    })
+
+    owed -= transfer.cents
+    expect balances_in(house).sum(balance => max(balance, 0)) == owed
+  }
+
+  expect balances_in(house) == [0, 0, 0, 0]
 }
 
 expect transfers_to_settle([0, 0]) == []
