@@ -1,6 +1,8 @@
 import time { Date }
 import ./days { Day, Span, day_of }
-import ./house { Amount, Bill, BillKind, House, Id, Person, Room, Stay, StayKind, unsaved }
+import ./house {
+  Amount, Bill, BillKind, EmptyRoomRule, House, Id, Person, Room, RoomSize, Stay, StayKind, unsaved,
+}
 
 // Reads "2026-12-31", or "03-01" for a day in 2027.
 pub fn day(text: Str) -> Day {
@@ -73,6 +75,50 @@ pub data Sketch { kind: StayKind, person: Third, room: Third, from: Offset, to: 
 
 pub fn Sketch.stay(self) -> Stay {
   room: Id? = if @kind == :tenancy { Id(large + @room) } else { none }
-  days = Span.between(day("04-01") + @from, day("04-01") + @to)
+  days = around_april(@from, @to)
   Stay { id: unsaved, kind: @kind, person: Id(ana + @person), room, span: days }
+}
+
+// A whole house for a generated test, with up to six housemates and five rooms of any size.
+pub data HouseSketch { rows: List<RowSketch>, sizes: List<RoomSize>, rule: EmptyRoomRule }
+  where rows.size <= 6 and sizes.size <= 5
+
+// One housemate: a room that they hold throughout, their other stays, and a party on April 10.
+pub data RowSketch { room: u8?, stays: List<StaySketch>, party: PartySize } where stays.size <= 4
+pub data StaySketch { kind: StayKind, room: u8, from: Offset, to: Offset }
+pub type PartySize = Int where 0 <= it <= 20
+
+pub fn HouseSketch.house(self, bills: List<Bill> = []) -> House {
+  people = List.filled_by(@rows.size, i => Person { id: Id(1100 + i), name: "Housemate {i}" })
+  rooms =
+    List.filled_by(@sizes.size, i => Room { id: Id(1200 + i), name: "Room {i}", size: @sizes[i] })
+  var stays = List<Stay>()
+  for i, row in @rows { stays += row.stays_of(people[i].id, rooms) }
+
+  House { ..house_with(stays, bills: bills), people, rooms, empty_room_rule: @rule }
+}
+
+fn RowSketch.stays_of(self, person: Id, rooms: [Room]) -> List<Stay> {
+  var stays = List.filled(@party, guest(person, "04-10", "04-10"))
+  if @room is some(room) and not rooms.is_empty() {
+    stays.push(tenancy(person, rooms[room % rooms.size].id))
+  }
+
+  for it in @stays {
+    if it.kind == :tenancy and rooms.is_empty() { continue }
+    room: Id? = if it.kind == :tenancy { rooms[it.room % rooms.size].id } else { none }
+    stays.push(Stay {
+      id: unsaved,
+      kind: it.kind,
+      person,
+      room,
+      span: around_april(it.from, it.to),
+    })
+  }
+
+  stays
+}
+
+pub fn around_april(from: Offset, to: Offset) -> Span {
+  Span.between(day("04-01") + from, day("04-01") + to)
 }

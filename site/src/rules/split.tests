@@ -1,9 +1,9 @@
 import ./days { Day, Span, earliest_day }
 import ./helpers {
-  Sketch, ana, april_bill, ben, cy, everyone, guest, house_with, large, medium, small, span,
+  HouseSketch, ana, april_bill, ben, cy, everyone, guest, house_with, large, medium, small, span,
   tenancy, trip,
 }
-import ./house { Amount, BillKind, EmptyRoomRule, Id, Stay }
+import ./house { Amount, BillKind, Id, Stay }
 
 fn cents(stays: [Stay], bill: Bill) -> List<Size> { split(house_with(stays), bill).cents() }
 
@@ -41,7 +41,9 @@ test "the largest bill can cover the whole calendar" {
 // A plain model of the rules, in floats: who shares which fraction of one day.
 fn model_day(house: House, kind: BillKind, day: Day) -> List<(F64, List<Id>)> {
   stays = house.stays.filter(stay => stay.span.first <= day and day <= stay.span.last)
-  tenants = [ana, ben, cy].filter(id => stays.any(it => it.kind == :tenancy and it.person == id))
+  tenants = house.people
+    .map(it => it.id)
+    .filter(id => stays.any(it => it.kind == :tenancy and it.person == id))
   match kind {
     :standing => [(1.0, tenants)]
     :usage => {
@@ -49,22 +51,30 @@ fn model_day(house: House, kind: BillKind, day: Day) -> List<(F64, List<Id>)> {
       sleepers = home + stays.filter(it => it.kind == :guest).map(it => it.person)
       [(1.0, if sleepers.is_empty() { tenants } else { sleepers })]
     }
+    // With no rooms there are no tenants either, so this goes to the landlord.
+    :rent if house.rooms.is_empty() => [(1.0, tenants)]
     :rent => house.rooms.map(room => {
       holders = tenants.filter(id => stays.any(it => it.room == room.id and it.person == id))
       is_shared = holders.is_empty() and house.empty_room_rule == :tenants_pay
-      (F64(room.size) / 10.0, if is_shared { copy tenants } else { holders })
+      (
+        F64(room.size) / F64(house.rooms.sum(it => it.size)),
+        if is_shared { copy tenants } else { holders },
+      )
     })
   }
 }
 
-// The exact cents for Ana, Ben, Cy and the landlord, for some of a bill's days.
+// The exact cents for each housemate and the landlord, for some of a bill's days.
 fn model(house: House, bill: Bill, days: Span) -> List<F64> {
   daily = F64(bill.amount.units) / F64(bill.span.length())
-  var exact = List.filled(4, 0.0)
+  var exact = List.filled(house.people.size + 1, 0.0)
   for day in days.first..=days.last {
     for (fraction, sharers) in model_day(house, bill.kind, day) {
-      if sharers.is_empty() { exact[3] += daily * fraction }
-      for id in sharers { exact[id - ana] += daily * fraction / F64(sharers.size) }
+      if sharers.is_empty() { exact[house.people.size] += daily * fraction }
+      for id in sharers {
+        payer = house.people.find_where(it => it.id == id) else panic("not a housemate")
+        exact[payer] += daily * fraction / F64(sharers.size)
+      }
     }
   }
 
@@ -72,12 +82,12 @@ fn model(house: House, bill: Bill, days: Span) -> List<F64> {
 }
 
 test "shares are within a cent of a plain model, and their stretches within two" (
-  sketches: List<Sketch>,
+  sketch: HouseSketch,
   kind: BillKind,
   amount: Amount,
-  rule: EmptyRoomRule,
 ) {
-  house = House { ..house_with(sketches.map(it => it.stay())), empty_room_rule: rule }
+  house = sketch.house()
+  expect house.is_sound()
   bill = april_bill(kind, amount)
   divided = split(house, bill)
   for payer, exact in model(house, bill, bill.span) {
