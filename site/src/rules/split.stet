@@ -2,7 +2,7 @@
 import ./apportion { apportion, is_within_one }
 import ./daily { add_each, whole_day }
 import ./house { Bill, House }
-import ./stretches { Stretch, joined, parts_of, single_days }
+import ./stretches { Stretch, covers, days_tell, joined, parts_of, single_days, tells_its_days }
 
 // What one payer is charged for a bill. Its breakdown always adds up to it.
 pub type Share { pub readonly cents: Size, pub readonly by_stretch: List<Size> }
@@ -16,15 +16,22 @@ pub type Split {
 }
   // The shares of every bill add up to the exact cent.
   claim @shares.sum(share => share.cents) == @bill.amount.units
+  // Its stretches have each of its days once.
+  claim covers(@stretches, @bill.span.first, @bill.span.last)
 
 pub fn split(house: House, bill: Bill) -> Split {
   claim result.bill == bill and result.shares.size == house.people.size + 1
+  claim every it in result.stretches { tells_its_days(it, house, bill.kind) }
   claim result.cents()
     == cents_for(bill, single_days(house, bill.kind, bill.span), house.people.size + 1)
 
   payer_count = house.people.size + 1
   days = single_days(house, bill.kind, bill.span)
   stretches = joined(days, payer_count)
+  prove every it in stretches { tells_its_days(it, house, bill.kind) } by {
+    days_tell(it, days, house, bill.kind)
+  }
+
   cents = cents_for(bill, days, payer_count)
   var shares = List<Share>()
   for payer, amount in cents {

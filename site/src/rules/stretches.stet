@@ -44,12 +44,23 @@ pub spec fn is_one_day(it: Stretch, house: House, kind: BillKind) -> Bool {
 
 // Joins the days that follow each other and have the same roll.
 pub fn joined(days: [Stretch], payer_count: Size) -> List<Stretch> {
+  proved require are_single_days(days)
   require every day in days { day.parts.size == payer_count }
+  claim covers(result, days[0].span.first, days[days.size - 1].span.last)
+  claim every it in result { is_made_of(it, days) }
   claim every it in result { it.parts.size == payer_count }
   claim every payer in 0..payer_count { parts_of(payer, result) == parts_of(payer, days) }
 
   var stretches = List<Stretch>()
-  for day in days {
+  for done, day in days {
+    invariant if done == 0 {
+      stretches.is_empty()
+    } else {
+      covers(stretches, days[0].span.first, days[done - 1].span.last)
+    }
+
+    invariant every it in stretches { is_made_of(it, days) }
+
     if edit stretches.last() is some(latest) and latest.roll == day.roll {
       latest.span.last = day.span.last
       add_each(edit latest.parts, day.parts)
@@ -61,10 +72,82 @@ pub fn joined(days: [Stretch], payer_count: Size) -> List<Stretch> {
   stretches
 }
 
+pub spec fn are_single_days(days: [Stretch]) -> Bool {
+  not days.is_empty()
+    and every i, it in days { it.span.first == it.span.last == days[0].span.first + i }
+}
+
+// The stretches run from `first` to `last`, and each begins on the day after the one before it
+// ends.
+pub spec fn covers(stretches: [Stretch], first: Day, last: Day) -> Bool {
+  not stretches.is_empty()
+    and stretches[0].span.first == first
+    and stretches[stretches.size - 1].span.last == last
+    and every i in 1..stretches.size { stretches[i].span.first == stretches[i - 1].span.last + 1 }
+}
+
+// So no day is left out or counted twice, and no other day is counted at all.
+pub proof fn each_day_is_covered_once(stretches: [Stretch], first: Day, last: Day, day: Day) {
+  require covers(stretches, first, last)
+  claim first <= last
+  claim stretches.count(it => it.span.has(day)) == if first <= day <= last { 1 } else { 0 }
+
+  if stretches.size > 1 {
+    each_day_is_covered_once(
+      stretches[..stretches.size - 1],
+      first,
+      stretches[stretches.size - 2].span.last,
+      day,
+    )
+  }
+}
+
+// Each day of the stretch is one of these single days, and has the stretch's roll.
+pub spec fn is_made_of(stretch: Stretch, days: [Stretch]) -> Bool {
+  not days.is_empty()
+    and days[0].span.first <= stretch.span.first
+    and stretch.span.last < days[0].span.first + days.size
+    and every day in days {
+      if stretch.span.has(day.span.first) { day.roll == stretch.roll }
+    }
+}
+
 pub spec fn parts_of(payer: Int, stretches: [Stretch]) -> Int {
   stretches.sum(it => it.parts.get(payer) else 0)
 }
 
 pub fn stretches_of(house: House, kind: BillKind, span: Span) -> List<Stretch> {
-  joined(single_days(house, kind, span), house.people.size + 1)
+  claim covers(result, span.first, span.last)
+  claim every it in result { tells_its_days(it, house, kind) }
+
+  days = single_days(house, kind, span)
+  stretches = joined(days, house.people.size + 1)
+  prove every it in stretches { tells_its_days(it, house, kind) } by {
+    days_tell(it, days, house, kind)
+  }
+
+  stretches
+}
+
+// The stretch's roll is that of every one of its days.
+pub spec fn tells_its_days(stretch: Stretch, house: House, kind: BillKind) -> Bool {
+  every day: Day {
+    if stretch.span.has(day) {
+      roll_call(house, kind, day) returns _ and stretch.roll == roll_call(house, kind, day)
+    }
+  }
+}
+
+pub proof fn days_tell(stretch: Stretch, days: [Stretch], house: House, kind: BillKind) {
+  require are_single_days(days) and is_made_of(stretch, days)
+  require every it in days { is_one_day(it, house, kind) }
+  claim tells_its_days(stretch, house, kind)
+
+  prove every day: Day {
+    if stretch.span.has(day) {
+      roll_call(house, kind, day) returns _ and stretch.roll == roll_call(house, kind, day)
+    }
+  } by {
+    prove days[day - days[0].span.first].span.first == day
+  }
 }
