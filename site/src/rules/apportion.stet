@@ -1,75 +1,89 @@
 // Divides a whole number in proportion to some weights, so that nothing is lost to rounding.
+import big { Integer, Nat }
+import ./exact { nat, sum_of, values }
 
 // Each share is rounded down, and the units that are left go one at a time to whoever is furthest
 // below their exact share. The earlier of two that tie goes first.
-pub fn apportion(total: Size, weights: [Size]) -> List<Size> {
-  require weights.sum() > 0
-  claim result.size == weights.size and result.sum() == total
-  claim is_within_one(result, total, weights)
-  claim is_even_handed(result, total, weights)
-  claim every i in 0..weights.size {
-    if weights[i] == 0 { result[i] == 0 }
-  }
+pub fn apportion(total: Size, weights: [Nat]) -> List<Size> {
+  require weights.any(weight => not weight.is_zero())
+  claim is_apportioned(result, total, values(weights))
 
-  whole = weights.sum()
-  var shares = List<Size>(), shortfalls = List<Int>()
+  whole = sum_of(weights)
+  spec (exact, one) = (values(weights), whole.value())
+  prove one > 0
+  var shares = List<Size>(), shortfalls = List<Integer>()
   for at, weight in weights {
     invariant shares.size == at and shortfalls.size == at
-    invariant shortfalls.sum() == total * weights[..at].sum() - shares.sum() * whole
-    invariant every i in 0..at { shortfalls[i] == shortfall(shares, total, weights, i) }
-    invariant every i in 0..at { 0 <= shortfalls[i] < whole }
+    invariant shortfalls.sum(it => it.value()) == total * exact[..at].sum() - shares.sum() * one
+    invariant every i in 0..at { shortfalls[i].value() == shortfall(shares, total, exact, i) }
+    invariant every i in 0..at { 0 <= shortfalls[i].value() < one }
 
-    exact = i128(total) * weight
-    shares.push(Size(exact / whole))
-    shortfalls.push(Int(exact % whole))
+    division = weight.mul(nat(total)).div_rem(whole) else never
+    shares.push(Size(division.quotient.to_u64() else panic("a share is no more than the total")))
+    shortfalls.push(division.remainder.to_integer())
   }
 
   while shares.sum() < total {
     invariant shares.size == weights.size and shortfalls.size == weights.size
-    invariant shares.sum() <= total and shortfalls.sum() == (total - shares.sum()) * whole
-    invariant every i in 0..weights.size { shortfalls[i] == shortfall(shares, total, weights, i) }
-    invariant every i in 0..weights.size { -whole < shortfalls[i] < whole }
+    invariant shares.sum() <= total
+      and shortfalls.sum(it => it.value()) == (total - shares.sum()) * one
+    invariant every i in 0..weights.size {
+      shortfalls[i].value() == shortfall(shares, total, exact, i)
+    }
+
+    invariant every i in 0..weights.size { -one < shortfalls[i].value() < one }
     invariant every i, a in shortfalls {
-      every j, b in shortfalls { a - b < whole or (a - b == whole and j < i) }
+      every j, b in shortfalls {
+        a.value() - b.value() < one or (a.value() - b.value() == one and j < i)
+      }
     }
 
     next = position_of_largest(shortfalls)
-    prove shortfalls[next] > 0
+    prove shortfalls[next].value() > 0
     shares[next] += 1
-    shortfalls[next] -= whole
+    shortfalls[next] = shortfalls[next].sub((copy whole).to_integer())
   }
 
   shares
 }
 
-fn position_of_largest(numbers: [Int]) -> Size {
+fn position_of_largest(numbers: [Integer]) -> Size {
   require not numbers.is_empty()
   claim result < numbers.size
   claim every i, number in numbers {
-    number < numbers[result] or (number == numbers[result] and i >= result)
+    largest = numbers[result].value()
+    number.value() < largest or (number.value() == largest and i >= result)
   }
 
   var best: Size = 0
   for i, number in numbers {
-    if number > numbers[best] { best = i }
+    if number.compare(numbers[best]) > 0 { best = i }
   }
 
   best
 }
 
+pub spec fn is_apportioned(shares: [Size], total: Size, weights: [Int]) -> Bool {
+  shares.size == weights.size
+    and shares.sum() == total
+    and is_within_one(shares, total, weights)
+    and is_even_handed(shares, total, weights)
+    and every i, weight in weights { weight != 0 or shares[i] == 0 }
+}
+
 // How far a share is below its exact value, where `weights.sum()` stands for one unit.
-pub spec fn shortfall(shares: [Size], total: Size, weights: [Size], i: Int) -> Int {
+pub spec fn shortfall(shares: [Size], total: Size, weights: [Int], i: Int) -> Int {
   total * weights[i] - shares[i] * weights.sum()
 }
 
-pub spec fn is_within_one(shares: [Size], total: Size, weights: [Size]) -> Bool {
+pub spec fn is_within_one(shares: [Size], total: Size, weights: [Int]) -> Bool {
   every i in 0..weights.size {
     -weights.sum() < shortfall(shares, total, weights, i) < weights.sum()
   }
 }
 
 // Moving a unit from one share to another would bring them no closer to their exact values.
-pub spec fn is_even_handed(shares: [Size], total: Size, weights: [Size]) -> Bool {
+pub spec fn is_even_handed(shares: [Size], total: Size, weights: [Int]) -> Bool {
   every i in 0..weights.size {
     every j in 0..weights.size {
       gap = shortfall(shares, total, weights, i) - shortfall(shares, total, weights, j)
@@ -81,9 +95,9 @@ pub spec fn is_even_handed(shares: [Size], total: Size, weights: [Size]) -> Bool
 // If weight moves from one share to the others, that share doesn't grow, however it's rounded.
 pub proof fn less_weight_is_no_more(
   total: Size,
-  weights: [Size],
+  weights: [Int],
   shares: [Size],
-  new_weights: [Size],
+  new_weights: [Int],
   new_shares: [Size],
   at: Size,
 ) {
@@ -101,7 +115,7 @@ pub proof fn less_weight_is_no_more(
 }
 
 // The number at `at` is no larger than it was, and none of the others is smaller.
-pub spec fn has_moved_from(at: Int, before: [Size], after: [Size]) -> Bool {
+pub spec fn has_moved_from(at: Int, before: [Int], after: [Int]) -> Bool {
   every i in 0..before.size {
     if i == at { after[i] <= before[i] } else { after[i] >= before[i] }
   }

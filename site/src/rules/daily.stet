@@ -1,51 +1,95 @@
 // The house rules: who is charged for one day of a bill.
-import ./apportion { apportion }
+import big { Nat }
+import ./exact { add_each, multiplied, nat, values }
+import ./due {
+  can_be_shared, crowd_in, due, due_for_room, head_counts, one_per_holder, one_per_tenant, portion,
+  whole_day, groups_can_share, multiple_can_be_shared,
+}
 import ./house { BillKind, EmptyRoomRule, Room }
 import ./presence { Presence }
 
-// A day is divided into parts that are far smaller than a cent, so that cents are only rounded once
-// for a whole bill. Every number up to 28 divides this one.
-pub const whole_day = 80_313_433_200
+// How a bill's days are charged. They're counted in parts that are far smaller than a cent. A day
+// is `unit` parts, or for rent that many for each point of a room's size.
+pub data Terms { kind: BillKind, rooms: List<Room>, rule: EmptyRoomRule, unit: Nat }
+
+// A number that any group of up to this many can share with nothing left over. If parts were
+// rounded, however finely, that would decide who gets a tied cent.
+pub fn unit_for(crowd: Size) -> Nat {
+  claim can_be_shared(result.value(), crowd)
+
+  var unit = nat(1)
+  for count in 1..crowd + 1 {
+    invariant can_be_shared(unit.value(), count - 1)
+
+    proof multiple_can_be_shared(unit.value(), count - 1, count)
+    unit = unit.mul(nat(count))
+  }
+
+  unit
+}
 
 // Returns the parts of the day that each housemate is charged, and then the landlord.
-pub fn charge_day(
-  kind: BillKind,
-  roll: [Presence],
-  rooms: [Room],
-  rule: EmptyRoomRule,
-) -> List<Size> {
-  // No day is dropped, in whole or in part, however empty the house is.
-  claim result.size == roll.size + 1 and result.sum() == whole_day
-  claim if kind == :rent { only_tenants_pay(result, roll) }
-  claim if kind == :standing { is_divided(result, whole_day, one_per_tenant(roll)) }
-  claim if kind == :usage { follows_nights(result, roll) }
+pub fn charge_day(terms: Terms, roll: [Presence]) -> List<Nat> {
+  proved require can_be_shared(terms.unit.value(), crowd_in(roll))
 
-  match kind {
-    :rent => charge_rent(roll, rooms, rule)
-    :standing => divide(whole_day, tenants(roll))
-    :usage => divide(whole_day, usage_weights(roll))
+  // No day is dropped, in whole or in part, however empty the house is.
+  claim result.size == roll.size + 1 and values(result).sum() == whole_day(terms)
+  claim every payer, parts in result { parts.value() == due(terms, roll, payer) }
+  claim if terms.kind == :rent {
+    every i, it in roll { it.is_tenant or result[i].value() == 0 }
+  }
+
+  proof groups_can_share(terms.unit.value(), roll)
+  match terms.kind {
+    :rent if not terms.rooms.is_empty() => charge_rent(terms, roll)
+    :rent | :standing => divide(terms.unit, tenants(roll))
+    :usage => divide(terms.unit, usage_weights(roll))
   }
 }
 
-fn charge_rent(roll: [Presence], rooms: [Room], rule: EmptyRoomRule) -> List<Size> {
-  claim result.size == roll.size + 1 and result.sum() == whole_day
-  claim only_tenants_pay(result, roll)
-
-  if rooms.is_empty() { return divide(whole_day, tenants(roll)) }
-  room_parts = apportion(whole_day, rooms.map(room => Size(room.size)))
-  var parts = List.filled(roll.size + 1, Size(0))
-  for at, room in rooms {
-    add_each(edit parts, divide(room_parts[at], room_weights(room, roll, rule)))
+fn charge_rent(terms: Terms, roll: [Presence]) -> List<Nat> {
+  proved require can_be_shared(terms.unit.value(), crowd_in(roll))
+  claim result.size == roll.size + 1
+  claim values(result).sum() == terms.unit.value() * terms.rooms.sum(room => room.size)
+  claim every payer, parts in result {
+    parts.value() == terms.rooms.sum(room => due_for_room(terms, room, roll, payer))
   }
 
-  parts
+  claim every i, it in roll { it.is_tenant or result[i].value() == 0 }
+
+  var totals = List.filled(roll.size + 1, Nat.zero())
+  for done, room in terms.rooms {
+    invariant totals.size == roll.size + 1
+    invariant values(totals).sum() == terms.unit.value() * terms.rooms[..done].sum(it => it.size)
+    invariant every payer, parts in totals {
+      parts.value() == terms.rooms[..done].sum(it => due_for_room(terms, it, roll, payer))
+    }
+
+    invariant every i, it in roll { it.is_tenant or totals[i].value() == 0 }
+
+    add_each(edit totals, charge_room(terms, room, roll))
+  }
+
+  totals
 }
 
 // Those who hold a room pay for it equally. An empty one goes by the house's rule.
-fn room_weights(room: Room, roll: [Presence], rule: EmptyRoomRule) -> List<Size> {
-  is_held = roll.any(it => it.rooms.has(room.id))
-  if not is_held and rule == :tenants_pay { return tenants(roll) }
-  roll.map(it => one_if(it.rooms.has(room.id)))
+fn charge_room(terms: Terms, room: Room, roll: [Presence]) -> List<Nat> {
+  proved require can_be_shared(terms.unit.value(), crowd_in(roll))
+  claim result.size == roll.size + 1 and values(result).sum() == terms.unit.value() * room.size
+  claim every payer, parts in result { parts.value() == due_for_room(terms, room, roll, payer) }
+  claim every i, it in roll { it.is_tenant or result[i].value() == 0 }
+
+  rent = terms.unit.mul(nat(room.size))
+  holders = roll.map(it => one_if(it.rooms.has(room.id)))
+  proof multiple_can_be_shared(terms.unit.value(), crowd_in(roll), room.size)
+  proof groups_can_share(rent.value(), roll)
+  prove holders == one_per_holder(room, roll)
+  prove holders.sum() <= crowd_in(roll)
+  divide(
+    rent,
+    if holders.sum() == 0 and terms.rule == :tenants_pay { tenants(roll) } else { holders },
+  )
 }
 
 // The fridge runs even when nobody sleeps here, so the tenants share such a night equally.
@@ -56,53 +100,21 @@ fn usage_weights(roll: [Presence]) -> List<Size> {
 
 fn tenants(roll: [Presence]) -> List<Size> { roll.map(it => one_if(it.is_tenant)) }
 
-fn divide(parts: Size, weights: [Size]) -> List<Size> {
-  claim is_divided(result, parts, weights)
+fn divide(parts: Nat, weights: [Size]) -> List<Nat> {
+  proved require weights.sum() == 0 or parts.value() % weights.sum() == 0
+  claim result.size == weights.size + 1 and values(result).sum() == parts.value()
+  claim every payer, share in result { share.value() == portion(parts.value(), weights, payer) }
 
-  apportion(parts, weights + [one_if(weights.sum() == 0)])
+  if parts.div_rem(nat(weights.sum())) is some(division) {
+    counts = weights.map(weight => nat(weight))
+    prove values(counts).sum() == weights.sum()
+    prove weights.sum() * division.quotient.value() == parts.value()
+    multiplied(counts, division.quotient) + [Nat.zero()]
+  } else {
+    List.filled(weights.size, Nat.zero()) + [parts]
+  }
 }
 
 fn one_if(condition: Bool) -> Size {
   if condition { 1 } else { 0 }
-}
-
-pub fn add_each(edit totals: List<Size>, more: [Size]) {
-  require totals.size == more.size
-  claim totals.size == more.size and totals.sum() == (old totals).sum() + more.sum()
-  claim every i in 0..more.size { totals[i] == (old totals)[i] + more[i] }
-
-  for at, number in more { totals[at] += number }
-}
-
-// The housemates share the total by their weights. If none has any, it all goes to the landlord.
-pub spec fn is_divided(parts: [Size], total: Size, weights: [Size]) -> Bool {
-  parts.size == weights.size + 1
-    and parts.sum() == total
-    and parts[weights.size] == (if weights.sum() == 0 { total } else { 0 })
-    and every i, weight in weights {
-      if weight == 0 { parts[i] == 0 } else { is_near(parts[i], total, weight, weights.sum()) }
-    }
-}
-
-// The share is less than one unit from `total * weight / whole`.
-pub spec fn is_near(share: Int, total: Int, weight: Int, whole: Int) -> Bool {
-  -whole < total * weight - share * whole < whole
-}
-
-pub spec fn only_tenants_pay(parts: [Size], roll: [Presence]) -> Bool {
-  every i, it in roll { it.is_tenant or not it.rooms.is_empty() or parts[i] == 0 }
-}
-
-pub spec fn follows_nights(parts: [Size], roll: [Presence]) -> Bool {
-  if head_counts(roll).sum() > 0 {
-    is_divided(parts, whole_day, head_counts(roll))
-  } else {
-    is_divided(parts, whole_day, one_per_tenant(roll))
-  }
-}
-
-pub spec fn head_counts(roll: [Presence]) -> [Size] { roll.map(it => it.sleepers()) }
-
-pub spec fn one_per_tenant(roll: [Presence]) -> [Size] {
-  roll.map(it => Size(if it.is_tenant { 1 } else { 0 }))
 }

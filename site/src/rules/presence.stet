@@ -4,6 +4,7 @@ import ./house { BillKind, House, Id, Stay, StayKind }
 
 // One housemate on one day.
 pub data Presence { is_tenant: Bool, rooms: List<Id> = [], is_away: Bool = false, guests: u32 = 0 }
+  where is_tenant or rooms.is_empty()
 
 pub fn Presence.is_home(self) -> Bool { @is_tenant and not @is_away }
 
@@ -64,6 +65,5 @@ pub spec fn describes(it: Presence, house: House, kind: BillKind, person: Id, da
   it.is_tenant == has_stay(house, :tenancy, person, day)
     and it.is_away == (kind == :usage and it.is_tenant and has_stay(house, :trip, person, day))
     and it.guests == (if kind == :usage { guests } else { 0 })
-    and (it.is_tenant or it.rooms.is_empty())
     and (kind != :rent or every room: Id { it.rooms.has(room) == holds(house, person, room, day) })
 }

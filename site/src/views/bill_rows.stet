@@ -1,6 +1,7 @@
 // A row for each kind of bill. Each bar is colored by who pays for each of its days, so the area of
 // someone's color is their share.
 import page { Window }
+import ../rules/apportion { apportion }
 import ../rules/house { BillKind, Id }
 import ../rules/lanes { lane_count, lanes_for }
 import ../rules/split { Split }
@@ -13,6 +14,9 @@ import ./bar { Bar, Placed }
 import ./payers { Bands }
 import ./track { Track }
 import ./wording { money }
+
+// The colors are drawn to this precision, which is far finer than a pixel.
+const band_steps = 10_000
 
 pub view BillRows() {
   <h3 class="group-title">"Bills " <small>"colored by who pays for each day"</small></h3>
@@ -56,7 +60,9 @@ view BillBar(split: Split, lane: Int) {
     </span>
     <span class="mosaic">
       for i, stretch in split.stretches key i {
-        <Placed span={stretch.span} frame={frame}><Bands weights={stretch.parts}/></Placed>
+        <Placed span={stretch.span} frame={frame}>
+          <Bands weights={apportion(band_steps, split.parts[i])}/>
+        </Placed>
       }
     </span>
   </Bar>

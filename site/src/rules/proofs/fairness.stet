@@ -43,20 +43,120 @@ proof fn roll_loses_only(at: Size, before: House, after: House, day: Day) {
   same_stays_on(before, after, :tenancy, day)
 }
 
-proof fn night_moves_from(at: Size, night: Stretch, new_night: Stretch) {
-  require has_left(at, night.roll, new_night.roll)
-    and head_counts(night.roll).sum() <= most_sleepers
-  require follows_nights(night.parts, night.roll)
-    and follows_nights(new_night.parts, new_night.roll)
-  claim has_moved_from(at, night.parts, new_night.parts)
+// The same nights, on some of which one housemate has gone away.
+spec fn has_left_some(at: Size, nights: [Stretch], new_nights: [Stretch]) -> Bool {
+  nights.size == new_nights.size and every i, night in nights {
+    night.span.first == night.span.last
+      and new_nights[i].span == night.span
+      and (night.roll == new_nights[i].roll or has_left(at, night.roll, new_nights[i].roll))
+  }
+}
 
-  (heads, new_heads) = (head_counts(night.roll), head_counts(new_night.roll))
+proof fn nights_lose_only(at: Size, before: House, after: House, span: Span) {
+  require is_away_more(at, before, after)
+  require single_days(before, :usage, span) returns _ and single_days(after, :usage, span) returns _
+
+  spec nights = single_days(before, :usage, span)
+  spec new_nights = single_days(after, :usage, span)
+  claim has_left_some(at, nights, new_nights)
+
+  prove every i, night in nights {
+    night.roll == new_nights[i].roll or has_left(at, night.roll, new_nights[i].roll)
+  } by {
+    roll_loses_only(at, before, after, night.span.first)
+  }
+}
+
+proof fn crowd_is_the_same(at: Size, roll: [Presence], new_roll: [Presence]) {
+  require roll == new_roll or has_left(at, roll, new_roll)
+  claim crowd_in(roll) == crowd_in(new_roll)
+}
+
+proof fn terms_are_the_same(
+  at: Size,
+  before: House,
+  after: House,
+  nights: [Stretch],
+  new_nights: [Stretch],
+) {
+  require differ_only_in_trips(before, after) and has_left_some(at, nights, new_nights)
+  require terms_for(before, :usage, nights) returns _
+    and terms_for(after, :usage, new_nights) returns _
+  claim identical(terms_for(before, :usage, nights), terms_for(after, :usage, new_nights))
+
+  prove every i in 0..nights.size { crowd_in(nights[i].roll) == crowd_in(new_nights[i].roll) } by {
+    crowd_is_the_same(at, nights[i].roll, new_nights[i].roll)
+  }
+
+  prove largest_crowd(nights) == largest_crowd(new_nights)
+}
+
+proof fn dues_move_from(
+  at: Size,
+  terms: Terms,
+  nights: [Stretch],
+  new_nights: [Stretch],
+  count: Int,
+) {
+  require terms.kind == :usage and has_left_some(at, nights, new_nights)
+  require every night in nights { can_be_shared(terms.unit.value(), crowd_in(night.roll)) }
+  claim has_moved_from(at, dues(terms, nights, count), dues(terms, new_nights, count))
+
+  prove every payer in 0..count {
+    moves_from(at, payer, due_over(terms, nights, payer), due_over(terms, new_nights, payer))
+  } by {
+    nights_move_from(at, terms, nights, new_nights, payer)
+  }
+}
+
+spec fn moves_from(at: Size, payer: Int, before: Int, after: Int) -> Bool {
+  if payer == at { after <= before } else { after >= before }
+}
+
+proof fn nights_move_from(
+  at: Size,
+  terms: Terms,
+  nights: [Stretch],
+  new_nights: [Stretch],
+  payer: Int,
+) {
+  require terms.kind == :usage and has_left_some(at, nights, new_nights)
+  require every night in nights { can_be_shared(terms.unit.value(), crowd_in(night.roll)) }
+  claim moves_from(at, payer, due_over(terms, nights, payer), due_over(terms, new_nights, payer))
+
+  if not nights.is_empty() {
+    nights_move_from(at, terms, nights[1..], new_nights[1..], payer)
+    if nights[0].roll != new_nights[0].roll {
+      night_moves_from(at, terms, nights[0].roll, new_nights[0].roll, payer)
+    }
+  }
+}
+
+proof fn night_moves_from(
+  at: Size,
+  terms: Terms,
+  roll: [Presence],
+  new_roll: [Presence],
+  payer: Int,
+) {
+  require terms.kind == :usage and has_left(at, roll, new_roll)
+  require can_be_shared(terms.unit.value(), crowd_in(roll))
+  claim moves_from(at, payer, due(terms, roll, payer), due(terms, new_roll, payer))
+
+  (unit, heads, new_heads) = (terms.unit.value(), head_counts(roll), head_counts(new_roll))
   one_fewer_in_all(at, heads, new_heads)
+  crowd_is_the_same(at, roll, new_roll)
+  groups_can_share(unit, roll)
+  groups_can_share(unit, new_roll)
+  prove due(terms, roll, payer) == portion(unit, heads, payer)
   if new_heads.sum() > 0 {
-    one_fewer_moves_from(at, heads, night.parts, new_heads, new_night.parts)
+    prove due(terms, new_roll, payer) == portion(unit, new_heads, payer)
+    one_fewer_moves_from(at, unit, heads, new_heads, payer)
   } else {
     // They were home alone, so they were already paying for the whole night.
     prove every i in 0..heads.size { i == at or heads[i] == 0 }
+    prove due(terms, new_roll, payer) == portion(unit, one_per_tenant(new_roll), payer)
+    prove 0 <= portion(unit, one_per_tenant(new_roll), payer) <= unit
   }
 }
 
@@ -71,46 +171,21 @@ proof fn one_fewer_in_all(at: Size, heads: [Size], new_heads: [Size]) {
   claim new_heads.sum() == heads.sum() - 1
 }
 
-proof fn one_fewer_moves_from(
-  at: Size,
-  heads: [Size],
-  parts: [Size],
-  new_heads: [Size],
-  new_parts: [Size],
-) {
-  require is_one_fewer(at, heads, new_heads) and 1 < heads.sum() <= most_sleepers
-  require is_divided(parts, whole_day, heads) and is_divided(new_parts, whole_day, new_heads)
-  claim has_moved_from(at, parts, new_parts)
+proof fn one_fewer_moves_from(at: Size, unit: Int, heads: [Size], new_heads: [Size], payer: Int) {
+  require is_one_fewer(at, heads, new_heads) and unit > 0
+  require heads.sum() - 1 == new_heads.sum() and new_heads.sum() > 0
+  require unit % heads.sum() == 0 and unit % new_heads.sum() == 0
+  claim moves_from(at, payer, portion(unit, heads, payer), portion(unit, new_heads, payer))
 
-  one_fewer_in_all(at, heads, new_heads)
-  leaver_pays_less(parts[at], new_parts[at], heads[at], heads.sum())
-
-  // Everyone else has as many heads as before, out of fewer.
-  prove every i in 0..heads.size {
-    if i != at and heads[i] > 0 { new_parts[i] >= parts[i] }
-  } by {
-    others_pay_more(parts[i], new_parts[i], heads[i], heads.sum())
-  }
+  one_head_fewer(unit / heads.sum(), unit / new_heads.sum(), heads[at], heads.sum())
 }
 
-proof fn leaver_pays_less(parts: Int, new_parts: Int, heads: Int, all: Int) {
-  require 1 <= heads <= all and 1 < all <= most_sleepers
-  require is_near(parts, whole_day, heads, all)
-    and is_near(new_parts, whole_day, heads - 1, all - 1)
-  claim new_parts <= parts
-}
+// Each head pays more when there's one fewer, but not by enough to cost the leaver anything.
+proof fn one_head_fewer(rate: Int, new_rate: Int, heads: Int, all: Int) {
+  require 1 <= heads <= all and 1 < all and rate > 0 and rate * all == new_rate * (all - 1)
+  claim new_rate > rate
+  claim new_rate * (heads - 1) <= rate * heads
 
-proof fn others_pay_more(parts: Int, new_parts: Int, heads: Int, all: Int) {
-  require 1 <= heads and 1 < all <= most_sleepers
-  require is_near(parts, whole_day, heads, all) and is_near(new_parts, whole_day, heads, all - 1)
-  claim new_parts >= parts
-}
-
-proof fn parts_add_up(payer: Size, fewer: [Stretch], more: [Stretch]) {
-  require fewer.size == more.size
-  require every i in 0..more.size {
-    (fewer[i].parts.get(payer) else 0) <= (more[i].parts.get(payer) else 0)
-  }
-
-  claim parts_of(payer, fewer) <= parts_of(payer, more)
+  prove new_rate > rate
+  prove rate * heads - new_rate * (heads - 1) == (new_rate - rate) * (all - heads)
 }

@@ -1,0 +1,92 @@
+// README.md's table of rules, as formulas. They never run, and the code is proved to match them.
+// A payer is a position in the roll, and the landlord comes after the last.
+import ./daily { Terms }
+import ./house { EmptyRoomRule, Room }
+import ./presence { Presence }
+import ./stretches { Stretch }
+
+// What each of this many payers owes for all of these days.
+pub spec fn dues(terms: Terms, stretches: [Stretch], payer_count: Int) -> [Int] {
+  range_list(0, payer_count).map(payer => due_over(terms, stretches, payer))
+}
+
+pub spec fn due_over(terms: Terms, stretches: [Stretch], payer: Int) -> Int {
+  stretches.sum(it => due_in(terms, it, payer))
+}
+
+pub spec fn due_in(terms: Terms, stretch: Stretch, payer: Int) -> Int {
+  due(terms, stretch.roll, payer) * (stretch.span.last - stretch.span.first + 1)
+}
+
+// The parts of one day that a payer owes.
+pub spec fn due(terms: Terms, roll: [Presence], payer: Int) -> Int {
+  opaque
+  unit = terms.unit.value()
+  match terms.kind {
+    :rent if not terms.rooms.is_empty() =>
+      terms.rooms.sum(room => due_for_room(terms, room, roll, payer))
+    :usage if head_counts(roll).sum() > 0 => portion(unit, head_counts(roll), payer)
+    else => portion(unit, one_per_tenant(roll), payer)
+  }
+}
+
+pub spec fn due_for_room(terms: Terms, room: Room, roll: [Presence], payer: Int) -> Int {
+  rent = terms.unit.value() * room.size
+  if one_per_holder(room, roll).sum() > 0 {
+    return portion(rent, one_per_holder(room, roll), payer)
+  }
+
+  match terms.rule {
+    :tenants_pay => portion(rent, one_per_tenant(roll), payer)
+    :landlord_pays => if payer == roll.size { rent } else { 0 }
+  }
+}
+
+// The housemates share the total by their heads. If none has any, it all goes to the landlord.
+pub spec fn portion(total: Int, heads: [Size], payer: Int) -> Int {
+  if heads.sum() > 0 { return total / heads.sum() * (heads.get(payer) else 0) }
+  if payer == heads.size { total } else { 0 }
+}
+
+pub spec fn head_counts(roll: [Presence]) -> [Size] { roll.map(it => it.sleepers()) }
+
+pub spec fn one_per_tenant(roll: [Presence]) -> [Size] {
+  roll.map(it => Size(if it.is_tenant { 1 } else { 0 }))
+}
+
+pub spec fn one_per_holder(room: Room, roll: [Presence]) -> [Size] {
+  roll.map(it => Size(if it.rooms.has(room.id) { 1 } else { 0 }))
+}
+
+// Every day of a bill has this many parts.
+pub spec fn whole_day(terms: Terms) -> Int {
+  is_by_room = terms.kind == :rent and not terms.rooms.is_empty()
+  terms.unit.value() * if is_by_room { terms.rooms.sum(room => room.size) } else { 1 }
+}
+
+// The most who could share anything on this day, whoever is away.
+pub spec fn crowd_in(roll: [Presence]) -> Int {
+  roll.sum(it => it.guests + if it.is_tenant { 1 } else { 0 })
+}
+
+pub spec fn can_be_shared(unit: Int, crowd: Int) -> Bool {
+  unit > 0 and every count in 1..=crowd { unit % count == 0 }
+}
+
+pub proof fn multiple_can_be_shared(unit: Int, crowd: Int, factor: Int) {
+  require can_be_shared(unit, crowd) and factor > 0
+  claim can_be_shared(unit * factor, crowd) and (unit * factor) % factor == 0
+
+  prove every count in 1..=crowd { (unit * factor) % count == 0 } by {
+    division_is_unique(unit * factor, count, unit / count * factor, 0)
+  }
+}
+
+pub proof fn groups_can_share(unit: Int, roll: [Presence]) {
+  require can_be_shared(unit, crowd_in(roll))
+  claim head_counts(roll).sum() == 0 or unit % head_counts(roll).sum() == 0
+  claim one_per_tenant(roll).sum() == 0 or unit % one_per_tenant(roll).sum() == 0
+
+  prove head_counts(roll).sum() <= crowd_in(roll)
+  prove one_per_tenant(roll).sum() <= crowd_in(roll)
+}

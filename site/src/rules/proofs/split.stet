@@ -1,0 +1,101 @@
+part of split
+
+spec fn can_charge(terms: Terms, stretches: [Stretch], payer_count: Int) -> Bool {
+  every it in stretches {
+    it.roll.size + 1 == payer_count and can_be_shared(terms.unit.value(), crowd_in(it.roll))
+  }
+}
+
+spec fn is_charged(parts: [Nat], terms: Terms, stretch: Stretch) -> Bool {
+  parts.size == stretch.roll.size + 1
+    and values(parts).sum() == whole_day(terms) * stretch.span.length()
+    and every payer, it in parts { it.value() == due_in(terms, stretch, payer) }
+}
+
+spec fn parts_of(payer: Int, parts: [List<Nat>]) -> Int {
+  parts.sum(it => if 0 <= payer < it.size { it[payer].value() } else { 0 })
+}
+
+proof fn totals_are_dues(totals: [Nat], parts: [List<Nat>], terms: Terms, stretches: [Stretch]) {
+  require parts.size == stretches.size
+  require every i, it in stretches {
+    parts[i].size == totals.size and is_charged(parts[i], terms, it)
+  }
+
+  require every payer, total in totals { total.value() == parts_of(payer, parts) }
+  claim values(totals) == dues(terms, stretches, totals.size)
+
+  prove every payer in 0..totals.size {
+    parts_of(payer, parts) == due_over(terms, stretches, payer)
+  }
+}
+
+proof fn days_are_whole(
+  parts: [List<Nat>],
+  terms: Terms,
+  stretches: [Stretch],
+  first: Day,
+  last: Day,
+) {
+  require parts.size == stretches.size and covers(stretches, first, last)
+  require every i, it in stretches { is_charged(parts[i], terms, it) }
+  claim parts.sum(more => values(more).sum()) == whole_day(terms) * (last - first + 1)
+
+  rest = stretches.size - 1
+  if rest > 0 {
+    days_are_whole(parts[..rest], terms, stretches[..rest], first, stretches[rest - 1].span.last)
+  }
+}
+
+proof fn joining_keeps_dues(terms: Terms, days: [Stretch], stretches: [Stretch], payer_count: Int) {
+  require are_single_days(days) and can_charge(terms, days, payer_count)
+  require covers(stretches, days[0].span.first, days[days.size - 1].span.last)
+  require every it in stretches { is_made_of(it, days) }
+  claim can_charge(terms, stretches, payer_count)
+  claim dues(terms, stretches, payer_count) == dues(terms, days, payer_count)
+
+  prove every it in stretches { it.roll == days[it.span.first - days[0].span.first].roll }
+  prove every payer in 0..payer_count {
+    due_over(terms, stretches, payer) == due_over(terms, days, payer)
+  } by {
+    first_days_add_up(terms, days, stretches, days.size, payer)
+  }
+}
+
+// If the stretches cover this many of the days, as much is owed for them as for those days.
+proof fn first_days_add_up(
+  terms: Terms,
+  days: [Stretch],
+  stretches: [Stretch],
+  count: Int,
+  payer: Int,
+) {
+  require are_single_days(days) and 0 < count <= days.size
+  require covers(stretches, days[0].span.first, days[count - 1].span.last)
+  require every it in stretches { is_made_of(it, days) }
+  claim due_over(terms, stretches, payer) == due_over(terms, days[..count], payer)
+
+  last = stretches[stretches.size - 1]
+  start = last.span.first - days[0].span.first
+  if stretches.size > 1 {
+    first_days_add_up(terms, days, stretches[..stretches.size - 1], start, payer)
+  }
+
+  like_days_add_up(terms, days, start, count, due(terms, last.roll, payer), payer)
+}
+
+proof fn like_days_add_up(
+  terms: Terms,
+  days: [Stretch],
+  from: Int,
+  to: Int,
+  daily: Int,
+  payer: Int,
+) {
+  require 0 <= from <= to <= days.size
+  require every i in from..to { due_in(terms, days[i], payer) == daily }
+  claim due_over(terms, days[..to], payer)
+    == due_over(terms, days[..from], payer) + daily * (to - from)
+
+  if from < to { like_days_add_up(terms, days, from, to - 1, daily, payer) }
+}
