@@ -92,6 +92,23 @@ pub spec fn is_even_handed(shares: [Size], total: Size, weights: [Int]) -> Bool 
   }
 }
 
+// Every share is its exact value rounded down, or one more. Nobody gets that one more ahead of
+// someone who lost more by rounding down, or who lost as much and comes earlier.
+pub proof fn odd_units_go_in_order(shares: [Size], total: Size, weights: [Int], i: Size, j: Size) {
+  require is_apportioned(shares, total, weights) and i < weights.size and j < weights.size
+  require weights.sum() > 0 and weights[i] >= 0 and weights[j] >= 0
+
+  spec whole = weights.sum()
+  spec (extra, lost) = (shares[i] - total * weights[i] / whole, total * weights[i] % whole)
+  spec (other_extra, other_lost) =
+    (shares[j] - total * weights[j] / whole, total * weights[j] % whole)
+  claim extra == 0 or extra == 1
+  claim if lost > other_lost or (lost == other_lost and i < j) { extra >= other_extra }
+
+  prove shortfall(shares, total, weights, i) == lost - extra * whole
+  prove shortfall(shares, total, weights, j) == other_lost - other_extra * whole
+}
+
 // If weight moves from one share to the others, that share doesn't grow, however it's rounded.
 pub proof fn less_weight_is_no_more(
   total: Size,

@@ -90,3 +90,8 @@ pub proof fn groups_can_share(unit: Int, roll: [Presence]) {
   prove head_counts(roll).sum() <= crowd_in(roll)
   prove one_per_tenant(roll).sum() <= crowd_in(roll)
 }
+
+pub proof fn portion_is_within_total(total: Int, heads: [Size], payer: Int) {
+  require total >= 0
+  claim 0 <= portion(total, heads, payer) <= total
+}
