@@ -1,5 +1,5 @@
 // What going away can and can't do to a share. These compare two houses, down to the rounded cent.
-import ./apportion { has_moved_from, less_weight_is_no_more }
+import ./apportion { has_moved_from, is_apportioned, less_weight_is_no_more }
 import ./daily { Terms }
 import ./due {
   can_be_shared, crowd_in, due, due_in, due_over, dues, groups_can_share, head_counts,
@@ -12,6 +12,7 @@ import ./split { largest_crowd, split, terms_for }
 import ./stretches { Stretch, single_days }
 
 part proofs/fairness
+part proofs/savings
 
 pub spec fn differ_only_in_trips(a: House, b: House) -> Bool {
   identical(a, House { ..b, stays: a.stays })
@@ -75,5 +76,107 @@ pub proof fn being_away_never_costs_more(at: Size, before: House, after: House, 
     dues(terms, new_days, count),
     split(after, bill).cents(),
     at,
+  )
+}
+
+// The housemate was home on this night, and now isn't.
+pub spec fn is_newly_away(at: Size, night: Stretch, new_night: Stretch) -> Bool {
+  night.roll.get(at) is some(was)
+    and was.is_home()
+    and new_night.roll.get(at) is some(now)
+    and now.is_away
+}
+
+// Someone sleeps here who isn't this housemate's guest, or nobody does and there's another tenant.
+pub spec fn has_others_to_pay(at: Size, roll: [Presence]) -> Bool {
+  is_deserted = every it in roll { it.sleepers() == 0 }
+  any i, it in roll {
+    i != at and (it.sleepers() > 0 or (is_deserted and it.is_tenant))
+  }
+}
+
+// Even one more night away lowers the exact share, if there's anyone else to pay for that night.
+pub proof fn being_away_costs_less(at: Size, before: House, after: House, bill: Bill, night: Size) {
+  require is_away_more(at, before, after) and bill.kind == :usage and night < bill.span.length()
+  require can_split(before, bill) and can_split(after, bill)
+
+  spec days = single_days(before, :usage, bill.span)
+  spec new_days = single_days(after, :usage, bill.span)
+  spec (terms, new_terms) = (terms_for(before, :usage, days), terms_for(after, :usage, new_days))
+
+  require is_newly_away(at, days[night], new_days[night])
+    and has_others_to_pay(at, new_days[night].roll)
+
+  claim whole_day(new_terms) == whole_day(terms)
+  claim due_over(new_terms, new_days, at) < due_over(terms, days, at)
+
+  nights_lose_only(at, before, after, bill.span)
+  terms_are_the_same(at, before, after, days, new_days)
+  night_costs_less(at, terms, days[night].roll, new_days[night].roll)
+  nights_cost_less(at, terms, days, new_days, night)
+}
+
+// The nights when the housemate is newly away and has no guest, while someone else sleeps here.
+pub spec fn nights_left_to_others(at: Size, nights: [Stretch], new_nights: [Stretch]) -> Int {
+  range_list(0, nights.size).count(
+    i => nights.get(i) is some(night)
+      and new_nights.get(i) is some(new_night)
+      and is_left_to_others(at, night, new_night)
+  )
+}
+
+pub spec fn is_left_to_others(at: Size, night: Stretch, new_night: Stretch) -> Bool {
+  at < new_night.roll.size
+    and is_newly_away(at, night, new_night)
+    and new_night.roll[at].guests == 0
+    and any it in new_night.roll { it.sleepers() > 0 }
+}
+
+// Each of those nights saves a whole sleeper's part of it. So if at most `most` slept here, the
+// traveler saves `amount * nights / (days * most)` or more, less under two cents for rounding.
+pub proof fn each_night_away_saves_its_share(
+  at: Size,
+  before: House,
+  after: House,
+  bill: Bill,
+  most: Size,
+) {
+  require at < before.people.size and is_away_more(at, before, after) and bill.kind == :usage
+  require can_split(before, bill) and can_split(after, bill)
+
+  spec days = single_days(before, :usage, bill.span)
+  spec new_days = single_days(after, :usage, bill.span)
+  spec saved = split(before, bill).cents()[at] - split(after, bill).cents()[at]
+
+  require most > 0 and every day in days { head_counts(day.roll).sum() <= most }
+
+  claim (saved + 2) * bill.span.length() * most
+    > bill.amount.units * nights_left_to_others(at, days, new_days)
+
+  (terms, count) = (terms_for(before, :usage, days), before.people.size + 1)
+  nights_lose_only(at, before, after, bill.span)
+  terms_are_the_same(at, before, after, days, new_days)
+  nights_save(at, terms, days, new_days, most, days.size)
+  prove whole_day(terms) == terms.unit.value()
+  prove can_be_shared(terms.unit.value(), crowd_in(days[0].roll))
+  prove split(before, bill).shares.size == count and split(after, bill).shares.size == count
+  prove dues(terms, days, count).sum() == whole_day(terms) * bill.span.length()
+  prove dues(terms, new_days, count).sum() == whole_day(terms) * bill.span.length()
+  rounding_keeps_saving(
+    bill.amount.units,
+    dues(terms, days, count),
+    split(before, bill).cents(),
+    dues(terms, new_days, count),
+    split(after, bill).cents(),
+    at,
+  )
+  saving_in_cents(
+    saved,
+    bill.amount.units,
+    due_over(terms, days, at) - due_over(terms, new_days, at),
+    terms.unit.value(),
+    bill.span.length(),
+    most,
+    nights_left_to_others(at, days, new_days),
   )
 }

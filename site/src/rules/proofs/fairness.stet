@@ -185,6 +185,7 @@ proof fn one_head_fewer(rate: Int, new_rate: Int, heads: Int, all: Int) {
   require 1 <= heads <= all and 1 < all and rate > 0 and rate * all == new_rate * (all - 1)
   claim new_rate > rate
   claim new_rate * (heads - 1) <= rate * heads
+  claim heads == all or new_rate * (heads - 1) < rate * heads
 
   prove new_rate > rate
   prove rate * heads - new_rate * (heads - 1) == (new_rate - rate) * (all - heads)
