@@ -18,6 +18,10 @@ pub type Change =
 
 // Returns none if the change names something that has gone, as when another tab has removed it.
 pub fn changed(house: House, change: Change) -> House? {
+  claim if change is :set_span(id, span) and result is some(after) {
+    is_span_set(house, after, id, span)
+  }
+
   var next = house
   match change {
     :put_person(person) => _ = put_person(edit next, person)
@@ -87,7 +91,22 @@ fn put_stay(edit house: House, stay: Stay) {
   put(edit house.stays, Stay { ..stay, id }, it => it.id == id)
 }
 
+// The stay or the bill with this id has the new span, and nothing else is different.
+pub spec fn is_span_set(before: House, after: House, id: Id, span: Span) -> Bool {
+  identical(after, House { ..before, stays: after.stays, bills: after.bills })
+    and after.stays.size == before.stays.size
+    and after.bills.size == before.bills.size
+    and (every i, it in before.stays {
+      identical(after.stays[i], if it.id == id { Stay { ..it, span } } else { it })
+    })
+    and (every i, it in before.bills {
+      identical(after.bills[i], if it.id == id { Bill { ..it, span } } else { it })
+    })
+}
+
 fn set_span(edit house: House, id: Id, span: Span) {
+  claim is_span_set(old house, house, id, span)
+
   for edit stay in house.stays {
     if stay.id == id { stay.span = span }
   }

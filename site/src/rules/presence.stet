@@ -18,6 +18,13 @@ pub fn Presence.sleepers(self) -> Size {
 pub fn roll_call(house: House, kind: BillKind, day: Day) -> List<Presence> {
   claim result.size == house.people.size
   claim every i, person in house.people { describes(result[i], house, kind, person.id, day) }
+  claim every i, person in house.people {
+    if kind == :rent {
+      result[i].rooms == rooms_in(stays_on(house, :tenancy, day), person.id)
+    } else {
+      result[i].rooms.is_empty()
+    }
+  }
 
   tenancies = stays_on(house, :tenancy, day)
   trips = stays_on(house, :trip, day)
@@ -41,10 +48,15 @@ pub fn stays_on(house: House, kind: StayKind, day: Day) -> List<Stay> {
 }
 
 fn rooms_of(person: Id, tenancies: [Stay]) -> List<Id> {
+  claim result == rooms_in(tenancies, person)
   claim every room: Id {
     result.has(room) == any stay in tenancies { stay.person == person and stay.room == room }
   }
 
+  tenancies.filter_map(stay => if stay.person == person { stay.room } else { none })
+}
+
+pub spec fn rooms_in(tenancies: [Stay], person: Id) -> [Id] {
   tenancies.filter_map(stay => if stay.person == person { stay.room } else { none })
 }
 

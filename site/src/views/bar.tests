@@ -1,5 +1,9 @@
 import test_tabs { BrowserTab, css, open_tab }
-import ./page_helpers { days_under, drag_to, open_busy_april, point_at_day, totals }
+import ../rules/helpers {
+  ana, april_bill, ben, cy, guest, house_with, large, medium, small, span, tenancy, trip,
+}
+import ../rules/house { Bill }
+import ./page_helpers { days_under, drag_to, open_april, open_busy_april, point_at_day, totals }
 
 with test_tabs
 
@@ -27,6 +31,48 @@ test "shares follow an edge while it's held, and it's saved as one step when it'
   tab.reload()
   tab.click("Later")
   expect totals(tab) == ["$160.00", "$130.00", "$100.00"]
+}
+
+// The bills cover different days, so most drags touch some of them and not others.
+fn open_staggered_april() -> BrowserTab {
+  stays = [
+    tenancy(ana, large),
+    tenancy(ben, medium),
+    tenancy(cy, small, first: "04-09", last: "04-22"),
+    trip(ana, "04-05", "04-10"),
+    guest(ben, "04-21", "04-26"),
+  ]
+  open_april(house_with(stays, bills: [
+    Bill { ..april_bill(:rent, 1000, paid_by: ana), span: span("04-06", "04-25") },
+    Bill { ..april_bill(:standing, 31.01, paid_by: cy), span: span("04-24", "05-10") },
+    Bill { ..april_bill(:usage, 47.11, paid_by: ben), span: span("03-20", "04-10") },
+    Bill { ..april_bill(:usage, 83.29), span: span("04-21", "04-30") },
+    Bill { ..april_bill(:usage, 59.99, paid_by: cy), span: span("04-11", "04-20") },
+  ]))
+}
+
+fn figures(tab: BrowserTab) -> List<Text> {
+  tab.texts(css(".total, .shares li, .stretches li, .transfers li, .bill-table td"))
+}
+
+test "the figures while any part of any bar is held are those that letting go gives" {
+  set_time_limit(120s)
+  bar = each(".trip", ".guest", "[aria-label=Cy] .tenancy", "[aria-label='Rent bills'] .bill")
+  tab = open_staggered_april()
+  at_rest = figures(tab)
+  for grip in ["", " ~ .grip-start", " ~ .grip-end"] {
+    for (by_way_of, day) in [(28.0, 2.0), (2.0, 28.0)] {
+      tab.hover(css("{bar}{grip}"))
+      tab.pointer_down()
+      point_at_day(tab, by_way_of)
+      point_at_day(tab, day)
+      held = figures(tab)
+      tab.pointer_up()
+      expect held != at_rest and figures(tab) == held
+      tab.press("ctrl+z")
+      expect figures(tab) == at_rest
+    }
+  }
 }
 
 test "Escape abandons a drag" {
