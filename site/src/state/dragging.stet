@@ -33,8 +33,11 @@ fn dragged_span(held: Drag) -> Span {
   span.dragged(held.grip, held.days)
 }
 
-pub fn begin(event: PointerEvent, id: Id, span: Span, grip: Grip) {
+pub fn begin(event: PointerEvent, id: Id, grip: Grip) {
   if event.button != 0 { return }
+
+  // The bar may be drawn somewhere else, if another finger is already dragging it.
+  span = store.saved.stay(id)?.span else store.saved.bill(id)?.span else return
 
   // The track behind the bar would otherwise take the pointer, to draw with it.
   event.stop_propagation()

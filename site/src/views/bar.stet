@@ -44,23 +44,23 @@ pub view Bar(item: Id, name: Str, span: Span, lane: Int, on.pick, children: view
       class.cut-end={@is_cut_at_end}
       aria-label={@description}
       data-tip={@description}
-      on.pointerdown={dragging.begin(event, item, span, :whole)}
+      on.pointerdown={dragging.begin(event, item, :whole)}
       on.pointermove={dragging.follow(event)}
       on.keydown={nudge(event, item, span)}
       ...
     >
       children()
     </button>
-    if not @is_cut_at_start { <Handle item={item} span={span} grip={:start}/> }
-    if not @is_cut_at_end or span.is_open() { <Handle item={item} span={span} grip={:end}/> }
+    if not @is_cut_at_start { <Handle item={item} grip={:start}/> }
+    if not @is_cut_at_end or span.is_open() { <Handle item={item} grip={:end}/> }
     if @is_held and dragging.has_moved { <span class="drag-dates">{span_text(span)}</span> }
   </Placed>
 }
 
-view Handle(item: Id, span: Span, grip: Grip) {
+view Handle(item: Id, grip: Grip) {
   <span
     class="grip grip-{grip.name}"
-    on.pointerdown={dragging.begin(event, item, span, grip)}
+    on.pointerdown={dragging.begin(event, item, grip)}
     on.pointermove={dragging.follow(event)}
   ></span>
 }

@@ -93,6 +93,19 @@ test "a touch that's interrupted changes nothing" {
   expect days_under(tab, css(".trip")) == (1, 10) and tab.is_disabled("Undo")
 }
 
+test "a second finger on a bar that's being dragged shows the figures that letting go gives" {
+  tab = open_busy_april()
+  tab.finger_down(css(".trip"), 60.0, 10.0)
+  tab.finger_move(css("#axis"), tab.bounding_box(css("#axis")).width - 20.0, 90.0)
+  expect totals(tab) != at_first
+  tab.finger_down(css(".trip"), 30.0, 10.0, finger: 2)
+  held = (totals(tab), days_under(tab, css(".trip")))
+  tab.finger_up(finger: 2)
+  tab.finger_up()
+  expect (totals(tab), days_under(tab, css(".trip"))) == held
+  expect held == (at_first, (1, 10))
+}
+
 test "an edge stops at the other edge, and at the side of the calendar" {
   tab = open_busy_april()
   drag_to(tab, css(".trip ~ .grip-start"), 25.0)
