@@ -9,20 +9,22 @@ import ./stretches { single_days }
 
 part proofs/accounts
 
-pub type Accounts { pub readonly house: House, pub readonly splits: List<Split> }
+// The splits are frozen so that a preview can share them, and the page needn't copy or compare
+// them.
+pub type Accounts { pub readonly house: House, pub readonly splits: List<Frozen<Split>> }
   claim @splits.size == @house.bills.size
   claim every i, bill in @house.bills {
-    can_split(@house, bill) and @splits[i] == split(@house, bill)
+    can_split(@house, bill) and @splits[i].value == split(@house, bill)
   }
 
 pub fn Accounts.new(house: House) -> Accounts {
   claim result.house == house
 
-  Accounts { house, splits: house.bills.map(bill => split(house, bill)) }
+  Accounts { house, splits: house.bills.map(bill => Frozen.of(split(house, bill))) }
 }
 
 // What the page shows while a bar is held.
-pub data Preview { house: House, splits: List<Split> }
+pub data Preview { house: House, splits: List<Frozen<Split>> }
 
 // How things would be if a stay or a bill were given this span. Only the bills that it touches are
 // split again, which keeps each step of a drag quick after years of them.
@@ -30,18 +32,20 @@ pub fn Accounts.preview(self, id: Id, span: Span) -> Preview {
   // It's the house that letting go would save, with every figure that splitting afresh would give.
   claim result.house == (changed(@house, :set_span(id, span)) else @house)
   claim result.splits.size == result.house.bills.size
-  claim every i, it in result.splits { is_up_to_date(it, result.house, result.house.bills[i]) }
+  claim every i, it in result.splits {
+    is_up_to_date(it.value, result.house, result.house.bills[i])
+  }
 
   house = changed(@house, :set_span(id, span))
     else return Preview { house: @house, splits: @splits }
   moved = @house.stays.filter(stay => stay.id == id)
-  var splits = List<Split>()
+  var splits = List<Frozen<Split>>()
   for i, bill in house.bills {
     invariant splits.size == i
-      and every at, it in splits { is_up_to_date(it, house, house.bills[at]) }
+      and every at, it in splits { is_up_to_date(it.value, house, house.bills[at]) }
 
     if bill.id == id or moved.any(it => bill.span.overlap(it.span) != bill.span.overlap(span)) {
-      splits.push(split(house, bill))
+      splits.push(Frozen.of(split(house, bill)))
     } else {
       proof untouched_is_up_to_date(@splits[i], @house, house, id, span, bill)
       splits.push(@splits[i])

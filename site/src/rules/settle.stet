@@ -3,7 +3,7 @@
 import ./house { House, Payer, Repayment }
 import ./split { Split }
 
-pub fn balances_of(house: House, splits: [Split]) -> List<Int> {
+pub fn balances_of(house: House, splits: [Frozen<Split>]) -> List<Int> {
   // Every cent that's owed is owed to someone.
   claim result.sum() == 0
 
@@ -29,7 +29,7 @@ pub fn balances_of(house: House, splits: [Split]) -> List<Int> {
     }
 
     paid_by = split.bill.paid_by else continue
-    add_bill(edit balances, split, position_of(:housemate(paid_by), payers))
+    add_bill(edit balances, split.value, position_of(:housemate(paid_by), payers))
   }
 
   spec billed = balances
@@ -54,7 +54,7 @@ pub proof fn sound_payers_are_distinct(house: House) {
   claim house.payers().all_distinct(it => it)
 }
 
-pub spec fn bills_paid(payer: Payer, splits: [Split]) -> Int {
+pub spec fn bills_paid(payer: Payer, splits: [Frozen<Split>]) -> Int {
   splits.sum(it => if payer is :housemate(id) and it.bill.paid_by == id {
     it.bill.amount.units
   } else {
@@ -63,7 +63,7 @@ pub spec fn bills_paid(payer: Payer, splits: [Split]) -> Int {
 }
 
 // Everyone pays their own share of a bill that no one housemate paid, so it isn't counted.
-pub spec fn shares_charged(at: Int, splits: [Split]) -> Int {
+pub spec fn shares_charged(at: Int, splits: [Frozen<Split>]) -> Int {
   splits.sum(it => if it.bill.paid_by is not none and it.shares.get(at) is some(share) {
     share.cents
   } else {

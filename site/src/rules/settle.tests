@@ -5,7 +5,7 @@ import ./house { Amount, BillKind, Id, Money, unsaved }
 import ./split { split }
 
 fn balances_in(house: House) -> List<Int> {
-  balances_of(house, house.bills.map(bill => split(house, bill)))
+  balances_of(house, house.bills.map(bill => Frozen.of(split(house, bill))))
 }
 
 test "whoever paid a bill is owed the others' shares, less what's been repaid" {

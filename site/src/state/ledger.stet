@@ -19,6 +19,6 @@ pub fn cents_in_view(payer: Size) -> Int { total_in_view(@splits, payer) }
 // The same, as it was before any drag that's under way.
 pub fn saved_cents_in_view(payer: Size) -> Int { total_in_view(@saved.splits, payer) }
 
-fn total_in_view(all: [Split], payer: Size) -> Int {
+fn total_in_view(all: [Frozen<Split>], payer: Size) -> Int {
   all.sum(it => if viewport.shows(it.bill.span) { it.shares[payer].cents } else { 0 })
 }

@@ -34,7 +34,7 @@ view BillRow(kind: BillKind) {
     <Track row={:bills(kind)} lanes={lane_count(@lanes)} on.draw={editor.add_bill(kind, value)}>
       for i, bill in @bills {
         split = ledger.splits.first_where(it => it.bill.id == bill.id) else continue
-        <BillBar split={split} lane={@lanes[i]}/>
+        <BillBar split={split.value} lane={@lanes[i]}/>
       }
     </Track>
   </div>

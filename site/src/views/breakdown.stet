@@ -10,7 +10,7 @@ import ./wording { day_count, money, person_name, span_text }
 
 pub view Breakdown() {
   <section id="breakdown" class="panel breakdown" aria-label="Breakdown">
-    if selection.split is some(split) {
+    if selection.split?.value is some(split) {
       <Heading split={split}/>
       <Shares split={split}/>
       <h3 class="group-title">"Stretch by stretch"</h3>

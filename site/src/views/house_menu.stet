@@ -73,7 +73,9 @@ action copy_summary() {
 
 fn summary() -> Text {
   var paragraphs: List<Text> = [store.saved.name]
-  paragraphs += ledger.splits.filter(it => viewport.shows(it.bill.span)).map(it => bill_summary(it))
+  paragraphs += ledger.splits
+    .filter(it => viewport.shows(it.bill.span))
+    .map(it => bill_summary(it.value))
   if not ledger.transfers.is_empty() {
     lines = ledger.transfers.map(it => "{transfer_text(it)} {money(it.cents)}")
     paragraphs.push("To settle all bills so far:\n" + lines.join("\n"))
