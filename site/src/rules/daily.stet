@@ -8,8 +8,8 @@ import ./due {
 import ./house { BillKind, EmptyRoomRule, Room }
 import ./presence { Presence }
 
-// How a bill's days are charged. They're counted in parts that are far smaller than a cent. A day
-// is `unit` parts, or for rent that many for each point of a room's size.
+// How a bill's days are charged. They're counted in exact parts, so that cents are only rounded
+// once. A day is `unit` parts, or for rent that many for each point of a room's size.
 pub data Terms { kind: BillKind, rooms: List<Room>, rule: EmptyRoomRule, unit: Nat }
 
 // A number that any group of up to this many can share with nothing left over. If parts were

@@ -122,3 +122,11 @@ fn RowSketch.stays_of(self, person: Id, rooms: [Room]) -> List<Stay> {
 pub fn around_april(from: Offset, to: Offset) -> Span {
   Span.between(day("04-01") + from, day("04-01") + to)
 }
+
+// The rooms get these sizes, in the order that they were added.
+pub fn resized(house: House, sizes: [RoomSize]) -> House {
+  House {
+    ..house,
+    rooms: List.filled_by(sizes.size, i => Room { ..house.rooms[i], size: sizes[i] }),
+  }
+}

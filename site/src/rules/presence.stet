@@ -10,6 +10,8 @@ pub fn Presence.is_home(self) -> Bool { @is_tenant and not @is_away }
 
 // A guest counts for their host, even if the host isn't there.
 pub fn Presence.sleepers(self) -> Size {
+  claim result == @guests + if @is_tenant and not @is_away { 1 } else { 0 }
+
   Size(@guests) + if @is_home() { 1 } else { 0 }
 }
 
@@ -44,6 +46,8 @@ pub fn roll_call(house: House, kind: BillKind, day: Day) -> List<Presence> {
 }
 
 pub fn stays_on(house: House, kind: StayKind, day: Day) -> List<Stay> {
+  claim result == house.stays.filter(it => it.kind == kind and it.span.first <= day <= it.span.last)
+
   house.stays.filter(stay => stay.kind == kind and stay.span.has(day))
 }
 

@@ -1,7 +1,7 @@
 import ./days { Day, Span, earliest_day }
 import ./helpers {
   HouseSketch, Offset, ana, april_bill, around_april, ben, cy, everyone, guest, house_with, large,
-  medium, small, span, tenancy, trip,
+  medium, resized, small, span, tenancy, trip,
 }
 import ./house { Amount, BillKind, Id, Money, Room, RoomSize, Stay }
 
@@ -10,14 +10,6 @@ fn cents(stays: [Stay], bill: Bill) -> List<Size> { split(house_with(stays), bil
 test "an odd cent goes to the first of those who tie" {
   expect cents(everyone(), april_bill(:standing, 100)) == [3334, 3333, 3333, 0]
   expect cents(everyone(), april_bill(:usage, 0.01)) == [1, 0, 0, 0]
-}
-
-// The rooms get these sizes, in the order that they were added.
-fn resized(house: House, sizes: [RoomSize]) -> House {
-  House {
-    ..house,
-    rooms: List.filled_by(sizes.size, i => Room { ..house.rooms[i], size: sizes[i] }),
-  }
 }
 
 test "a tied cent of rent goes to the housemate who was added first, and not to the first room" {
@@ -37,6 +29,12 @@ test "a tied cent of usage goes to the first, however many sleep here" {
   party = List.filled(25, guest(cy, "04-01", "04-02")) + List.filled(2, guest(cy, "04-01", "04-01"))
   bill = Bill { ..april_bill(:usage, 100.03), span: span("04-01", "04-02") }
   expect cents(everyone() + visits + party, bill) == [646, 645, 8712, 0]
+}
+
+test "the largest bill can be divided among a thousand sleepers" {
+  party = List.filled(997, guest(cy, "04-01", "04-01"))
+  bill = Bill { ..april_bill(:usage, 9_999_999.99), span: span("04-01", "04-01") }
+  expect cents(everyone() + party, bill) == [1_000_000, 1_000_000, 997_999_999, 0]
 }
 
 test "rent comes out round in a month whose days don't divide it" {

@@ -1,6 +1,7 @@
 import test_tabs { css }
 import ../rules/helpers {
-  ana, april_bill, ben, cy, everyone, guest, house_with, large, medium, small, tenancy, trip,
+  ana, april_bill, ben, cy, everyone, guest, house_with, large, medium, resized, small, tenancy,
+  trip,
 }
 import ./page_helpers { days_under, open_april, whole }
 
@@ -26,6 +27,13 @@ test "a usage bill is broken down by who was home" {
   expect tab.count(css(".rule")) == 0
   widths = tab.bounding_boxes(css(".shares .band")).map(box => box.width)
   expect widths.map(width => whole(70.0 * width / widths[0])) == [70, 160, 130]
+}
+
+test "a tied cent of rent is shown with the housemate who was added first" {
+  stays = [tenancy(ana, medium), tenancy(ben, large), tenancy(cy, small)]
+  tab = open_april(resized(house_with(stays, bills: [april_bill(:rent, 1300)]), [10, 10, 9]))
+  expect tab.texts(css(".shares li"))
+    == ["Ana $448.28", "Ben $448.27", "Cy $403.45", "Total $1,300.00"]
 }
 
 test "days when the house is empty are charged, and say by which rule" {
