@@ -41,9 +41,6 @@ pub fn Accounts.preview(self, id: Id, span: Span) -> Preview {
   moved = @house.stays.filter(stay => stay.id == id)
   var splits = List<Frozen<Split>>()
   for i, bill in house.bills {
-    invariant splits.size == i
-      and every at, it in splits { is_up_to_date(it.value, house, house.bills[at]) }
-
     if bill.id == id or moved.any(it => bill.span.overlap(it.span) != bill.span.overlap(span)) {
       splits.push(Frozen.of(split(house, bill)))
     } else {

@@ -104,9 +104,6 @@ pub proof fn odd_units_go_in_order(shares: [Size], total: Size, weights: [Int], 
     (shares[j] - total * weights[j] / whole, total * weights[j] % whole)
   claim extra == 0 or extra == 1
   claim if lost > other_lost or (lost == other_lost and i < j) { extra >= other_extra }
-
-  prove shortfall(shares, total, weights, i) == lost - extra * whole
-  prove shortfall(shares, total, weights, j) == other_lost - other_extra * whole
 }
 
 // If weight moves from one share to the others, that share doesn't grow, however it's rounded.

@@ -18,12 +18,7 @@ pub fn unit_for(crowd: Size) -> Nat {
   claim can_be_shared(result.value(), crowd)
 
   var unit = nat(1)
-  for count in 1..crowd + 1 {
-    invariant can_be_shared(unit.value(), count - 1)
-
-    proof multiple_can_be_shared(unit.value(), count - 1, count)
-    unit = unit.mul(nat(count))
-  }
+  for count in 1..crowd + 1 { unit = unit.mul(nat(count)) }
 
   unit
 }

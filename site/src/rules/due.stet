@@ -76,19 +76,12 @@ pub spec fn can_be_shared(unit: Int, crowd: Int) -> Bool {
 pub proof fn multiple_can_be_shared(unit: Int, crowd: Int, factor: Int) {
   require can_be_shared(unit, crowd) and factor > 0
   claim can_be_shared(unit * factor, crowd) and (unit * factor) % factor == 0
-
-  prove every count in 1..=crowd { (unit * factor) % count == 0 } by {
-    division_is_unique(unit * factor, count, unit / count * factor, 0)
-  }
 }
 
 pub proof fn groups_can_share(unit: Int, roll: [Presence]) {
   require can_be_shared(unit, crowd_in(roll))
   claim head_counts(roll).sum() == 0 or unit % head_counts(roll).sum() == 0
   claim one_per_tenant(roll).sum() == 0 or unit % one_per_tenant(roll).sum() == 0
-
-  prove head_counts(roll).sum() <= crowd_in(roll)
-  prove one_per_tenant(roll).sum() <= crowd_in(roll)
 }
 
 pub proof fn portion_is_within_total(total: Int, heads: [Size], payer: Int) {

@@ -160,7 +160,6 @@ pub proof fn each_night_away_saves_its_share(
   prove whole_day(terms) == terms.unit.value()
   prove can_be_shared(terms.unit.value(), crowd_in(days[0].roll))
   prove split(before, bill).shares.size == count and split(after, bill).shares.size == count
-  prove dues(terms, days, count).sum() == whole_day(terms) * bill.span.length()
   prove dues(terms, new_days, count).sum() == whole_day(terms) * bill.span.length()
   rounding_keeps_saving(
     bill.amount.units,

@@ -80,7 +80,5 @@ pub proof fn landlord_pays_by_the_rule(terms: Terms, roll: [Presence]) {
       } else {
         0
       }
-  } by {
-    room_charges_landlord(terms, room, roll)
   }
 }

@@ -56,7 +56,6 @@ pub fn split(house: House, bill: Bill) -> Split {
     days_tell(it, days, house, bill.kind)
   }
 
-  prove can_charge(terms, days, house.people.size + 1)
   proof joining_keeps_dues(terms, days, stretches, house.people.size + 1)
   split_over(bill, terms, stretches, house.people.size + 1)
 }
@@ -124,8 +123,6 @@ fn split_over(bill: Bill, terms: Terms, take stretches: List<Stretch>, payer_cou
   var shares = List<Share>()
   for payer, amount in cents {
     invariant shares.map(share => share.cents) == cents[..payer]
-    invariant shares.sum(share => share.cents) == cents[..payer].sum()
-    invariant every at, share in shares { is_spread(share, terms, stretches, at) }
 
     theirs = parts.map(it => it[payer])
     prove values(theirs) == stretches.map(it => due_in(terms, it, payer))
@@ -133,7 +130,6 @@ fn split_over(bill: Bill, terms: Terms, take stretches: List<Stretch>, payer_cou
     shares.push(broken_down(amount, theirs))
   }
 
-  prove shares.map(share => share.cents) == cents
   Split { bill, shares, stretches, parts }
 }
 

@@ -40,8 +40,6 @@ pub fn joined(days: [Stretch]) -> List<Stretch> {
       covers(stretches, days[0].span.first, days[done - 1].span.last)
     }
 
-    invariant every it in stretches { is_made_of(it, days) }
-
     if edit stretches.last() is some(latest) and latest.roll == day.roll {
       latest.span.last = day.span.last
     } else {

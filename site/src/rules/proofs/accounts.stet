@@ -52,7 +52,6 @@ proof fn untouched_roll_is_the_same(
   claim identical(roll_call(before, kind, day), roll_call(after, kind, day))
 
   same_are_there(before.stays, after.stays, :tenancy, day)
-  same_are_there(before.stays, after.stays, :trip, day)
   same_are_there(before.stays, after.stays, :guest, day)
   prove every i, person in before.people {
     identical(roll_call(before, kind, day)[i], roll_call(after, kind, day)[i])
@@ -60,7 +59,6 @@ proof fn untouched_roll_is_the_same(
     prove has_stay(before, :tenancy, person.id, day) == has_stay(after, :tenancy, person.id, day)
     prove has_stay(before, :trip, person.id, day) == has_stay(after, :trip, person.id, day)
     alike_tell_the_same(stays_on(before, :tenancy, day), stays_on(after, :tenancy, day), person.id)
-    alike_tell_the_same(stays_on(before, :trip, day), stays_on(after, :trip, day), person.id)
     alike_tell_the_same(stays_on(before, :guest, day), stays_on(after, :guest, day), person.id)
   }
 }

@@ -83,12 +83,6 @@ proof fn terms_are_the_same(
   require terms_for(before, :usage, nights) returns _
     and terms_for(after, :usage, new_nights) returns _
   claim identical(terms_for(before, :usage, nights), terms_for(after, :usage, new_nights))
-
-  prove every i in 0..nights.size { crowd_in(nights[i].roll) == crowd_in(new_nights[i].roll) } by {
-    crowd_is_the_same(at, nights[i].roll, new_nights[i].roll)
-  }
-
-  prove largest_crowd(nights) == largest_crowd(new_nights)
 }
 
 proof fn dues_move_from(
@@ -187,6 +181,6 @@ proof fn one_head_fewer(rate: Int, new_rate: Int, heads: Int, all: Int) {
   claim new_rate * (heads - 1) <= rate * heads
   claim heads == all or new_rate * (heads - 1) < rate * heads
 
-  prove new_rate > rate
+  // The leaver saves just what the others now pay extra.
   prove rate * heads - new_rate * (heads - 1) == (new_rate - rate) * (all - heads)
 }

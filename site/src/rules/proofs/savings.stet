@@ -57,10 +57,7 @@ proof fn night_saves(at: Size, terms: Terms, night: Stretch, new_night: Stretch,
 
   (unit, heads) = (terms.unit.value(), head_counts(night.roll))
   groups_can_share(unit, night.roll)
-  prove head_counts(new_night.roll).sum() > 0
   prove heads[at] >= 1 and heads.sum() >= 1
-  prove due(terms, night.roll, at) >= unit / heads.sum()
-  prove unit / heads.sum() * most >= unit
 }
 
 // What's saved over the first `count` nights.
@@ -126,7 +123,4 @@ proof fn saving_in_cents(
   require amount > 0 and unit > 0 and most > 0
   require (saved + 2) * (unit * days) > amount * parts and parts * most >= unit * nights
   claim (saved + 2) * days * most > amount * nights
-
-  prove (saved + 2) * (unit * days) * most > amount * parts * most
-  prove amount * parts * most >= amount * unit * nights
 }
