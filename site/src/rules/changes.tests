@@ -13,6 +13,12 @@ test "moving in adds the housemate, the room and the tenancy together" {
   expect house.stays == [Stay { ..tenancy(1, 2, first: "04-01", last: "04-30"), id: 3 }]
 }
 
+test "housemates stay in the order that they were added, which decides a tied cent" {
+  var house = after(house_with([]), :put_person(Person { id: unsaved, name: "Abe" }))
+  house = after(after(house, :put_person(Person { id: ana, name: "Zoe" })), :remove(ben))
+  expect house.people.map(person => person.name) == ["Zoe", "Cy", "Abe"]
+}
+
 test "changing rooms leaves no gap and no overlap" {
   house = after(house_with([tenancy(ana, large)]), :change_rooms(10, small, day("04-16")))
   expect house.stays.map(stay => (stay.room else unsaved, stay.span))
