@@ -1,5 +1,7 @@
-import test_tabs { css, open_tab }
-import ../rules/helpers { ana, april_bill, everyone, house_with }
+import json
+import test_tabs { BrowserTab, css, open_tab }
+import ../rules/helpers { ana, april_bill, cy, everyone, guest, house_with, small, span, trip }
+import ../rules/house { Bill, Id, Person, Room }
 import ../views/page_helpers { open_april, open_busy_april }
 
 with test_tabs
@@ -28,4 +30,87 @@ test "a tab that was asleep doesn't record a repayment a second time" {
   tab.store(:local, "house", repaid, is_heard: false)
   tab.press_in("Mark paid: Ben pays Ana", "enter")
   expect tab.texts(css(".repayments li")) == ["Ben paid Ana Mar 1 $300.00"]
+}
+
+const cys_tenancy: Id = 12
+const cys_trip: Id = 13
+const water: Id = 1000
+
+fn shared_house() -> House {
+  house_with(everyone() + [trip(cy, "04-01", "04-10")], bills: [
+    april_bill(:usage, 90, paid_by: cy),
+  ])
+}
+
+table Entry | opener: Str               | field: Str   | typed: Str   | button: Str {
+  bill      | "Edit"                    | "Name"       | "Gas"        | "Save"
+  trip      | "Cy away, Apr 1 – Apr 10" | "Where to"   | "Rome"       | "Save"
+  tenancy   | "Cy in Small, from Jan 1" | "Last day"   | "2027-06-30" | "Save"
+  room      | "Edit Small"              | "Name"       | "Snug"       | "Save"
+  housemate | "Edit Cy"                 | "Name"       | "Cyrus"      | "Save"
+  newcomer  | "Housemate"               | "Name"       | "Di"         | "Save"
+  details   | "Name and currency…"      | "House name" | "Ours"       | "Save"
+  new_house | "Start a new house…"      | "House name" | "Ours"       | "Save"
+  deletion  | "Edit"                    | "Name"       | "Gas"        | "Delete"
+}
+
+// Fills in a form, and sends it just after another tab has saved `theirs`.
+fn race(entry: Entry, theirs: House, is_heard: Bool) -> BrowserTab {
+  tab = open_april(shared_house())
+  if entry is :details | :new_house { tab.press_in("More", "enter") }
+  tab.press_in(entry.opener, "enter")
+  tab.type(entry.field, entry.typed)
+  if entry == :newcomer { tab.type("Room", "Small") }
+  tab.store(:local, "house", json.encode(theirs), is_heard: is_heard)
+  tab.press_in(entry.button, "enter")
+  tab
+}
+
+fn stored_house(tab: BrowserTab) -> House {
+  read_house(tab.stored(:local, "house") else "") else panic("it can't be read")
+}
+
+// Everything in a house, by its id. The house's own details go under 0.
+fn contents(house: House) -> Map<Id, Text> {
+  var all = Map.of(house.people, it => (it.id, it.name))
+  for it in house.rooms { all[it.id] = "{it.name} {it.size}" }
+  for it in house.stays { all[it.id] = "{it.person} {it.label} {json.encode(it.span)}" }
+  for it in house.bills { all[it.id] = "{it.name} {it.amount} {it.paid_by else 0}" }
+
+  all[0] = "{house.name} {house.currency.name}"
+  all
+}
+
+test "whichever form is open, what another tab adds, edits or removes stays so" {
+  set_time_limit(240s)
+  change: Change = each(
+    :put_bill(Bill { ..april_bill(:usage, 180), id: water }),
+    :put_room(Room { id: small, name: "Small", size: 7 }),
+    :put_person(Person { id: cy, name: "Cyd" }),
+    :put_stay(guest(cy, "04-20", "04-22")),
+    :set_span(cys_trip, span("04-01", "04-15")),
+    :set_span(cys_tenancy, span("02-01", "08-31")),
+    :set_details("Test house", :eur),
+    :remove(water),
+    :remove(cys_trip),
+    :remove(small),
+    :remove(cy),
+  )
+  theirs = changed(shared_house(), change) else panic("it was refused")
+  house = stored_house(race(each(Entry.all), theirs, each(true, false)))
+  (before, between, after) = (contents(shared_house()), contents(theirs), contents(house))
+  for id in before.keys() + between.keys() {
+    if between.get(id) != before.get(id) { expect after.get(id) == between.get(id) }
+  }
+
+  // Nobody asked for a new room, which would take a part of every rent bill.
+  expect house.rooms.size <= theirs.rooms.size
+}
+
+test "a form is saved beside another tab's change to something else" {
+  entry: Entry = each(:bill, :trip, :tenancy, :room, :housemate, :newcomer, :details)
+  theirs = changed(shared_house(), :put_bill(april_bill(:rent, 300))) else panic("it was refused")
+  tab = race(entry, theirs, each(true, false))
+  expect tab.count(css("dialog")) == 0
+  expect stored_house(tab) != theirs and stored_house(tab).bills.last() == theirs.bills.last()
 }
