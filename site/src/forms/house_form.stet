@@ -13,9 +13,8 @@ pub view HouseForm(is_new: Bool) {
 
   fn save() {
     if is_new {
-      store.save(House { ..House(entered_name(@name)), currency: @currency })
-      viewport.go_to(store.today)
-      editor.close()
+      house = House { ..House(entered_name(@name)), currency: @currency }
+      if editor.submit(:replace(house)) { viewport.go_to(store.today) }
     } else {
       editor.submit(:set_details(entered_name(@name), @currency))
     }

@@ -2,7 +2,7 @@
 import time { Date }
 import widgets/dialog
 import ../rules/days { date_of }
-import ../rules/entries { entered_name, entered_span }
+import ../rules/entries { Mistake, entered_name, entered_span }
 import ../rules/house { Color, Id, Person, Room, color_count, unsaved }
 import ../state/editor
 import ../state/store
@@ -118,6 +118,6 @@ fn least_used_color() -> Color {
 }
 
 fn room_for(person: Person, chosen: Id?) -> Room {
-  if chosen is some(id) and store.saved.room(id) is some(room) { return room }
-  store.saved.typical_room("{person.name}’s room")
+  id = chosen else return store.saved.typical_room("{person.name}’s room")
+  store.saved.room(id) else fail Mistake { advice: "That room has been removed. Choose another." }
 }

@@ -39,6 +39,8 @@ test "a trip can't be saved for someone whom another tab has removed" {
   other.click("Remove…")
   other.click("Remove")
   tab.click("Save")
-  expect tab.is_visible("That wasn’t saved, because the house has changed in another tab.")
+  expect tab.is_visible(
+    "That wasn’t saved, because the house has changed in another tab. Please start again."
+  )
   expect totals(tab) == ["$210.00", "$180.00"]
 }

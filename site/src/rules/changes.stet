@@ -15,8 +15,9 @@ pub type Change =
   | set_empty_room_rule(EmptyRoomRule)
   | set_details(name: Text, currency: Currency)
   | remove(Id)
+  | replace(House)
 
-// Returns none if the change names something that has gone, as when another tab has removed it.
+// Returns none if the change can't be made, as when it names a housemate who isn't there.
 pub fn changed(house: House, change: Change) -> House? {
   claim if change is :set_span(id, span) and result is some(after) {
     is_span_set(house, after, id, span)
@@ -59,6 +60,7 @@ pub fn changed(house: House, change: Change) -> House? {
     // Someone who renames the example has made it their own.
     :set_details(name, currency) => next = House { ..next, name, currency, is_example: false }
     :remove(id) => remove(edit next, id)
+    :replace(other) => next = other
   }
 
   if next.is_sound() { next } else { none }

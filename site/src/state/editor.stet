@@ -1,7 +1,7 @@
 // The form that's open, if any. Each holds the values that it starts with.
 import ../rules/changes { Change }
 import ../rules/days { Span }
-import ../rules/house { Amount, Bill, BillKind, Id, Person, Room, Stay, unsaved }
+import ../rules/house { Amount, Bill, BillKind, House, Id, Person, Room, Stay, unsaved }
 import ./store
 
 pub type Form =
@@ -26,7 +26,13 @@ pub data BillDraft {
 
 pub var form: Form? = none
 
-pub fn open(chosen: Form) { @form = chosen }
+// The house as it was when the form opened.
+var seen = House("")
+
+pub fn open(chosen: Form) {
+  @form = chosen
+  @seen = store.saved
+}
 
 // A new span is most likely a trip if they live here at the time, and otherwise a tenancy.
 pub fn add_stay(person: Id, span: Span) {
@@ -65,7 +71,7 @@ pub fn close() { @form = none }
 
 // A form whose change is refused stays open, so that nothing that was typed is lost.
 pub fn submit(change: Change) -> ignorable Bool {
-  is_saved = store.apply(change)
+  is_saved = store.apply_as_seen(change, @seen)
   if is_saved { close() }
   is_saved
 }

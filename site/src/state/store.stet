@@ -4,6 +4,7 @@ import storage
 import extra/undo
 import widgets/toasts
 import ../rules/changes { Change, changed }
+import ../rules/conflicts { is_stale }
 import ../rules/days { Day, nearest_day }
 import ../rules/example { example_house }
 import ../rules/house { House, read_house }
@@ -27,21 +28,24 @@ pub live has_failed = @slot.has_failed
 pub live can_undo = @history.can_undo()
 pub live can_redo = @history.can_redo()
 
-// Returns false if the change was refused.
-pub fn apply(change: Change) -> ignorable Bool {
-  next = changed(newest(), change) else {
-    toasts.show("That wasn’t saved, because the house has changed in another tab.", kind: :warning)
+// Makes a change to the house that the page is showing.
+pub fn apply(change: Change) { _ = apply_as_seen(change, copy @saved) }
+
+// Makes a change that was decided on when the house was `seen`. Returns false if it was refused.
+pub fn apply_as_seen(change: Change, seen: House) -> Bool {
+  before = newest()
+  accepted = if is_stale(change, seen, before) { none } else { changed(before, change) }
+  next = accepted else {
+    toasts.show(
+      "That wasn’t saved, because the house has changed in another tab. Please start again.",
+      kind: :warning,
+    )
     return false
   }
 
-  save(next)
-  true
-}
-
-pub fn save(next: House) {
-  before = newest()
   @slot.set(next)
   if @slot.value != before { @history.record(before) }
+  true
 }
 
 pub fn undo_last() {

@@ -6,7 +6,8 @@ import ../views/page_helpers { open_april, open_busy_april }
 
 with test_tabs
 
-const refusal = "That wasn’t saved, because the house has changed in another tab."
+const refusal =
+  "That wasn’t saved, because the house has changed in another tab. Please start again."
 
 test "a form that was left open doesn't put back an amount that another tab has corrected" {
   tab = open_busy_april()
@@ -55,15 +56,13 @@ table Entry | opener: Str               | field: Str   | typed: Str   | button: 
 }
 
 // Fills in a form, and sends it just after another tab has saved `theirs`.
-fn race(entry: Entry, theirs: House, is_heard: Bool) -> BrowserTab {
-  tab = open_april(shared_house())
+fn race(tab: BrowserTab, entry: Entry, theirs: House, is_heard: Bool) {
   if entry is :details | :new_house { tab.press_in("More", "enter") }
   tab.press_in(entry.opener, "enter")
   tab.type(entry.field, entry.typed)
   if entry == :newcomer { tab.type("Room", "Small") }
   tab.store(:local, "house", json.encode(theirs), is_heard: is_heard)
   tab.press_in(entry.button, "enter")
-  tab
 }
 
 fn stored_house(tab: BrowserTab) -> House {
@@ -83,7 +82,7 @@ fn contents(house: House) -> Map<Id, Text> {
 
 test "whichever form is open, what another tab adds, edits or removes stays so" {
   set_time_limit(240s)
-  change: Change = each(
+  their_changes: List<Change> = [
     :put_bill(Bill { ..april_bill(:usage, 180), id: water }),
     :put_room(Room { id: small, name: "Small", size: 7 }),
     :put_person(Person { id: cy, name: "Cyd" }),
@@ -95,22 +94,30 @@ test "whichever form is open, what another tab adds, edits or removes stays so" 
     :remove(cys_trip),
     :remove(small),
     :remove(cy),
-  )
-  theirs = changed(shared_house(), change) else panic("it was refused")
-  house = stored_house(race(each(Entry.all), theirs, each(true, false)))
-  (before, between, after) = (contents(shared_house()), contents(theirs), contents(house))
-  for id in before.keys() + between.keys() {
-    if between.get(id) != before.get(id) { expect after.get(id) == between.get(id) }
-  }
+  ]
+  (entry, is_heard) = (each(Entry.all), each(true, false))
+  tab = open_april(shared_house())
+  for change in their_changes {
+    theirs = changed(shared_house(), change) else panic("it was refused")
+    race(tab, entry, theirs, is_heard)
+    house = stored_house(tab)
+    (before, between, after) = (contents(shared_house()), contents(theirs), contents(house))
+    for id in before.keys() + between.keys() {
+      if between.get(id) != before.get(id) { expect after.get(id) == between.get(id) }
+    }
 
-  // Nobody asked for a new room, which would take a part of every rent bill.
-  expect house.rooms.size <= theirs.rooms.size
+    // Nobody asked for a new room, which would take a part of every rent bill.
+    expect house.rooms.size <= theirs.rooms.size
+    tab.press("escape")
+    tab.store(:local, "house", json.encode(shared_house()))
+  }
 }
 
 test "a form is saved beside another tab's change to something else" {
   entry: Entry = each(:bill, :trip, :tenancy, :room, :housemate, :newcomer, :details)
   theirs = changed(shared_house(), :put_bill(april_bill(:rent, 300))) else panic("it was refused")
-  tab = race(entry, theirs, each(true, false))
+  tab = open_april(shared_house())
+  race(tab, entry, theirs, each(true, false))
   expect tab.count(css("dialog")) == 0
   expect stored_house(tab) != theirs and stored_house(tab).bills.last() == theirs.bills.last()
 }

@@ -51,12 +51,13 @@ action open_file(file: File) {
     return
   }
 
+  seen = copy store.saved
   if await dialog.confirm(
     "Open {house.name}?",
-    detail: "It replaces {store.saved.name} in this browser.",
+    detail: "It replaces {seen.name} in this browser.",
     accept: "Open",
   ) {
-    store.save(house)
+    if not store.apply_as_seen(:replace(house), seen) { return }
     if house.bills.last() is some(bill) { viewport.bring_into_view(bill.span) }
   }
 }
