@@ -52,3 +52,13 @@ test "renaming the example makes it one's own, in the chosen currency" {
   expect tab.is_visible("The Burrow") and tab.count(css(".notice")) == 0
   expect tab.texts(css(".shares .sum")) == ["Total £312.47"]
 }
+
+test "starting a new house warns that it replaces a bill that was added to the example" {
+  tab = open_tab("/")
+  tab.click("Add bill")
+  tab.type("Name", "Gas")
+  tab.type("Amount", "80")
+  tab.press("enter")
+  tab.click("Start your own")
+  expect tab.has_text(css("dialog"), "This replaces 14 Alder Road.")
+}
