@@ -1,5 +1,6 @@
 import test_tabs { css, open_tab }
 import ../rules/helpers { ana, april_bill, everyone, house_with }
+import ../rules/house { House }
 import ./page_helpers { open_april, open_busy_april, totals }
 
 with test_tabs
@@ -61,4 +62,17 @@ test "starting a new house warns that it replaces a bill that was added to the e
   tab.press("enter")
   tab.click("Start your own")
   expect tab.has_text(css("dialog"), "This replaces 14 Alder Road.")
+}
+
+test "starting a new house warns of whatever house is saved, and only if there is one" {
+  tab = open_tab("/")
+  tab.click("Start your own")
+  expect tab.count(css("dialog .warning")) == 0
+  house = House {
+    ..each(House("Test house"), house_with(everyone())),
+    is_example: each(false, true),
+  }
+
+  tab.store(:local, "house", json.encode(house))
+  expect tab.has_text(css("dialog"), "This replaces Test house.")
 }
