@@ -34,7 +34,7 @@ pub view HouseForm(is_new: Bool) {
         </select>
       </label>
     </div>
-    if is_new and not store.saved.is_example {
+    if is_new and store.has_own_work {
       <p class="alert warning">
         "This replaces {store.saved.name}. To keep that, save it to a file first."
       </p>

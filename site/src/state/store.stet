@@ -23,6 +23,7 @@ live slot = storage.slot(
 )
 
 pub live saved = @slot.value
+pub live has_own_work = @slot.found is not none
 pub live is_unreadable = @slot.is_unreadable
 pub live has_failed = @slot.has_failed
 pub live can_undo = @history.can_undo()
