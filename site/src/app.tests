@@ -49,6 +49,17 @@ test "a change that the browser has no room for is reported, and is stored with 
   expect totals(tab) == ["$168.00", "$126.00", "$96.00"]
 }
 
+test "the browser asks before leaving, but only while a change hasn't been stored" {
+  tab = open_busy_april()
+  tab.set_storage_full(true)
+  tab.press_in(css(".trip"), "shift+right")
+  is_still_full = each(true, false)
+  tab.set_storage_full(is_still_full)
+  tab.press("shift+right")
+  tab.reload()
+  expect tab.browser_messages().has("Leave site?") == is_still_full
+}
+
 test "the page fits a phone, where it starts with one month" {
   tab = open_blank_tab()
   tab.resize(360, 740)
