@@ -1,5 +1,6 @@
 // The house, as it's saved in this browser.
 import locale
+import router
 import storage
 import extra/undo
 import widgets/toasts
@@ -63,6 +64,12 @@ pub fn redo_last() {
 fn newest() -> House {
   @slot.read_again()
   @slot.value
+}
+
+task keep_unstored_changes {
+  run while @has_failed
+
+  await router.ask_before_leaving("Your latest changes haven’t been stored. Leave anyway?")
 }
 
 fn read_today() -> Day {
