@@ -1,5 +1,5 @@
 import test_tabs { css, role }
-import ../rules/helpers { ana, house_with, trip }
+import ../rules/helpers { ana, guest, house_with, trip }
 import ../views/page_helpers { days_under, drag_to, open_april, open_busy_april, totals }
 
 with test_tabs
@@ -58,4 +58,21 @@ test "a trip of one night, which is narrower than its grips, can still be clicke
   tab.click("3 months")
   tab.click(css(".grip-end"))
   expect tab.value("Last night") == "2027-04-10"
+}
+
+test "a last day that's typed before changing rooms is kept" {
+  tab = open_busy_april()
+  tab.click("Cy in Small, from Jan 1")
+  tab.type("Last day", "2027-04-25")
+  tab.press_in("Change rooms…", "enter")
+  tab.type("New room", "Large")
+  tab.type("First day there", "2027-04-16")
+  tab.press_in("Save", "enter")
+  expect tab.is_visible("Cy in Large, Apr 16 – Apr 25")
+}
+
+test "a guest who stays to the end of the calendar has that date in their form" {
+  tab = open_april(house_with([guest(ana, "04-05", "2099-12-31")]))
+  tab.click(css(".guest"))
+  expect tab.value("Last night") == "2099-12-31"
 }
