@@ -1,5 +1,5 @@
 import test_tabs { css, role }
-import ../rules/helpers { ana, guest, house_with, trip }
+import ../rules/helpers { ana, ben, guest, house_with, medium, small, tenancy, trip }
 import ../views/page_helpers { days_under, drag_to, open_april, open_busy_april, totals }
 
 with test_tabs
@@ -75,4 +75,45 @@ test "a guest who stays to the end of the calendar has that date in their form" 
   tab = open_april(house_with([guest(ana, "04-05", "2099-12-31")]))
   tab.click(css(".guest"))
   expect tab.value("Last night") == "2099-12-31"
+}
+
+test "any stay's form, saved as it opens, changes nothing" {
+  (first, last) = (each("2000-01-01", "04-05"), each("04-05", "2099-12-30", "2099-12-31"))
+  tab = open_april(house_with([
+    each(
+      tenancy(ben, medium, first: first, last: last),
+      Stay { ..trip(ben, first, last), label: "Rome" },
+      Stay { ..guest(ben, first, last), label: "Jo" },
+    ),
+  ]))
+  tab.press_in(css(".bar"), "enter")
+  tab.press_in("Save", "enter")
+  expect tab.count(css("dialog")) == 0 and tab.is_disabled("Undo")
+}
+
+test "whatever is typed before changing rooms counts as if it had been saved first" {
+  (field, text) = each(
+    ("Who", "Ben"),
+    ("Room", "Medium"),
+    ("First day", "2027-04-03"),
+    ("Last day", "2027-04-25"),
+  )
+  houses = [true, false].map(saves_first => {
+    tab = open_april(house_with([tenancy(ana, small)]))
+    tab.press_in(css(".bar"), "enter")
+    tab.type(field, text)
+    if saves_first {
+      tab.press_in("Save", "enter")
+      tab.press_in(css(".bar"), "enter")
+    }
+
+    tab.press_in("Change rooms…", "enter")
+    tab.type("New room", "Large")
+    tab.type("First day there", "2027-04-16")
+    tab.press_in("Save", "enter")
+    expect tab.count(css(".tenancy")) == 2
+    tab.stored(:local, "house")
+  })
+
+  expect houses[0] == houses[1]
 }
