@@ -21,20 +21,28 @@ pub view StayForm(stay: Stay) {
   var room = stay.room
   var label = stay.label
   var first: Date? = date_of(stay.span.first)
-  var last: Date? = if stay.span.is_open() { none } else { date_of(stay.span.last) }
+  var last: Date? = if stay.kind == :tenancy and stay.span.is_open() {
+    none
+  } else {
+    date_of(stay.span.last)
+  }
+
   var advice = ""
   live is_tenancy = @kind == :tenancy
   live unit = if @is_tenancy { "day" } else { "night" }
 
-  fn save() {
+  fn entered() -> Stay {
     span = entered_span(@first, @last, may_be_open: @is_tenancy)
-    entered = if @is_tenancy {
+    if @is_tenancy {
       Stay { id: stay.id, kind: @kind, person: @person, span, room: chosen_room(@room) }
     } else {
       Stay { id: stay.id, kind: @kind, person: @person, span, label: @label.trim() }
     }
+  }
 
-    if editor.submit(:put_stay(entered)) { viewport.bring_into_view(span) }
+  fn save() {
+    edited = entered()
+    if editor.submit(:put_stay(edited)) { viewport.bring_into_view(edited.span) }
   }
 
   <Frame
@@ -44,8 +52,12 @@ pub view StayForm(stay: Stay) {
   >
     view more_buttons() {
       <DeleteButton item={stay.id}/>
-      if stay.id != unsaved and stay.kind == :tenancy {
-        <button type="button" class="ghost" on.click={editor.open(:room_change(stay))}>
+      if stay.id != unsaved and @is_tenancy {
+        <button
+          type="button"
+          class="ghost"
+          on.click={editor.open(:room_change(entered())) catch mistake { @advice = mistake.advice }}
+        >
           "Change rooms…"
         </button>
       }
@@ -94,7 +106,7 @@ pub view RoomChangeForm(tenancy: Stay) {
       }
     }
 
-    editor.submit(:change_rooms(tenancy.id, chosen_room(@room), day))
+    editor.submit(:change_rooms(tenancy, chosen_room(@room), day))
   }
 
   <Frame

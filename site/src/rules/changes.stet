@@ -10,7 +10,7 @@ pub type Change =
   | put_bill(Bill)
   | put_repayment(Repayment)
   | move_in(person: Person, room: Room, span: Span)
-  | change_rooms(tenancy: Id, room: Id, day: Day)
+  | change_rooms(tenancy: Stay, room: Id, day: Day)
   | set_span(id: Id, span: Span)
   | set_empty_room_rule(EmptyRoomRule)
   | set_details(name: Text, currency: Currency)
@@ -41,8 +41,7 @@ pub fn changed(house: House, change: Change) -> House? {
       room = put_room(edit next, their_room)
       put_stay(edit next, Stay { id: unsaved, kind: :tenancy, person, room, span })
     }
-    :change_rooms(id, room, day) => {
-      tenancy = try house.stay(id)
+    :change_rooms(tenancy, room, day) => {
       if tenancy.kind != :tenancy or not tenancy.span.first < day <= tenancy.span.last {
         return none
       }

@@ -20,15 +20,18 @@ test "housemates stay in the order that they were added, which decides a tied ce
 }
 
 test "changing rooms leaves no gap and no overlap" {
-  house = after(house_with([tenancy(ana, large)]), :change_rooms(10, small, day("04-16")))
+  before = house_with([tenancy(ana, large)])
+  house = after(before, :change_rooms(before.stays[0], small, day("04-16")))
   expect house.stays.map(stay => (stay.room else unsaved, stay.span))
     == [(large, span("01-01", "04-15")), (small, Span.onward(day("04-16")))]
 }
 
 test "rooms can only be changed during the tenancy, after its first day" {
   house = house_with([tenancy(ana, large, first: "04-01", last: "04-30")])
-  expect changed(house, :change_rooms(10, small, day(each("03-31", "04-01", "05-01")))) is none
-  expect changed(house, :change_rooms(10, small, day(each("04-02", "04-30")))) is not none
+  expect changed(house, :change_rooms(house.stays[0], small, day(each("03-31", "04-01", "05-01"))))
+    is none
+  expect changed(house, :change_rooms(house.stays[0], small, day(each("04-02", "04-30"))))
+    is not none
 }
 
 test "removing a housemate takes their spans and repayments, but keeps the bills that they paid" {

@@ -12,7 +12,7 @@ pub fn is_stale(change: Change, seen: House, newest: House) -> Bool {
     :put_room(room) | :move_in(_, room, _) => [room.id]
     :put_stay(stay) => [stay.id, stay.person, stay.room]
     :put_bill(bill) => [bill.id, bill.paid_by]
-    :change_rooms(tenancy, room, _) => [tenancy, room]
+    :change_rooms(tenancy, room, _) => [tenancy.id, tenancy.person, tenancy.room, room]
     :set_span(id, _) => [id]
     :set_empty_room_rule(_) => []
     :set_details(_, _) => return seen.name != newest.name or seen.currency != newest.currency

@@ -26,12 +26,12 @@ pub data BillDraft {
 
 pub var form: Form? = none
 
-// The house as it was when the form opened.
+// The house as it was when the form opened, or the form that led to it.
 var seen = House("")
 
 pub fn open(chosen: Form) {
+  if @form is none { @seen = store.saved }
   @form = chosen
-  @seen = store.saved
 }
 
 // A new span is most likely a trip if they live here at the time, and otherwise a tenancy.

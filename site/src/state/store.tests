@@ -121,3 +121,15 @@ test "a form is saved beside another tab's change to something else" {
   expect tab.count(css("dialog")) == 0
   expect stored_house(tab) != theirs and stored_house(tab).bills.last() == theirs.bills.last()
 }
+
+test "changing rooms doesn't put back dates that another tab changed under the tenancy's form" {
+  tab = open_april(shared_house())
+  tab.press_in("Cy in Small, from Jan 1", "enter")
+  theirs = changed(shared_house(), :set_span(cys_tenancy, span("02-01", "08-31")))
+    else panic("it was refused")
+  tab.store(:local, "house", json.encode(theirs))
+  tab.press_in("Change rooms…", "enter")
+  tab.type("New room", "Large")
+  tab.press_in("Save", "enter")
+  expect tab.is_visible(refusal) and stored_house(tab) == theirs
+}
