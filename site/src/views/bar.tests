@@ -148,3 +148,15 @@ test "a change in another tab ends a drag, and can't be undone from here" {
   tab.pointer_up()
   expect days_under(tab, css(".trip")) == (2, 12) and tab.is_disabled("Undo")
 }
+
+test "a click that slips two pixels opens a tenancy, and doesn't move it" {
+  tab = open_tab("/")
+  tab.click("Year")
+  bar = css("[aria-label=Maya] .tenancy")
+  tab.point_at(bar, 40.0, 10.0)
+  tab.pointer_down()
+  tab.point_at(bar, 42.0, 10.0)
+  tab.pointer_up()
+  expect tab.attribute(bar, "aria-label") == "Maya in Garden room, from Jan 1"
+  expect tab.value("First day") == "2027-01-01"
+}
