@@ -160,3 +160,24 @@ test "a click that slips two pixels opens a tenancy, and doesn't move it" {
   expect tab.attribute(bar, "aria-label") == "Maya in Garden room, from Jan 1"
   expect tab.value("First day") == "2027-01-01"
 }
+
+test "at any zoom, a press on any part of a bar is a click if it slips, and a drag if it travels" {
+  set_time_limit(120s)
+  tab = open_april(house_with([trip(ana, "04-03", "04-27")]))
+  tab.resize(each(360, 1280), 800)
+  tab.click(each("Month", "3 months", "Year"))
+  for part in [".trip", ".grip-start", ".grip-end"] {
+    for pixels in [-3.0, 3.0, -15.0] {
+      (axis, box) = (tab.bounding_box(css("#axis")), tab.bounding_box(css(part)))
+      tab.point_at(css(part), box.width / 2.0, 10.0)
+      tab.pointer_down()
+      tab.point_at(css("#axis"), box.x + box.width / 2.0 + pixels - axis.x, box.y + 10.0 - axis.y)
+      tab.pointer_up()
+      is_click = pixels.abs() <= 3.0
+      expect (tab.count(css("dialog")) == 1) == is_click
+      tab.press("escape")
+      expect tab.is_disabled("Undo") == is_click
+      tab.press("ctrl+z")
+    }
+  }
+}
