@@ -54,8 +54,9 @@ pub fn begin(event: PointerEvent, id: Id, grip: Grip) {
 pub fn follow(event: PointerEvent) {
   held = @drag else return
   if held.pointer != event.id { return }
-  reached =
-    viewport.nearest_in_view(held.grabbed + viewport.days_across(event.client_x - held.start_x))
+  pixels = event.client_x - held.start_x
+  if not @has_moved and viewport.is_slip(pixels) { return }
+  reached = viewport.nearest_in_view(held.grabbed + viewport.days_across(pixels))
   if reached - held.grabbed == held.days { return }
   @drag = Drag { ..held, days: reached - held.grabbed }
   @has_moved = true

@@ -8,8 +8,6 @@ pub type Row = housemate(Id) | bills(BillKind)
 // `span` is none until the pointer has gone far enough for this not to be a click.
 data Stroke { pointer: Int, row: Row, start_x: F64, anchor: Day, span: Span? = none }
 
-const least_pixels = 4.0
-
 var stroke: Stroke? = none
 
 pub fn span_in(row: Row) -> Span? {
@@ -30,7 +28,7 @@ pub fn begin(event: PointerEvent, row: Row) {
 pub fn follow(event: PointerEvent) {
   drawn = @stroke else return
   if drawn.pointer != event.id { return }
-  if drawn.span is none and (event.client_x - drawn.start_x).abs() < least_pixels { return }
+  if drawn.span is none and viewport.is_slip(event.client_x - drawn.start_x) { return }
   @stroke = Stroke { ..drawn, span: Span.between(drawn.anchor, viewport.day_at(event.client_x)) }
 }
 

@@ -10,6 +10,7 @@ pub table Zoom | months: Int | title: Str {
 }
 
 const narrow_window = 700
+const least_gesture_pixels = 4.0
 
 pub var zoom: Zoom = if Window.size().0 <= narrow_window { :month } else { :quarter }
 
@@ -39,6 +40,9 @@ pub fn nearest_in_view(day: Int) -> Day { day.clamp(@days.first, @days.last) }
 pub fn day_at(client_x: F64) -> Day {
   nearest_in_view(@days.first + whole_days(in_days(client_x - axis().x).floor()))
 }
+
+// A pointer may move this far during a click, though it can be several days.
+pub fn is_slip(pixels: F64) -> Bool { pixels.abs() < least_gesture_pixels }
 
 pub fn days_across(pixels: F64) -> Int { whole_days(in_days(pixels).round()) }
 
