@@ -181,3 +181,26 @@ test "at any zoom, a press on any part of a bar is a click if it slips, and a dr
     }
   }
 }
+
+test "Shift and Left gives an open tenancy an end that's in view" {
+  tab = open_busy_april()
+  tab.press_in(css("[aria-label=Cy] .tenancy"), "shift+left")
+  expect tab.name_of(css("[aria-label=Cy] .tenancy")) == "Cy in Small, Jan 1 – Apr 29"
+}
+
+test "Escape abandons a drag, even after an arrow key" {
+  tab = open_busy_april()
+  tab.hover(css(".trip"))
+  tab.pointer_down()
+  point_at_day(tab, 20.0)
+  tab.press("right")
+  tab.press("escape")
+  tab.pointer_up()
+  expect days_under(tab, css(".trip")) == (1, 10) and tab.is_disabled("Undo")
+}
+
+test "the browser's own shortcuts, such as Back on a Mac, don't move a bar" {
+  tab = open_busy_april()
+  tab.press_in(css(".trip"), each("meta+left", "meta+right", "ctrl+left"))
+  expect tab.name_of(css(".trip")) == "Ana away, Apr 1 – Apr 10"
+}
