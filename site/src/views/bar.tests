@@ -204,3 +204,27 @@ test "the browser's own shortcuts, such as Back on a Mac, don't move a bar" {
   tab.press_in(css(".trip"), each("meta+left", "meta+right", "ctrl+left"))
   expect tab.name_of(css(".trip")) == "Ana away, Apr 1 – Apr 10"
 }
+
+test "on any bar, an arrow key does what dragging that part by a day does" {
+  set_time_limit(120s)
+  tab = open_april(
+    each(
+      house_with([tenancy(ana, large, first: "04-10")]),
+      house_with([tenancy(ana, large, first: "04-10", last: "04-20")]),
+      house_with([guest(ana, "04-10", "04-10")]),
+      house_with([], bills: [Bill { ..april_bill(:rent, 10), span: span("04-10", "04-20") }]),
+    )
+  )
+  for (part, modifier) in [(".bar", ""), (".grip-start", "alt+"), (".grip-end", "shift+")] {
+    for (arrow, days) in [("left", -1.0), ("right", 1.0)] {
+      (axis, box) = (tab.bounding_box(css("#axis")), tab.bounding_box(css(part)))
+      drag_to(tab, css(part), (box.x + box.width / 2.0 - axis.x) * 30.0 / axis.width + days)
+      tab.press("escape")
+      dragged = tab.name_of(css(".bar"))
+      tab.press("ctrl+z")
+      tab.press_in(css(".bar"), "{modifier}{arrow}")
+      expect tab.name_of(css(".bar")) == dragged
+      tab.press("ctrl+z")
+    }
+  }
+}
