@@ -23,21 +23,20 @@ var drag: Drag? = none
 // The browser sends a click at the end of a drag, and this tells it from a real one.
 pub var has_moved = false
 
-pub live move = @drag.map(held => Move { id: held.id, from: held.span, to: dragged_span(held) })
+pub live move = @drag.map(held => Move { id: held.id, from: held.span, to: moved(held.span, held.grip, held.days) })
 
-fn dragged_span(held: Drag) -> Span {
-  if held.days == 0 { return held.span }
-
+fn moved(span: Span, grip: Grip, days: Int) -> Span {
   // A tenancy with no end is given one by pulling it in from the edge of the calendar.
-  span = if held.grip == :end { Span { ..held.span, last: held.grabbed } } else { held.span }
-  span.dragged(held.grip, held.days)
+  is_pulled_in = grip == :end and span.is_open() and days < 0
+  span.dragged(grip, if is_pulled_in { viewport.days.last + days - span.last } else { days })
 }
+
+// A bar may be drawn somewhere else, if a finger is already dragging it.
+fn saved_span(id: Id) -> Span? { store.saved.stay(id)?.span else store.saved.bill(id)?.span }
 
 pub fn begin(event: PointerEvent, id: Id, grip: Grip) {
   if event.button != 0 { return }
-
-  // The bar may be drawn somewhere else, if another finger is already dragging it.
-  span = store.saved.stay(id)?.span else store.saved.bill(id)?.span else return
+  span = saved_span(id) else return
 
   // The track behind the bar would otherwise take the pointer, to draw with it.
   event.stop_propagation()
@@ -70,3 +69,13 @@ pub fn finish(event: PointerEvent) {
 }
 
 pub fn cancel() { @drag = none }
+
+// A whole drag at once, for the keyboard.
+pub fn nudge(id: Id, grip: Grip, days: Int) {
+  if @drag is not none { return }
+  span = moved(saved_span(id) else return, grip, days)
+  store.apply(:set_span(id, span))
+
+  // The calendar follows the bar, which would otherwise lose the focus as it left.
+  if not viewport.shows(span) { viewport.step(days) }
+}

@@ -2,7 +2,6 @@
 import ../rules/days { Grip, Span }
 import ../rules/house { Id }
 import ../state/dragging
-import ../state/store
 import ../state/viewport
 import ./wording { span_text }
 
@@ -28,6 +27,9 @@ pub view Bar(item: Id, name: Str, span: Span, lane: Int, on.pick, children: view
   live is_cut_at_end = span.last > viewport.days.last
   live is_held = dragging.move?.id == item
 
+  // A tooltip would take the Escape that's meant to abandon the drag.
+  live tip: Text? = if @is_held { none } else { @description }
+
   <Placed
     span={span}
     frame={viewport.days}
@@ -43,10 +45,10 @@ pub view Bar(item: Id, name: Str, span: Span, lane: Int, on.pick, children: view
       class.cut-start={@is_cut_at_start}
       class.cut-end={@is_cut_at_end}
       aria-label={@description}
-      data-tip={@description}
+      data-tip={@tip}
       on.pointerdown={dragging.begin(event, item, :whole)}
       on.pointermove={dragging.follow(event)}
-      on.keydown={nudge(event, item, span)}
+      on.keydown={nudge(event, item)}
       ...
     >
       children()
@@ -65,7 +67,9 @@ view Handle(item: Id, grip: Grip) {
   ></span>
 }
 
-fn nudge(key: KeyEvent, item: Id, span: Span) {
+fn nudge(key: KeyEvent, item: Id) {
+  // With these, an arrow is one of the browser's own shortcuts.
+  if key.ctrl or key.meta { return }
   days = match key.key {
     "ArrowLeft" => -1
     "ArrowRight" => 1
@@ -73,9 +77,5 @@ fn nudge(key: KeyEvent, item: Id, span: Span) {
   }
 
   key.prevent_default()
-  moved = span.dragged(if key.shift { :end } else if key.alt { :start } else { :whole }, days)
-  store.apply(:set_span(item, moved))
-
-  // The calendar follows the bar, which would otherwise lose the focus as it left.
-  if not viewport.shows(moved) { viewport.step(days) }
+  dragging.nudge(item, if key.shift { :end } else if key.alt { :start } else { :whole }, days)
 }
