@@ -58,3 +58,9 @@ test "a span for a housemate who has gone is refused" {
   house = after(house_with(everyone()), :remove(ana))
   expect changed(house, :put_stay(trip(ana, "04-01", "04-02"))) is none
 }
+
+test "moving in to a house from a file that has used up its ids is refused" {
+  (person, room) = (Person { id: unsaved, name: "Di" }, Room { id: unsaved, name: "Loft", size: 9 })
+  house = House { ..House("Ours"), next_id: Id.max_value() - 1 }
+  expect changed(house, :move_in(person, room, span("04-01", "04-30"))) is none
+}
