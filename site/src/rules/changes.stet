@@ -19,6 +19,7 @@ pub type Change =
 
 // Returns none if the change can't be made, as when it names a housemate who isn't there.
 pub fn changed(house: House, change: Change) -> House? {
+  claim never panics
   claim if change is :set_span(id, span) and result is some(after) {
     is_span_set(house, after, id, span)
   }
