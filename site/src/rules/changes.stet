@@ -68,7 +68,9 @@ pub fn changed(house: House, change: Change) -> House? {
 
 fn id_for(edit house: House, id: Id) -> Id {
   if id != unsaved { return id }
-  house.next_id += 1
+
+  // A house that reaches the last id isn't sound, so its change is refused.
+  house.next_id = house.next_id.saturating_add(1)
   house.newest_id()
 }
 
