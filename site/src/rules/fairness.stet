@@ -1,12 +1,13 @@
 // What going away can and can't do to a share. These compare two houses, down to the rounded cent.
 import ./apportion { has_moved_from, is_apportioned, less_weight_is_no_more }
+import ./changes { changed }
 import ./daily { Terms }
 import ./due {
   can_be_shared, crowd_in, due, due_in, due_over, dues, groups_can_share, head_counts,
   one_per_tenant, portion, whole_day,
 }
 import ./days { Day, Span }
-import ./house { Bill, BillKind, House, Stay, StayKind }
+import ./house { Bill, BillKind, House, Stay, StayKind, unsaved }
 import ./presence { Presence, has_stay, roll_call, stays_on }
 import ./split { largest_crowd, split, terms_for }
 import ./stretches { Stretch, single_days }
@@ -14,8 +15,9 @@ import ./stretches { Stretch, single_days }
 part proofs/fairness
 part proofs/savings
 
+// A new trip uses up an id.
 pub spec fn differ_only_in_trips(a: House, b: House) -> Bool {
-  identical(a, House { ..b, stays: a.stays })
+  identical(a, House { ..b, stays: a.stays, next_id: a.next_id })
     and identical(a.stays.filter(it => it.kind != :trip), b.stays.filter(it => it.kind != :trip))
 }
 
@@ -49,6 +51,21 @@ pub spec fn is_away_more(at: Size, before: House, after: House) -> Bool {
       is_away == was_away or (is_away and i == at)
     }
   }
+}
+
+// So the claims here apply to the house that's really saved when someone adds a trip.
+pub proof fn a_new_trip_is_being_away_more(at: Size, before: House, after: House, trip: Stay) {
+  require before.is_sound() and at < before.people.size
+  require trip.id == unsaved and trip.kind == :trip and trip.person == before.people[at].id
+  require identical(changed(before, :put_stay(trip)), some(after))
+  claim differ_only_in_trips(before, after)
+  claim is_away_more(at, before, after)
+
+  added = Stay { ..trip, id: before.next_id }
+  prove identical(after.stays, before.stays + [added])
+  prove differ_only_in_trips(before, after)
+  housemates_are_distinct(before)
+  one_more_trip(at, before, after, added)
 }
 
 // A new trip or a longer one never costs the traveler even one cent more in usage.

@@ -184,3 +184,15 @@ proof fn one_head_fewer(rate: Int, new_rate: Int, heads: Int, all: Int) {
   // The leaver saves just what the others now pay extra.
   prove rate * heads - new_rate * (heads - 1) == (new_rate - rate) * (all - heads)
 }
+
+proof fn housemates_are_distinct(house: House) {
+  require house.is_sound()
+  claim house.people.all_distinct(it => it.id)
+}
+
+proof fn one_more_trip(at: Size, before: House, after: House, trip: Stay) {
+  require at < before.people.size and before.people.all_distinct(it => it.id)
+  require differ_only_in_trips(before, after) and identical(after.stays, before.stays + [trip])
+  require trip.person == before.people[at].id
+  claim is_away_more(at, before, after)
+}
