@@ -20,6 +20,8 @@ pub type Change =
 // Returns none if the change can't be made, as when it names a housemate who isn't there.
 pub fn changed(house: House, change: Change) -> House? {
   claim never panics
+  claim if result is some(after) { after.is_sound() }
+  claim if change is :set_span(_, _) and house.is_sound() { result is not none }
   claim if change is :set_span(id, span) and result is some(after) {
     is_span_set(house, after, id, span)
   }
@@ -55,7 +57,10 @@ pub fn changed(house: House, change: Change) -> House? {
         span: Span { ..tenancy.span, first: day },
       })
     }
-    :set_span(id, span) => set_span(edit next, id, span)
+    :set_span(id, span) => {
+      set_span(edit next, id, span)
+      proof dates_keep_it_sound(house, next, id, span)
+    }
     :set_empty_room_rule(rule) => next.empty_room_rule = rule
     // Someone who renames the example has made it their own.
     :set_details(name, currency) => next = House { ..next, name, currency, is_example: false }
@@ -106,6 +111,20 @@ pub spec fn is_span_set(before: House, after: House, id: Id, span: Span) -> Bool
     and (every i, it in before.bills {
       identical(after.bills[i], if it.id == id { Bill { ..it, span } } else { it })
     })
+}
+
+proof fn dates_keep_it_sound(before: House, after: House, id: Id, span: Span) {
+  require is_span_set(before, after, id, span)
+  claim if before.is_sound() { after.is_sound() }
+
+  prove identical(after.stays.map(it => it.id), before.stays.map(it => it.id))
+  prove identical(after.bills.map(it => it.id), before.bills.map(it => it.id))
+  prove identical(after.stays.filter_map(it => it.room), before.stays.filter_map(it => it.room))
+  prove identical(
+    after.bills.filter_map(it => it.paid_by),
+    before.bills.filter_map(it => it.paid_by),
+  )
+  prove every i, it in after.stays { it.person == before.stays[i].person }
 }
 
 fn set_span(edit house: House, id: Id, span: Span) {

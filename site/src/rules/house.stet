@@ -122,6 +122,9 @@ pub fn House.newest_id(self) -> Id { @next_id - 1 }
 
 // Every list of shares or balances is in this order: the housemates, and then the landlord.
 pub fn House.payers(self) -> List<Payer> {
+  claim result.size == @people.size + 1 and result[@people.size] == :landlord
+  claim every i, person in @people { result[i] == :housemate(person.id) }
+
   @people.map(person => Payer.housemate(person.id)) + [Payer.landlord]
 }
 

@@ -49,6 +49,10 @@ pub fn split(house: House, bill: Bill) -> Split {
   claim every it in result.stretches { tells_its_days(it, house, bill.kind) }
   claim every payer, share in result.shares { is_spread(share, its_terms, result.stretches, payer) }
 
+  // The parts decide who's listed under a stretch, and how the bill's bar is colored.
+  claim result.parts.size == result.stretches.size
+  claim every i, it in result.stretches { is_charged(result.parts[i], its_terms, it) }
+
   days = single_days(house, bill.kind, bill.span)
   terms = terms_for(house, bill.kind, days)
   stretches = joined(days)
@@ -111,6 +115,8 @@ fn split_over(bill: Bill, terms: Terms, take stretches: List<Stretch>, payer_cou
   claim dues(terms, stretches, payer_count).sum() == whole_day(terms) * bill.span.length()
   claim is_apportioned(result.cents(), bill.amount.units, dues(terms, stretches, payer_count))
   claim every payer, share in result.shares { is_spread(share, terms, stretches, payer) }
+  claim result.parts.size == stretches.size
+  claim every i, it in stretches { is_charged(result.parts[i], terms, it) }
 
   parts = stretches.map(it => charge_stretch(terms, it))
   prove every i, it in stretches { is_charged(parts[i], terms, it) }
