@@ -124,7 +124,6 @@ proof fn dates_keep_it_sound(before: House, after: House, id: Id, span: Span) {
     after.bills.filter_map(it => it.paid_by),
     before.bills.filter_map(it => it.paid_by),
   )
-  prove every i, it in after.stays { it.person == before.stays[i].person }
 }
 
 fn set_span(edit house: House, id: Id, span: Span) {

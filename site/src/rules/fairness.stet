@@ -63,7 +63,6 @@ pub proof fn a_new_trip_is_being_away_more(at: Size, before: House, after: House
 
   added = Stay { ..trip, id: before.next_id }
   prove identical(after.stays, before.stays + [added])
-  prove differ_only_in_trips(before, after)
   housemates_are_distinct(before)
   one_more_trip(at, before, after, added)
 }

@@ -8,6 +8,9 @@ proof fn room_charges_housemate(terms: Terms, room: Room, roll: [Presence], at: 
   claim if is_held_alone(room, roll, at) { owed == rent_of(room, terms) }
   claim may_owe_for(room, terms, roll, roll[at]) or owed == 0
 
+  // No holder's portion is more than the room's rent.
   portion_is_within_total(rent_of(room, terms), one_per_holder(room, roll), at)
+
+  // A sole holder's portion is all of it.
   prove if is_held_alone(room, roll, at) { one_per_holder(room, roll).sum() == 1 }
 }
