@@ -23,7 +23,11 @@ var drag: Drag? = none
 // The browser sends a click at the end of a drag, and this tells it from a real one.
 pub var has_moved = false
 
-pub live move = @drag.map(held => Move { id: held.id, from: held.span, to: moved(held.span, held.grip, held.days) })
+pub live move = @drag.map(held => Move {
+  id: held.id,
+  from: held.span,
+  to: moved(held.span, held.grip, held.days),
+})
 
 fn moved(span: Span, grip: Grip, days: Int) -> Span {
   // A tenancy with no end is given one by pulling it in from the edge of the calendar.
