@@ -1,6 +1,6 @@
 // The house, as it's saved in this browser.
+import browser
 import locale
-import router
 import storage
 import extra/undo
 import widgets/toasts
@@ -66,10 +66,11 @@ fn newest() -> House {
   @slot.value
 }
 
+// With `router.ask_before_leaving` in its place, the question about opening a file is dismissed.
 task keep_unstored_changes {
   run while @has_failed
 
-  await router.ask_before_leaving("Your latest changes haven’t been stored. Leave anyway?")
+  window.on_beforeunload(leaving => leaving.prevent_default())
 }
 
 fn read_today() -> Day {
