@@ -1,5 +1,7 @@
 import test_tabs { css, open_tab, role }
-import ../views/page_helpers { open_busy_april, totals }
+import ../rules/helpers { april_bill, everyone, house_with, resized, span }
+import ../rules/house { Bill, House }
+import ../views/page_helpers { open_april, open_busy_april, totals }
 
 with test_tabs
 
@@ -15,6 +17,27 @@ test "someone who moves in midmonth to share a room pays from that day" {
   tab.click("Save")
   expect totals(tab) == ["$142.50", "$122.50", "$92.50", "$32.50"]
   expect tab.texts(css(".housemate.color-3 .name")) == ["Di"]
+}
+
+test "a newcomer's new room takes no part of the rent from before they came" {
+  april = april_bill(:rent, 1000)
+  june = Bill { ..april, name: "June rent", span: span("06-01", "06-30") }
+  tab = open_april(House {
+    ..resized(house_with(everyone(), bills: [april, june]), [50, 30, 20]),
+    empty_room_rule: each(:tenants_pay, :landlord_pays),
+  })
+
+  tab.click("Housemate")
+  tab.type("Name", "Di")
+  tab.type("First day", "2027-06-01")
+  tab.click("Save")
+  expect tab.texts(css(".shares li"))
+    == ["Ana $375.94", "Ben $225.56", "Cy $150.38", "Di $248.12", "Total $1,000.00"]
+  tab.click("Earlier")
+  tab.click("Earlier")
+  expect tab.texts(css(".shares li"))
+    == ["Ana $500.00", "Ben $300.00", "Cy $200.00", "Total $1,000.00"]
+  expect not tab.has_text(css(".breakdown"), "Di’s room")
 }
 
 test "a housemate can be renamed, and is only removed once that's confirmed" {
