@@ -1,0 +1,22 @@
+import ./helpers { HouseSketch, Offset, april_bill, around_april }
+import ./house { Amount, BillKind }
+
+test "in any house, a newcomer to any room changes no share of a bill that ended the day before" (
+  sketch: HouseSketch,
+  amount: Amount,
+  from: Offset,
+  to: Offset,
+) {
+  (before, span) = (sketch.house(), around_april(from, to))
+  newcomer = Person { id: unsaved, name: "Di" }
+  for room in before.rooms + [before.typical_room("Di’s room")] {
+    after = changed(before, :move_in(newcomer, room, Span.onward(span.last + 1)))
+      else panic("it was refused")
+    for kind in BillKind.all {
+      bill = Bill { ..april_bill(kind, amount), span }
+      var cents = split(before, bill).cents()
+      cents.insert(before.people.size, 0)
+      expect split(after, bill).cents() == cents
+    }
+  }
+}
