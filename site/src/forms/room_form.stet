@@ -14,7 +14,7 @@ pub view RoomForm(room: Room) {
 
   fn save() {
     entered = Room {
-      id: room.id,
+      ..room,
       name: entered_name(@name, taken: @others.map(it => it.name)),
       size: @size else fail Mistake { advice: "Enter a size." },
     }

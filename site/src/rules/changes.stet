@@ -41,7 +41,8 @@ pub fn changed(house: House, change: Change) -> House? {
     }
     :move_in(newcomer, their_room, span) => {
       person = put_person(edit next, newcomer)
-      room = put_room(edit next, their_room)
+      dates = if their_room.id == unsaved { Span.onward(span.first) } else { their_room.span }
+      room = put_room(edit next, Room { ..their_room, span: dates })
       put_stay(edit next, Stay { id: unsaved, kind: :tenancy, person, room, span })
     }
     :change_rooms(tenancy, room, day) => {

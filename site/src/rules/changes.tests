@@ -1,5 +1,6 @@
 import ./helpers {
-  ana, april_bill, ben, cy, day, everyone, house_with, large, medium, small, span, tenancy, trip,
+  ana, april_bill, ben, cy, day, everyone, house_with, house_with_box, large, medium, small, span,
+  tenancy, trip,
 }
 
 fn after(house: House, change: Change) -> House {
@@ -9,8 +10,15 @@ fn after(house: House, change: Change) -> House {
 test "moving in adds the housemate, the room and the tenancy together" {
   (person, room) = (Person { id: unsaved, name: "Di" }, Room { id: unsaved, name: "Loft", size: 9 })
   house = after(House("Ours"), :move_in(person, room, span("04-01", "04-30")))
-  expect house.people == [Person { ..person, id: 1 }] and house.rooms == [Room { ..room, id: 2 }]
+  expect house.people == [Person { ..person, id: 1 }]
+  expect house.rooms == [Room { ..room, id: 2, span: Span.onward(day("04-01")) }]
   expect house.stays == [Stay { ..tenancy(1, 2, first: "04-01", last: "04-30"), id: 3 }]
+}
+
+test "moving in to a room that's already there leaves its dates alone" {
+  (before, person) = (house_with_box([]), Person { id: unsaved, name: "Di" })
+  expect after(before, :move_in(person, before.rooms[3], span("04-16", "04-25"))).rooms
+    == before.rooms
 }
 
 test "housemates stay in the order that they were added, which decides a tied cent" {

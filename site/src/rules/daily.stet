@@ -3,14 +3,14 @@ import big { Nat }
 import ./exact { add_each, multiplied, nat, values }
 import ./due {
   can_be_shared, crowd_in, due, due_for_room, head_counts, one_per_holder, one_per_tenant, portion,
-  whole_day, groups_can_share, multiple_can_be_shared,
+  divides_exactly, groups_can_share, multiple_can_be_shared,
 }
-import ./house { BillKind, EmptyRoomRule, Room }
+import ./house { BillKind, EmptyRoomRule, Room, total_size }
 import ./presence { Presence }
 
 // How a bill's days are charged. They're counted in exact parts, so that cents are only rounded
-// once. A day is `unit` parts, or for rent that many for each point of a room's size.
-pub data Terms { kind: BillKind, rooms: List<Room>, rule: EmptyRoomRule, unit: Nat }
+// once. Every day is `unit` parts.
+pub data Terms { kind: BillKind, rule: EmptyRoomRule, unit: Nat }
 
 // A number that any group of up to this many can share with nothing left over. If parts were
 // rounded, however finely, that would decide who gets a tied cent.
@@ -24,67 +24,73 @@ pub fn unit_for(crowd: Size) -> Nat {
 }
 
 // Returns the parts of the day that each housemate is charged, and then the landlord.
-pub fn charge_day(terms: Terms, roll: [Presence]) -> List<Nat> {
-  proved require can_be_shared(terms.unit.value(), crowd_in(roll))
+pub fn charge_day(terms: Terms, rooms: [Room], roll: [Presence]) -> List<Nat> {
+  proved require divides_exactly(terms.unit.value(), rooms, roll)
 
   // No day is dropped, in whole or in part, however empty the house is.
-  claim result.size == roll.size + 1 and values(result).sum() == whole_day(terms)
-  claim every payer, parts in result { parts.value() == due(terms, roll, payer) }
+  claim result.size == roll.size + 1 and values(result).sum() == terms.unit.value()
+  claim every payer, parts in result { parts.value() == due(terms, rooms, roll, payer) }
   claim if terms.kind == :rent {
     every i, it in roll { it.is_tenant or result[i].value() == 0 }
   }
 
   proof groups_can_share(terms.unit.value(), roll)
   match terms.kind {
-    :rent if not terms.rooms.is_empty() => charge_rent(terms, roll)
-    :rent | :standing => divide(terms.unit, tenants(roll))
+    :rent => {
+      // With no room to divide it among, the day is the landlord's.
+      division = terms.unit.div_rem(nat(total_size(rooms)))
+        else return List.filled(roll.size, Nat.zero()) + [terms.unit]
+      charge_rent(terms.rule, division.quotient, rooms, roll)
+    }
+    :standing => divide(terms.unit, tenants(roll))
     :usage => divide(terms.unit, usage_weights(roll))
   }
 }
 
-fn charge_rent(terms: Terms, roll: [Presence]) -> List<Nat> {
-  proved require can_be_shared(terms.unit.value(), crowd_in(roll))
+// Each room's rent is `rate` parts for each point of its size.
+fn charge_rent(rule: EmptyRoomRule, rate: Nat, rooms: [Room], roll: [Presence]) -> List<Nat> {
+  proved require can_be_shared(rate.value(), crowd_in(roll))
   claim result.size == roll.size + 1
-  claim values(result).sum() == terms.unit.value() * terms.rooms.sum(room => room.size)
+  claim values(result).sum() == rate.value() * rooms.sum(room => room.size)
   claim every payer, parts in result {
-    parts.value() == terms.rooms.sum(room => due_for_room(terms, room, roll, payer))
+    parts.value() == rooms.sum(room => due_for_room(rule, rate.value(), room, roll, payer))
   }
 
   claim every i, it in roll { it.is_tenant or result[i].value() == 0 }
 
   var totals = List.filled(roll.size + 1, Nat.zero())
-  for done, room in terms.rooms {
+  for done, room in rooms {
     invariant totals.size == roll.size + 1
-    invariant values(totals).sum() == terms.unit.value() * terms.rooms[..done].sum(it => it.size)
+    invariant values(totals).sum() == rate.value() * rooms[..done].sum(it => it.size)
     invariant every payer, parts in totals {
-      parts.value() == terms.rooms[..done].sum(it => due_for_room(terms, it, roll, payer))
+      parts.value() == rooms[..done].sum(it => due_for_room(rule, rate.value(), it, roll, payer))
     }
 
     invariant every i, it in roll { it.is_tenant or totals[i].value() == 0 }
 
-    add_each(edit totals, charge_room(terms, room, roll))
+    add_each(edit totals, charge_room(rule, rate, room, roll))
   }
 
   totals
 }
 
 // Those who hold a room pay for it equally. An empty one goes by the house's rule.
-fn charge_room(terms: Terms, room: Room, roll: [Presence]) -> List<Nat> {
-  proved require can_be_shared(terms.unit.value(), crowd_in(roll))
-  claim result.size == roll.size + 1 and values(result).sum() == terms.unit.value() * room.size
-  claim every payer, parts in result { parts.value() == due_for_room(terms, room, roll, payer) }
+fn charge_room(rule: EmptyRoomRule, rate: Nat, room: Room, roll: [Presence]) -> List<Nat> {
+  proved require can_be_shared(rate.value(), crowd_in(roll))
+  claim result.size == roll.size + 1 and values(result).sum() == rate.value() * room.size
+  claim every payer, parts in result {
+    parts.value() == due_for_room(rule, rate.value(), room, roll, payer)
+  }
+
   claim every i, it in roll { it.is_tenant or result[i].value() == 0 }
 
-  rent = terms.unit.mul(nat(room.size))
+  rent = rate.mul(nat(room.size))
   holders = roll.map(it => one_if(it.rooms.has(room.id)))
-  proof multiple_can_be_shared(terms.unit.value(), crowd_in(roll), room.size)
+  proof multiple_can_be_shared(rate.value(), crowd_in(roll), room.size)
   proof groups_can_share(rent.value(), roll)
   prove holders == one_per_holder(room, roll)
   prove holders.sum() <= crowd_in(roll)
-  divide(
-    rent,
-    if holders.sum() == 0 and terms.rule == :tenants_pay { tenants(roll) } else { holders },
-  )
+  divide(rent, if holders.sum() == 0 and rule == :tenants_pay { tenants(roll) } else { holders })
 }
 
 // The fridge runs even when nobody sleeps here, so the tenants share such a night equally.

@@ -7,10 +7,9 @@ import ./presence { roll_call }
 // What Ana, Ben, Cy and the landlord are charged for April 1, in percent.
 fn percents(kind: BillKind, stays: [Stay], rule: EmptyRoomRule = :tenants_pay) -> List<Int> {
   house = house_with(stays)
-  terms = Terms { kind, rooms: house.rooms, rule, unit: nat(60) }
-  whole = if kind == :rent { 600 } else { 60 }
-  parts = charge_day(terms, roll_call(house, kind, day("04-01")))
-  parts.map(part => Int(part.to_u64() else panic("too large")) * 100 / whole)
+  terms = Terms { kind, rule, unit: nat(600) }
+  parts = charge_day(terms, house.rooms, roll_call(house, kind, day("04-01")))
+  parts.map(part => Int(part.to_u64() else panic("too large")) * 100 / 600)
 }
 
 test "rent follows the rooms held" {
@@ -43,6 +42,6 @@ test "the tenants share a night when nobody is home" {
 
 test "the landlord is charged for a day when nobody lives here" {
   expect percents(each(BillKind.rent, BillKind.standing, BillKind.usage), []) == [0, 0, 0, 100]
-  terms = Terms { kind: :rent, rooms: [], rule: :tenants_pay, unit: unit_for(3) }
-  expect charge_day(terms, []) == [terms.unit]
+  terms = Terms { kind: :rent, rule: :tenants_pay, unit: unit_for(3) }
+  expect charge_day(terms, [], []) == [terms.unit]
 }

@@ -27,6 +27,8 @@ pub fn month_of(day: Day, offset: Int = 0) -> Span {
 pub data Span { first: Day, last: Day } where first <= last
 pub Span is Json
 
+pub const whole_calendar = Span { first: earliest_day, last: latest_day }
+
 pub fn Span.between(a: Day, b: Day) -> Span { Span { first: min(a, b), last: max(a, b) } }
 
 // A span that has no end yet runs to the end of the calendar.

@@ -15,28 +15,41 @@ pub spec fn due_over(terms: Terms, stretches: [Stretch], payer: Int) -> Int {
 }
 
 pub spec fn due_in(terms: Terms, stretch: Stretch, payer: Int) -> Int {
-  due(terms, stretch.roll, payer) * (stretch.span.last - stretch.span.first + 1)
+  due(terms, stretch.rooms, stretch.roll, payer) * (stretch.span.last - stretch.span.first + 1)
 }
 
-// The parts of one day that a payer owes.
-pub spec fn due(terms: Terms, roll: [Presence], payer: Int) -> Int {
+// The parts of one day that a payer owes, where these are the rooms that count.
+pub spec fn due(terms: Terms, rooms: [Room], roll: [Presence], payer: Int) -> Int {
   opaque
   unit = terms.unit.value()
   match terms.kind {
-    :rent if not terms.rooms.is_empty() =>
-      terms.rooms.sum(room => due_for_room(terms, room, roll, payer))
+    :rent if rooms.is_empty() => if payer == roll.size { unit } else { 0 }
+    :rent => rooms.sum(room => due_for_room(terms.rule, rate_for(unit, rooms), room, roll, payer))
     :usage if head_counts(roll).sum() > 0 => portion(unit, head_counts(roll), payer)
     else => portion(unit, one_per_tenant(roll), payer)
   }
 }
 
-pub spec fn due_for_room(terms: Terms, room: Room, roll: [Presence], payer: Int) -> Int {
-  rent = terms.unit.value() * room.size
+// The parts of a day's rent that go with each point of a room's size.
+pub spec fn rate_for(unit: Int, rooms: [Room]) -> Int {
+  if size_of(rooms) > 0 { unit / size_of(rooms) } else { 0 }
+}
+
+pub spec fn size_of(rooms: [Room]) -> Int { rooms.sum(room => room.size) }
+
+pub spec fn due_for_room(
+  rule: EmptyRoomRule,
+  rate: Int,
+  room: Room,
+  roll: [Presence],
+  payer: Int,
+) -> Int {
+  rent = rate * room.size
   if one_per_holder(room, roll).sum() > 0 {
     return portion(rent, one_per_holder(room, roll), payer)
   }
 
-  match terms.rule {
+  match rule {
     :tenants_pay => portion(rent, one_per_tenant(roll), payer)
     :landlord_pays => if payer == roll.size { rent } else { 0 }
   }
@@ -58,12 +71,6 @@ pub spec fn one_per_holder(room: Room, roll: [Presence]) -> [Size] {
   roll.map(it => Size(if it.rooms.has(room.id) { 1 } else { 0 }))
 }
 
-// Every day of a bill has this many parts.
-pub spec fn whole_day(terms: Terms) -> Int {
-  is_by_room = terms.kind == :rent and not terms.rooms.is_empty()
-  terms.unit.value() * if is_by_room { terms.rooms.sum(room => room.size) } else { 1 }
-}
-
 // The most who could share anything on this day, whoever is away.
 pub spec fn crowd_in(roll: [Presence]) -> Int {
   roll.sum(it => it.guests + if it.is_tenant { 1 } else { 0 })
@@ -71,6 +78,13 @@ pub spec fn crowd_in(roll: [Presence]) -> Int {
 
 pub spec fn can_be_shared(unit: Int, crowd: Int) -> Bool {
   unit > 0 and every count in 1..=crowd { unit % count == 0 }
+}
+
+// A day of this many parts leaves nothing over, among its rooms and then among its people.
+pub spec fn divides_exactly(unit: Int, rooms: [Room], roll: [Presence]) -> Bool {
+  can_be_shared(unit, crowd_in(roll))
+    and (size_of(rooms) == 0
+      or (unit % size_of(rooms) == 0 and can_be_shared(rate_for(unit, rooms), crowd_in(roll))))
 }
 
 pub proof fn multiple_can_be_shared(unit: Int, crowd: Int, factor: Int) {

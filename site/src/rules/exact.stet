@@ -32,3 +32,18 @@ pub fn multiplied(numbers: [Nat], factor: Nat) -> List<Nat> {
 
   numbers.map(number => number.mul(factor))
 }
+
+// A number that each of these divides, apart from any zeros. One that repeats makes it no larger.
+pub fn common_multiple(numbers: [Size]) -> Nat {
+  claim result.value() > 0
+  claim every number in numbers { number == 0 or result.value() % number == 0 }
+
+  var multiple = nat(1), factors = List<Size>()
+  for number in numbers {
+    if number == 0 or factors.has(number) { continue }
+    multiple = multiple.mul(nat(number))
+    factors.push(number)
+  }
+
+  multiple
+}

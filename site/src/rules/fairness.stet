@@ -4,7 +4,7 @@ import ./changes { changed }
 import ./daily { Terms }
 import ./due {
   can_be_shared, crowd_in, due, due_in, due_over, dues, groups_can_share, head_counts,
-  one_per_tenant, portion, whole_day,
+  one_per_tenant, portion,
 }
 import ./days { Day, Span }
 import ./house { Bill, BillKind, House, Stay, StayKind, unsaved }
@@ -80,11 +80,10 @@ pub proof fn being_away_never_costs_more(at: Size, before: House, after: House, 
   nights_lose_only(at, before, after, bill.span)
   terms_are_the_same(at, before, after, days, new_days)
   dues_move_from(at, terms, days, new_days, count)
-  prove whole_day(terms) == terms.unit.value()
   prove can_be_shared(terms.unit.value(), crowd_in(days[0].roll))
   prove split(before, bill).shares.size == count and split(after, bill).shares.size == count
-  prove dues(terms, days, count).sum() == whole_day(terms) * bill.span.length()
-  prove dues(terms, new_days, count).sum() == whole_day(terms) * bill.span.length()
+  prove dues(terms, days, count).sum() == terms.unit.value() * bill.span.length()
+  prove dues(terms, new_days, count).sum() == terms.unit.value() * bill.span.length()
   less_weight_is_no_more(
     bill.amount.units,
     dues(terms, days, count),
@@ -123,7 +122,7 @@ pub proof fn being_away_costs_less(at: Size, before: House, after: House, bill: 
   require is_newly_away(at, days[night], new_days[night])
     and has_others_to_pay(at, new_days[night].roll)
 
-  claim whole_day(new_terms) == whole_day(terms)
+  claim new_terms.unit.value() == terms.unit.value()
   claim due_over(new_terms, new_days, at) < due_over(terms, days, at)
 
   nights_lose_only(at, before, after, bill.span)
@@ -173,10 +172,9 @@ pub proof fn each_night_away_saves_its_share(
   nights_lose_only(at, before, after, bill.span)
   terms_are_the_same(at, before, after, days, new_days)
   nights_save(at, terms, days, new_days, most, days.size)
-  prove whole_day(terms) == terms.unit.value()
   prove can_be_shared(terms.unit.value(), crowd_in(days[0].roll))
   prove split(before, bill).shares.size == count and split(after, bill).shares.size == count
-  prove dues(terms, new_days, count).sum() == whole_day(terms) * bill.span.length()
+  prove dues(terms, new_days, count).sum() == terms.unit.value() * bill.span.length()
   rounding_keeps_saving(
     bill.amount.units,
     dues(terms, days, count),

@@ -1,5 +1,5 @@
 import time { Date }
-import ./days { Day, Span, day_of }
+import ./days { Day, Span, day_of, earliest_day, latest_day }
 import ./house {
   Amount, Bill, BillKind, EmptyRoomRule, House, Id, Person, Room, RoomSize, Stay, StayKind, unsaved,
 }
@@ -79,9 +79,18 @@ pub fn Sketch.stay(self) -> Stay {
   Stay { id: unsaved, kind: @kind, person: Id(ana + @person), room, span: days }
 }
 
-// A whole house for a generated test, with up to six housemates and five rooms of any size.
-pub data HouseSketch { rows: List<RowSketch>, sizes: List<RoomSize>, rule: EmptyRoomRule }
-  where rows.size <= 6 and sizes.size <= 5
+// A whole house for a generated test, with up to six housemates and five rooms.
+pub data HouseSketch { rows: List<RowSketch>, rooms: List<RoomSketch>, rule: EmptyRoomRule }
+  where rows.size <= 6 and rooms.size <= 5
+
+// A room of any size, which may have either of its dates, or both.
+pub data RoomSketch { size: RoomSize, from: Offset?, to: Offset? }
+
+fn RoomSketch.span(self) -> Span {
+  first = @from.map(offset => day("04-01") + offset) else earliest_day
+  last = @to.map(offset => day("04-01") + offset) else latest_day
+  Span.between(first, last)
+}
 
 // One housemate: a room that they hold throughout, their other stays, and a party on April 10.
 pub data RowSketch { room: u8?, stays: List<StaySketch>, party: PartySize } where stays.size <= 4
@@ -90,8 +99,13 @@ pub type PartySize = Int where 0 <= it <= 20
 
 pub fn HouseSketch.house(self, bills: List<Bill> = []) -> House {
   people = List.filled_by(@rows.size, i => Person { id: Id(1100 + i), name: "Housemate {i}" })
-  rooms =
-    List.filled_by(@sizes.size, i => Room { id: Id(1200 + i), name: "Room {i}", size: @sizes[i] })
+  rooms = List.filled_by(@rooms.size, i => Room {
+    id: Id(1200 + i),
+    name: "Room {i}",
+    size: @rooms[i].size,
+    span: @rooms[i].span(),
+  })
+
   var stays = List<Stay>()
   for i, row in @rows { stays += row.stays_of(people[i].id, rooms) }
 
@@ -129,4 +143,14 @@ pub fn resized(house: House, sizes: [RoomSize]) -> House {
     ..house,
     rooms: List.filled_by(sizes.size, i => Room { ..house.rooms[i], size: sizes[i] }),
   }
+}
+
+pub const box: Id = 7
+
+// April's rent is $900. The rooms have sizes 50, 30 and 20, and Box has 25 from the 11th to the
+// 20th.
+pub fn house_with_box(stays: [Stay], rule: EmptyRoomRule = :tenants_pay) -> House {
+  house = resized(house_with(stays, bills: [april_bill(:rent, 900)]), [50, 30, 20])
+  room = Room { id: box, name: "Box", size: 25, span: span("04-11", "04-20") }
+  House { ..house, rooms: house.rooms + [room], empty_room_rule: rule }
 }

@@ -1,6 +1,6 @@
 // Everything that the housemates have entered. All the shares are worked out from one of these.
 import json { Json }
-import ./days { Day, Span }
+import ./days { Day, Span, whole_calendar }
 
 pub type Id = u32
 
@@ -20,7 +20,11 @@ pub data Person { key id: Id, name: Text, color: Color = 0 }
 
 // Only the ratio between sizes matters, so they can be floor areas, points or advertised rents.
 pub type RoomSize = Int where 1 <= it <= 999_999, "Enter a whole number from 1 to 999,999."
-pub data Room { key id: Id, name: Text, size: RoomSize }
+
+// A room counts toward the rent on the days of its span, and on any other when someone holds it.
+pub data Room { key id: Id, name: Text, size: RoomSize, span: Span = whole_calendar }
+
+pub fn total_size(rooms: [Room]) -> Size { rooms.sum(room => room.size) }
 
 pub table StayKind | title: Str {
   tenancy          | "Tenancy"

@@ -1,10 +1,23 @@
-import ./helpers { ana, april_bill, everyone, house_with, tenancy, trip }
+import ./helpers { ana, april_bill, everyone, house_with, house_with_box, span, tenancy, trip }
 
 test "a saved house reads back" {
   house = house_with(everyone() + [trip(ana, "04-02", "04-05")], bills: [
     april_bill(:rent, 10.01, paid_by: ana),
   ])
   expect read_house(json.encode(house)) == house
+}
+
+test "a room that was saved before rooms had dates has no limits" {
+  text = """
+    \{"name": "Old", "people": [], "rooms": [\{"id": 1, "name": "Loft", "size": 9}],
+    "stays": [], "bills": [], "next_id": 2}
+    """
+  house = read_house(text) else panic("it was refused")
+  expect house.rooms[0].span == span("2000-01-01", "2099-12-31")
+}
+
+test "a room's dates read back" {
+  expect read_house(json.encode(house_with_box([]))) == house_with_box([])
 }
 
 test "a file that isn't a house is refused" (text: Text) {

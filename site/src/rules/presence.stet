@@ -1,6 +1,6 @@
-// Who was there on a day.
+// Who was there on a day, and which rooms counted.
 import ./days { Day }
-import ./house { BillKind, House, Id, Stay, StayKind }
+import ./house { BillKind, House, Id, Room, Stay, StayKind }
 
 // One housemate on one day.
 pub data Presence { is_tenant: Bool, rooms: List<Id> = [], is_away: Bool = false, guests: u32 = 0 }
@@ -43,6 +43,21 @@ pub fn roll_call(house: House, kind: BillKind, day: Day) -> List<Presence> {
       }
     }
   })
+}
+
+// The rooms that share a day of this kind of bill, given that day's roll. Only rent goes by rooms.
+pub fn counted_rooms(house: House, kind: BillKind, day: Day, roll: [Presence]) -> List<Room> {
+  if kind != :rent { return [] }
+  house.rooms.filter(room => room.span.has(day) or roll.any(it => it.rooms.has(room.id)))
+}
+
+// A room counts between its dates, and on any day when someone holds it, and on no other.
+pub proof fn rooms_count_when_dated_or_held(house: House, day: Day) {
+  require roll_call(house, :rent, day) returns _
+  claim counted_rooms(house, :rent, day, roll_call(house, :rent, day)) == house.rooms.filter(
+    room => room.span.first <= day <= room.span.last
+      or any person in house.people { holds(house, person.id, room.id, day) }
+  )
 }
 
 pub fn stays_on(house: House, kind: StayKind, day: Day) -> List<Stay> {

@@ -1,11 +1,11 @@
 // Divides a bill into cents for each payer, and then for each stretch of days.
 import big { Nat }
 import ./apportion { apportion, is_apportioned }
-import ./exact { add_each, multiplied, nat, values }
+import ./exact { add_each, common_multiple, multiplied, nat, values }
 import ./daily { Terms, charge_day, unit_for }
 import ./days { Day }
-import ./due { can_be_shared, crowd_in, due, due_in, due_over, dues, whole_day }
-import ./house { Bill, BillKind, House }
+import ./due { can_be_shared, crowd_in, divides_exactly, due, due_in, due_over, dues }
+import ./house { Bill, BillKind, House, total_size }
 import ./stretches {
   Stretch, are_single_days, covers, days_tell, is_made_of, joined, single_days, tells_its_days,
 }
@@ -36,7 +36,7 @@ pub fn split(house: House, bill: Bill) -> Split {
 
   // Every day is charged in full, and counts as much as any other.
   claim dues(its_terms, all_days, house.people.size + 1).sum()
-    == whole_day(its_terms) * bill.span.length()
+    == its_terms.unit.value() * bill.span.length()
 
   // The shares are what the rules give for the bill's days, rounded once.
   claim is_apportioned(
@@ -83,15 +83,12 @@ pub fn Split.cents_in(self, stretch: Size) -> List<Size> {
 }
 
 pub fn terms_for(house: House, kind: BillKind, days: [Stretch]) -> Terms {
-  claim result.kind == kind and result.rooms == house.rooms and result.rule == house.empty_room_rule
-  claim every day in days { can_be_shared(result.unit.value(), crowd_in(day.roll)) }
+  claim result.kind == kind and result.rule == house.empty_room_rule
+  claim every day in days { divides_exactly(result.unit.value(), day.rooms, day.roll) }
 
-  Terms {
-    kind,
-    rooms: house.rooms,
-    rule: house.empty_room_rule,
-    unit: unit_for(largest_crowd(days)),
-  }
+  for_people = unit_for(largest_crowd(days))
+  for_rooms = common_multiple(days.map(day => total_size(day.rooms)))
+  Terms { kind, rule: house.empty_room_rule, unit: for_people.mul(for_rooms) }
 }
 
 pub fn largest_crowd(days: [Stretch]) -> Size {
@@ -112,7 +109,7 @@ fn split_over(bill: Bill, terms: Terms, take stretches: List<Stretch>, payer_cou
   claim result.bill == bill
     and identical(result.stretches, stretches)
     and result.shares.size == payer_count
-  claim dues(terms, stretches, payer_count).sum() == whole_day(terms) * bill.span.length()
+  claim dues(terms, stretches, payer_count).sum() == terms.unit.value() * bill.span.length()
   claim is_apportioned(result.cents(), bill.amount.units, dues(terms, stretches, payer_count))
   claim every payer, share in result.shares { is_spread(share, terms, stretches, payer) }
   claim result.parts.size == stretches.size
@@ -140,10 +137,10 @@ fn split_over(bill: Bill, terms: Terms, take stretches: List<Stretch>, payer_cou
 }
 
 fn charge_stretch(terms: Terms, stretch: Stretch) -> List<Nat> {
-  proved require can_be_shared(terms.unit.value(), crowd_in(stretch.roll))
+  proved require divides_exactly(terms.unit.value(), stretch.rooms, stretch.roll)
   claim is_charged(result, terms, stretch)
 
-  multiplied(charge_day(terms, stretch.roll), nat(stretch.span.length()))
+  multiplied(charge_day(terms, stretch.rooms, stretch.roll), nat(stretch.span.length()))
 }
 
 fn total_parts(parts: [List<Nat>], payer_count: Size) -> List<Nat> {

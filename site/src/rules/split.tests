@@ -1,9 +1,11 @@
+import big { NatDivision }
 import ./days { Day, Span, earliest_day }
+import ./exact { sum_of }
 import ./helpers {
-  HouseSketch, Offset, ana, april_bill, around_april, ben, cy, everyone, guest, house_with, large,
-  medium, resized, small, span, tenancy, trip,
+  HouseSketch, Offset, ana, april_bill, around_april, ben, box, cy, everyone, guest, house_with,
+  house_with_box, large, medium, resized, small, span, tenancy, trip,
 }
-import ./house { Amount, BillKind, Id, Money, Room, RoomSize, Stay }
+import ./house { Amount, BillKind, Id, Money, Person, Room, RoomSize, Stay }
 
 fn cents(stays: [Stay], bill: Bill) -> List<Size> { split(house_with(stays), bill).cents() }
 
@@ -50,6 +52,33 @@ test "a room that's empty until midmonth is shared until then" {
   expect rent.cents_in(0) == [90_000, 60_000, 0, 0]
 }
 
+test "a room that's never held takes a part of the rent only between its dates" {
+  rent = april_bill(:rent, 900)
+  shared = split(house_with_box(everyone()), rent)
+  expect shared.cents() == [44_000, 27_200, 18_800, 0]
+  expect shared.stretches.map(it => it.span)
+    == [span("04-01", "04-10"), span("04-11", "04-20"), span("04-21", "04-30")]
+  expect split(house_with_box(everyone(), rule: :landlord_pays), rent).cents()
+    == [42_000, 25_200, 16_800, 6000]
+}
+
+test "a room also counts outside its dates, while someone holds it" {
+  di = Person { id: 8, name: "Di" }
+  stays = everyone() + [tenancy(di.id, box, first: "04-16", last: "04-25")]
+  var house = house_with_box(stays, rule: :landlord_pays)
+  house.people.push(di)
+  expect split(house, april_bill(:rent, 900)).cents() == [40_500, 24_300, 16_200, 6000, 3000]
+}
+
+test "a day when no room counts is the landlord's" {
+  ended = span("01-01", "04-20")
+  var house = house_with(everyone().map(it => Stay { ..it, span: ended }))
+  house.empty_room_rule = each(:tenants_pay, :landlord_pays)
+  for edit room in house.rooms { room.span = ended }
+
+  expect split(house, april_bill(:rent, 900)).cents() == [30_000, 18_000, 12_000, 30_000]
+}
+
 test "a trip and a guest change usage, and nothing else" {
   stays = everyone() + [trip(ana, "04-01", "04-10"), guest(ben, "04-21", "05-09")]
   expect cents(stays, april_bill(:usage, 360)) == [7000, 16_000, 13_000, 0]
@@ -70,6 +99,10 @@ fn model_day(house: House, kind: BillKind, day: Day) -> List<(Int, List<Id>)> {
   tenants = house.people
     .map(it => it.id)
     .filter(id => stays.any(it => it.kind == :tenancy and it.person == id))
+  rooms = house.rooms.filter(
+    room => (room.span.first <= day and day <= room.span.last)
+      or stays.any(it => it.room == room.id)
+  )
   match kind {
     :standing => [(1, tenants)]
     :usage => {
@@ -77,9 +110,8 @@ fn model_day(house: House, kind: BillKind, day: Day) -> List<(Int, List<Id>)> {
       sleepers = home + stays.filter(it => it.kind == :guest).map(it => it.person)
       [(1, if sleepers.is_empty() { tenants } else { sleepers })]
     }
-    // With no rooms there are no tenants either, so this goes to the landlord.
-    :rent if house.rooms.is_empty() => [(1, tenants)]
-    :rent => house.rooms.map(room => {
+    :rent if rooms.is_empty() => [(1, [])]
+    :rent => rooms.map(room => {
       holders = tenants.filter(id => stays.any(it => it.room == room.id and it.person == id))
       is_shared = holders.is_empty() and house.empty_room_rule == :tenants_pay
       (Int(room.size), if is_shared { copy tenants } else { holders })
@@ -88,21 +120,24 @@ fn model_day(house: House, kind: BillKind, day: Day) -> List<(Int, List<Id>)> {
 }
 
 // What each housemate and the landlord owe for each day of a bill, over one common denominator.
-fn model(house: House, bill: Bill) -> List<List<i128>> {
+fn model(house: House, bill: Bill) -> List<List<Nat>> {
   days = List.filled_by(bill.span.length(), i => model_day(house, bill.kind, bill.span.first + i))
-  var common: i128 = 1
-  for (_, sharers) in days.flat_map(pots => pots) {
-    step = common
-    while common % max(sharers.size, 1) != 0 { common += step }
+  var common = nat(1)
+  for divisor in Set.of(days.flat_map(pots => pots.map(pot => model_divisor(pots, pot.1)))) {
+    common = common.mul(nat(divisor))
   }
 
   days.map(pots => {
-    var owed = List.filled(house.people.size + 1, i128(0))
+    var owed = List.filled(house.people.size + 1, Nat.zero())
     for (size, sharers) in pots {
-      if sharers.is_empty() { owed[house.people.size] += size * common }
+      each_pays = division(common.mul(nat(size)), nat(model_divisor(pots, sharers))).quotient
+      if sharers.is_empty() {
+        owed[house.people.size] = owed[house.people.size].add(each_pays)
+      }
+
       for id in sharers {
         payer = house.people.find_where(it => it.id == id) else panic("not a housemate")
-        owed[payer] += size * common / sharers.size
+        owed[payer] = owed[payer].add(each_pays)
       }
     }
 
@@ -110,11 +145,22 @@ fn model(house: House, bill: Bill) -> List<List<i128>> {
   })
 }
 
+// Each of those who share a pot pays its size, over this, of the day.
+fn model_divisor(pots: [(Int, List<Id>)], sharers: [Id]) -> Int {
+  pots.sum(pot => pot.0) * max(sharers.size, 1)
+}
+
+fn division(number: Nat, divisor: Nat) -> NatDivision {
+  number.div_rem(divisor) else panic("the divisor is zero")
+}
+
 // Rounds down, and gives the cents left over to those who lost most. The sort keeps ties in order.
-fn model_rounding(total: Size, owed: [i128]) -> List<Size> {
-  whole = max(owed.sum(), 1)
-  var shares = owed.map(it => Size(total * it / whole))
-  losers = List.filled_by(owed.size, i => i).sorted_by(i => -(total * owed[i] % whole))
+fn model_rounding(total: Size, owed: [Nat]) -> List<Size> {
+  if total == 0 { return List.filled(owed.size, Size(0)) }
+  exact = owed.map(it => division(it.mul(nat(total)), sum_of(owed)))
+  var shares = exact.map(it => Size(it.quotient.to_u64() else panic("too large")))
+  var losers = List.filled_by(owed.size, i => i)
+  losers.sort_with((a, b) => exact[a].remainder.compare(exact[b].remainder) > 0)
   for loser in losers[..total - shares.sum()] { shares[loser] += 1 }
 
   shares
@@ -122,17 +168,20 @@ fn model_rounding(total: Size, owed: [i128]) -> List<Size> {
 
 fn expect_as_modeled(house: House, bill: Bill) {
   (divided, owed) = (split(house, bill), model(house, bill))
-  totals = List.filled_by(house.people.size + 1, payer => owed.map(day => day[payer]).sum())
+  totals = List.filled_by(house.people.size + 1, payer => sum_of(owed.map(day => day[payer])))
+  whole = sum_of(totals)
   expect divided.cents() == model_rounding(bill.amount.units, totals)
   for payer, share in divided.shares {
     by_stretch = divided.stretches.map(it => {
       days = owed[it.span.first - bill.span.first..=it.span.last - bill.span.first]
-      days.map(day => day[payer]).sum()
+      sum_of(days.map(day => day[payer]))
     })
 
     expect share.by_stretch == model_rounding(share.cents, by_stretch)
     for at, figure in share.by_stretch {
-      expect (figure * totals.sum() - bill.amount.units * by_stretch[at]).abs() < 2 * totals.sum()
+      (shown, exact) = (whole.mul(nat(figure)), by_stretch[at].mul(nat(bill.amount.units)))
+      gap = shown.checked_sub(exact) else exact.checked_sub(shown) else panic("one is the larger")
+      expect gap.compare(whole.mul(nat(2))) < 0
     }
   }
 
@@ -140,7 +189,7 @@ fn expect_as_modeled(house: House, bill: Bill) {
   var next_day: Int = bill.span.first
   for at, stretch in divided.stretches {
     expect stretch.span.first == next_day
-    expect at == 0 or stretch.roll != divided.stretches[at - 1].roll
+    expect at == 0 or stretch != Stretch { ..divided.stretches[at - 1], span: stretch.span }
     next_day = stretch.span.last + 1
   }
 

@@ -1,9 +1,10 @@
 // Cuts a span into stretches of days in which nothing changes.
 import ./days { Day, Span }
-import ./house { BillKind, House }
-import ./presence { Presence, roll_call }
+import ./house { BillKind, House, Room }
+import ./presence { Presence, counted_rooms, roll_call }
 
-pub data Stretch { span: Span, roll: List<Presence> }
+// `rooms` has those that count on these days.
+pub data Stretch { span: Span, roll: List<Presence>, rooms: List<Room> }
 
 // A stretch of one day for each day of the span.
 pub fn single_days(house: House, kind: BillKind, span: Span) -> List<Stretch> {
@@ -14,19 +15,26 @@ pub fn single_days(house: House, kind: BillKind, span: Span) -> List<Stretch> {
 
   var days = List<Stretch>()
   for day in span.first..=span.last {
-    days.push(Stretch { span: Span { first: day, last: day }, roll: roll_call(house, kind, day) })
+    roll = roll_call(house, kind, day)
+    rooms = counted_rooms(house, kind, day, roll)
+    days.push(Stretch { span: Span { first: day, last: day }, roll, rooms })
   }
 
   days
 }
 
 pub spec fn is_one_day(it: Stretch, house: House, kind: BillKind) -> Bool {
-  it.span.first == it.span.last
-    and roll_call(house, kind, it.span.first) returns _
-    and it.roll == roll_call(house, kind, it.span.first)
+  it.span.first == it.span.last and tells(it, house, kind, it.span.first)
 }
 
-// Joins the days that follow each other and have the same roll.
+// The stretch has this day's roll and rooms.
+pub spec fn tells(stretch: Stretch, house: House, kind: BillKind, day: Day) -> Bool {
+  roll_call(house, kind, day) returns _
+    and stretch.roll == roll_call(house, kind, day)
+    and stretch.rooms == counted_rooms(house, kind, day, stretch.roll)
+}
+
+// Joins the days that follow each other and have the same roll and rooms.
 pub fn joined(days: [Stretch]) -> List<Stretch> {
   proved require are_single_days(days)
   claim covers(result, days[0].span.first, days[days.size - 1].span.last)
@@ -40,7 +48,9 @@ pub fn joined(days: [Stretch]) -> List<Stretch> {
       covers(stretches, days[0].span.first, days[done - 1].span.last)
     }
 
-    if edit stretches.last() is some(latest) and latest.roll == day.roll {
+    if edit stretches.last() is some(latest)
+        and latest.roll == day.roll
+        and latest.rooms == day.rooms {
       latest.span.last = day.span.last
     } else {
       stretches.push(day)
@@ -80,13 +90,15 @@ pub proof fn each_day_is_covered_once(stretches: [Stretch], first: Day, last: Da
   }
 }
 
-// Each day of the stretch is one of these single days, and has the stretch's roll.
+// Each day of the stretch is one of these single days, and has the stretch's roll and rooms.
 pub spec fn is_made_of(stretch: Stretch, days: [Stretch]) -> Bool {
   not days.is_empty()
     and days[0].span.first <= stretch.span.first
     and stretch.span.last < days[0].span.first + days.size
     and every day in days {
-      if stretch.span.has(day.span.first) { day.roll == stretch.roll }
+      if stretch.span.has(day.span.first) {
+        day.roll == stretch.roll and day.rooms == stretch.rooms
+      }
     }
 }
 
@@ -103,12 +115,10 @@ pub fn stretches_of(house: House, kind: BillKind, span: Span) -> List<Stretch> {
   stretches
 }
 
-// The stretch's roll is that of every one of its days.
+// The stretch's roll and rooms are those of every one of its days.
 pub spec fn tells_its_days(stretch: Stretch, house: House, kind: BillKind) -> Bool {
   every day: Day {
-    if stretch.span.has(day) {
-      roll_call(house, kind, day) returns _ and stretch.roll == roll_call(house, kind, day)
-    }
+    if stretch.span.has(day) { tells(stretch, house, kind, day) }
   }
 }
 
@@ -118,9 +128,7 @@ pub proof fn days_tell(stretch: Stretch, days: [Stretch], house: House, kind: Bi
   claim tells_its_days(stretch, house, kind)
 
   prove every day: Day {
-    if stretch.span.has(day) {
-      roll_call(house, kind, day) returns _ and stretch.roll == roll_call(house, kind, day)
-    }
+    if stretch.span.has(day) { tells(stretch, house, kind, day) }
   } by {
     prove days[day - days[0].span.first].span.first == day
   }

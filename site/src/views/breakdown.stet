@@ -78,7 +78,7 @@ view StretchItem(split: Split, at: Size) {
       <span>{money(split.cents_in(at).sum())}</span>
     </h4>
     <p class="muted who">{who_was_there(ledger.house, split.bill.kind, stretch.roll)}</p>
-    if rule_used(ledger.house, split.bill.kind, stretch.roll) is some(rule) {
+    if rule_used(ledger.house, split.bill.kind, stretch) is some(rule) {
       <p class="rule">{rule}</p>
     }
     <p class="amounts">

@@ -1,7 +1,7 @@
 import test_tabs { css }
 import ../rules/helpers {
-  ana, april_bill, ben, cy, everyone, guest, house_with, large, medium, resized, small, tenancy,
-  trip,
+  ana, april_bill, ben, cy, everyone, guest, house_with, house_with_box, large, medium, resized,
+  small, tenancy, trip,
 }
 import ./page_helpers { days_under, open_april, whole }
 
@@ -62,4 +62,13 @@ test "clicking a bill opens it, and pointing at a stretch finds it on the calend
   expect tab.texts(css(".rule")) == ["Small is empty, so the tenants share its rent equally."]
   tab.hover(css(".stretches li:last-child"))
   expect days_under(tab, css(".backdrop .pointed")) == (16, 30)
+}
+
+test "a room is only called empty in the stretch where it counts" {
+  tab = open_april(house_with_box(everyone()))
+  expect tab.texts(css(".shares li"))
+    == ["Ana $440.00", "Ben $272.00", "Cy $188.00", "Total $900.00"]
+  expect tab.count(css(".stretches li")) == 3 and tab.count(css(".rule")) == 1
+  expect tab.texts(css(".stretches li:nth-child(2) .rule"))
+    == ["Box is empty, so the tenants share its rent equally."]
 }

@@ -2,6 +2,7 @@
 import locale
 import ../rules/house { BillKind, House }
 import ../rules/presence { Presence }
+import ../rules/stretches { Stretch }
 
 // Who was there, as far as this kind of bill is concerned.
 pub fn who_was_there(house: House, kind: BillKind, roll: [Presence]) -> Text {
@@ -38,18 +39,19 @@ fn guest_clauses(house: House, roll: [Presence]) -> List<Text> {
 }
 
 // The rule for an empty room or an empty house, if one was used.
-pub fn rule_used(house: House, kind: BillKind, roll: [Presence]) -> Text? {
+pub fn rule_used(house: House, kind: BillKind, stretch: Stretch) -> Text? {
+  roll = stretch.roll
   if kind == :usage and roll.any(it => it.sleepers() > 0) { return none }
   if not roll.any(it => it.is_tenant) { return "Nobody lives here, so the landlord is charged." }
   match kind {
-    :rent => empty_room_rule(house, roll)
+    :rent => empty_room_rule(house, stretch)
     :standing => none
     :usage => "Nobody is home, so the tenants share this equally."
   }
 }
 
-fn empty_room_rule(house: House, roll: [Presence]) -> Text? {
-  empty = house.rooms.filter(room => not roll.any(it => it.rooms.has(room.id)))
+fn empty_room_rule(house: House, stretch: Stretch) -> Text? {
+  empty = stretch.rooms.filter(room => not stretch.roll.any(it => it.rooms.has(room.id)))
   if empty.is_empty() { return none }
   (verb, rent) = if empty.size == 1 { ("is", "its rent") } else { ("are", "their rent") }
   outcome = match house.empty_room_rule {

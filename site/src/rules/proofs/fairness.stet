@@ -48,6 +48,8 @@ spec fn has_left_some(at: Size, nights: [Stretch], new_nights: [Stretch]) -> Boo
   nights.size == new_nights.size and every i, night in nights {
     night.span.first == night.span.last
       and new_nights[i].span == night.span
+      and night.rooms.is_empty()
+      and new_nights[i].rooms.is_empty()
       and (night.roll == new_nights[i].roll or has_left(at, night.roll, new_nights[i].roll))
   }
 }
@@ -135,21 +137,21 @@ proof fn night_moves_from(
 ) {
   require terms.kind == :usage and has_left(at, roll, new_roll)
   require can_be_shared(terms.unit.value(), crowd_in(roll))
-  claim moves_from(at, payer, due(terms, roll, payer), due(terms, new_roll, payer))
+  claim moves_from(at, payer, due(terms, [], roll, payer), due(terms, [], new_roll, payer))
 
   (unit, heads, new_heads) = (terms.unit.value(), head_counts(roll), head_counts(new_roll))
   one_fewer_in_all(at, heads, new_heads)
   crowd_is_the_same(at, roll, new_roll)
   groups_can_share(unit, roll)
   groups_can_share(unit, new_roll)
-  prove due(terms, roll, payer) == portion(unit, heads, payer)
+  prove due(terms, [], roll, payer) == portion(unit, heads, payer)
   if new_heads.sum() > 0 {
-    prove due(terms, new_roll, payer) == portion(unit, new_heads, payer)
+    prove due(terms, [], new_roll, payer) == portion(unit, new_heads, payer)
     one_fewer_moves_from(at, unit, heads, new_heads, payer)
   } else {
     // They were home alone, so they were already paying for the whole night.
     prove every i in 0..heads.size { i == at or heads[i] == 0 }
-    prove due(terms, new_roll, payer) == portion(unit, one_per_tenant(new_roll), payer)
+    prove due(terms, [], new_roll, payer) == portion(unit, one_per_tenant(new_roll), payer)
     prove 0 <= portion(unit, one_per_tenant(new_roll), payer) <= unit
   }
 }

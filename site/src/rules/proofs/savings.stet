@@ -3,23 +3,23 @@ part of fairness
 proof fn night_costs_less(at: Size, terms: Terms, roll: [Presence], new_roll: [Presence]) {
   require terms.kind == :usage and has_left(at, roll, new_roll) and has_others_to_pay(at, new_roll)
   require can_be_shared(terms.unit.value(), crowd_in(roll))
-  claim due(terms, new_roll, at) < due(terms, roll, at)
+  claim due(terms, [], new_roll, at) < due(terms, [], roll, at)
 
   (unit, heads, new_heads) = (terms.unit.value(), head_counts(roll), head_counts(new_roll))
   one_fewer_in_all(at, heads, new_heads)
   crowd_is_the_same(at, roll, new_roll)
   groups_can_share(unit, roll)
   groups_can_share(unit, new_roll)
-  prove due(terms, roll, at) == portion(unit, heads, at)
+  prove due(terms, [], roll, at) == portion(unit, heads, at)
   if new_heads.sum() > 0 {
-    prove due(terms, new_roll, at) == portion(unit, new_heads, at)
+    prove due(terms, [], new_roll, at) == portion(unit, new_heads, at)
     others_add_to_sum(at, new_heads)
     one_head_fewer(unit / heads.sum(), unit / new_heads.sum(), heads[at], heads.sum())
   } else {
     // They were paying for the whole night, and now they share it with another tenant.
-    prove due(terms, roll, at) == unit
+    prove due(terms, [], roll, at) == unit
     others_add_to_sum(at, one_per_tenant(new_roll))
-    prove due(terms, new_roll, at) == unit / one_per_tenant(new_roll).sum()
+    prove due(terms, [], new_roll, at) == unit / one_per_tenant(new_roll).sum()
   }
 }
 
@@ -37,7 +37,7 @@ proof fn nights_cost_less(
 ) {
   require terms.kind == :usage and has_left_some(at, nights, new_nights) and cheaper < nights.size
   require every night in nights { can_be_shared(terms.unit.value(), crowd_in(night.roll)) }
-  require due(terms, new_nights[cheaper].roll, at) < due(terms, nights[cheaper].roll, at)
+  require due(terms, [], new_nights[cheaper].roll, at) < due(terms, [], nights[cheaper].roll, at)
   claim due_over(terms, new_nights, at) < due_over(terms, nights, at)
 
   if cheaper == 0 {
@@ -52,8 +52,8 @@ proof fn night_saves(at: Size, terms: Terms, night: Stretch, new_night: Stretch,
   require terms.kind == :usage and is_left_to_others(at, night, new_night)
   require can_be_shared(terms.unit.value(), crowd_in(night.roll))
     and head_counts(night.roll).sum() <= most
-  claim due(terms, new_night.roll, at) == 0
-  claim due(terms, night.roll, at) * most >= terms.unit.value()
+  claim due(terms, [], new_night.roll, at) == 0
+  claim due(terms, [], night.roll, at) * most >= terms.unit.value()
 
   (unit, heads) = (terms.unit.value(), head_counts(night.roll))
   groups_can_share(unit, night.roll)
@@ -83,9 +83,9 @@ proof fn nights_save(
     nights_save(at, terms, nights, new_nights, most, count - 1)
     one_more_night(at, nights, new_nights, count - 1)
     prove due_over(terms, nights[..count], at)
-      == due_over(terms, nights[..count - 1], at) + due(terms, night.roll, at)
+      == due_over(terms, nights[..count - 1], at) + due(terms, [], night.roll, at)
     prove due_over(terms, new_nights[..count], at)
-      == due_over(terms, new_nights[..count - 1], at) + due(terms, new_night.roll, at)
+      == due_over(terms, new_nights[..count - 1], at) + due(terms, [], new_night.roll, at)
     if night.roll != new_night.roll { night_moves_from(at, terms, night.roll, new_night.roll, at) }
     if is_left_to_others(at, night, new_night) { night_saves(at, terms, night, new_night, most) }
   }

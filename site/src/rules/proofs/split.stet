@@ -2,13 +2,13 @@ part of split
 
 spec fn can_charge(terms: Terms, stretches: [Stretch], payer_count: Int) -> Bool {
   every it in stretches {
-    it.roll.size + 1 == payer_count and can_be_shared(terms.unit.value(), crowd_in(it.roll))
+    it.roll.size + 1 == payer_count and divides_exactly(terms.unit.value(), it.rooms, it.roll)
   }
 }
 
 spec fn is_charged(parts: [Nat], terms: Terms, stretch: Stretch) -> Bool {
   parts.size == stretch.roll.size + 1
-    and values(parts).sum() == whole_day(terms) * stretch.span.length()
+    and values(parts).sum() == terms.unit.value() * stretch.span.length()
     and every payer, it in parts { it.value() == due_in(terms, stretch, payer) }
 }
 
@@ -39,7 +39,7 @@ proof fn days_are_whole(
 ) {
   require parts.size == stretches.size and covers(stretches, first, last)
   require every i, it in stretches { is_charged(parts[i], terms, it) }
-  claim parts.sum(more => values(more).sum()) == whole_day(terms) * (last - first + 1)
+  claim parts.sum(more => values(more).sum()) == terms.unit.value() * (last - first + 1)
 
   rest = stretches.size - 1
   if rest > 0 {
@@ -55,6 +55,7 @@ proof fn joining_keeps_dues(terms: Terms, days: [Stretch], stretches: [Stretch],
   claim dues(terms, stretches, payer_count) == dues(terms, days, payer_count)
 
   prove every it in stretches { it.roll == days[it.span.first - days[0].span.first].roll }
+  prove every it in stretches { it.rooms == days[it.span.first - days[0].span.first].rooms }
   prove every payer in 0..payer_count {
     due_over(terms, stretches, payer) == due_over(terms, days, payer)
   } by {
@@ -81,7 +82,7 @@ proof fn first_days_add_up(
     first_days_add_up(terms, days, stretches[..stretches.size - 1], start, payer)
   }
 
-  like_days_add_up(terms, days, start, count, due(terms, last.roll, payer), payer)
+  like_days_add_up(terms, days, start, count, due(terms, last.rooms, last.roll, payer), payer)
 }
 
 proof fn like_days_add_up(
