@@ -145,12 +145,12 @@ pub fn resized(house: House, sizes: [RoomSize]) -> House {
   }
 }
 
-pub const box: Id = 7
+pub const box_room: Id = 7
 
 // April's rent is $900. The rooms have sizes 50, 30 and 20, and Box has 25 from the 11th to the
 // 20th.
 pub fn house_with_box(stays: [Stay], rule: EmptyRoomRule = :tenants_pay) -> House {
   house = resized(house_with(stays, bills: [april_bill(:rent, 900)]), [50, 30, 20])
-  room = Room { id: box, name: "Box", size: 25, span: span("04-11", "04-20") }
+  room = Room { id: box_room, name: "Box", size: 25, span: span("04-11", "04-20") }
   House { ..house, rooms: house.rooms + [room], empty_room_rule: rule }
 }

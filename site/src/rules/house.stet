@@ -24,6 +24,8 @@ pub type RoomSize = Int where 1 <= it <= 999_999, "Enter a whole number from 1 t
 // A room counts toward the rent on the days of its span, and on any other when someone holds it.
 pub data Room { key id: Id, name: Text, size: RoomSize, span: Span = whole_calendar }
 
+pub fn Room.has_dates(self) -> Bool { @span != whole_calendar }
+
 pub fn total_size(rooms: [Room]) -> Size { rooms.sum(room => room.size) }
 
 pub table StayKind | title: Str {

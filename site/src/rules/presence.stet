@@ -51,6 +51,10 @@ pub fn counted_rooms(house: House, kind: BillKind, day: Day, roll: [Presence]) -
   house.rooms.filter(room => room.span.has(day) or roll.any(it => it.rooms.has(room.id)))
 }
 
+pub fn rooms_on(house: House, day: Day) -> List<Room> {
+  counted_rooms(house, :rent, day, roll_call(house, :rent, day))
+}
+
 // A room counts between its dates, and on any day when someone holds it, and on no other.
 pub proof fn rooms_count_when_dated_or_held(house: House, day: Day) {
   require roll_call(house, :rent, day) returns _

@@ -2,8 +2,8 @@ import big { NatDivision }
 import ./days { Day, Span, earliest_day }
 import ./exact { sum_of }
 import ./helpers {
-  HouseSketch, Offset, ana, april_bill, around_april, ben, box, cy, everyone, guest, house_with,
-  house_with_box, large, medium, resized, small, span, tenancy, trip,
+  HouseSketch, Offset, ana, april_bill, around_april, ben, box_room, cy, everyone, guest,
+  house_with, house_with_box, large, medium, resized, small, span, tenancy, trip,
 }
 import ./house { Amount, BillKind, Id, Money, Person, Room, RoomSize, Stay }
 
@@ -64,7 +64,7 @@ test "a room that's never held takes a part of the rent only between its dates" 
 
 test "a room also counts outside its dates, while someone holds it" {
   di = Person { id: 8, name: "Di" }
-  stays = everyone() + [tenancy(di.id, box, first: "04-16", last: "04-25")]
+  stays = everyone() + [tenancy(di.id, box_room, first: "04-16", last: "04-25")]
   var house = house_with_box(stays, rule: :landlord_pays)
   house.people.push(di)
   expect split(house, april_bill(:rent, 900)).cents() == [40_500, 24_300, 16_200, 6000, 3000]

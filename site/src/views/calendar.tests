@@ -1,5 +1,7 @@
 import test_tabs { css, open_tab, role, wait }
-import ../rules/helpers { ana, april_bill, ben, everyone, guest, house_with, large, tenancy, trip }
+import ../rules/helpers {
+  ana, april_bill, ben, box_room, everyone, guest, house_with, house_with_box, large, tenancy, trip,
+}
 import ./page_helpers { days_under, open_april, whole }
 
 with test_tabs
@@ -65,6 +67,25 @@ test "the house's rows show how many sleep here, and when a room is empty" {
   expect days_under(tab, css("[aria-label=Large] .color-0")) == (1, 20)
   expect days_under(tab, css("[aria-label=Large] .vacant")) == (21, 30)
   expect tab.texts(css(".room small")) == ["50%", "30%", "20%"]
+}
+
+test "a room is only drawn as empty while it counts, and as held whatever its dates" {
+  tab = open_april(
+    house_with_box(everyone() + [tenancy(ana, box_room, first: "04-16", last: "04-25")])
+  )
+  expect tab.count(css("[aria-label=Box] .placed")) == 2
+  expect days_under(tab, css("[aria-label=Box] .vacant")) == (11, 15)
+  expect days_under(tab, css("[aria-label=Box] .color-0")) == (16, 25)
+}
+
+test "the rooms' percentages say which day they're for, and go by the rooms that count then" {
+  tab = open_april(house_with_box([tenancy(ana, box_room, first: "05-01", last: "05-01")]))
+  expect tab.is_visible("with each room’s part of the rent on Apr 1")
+  expect tab.texts(css(".room small")) == ["50%", "30%", "20%", "0%"]
+  tab.click("Later")
+  expect tab.is_visible("with each room’s part of the rent on May 1")
+  expect tab.texts(css(".room small")) == ["40%", "24%", "16%", "20%"]
+  expect tab.attribute(css("[aria-label=Box] small"), "data-tip") == "Its part of the rent on May 1"
 }
 
 test "someone who has left keeps their row for as long as they share a bill in view" {

@@ -1,10 +1,16 @@
-// How the page writes dates, money and names.
+// How the page writes dates, money, percentages and names.
 import locale
 import ../rules/days { Day, Span, date_of }
-import ../rules/house { Id, Stay }
+import ../rules/house { Id, Room, Stay, total_size }
 import ../state/store
 
 pub fn money(cents: Int) -> Text { locale.money_minor(cents, store.saved.currency.code()) }
+
+// A room's part of the rent, on a day when these are the rooms that count.
+pub fn rent_percent(room: Room, counted: [Room]) -> Text {
+  fraction = if counted.has(room) { F64(room.size) / F64(total_size(counted)) } else { 0.0 }
+  locale.percent(fraction, max_decimals: 1)
+}
 
 // The year is left out of dates within half a year of today, where it's obvious.
 pub fn day_text(day: Day) -> Text {
