@@ -50,9 +50,10 @@ pub view NewcomerForm() {
       <label>"First day" <input type="date" value={edit @first}/></label>
       <label>"Last day, if any" <input type="date" value={edit @last}/></label>
     </div>
-    if @room is none and store.saved.bills.any(bill => bill.kind == :rent) {
+    if @room is none and store.saved.has_rent() {
       <p class="alert warning">
-        "A new room takes a part of every rent bill, including earlier ones, where it counts as empty."
+        "A new room takes a part of the rent from their first day on. "
+        "If they leave, it counts as empty until you give it a last day."
       </p>
     }
   </Frame>

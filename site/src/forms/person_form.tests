@@ -30,6 +30,7 @@ test "a newcomer's new room takes no part of the rent from before they came" {
   tab.click("Housemate")
   tab.type("Name", "Di")
   tab.type("First day", "2027-06-01")
+  expect tab.has_text(css("dialog .warning"), "a part of the rent from their first day on.")
   tab.click("Save")
   expect tab.texts(css(".shares li"))
     == ["Ana $375.94", "Ben $225.56", "Cy $150.38", "Di $248.12", "Total $1,000.00"]

@@ -1,22 +1,29 @@
-import locale
+import time { Date }
 import widgets/dialog
-import ../rules/entries { Mistake, entered_name }
+import ../rules/days { Span, date_of, earliest_day }
+import ../rules/entries { Mistake, entered_name, entered_room_span }
 import ../rules/house { Room, RoomSize, unsaved }
+import ../rules/presence { rooms_on }
 import ../state/editor
 import ../state/store
+import ../views/wording { day_text, rent_percent }
 import ./frame { Frame }
 
 pub view RoomForm(room: Room) {
   var name = room.name
   var size: RoomSize? = room.size
+  var first: Date? = if room.span.first == earliest_day { none } else { date_of(room.span.first) }
+  var last: Date? = if room.span.is_open() { none } else { date_of(room.span.last) }
   var advice = ""
   live others = store.saved.rooms.filter(it => it.id != room.id)
+  live dates: Span? = some(entered_room_span(@first, @last)) catch _ { none }
 
   fn save() {
     entered = Room {
-      ..room,
+      id: room.id,
       name: entered_name(@name, taken: @others.map(it => it.name)),
       size: @size else fail Mistake { advice: "Enter a size." },
+      span: entered_room_span(@first, @last),
     }
 
     editor.submit(:put_room(entered))
@@ -37,19 +44,36 @@ pub view RoomForm(room: Room) {
       <label>"Size" <input inputmode="numeric" value={edit @size}/></label>
     </div>
     <p class="muted">
-      "Rooms share the rent in proportion to their sizes, which can be floor areas or the rents that you’ve agreed."
+      "Rooms share the rent in proportion to their sizes, which can be floor areas or the rents that you’ve agreed. "
+      "Changing a size is a correction, so earlier rent changes too."
     </p>
-    if @size is some(size) {
-      fraction = F64(size) / F64(size + @others.sum(it => it.size))
-      <p role="status">
-        "This room takes {locale.percent(fraction, max_decimals: 1)} of every rent bill, past and future."
-      </p>
+    <div class="pair">
+      <label>"First day" <input type="date" value={edit @first}/></label>
+      <label>"Last day" <input type="date" value={edit @last}/></label>
+    </div>
+    <p class="muted">
+      "The room counts between these days, and whenever someone holds it. Leave either blank for no limit."
+    </p>
+    if @size is some(size) and @dates is some(span) {
+      <p role="status">{part_of_rent(Room { ..room, size, span }, @others)}</p>
     }
   </Frame>
 }
 
+// Once any room has dates, a percentage is for one day: the nearest to today between this room's.
+fn part_of_rent(room: Room, others: [Room]) -> Text {
+  day = store.today.clamp(room.span.first, room.span.last)
+  percent = rent_percent(room, rooms_on(store.saved, day).filter(it => it.id != room.id) + [room])
+  if room.has_dates() or others.any(it => it.has_dates()) {
+    "This room takes {percent} of the rent on {day_text(day)}."
+  } else {
+    "This room takes {percent} of every rent bill, past and future."
+  }
+}
+
 fn remove(room: Room) {
-  detail = "Its tenancies go too, and every bill is divided again without them."
+  detail = "Its tenancies go too, and every bill is divided again without them. "
+    + "If it’s no longer in use, give it a last day instead."
   if await dialog.confirm(
     "Remove {room.name}?",
     detail: detail,

@@ -26,3 +26,15 @@ pub proof fn a_newcomer_leaves_earlier_bills_alone(
   claim every i in 0..count { new_cents[i] == cents[i] }
   claim new_cents[count] == 0 and new_cents[count + 1] == cents[count]
 }
+
+pub proof fn a_new_room_leaves_earlier_bills_alone(
+  before: House,
+  after: House,
+  room: Room,
+  bill: Bill,
+) {
+  require before.is_sound() and room.id == unsaved
+  require identical(changed(before, :put_room(room)), some(after))
+  require bill.span.last < room.span.first and can_split(before, bill) and can_split(after, bill)
+  claim split(after, bill).cents() == split(before, bill).cents()
+}

@@ -20,3 +20,16 @@ test "in any house, a newcomer to any room changes no share of a bill that ended
     }
   }
 }
+
+test "in any house, a new room changes no figure of rent that ended the day before" (
+  sketch: HouseSketch,
+  amount: Amount,
+  from: Offset,
+  to: Offset,
+) {
+  (before, bill) =
+    (sketch.house(), Bill { ..april_bill(:rent, amount), span: around_april(from, to) })
+  room = Room { ..before.typical_room("Box"), span: Span.onward(bill.span.last + 1) }
+  after = changed(before, :put_room(room)) else panic("it was refused")
+  expect split(after, bill) == split(before, bill)
+}

@@ -1,7 +1,7 @@
 // Checks what's entered in a form.
 import time { Date }
 import unicode
-import ./days { Day, Span, day_of }
+import ./days { Day, Span, date_of, day_of, earliest_day }
 
 pub data Mistake { advice: Text }
 
@@ -26,6 +26,11 @@ pub fn entered_span(from: Date?, to: Date?, may_be_open: Bool = false) -> Span {
   last = entered_day(to)
   if last < first { fail Mistake { advice: "It can’t end before it starts." } }
   Span { first, last }
+}
+
+// Either of a room's dates may be blank, for no limit.
+pub fn entered_room_span(from: Date?, to: Date?) -> Span {
+  entered_span(from else date_of(earliest_day), to, may_be_open: true)
 }
 
 expect entered_span(Date.of(27, 4, 1), Date.of(2027, 4, 2)) fails Mistake { .. }

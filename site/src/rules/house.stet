@@ -113,6 +113,8 @@ pub fn House.room(self, id: Id) -> read Room? { @rooms.first_where(room => room.
 pub fn House.stay(self, id: Id) -> read Stay? { @stays.first_where(stay => stay.id == id) }
 pub fn House.bill(self, id: Id) -> read Bill? { @bills.first_where(bill => bill.id == id) }
 
+pub fn House.has_rent(self) -> Bool { @bills.any(bill => bill.kind == :rent) }
+
 // A room that nobody holds on this day.
 pub fn House.free_room(self, day: Day) -> Id? {
   @rooms.first_where(room => not @stays.any(it => it.room == room.id and it.span.has(day)))?.id

@@ -54,6 +54,13 @@ pub fn add_stay(person: Id, span: Span) {
   }))
 }
 
+// A new room starts today, if there's any rent that it could otherwise change.
+pub fn add_room() {
+  var room = store.saved.typical_room("")
+  if store.saved.has_rent() { room.span = Span.onward(store.today) }
+  open(:room(room))
+}
+
 pub fn add_bill(kind: BillKind, span: Span) {
   open(:bill(BillDraft { kind, span, name: if kind == :rent { "Rent" } else { "" } }))
 }

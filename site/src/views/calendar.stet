@@ -25,7 +25,7 @@ pub view Calendar() {
       <HouseRows/>
     </div>
     <footer>
-      <button class="ghost small" on.click={editor.open(:room(store.saved.typical_room("")))}>
+      <button class="ghost small" on.click={editor.add_room()}>
         <Icon name={icons.plus}/>"Add room"
       </button>
       <p class="muted">

@@ -15,7 +15,10 @@ pub view HouseRules() {
     </p>
     <dl>
       <Rule title="Rent follows rooms held">
-        "Rooms pay by size, and those who share a room split it equally. Being away changes nothing."
+        "The rooms that count that day pay by size, and those who share a room split it equally. Being away changes nothing."
+      </Rule>
+      <Rule title="When a room counts">
+        "Between its dates, and on any day when someone holds it. If no room counts, the day’s rent is the landlord’s."
       </Rule>
       <Rule title="Standing charges follow tenancy">
         "Everyone who has a room that day pays the same, home or away."
@@ -36,6 +39,7 @@ pub view HouseRules() {
             for rule in EmptyRoomRule.all { <option value={rule.name}>{wording_of(rule)}</option> }
           </select>
         </label>
+        "Changing this is a correction, so earlier rent changes too."
       </Rule>
       <Rule title="When nobody is home">
         "The fridge still runs, so the tenants share that night’s usage equally."

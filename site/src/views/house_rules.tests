@@ -7,6 +7,7 @@ test "the house chooses who pays for an empty room" with test_tabs {
     april_bill(:rent, 100),
   ]))
   expect tab.texts(css(".shares li")) == ["Ana $60.00", "Ben $40.00", "Total $100.00"]
+  expect tab.has_text(css("dd", showing: "Its rent is charged to"), "earlier rent changes too")
   tab.type("Its rent is charged to", "the landlord")
   expect tab.texts(css(".shares li"))
     == ["Ana $50.00", "Ben $30.00", "Landlord $20.00", "Total $100.00"]
