@@ -15,10 +15,19 @@ const color_names: List<Text> = [
 
 pub view NewcomerForm() {
   var name = ""
-  var room = store.saved.free_room(viewport.last_month.last)
+  var room = suggested_room(viewport.days.first)
+  var has_chosen_room = false
   var first: Date? = date_of(viewport.days.first)
   var last: Date? = none
   var advice = ""
+
+  // The room that was suggested may be outside its dates on another first day.
+  task suggest_again {
+    run while not @has_chosen_room
+    restart on @first
+
+    if @first is some(date) { @room = suggested_room(date.day_number()) }
+  }
 
   fn save() {
     person = Person {
@@ -42,7 +51,7 @@ pub view NewcomerForm() {
       <label>"Name" <input autofocus value={edit @name}/></label>
       <label>
         "Room"
-        <select value={edit @room}>
+        <select value={edit @room} on.change={@has_chosen_room = true}>
           <option value="">"A new room"</option>
           for choice in store.saved.rooms { <option value={choice.id}>{choice.name}</option> }
         </select>
@@ -116,6 +125,10 @@ fn other_names(id: Id) -> List<Text> {
 fn least_used_color() -> Color {
   colors = List.filled_by(color_count, i => Color(i))
   colors.min_by(color => store.saved.people.count(it => it.color == color)) else 0
+}
+
+fn suggested_room(first_day: Int) -> Id? {
+  store.saved.free_room(viewport.last_month.last, first_day)
 }
 
 fn room_for(person: Person, chosen: Id?) -> Room {

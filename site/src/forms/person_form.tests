@@ -1,5 +1,7 @@
 import test_tabs { css, open_tab, role }
-import ../rules/helpers { april_bill, everyone, house_with, resized, span }
+import ../rules/helpers {
+  april_bill, everyone, house_with, house_with_box, box_room, resized, span,
+}
 import ../rules/house { Bill, House }
 import ../views/page_helpers { open_april, open_busy_april, totals }
 
@@ -39,6 +41,31 @@ test "a newcomer's new room takes no part of the rent from before they came" {
   expect tab.texts(css(".shares li"))
     == ["Ana $500.00", "Ben $300.00", "Cy $200.00", "Total $1,000.00"]
   expect not tab.has_text(css(".breakdown"), "Di’s room")
+}
+
+test "a newcomer is only offered a free room between its dates, but can choose it anyway" {
+  var house = house_with_box(everyone())
+  house.rooms[3].span = span("04-11", "05-31")
+  tab = open_april(house)
+  tab.click("Housemate")
+  expect tab.value("First day") == "2027-04-01" and tab.value("Room") == ""
+  tab.type("First day", "2027-04-11")
+  expect tab.value("Room") == "{box_room}"
+  tab.type("First day", "2027-06-01")
+  expect tab.value("Room") == ""
+  tab.type("Room", "Box")
+  tab.type("First day", "2027-06-02")
+  tab.type("Name", "Di")
+  tab.click("Save")
+  expect tab.is_visible("Di in Box, from Jun 2")
+}
+
+test "a newcomer isn't offered a room that has ended" {
+  var house = house_with_box(everyone())
+  house.rooms[3].span = span("01-01", "04-20")
+  tab = open_april(house)
+  tab.click("Housemate")
+  expect tab.value("Room") == ""
 }
 
 test "a housemate can be renamed, and is only removed once that's confirmed" {

@@ -18,7 +18,7 @@ table explanation(kind: StayKind) -> Str {
 pub view StayForm(stay: Stay) {
   var kind = stay.kind
   var person = stay.person
-  var room = stay.room
+  var room: Id? = if stay.room == unsaved { none } else { stay.room }
   var label = stay.label
   var first: Date? = date_of(stay.span.first)
   var last: Date? = if stay.kind == :tenancy and stay.span.is_open() {

@@ -115,9 +115,13 @@ pub fn House.bill(self, id: Id) -> read Bill? { @bills.first_where(bill => bill.
 
 pub fn House.has_rent(self) -> Bool { @bills.any(bill => bill.kind == :rent) }
 
-// A room that nobody holds on this day.
-pub fn House.free_room(self, day: Day) -> Id? {
-  @rooms.first_where(room => not @stays.any(it => it.room == room.id and it.span.has(day)))?.id
+// A room that stands empty on this day, and whose dates also have a tenancy's first day.
+pub fn House.free_room(self, day: Day, first_day: Int) -> Id? {
+  @rooms.first_where(
+    room => room.span.has(day)
+      and room.span.has(first_day)
+      and not @stays.any(it => it.room == room.id and it.span.has(day))
+  )?.id
 }
 
 // A new room, of the average size.

@@ -1,6 +1,6 @@
 // The form that's open, if any. Each holds the values that it starts with.
 import ../rules/changes { Change }
-import ../rules/days { Span }
+import ../rules/days { Day, Span }
 import ../rules/house { Amount, Bill, BillKind, House, Id, Person, Room, Stay, unsaved }
 import ./store
 
@@ -39,10 +39,10 @@ pub fn add_stay(person: Id, span: Span) {
   lives_here = store.saved.stays.any(
     it => it.person == person and it.kind == :tenancy and it.span.overlap(span) is not none
   )
-  room = if lives_here {
+  room: Id? = if lives_here or store.saved.rooms.is_empty() {
     none
   } else {
-    store.saved.free_room(span.first) else store.saved.rooms.first()?.id
+    likely_room(span.first)
   }
 
   open(:stay(Stay {
@@ -52,6 +52,13 @@ pub fn add_stay(person: Id, span: Span) {
     span,
     room,
   }))
+}
+
+// If every room is outside its dates, this is `unsaved`, and the form starts with none chosen.
+fn likely_room(day: Day) -> Id {
+  store.saved.free_room(day, day)
+    else store.saved.rooms.first_where(room => room.span.has(day))?.id
+    else unsaved
 }
 
 // A new room starts today, if there's any rent that it could otherwise change.

@@ -1,5 +1,5 @@
 import test_tabs { BrowserTab, css }
-import ../rules/helpers { ana, house_with, large, tenancy }
+import ../rules/helpers { ana, house_with, large, small, span, tenancy }
 import ./page_helpers { days_under, open_april, open_busy_april, point_at_day, totals }
 
 with test_tabs
@@ -27,6 +27,32 @@ test "drawing for someone who doesn't live here adds a tenancy, in a free room" 
   draw(tab, "Ben", 4, 18)
   tab.pointer_up()
   tab.click("Save")
+  expect tab.is_visible("Ben in Medium, Apr 4 – Apr 18")
+}
+
+test "a tenancy that's drawn isn't given a room that's outside its dates" {
+  // Small is the only room left, whether it's free or not.
+  var house = house_with([tenancy(ana, each(large, small))])
+  for edit room in house.rooms[..2] { room.span = span("01-01", "04-03") }
+
+  tab = open_april(house)
+  draw(tab, "Ben", 4, 18)
+  tab.pointer_up()
+  tab.click("Save")
+  expect tab.is_visible("Ben in Small, Apr 4 – Apr 18")
+}
+
+test "if every room is outside its dates, none is suggested, but any can be chosen" {
+  var house = house_with([])
+  for edit room in house.rooms { room.span = span("01-01", "04-03") }
+
+  tab = open_april(house)
+  draw(tab, "Ben", 4, 18)
+  tab.pointer_up()
+  tab.click("Save")
+  expect tab.is_visible("Choose a room.")
+  tab.type("Room", "Medium")
+  tab.press_in("Save", "enter")
   expect tab.is_visible("Ben in Medium, Apr 4 – Apr 18")
 }
 
