@@ -1,9 +1,9 @@
-import test_tabs { css }
+import test_tabs { css, role }
 import ../rules/helpers {
   ana, april_bill, ben, cy, everyone, guest, house_with, house_with_box, large, medium, resized,
   small, tenancy, trip,
 }
-import ./page_helpers { days_under, open_april, whole }
+import ./page_helpers { days_under, drag_to, open_april, totals, whole }
 
 with test_tabs
 
@@ -71,4 +71,30 @@ test "a room is only called empty in the stretch where it counts" {
   expect tab.count(css(".stretches li")) == 3 and tab.count(css(".rule")) == 1
   expect tab.texts(css(".stretches li:nth-child(2) .rule"))
     == ["Box is empty, so the tenants share its rent equally."]
+}
+
+test "a guest only counts while their host has a tenancy, home or away" {
+  set_time_limit(120s)
+  stays = [
+    tenancy(ana, large, last: "03-31"),
+    tenancy(ben, medium),
+    tenancy(cy, small),
+    guest(ana, "03-25", "04-30"),
+  ]
+  tab = open_april(house_with(stays, bills: [april_bill(:usage, 90)]))
+  expect tab.texts(css(".shares li")) == ["Ben $45.00", "Cy $45.00", "Total $90.00"]
+  expect tab.texts(css(".who")) == ["Ben and Cy home"]
+  expect tab.is_visible(role(:img, "2 sleeping here, Apr 1 – Apr 30"))
+  expect tab.name_of(css(".guest")) == "Ana’s guest, Mar 25 – Apr 30"
+
+  // The end of her tenancy is brought into April, and then dragged.
+  tab.click("Earlier")
+  tab.press_in("Ana in Large, Jan 1 – Mar 31", "shift+right")
+  tab.click("Later")
+  drag_to(tab, css("[aria-label=Ana] .tenancy ~ .grip-end"), 10.0)
+  expect totals(tab) == ["$15.00", "$37.50", "$37.50"]
+  tab.click("Trip or guest")
+  tab.type("Last night", "2027-04-10")
+  tab.click("Save")
+  expect totals(tab) == ["$10.00", "$40.00", "$40.00"]
 }
