@@ -30,9 +30,7 @@ pub fn charge_day(terms: Terms, rooms: [Room], roll: [Presence]) -> List<Nat> {
   // No day is dropped, in whole or in part, however empty the house is.
   claim result.size == roll.size + 1 and values(result).sum() == terms.unit.value()
   claim every payer, parts in result { parts.value() == due(terms, rooms, roll, payer) }
-  claim if terms.kind == :rent {
-    every i, it in roll { it.is_tenant or result[i].value() == 0 }
-  }
+  claim every i, it in roll { it.is_tenant or result[i].value() == 0 }
 
   proof groups_can_share(terms.unit.value(), roll)
   match terms.kind {

@@ -1,0 +1,20 @@
+import ./helpers { HouseSketch, april_bill }
+import ./house { Amount, BillKind }
+
+test "in any house, whoever is charged for a stretch has a tenancy on each of its days" (
+  sketch: HouseSketch,
+  kind: BillKind,
+  amount: Amount,
+) {
+  house = sketch.house()
+  divided = split(house, april_bill(kind, amount))
+  for at, person in house.people {
+    tenancies = house.stays.filter(it => it.kind == :tenancy and it.person == person.id)
+    for i, stretch in divided.stretches {
+      if divided.parts[i][at].is_zero() and divided.shares[at].by_stretch[i] == 0 { continue }
+      for day in stretch.span.first..=stretch.span.last {
+        expect tenancies.any(it => it.span.has(day))
+      }
+    }
+  }
+}
