@@ -1,8 +1,9 @@
 // The forms for a tenancy, a trip or a guest.
 import time { Date }
-import ../rules/days { date_of }
+import ../rules/days { Span, date_of }
 import ../rules/entries { Mistake, entered_day, entered_span }
 import ../rules/house { Id, Stay, StayKind, unsaved }
+import ../rules/presence { days_without_tenancy }
 import ../state/editor
 import ../state/store
 import ../state/viewport
@@ -12,7 +13,7 @@ import ./frame { DeleteButton, Frame }
 table explanation(kind: StayKind) -> Str {
   :tenancy => "Rent and standing charges follow these days. Leave the last day blank if there isn’t one yet."
   :trip    => "Nights away lower usage, and never rent. The last night is the one before coming home."
-  :guest   => "Each night counts toward the host’s usage, as one more person at home."
+  :guest   => "Each night of the host’s tenancy counts toward their usage, as one more person at home."
 }
 
 pub view StayForm(stay: Stay) {
@@ -30,6 +31,7 @@ pub view StayForm(stay: Stay) {
   var advice = ""
   live is_tenancy = @kind == :tenancy
   live unit = if @is_tenancy { "day" } else { "night" }
+  live nights: Span? = some(entered_span(@first, @last)) catch _ { none }
 
   fn entered() -> Stay {
     span = entered_span(@first, @last, may_be_open: @is_tenancy)
@@ -90,7 +92,20 @@ pub view StayForm(stay: Stay) {
       <label>"Last {@unit}" <input type="date" value={edit @last}/></label>
     </div>
     <p class="muted">{explanation(@kind)}</p>
+    if @kind == :guest and @nights is some(nights) {
+      <UncountedNights host={@person} nights={nights}/>
+    }
   </Frame>
+}
+
+view UncountedNights(host: Id, nights: Span) {
+  count = days_without_tenancy(store.saved, host, nights)
+
+  if count > 0 {
+    <p class="alert warning" role="status">
+      "{count.with_noun("night isn’t", "nights aren’t")} counted, because {person_name(host)} has no tenancy then."
+    </p>
+  }
 }
 
 pub view RoomChangeForm(tenancy: Stay) {

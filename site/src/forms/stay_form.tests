@@ -117,3 +117,16 @@ test "whatever is typed before changing rooms counts as if it had been saved fir
 
   expect houses[0] == houses[1]
 }
+
+test "a guest's form says how many nights aren't counted, and why" {
+  stays = [tenancy(ana, small, last: "03-31"), tenancy(ben, medium), guest(ana, "03-25", "04-30")]
+  tab = open_april(house_with(stays))
+  tab.press_in(css(".guest"), "enter")
+  expect tab.texts(css("dialog .warning"))
+    == ["30 nights aren’t counted, because Ana has no tenancy then."]
+  tab.type("Last night", "2027-04-01")
+  expect tab.texts(css("dialog .warning"))
+    == ["1 night isn’t counted, because Ana has no tenancy then."]
+  tab.type("Host", "Ben")
+  expect tab.count(css("dialog .warning")) == 0
+}

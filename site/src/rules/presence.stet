@@ -1,14 +1,14 @@
 // Who was there on a day, and which rooms counted.
-import ./days { Day }
+import ./days { Day, Span }
 import ./house { BillKind, House, Id, Room, Stay, StayKind }
 
 // One housemate on one day.
 pub data Presence { is_tenant: Bool, rooms: List<Id> = [], is_away: Bool = false, guests: u32 = 0 }
-  where is_tenant or rooms.is_empty()
+  where is_tenant or (rooms.is_empty() and guests == 0)
 
 pub fn Presence.is_home(self) -> Bool { @is_tenant and not @is_away }
 
-// A guest counts for their host, even if the host isn't there.
+// A guest counts for their host, even if the host is away.
 pub fn Presence.sleepers(self) -> Size {
   claim result == @guests + if @is_tenant and not @is_away { 1 } else { 0 }
 
@@ -39,7 +39,7 @@ pub fn roll_call(house: House, kind: BillKind, day: Day) -> List<Presence> {
       :usage => Presence {
         is_tenant,
         is_away: is_tenant and trips.any(stay => stay.person == person.id),
-        guests: u32(guests.count(stay => stay.person == person.id)),
+        guests: if is_tenant { u32(guests.count(stay => stay.person == person.id)) } else { 0 },
       }
     }
   })
@@ -68,6 +68,12 @@ pub fn stays_on(house: House, kind: StayKind, day: Day) -> List<Stay> {
   claim result == house.stays.filter(it => it.kind == kind and it.span.first <= day <= it.span.last)
 
   house.stays.filter(stay => stay.kind == kind and stay.span.has(day))
+}
+
+pub fn days_without_tenancy(house: House, person: Id, span: Span) -> Size {
+  tenancies = house.stays.filter(stay => stay.kind == :tenancy and stay.person == person)
+  days = List.filled_by(span.length(), i => span.first + i)
+  days.count(day => not tenancies.any(stay => stay.span.has(day)))
 }
 
 fn rooms_of(person: Id, tenancies: [Stay]) -> List<Id> {
@@ -99,6 +105,6 @@ pub spec fn describes(it: Presence, house: House, kind: BillKind, person: Id, da
   guests = stays_on(house, :guest, day).count(stay => stay.person == person)
   it.is_tenant == has_stay(house, :tenancy, person, day)
     and it.is_away == (kind == :usage and it.is_tenant and has_stay(house, :trip, person, day))
-    and it.guests == (if kind == :usage { guests } else { 0 })
+    and it.guests == (if kind == :usage and it.is_tenant { guests } else { 0 })
     and (kind != :rent or every room: Id { it.rooms.has(room) == holds(house, person, room, day) })
 }

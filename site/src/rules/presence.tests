@@ -13,10 +13,11 @@ test "a trip and a visit each cover their first and last nights" {
   expect sleepers(house, "04-14") == [1, 1, 1]
 }
 
-test "a guest counts even if their host is away or has moved out" {
+test "a guest counts if their host is away, but not if the host has no tenancy" {
   visits = [guest(ana, "04-01", "04-02"), guest(cy, "04-01", "04-02"), guest(cy, "04-01", "04-01")]
   house = house_with([tenancy(ana, large), trip(ana, "04-01", "04-09")] + visits)
-  expect sleepers(house, "04-01") == [1, 0, 2]
+  expect sleepers(house, "04-01") == [1, 0, 0]
+  expect sleepers(house_with(house.stays + [tenancy(cy, small)]), "04-01") == [1, 0, 3]
 }
 
 test "someone who holds two rooms is one person at home" {

@@ -107,7 +107,8 @@ fn model_day(house: House, kind: BillKind, day: Day) -> List<(Int, List<Id>)> {
     :standing => [(1, tenants)]
     :usage => {
       home = tenants.filter(id => not stays.any(it => it.kind == :trip and it.person == id))
-      sleepers = home + stays.filter(it => it.kind == :guest).map(it => it.person)
+      hosts = stays.filter(it => it.kind == :guest).map(it => it.person)
+      sleepers = home + hosts.filter(id => tenants.has(id))
       [(1, if sleepers.is_empty() { tenants } else { sleepers })]
     }
     :rent if rooms.is_empty() => [(1, [])]

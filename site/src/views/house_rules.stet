@@ -24,7 +24,7 @@ pub view HouseRules() {
         "Everyone who has a room that day pays the same, home or away."
       </Rule>
       <Rule title="Usage follows nights at home">
-        "Everyone who sleeps here that night counts once. A host pays for their guests."
+        "Everyone who sleeps here that night counts once. A host pays for their guests, who count only on nights when the host has a tenancy, home or away."
       </Rule>
       <Rule title="Odd cents">
         "Shares are rounded down once for each bill, and the cents left over go to those who lost most by it."

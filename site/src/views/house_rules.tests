@@ -13,3 +13,12 @@ test "the house chooses who pays for an empty room" with test_tabs {
     == ["Ana $50.00", "Ben $30.00", "Landlord $20.00", "Total $100.00"]
   expect tab.texts(css(".rule")) == ["Small is empty, so the landlord is charged its rent."]
 }
+
+test "the rules say when a room counts, and when a guest does" with test_tabs {
+  tab = open_april(house_with([]))
+  expect tab.has_text(
+    css(".house-rules"),
+    "Between its dates, and on any day when someone holds it.",
+  )
+  expect tab.has_text(css(".house-rules"), "only on nights when the host has a tenancy")
+}
