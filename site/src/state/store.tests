@@ -133,3 +133,45 @@ test "changing rooms doesn't put back dates that another tab changed under the t
   tab.press_in("Save", "enter")
   expect tab.is_visible(refusal) and stored_house(tab) == theirs
 }
+
+const question = "Which house do you want to keep?"
+
+fn rename(tab: BrowserTab, name: Str, new_name: Str) {
+  tab.press_in("Edit {name}", "enter")
+  tab.type("Name", new_name)
+  tab.press_in("Save", "enter")
+}
+
+// The tab has renamed Ana while storage was full, and now there's room again.
+fn open_with_failed_save(house: House) -> BrowserTab {
+  tab = open_april(house)
+  tab.set_storage_full(true)
+  rename(tab, "Ana", "Anna")
+  tab.set_storage_full(false)
+  tab
+}
+
+fn names_and_rent(house: House) -> Text {
+  "{house.people.map(it => it.name).join(" ")} {house.bills[0].amount}"
+}
+
+test "a tab whose save failed asks which house to keep, once another tab has saved" {
+  set_time_limit(120s)
+  tab = open_with_failed_save(house_with(everyone(), bills: [april_bill(:rent, 1000)]))
+  other = open_tab("/")
+  other.click("Later")
+  other.click("Edit")
+  other.type("Amount", "1200")
+  other.click("Save")
+  rename(tab, "Ben", "Benny")
+  expect names_and_rent(stored_house(tab)) == "Ana Ben Cy 1200.00"
+  expect tab.is_visible(question)
+  (answer, kept, total) = each(
+    ("Keep the other tab’s", "Ana Ben Cy 1200.00", "Total $1,200.00"),
+    ("Keep this tab’s", "Anna Benny Cy 1000.00", "Total $1,000.00"),
+  )
+  tab.press_in(answer, "enter")
+  expect names_and_rent(stored_house(tab)) == kept
+  expect tab.texts(css(".shares .sum")) == [total] and tab.count(css("dialog, .notice")) == 0
+  expect tab.texts(css(".shares li")) == other.texts(css(".shares li"))
+}
