@@ -175,3 +175,51 @@ test "a tab whose save failed asks which house to keep, once another tab has sav
   expect tab.texts(css(".shares .sum")) == [total] and tab.count(css("dialog, .notice")) == 0
   expect tab.texts(css(".shares li")) == other.texts(css(".shares li"))
 }
+
+type Way = form | deletion | arrow_key | rule | repayment | undo | redo | new_house | file
+
+fn make_change(tab: BrowserTab, way: Way) {
+  match way {
+    :form => rename(tab, "Ben", "Benny")
+    :deletion => {
+      tab.press_in("Edit", "enter")
+      tab.press_in("Delete", "enter")
+    }
+    :arrow_key => tab.press_in(css(".trip"), "right")
+    :rule => tab.type("Its rent is charged to", "the landlord")
+    :repayment => tab.press_in("Mark paid: Ben pays Cy", "enter")
+    :undo => tab.press_in("Undo", "enter")
+    :redo => tab.press_in("Redo", "enter")
+    :new_house => {
+      tab.press_in("More", "enter")
+      tab.press_in("Start a new house…", "enter")
+      tab.type("House name", "Ours")
+      tab.press_in("Save", "enter")
+    }
+    :file => {
+      tab.add_file("Ours.json", "application/json", json.encode(House("Ours")))
+      tab.type(css("input[type=file]"), "Ours.json")
+      tab.press_in("Open", "enter")
+    }
+  }
+}
+
+fn their_house(name: Str = "Theirs") -> House { House { ..shared_house(), name } }
+
+test "after a failed save, any way of changing the house asks first, just if another tab has saved" {
+  set_time_limit(240s)
+  (way, has_other_saved) = (each(Way.all), each(true, false))
+  tab = open_with_failed_save(shared_house())
+
+  // This leaves something to redo, as well as to undo.
+  tab.set_storage_full(true)
+  make_change(tab, :arrow_key)
+  make_change(tab, :undo)
+  tab.set_storage_full(false)
+
+  if has_other_saved { tab.store(:local, "house", json.encode(their_house())) }
+  before = stored_house(tab)
+  make_change(tab, way)
+  expect (stored_house(tab) == before) == has_other_saved
+  expect tab.is_visible(question) == has_other_saved
+}
