@@ -14,6 +14,7 @@ import ./views/house_rules { HouseRules }
 import ./views/notices { Notice }
 import ./views/settling { Settling }
 import ./views/top_bar { TopBar }
+import ./views/which_house { WhichHouse }
 
 type Shortcut = undo | redo
 
@@ -45,6 +46,7 @@ view Page() {
       <HouseRules/>
     </main>
     <OpenForm/>
+    <WhichHouse/>
     <dialog.ConfirmDialog/>
     <toasts.ToastList/>
     <tooltips.Tooltips/>

@@ -83,7 +83,10 @@ html, body { background: var(--paper); }
   background: var(--highlight);
 
   &.urgent { position: sticky; top: 0.5rem; z-index: 5; background: var(--foreground); color: var(--sheet); }
+  &.urgent .link { color: inherit; }
 }
+
+.which-house { width: 34rem; }
 
 main {
   display: grid;

@@ -10,23 +10,34 @@ import ../rules/days { Day, nearest_day }
 import ../rules/example { example_house }
 import ../rules/house { House, read_house }
 
+const storage_key = "house"
+
 pub var today = read_today()
 
 var history = undo.History<House>.new(max_steps: 200)
 
 // Undo would erase what another tab has done, so the history ends there.
 live slot = storage.slot(
-  "house",
+  storage_key,
   example_house(@today),
   from_text: read_house,
   shows_notice: false,
   on.outside_change: @history.clear(),
 )
 
-pub live saved = @slot.value
+// Once a save has failed, the slot stops hearing other tabs. This is what storage held then.
+var stored_at_failure: Text? = none
+
+// This tab's house, while storing it would replace what another tab has saved since.
+var withheld: House? = none
+
+pub var is_asking = false
+
+pub live saved = @withheld else @slot.value
+pub live is_withheld = @withheld is not none
 pub live has_own_work = @slot.found is not none
 pub live is_unreadable = @slot.is_unreadable
-pub live has_failed = @slot.has_failed
+pub live has_failed = @slot.has_failed or @is_withheld
 pub live can_undo = @history.can_undo()
 pub live can_redo = @history.can_redo()
 
@@ -45,25 +56,64 @@ pub fn apply_as_seen(change: Change, seen: House) -> Bool {
     return false
   }
 
-  @slot.set(next)
-  if @slot.value != before { @history.record(before) }
+  store_or_ask(next)
+  if @saved != before { @history.record(before) }
   true
 }
 
 pub fn undo_last() {
   var house = newest()
-  if @history.undo(edit house) { @slot.set(house) }
+  if @history.undo(edit house) { store_or_ask(house) }
 }
 
 pub fn redo_last() {
   var house = newest()
-  if @history.redo(edit house) { @slot.set(house) }
+  if @history.redo(edit house) { store_or_ask(house) }
 }
 
 // A tab that was asleep may not have heard of another's changes.
 fn newest() -> House {
   @slot.read_again()
-  @slot.value
+  @saved
+}
+
+fn store_or_ask(house: House) {
+  if unseen_house() is none {
+    store(house)
+  } else {
+    @withheld = house
+    ask()
+  }
+}
+
+// What another tab has saved since this one failed to. The slot keeps aside any that can't be read.
+fn unseen_house() -> House? {
+  if not @has_failed { return none }
+  text = try Storage.get(:local, storage_key)
+  if @stored_at_failure == text { none } else { read_house(text) }
+}
+
+fn store(house: House) {
+  @slot.set(house)
+  @withheld = none
+  @is_asking = false
+  if @slot.has_failed { @stored_at_failure = Storage.get(:local, storage_key) }
+}
+
+pub fn ask() { @is_asking = true }
+
+pub fn decide_later() { @is_asking = false }
+
+pub fn keep_this_tabs() { store(copy @saved) }
+
+pub fn keep_other_tabs() {
+  house = unseen_house() else {
+    toasts.show("The other tab’s house is no longer there.", kind: :warning)
+    return
+  }
+
+  store(house)
+  @history.clear()
 }
 
 // With `router.ask_before_leaving` in its place, the question about opening a file is dismissed.

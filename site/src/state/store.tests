@@ -211,8 +211,9 @@ test "after a failed save, any way of changing the house asks first, just if ano
   (way, has_other_saved) = (each(Way.all), each(true, false))
   tab = open_with_failed_save(shared_house())
 
-  // This leaves something to redo, as well as to undo.
+  // This leaves something to redo, and an undo that doesn't just go back to what's stored.
   tab.set_storage_full(true)
+  make_change(tab, :arrow_key)
   make_change(tab, :arrow_key)
   make_change(tab, :undo)
   tab.set_storage_full(false)
@@ -222,4 +223,63 @@ test "after a failed save, any way of changing the house asks first, just if ano
   make_change(tab, way)
   expect (stored_house(tab) == before) == has_other_saved
   expect tab.is_visible(question) == has_other_saved
+}
+
+// The tab has been asked which house to keep, after renaming Ana and Ben.
+fn open_with_question() -> BrowserTab {
+  tab = open_with_failed_save(shared_house())
+  tab.store(:local, "house", json.encode(their_house()), is_heard: false)
+  make_change(tab, :form)
+  tab
+}
+
+test "dismissing the question loses neither house, and it's asked again" {
+  tab = open_with_question()
+  if each(true, false) { tab.press("escape") } else { tab.press_in("Decide later", "enter") }
+  expect tab.count(css("dialog")) == 0
+  expect tab.texts(css(".housemate .name")) == ["Anna", "Benny", "Cy"]
+  make_change(tab, :arrow_key)
+  expect tab.is_visible(question)
+  tab.press("escape")
+  tab.press_in("Choose which to keep", "enter")
+  expect tab.is_visible(question)
+  tab.reload()
+  expect tab.browser_messages().has("Leave site?") and stored_house(tab) == their_house()
+}
+
+test "keeping the other tab's takes its newest house, needs no room, and can't be undone over it" {
+  tab = open_with_question()
+  tab.store(:local, "house", json.encode(their_house("Newer")))
+  tab.set_storage_full(each(true, false))
+  tab.press_in("Keep the other tab’s", "enter")
+  expect stored_house(tab) == their_house("Newer") and tab.is_visible("Newer")
+  expect tab.is_disabled("Undo") and tab.count(css("dialog, .notice")) == 0
+  tab.set_storage_full(false)
+  tab.store(:local, "house", json.encode(their_house("Newest")))
+  expect tab.is_visible("Newest")
+}
+
+test "if keeping this tab's house fails too, it only asks again once the other has saved again" {
+  tab = open_with_question()
+  tab.set_storage_full(true)
+  tab.press_in("Keep this tab’s", "enter")
+  expect tab.has_text(css(".notice"), "couldn’t store")
+  tab.set_storage_full(false)
+  has_saved_again = each(true, false)
+  if has_saved_again {
+    tab.store(:local, "house", json.encode(their_house("Newer")))
+  }
+
+  make_change(tab, :arrow_key)
+  expect tab.is_visible(question) == has_saved_again
+  expect stored_house(tab).name == if has_saved_again { "Newer" } else { "Test house" }
+}
+
+test "if the other tab's house has gone by the time that it's chosen, this tab's isn't lost" {
+  tab = open_with_question()
+  tab.store(:local, "house", none)
+  tab.press_in("Keep the other tab’s", "enter")
+  expect tab.is_visible("The other tab’s house is no longer there.")
+  tab.press_in("Keep this tab’s", "enter")
+  expect names_and_rent(stored_house(tab)) == "Anna Benny Cy 90.00"
 }

@@ -3,7 +3,12 @@ import ../state/editor
 import ../state/store
 
 pub view Notice() {
-  if store.has_failed {
+  if store.is_withheld {
+    <p class="notice urgent" role="alert">
+      <span>"Your latest changes aren’t stored, because they would replace another tab’s."</span>
+      <button class="link" on.click={store.ask()}>"Choose which to keep"</button>
+    </p>
+  } else if store.has_failed {
     <p class="notice urgent" role="alert">
       "This browser couldn’t store your latest changes. Save the house to a file before you leave."
     </p>
