@@ -1,4 +1,4 @@
-import test_tabs { css, open_tab }
+import test_tabs { BrowserTab, css, open_blank_tab, open_tab, role }
 import ../rules/helpers { ana, april_bill, everyone, house_with }
 import ../rules/house { House }
 import ./page_helpers { open_april, open_busy_april, totals }
@@ -75,4 +75,27 @@ test "starting a new house warns of whatever house is saved, and only if there i
 
   tab.store(:local, "house", json.encode(house))
   expect tab.has_text(css("dialog"), "This replaces Test house.")
+}
+
+fn open_unreadable(text: Str) -> BrowserTab {
+  tab = open_blank_tab()
+  tab.store(:local, "house", text)
+  tab.visit("/")
+  tab
+}
+
+fn saved_texts(tab: BrowserTab) -> List<Text> {
+  tab.downloads().map(file => Text(file.body.utf8() else panic("it isn't text")))
+}
+
+test "a house that can't be read is saved to a file from its notice, and later from the menu" {
+  tab = open_unreadable("damaged")
+  tab.click("Save it to a file")
+  expect saved_texts(tab) == ["damaged"]
+  tab.press_in(css(".guest"), "right")
+  tab.reload()
+  tab.click("More")
+  tab.click("Save the unreadable house to a file")
+  expect saved_texts(tab) == ["damaged", "damaged"]
+  expect tab.downloads()[0].name == tab.downloads()[1].name
 }
