@@ -1,4 +1,4 @@
-import test_tabs { BrowserTab, css, open_blank_tab, open_tab, role }
+import test_tabs { BrowserTab, css, open_blank_tab, open_tab, role, wait }
 import ../rules/helpers { ana, april_bill, everyone, house_with }
 import ../rules/house { House }
 import ./page_helpers { open_april, open_busy_april, totals }
@@ -98,4 +98,51 @@ test "a house that can't be read is saved to a file from its notice, and later f
   tab.click("Save the unreadable house to a file")
   expect saved_texts(tab) == ["damaged", "damaged"]
   expect tab.downloads()[0].name == tab.downloads()[1].name
+}
+
+// What the menu's items for unreadable houses save, in order.
+fn offered_texts(tab: BrowserTab) -> List<Text> {
+  earlier = tab.downloads().size
+  tab.press_in("More", "enter")
+  labels = tab.texts(role(:menuitem)).filter(label => label.contains("unreadable"))
+  tab.press("escape")
+  for label in labels {
+    tab.press_in("More", "enter")
+    tab.press_in(label, "enter")
+
+    // A browser only begins so many downloads a second.
+    wait(1s)
+  }
+
+  saved_texts(tab)[earlier..]
+}
+
+test "any unreadable text is offered unaltered, whether or not there's room to keep it aside" {
+  set_time_limit(120s)
+  unsound = json.encode(House { ..house_with(everyone()), next_id: 2 })
+  text = each("", "\u{feff} Zoë’s 🏠\r\n\t", "{unsound}\n", "{unsound.first_bytes(40)}")
+  tab = open_unreadable(text)
+  expect offered_texts(tab) == [text]
+  for is_full in [true, false] {
+    tab.set_storage_full(is_full)
+    tab.press_in(css(".guest"), "right")
+    expect offered_texts(tab) == [text] and tab.is_visible("Save it to a file") == is_full
+  }
+}
+
+test "each unreadable house is offered for just as long as it's kept, and the notice has the newest" {
+  set_time_limit(120s)
+  tab = open_tab("/")
+  expect offered_texts(tab).is_empty()
+  tab.store(:local, "house", "first", is_heard: each(true, false))
+  tab.press_in(css(".guest"), "right")
+  expect offered_texts(tab) == ["first"]
+  tab.store(:local, "house", "second")
+  tab.press_in("Save it to a file", "enter")
+  expect saved_texts(tab).last() == "second" and offered_texts(tab) == ["first", "second"]
+  tab.press_in(css(".guest"), "right")
+  tab.reload()
+  expect offered_texts(tab) == ["first", "second"]
+  tab.store(:local, "house.unread", none)
+  expect offered_texts(tab) == ["second"]
 }
