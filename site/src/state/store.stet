@@ -10,7 +10,7 @@ import ../rules/days { Day, nearest_day }
 import ../rules/example { example_house }
 import ../rules/house { House, read_house }
 
-const storage_key = "house"
+pub const storage_key = "house"
 
 pub var today = read_today()
 

@@ -11,6 +11,7 @@ import ../rules/split { Split }
 import ../state/editor
 import ../state/ledger
 import ../state/store
+import ../state/unreadable
 import ../state/viewport
 import ./payers { payer_name }
 import ./settling { transfer_text }
@@ -31,6 +32,15 @@ pub view HouseMenu() {
     view label() { <Icon name={icons.ellipsis}/> }
     <menus.MenuItem on.click={copy_summary()}>"Copy a summary for the group chat"</menus.MenuItem>
     <menus.MenuItem on.click={save_file()}>"Save to a file"</menus.MenuItem>
+    for i, text in unreadable.texts key i {
+      <menus.MenuItem on.click={save_unreadable(text)}>
+        if unreadable.texts.size == 1 {
+          "Save the unreadable house to a file"
+        } else {
+          "Save unreadable house {i + 1} to a file"
+        }
+      </menus.MenuItem>
+    }
     <menus.MenuItem on.click={editor.open(:details)}>"Name and currency…"</menus.MenuItem>
     <menus.MenuItem on.click={editor.open(:new_house)}>"Start a new house…"</menus.MenuItem>
   </menus.Menu>
@@ -40,6 +50,10 @@ fn save_file() {
   Files.download(
     Files.from_bytes("{store.saved.name}.json", "application/json", json.encode(store.saved))
   )
+}
+
+pub fn save_unreadable(text: Str) {
+  Files.download(Files.from_bytes("Unreadable house.json", "application/json", text))
 }
 
 action open_file(file: File) {

@@ -90,7 +90,7 @@ fn saved_texts(tab: BrowserTab) -> List<Text> {
 
 test "a house that can't be read is saved to a file from its notice, and later from the menu" {
   tab = open_unreadable("damaged")
-  tab.click("Save it to a file")
+  tab.click("Save the unreadable text")
   expect saved_texts(tab) == ["damaged"]
   tab.press_in(css(".guest"), "right")
   tab.reload()
@@ -126,7 +126,7 @@ test "any unreadable text is offered unaltered, whether or not there's room to k
   for is_full in [true, false] {
     tab.set_storage_full(is_full)
     tab.press_in(css(".guest"), "right")
-    expect offered_texts(tab) == [text] and tab.is_visible("Save it to a file") == is_full
+    expect offered_texts(tab) == [text] and tab.is_visible("Save the unreadable text") == is_full
   }
 }
 
@@ -138,7 +138,7 @@ test "each unreadable house is offered for just as long as it's kept, and the no
   tab.press_in(css(".guest"), "right")
   expect offered_texts(tab) == ["first"]
   tab.store(:local, "house", "second")
-  tab.press_in("Save it to a file", "enter")
+  tab.press_in("Save the unreadable text", "enter")
   expect saved_texts(tab).last() == "second" and offered_texts(tab) == ["first", "second"]
   tab.press_in(css(".guest"), "right")
   tab.reload()

@@ -1,6 +1,8 @@
 // What someone should know before they go on, if anything.
 import ../state/editor
 import ../state/store
+import ../state/unreadable
+import ./house_menu { save_unreadable }
 
 pub view Notice() {
   if store.is_withheld {
@@ -12,11 +14,21 @@ pub view Notice() {
     <p class="notice urgent" role="alert">
       "This browser couldn’t store your latest changes. Save the house to a file before you leave."
     </p>
-  } else if store.is_unreadable {
+  } else if not store.is_unreadable {
+    <Welcome/>
+  }
+  if store.is_unreadable and unreadable.texts.last() is some(text) {
     <p class="notice" role="alert">
-      "The house that was saved in this browser can’t be read, so this is the example. If you saved it to a file, open that."
+      <span>
+        "The house that was saved in this browser can’t be read, so this is the example. If you saved it to a file, open that."
+      </span>
+      <button class="link" on.click={save_unreadable(text)}>"Save the unreadable text"</button>
     </p>
-  } else if store.saved.is_example {
+  }
+}
+
+view Welcome() {
+  if store.saved.is_example {
     <p class="notice">
       <span>
         <strong>"This is an example house. "</strong>
