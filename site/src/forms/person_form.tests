@@ -95,3 +95,18 @@ test "a trip can't be saved for someone whom another tab has removed" {
   )
   expect totals(tab) == ["$210.00", "$180.00"]
 }
+
+const landlord_advice =
+  "“Landlord” is kept for the landlord’s share of the bills. Choose another name."
+
+test "a housemate can't be called Landlord, but can be the landlord's son" {
+  (opener, name) = each(("Housemate", " landlord "), ("Edit Ana", "LANDLORD"))
+  tab = open_busy_april()
+  tab.click(opener)
+  tab.type("Name", name)
+  tab.click("Save")
+  expect tab.texts(role(:alert)) == [landlord_advice] and tab.is_disabled("Undo")
+  tab.type("Name", "Landlord's son")
+  tab.press_in("Save", "enter")
+  expect tab.texts(css(".housemate .name")).has("Landlord's son")
+}
