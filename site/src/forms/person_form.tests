@@ -110,3 +110,29 @@ test "a housemate can't be called Landlord, but can be the landlord's son" {
   tab.press_in("Save", "enter")
   expect tab.texts(css(".housemate .name")).has("Landlord's son")
 }
+
+test "neither form accepts any other name that a bill's shares show, however it's written" {
+  set_time_limit(120s)
+  house = house_with(everyone()[1..], bills: [april_bill(:rent, 300)])
+  tab = open_april(House { ..house, empty_room_rule: :landlord_pays })
+  names = tab.texts(css(".shares li:not(.sum) .name"))
+  expect names.size == 3
+  tab.click(each("Housemate", "Edit Ana"))
+  for name in names {
+    for typed in [name, name.upper_ascii(), name.lower_ascii(), "\u{a0}{name} "] {
+      tab.type("Name", typed)
+      tab.press("enter")
+      expect tab.count(css("dialog")) == 1
+    }
+  }
+}
+
+test "a saved house with a housemate called Landlord still opens, and they can be renamed" {
+  var house = house_with(everyone())
+  house.people[0].name = "Landlord"
+  tab = open_april(house)
+  tab.click("Edit Landlord")
+  tab.type("Name", "Ana")
+  tab.click("Save")
+  expect tab.texts(css(".housemate .name")) == ["Ana", "Ben", "Cy"]
+}
