@@ -2,7 +2,7 @@
 import time { Date }
 import widgets/dialog
 import ../rules/days { date_of }
-import ../rules/entries { Mistake, entered_name, entered_span }
+import ../rules/entries { Mistake, entered_housemate_name, entered_span }
 import ../rules/house { Color, Id, Person, Room, color_count, unsaved }
 import ../state/editor
 import ../state/store
@@ -32,7 +32,7 @@ pub view NewcomerForm() {
   fn save() {
     person = Person {
       id: unsaved,
-      name: entered_name(@name, taken: other_names(unsaved)),
+      name: entered_housemate_name(@name, other_names(unsaved)),
       color: least_used_color(),
     }
 
@@ -76,7 +76,7 @@ pub view PersonForm(person: Person) {
   fn save() {
     editor.submit(:put_person(Person {
       id: person.id,
-      name: entered_name(@name, taken: other_names(person.id)),
+      name: entered_housemate_name(@name, other_names(person.id)),
       color: @color,
     }))
   }

@@ -2,18 +2,31 @@
 import time { Date }
 import unicode
 import ./days { Day, Span, date_of, day_of, earliest_day }
+import ./house { landlord_name }
 
 pub data Mistake { advice: Text }
 
 pub fn entered_name(typed: Str, taken: List<Text> = []) -> Text {
   name = unicode.trim(typed)
   if name.is_empty() { fail Mistake { advice: "Enter a name." } }
-  if taken.any(other => unicode.name_key(other) == unicode.name_key(name)) {
+  if taken.any(other => is_same_name(other, name)) {
     fail Mistake { advice: "That name is taken." }
   }
 
   name
 }
+
+pub fn entered_housemate_name(typed: Str, taken: List<Text>) -> Text {
+  if is_same_name(typed, landlord_name) {
+    fail Mistake {
+      advice: "“{landlord_name}” is kept for the landlord’s share of the bills. Choose another name.",
+    }
+  }
+
+  entered_name(typed, taken: taken)
+}
+
+fn is_same_name(a: Str, b: Str) -> Bool { unicode.name_key(a) == unicode.name_key(b) }
 
 pub fn entered_day(date: Date?) -> Day {
   given = date else fail Mistake { advice: "Fill in each date." }

@@ -62,6 +62,7 @@ pub data Bill {
 
 // The landlord is charged for whatever no housemate is.
 pub type Payer = housemate(Id) | landlord
+pub const landlord_name = "Landlord"
 
 // One repayment may cover many bills, so it can be far larger than any of them.
 pub type RepaidAmount = Money where 0.01 <= it <= 9_999_999_999_999.99

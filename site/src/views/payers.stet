@@ -1,10 +1,10 @@
 // How a payer is named and colored. Each is known by their position in `House.payers`.
-import ../rules/house { color_count }
+import ../rules/house { color_count, landlord_name }
 import ../state/ledger
 
 const landlord_color = color_count
 
-pub fn payer_name(payer: Size) -> Text { ledger.house.people.get(payer)?.name else "Landlord" }
+pub fn payer_name(payer: Size) -> Text { ledger.house.people.get(payer)?.name else landlord_name }
 
 pub fn payer_color(payer: Size) -> Int {
   person = ledger.house.people.get(payer) else return landlord_color

@@ -1,6 +1,6 @@
 // Who should pay whom, and the repayments that have been made.
 import icons { Icon }
-import ../rules/house { Money, Payer, Repayment, unsaved }
+import ../rules/house { Money, Payer, Repayment, landlord_name, unsaved }
 import ../rules/settle { Transfer }
 import ../state/ledger
 import ../state/store
@@ -58,7 +58,7 @@ pub fn transfer_text(transfer: Transfer) -> Text {
 }
 
 fn name_of(payer: Payer) -> Text {
-  if payer is :housemate(id) { person_name(id) } else { "Landlord" }
+  if payer is :housemate(id) { person_name(id) } else { landlord_name }
 }
 
 fn mark_paid(transfer: Transfer) {
