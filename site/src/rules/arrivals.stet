@@ -1,10 +1,20 @@
 // What's added from a given day leaves earlier bills alone. These compare two houses, down to the
 // rounded cent.
+import ./apportion { is_apportioned, is_even_handed, less_weight_is_no_more, shortfall }
 import ./changes { changed }
-import ./days { Span }
+import ./daily { Terms }
+import ./days { Day, Span }
+import ./due {
+  crowd_in, divides_exactly, due, due_for_room, due_in, due_over, dues, head_counts, one_per_holder,
+  one_per_tenant, portion, rate_for,
+}
 import ./fairness { can_split }
-import ./house { Bill, House, Person, Room, unsaved }
-import ./split { split }
+import ./house { Bill, BillKind, EmptyRoomRule, House, Id, Person, Room, Stay, total_size, unsaved }
+import ./presence { Presence, counted_rooms, roll_call, stays_on }
+import ./split { largest_crowd, split, terms_for }
+import ./stretches { Stretch, single_days }
+
+part proofs/arrivals
 
 // Whether their room is new or not, a newcomer owes nothing of a bill that ended before they came,
 // and everyone else owes what they did. The last share is the landlord's.
@@ -25,6 +35,10 @@ pub proof fn a_newcomer_leaves_earlier_bills_alone(
   spec count = before.people.size
   claim every i in 0..count { new_cents[i] == cents[i] }
   claim new_cents[count] == 0 and new_cents[count + 1] == cents[count]
+
+  moving_in_only_adds(before, after, newcomer, room, span, bill.span.last)
+  newcomer_is_absent_throughout(before, after, bill.kind, bill.span)
+  absence_keeps_cents(before, after, bill)
 }
 
 pub proof fn a_new_room_leaves_earlier_bills_alone(
@@ -37,4 +51,15 @@ pub proof fn a_new_room_leaves_earlier_bills_alone(
   require identical(changed(before, :put_room(room)), some(after))
   require bill.span.last < room.span.first and can_split(before, bill) and can_split(after, bill)
   claim split(after, bill).cents() == split(before, bill).cents()
+
+  prove identical(after.rooms, before.rooms + [Room { ..room, id: before.next_id }])
+
+  days = single_days(before, bill.kind, bill.span)
+  new_days = single_days(after, bill.kind, bill.span)
+  prove every i in 0..days.size { identical(days[i], new_days[i]) } by {
+    same_rooms_count(before, after, bill.kind, days[i].span.first, new_days[i].roll)
+  }
+
+  prove identical(days, new_days)
+  same_days_split_alike(before, after, bill)
 }

@@ -1,5 +1,5 @@
 import ./helpers { HouseSketch, Offset, april_bill, around_april }
-import ./house { Amount, BillKind }
+import ./house { Amount }
 
 test "in any house, a newcomer to any room changes no share of a bill that ended the day before" (
   sketch: HouseSketch,

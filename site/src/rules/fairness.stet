@@ -7,7 +7,7 @@ import ./due {
   one_per_tenant, portion,
 }
 import ./days { Day, Span }
-import ./house { Bill, BillKind, House, Stay, StayKind, unsaved }
+import ./house { Bill, BillKind, House, Stay, StayKind, total_size, unsaved }
 import ./presence { Presence, has_stay, roll_call, stays_on }
 import ./split { largest_crowd, split, terms_for }
 import ./stretches { Stretch, single_days }

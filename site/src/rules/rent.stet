@@ -2,8 +2,8 @@
 // that got into both the formulas and the code would still be caught.
 import ./daily { Terms, charge_day }
 import ./due {
-  divides_exactly, rate_for, due, due_for_room, one_per_holder, one_per_tenant,
-  portion_is_within_total,
+  divides_exactly, due, due_for_room, one_per_holder, one_per_tenant, portion_is_within_total,
+  rate_for,
 }
 import ./house { Room }
 import ./presence { Presence }

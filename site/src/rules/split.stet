@@ -1,10 +1,13 @@
 // Divides a bill into cents for each payer, and then for each stretch of days.
 import big { Nat }
 import ./apportion { apportion, is_apportioned }
-import ./exact { add_each, common_multiple, multiplied, nat, values }
+import ./exact { add_each, common_multiple, factor_carries_over, multiplied, nat, values }
 import ./daily { Terms, charge_day, unit_for }
 import ./days { Day }
-import ./due { can_be_shared, crowd_in, divides_exactly, due, due_in, due_over, dues }
+import ./due {
+  can_be_shared, crowd_in, divides_exactly, due, due_in, due_over, dues, multiple_can_be_shared,
+  size_of,
+}
 import ./house { Bill, BillKind, House, total_size }
 import ./stretches {
   Stretch, are_single_days, covers, days_tell, is_made_of, joined, single_days, tells_its_days,
@@ -88,6 +91,12 @@ pub fn terms_for(house: House, kind: BillKind, days: [Stretch]) -> Terms {
 
   for_people = unit_for(largest_crowd(days))
   for_rooms = common_multiple(days.map(day => total_size(day.rooms)))
+  prove every day in days {
+    divides_exactly(for_people.value() * for_rooms.value(), day.rooms, day.roll)
+  } by {
+    product_divides_exactly(for_people.value(), for_rooms.value(), day)
+  }
+
   Terms { kind, rule: house.empty_room_rule, unit: for_people.mul(for_rooms) }
 }
 

@@ -1,9 +1,12 @@
 // No housemate is charged, on any kind of bill, for a day when they have no tenancy.
+import ./daily { Terms }
 import ./days { Day }
+import ./due { due, due_for_room, rate_for }
 import ./fairness { can_split }
-import ./house { Bill, House }
-import ./presence { has_stay }
-import ./split { split }
+import ./house { Bill, House, Room }
+import ./presence { Presence, has_stay }
+import ./split { split, terms_for }
+import ./stretches { single_days, tells }
 
 // They owe nothing for the stretch that has such a day, before rounding or after. A share is just
 // the sum of its figures.
@@ -17,4 +20,17 @@ pub proof fn only_tenants_are_charged(house: House, bill: Bill, at: Size, stretc
 
   claim divided.parts[stretch][at].value() == 0
   claim divided.shares[at].by_stretch[stretch] == 0
+
+  days = divided.stretches[stretch]
+  terms = terms_for(house, bill.kind, single_days(house, bill.kind, bill.span))
+  prove tells(days, house, bill.kind, day)
+  nothing_is_due(terms, days.rooms, days.roll, at)
+}
+
+proof fn nothing_is_due(terms: Terms, rooms: [Room], roll: [Presence], at: Size) {
+  require at < roll.size and not roll[at].is_tenant
+  claim due(terms, rooms, roll, at) == 0
+
+  rate = rate_for(terms.unit.value(), rooms)
+  prove every room in rooms { due_for_room(terms.rule, rate, room, roll, at) == 0 }
 }

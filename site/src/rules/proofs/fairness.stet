@@ -85,6 +85,11 @@ proof fn terms_are_the_same(
   require terms_for(before, :usage, nights) returns _
     and terms_for(after, :usage, new_nights) returns _
   claim identical(terms_for(before, :usage, nights), terms_for(after, :usage, new_nights))
+
+  prove identical(
+    nights.map(day => total_size(day.rooms)),
+    new_nights.map(day => total_size(day.rooms)),
+  )
 }
 
 proof fn dues_move_from(

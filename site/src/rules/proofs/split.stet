@@ -6,6 +6,18 @@ spec fn can_charge(terms: Terms, stretches: [Stretch], payer_count: Int) -> Bool
   }
 }
 
+proof fn product_divides_exactly(for_people: Int, for_rooms: Int, day: Stretch) {
+  require can_be_shared(for_people, crowd_in(day.roll)) and for_rooms > 0
+  require size_of(day.rooms) == 0 or for_rooms % size_of(day.rooms) == 0
+  claim divides_exactly(for_people * for_rooms, day.rooms, day.roll)
+
+  multiple_can_be_shared(for_people, crowd_in(day.roll), for_rooms)
+  if size_of(day.rooms) > 0 {
+    factor_carries_over(for_rooms, size_of(day.rooms), for_people)
+    multiple_can_be_shared(for_people, crowd_in(day.roll), for_rooms / size_of(day.rooms))
+  }
+}
+
 spec fn is_charged(parts: [Nat], terms: Terms, stretch: Stretch) -> Bool {
   parts.size == stretch.roll.size + 1
     and values(parts).sum() == terms.unit.value() * stretch.span.length()

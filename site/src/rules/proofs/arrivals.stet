@@ -1,0 +1,333 @@
+part of arrivals
+
+// The rooms are the same, apart perhaps from a new one that starts after this day.
+spec fn has_same_rooms_until(last: Day, before: House, after: House) -> Bool {
+  identical(after.rooms, before.rooms)
+    or (after.rooms.last() is some(room)
+      and identical(after.rooms, before.rooms + [room])
+      and room.id >= before.next_id
+      and last < room.span.first)
+}
+
+// There's one more housemate, whose only stay starts after this day.
+spec fn has_newcomer_after(last: Day, before: House, after: House) -> Bool {
+  after.people.last() is some(person)
+    and after.stays.last() is some(stay)
+    and identical(after.people, before.people + [person])
+    and identical(after.stays, before.stays + [stay])
+    and person.id >= before.next_id
+    and last < stay.span.first
+}
+
+proof fn stays_name_only_old_ids(house: House) {
+  require house.is_sound()
+  claim every stay in house.stays { stay.person < house.next_id }
+  claim every stay in house.stays {
+    if stay.room is some(id) { id < house.next_id }
+  }
+
+  prove every room in house.rooms { room.id < house.next_id }
+
+  named = house.stays.filter_map(stay => stay.room)
+  prove every id in named { id < house.next_id }
+  rooms_are_named(house.stays)
+}
+
+proof fn rooms_are_named(stays: [Stay]) {
+  claim every it in stays {
+    if it.room is some(id) { stays.filter_map(stay => stay.room).has(id) }
+  }
+}
+
+proof fn rooms_are_distinct(house: House) {
+  require house.is_sound()
+  claim house.rooms.all_distinct(it => it.id)
+}
+
+// The second roll is the first, followed by someone who doesn't live here.
+spec fn has_one_more_absent(roll: [Presence], new_roll: [Presence]) -> Bool {
+  new_roll == roll + [Presence { is_tenant: false }]
+}
+
+proof fn newcomer_is_absent(before: House, after: House, kind: BillKind, day: Day) {
+  require before.is_sound() and has_newcomer_after(day, before, after)
+  require roll_call(before, kind, day) returns _ and roll_call(after, kind, day) returns _
+  claim has_one_more_absent(roll_call(before, kind, day), roll_call(after, kind, day))
+
+  stays_name_only_old_ids(before)
+  prove identical(stays_on(after, :tenancy, day), stays_on(before, :tenancy, day))
+  prove identical(stays_on(after, :trip, day), stays_on(before, :trip, day))
+  prove identical(stays_on(after, :guest, day), stays_on(before, :guest, day))
+}
+
+proof fn same_rooms_count(
+  before: House,
+  after: House,
+  kind: BillKind,
+  day: Day,
+  new_roll: [Presence],
+) {
+  require before.is_sound() and has_same_rooms_until(day, before, after)
+  require roll_call(before, kind, day) returns _
+
+  spec roll = roll_call(before, kind, day)
+
+  require new_roll == roll or has_one_more_absent(roll, new_roll)
+
+  claim counted_rooms(after, kind, day, new_roll) == counted_rooms(before, kind, day, roll)
+
+  stays_name_only_old_ids(before)
+  prove every it in roll {
+    every id: Id { id < before.next_id or not it.rooms.has(id) }
+  }
+
+  new_room_is_not_counted(before, after, kind, day, roll)
+  absence_keeps_rooms(after, kind, day, roll, new_roll)
+}
+
+proof fn new_room_is_not_counted(
+  before: House,
+  after: House,
+  kind: BillKind,
+  day: Day,
+  roll: [Presence],
+) {
+  require has_same_rooms_until(day, before, after)
+  require every it in roll {
+    every id: Id { id < before.next_id or not it.rooms.has(id) }
+  }
+
+  claim counted_rooms(after, kind, day, roll) == counted_rooms(before, kind, day, roll)
+}
+
+proof fn absence_keeps_rooms(
+  house: House,
+  kind: BillKind,
+  day: Day,
+  roll: [Presence],
+  new_roll: [Presence],
+) {
+  require new_roll == roll or has_one_more_absent(roll, new_roll)
+  claim counted_rooms(house, kind, day, new_roll) == counted_rooms(house, kind, day, roll)
+
+  absence_holds_no_room(house.rooms, day, roll, new_roll)
+}
+
+proof fn absence_holds_no_room(rooms: [Room], day: Day, roll: [Presence], new_roll: [Presence]) {
+  require new_roll == roll or has_one_more_absent(roll, new_roll)
+  claim rooms.filter(room => room.span.has(day) or new_roll.any(it => it.rooms.has(room.id)))
+    == rooms.filter(room => room.span.has(day) or roll.any(it => it.rooms.has(room.id)))
+
+  if rooms.last() is some(last) {
+    absence_holds_no_room(rooms[..rooms.size - 1], day, roll, new_roll)
+    prove new_roll.any(it => it.rooms.has(last.id)) == roll.any(it => it.rooms.has(last.id))
+  }
+}
+
+proof fn same_days_split_alike(before: House, after: House, bill: Bill) {
+  require can_split(before, bill) and can_split(after, bill)
+  require after.empty_room_rule == before.empty_room_rule
+    and after.people.size == before.people.size
+  require identical(
+    single_days(before, bill.kind, bill.span),
+    single_days(after, bill.kind, bill.span),
+  )
+  claim split(after, bill).cents() == split(before, bill).cents()
+}
+
+// The same days, with the same rooms, and one more housemate who's absent on all of them.
+spec fn is_absent_throughout(days: [Stretch], new_days: [Stretch], count: Size) -> Bool {
+  days.size == new_days.size and every i, day in days {
+    day.roll.size == count
+      and new_days[i].span == day.span
+      and new_days[i].rooms == day.rooms
+      and has_one_more_absent(day.roll, new_days[i].roll)
+  }
+}
+
+proof fn newcomer_is_absent_throughout(before: House, after: House, kind: BillKind, span: Span) {
+  require before.is_sound() and has_newcomer_after(span.last, before, after)
+  require has_same_rooms_until(span.last, before, after)
+  require single_days(before, kind, span) returns _ and single_days(after, kind, span) returns _
+
+  spec (days, new_days) = (single_days(before, kind, span), single_days(after, kind, span))
+  claim is_absent_throughout(days, new_days, before.people.size)
+
+  prove every i, day in days {
+    has_one_more_absent(day.roll, new_days[i].roll) and new_days[i].rooms == day.rooms
+  } by {
+    newcomer_is_absent(before, after, kind, day.span.first)
+    same_rooms_count(before, after, kind, day.span.first, new_days[i].roll)
+  }
+}
+
+proof fn absence_keeps_terms(
+  before: House,
+  after: House,
+  kind: BillKind,
+  days: [Stretch],
+  new_days: [Stretch],
+) {
+  require after.empty_room_rule == before.empty_room_rule
+  require is_absent_throughout(days, new_days, before.people.size)
+  require terms_for(before, kind, days) returns _ and terms_for(after, kind, new_days) returns _
+  claim identical(terms_for(before, kind, days), terms_for(after, kind, new_days))
+
+  prove every i, day in days { crowd_in(new_days[i].roll) == crowd_in(day.roll) }
+  prove largest_crowd(days) == largest_crowd(new_days)
+  prove identical(
+    days.map(day => total_size(day.rooms)),
+    new_days.map(day => total_size(day.rooms)),
+  )
+}
+
+// Where a payer is once a newcomer has been put before the landlord, after `count` housemates.
+spec fn new_place(payer: Int, count: Int) -> Int {
+  if payer < count { payer } else { payer + 1 }
+}
+
+proof fn absence_keeps_portion(total: Int, heads: [Size], new_heads: [Size], payer: Int) {
+  require new_heads == heads + [Size(0)] and 0 <= payer <= heads.size
+  claim new_heads.sum() == heads.sum()
+  claim portion(total, new_heads, new_place(payer, heads.size)) == portion(total, heads, payer)
+}
+
+proof fn absence_keeps_due_for_room(
+  rule: EmptyRoomRule,
+  rate: Int,
+  room: Room,
+  roll: [Presence],
+  new_roll: [Presence],
+  payer: Int,
+) {
+  require has_one_more_absent(roll, new_roll) and 0 <= payer <= roll.size
+  claim due_for_room(rule, rate, room, new_roll, new_place(payer, roll.size))
+    == due_for_room(rule, rate, room, roll, payer)
+
+  rent = rate * room.size
+  absence_keeps_portion(rent, one_per_holder(room, roll), one_per_holder(room, new_roll), payer)
+  absence_keeps_portion(rent, one_per_tenant(roll), one_per_tenant(new_roll), payer)
+}
+
+proof fn absence_keeps_due(
+  terms: Terms,
+  rooms: [Room],
+  roll: [Presence],
+  new_roll: [Presence],
+  payer: Int,
+) {
+  require has_one_more_absent(roll, new_roll) and 0 <= payer <= roll.size
+
+  spec place = new_place(payer, roll.size)
+  claim due(terms, rooms, new_roll, place) == due(terms, rooms, roll, payer)
+
+  (unit, rate) = (terms.unit.value(), rate_for(terms.unit.value(), rooms))
+  absence_keeps_portion(unit, head_counts(roll), head_counts(new_roll), payer)
+  absence_keeps_portion(unit, one_per_tenant(roll), one_per_tenant(new_roll), payer)
+  prove every room in rooms {
+    due_for_room(terms.rule, rate, room, new_roll, place)
+      == due_for_room(terms.rule, rate, room, roll, payer)
+  } by {
+    absence_keeps_due_for_room(terms.rule, rate, room, roll, new_roll, payer)
+  }
+}
+
+proof fn absence_keeps_dues(
+  terms: Terms,
+  days: [Stretch],
+  new_days: [Stretch],
+  count: Size,
+  payer: Int,
+) {
+  require is_absent_throughout(days, new_days, count) and 0 <= payer <= count
+
+  spec place = new_place(payer, count)
+  claim due_over(terms, new_days, place) == due_over(terms, days, payer)
+
+  prove every i, day in days {
+    due_in(terms, new_days[i], place) == due_in(terms, day, payer)
+  } by {
+    absence_keeps_due(terms, day.rooms, day.roll, new_days[i].roll, payer)
+  }
+}
+
+// A weight of nothing, put before the last, moves no cent.
+proof fn absence_keeps_rounding(
+  total: Size,
+  weights: [Int],
+  shares: [Size],
+  new_weights: [Int],
+  new_shares: [Size],
+  count: Size,
+) {
+  require weights.size == count + 1 and new_weights.size == count + 2
+  require is_apportioned(shares, total, weights) and is_apportioned(new_shares, total, new_weights)
+  require weights.sum() == new_weights.sum() and weights.sum() > 0
+  require every i in 0..=count { new_weights[new_place(i, count)] == weights[i] }
+  claim every i in 0..count { new_shares[i] == shares[i] }
+  claim new_shares[count] == 0 and new_shares[count + 1] == shares[count]
+
+  prove weights == new_weights[..count] + [new_weights[count + 1]]
+  prove new_weights[count] == 0
+
+  kept = new_shares[..count] + [new_shares[count + 1]]
+  prove kept.sum() == total
+  prove every i in 0..=count {
+    shortfall(kept, total, weights, i)
+      == shortfall(new_shares, total, new_weights, new_place(i, count))
+  }
+
+  prove is_even_handed(kept, total, weights)
+  prove every i in 0..shares.size { kept[i] == shares[i] } by {
+    less_weight_is_no_more(total, weights, shares, weights, kept, i)
+    less_weight_is_no_more(total, weights, kept, weights, shares, i)
+  }
+}
+
+proof fn absence_keeps_cents(before: House, after: House, bill: Bill) {
+  require can_split(before, bill) and can_split(after, bill)
+  require after.empty_room_rule == before.empty_room_rule
+    and after.people.size == before.people.size + 1
+
+  spec days = single_days(before, bill.kind, bill.span)
+  spec new_days = single_days(after, bill.kind, bill.span)
+  spec (cents, new_cents) = (split(before, bill).cents(), split(after, bill).cents())
+  spec count = before.people.size
+
+  require is_absent_throughout(days, new_days, count)
+
+  claim every i in 0..count { new_cents[i] == cents[i] }
+  claim new_cents[count] == 0 and new_cents[count + 1] == cents[count]
+
+  terms = terms_for(before, bill.kind, days)
+  absence_keeps_terms(before, after, bill.kind, days, new_days)
+  (owed, new_owed) = (dues(terms, days, count + 1), dues(terms, new_days, count + 2))
+  prove every i in 0..=count { new_owed[new_place(i, count)] == owed[i] } by {
+    absence_keeps_dues(terms, days, new_days, count, i)
+  }
+
+  prove divides_exactly(terms.unit.value(), days[0].rooms, days[0].roll)
+  prove split(before, bill).shares.size == count + 1 and split(after, bill).shares.size == count + 2
+  absence_keeps_rounding(bill.amount.units, owed, cents, new_owed, new_cents, count)
+}
+
+proof fn moving_in_only_adds(
+  before: House,
+  after: House,
+  newcomer: Person,
+  room: Room,
+  span: Span,
+  last: Day,
+) {
+  require before.is_sound() and newcomer.id == unsaved and last < span.first
+  require room.id == unsaved or before.rooms.has(room)
+  require identical(changed(before, :move_in(newcomer, room, span)), some(after))
+  claim has_newcomer_after(last, before, after)
+  claim has_same_rooms_until(last, before, after)
+  claim after.empty_room_rule == before.empty_room_rule
+
+  rooms_are_distinct(before)
+  prove every it in before.people { it.id < before.next_id }
+  prove every it in before.rooms { it.id < before.next_id }
+  prove every it in before.stays { it.id < before.next_id }
+}
