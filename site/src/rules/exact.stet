@@ -40,25 +40,13 @@ pub fn common_multiple(numbers: [Size]) -> Nat {
 
   var multiple = nat(1), factors = List<Size>()
   for number in numbers {
-    invariant multiple.value() > 0
     invariant every factor in factors { factor > 0 and multiple.value() % factor == 0 }
 
     if number == 0 or factors.has(number) { continue }
-    prove every factor in factors { (multiple.value() * number) % factor == 0 } by {
-      factor_carries_over(multiple.value(), factor, number)
-    }
 
     multiple = multiple.mul(nat(number))
     factors.push(number)
   }
 
   multiple
-}
-
-pub proof fn factor_carries_over(number: Int, factor: Int, times: Int) {
-  require number > 0 and factor > 0 and times > 0 and number % factor == 0
-  claim (number * times) % factor == 0 and number * times / factor == number / factor * times
-  claim number / factor > 0
-
-  division_is_unique(number * times, factor, number / factor * times, 0)
 }

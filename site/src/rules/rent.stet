@@ -70,6 +70,7 @@ pub proof fn nobody_pays_for_others_rooms(terms: Terms, rooms: [Room], roll: [Pr
     due_for_room(terms.rule, rate, room, roll, at)
       <= if may_owe_for(room, terms, roll, roll[at]) { rent_of(room, rooms, terms) } else { 0 }
   } by {
+    // No room charges them more than its rent, or anything unless they may owe for it.
     room_charges_housemate(terms, rooms, room, roll, at)
   }
 }

@@ -1,13 +1,10 @@
 // Divides a bill into cents for each payer, and then for each stretch of days.
 import big { Nat }
 import ./apportion { apportion, is_apportioned }
-import ./exact { add_each, common_multiple, factor_carries_over, multiplied, nat, values }
+import ./exact { add_each, common_multiple, multiplied, nat, values }
 import ./daily { Terms, charge_day, unit_for }
 import ./days { Day }
-import ./due {
-  can_be_shared, crowd_in, divides_exactly, due, due_in, due_over, dues, multiple_can_be_shared,
-  size_of,
-}
+import ./due { can_be_shared, crowd_in, divides_exactly, due, due_in, due_over, dues, size_of }
 import ./house { Bill, BillKind, House, total_size }
 import ./stretches {
   Stretch, are_single_days, covers, days_tell, is_made_of, joined, single_days, tells_its_days,

@@ -56,7 +56,6 @@ proof fn newcomer_is_absent(before: House, after: House, kind: BillKind, day: Da
 
   stays_name_only_old_ids(before)
   prove identical(stays_on(after, :tenancy, day), stays_on(before, :tenancy, day))
-  prove identical(stays_on(after, :trip, day), stays_on(before, :trip, day))
   prove identical(stays_on(after, :guest, day), stays_on(before, :guest, day))
 }
 
@@ -81,23 +80,7 @@ proof fn same_rooms_count(
     every id: Id { id < before.next_id or not it.rooms.has(id) }
   }
 
-  new_room_is_not_counted(before, after, kind, day, roll)
   absence_keeps_rooms(after, kind, day, roll, new_roll)
-}
-
-proof fn new_room_is_not_counted(
-  before: House,
-  after: House,
-  kind: BillKind,
-  day: Day,
-  roll: [Presence],
-) {
-  require has_same_rooms_until(day, before, after)
-  require every it in roll {
-    every id: Id { id < before.next_id or not it.rooms.has(id) }
-  }
-
-  claim counted_rooms(after, kind, day, roll) == counted_rooms(before, kind, day, roll)
 }
 
 proof fn absence_keeps_rooms(
@@ -120,7 +103,6 @@ proof fn absence_holds_no_room(rooms: [Room], day: Day, roll: [Presence], new_ro
 
   if rooms.last() is some(last) {
     absence_holds_no_room(rooms[..rooms.size - 1], day, roll, new_roll)
-    prove new_roll.any(it => it.rooms.has(last.id)) == roll.any(it => it.rooms.has(last.id))
   }
 }
 
@@ -174,7 +156,6 @@ proof fn absence_keeps_terms(
   claim identical(terms_for(before, kind, days), terms_for(after, kind, new_days))
 
   prove every i, day in days { crowd_in(new_days[i].roll) == crowd_in(day.roll) }
-  prove largest_crowd(days) == largest_crowd(new_days)
   prove identical(
     days.map(day => total_size(day.rooms)),
     new_days.map(day => total_size(day.rooms)),
@@ -206,7 +187,6 @@ proof fn absence_keeps_due_for_room(
 
   rent = rate * room.size
   absence_keeps_portion(rent, one_per_holder(room, roll), one_per_holder(room, new_roll), payer)
-  absence_keeps_portion(rent, one_per_tenant(roll), one_per_tenant(new_roll), payer)
 }
 
 proof fn absence_keeps_due(
@@ -222,7 +202,6 @@ proof fn absence_keeps_due(
   claim due(terms, rooms, new_roll, place) == due(terms, rooms, roll, payer)
 
   (unit, rate) = (terms.unit.value(), rate_for(terms.unit.value(), rooms))
-  absence_keeps_portion(unit, head_counts(roll), head_counts(new_roll), payer)
   absence_keeps_portion(unit, one_per_tenant(roll), one_per_tenant(new_roll), payer)
   prove every room in rooms {
     due_for_room(terms.rule, rate, room, new_roll, place)
@@ -271,7 +250,6 @@ proof fn absence_keeps_rounding(
   prove new_weights[count] == 0
 
   kept = new_shares[..count] + [new_shares[count + 1]]
-  prove kept.sum() == total
   prove every i in 0..=count {
     shortfall(kept, total, weights, i)
       == shortfall(new_shares, total, new_weights, new_place(i, count))
@@ -306,8 +284,6 @@ proof fn absence_keeps_cents(before: House, after: House, bill: Bill) {
     absence_keeps_dues(terms, days, new_days, count, i)
   }
 
-  prove divides_exactly(terms.unit.value(), days[0].rooms, days[0].roll)
-  prove split(before, bill).shares.size == count + 1 and split(after, bill).shares.size == count + 2
   absence_keeps_rounding(bill.amount.units, owed, cents, new_owed, new_cents, count)
 }
 
@@ -329,5 +305,4 @@ proof fn moving_in_only_adds(
   rooms_are_distinct(before)
   prove every it in before.people { it.id < before.next_id }
   prove every it in before.rooms { it.id < before.next_id }
-  prove every it in before.stays { it.id < before.next_id }
 }

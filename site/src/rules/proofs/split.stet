@@ -11,11 +11,17 @@ proof fn product_divides_exactly(for_people: Int, for_rooms: Int, day: Stretch) 
   require size_of(day.rooms) == 0 or for_rooms % size_of(day.rooms) == 0
   claim divides_exactly(for_people * for_rooms, day.rooms, day.roll)
 
-  multiple_can_be_shared(for_people, crowd_in(day.roll), for_rooms)
   if size_of(day.rooms) > 0 {
     factor_carries_over(for_rooms, size_of(day.rooms), for_people)
-    multiple_can_be_shared(for_people, crowd_in(day.roll), for_rooms / size_of(day.rooms))
   }
+}
+
+proof fn factor_carries_over(number: Int, factor: Int, times: Int) {
+  require number > 0 and factor > 0 and times > 0 and number % factor == 0
+  claim (number * times) % factor == 0 and number * times / factor == number / factor * times
+  claim number / factor > 0
+
+  division_is_unique(number * times, factor, number / factor * times, 0)
 }
 
 spec fn is_charged(parts: [Nat], terms: Terms, stretch: Stretch) -> Bool {
@@ -67,7 +73,6 @@ proof fn joining_keeps_dues(terms: Terms, days: [Stretch], stretches: [Stretch],
   claim dues(terms, stretches, payer_count) == dues(terms, days, payer_count)
 
   prove every it in stretches { it.roll == days[it.span.first - days[0].span.first].roll }
-  prove every it in stretches { it.rooms == days[it.span.first - days[0].span.first].rooms }
   prove every payer in 0..payer_count {
     due_over(terms, stretches, payer) == due_over(terms, days, payer)
   } by {
