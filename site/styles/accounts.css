@@ -23,4 +23,5 @@
   dl > div { display: block; }
   dt { color: var(--foreground); font-weight: 600; }
   dd, label { margin: 0.15rem 0 0; color: var(--muted-foreground); font-size: 0.85rem; font-weight: 400; }
+  label { margin-bottom: 0.3rem; }
 }

@@ -13,7 +13,7 @@ import ./frame { DeleteButton, Frame }
 table explanation(kind: StayKind) -> Str {
   :tenancy => "Rent and standing charges follow these days. Leave the last day blank if there isn’t one yet."
   :trip    => "Nights away lower usage, and never rent. The last night is the one before coming home."
-  :guest   => "Each night of the host’s tenancy counts toward their usage, as one more person at home."
+  :guest   => "While the host has a tenancy, each night counts toward their usage, as one more person at home."
 }
 
 pub view StayForm(stay: Stay) {
