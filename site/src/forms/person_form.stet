@@ -1,7 +1,7 @@
 // The forms for moving someone in, and for changing or removing a housemate.
 import time { Date }
 import widgets/dialog
-import ../rules/days { date_of }
+import ../rules/days { Day, date_of }
 import ../rules/entries { Mistake, entered_housemate_name, entered_span }
 import ../rules/house { Color, Id, Person, Room, color_count, unsaved }
 import ../state/editor
@@ -15,9 +15,9 @@ const color_names: List<Text> = [
 
 pub view NewcomerForm() {
   var name = ""
-  var room = suggested_room(viewport.days.first)
+  var room = suggested_room(suggested_first_day())
   var has_chosen_room = false
-  var first: Date? = date_of(viewport.days.first)
+  var first: Date? = date_of(suggested_first_day())
   var last: Date? = none
   var advice = ""
 
@@ -125,6 +125,11 @@ fn other_names(id: Id) -> List<Text> {
 fn least_used_color() -> Color {
   colors = List.filled_by(color_count, i => Color(i))
   colors.min_by(color => store.saved.people.count(it => it.color == color)) else 0
+}
+
+// An earlier day could change bills that have been settled.
+fn suggested_first_day() -> Day {
+  if store.saved.bills.is_empty() { viewport.days.first } else { store.today }
 }
 
 fn suggested_room(first_day: Int) -> Id? {

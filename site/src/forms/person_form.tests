@@ -21,6 +21,20 @@ test "someone who moves in midmonth to share a room pays from that day" {
   expect tab.texts(css(".housemate.color-3 .name")) == ["Di"]
 }
 
+test "a newcomer starts today if there's any bill, whichever months are in view" {
+  tab = open_april(house_with(everyone(), bills: [april_bill(each(:usage, :standing), 90)]))
+  tab.click(each("Month", "3 months", "Year", "Later"))
+  tab.click("Housemate")
+  expect tab.value("First day") == "2027-03-01"
+}
+
+test "in a house with no bills, a newcomer starts on the first day in view" {
+  tab = open_april(house_with(everyone()))
+  tab.click("3 months")
+  tab.click("Housemate")
+  expect tab.value("First day") == "2027-02-01"
+}
+
 test "a newcomer's new room takes no part of the rent from before they came" {
   april = april_bill(:rent, 1000)
   june = Bill { ..april, name: "June rent", span: span("06-01", "06-30") }
@@ -48,7 +62,7 @@ test "a newcomer is only offered a free room between its dates, but can choose i
   house.rooms[3].span = span("04-11", "05-31")
   tab = open_april(house)
   tab.click("Housemate")
-  expect tab.value("First day") == "2027-04-01" and tab.value("Room") == ""
+  expect tab.value("First day") == "2027-03-01" and tab.value("Room") == ""
   tab.type("First day", "2027-04-11")
   expect tab.value("Room") == "{box_room}"
   tab.type("First day", "2027-06-01")
