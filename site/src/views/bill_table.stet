@@ -1,8 +1,8 @@
-// Every bill, with a column for each payer.
+// Every bill, with a column for each payer who has a share in the rows on show.
 import fields
 import page { Window }
 import time { Date }
-import extra/data_table
+import extra/data_table { Column, Query, Row }
 import ../rules/days { Span, date_of }
 import ../rules/house { Id }
 import ../state/ledger
@@ -23,18 +23,35 @@ live lines = ledger.splits.map(it => Line {
   shares: it.cents(),
 })
 
-// A payer's column is known by their position.
-live columns = [
+live bill_columns = [
   data_table.column("name", "Bill"), data_table.column("ends", "Period"),
   data_table.column("amount", "Amount"),
 ]
-  + List
+
+const newest_first = "-ends"
+
+// A payer's column is known by their position.
+fn payer_columns(shown: [Row<Line>]) -> List<Column> {
+  List
     .filled_by(ledger.house.people.size + 1, payer => payer)
-    .filter(payer => @lines.any(line => line.shares[payer] > 0))
+    .filter(payer => shown.any(row => row.record.shares[payer] > 0))
     .map(payer => data_table.column("{payer}", payer_name(payer), numeric: true, has_data: false))
+}
 
 pub view BillTable() {
-  live table = data_table.table(@lines, line => "{line.id}", @columns, default_sort: "-ends")
+  var query = Query {}
+
+  // A table's columns can't depend on its own rows, so one that isn't drawn finds those on show.
+  live paging =
+    data_table.table(@lines, line => "{line.id}", @bill_columns, @query, default_sort: newest_first)
+  live table = data_table.table(
+    @lines,
+    line => "{line.id}",
+    @bill_columns + payer_columns(@paging.page),
+    @query,
+    default_sort: newest_first,
+    on.query: @query = value,
+  )
 
   <section class="panel bill-table">
     <h2>"All bills"</h2>
