@@ -7,6 +7,7 @@ import ../state/selection
 import ../state/store
 import ../state/viewport
 import ./frame { DeleteButton, Frame }
+import ./number_field { AmountField }
 
 table explanation(kind: BillKind) -> Str {
   :rent     => "The whole house’s rent, which is divided by the rooms that people hold."
@@ -54,7 +55,12 @@ pub view BillForm(draft: BillDraft) {
     <p class="muted">{explanation(@kind)}</p>
     <div class="pair">
       <label>"Name" <input autofocus value={edit @name}/></label>
-      <label>"Amount" <input inputmode="decimal" value={edit @amount}/></label>
+      <AmountField
+        label="Amount"
+        name="the amount"
+        amount={edit @amount}
+        on.refuse={@advice = value}
+      />
       <label>"First day" <input type="date" value={edit @first}/></label>
       <label>"Last day" <input type="date" value={edit @last}/></label>
     </div>

@@ -1,4 +1,4 @@
-import test_tabs { css, role }
+import test_tabs { css, open_blank_tab, role }
 import ../rules/helpers { everyone, house_with }
 import ../views/page_helpers { open_april, open_busy_april, totals }
 
@@ -35,6 +35,35 @@ test "a bill needs a name, and an amount in whole cents that's above zero" {
 
   tab.click("Cancel")
   expect tab.is_visible("No bills in view") and tab.is_disabled("Undo")
+}
+
+test "an amount that can't be read is refused with an example, which is accepted" {
+  tab = open_april(house_with(everyone()))
+  tab.click("Add bill")
+  tab.type("Name", "Gas")
+  typed = each("$120", "12,50", "0", "1.234")
+  tab.type("Amount", typed)
+  tab.click("Save")
+  expect tab.texts(role(:alert)) == [
+    "Type the amount as a number with no currency sign, such as 120 or 12.50. "
+      + "It can be from 0.01 to 9999999.99.",
+  ]
+  expect tab.is_focused("Amount") and tab.value("Amount") == typed
+  tab.type("Amount", "12.50")
+  tab.press("enter")
+  expect tab.texts(css(".shares .sum")) == ["Total $12.50"]
+}
+
+test "an amount can be written as the reader's language has it" {
+  (language, typed) = each(("en", "1,200.50"), ("de", "1200,50"), ("de", "1200.50"))
+  tab = open_blank_tab()
+  tab.set_language(language)
+  tab.visit("/")
+  tab.click("Add bill")
+  tab.type("Name", "Gas")
+  tab.type("Amount", typed)
+  tab.click("Save")
+  expect tab.texts(css(".shares .sum")) == ["Total $1,200.50"]
 }
 
 test "a bill can be corrected, repeated for the next period, and deleted" {

@@ -28,6 +28,12 @@ pub fn entered_housemate_name(typed: Str, taken: List<Text>) -> Text {
 
 fn is_same_name(a: Str, b: Str) -> Bool { unicode.name_key(a) == unicode.name_key(b) }
 
+// What to say of text that isn't an amount. The example has the reader's own decimal mark.
+pub fn amount_advice(field: Str, mark: Str) -> Text {
+  "Type {field} as a number with no currency sign, such as 120 or 12{mark}50. "
+    + "It can be from 0{mark}01 to 9999999{mark}99."
+}
+
 pub fn entered_day(date: Date?) -> Day {
   given = date else fail Mistake { advice: "Fill in each date." }
   day_of(given) else fail Mistake { advice: "Choose dates from 2000 to 2099." }
