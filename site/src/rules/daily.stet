@@ -12,6 +12,9 @@ import ./presence { Presence }
 // once. Every day is `unit` parts.
 pub data Terms { kind: BillKind, rule: EmptyRoomRule, unit: Nat }
 
+// A standing part is divided over the same days as the rest of its bill.
+pub fn Terms.standing(self) -> Terms { Terms { ..self, kind: :standing } }
+
 // A number that any group of up to this many can share with nothing left over. If parts were
 // rounded, however finely, that would decide who gets a tied cent.
 pub fn unit_for(crowd: Size) -> Nat {

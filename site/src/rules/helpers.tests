@@ -1,7 +1,8 @@
 import time { Date }
 import ./days { Day, Span, day_of, earliest_day, latest_day }
 import ./house {
-  Amount, Bill, BillKind, EmptyRoomRule, House, Id, Person, Room, RoomSize, Stay, StayKind, unsaved,
+  Amount, Bill, BillKind, EmptyRoomRule, House, Id, Money, Person, Room, RoomSize, Stay, StayKind,
+  unsaved,
 }
 
 // Reads "2026-12-31", or "03-01" for a day in 2027.
@@ -67,6 +68,9 @@ pub fn april_bill(kind: BillKind, amount: Amount, paid_by: Id? = none) -> Bill {
     paid_by,
   }
 }
+
+// Any two of these add up to an amount.
+pub type HalfAmount = Money where 0.01 <= it <= 4_999_999.99
 
 // A stay for a generated test. There are few people, rooms and days, so that stays often overlap.
 pub type Third = Int where 0 <= it < 3

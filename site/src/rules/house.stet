@@ -58,6 +58,15 @@ pub data Bill {
   amount: Amount,
   span: Span,
   paid_by: Id? = none,
+  // This is included in the amount.
+  standing_part: Amount? = none,
+} where standing_part is none or (kind == :usage and standing_part is some(part) and part < amount)
+
+// The cents that are divided by the bill's own kind, which are all but any standing part.
+pub fn Bill.main_cents(self) -> Size {
+  claim result > 0 and result + (@standing_part?.units else 0) == @amount.units
+
+  @amount.units - (@standing_part?.units else 0)
 }
 
 // The landlord is charged for whatever no housemate is.

@@ -36,3 +36,12 @@ test "a house that names something missing, or repeats an id, is refused" {
   )
   expect read_house(json.encode(damaged)) is none
 }
+
+test "a file is damaged if a standing part isn't less than the amount, or isn't on a usage bill" {
+  bill = Bill { ..april_bill(:usage, 90), standing_part: 89.99 }
+  text = json.encode(house_with([], bills: [bill]))
+  expect read_house(text) == house_with([], bills: [bill])
+  (from, to) =
+    each(("89.99", "90"), ("89.99", "0"), (`"usage"`, `"rent"`), (`"usage"`, `"standing"`))
+  expect read_house(text.replace(from, to)) is none
+}

@@ -1,7 +1,7 @@
 // Divides a bill into cents for each payer, and then for each stretch of days.
 import big { Nat }
 import ./apportion { apportion, is_apportioned }
-import ./exact { add_each, common_multiple, multiplied, nat, values }
+import ./exact { add_each, common_multiple, multiplied, nat, sum_of, values }
 import ./daily { Terms, charge_day, unit_for }
 import ./days { Day }
 import ./due { can_be_shared, crowd_in, divides_exactly, due, due_in, due_over, dues, size_of }
@@ -16,13 +16,24 @@ part proofs/split
 pub type Share { pub readonly cents: Size, pub readonly by_stretch: List<Size> }
   claim @by_stretch.sum() == @cents
 
+// An amount that's divided and rounded by itself, which is a whole bill or one of its two parts.
+pub type Charge {
+  pub readonly amount: Size,
+  pub readonly shares: List<Share>,
+  // For each stretch, what each payer owes before any rounding. They all add up to `whole`.
+  pub readonly parts: List<List<Nat>>,
+  pub readonly whole: Nat,
+}
+  claim @shares.sum(share => share.cents) == @amount
+
 // The shares are in the order of `House.payers`.
 pub type Split {
   pub readonly bill: Bill,
   pub readonly shares: List<Share>,
   pub readonly stretches: List<Stretch>,
-  // For each stretch, what each payer owes before any rounding.
-  pub readonly parts: List<List<Nat>>,
+  // All of the bill but its standing part.
+  pub readonly main: Charge,
+  pub readonly standing: Charge?,
 }
   // The shares of every bill add up to the exact cent.
   claim @shares.sum(share => share.cents) == @bill.amount.units
@@ -32,26 +43,34 @@ pub type Split {
 pub fn split(house: House, bill: Bill) -> Split {
   spec all_days = single_days(house, bill.kind, bill.span)
   spec its_terms = terms_for(house, bill.kind, all_days)
-  claim result.bill == bill and result.shares.size == house.people.size + 1
+  spec count = house.people.size + 1
+  claim result.bill == bill and result.shares.size == count
 
   // Every day is charged in full, and counts as much as any other.
-  claim dues(its_terms, all_days, house.people.size + 1).sum()
-    == its_terms.unit.value() * bill.span.length()
+  claim dues(its_terms, all_days, count).sum() == its_terms.unit.value() * bill.span.length()
 
-  // The shares are what the rules give for the bill's days, rounded once.
-  claim is_apportioned(
-    result.cents(),
-    bill.amount.units,
-    dues(its_terms, all_days, house.people.size + 1),
-  )
+  // Each part's shares are what the rules give for the bill's days, rounded once.
+  claim is_apportioned(result.main.cents(), bill.main_cents(), dues(its_terms, all_days, count))
+  claim (result.standing is none) == (bill.standing_part is none)
+  claim if result.standing is some(charge) and bill.standing_part is some(amount) {
+    is_apportioned(charge.cents(), amount.units, dues(its_terms.standing(), all_days, count))
+  }
+
+  // A share is the sum of its parts, and so is each of its figures.
+  claim if result.standing is some(charge) {
+    every payer, share in result.shares {
+      is_sum(share, result.main.shares[payer], charge.shares[payer])
+    }
+  } else {
+    identical(result.shares, result.main.shares)
+  }
 
   // Each stretch's figures go by who was there on its own days.
   claim every it in result.stretches { tells_its_days(it, house, bill.kind) }
-  claim every payer, share in result.shares { is_spread(share, its_terms, result.stretches, payer) }
-
-  // The parts decide who's listed under a stretch, and how the bill's bar is colored.
-  claim result.parts.size == result.stretches.size
-  claim every i, it in result.stretches { is_charged(result.parts[i], its_terms, it) }
+  claim is_itemized(result.main, its_terms, result.stretches)
+  claim if result.standing is some(charge) {
+    is_itemized(charge, its_terms.standing(), result.stretches)
+  }
 
   days = single_days(house, bill.kind, bill.span)
   terms = terms_for(house, bill.kind, days)
@@ -60,12 +79,24 @@ pub fn split(house: House, bill: Bill) -> Split {
     days_tell(it, days, house, bill.kind)
   }
 
-  proof joining_keeps_dues(terms, days, stretches, house.people.size + 1)
-  split_over(bill, terms, stretches, house.people.size + 1)
+  proof joining_keeps_dues(terms, days, stretches, count)
+  main = charge_over(bill.main_cents(), terms, stretches, house.people.size + 1)
+  amount = bill.standing_part
+    else return Split { bill, shares: main.shares, stretches, main, standing: none }
+  proof joining_keeps_dues(terms.standing(), days, stretches, count)
+  standing = charge_over(amount.units, terms.standing(), stretches, house.people.size + 1)
+  Split { bill, shares: added_shares(main.shares, standing.shares), stretches, main, standing }
+}
+
+pub spec fn is_itemized(charge: Charge, terms: Terms, stretches: [Stretch]) -> Bool {
+  (every payer, share in charge.shares { is_broken_down(share, terms, stretches, payer) })
+    and charge.parts.size == stretches.size
+    and (every i, it in stretches { is_charged(charge.parts[i], terms, it) })
+    and charge.whole.value() == dues(terms, stretches, charge.shares.size).sum()
 }
 
 // The share is divided among the stretches in proportion to what's owed for each.
-pub spec fn is_spread(share: Share, terms: Terms, stretches: [Stretch], payer: Int) -> Bool {
+pub spec fn is_broken_down(share: Share, terms: Terms, stretches: [Stretch], payer: Int) -> Bool {
   share.by_stretch.size == stretches.size
     and (share.cents == 0
       or is_apportioned(
@@ -75,7 +106,36 @@ pub spec fn is_spread(share: Share, terms: Terms, stretches: [Stretch], payer: I
       ))
 }
 
+pub spec fn is_sum(sum: Share, a: Share, b: Share) -> Bool {
+  sum.cents == a.cents + b.cents
+    and sum.by_stretch.size == a.by_stretch.size == b.by_stretch.size
+    and every i, cents in sum.by_stretch { cents == a.by_stretch[i] + b.by_stretch[i] }
+}
+
+pub fn Charge.cents(self) -> List<Size> { @shares.map(share => share.cents) }
+
 pub fn Split.cents(self) -> List<Size> { @shares.map(share => share.cents) }
+
+// In proportion to what each payer owes for a stretch before any rounding, for both parts of the
+// bill. This is how its bar is colored.
+pub fn Split.parts_in(self, stretch: Size) -> List<Nat> {
+  claim result.size == @main.parts[stretch].size
+  claim every payer, it in result {
+    main = @main.parts[stretch][payer].value()
+    it.value()
+      == if @standing is some(standing) {
+        main * (@main.amount * standing.whole.value())
+          + standing.parts[stretch][payer].value() * (standing.amount * @main.whole.value())
+      } else {
+        main
+      }
+  }
+
+  standing = @standing else return @main.parts[stretch]
+  var parts = multiplied(@main.parts[stretch], nat(@main.amount).mul(standing.whole))
+  add_each(edit parts, multiplied(standing.parts[stretch], nat(standing.amount).mul(@main.whole)))
+  parts
+}
 
 // What each payer is charged for one of the stretches.
 pub fn Split.cents_in(self, stretch: Size) -> List<Size> {
@@ -109,37 +169,54 @@ pub fn largest_crowd(days: [Stretch]) -> Size {
   largest
 }
 
-fn split_over(bill: Bill, terms: Terms, take stretches: List<Stretch>, payer_count: Size) -> Split {
-  proved require covers(stretches, bill.span.first, bill.span.last)
+fn charge_over(amount: Size, terms: Terms, stretches: [Stretch], payer_count: Size) -> Charge {
   proved require can_charge(terms, stretches, payer_count)
-  claim result.bill == bill
-    and identical(result.stretches, stretches)
-    and result.shares.size == payer_count
-  claim dues(terms, stretches, payer_count).sum() == terms.unit.value() * bill.span.length()
-  claim is_apportioned(result.cents(), bill.amount.units, dues(terms, stretches, payer_count))
-  claim every payer, share in result.shares { is_spread(share, terms, stretches, payer) }
-  claim result.parts.size == stretches.size
-  claim every i, it in stretches { is_charged(result.parts[i], terms, it) }
+  claim result.amount == amount and result.shares.size == payer_count
+  claim is_apportioned(result.cents(), amount, dues(terms, stretches, payer_count))
+  claim is_itemized(result, terms, stretches)
 
   parts = stretches.map(it => charge_stretch(terms, it))
   prove every i, it in stretches { is_charged(parts[i], terms, it) }
   totals = total_parts(parts, payer_count)
   proof totals_are_dues(totals, parts, terms, stretches)
-  proof days_are_whole(parts, terms, stretches, bill.span.first, bill.span.last)
+  spec (first, last) = (stretches[0].span.first, stretches[stretches.size - 1].span.last)
+  proof days_are_whole(parts, terms, stretches, first, last)
 
   // This is the only place where a share is rounded to cents.
-  cents = apportion(bill.amount.units, totals)
+  cents = apportion(amount, totals)
   var shares = List<Share>()
-  for payer, amount in cents {
+  for payer, share_cents in cents {
     invariant shares.map(share => share.cents) == cents[..payer]
 
     theirs = parts.map(it => it[payer])
     prove values(theirs) == stretches.map(it => due_in(terms, it, payer))
     prove values(theirs).sum() == values(totals)[payer]
-    shares.push(broken_down(amount, theirs))
+    shares.push(broken_down(share_cents, theirs))
   }
 
-  Split { bill, shares, stretches, parts }
+  Charge { amount, shares, parts, whole: sum_of(totals) }
+}
+
+fn added_shares(shares: [Share], more: [Share]) -> List<Share> {
+  require shares.size == more.size
+  claim result.size == shares.size
+  claim every i, it in result { is_sum(it, shares[i], more[i]) }
+  claim result.sum(it => it.cents) == shares.sum(it => it.cents) + more.sum(it => it.cents)
+
+  var sums = List<Share>()
+  for at, share in shares { sums.push(added_share(share, more[at])) }
+
+  sums
+}
+
+fn added_share(a: Share, b: Share) -> Share {
+  require a.by_stretch.size == b.by_stretch.size
+  claim is_sum(result, a, b)
+
+  var by_stretch = a.by_stretch
+  for at, cents in b.by_stretch { by_stretch[at] += cents }
+
+  Share { cents: a.cents + b.cents, by_stretch }
 }
 
 fn charge_stretch(terms: Terms, stretch: Stretch) -> List<Nat> {

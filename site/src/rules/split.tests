@@ -2,8 +2,8 @@ import big { NatDivision }
 import ./days { Day, Span, earliest_day }
 import ./exact { sum_of }
 import ./helpers {
-  HouseSketch, Offset, ana, april_bill, around_april, ben, box_room, cy, everyone, guest,
-  house_with, house_with_box, large, medium, resized, small, span, tenancy, trip,
+  HalfAmount, HouseSketch, Offset, ana, april_bill, around_april, ben, box_room, cy, everyone,
+  guest, house_with, house_with_box, large, medium, resized, small, span, tenancy, trip,
 }
 import ./house { Amount, BillKind, Id, Money, Person, Room, RoomSize, Stay }
 
@@ -90,6 +90,30 @@ test "the largest bill can cover the whole calendar" {
   set_time_limit(120s)
   century = Bill { ..april_bill(:rent, 9_999_999.99), span: Span.onward(earliest_day) }
   expect cents([tenancy(ana, large, first: "2000-01-01")], century) == [999_999_999, 0, 0, 0]
+}
+
+test "a standing part is divided by tenancy, and only the rest by nights at home" {
+  bill = Bill { ..april_bill(:usage, 120), standing_part: 30 }
+  divided = split(house_with(everyone() + [trip(ana, "04-01", "04-10")]), bill)
+  expect divided.cents() == [3000, 4500, 4500, 0]
+  expect divided.standing?.cents() == [1000, 1000, 1000, 0]
+}
+
+test "each part is rounded by itself" {
+  expect cents(everyone(), Bill { ..april_bill(:usage, 200), standing_part: 100 })
+    == [6668, 6666, 6666, 0]
+}
+
+test "a bill with a standing part gives everyone what two bills would" (
+  sketch: HouseSketch,
+  standing: HalfAmount,
+  usage: HalfAmount,
+) {
+  house = sketch.house()
+  one = split(house, Bill { ..april_bill(:usage, standing + usage), standing_part: standing })
+  two = [split(house, april_bill(:standing, standing)), split(house, april_bill(:usage, usage))]
+  expect one.standing?.cents() == two[0].cents()
+  for payer, share in one.shares { expect share.cents == two.sum(it => it.shares[payer].cents) }
 }
 
 // A plain model of the rules: the pots that one day is divided into, each with its size and those

@@ -18,13 +18,15 @@ pub proof fn only_tenants_are_charged(house: House, bill: Bill, at: Size, stretc
 
   require stretch < divided.stretches.size and divided.stretches[stretch].span.has(day)
 
-  claim divided.parts[stretch][at].value() == 0
+  claim divided.main.parts[stretch][at].value() == 0
+  claim if divided.standing is some(standing) { standing.parts[stretch][at].value() == 0 }
   claim divided.shares[at].by_stretch[stretch] == 0
 
   days = divided.stretches[stretch]
   terms = terms_for(house, bill.kind, single_days(house, bill.kind, bill.span))
   prove tells(days, house, bill.kind, day)
   nothing_is_due(terms, days.rooms, days.roll, at)
+  nothing_is_due(terms.standing(), days.rooms, days.roll, at)
 }
 
 proof fn nothing_is_due(terms: Terms, rooms: [Room], roll: [Presence], at: Size) {

@@ -61,7 +61,7 @@ view BillBar(split: Split, lane: Int) {
     <span class="mosaic">
       for i, stretch in split.stretches key i {
         <Placed span={stretch.span} frame={frame}>
-          <Bands weights={apportion(band_steps, split.parts[i])}/>
+          <Bands weights={apportion(band_steps, split.parts_in(i))}/>
         </Placed>
       }
     </span>

@@ -83,7 +83,7 @@ view StretchItem(split: Split, at: Size) {
     }
     <p class="amounts">
       for payer, cents in split.cents_in(at) key payer {
-        if split.parts[at][payer].is_zero() { continue }
+        if split.main.parts[at][payer].is_zero() { continue }
         <span class="dotted color-{payer_color(payer)}">"{payer_name(payer)} {money(cents)}"</span>
       }
     </p>
