@@ -1,7 +1,7 @@
 // README.md's table of rules, as formulas. They never run, and the code is proved to match them.
 // A payer is a position in the roll, and the landlord comes after the last.
 import ./daily { Terms }
-import ./house { EmptyRoomRule, Room }
+import ./house { EmptyRoomRule, Room, Spread }
 import ./presence { Presence }
 import ./stretches { Stretch }
 
@@ -15,7 +15,24 @@ pub spec fn due_over(terms: Terms, stretches: [Stretch], payer: Int) -> Int {
 }
 
 pub spec fn due_in(terms: Terms, stretch: Stretch, payer: Int) -> Int {
-  due(terms, stretch.rooms, stretch.roll, payer) * (stretch.span.last - stretch.span.first + 1)
+  due(terms, stretch.rooms, stretch.roll, payer) * weight_in(terms, stretch)
+}
+
+pub spec fn weight_over(terms: Terms, stretches: [Stretch]) -> Int {
+  stretches.sum(it => weight_in(terms, it))
+}
+
+pub spec fn weight_in(terms: Terms, stretch: Stretch) -> Int {
+  weight_of_day(terms, stretch) * (stretch.span.last - stretch.span.first + 1)
+}
+
+// What each of a stretch's days weighs. Only those of usage can differ.
+pub spec fn weight_of_day(terms: Terms, stretch: Stretch) -> Int {
+  if terms.kind == :usage { weight_of_night(terms.spread, stretch.roll) } else { 1 }
+}
+
+pub spec fn weight_of_night(spread: Spread, roll: [Presence]) -> Int {
+  if spread == :by_sleepers and head_counts(roll).sum() > 0 { head_counts(roll).sum() } else { 1 }
 }
 
 // The parts of one day that a payer owes, where these are the rooms that count.

@@ -76,9 +76,9 @@ pub proof fn being_away_never_costs_more(at: Size, before: House, after: House, 
   count = before.people.size + 1
   days = single_days(before, :usage, bill.span)
   new_days = single_days(after, :usage, bill.span)
-  terms = terms_for(before, :usage, days)
+  terms = terms_for(before, bill, days)
   nights_lose_only(at, before, after, bill.span)
-  terms_are_the_same(at, before, after, days, new_days)
+  terms_are_the_same(at, before, after, bill, days, new_days)
   dues_move_from(at, terms, days, new_days, count)
   prove can_be_shared(terms.unit.value(), crowd_in(days[0].roll))
   prove split(before, bill).shares.size == count and split(after, bill).shares.size == count
@@ -117,7 +117,7 @@ pub proof fn being_away_costs_less(at: Size, before: House, after: House, bill: 
 
   spec days = single_days(before, :usage, bill.span)
   spec new_days = single_days(after, :usage, bill.span)
-  spec (terms, new_terms) = (terms_for(before, :usage, days), terms_for(after, :usage, new_days))
+  spec (terms, new_terms) = (terms_for(before, bill, days), terms_for(after, bill, new_days))
 
   require is_newly_away(at, days[night], new_days[night])
     and has_others_to_pay(at, new_days[night].roll)
@@ -126,7 +126,7 @@ pub proof fn being_away_costs_less(at: Size, before: House, after: House, bill: 
   claim due_over(new_terms, new_days, at) < due_over(terms, days, at)
 
   nights_lose_only(at, before, after, bill.span)
-  terms_are_the_same(at, before, after, days, new_days)
+  terms_are_the_same(at, before, after, bill, days, new_days)
   night_costs_less(at, terms, days[night].roll, new_days[night].roll)
   nights_cost_less(at, terms, days, new_days, night)
 }
@@ -168,9 +168,9 @@ pub proof fn each_night_away_saves_its_share(
   claim (saved + 2) * bill.span.length() * most
     > bill.amount.units * nights_left_to_others(at, days, new_days)
 
-  (terms, count) = (terms_for(before, :usage, days), before.people.size + 1)
+  (terms, count) = (terms_for(before, bill, days), before.people.size + 1)
   nights_lose_only(at, before, after, bill.span)
-  terms_are_the_same(at, before, after, days, new_days)
+  terms_are_the_same(at, before, after, bill, days, new_days)
   nights_save(at, terms, days, new_days, most, days.size)
   prove can_be_shared(terms.unit.value(), crowd_in(days[0].roll))
   prove split(before, bill).shares.size == count and split(after, bill).shares.size == count

@@ -50,6 +50,12 @@ pub table BillKind | title: Str | follows: Str {
   usage            | "Usage"    | "nights at home"
 }
 
+// How usage is spread over the nights.
+pub table Spread | title: Str {
+  by_day         | "Every day costs the same"
+  by_sleepers    | "Every sleeper’s night costs the same"
+}
+
 // Without a `paid_by`, everyone pays their own share directly, so nobody is owed anything.
 pub data Bill {
   key id: Id,
@@ -60,7 +66,10 @@ pub data Bill {
   paid_by: Id? = none,
   // This is included in the amount.
   standing_part: Amount? = none,
-} where standing_part is none or (kind == :usage and standing_part is some(part) and part < amount)
+  spread: Spread = :by_day,
+}
+  where (standing_part is none or (standing_part is some(part) and part < amount))
+    and (kind == :usage or (standing_part is none and spread == :by_day))
 
 // The cents that are divided by the bill's own kind, which are all but any standing part.
 pub fn Bill.main_cents(self) -> Size {

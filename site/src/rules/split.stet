@@ -2,10 +2,13 @@
 import big { Nat }
 import ./apportion { apportion, is_apportioned }
 import ./exact { add_each, common_multiple, multiplied, nat, sum_of, values }
-import ./daily { Terms, charge_day, unit_for }
+import ./daily { Terms, charge_day, night_weight, unit_for }
 import ./days { Day }
-import ./due { can_be_shared, crowd_in, divides_exactly, due, due_in, due_over, dues, size_of }
-import ./house { Bill, BillKind, House, total_size }
+import ./due {
+  can_be_shared, crowd_in, divides_exactly, due, due_in, due_over, dues, size_of, weight_in,
+  weight_over,
+}
+import ./house { Bill, House, total_size }
 import ./stretches {
   Stretch, are_single_days, covers, days_tell, is_made_of, joined, single_days, tells_its_days,
 }
@@ -42,12 +45,13 @@ pub type Split {
 
 pub fn split(house: House, bill: Bill) -> Split {
   spec all_days = single_days(house, bill.kind, bill.span)
-  spec its_terms = terms_for(house, bill.kind, all_days)
+  spec its_terms = terms_for(house, bill, all_days)
   spec count = house.people.size + 1
   claim result.bill == bill and result.shares.size == count
 
-  // Every day is charged in full, and counts as much as any other.
-  claim dues(its_terms, all_days, count).sum() == its_terms.unit.value() * bill.span.length()
+  // Every day is charged in full, by its weight.
+  claim dues(its_terms, all_days, count).sum()
+    == its_terms.unit.value() * weight_over(its_terms, all_days)
 
   // Each part's shares are what the rules give for the bill's days, rounded once.
   claim is_apportioned(result.main.cents(), bill.main_cents(), dues(its_terms, all_days, count))
@@ -73,7 +77,7 @@ pub fn split(house: House, bill: Bill) -> Split {
   }
 
   days = single_days(house, bill.kind, bill.span)
-  terms = terms_for(house, bill.kind, days)
+  terms = terms_for(house, bill, days)
   stretches = joined(days)
   prove every it in stretches { tells_its_days(it, house, bill.kind) } by {
     days_tell(it, days, house, bill.kind)
@@ -142,8 +146,10 @@ pub fn Split.cents_in(self, stretch: Size) -> List<Size> {
   @shares.map(share => share.by_stretch[stretch])
 }
 
-pub fn terms_for(house: House, kind: BillKind, days: [Stretch]) -> Terms {
-  claim result.kind == kind and result.rule == house.empty_room_rule
+pub fn terms_for(house: House, bill: Bill, days: [Stretch]) -> Terms {
+  claim result.kind == bill.kind
+    and result.spread == bill.spread
+    and result.rule == house.empty_room_rule
   claim every day in days { divides_exactly(result.unit.value(), day.rooms, day.roll) }
 
   for_people = unit_for(largest_crowd(days))
@@ -154,7 +160,12 @@ pub fn terms_for(house: House, kind: BillKind, days: [Stretch]) -> Terms {
     product_divides_exactly(for_people.value(), for_rooms.value(), day)
   }
 
-  Terms { kind, rule: house.empty_room_rule, unit: for_people.mul(for_rooms) }
+  Terms {
+    kind: bill.kind,
+    rule: house.empty_room_rule,
+    unit: for_people.mul(for_rooms),
+    spread: bill.spread,
+  }
 }
 
 pub fn largest_crowd(days: [Stretch]) -> Size {
@@ -179,8 +190,7 @@ fn charge_over(amount: Size, terms: Terms, stretches: [Stretch], payer_count: Si
   prove every i, it in stretches { is_charged(parts[i], terms, it) }
   totals = total_parts(parts, payer_count)
   proof totals_are_dues(totals, parts, terms, stretches)
-  spec (first, last) = (stretches[0].span.first, stretches[stretches.size - 1].span.last)
-  proof days_are_whole(parts, terms, stretches, first, last)
+  proof days_are_whole(parts, terms, stretches)
 
   // This is the only place where a share is rounded to cents.
   cents = apportion(amount, totals)
@@ -223,7 +233,8 @@ fn charge_stretch(terms: Terms, stretch: Stretch) -> List<Nat> {
   proved require divides_exactly(terms.unit.value(), stretch.rooms, stretch.roll)
   claim is_charged(result, terms, stretch)
 
-  multiplied(charge_day(terms, stretch.rooms, stretch.roll), nat(stretch.span.length()))
+  weight = if terms.kind == :usage { night_weight(terms.spread, stretch.roll) } else { 1 }
+  multiplied(charge_day(terms, stretch.rooms, stretch.roll), nat(weight * stretch.span.length()))
 }
 
 fn total_parts(parts: [List<Nat>], payer_count: Size) -> List<Nat> {

@@ -116,13 +116,24 @@ test "a bill with a standing part gives everyone what two bills would" (
   for payer, share in one.shares { expect share.cents == two.sum(it => it.shares[payer].cents) }
 }
 
+test "by sleepers, whoever stays home alone doesn't pay the whole house's daily rate" {
+  stays = everyone() + [trip(ben, "04-01", "04-30"), trip(cy, "04-01", "04-30")]
+  bill = Bill { ..april_bill(:usage, 300), span: span("04-01", "06-29") }
+  expect cents(stays, bill) == [16_667, 6667, 6666, 0]
+  expect cents(stays, Bill { ..bill, spread: :by_sleepers }) == [12_857, 8572, 8571, 0]
+}
+
+test "by sleepers, a guest weighs one, and so does a night with nobody" {
+  tenancies = everyone().map(it => Stay { ..it, span: span("01-01", "04-25") })
+  trips = [ana, ben, cy].map(person => trip(person, "04-21", "04-25"))
+  bill = Bill { ..april_bill(:usage, 160), spread: :by_sleepers }
+  expect cents(tenancies + trips + [guest(ana, "04-01", "04-10")], bill) == [6334, 4333, 4333, 1000]
+}
+
 // A plain model of the rules: the pots that one day is divided into, each with its size and those
 // who share it.
 fn model_day(house: House, kind: BillKind, day: Day) -> List<(Int, List<Id>)> {
-  stays = house.stays.filter(stay => stay.span.first <= day and day <= stay.span.last)
-  tenants = house.people
-    .map(it => it.id)
-    .filter(id => stays.any(it => it.kind == :tenancy and it.person == id))
+  (stays, tenants) = (model_stays(house, day), model_tenants(house, day))
   rooms = house.rooms.filter(
     room => (room.span.first <= day and day <= room.span.last)
       or stays.any(it => it.room == room.id)
@@ -130,9 +141,7 @@ fn model_day(house: House, kind: BillKind, day: Day) -> List<(Int, List<Id>)> {
   match kind {
     :standing => [(1, tenants)]
     :usage => {
-      home = tenants.filter(id => not stays.any(it => it.kind == :trip and it.person == id))
-      hosts = stays.filter(it => it.kind == :guest).map(it => it.person)
-      sleepers = home + hosts.filter(id => tenants.has(id))
+      sleepers = model_sleepers(house, day)
       [(1, if sleepers.is_empty() { tenants } else { sleepers })]
     }
     :rent if rooms.is_empty() => [(1, [])]
@@ -144,6 +153,30 @@ fn model_day(house: House, kind: BillKind, day: Day) -> List<(Int, List<Id>)> {
   }
 }
 
+fn model_stays(house: House, day: Day) -> List<Stay> {
+  house.stays.filter(stay => stay.span.first <= day and day <= stay.span.last)
+}
+
+fn model_tenants(house: House, day: Day) -> List<Id> {
+  stays = model_stays(house, day)
+  house.people
+    .map(it => it.id)
+    .filter(id => stays.any(it => it.kind == :tenancy and it.person == id))
+}
+
+// A host is listed once more for each guest.
+fn model_sleepers(house: House, day: Day) -> List<Id> {
+  (stays, tenants) = (model_stays(house, day), model_tenants(house, day))
+  home = tenants.filter(id => not stays.any(it => it.kind == :trip and it.person == id))
+  hosts = stays.filter(it => it.kind == :guest).map(it => it.person)
+  home + hosts.filter(id => tenants.has(id))
+}
+
+// What a day weighs against the others.
+fn model_weight(house: House, bill: Bill, day: Day) -> Int {
+  if bill.spread == :by_day { 1 } else { max(model_sleepers(house, day).size, 1) }
+}
+
 // What each housemate and the landlord owe for each day of a bill, over one common denominator.
 fn model(house: House, bill: Bill) -> List<List<Nat>> {
   days = List.filled_by(bill.span.length(), i => model_day(house, bill.kind, bill.span.first + i))
@@ -152,10 +185,11 @@ fn model(house: House, bill: Bill) -> List<List<Nat>> {
     common = common.mul(nat(divisor))
   }
 
-  days.map(pots => {
+  List.filled_by(days.size, i => {
+    (pots, cost) = (days[i], common.mul(nat(model_weight(house, bill, bill.span.first + i))))
     var owed = List.filled(house.people.size + 1, Nat.zero())
     for (size, sharers) in pots {
-      each_pays = division(common.mul(nat(size)), nat(model_divisor(pots, sharers))).quotient
+      each_pays = division(cost.mul(nat(size)), nat(model_divisor(pots, sharers))).quotient
       if sharers.is_empty() {
         owed[house.people.size] = owed[house.people.size].add(each_pays)
       }
@@ -233,6 +267,16 @@ test "every share and every figure of its breakdown is the plain model's, to the
     ..april_bill(kind, amount),
     span: around_april(from, to),
   })
+}
+
+test "so is usage that's spread by sleepers" (
+  sketch: HouseSketch,
+  amount: Amount,
+  from: Offset,
+  to: Offset,
+) {
+  bill = Bill { ..april_bill(:usage, amount), span: around_april(from, to), spread: :by_sleepers }
+  expect_as_modeled(sketch.house(), bill)
 }
 
 // Generated houses seldom tie, and these often do, even between rooms of different sizes.

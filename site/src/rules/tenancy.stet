@@ -23,7 +23,7 @@ pub proof fn only_tenants_are_charged(house: House, bill: Bill, at: Size, stretc
   claim divided.shares[at].by_stretch[stretch] == 0
 
   days = divided.stretches[stretch]
-  terms = terms_for(house, bill.kind, single_days(house, bill.kind, bill.span))
+  terms = terms_for(house, bill, single_days(house, bill.kind, bill.span))
   prove tells(days, house, bill.kind, day)
   nothing_is_due(terms, days.rooms, days.roll, at)
   nothing_is_due(terms.standing(), days.rooms, days.roll, at)

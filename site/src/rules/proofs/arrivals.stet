@@ -146,14 +146,14 @@ proof fn newcomer_is_absent_throughout(before: House, after: House, kind: BillKi
 proof fn absence_keeps_terms(
   before: House,
   after: House,
-  kind: BillKind,
+  bill: Bill,
   days: [Stretch],
   new_days: [Stretch],
 ) {
   require after.empty_room_rule == before.empty_room_rule
   require is_absent_throughout(days, new_days, before.people.size)
-  require terms_for(before, kind, days) returns _ and terms_for(after, kind, new_days) returns _
-  claim identical(terms_for(before, kind, days), terms_for(after, kind, new_days))
+  require terms_for(before, bill, days) returns _ and terms_for(after, bill, new_days) returns _
+  claim identical(terms_for(before, bill, days), terms_for(after, bill, new_days))
 
   prove every i, day in days { crowd_in(new_days[i].roll) == crowd_in(day.roll) }
   prove identical(
@@ -277,8 +277,8 @@ proof fn absence_keeps_cents(before: House, after: House, bill: Bill) {
   claim every i in 0..count { new_cents[i] == cents[i] }
   claim new_cents[count] == 0 and new_cents[count + 1] == cents[count]
 
-  terms = terms_for(before, bill.kind, days)
-  absence_keeps_terms(before, after, bill.kind, days, new_days)
+  terms = terms_for(before, bill, days)
+  absence_keeps_terms(before, after, bill, days, new_days)
   (owed, new_owed) = (dues(terms, days, count + 1), dues(terms, new_days, count + 2))
   prove every i in 0..=count { new_owed[new_place(i, count)] == owed[i] } by {
     absence_keeps_dues(terms, days, new_days, count, i)

@@ -78,13 +78,13 @@ proof fn terms_are_the_same(
   at: Size,
   before: House,
   after: House,
+  bill: Bill,
   nights: [Stretch],
   new_nights: [Stretch],
 ) {
   require differ_only_in_trips(before, after) and has_left_some(at, nights, new_nights)
-  require terms_for(before, :usage, nights) returns _
-    and terms_for(after, :usage, new_nights) returns _
-  claim identical(terms_for(before, :usage, nights), terms_for(after, :usage, new_nights))
+  require terms_for(before, bill, nights) returns _ and terms_for(after, bill, new_nights) returns _
+  claim identical(terms_for(before, bill, nights), terms_for(after, bill, new_nights))
 
   prove identical(
     nights.map(day => total_size(day.rooms)),

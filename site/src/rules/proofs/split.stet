@@ -26,7 +26,7 @@ proof fn factor_carries_over(number: Int, factor: Int, times: Int) {
 
 spec fn is_charged(parts: [Nat], terms: Terms, stretch: Stretch) -> Bool {
   parts.size == stretch.roll.size + 1
-    and values(parts).sum() == terms.unit.value() * stretch.span.length()
+    and values(parts).sum() == terms.unit.value() * weight_in(terms, stretch)
     and every payer, it in parts { it.value() == due_in(terms, stretch, payer) }
 }
 
@@ -48,21 +48,13 @@ proof fn totals_are_dues(totals: [Nat], parts: [List<Nat>], terms: Terms, stretc
   }
 }
 
-proof fn days_are_whole(
-  parts: [List<Nat>],
-  terms: Terms,
-  stretches: [Stretch],
-  first: Day,
-  last: Day,
-) {
-  require parts.size == stretches.size and covers(stretches, first, last)
+proof fn days_are_whole(parts: [List<Nat>], terms: Terms, stretches: [Stretch]) {
+  require parts.size == stretches.size
   require every i, it in stretches { is_charged(parts[i], terms, it) }
-  claim parts.sum(more => values(more).sum()) == terms.unit.value() * (last - first + 1)
+  claim parts.sum(more => values(more).sum()) == terms.unit.value() * weight_over(terms, stretches)
 
   rest = stretches.size - 1
-  if rest > 0 {
-    days_are_whole(parts[..rest], terms, stretches[..rest], first, stretches[rest - 1].span.last)
-  }
+  if rest >= 0 { days_are_whole(parts[..rest], terms, stretches[..rest]) }
 }
 
 proof fn joining_keeps_dues(terms: Terms, days: [Stretch], stretches: [Stretch], payer_count: Int) {
