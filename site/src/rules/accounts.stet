@@ -5,7 +5,7 @@ import ./fairness { can_split }
 import ./house { Bill, BillKind, House, Id, Stay, StayKind }
 import ./presence { has_stay, roll_call, rooms_in, stays_on }
 import ./split { Split, split }
-import ./stretches { single_days }
+import ./stretches { days_of }
 
 part proofs/accounts
 

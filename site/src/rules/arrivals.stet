@@ -12,7 +12,7 @@ import ./fairness { can_split }
 import ./house { Bill, BillKind, EmptyRoomRule, House, Id, Person, Room, Stay, total_size, unsaved }
 import ./presence { Presence, counted_rooms, roll_call, stays_on }
 import ./split { largest_crowd, split, terms_for }
-import ./stretches { Stretch, single_days }
+import ./stretches { Stretch, days_of, single_days }
 
 part proofs/arrivals
 
@@ -54,8 +54,8 @@ pub proof fn a_new_room_leaves_earlier_bills_alone(
 
   prove identical(after.rooms, before.rooms + [Room { ..room, id: before.next_id }])
 
-  days = single_days(before, bill.kind, bill.span)
-  new_days = single_days(after, bill.kind, bill.span)
+  days = days_of(before, bill)
+  new_days = days_of(after, bill)
   prove every i in 0..days.size { identical(days[i], new_days[i]) } by {
     same_rooms_count(before, after, bill.kind, days[i].span.first, new_days[i].roll)
   }

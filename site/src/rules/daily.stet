@@ -3,27 +3,24 @@ import big { Nat }
 import ./exact { add_each, multiplied, nat, values }
 import ./due {
   can_be_shared, crowd_in, due, due_for_room, head_counts, one_per_holder, one_per_tenant, portion,
-  divides_exactly, groups_can_share, multiple_can_be_shared, weight_of_night,
+  divides_exactly, groups_can_share, multiple_can_be_shared,
 }
 import ./house { BillKind, EmptyRoomRule, Room, Spread, total_size }
 import ./presence { Presence }
 
 // How a bill's days are charged. They're counted in exact parts, so that cents are only rounded
-// once. A day is `unit` parts, times its weight.
-pub data Terms { kind: BillKind, rule: EmptyRoomRule, unit: Nat, spread: Spread = :by_day }
+// once. A day is `unit` parts, times its weight. For usage, that goes by the spread, and by the
+// rate of the day's period.
+pub data Terms {
+  kind: BillKind,
+  rule: EmptyRoomRule,
+  unit: Nat,
+  spread: Spread = :by_day,
+  rates: List<Nat> = [],
+}
 
 // A standing part is divided over the same days as the rest of its bill.
 pub fn Terms.standing(self) -> Terms { Terms { ..self, kind: :standing } }
-
-// What a night weighs against the others. One with nobody still has to be paid for.
-pub fn night_weight(spread: Spread, roll: [Presence]) -> Size {
-  claim result == weight_of_night(spread, roll)
-
-  match spread {
-    :by_day => 1
-    :by_sleepers => max(roll.sum(it => it.sleepers()), 1)
-  }
-}
 
 // A number that any group of up to this many can share with nothing left over. If parts were
 // rounded, however finely, that would decide who gets a tied cent.

@@ -28,7 +28,17 @@ pub spec fn weight_in(terms: Terms, stretch: Stretch) -> Int {
 
 // What each of a stretch's days weighs. Only those of usage can differ.
 pub spec fn weight_of_day(terms: Terms, stretch: Stretch) -> Int {
-  if terms.kind == :usage { weight_of_night(terms.spread, stretch.roll) } else { 1 }
+  if terms.kind != :usage { return 1 }
+  rate_of(terms, stretch.period) * weight_of_night(terms.spread, stretch.roll)
+}
+
+pub spec fn rate_of(terms: Terms, period: Int) -> Int {
+  if 0 <= period < terms.rates.size { terms.rates[period].value() } else { 0 }
+}
+
+// What the nights of one period weigh together, among these single days.
+pub spec fn nights_in(spread: Spread, days: [Stretch], period: Int) -> Int {
+  days.sum(it => if it.period == period { weight_of_night(spread, it.roll) } else { 0 })
 }
 
 pub spec fn weight_of_night(spread: Spread, roll: [Presence]) -> Int {

@@ -10,7 +10,7 @@ import ./days { Day, Span }
 import ./house { Bill, BillKind, House, Stay, StayKind, total_size, unsaved }
 import ./presence { Presence, has_stay, roll_call, stays_on }
 import ./split { largest_crowd, split, terms_for }
-import ./stretches { Stretch, single_days }
+import ./stretches { Stretch, days_of, single_days }
 
 part proofs/fairness
 part proofs/savings
@@ -23,7 +23,7 @@ pub spec fn differ_only_in_trips(a: House, b: House) -> Bool {
 
 // Splitting this bill doesn't panic, as it would if the house were too large for memory.
 pub spec fn can_split(house: House, bill: Bill) -> Bool {
-  split(house, bill) returns _ and single_days(house, bill.kind, bill.span) returns _
+  split(house, bill) returns _ and days_of(house, bill) returns _
 }
 
 // Adding, moving or removing anyone's trips leaves every share of rent and standing charges alone.
@@ -32,8 +32,8 @@ pub proof fn trips_only_change_usage(before: House, after: House, bill: Bill) {
   require can_split(before, bill) and can_split(after, bill)
   claim split(after, bill).cents() == split(before, bill).cents()
 
-  days = single_days(before, bill.kind, bill.span)
-  new_days = single_days(after, bill.kind, bill.span)
+  days = days_of(before, bill)
+  new_days = days_of(after, bill)
   prove every i in 0..days.size { identical(days[i], new_days[i]) } by {
     roll_is_the_same(before, after, bill.kind, days[i].span.first)
   }
@@ -74,8 +74,8 @@ pub proof fn being_away_never_costs_more(at: Size, before: House, after: House, 
   claim split(after, bill).cents()[at] <= split(before, bill).cents()[at]
 
   count = before.people.size + 1
-  days = single_days(before, :usage, bill.span)
-  new_days = single_days(after, :usage, bill.span)
+  days = days_of(before, bill)
+  new_days = days_of(after, bill)
   terms = terms_for(before, bill, days)
   nights_lose_only(at, before, after, bill.span)
   terms_are_the_same(at, before, after, bill, days, new_days)
@@ -115,8 +115,8 @@ pub proof fn being_away_costs_less(at: Size, before: House, after: House, bill: 
   require is_away_more(at, before, after) and bill.kind == :usage and night < bill.span.length()
   require can_split(before, bill) and can_split(after, bill)
 
-  spec days = single_days(before, :usage, bill.span)
-  spec new_days = single_days(after, :usage, bill.span)
+  spec days = days_of(before, bill)
+  spec new_days = days_of(after, bill)
   spec (terms, new_terms) = (terms_for(before, bill, days), terms_for(after, bill, new_days))
 
   require is_newly_away(at, days[night], new_days[night])
@@ -159,8 +159,8 @@ pub proof fn each_night_away_saves_its_share(
   require at < before.people.size and is_away_more(at, before, after) and bill.kind == :usage
   require can_split(before, bill) and can_split(after, bill)
 
-  spec days = single_days(before, :usage, bill.span)
-  spec new_days = single_days(after, :usage, bill.span)
+  spec days = days_of(before, bill)
+  spec new_days = days_of(after, bill)
   spec saved = split(before, bill).cents()[at] - split(after, bill).cents()[at]
 
   require most > 0 and every day in days { head_counts(day.roll).sum() <= most }

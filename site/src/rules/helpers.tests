@@ -1,9 +1,10 @@
 import time { Date }
 import ./days { Day, Span, day_of, earliest_day, latest_day }
 import ./house {
-  Amount, Bill, BillKind, EmptyRoomRule, House, Id, Money, Person, Room, RoomSize, Stay, StayKind,
-  unsaved,
+  Amount, Bill, BillKind, EmptyRoomRule, House, Id, Money, Person, Room, RoomSize, Spread, Stay,
+  StayKind, unsaved,
 }
+import ./meter { DatedReading, Meter, Reading, Units }
 
 // Reads "2026-12-31", or "03-01" for a day in 2027.
 pub fn day(text: Str) -> Day {
@@ -69,8 +70,64 @@ pub fn april_bill(kind: BillKind, amount: Amount, paid_by: Id? = none) -> Bill {
   }
 }
 
+pub fn reading(on: Str, value: Reading) -> DatedReading { DatedReading { day: day(on), value } }
+
+// Ana leaves on April 10, when the meter has run 200 of the month's 300 units.
+pub fn metered_house() -> House {
+  meter = Meter { opening: 1000, dated: [reading("04-11", 1200)], closing: 1300 }
+  stays = [tenancy(ana, large, last: "04-10"), tenancy(ben, medium), tenancy(cy, small)]
+  house_with(stays, bills: [Bill { ..april_bill(:usage, 90), meter }])
+}
+
+// Its bill has a standing part, is spread by sleepers, and used nothing from April 11 to 20.
+pub fn utility_house() -> House {
+  dated = [reading("04-11", 600.5), reading("04-21", 600.5)]
+  bill = Bill {
+    ..april_bill(:usage, 187.45, paid_by: ben),
+    standing_part: 27.45,
+    spread: :by_sleepers,
+    meter: Meter { opening: 500.5, dated, closing: 660.5 },
+  }
+
+  visits = [trip(ben, "04-06", "04-20"), trip(cy, "04-11", "04-20"), guest(cy, "04-21", "04-24")]
+  house_with(metered_house().stays + visits, bills: [bill])
+}
+
 // Any two of these add up to an amount.
 pub type HalfAmount = Money where 0.01 <= it <= 4_999_999.99
+
+// A usage bill for a generated test, with or without each of its three options.
+pub data UtilitySketch {
+  usage: HalfAmount,
+  standing: HalfAmount?,
+  spread: Spread,
+  meter: MeterSketch?,
+}
+
+// Each dated reading has a day, and what was used before it. Often that's nothing.
+pub data MeterSketch { opening: u32, steps: List<(Offset, u32?)>, rest: u32? } where steps.size <= 5
+
+pub fn UtilitySketch.bill(self, span: Span = april_bill(:usage, 1).span) -> Bill {
+  Bill {
+    ..april_bill(:usage, @usage + (@standing else 0)),
+    span,
+    standing_part: @standing.map(it => Amount(it)),
+    spread: @spread,
+    meter: @meter.map(it => it.meter()),
+  }
+}
+
+fn MeterSketch.meter(self) -> Meter {
+  var dated = List<DatedReading>(), total = Int(@opening)
+  for (offset, used) in @steps.sorted_by(it => it.0) {
+    if dated.last()?.day == day("04-01") + offset { continue }
+    total += used else 0
+    dated.push(DatedReading { day: day("04-01") + offset, value: Units.units(total) })
+  }
+
+  closing = max(total + (@rest else 0), Int(@opening) + 1)
+  Meter { opening: Units.units(@opening), dated, closing: Units.units(closing) }
+}
 
 // A stay for a generated test. There are few people, rooms and days, so that stays often overlap.
 pub type Third = Int where 0 <= it < 3

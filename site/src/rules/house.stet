@@ -1,6 +1,7 @@
 // Everything that the housemates have entered. All the shares are worked out from one of these.
 import json { Json }
 import ./days { Day, Span, whole_calendar }
+import ./meter { Meter, Period, are_periods_of, used_in }
 
 pub type Id = u32
 
@@ -67,15 +68,25 @@ pub data Bill {
   // This is included in the amount.
   standing_part: Amount? = none,
   spread: Spread = :by_day,
+  meter: Meter? = none,
 }
   where (standing_part is none or (standing_part is some(part) and part < amount))
-    and (kind == :usage or (standing_part is none and spread == :by_day))
+    and (kind == :usage or (standing_part is none and spread == :by_day and meter is none))
 
 // The cents that are divided by the bill's own kind, which are all but any standing part.
 pub fn Bill.main_cents(self) -> Size {
   claim result > 0 and result + (@standing_part?.units else 0) == @amount.units
 
   @amount.units - (@standing_part?.units else 0)
+}
+
+// Without readings, a bill is one period, and how much that used makes no difference.
+pub fn Bill.periods(self) -> List<Period> {
+  claim are_periods_of(result, @span) and used_in(result) > 0
+  claim if @meter is some(meter) { result == meter.periods(@span) } else { result.size == 1 }
+
+  meter = @meter else return [Period { span: @span, used: 1 }]
+  meter.periods(@span)
 }
 
 // The landlord is charged for whatever no housemate is.

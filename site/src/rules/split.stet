@@ -2,15 +2,18 @@
 import big { Nat }
 import ./apportion { apportion, is_apportioned }
 import ./exact { add_each, common_multiple, multiplied, nat, sum_of, values }
-import ./daily { Terms, charge_day, night_weight, unit_for }
+import ./daily { Terms, charge_day, unit_for }
 import ./days { Day }
 import ./due {
   can_be_shared, crowd_in, divides_exactly, due, due_in, due_over, dues, size_of, weight_in,
   weight_over,
 }
 import ./house { Bill, House, total_size }
+import ./meter { Period }
+import ./weights { day_weight, nights_by_period, rates_for }
 import ./stretches {
-  Stretch, are_single_days, covers, days_tell, is_made_of, joined, single_days, tells_its_days,
+  Stretch, are_single_days, covers, days_tell, is_made_of, joined, days_of, is_in_period,
+  tells_its_days,
 }
 
 part proofs/split
@@ -34,6 +37,7 @@ pub type Split {
   pub readonly bill: Bill,
   pub readonly shares: List<Share>,
   pub readonly stretches: List<Stretch>,
+  pub readonly periods: List<Period>,
   // All of the bill but its standing part.
   pub readonly main: Charge,
   pub readonly standing: Charge?,
@@ -44,7 +48,7 @@ pub type Split {
   claim covers(@stretches, @bill.span.first, @bill.span.last)
 
 pub fn split(house: House, bill: Bill) -> Split {
-  spec all_days = single_days(house, bill.kind, bill.span)
+  spec all_days = days_of(house, bill)
   spec its_terms = terms_for(house, bill, all_days)
   spec count = house.people.size + 1
   claim result.bill == bill and result.shares.size == count
@@ -69,6 +73,10 @@ pub fn split(house: House, bill: Bill) -> Split {
     identical(result.shares, result.main.shares)
   }
 
+  // No stretch runs across a counted reading.
+  claim result.periods == bill.periods()
+  claim every it in result.stretches { is_in_period(it, result.periods) }
+
   // Each stretch's figures go by who was there on its own days.
   claim every it in result.stretches { tells_its_days(it, house, bill.kind) }
   claim is_itemized(result.main, its_terms, result.stretches)
@@ -76,7 +84,7 @@ pub fn split(house: House, bill: Bill) -> Split {
     is_itemized(charge, its_terms.standing(), result.stretches)
   }
 
-  days = single_days(house, bill.kind, bill.span)
+  days = days_of(house, bill)
   terms = terms_for(house, bill, days)
   stretches = joined(days)
   prove every it in stretches { tells_its_days(it, house, bill.kind) } by {
@@ -85,11 +93,25 @@ pub fn split(house: House, bill: Bill) -> Split {
 
   proof joining_keeps_dues(terms, days, stretches, count)
   main = charge_over(bill.main_cents(), terms, stretches, house.people.size + 1)
-  amount = bill.standing_part
-    else return Split { bill, shares: main.shares, stretches, main, standing: none }
+  amount = bill.standing_part else return Split {
+    bill,
+    shares: main.shares,
+    stretches,
+    periods: bill.periods(),
+    main,
+    standing: none,
+  }
+
   proof joining_keeps_dues(terms.standing(), days, stretches, count)
   standing = charge_over(amount.units, terms.standing(), stretches, house.people.size + 1)
-  Split { bill, shares: added_shares(main.shares, standing.shares), stretches, main, standing }
+  Split {
+    bill,
+    shares: added_shares(main.shares, standing.shares),
+    stretches,
+    periods: bill.periods(),
+    main,
+    standing,
+  }
 }
 
 pub spec fn is_itemized(charge: Charge, terms: Terms, stretches: [Stretch]) -> Bool {
@@ -160,11 +182,13 @@ pub fn terms_for(house: House, bill: Bill, days: [Stretch]) -> Terms {
     product_divides_exactly(for_people.value(), for_rooms.value(), day)
   }
 
+  periods = bill.periods()
   Terms {
     kind: bill.kind,
     rule: house.empty_room_rule,
     unit: for_people.mul(for_rooms),
     spread: bill.spread,
+    rates: rates_for(periods, nights_by_period(bill.spread, days, periods.size)),
   }
 }
 
@@ -233,8 +257,8 @@ fn charge_stretch(terms: Terms, stretch: Stretch) -> List<Nat> {
   proved require divides_exactly(terms.unit.value(), stretch.rooms, stretch.roll)
   claim is_charged(result, terms, stretch)
 
-  weight = if terms.kind == :usage { night_weight(terms.spread, stretch.roll) } else { 1 }
-  multiplied(charge_day(terms, stretch.rooms, stretch.roll), nat(weight * stretch.span.length()))
+  weight = day_weight(terms, stretch).mul(nat(stretch.span.length()))
+  multiplied(charge_day(terms, stretch.rooms, stretch.roll), weight)
 }
 
 fn total_parts(parts: [List<Nat>], payer_count: Size) -> List<Nat> {

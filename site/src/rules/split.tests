@@ -2,8 +2,9 @@ import big { NatDivision }
 import ./days { Day, Span, earliest_day }
 import ./exact { sum_of }
 import ./helpers {
-  HalfAmount, HouseSketch, Offset, ana, april_bill, around_april, ben, box_room, cy, everyone,
-  guest, house_with, house_with_box, large, medium, resized, small, span, tenancy, trip,
+  HalfAmount, UtilitySketch, metered_house, utility_house, HouseSketch, Offset, ana, april_bill,
+  around_april, ben, box_room, cy, everyone, guest, house_with, house_with_box, large, medium,
+  resized, small, span, tenancy, trip,
 }
 import ./house { Amount, BillKind, Id, Money, Person, Room, RoomSize, Stay }
 
@@ -106,12 +107,13 @@ test "each part is rounded by itself" {
 
 test "a bill with a standing part gives everyone what two bills would" (
   sketch: HouseSketch,
+  utility: UtilitySketch,
   standing: HalfAmount,
-  usage: HalfAmount,
 ) {
   house = sketch.house()
-  one = split(house, Bill { ..april_bill(:usage, standing + usage), standing_part: standing })
-  two = [split(house, april_bill(:standing, standing)), split(house, april_bill(:usage, usage))]
+  one = split(house, UtilitySketch { ..utility, standing }.bill())
+  usage = UtilitySketch { ..utility, standing: none }.bill()
+  two = [split(house, april_bill(:standing, standing)), split(house, usage)]
   expect one.standing?.cents() == two[0].cents()
   for payer, share in one.shares { expect share.cents == two.sum(it => it.shares[payer].cents) }
 }
@@ -128,6 +130,25 @@ test "by sleepers, a guest weighs one, and so does a night with nobody" {
   trips = [ana, ben, cy].map(person => trip(person, "04-21", "04-25"))
   bill = Bill { ..april_bill(:usage, 160), spread: :by_sleepers }
   expect cents(tenancies + trips + [guest(ana, "04-01", "04-10")], bill) == [6334, 4333, 4333, 1000]
+}
+
+test "a reading divides usage by units, while it's after the first day and no later than the last" {
+  house = metered_house()
+  bill = house.bills[0]
+  expect split(house, Bill { ..bill, meter: none }).cents() == [1000, 4000, 4000, 0]
+  expect split(house, bill).cents() == [2000, 3500, 3500, 0]
+  expect split(house, Bill { ..bill, span: span("04-11", "04-30") }).cents() == [0, 4500, 4500, 0]
+  expect split(house, Bill { ..bill, span: span("04-01", "04-10") }).cents()
+    == [3000, 3000, 3000, 0]
+  expect split(house, Bill { ..bill, span: span("04-01", "04-11") }).cents()
+    == [2000, 3500, 3500, 0]
+}
+
+test "a standing part, sleepers and readings work together" {
+  divided = split(utility_house(), utility_house().bills[0])
+  expect divided.standing?.cents() == [305, 1220, 1220, 0]
+  expect divided.main.cents() == [4000, 4500, 7500, 0]
+  expect divided.periods.map(it => it.used) == [100_000, 0, 60_000]
 }
 
 // A plain model of the rules: the pots that one day is divided into, each with its size and those
@@ -177,6 +198,20 @@ fn model_weight(house: House, bill: Bill, day: Day) -> Int {
   if bill.spread == :by_day { 1 } else { max(model_sleepers(house, day).size, 1) }
 }
 
+// A day's part of the bill is the first number over the second: its period's units, times its own
+// weight, over the weight of all that period's days.
+fn model_cost(house: House, bill: Bill, day: Day) -> (Int, Int) {
+  var first: Int = bill.span.first, last: Int = bill.span.last
+  var from = bill.meter?.opening.units else 0, to = bill.meter?.closing.units else 1
+  for it in bill.meter?.dated else [] {
+    if first < it.day and it.day <= day { (first, from) = (it.day, it.value.units) }
+    if day < it.day and it.day <= last { (last, to) = (it.day - 1, it.value.units) }
+  }
+
+  weights = List.filled_by(last - first + 1, i => model_weight(house, bill, first + i))
+  ((to - from) * weights[day - first], weights.sum())
+}
+
 // What each housemate and the landlord owe for each day of a bill, over one common denominator.
 fn model(house: House, bill: Bill) -> List<List<Nat>> {
   days = List.filled_by(bill.span.length(), i => model_day(house, bill.kind, bill.span.first + i))
@@ -185,8 +220,11 @@ fn model(house: House, bill: Bill) -> List<List<Nat>> {
     common = common.mul(nat(divisor))
   }
 
+  costs = List.filled_by(days.size, i => model_cost(house, bill, bill.span.first + i))
+  for divisor in Set.of(costs.map(it => it.1)) { common = common.mul(nat(divisor)) }
+
   List.filled_by(days.size, i => {
-    (pots, cost) = (days[i], common.mul(nat(model_weight(house, bill, bill.span.first + i))))
+    (pots, cost) = (days[i], division(common.mul(nat(costs[i].0)), nat(costs[i].1)).quotient)
     var owed = List.filled(house.people.size + 1, Nat.zero())
     for (size, sharers) in pots {
       each_pays = division(cost.mul(nat(size)), nat(model_divisor(pots, sharers))).quotient
@@ -225,13 +263,14 @@ fn model_rounding(total: Size, owed: [Nat]) -> List<Size> {
   shares
 }
 
-fn expect_as_modeled(house: House, bill: Bill) {
-  (divided, owed) = (split(house, bill), model(house, bill))
+// The charge is what the model gives for this bill, which has no standing part.
+fn expect_charge(charge: Charge, stretches: [Stretch], house: House, bill: Bill) {
+  owed = model(house, bill)
   totals = List.filled_by(house.people.size + 1, payer => sum_of(owed.map(day => day[payer])))
   whole = sum_of(totals)
-  expect divided.cents() == model_rounding(bill.amount.units, totals)
-  for payer, share in divided.shares {
-    by_stretch = divided.stretches.map(it => {
+  expect charge.cents() == model_rounding(bill.amount.units, totals)
+  for payer, share in charge.shares {
+    by_stretch = stretches.map(it => {
       days = owed[it.span.first - bill.span.first..=it.span.last - bill.span.first]
       sum_of(days.map(day => day[payer]))
     })
@@ -242,6 +281,30 @@ fn expect_as_modeled(house: House, bill: Bill) {
       gap = shown.checked_sub(exact) else exact.checked_sub(shown) else panic("one is the larger")
       expect gap.compare(whole.mul(nat(2))) < 0
     }
+  }
+}
+
+fn expect_as_modeled(house: House, bill: Bill) {
+  divided = split(house, bill)
+  rest = Bill { ..bill, amount: bill.amount - (bill.standing_part else 0), standing_part: none }
+  expect_charge(divided.main, divided.stretches, house, rest)
+  if bill.standing_part is some(amount) {
+    charge = divided.standing else panic("the standing part is missing")
+    expect_charge(charge, divided.stretches, house, Bill {
+      ..april_bill(:standing, amount),
+      span: bill.span,
+    })
+  }
+
+  for payer, share in divided.shares {
+    for at, figure in share.by_stretch {
+      standing = divided.standing?.shares[payer].by_stretch[at] else 0
+      expect figure == divided.main.shares[payer].by_stretch[at] + standing
+    }
+  }
+
+  for it in bill.meter?.dated else [] {
+    expect divided.stretches.any(stretch => stretch.span.first == it.day) == bill.span.has(it.day)
   }
 
   // The stretches cover the bill's days in order, and each differs from the one before.
@@ -269,14 +332,13 @@ test "every share and every figure of its breakdown is the plain model's, to the
   })
 }
 
-test "so is usage that's spread by sleepers" (
+test "so is a utility bill, with any of a standing part, a spread and readings" (
   sketch: HouseSketch,
-  amount: Amount,
+  utility: UtilitySketch,
   from: Offset,
   to: Offset,
 ) {
-  bill = Bill { ..april_bill(:usage, amount), span: around_april(from, to), spread: :by_sleepers }
-  expect_as_modeled(sketch.house(), bill)
+  expect_as_modeled(sketch.house(), utility.bill(span: around_april(from, to)))
 }
 
 // Generated houses seldom tie, and these often do, even between rooms of different sizes.

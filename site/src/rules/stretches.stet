@@ -1,10 +1,11 @@
 // Cuts a span into stretches of days in which nothing changes.
 import ./days { Day, Span }
-import ./house { BillKind, House, Room }
+import ./house { Bill, BillKind, House, Room }
+import ./meter { Period }
 import ./presence { Presence, counted_rooms, roll_call }
 
-// `rooms` has those that count on these days.
-pub data Stretch { span: Span, roll: List<Presence>, rooms: List<Room> }
+// `rooms` has those that count on these days, and `period` is a position in `Bill.periods`.
+pub data Stretch { span: Span, roll: List<Presence>, rooms: List<Room>, period: Size = 0 }
 
 // A stretch of one day for each day of the span.
 pub fn single_days(house: House, kind: BillKind, span: Span) -> List<Stretch> {
@@ -23,6 +24,32 @@ pub fn single_days(house: House, kind: BillKind, span: Span) -> List<Stretch> {
   days
 }
 
+// The same for a bill's days, each of which knows its period.
+pub fn days_of(house: House, bill: Bill) -> List<Stretch> {
+  claim result.size == bill.span.length()
+  claim every i, it in result {
+    it.span.first == bill.span.first + i
+      and is_one_day(it, house, bill.kind)
+      and is_in_period(it, bill.periods())
+  }
+
+  periods = bill.periods()
+  var days = single_days(house, bill.kind, bill.span), period: Size = 0
+  for edit day in days {
+    if day.span.first > periods[period].span.last { period += 1 }
+    day.period = period
+  }
+
+  days
+}
+
+// All of the stretch is in the period that it names.
+pub spec fn is_in_period(stretch: Stretch, periods: [Period]) -> Bool {
+  stretch.period < periods.size
+    and periods[stretch.period].span.first <= stretch.span.first
+    and stretch.span.last <= periods[stretch.period].span.last
+}
+
 pub spec fn is_one_day(it: Stretch, house: House, kind: BillKind) -> Bool {
   it.span.first == it.span.last and tells(it, house, kind, it.span.first)
 }
@@ -34,7 +61,7 @@ pub spec fn tells(stretch: Stretch, house: House, kind: BillKind, day: Day) -> B
     and stretch.rooms == counted_rooms(house, kind, day, stretch.roll)
 }
 
-// Joins the days that follow each other and have the same roll and rooms.
+// Joins the days that follow each other and have the same roll, rooms and period.
 pub fn joined(days: [Stretch]) -> List<Stretch> {
   proved require are_single_days(days)
   claim covers(result, days[0].span.first, days[days.size - 1].span.last)
@@ -50,7 +77,8 @@ pub fn joined(days: [Stretch]) -> List<Stretch> {
 
     if edit stretches.last() is some(latest)
         and latest.roll == day.roll
-        and latest.rooms == day.rooms {
+        and latest.rooms == day.rooms
+        and latest.period == day.period {
       latest.span.last = day.span.last
     } else {
       stretches.push(day)
@@ -90,14 +118,15 @@ pub proof fn each_day_is_covered_once(stretches: [Stretch], first: Day, last: Da
   }
 }
 
-// Each day of the stretch is one of these single days, and has the stretch's roll and rooms.
+// Each day of the stretch is one of these single days, and has the stretch's roll, rooms and
+// period.
 pub spec fn is_made_of(stretch: Stretch, days: [Stretch]) -> Bool {
   not days.is_empty()
     and days[0].span.first <= stretch.span.first
     and stretch.span.last < days[0].span.first + days.size
     and every day in days {
       if stretch.span.has(day.span.first) {
-        day.roll == stretch.roll and day.rooms == stretch.rooms
+        day.roll == stretch.roll and day.rooms == stretch.rooms and day.period == stretch.period
       }
     }
 }

@@ -6,7 +6,7 @@ import ./fairness { can_split }
 import ./house { Bill, House, Room }
 import ./presence { Presence, has_stay }
 import ./split { split, terms_for }
-import ./stretches { single_days, tells }
+import ./stretches { days_of, tells }
 
 // They owe nothing for the stretch that has such a day, before rounding or after. A share is just
 // the sum of its figures.
@@ -23,7 +23,7 @@ pub proof fn only_tenants_are_charged(house: House, bill: Bill, at: Size, stretc
   claim divided.shares[at].by_stretch[stretch] == 0
 
   days = divided.stretches[stretch]
-  terms = terms_for(house, bill, single_days(house, bill.kind, bill.span))
+  terms = terms_for(house, bill, days_of(house, bill))
   prove tells(days, house, bill.kind, day)
   nothing_is_due(terms, days.rooms, days.roll, at)
   nothing_is_due(terms.standing(), days.rooms, days.roll, at)

@@ -73,7 +73,7 @@ pub fn add_bill(kind: BillKind, span: Span) {
 }
 
 pub fn edit_bill(take bill: Bill) {
-  Bill { id, kind, name, amount, span, paid_by, standing_part: _, spread: _ } = take bill
+  Bill { id, kind, name, amount, span, paid_by, standing_part: _, spread: _, meter: _ } = take bill
   open(:bill(BillDraft { id, kind, name, amount, span, paid_by }))
 }
 

@@ -1,5 +1,4 @@
-// A row for each kind of bill. Each bar is colored by who pays for each of its days, so the area of
-// someone's color is their share.
+// A row for each kind of bill. Each bar is colored by who pays for each of its days.
 import page { Window }
 import ../rules/apportion { apportion }
 import ../rules/house { BillKind, Id }
@@ -60,8 +59,11 @@ view BillBar(split: Split, lane: Int) {
     </span>
     <span class="mosaic">
       for i, stretch in split.stretches key i {
+        parts = split.parts_in(i)
+        // Nobody pays for a period that used nothing, unless there's a standing part.
+        if parts.all(it => it.is_zero()) { continue }
         <Placed span={stretch.span} frame={frame}>
-          <Bands weights={apportion(band_steps, split.parts_in(i))}/>
+          <Bands weights={apportion(band_steps, parts)}/>
         </Placed>
       }
     </span>

@@ -29,8 +29,8 @@ proof fn untouched_split_is_the_same(before: House, after: House, id: Id, span: 
   require can_split(before, bill) and can_split(after, bill)
   claim split(after, bill) == split(before, bill)
 
-  days = single_days(before, bill.kind, bill.span)
-  new_days = single_days(after, bill.kind, bill.span)
+  days = days_of(before, bill)
+  new_days = days_of(after, bill)
   prove every i in 0..days.size { identical(days[i], new_days[i]) } by {
     untouched_roll_is_the_same(before, after, id, span, bill.kind, days[i].span.first)
   }

@@ -110,10 +110,7 @@ proof fn same_days_split_alike(before: House, after: House, bill: Bill) {
   require can_split(before, bill) and can_split(after, bill)
   require after.empty_room_rule == before.empty_room_rule
     and after.people.size == before.people.size
-  require identical(
-    single_days(before, bill.kind, bill.span),
-    single_days(after, bill.kind, bill.span),
-  )
+  require identical(days_of(before, bill), days_of(after, bill))
   claim split(after, bill).cents() == split(before, bill).cents()
 }
 
@@ -267,8 +264,8 @@ proof fn absence_keeps_cents(before: House, after: House, bill: Bill) {
   require after.empty_room_rule == before.empty_room_rule
     and after.people.size == before.people.size + 1
 
-  spec days = single_days(before, bill.kind, bill.span)
-  spec new_days = single_days(after, bill.kind, bill.span)
+  spec days = days_of(before, bill)
+  spec new_days = days_of(after, bill)
   spec (cents, new_cents) = (split(before, bill).cents(), split(after, bill).cents())
   spec count = before.people.size
 
