@@ -1,9 +1,10 @@
-import ./helpers { HouseSketch, Offset, april_bill, around_april }
+import ./helpers { HouseSketch, Offset, UtilitySketch, april_bill, around_april }
 import ./house { Amount }
 
 test "in any house, a newcomer to any room changes no share of a bill that ended the day before" (
   sketch: HouseSketch,
   amount: Amount,
+  utility: UtilitySketch,
   from: Offset,
   to: Offset,
 ) {
@@ -12,8 +13,8 @@ test "in any house, a newcomer to any room changes no share of a bill that ended
   for room in before.rooms + [before.typical_room("Di’s room")] {
     after = changed(before, :move_in(newcomer, room, Span.onward(span.last + 1)))
       else panic("it was refused")
-    for kind in BillKind.all {
-      bill = Bill { ..april_bill(kind, amount), span }
+    plain = BillKind.all.map(kind => Bill { ..april_bill(kind, amount), span })
+    for bill in plain + [utility.bill(span: span)] {
       var cents = split(before, bill).cents()
       cents.insert(before.people.size, 0)
       expect split(after, bill).cents() == cents

@@ -1,8 +1,8 @@
 import ./helpers {
-  HouseSketch, Offset, Sketch, ana, april_bill, around_april, ben, cy, everyone, guest, house_with,
-  large, tenancy, trip,
+  HouseSketch, Offset, Sketch, UtilitySketch, ana, april_bill, around_april, ben, cy, everyone,
+  guest, house_with, large, tenancy, trip,
 }
-import ./house { Amount }
+import ./house { Amount, Money }
 
 test "a trip never raises the traveler's usage, and never changes rent" (
   sketches: List<Sketch>,
@@ -41,6 +41,34 @@ test "in any house, a trip changes no figure of rent or standing charges, and ne
 
   usage = april_bill(:usage, amount)
   expect split(after, usage).cents()[at] <= split(before, usage).cents()[at]
+}
+
+test "on any utility bill, a trip never raises a share, and changes nobody's standing part" (
+  sketch: HouseSketch,
+  utility: UtilitySketch,
+  from: Offset,
+  to: Offset,
+) {
+  (before, bill) = (sketch.house(), utility.bill())
+  for at, person in before.people {
+    journey = Stay { id: 1999, kind: :trip, person: person.id, span: around_april(from, to) }
+    (was, now) =
+      (split(before, bill), split(House { ..before, stays: before.stays + [journey] }, bill))
+    expect now.cents()[at] <= was.cents()[at]
+    expect now.standing?.cents() == was.standing?.cents()
+  }
+}
+
+// A few cents are all rounding, which is where a trip could cost something.
+test "by sleepers, each further night away costs no more, even on a bill of a few cents" {
+  stays = everyone() + [trip(ben, "04-05", "04-20"), trip(cy, "04-15", "04-25")]
+  bill = Bill { ..april_bill(:usage, Money.units(each(1..=20))), spread: :by_sleepers }
+  var share = split(house_with(stays), bill).cents()[0]
+  for nights in 1..=30 {
+    longer = split(house_with(stays + [trip(ana, "04-01", "04-{nights.zero_pad(2)}")]), bill)
+    expect longer.cents()[0] <= share
+    share = longer.cents()[0]
+  }
 }
 
 test "a night away saves something even if a guest stays on, or the house is left empty" {

@@ -1,13 +1,14 @@
-import ./helpers { HouseSketch, april_bill }
+import ./helpers { HouseSketch, UtilitySketch, april_bill }
 import ./house { Amount, BillKind }
 
 test "in any house, whoever is charged for a stretch has a tenancy on each of its days" (
   sketch: HouseSketch,
   kind: BillKind,
   amount: Amount,
+  utility: UtilitySketch,
 ) {
   house = sketch.house()
-  divided = split(house, april_bill(kind, amount))
+  divided = split(house, each(april_bill(kind, amount), utility.bill()))
   for at, person in house.people {
     tenancies = house.stays.filter(it => it.kind == :tenancy and it.person == person.id)
     for i, stretch in divided.stretches {
