@@ -22,6 +22,7 @@
   .name { overflow: hidden; text-overflow: ellipsis; white-space: nowrap; }
   .band { min-width: 2px; height: 12px; border-radius: 4px; transition: width 0.15s; }
   .figure { grid-column: 3; font-weight: 600; text-align: end; }
+  .two-parts { grid-column: 1 / -1; font-size: 0.75rem; font-weight: 400; line-height: 1.2; text-align: end; }
   .sum { padding-top: 0.3rem; border-top: 3px double var(--rule); font-weight: 600; }
 }
 
@@ -35,6 +36,8 @@
   h4 { display: flex; justify-content: space-between; gap: 0.5rem; margin: 0; font-size: 0.85rem; }
   small { margin-left: 0.25em; font-weight: 400; }
   .amounts { display: flex; flex-wrap: wrap; gap: 0 0.7rem; font-size: 0.78rem; }
+  .part { min-width: 3.4rem; }
+  .period { margin: -0.5rem -1rem 0.5rem; padding: 0.3rem 1rem; background: var(--paper); font-weight: 600; }
   .rule { color: var(--primary-text); }
 }
 

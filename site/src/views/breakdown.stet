@@ -1,11 +1,12 @@
 // One bill: everyone's share, and how it comes about in each stretch of days.
 import icons { Icon }
-import ../rules/split { Split }
+import ../rules/split { Charge, Split }
+import ../rules/stretches { Stretch }
 import ../state/editor
 import ../state/ledger
 import ../state/selection
 import ./payers { payer_color, payer_name }
-import ./story { rule_used, who_was_there }
+import ./story { rule_used, units_used, who_was_there }
 import ./wording { day_count, money, person_name, span_text }
 
 pub view Breakdown() {
@@ -48,6 +49,7 @@ view Heading(split: Split) {
     "Divided by {bill.kind.follows}"
     if bill.paid_by is some(person) { " · paid by {person_name(person)}" }
   </p>
+  if bill.kind == :usage { <p class="muted spread">{bill.spread.title}</p> }
 }
 
 view Shares(split: Split) {
@@ -60,32 +62,69 @@ view Shares(split: Split) {
         <span class="name">{payer_name(payer)}</span>
         <span class="band" style.width="{100.0 * F64(share.cents) / F64(@largest)}%"></span>
         <span class="figure">{money(share.cents)}</span>
+        if split.standing is some(standing) {
+          <TwoParts standing={standing.shares[payer].cents} usage={split.main.shares[payer].cents}/>
+        }
       </li>
     }
     <li class="sum">
       <span class="name">"Total"</span>
       <span class="figure">{money(split.cents().sum())}</span>
+      if split.standing is some(standing) {
+        <TwoParts standing={standing.amount} usage={split.main.amount}/>
+      }
     </li>
   </ul>
 }
 
+view TwoParts(standing: Size, usage: Size) {
+  <small class="muted two-parts">"{money(standing)} standing + {money(usage)} usage"</small>
+}
+
 view StretchItem(split: Split, at: Size) {
   stretch = split.stretches.get(at) else return
+  period = split.periods[stretch.period]
 
   <li on.pointerenter={selection.point_at(at)}>
+    if split.bill.meter is not none and stretch.span.first == period.span.first {
+      <p class="period">{units_used(period)}</p>
+    }
     <h4>
       <span>{span_text(stretch.span)} " " <small>{day_count(stretch.span)}</small></span>
       <span>{money(split.cents_in(at).sum())}</span>
     </h4>
     <p class="muted who">{who_was_there(ledger.house, split.bill.kind, stretch.roll)}</p>
-    if rule_used(ledger.house, split.bill.kind, stretch) is some(rule) {
-      <p class="rule">{rule}</p>
+    if rule_for(split, stretch) is some(rule) { <p class="rule">{rule}</p> }
+    if split.standing is some(standing) {
+      <Amounts charge={standing} stretch={at} label="Standing"/>
+      <Amounts charge={split.main} stretch={at} label="Usage"/>
+    } else {
+      <Amounts charge={split.main} stretch={at}/>
     }
-    <p class="amounts">
-      for payer, cents in split.cents_in(at) key payer {
-        if split.main.parts[at][payer].is_zero() { continue }
-        <span class="dotted color-{payer_color(payer)}">"{payer_name(payer)} {money(cents)}"</span>
-      }
-    </p>
   </li>
+}
+
+// Where nothing was used, only a standing part is left for a rule to divide.
+fn rule_for(split: Split, stretch: Stretch) -> Text? {
+  if split.periods[stretch.period].used > 0 {
+    return rule_used(ledger.house, split.bill.kind, stretch)
+  }
+
+  if split.standing is none { none } else { rule_used(ledger.house, :standing, stretch) }
+}
+
+view Amounts(charge: Charge, stretch: Size, label: Str = "") {
+  parts = charge.parts.get(stretch) else return
+
+  if parts.all(it => it.is_zero()) { return }
+
+  <p class="amounts">
+    if not label.is_empty() { <span class="muted part">{label}</span> }
+    for payer, share in charge.shares key payer {
+      if parts[payer].is_zero() { continue }
+      <span class="dotted color-{payer_color(payer)}">
+        "{payer_name(payer)} {money(share.by_stretch[stretch])}"
+      </span>
+    }
+  </p>
 }

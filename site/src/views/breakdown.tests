@@ -1,8 +1,10 @@
 import test_tabs { css, role }
 import ../rules/helpers {
   ana, april_bill, ben, cy, everyone, guest, house_with, house_with_box, large, medium, resized,
-  small, tenancy, trip,
+  small, tenancy, trip, utility_house, metered_house, reading,
 }
+import ../rules/house { Bill }
+import ../rules/meter { Meter }
 import ./page_helpers { days_under, drag_to, open_april, totals, whole }
 
 with test_tabs
@@ -24,7 +26,8 @@ test "a usage bill is broken down by who was home" {
     "Ana $40.00 Ben $40.00 Cy $40.00",
     "Ana $30.00 Ben $60.00 Cy $30.00",
   ]
-  expect tab.count(css(".rule")) == 0
+  expect tab.count(css(".rule, .period, .two-parts")) == 0
+  expect tab.texts(css(".spread")) == ["Every day costs the same"]
   widths = tab.bounding_boxes(css(".shares .band")).map(box => box.width)
   expect widths.map(width => whole(70.0 * width / widths[0])) == [70, 160, 130]
 }
@@ -97,4 +100,57 @@ test "a guest only counts while their host has a tenancy, home or away" {
   tab.type("Last night", "2027-04-10")
   tab.click("Save")
   expect totals(tab) == ["$10.00", "$40.00", "$40.00"]
+}
+
+test "a utility bill shows each share's two parts, its spread, and each period's units" {
+  tab = open_april(utility_house())
+  expect tab.texts(css(".spread")) == ["Every sleeper’s night costs the same"]
+  expect tab.texts(css(".shares li")) == [
+    "Ana $43.05 $3.05 standing + $40.00 usage",
+    "Ben $57.20 $12.20 standing + $45.00 usage",
+    "Cy $87.20 $12.20 standing + $75.00 usage",
+    "Total $187.45 $27.45 standing + $160.00 usage",
+  ]
+  expect tab.texts(css(".period")) == [
+    "100 units were used from Apr 1 to Apr 10.",
+    "Nothing was used from Apr 11 to Apr 20, so there’s no usage to pay.",
+    "60 units were used from Apr 21 to Apr 30.",
+  ]
+  expect tab.texts(css(".stretches h4")) == [
+    "Apr 1 – Apr 5 5 days $64.59",
+    "Apr 6 – Apr 10 5 days $44.58",
+    "Apr 11 – Apr 20 10 days $9.14",
+    "Apr 21 – Apr 24 4 days $33.66",
+    "Apr 25 – Apr 30 6 days $35.48",
+  ]
+  expect tab.texts(css(".stretches li:nth-child(3) .amounts")) == ["Standing Ben $4.57 Cy $4.57"]
+  expect tab.texts(css(".stretches li:nth-child(4) .amounts"))
+    == ["Standing Ben $1.83 Cy $1.83", "Usage Ben $10.00 Cy $20.00"]
+
+  // Nobody is home from the 11th to the 20th, but there's no usage for the tenants to share.
+  expect tab.count(css(".rule")) == 0
+  expect tab.texts(css(".transfers li > :not(button)"))
+    == ["Cy pays Ben", "$87.20", "Ana pays Ben", "$43.05"]
+  expect tab.count(css(".bill")) == 1 and tab.count(css("tbody tr")) == 1
+}
+
+test "a reading starts a stretch even if nobody came or went, and unused days have no color" {
+  dated = [reading("04-11", 0), reading("04-30", 1234.567)]
+  bill = Bill { ..april_bill(:usage, 90), meter: Meter { opening: 0, dated, closing: 1235.567 } }
+  tab = open_april(house_with(everyone(), bills: [bill]))
+  expect tab.texts(css(".period")) == [
+    "Nothing was used from Apr 1 to Apr 10, so there’s no usage to pay.",
+    "1,234.567 units were used from Apr 11 to Apr 29.",
+    "1 unit was used on Apr 30.",
+  ]
+  expect tab.texts(css(".stretches h4"))[0] == "Apr 1 – Apr 10 10 days $0.00"
+  expect tab.count(css(".amounts")) == 2 and tab.count(css(".mosaic .placed")) == 2
+  expect days_under(tab, css(".mosaic .placed:first-child")) == (11, 29)
+}
+
+test "a bar's colors are who pays for each day, of both parts together" {
+  bill = Bill { ..april_bill(:usage, 120), standing_part: 30 }
+  tab = open_april(house_with(everyone() + [trip(ana, "04-01", "04-10")], bills: [bill]))
+  heights = tab.bounding_boxes(css(".mosaic .placed:first-child .band")).map(box => box.height)
+  expect heights.map(height => whole(24.0 * height / heights.sum())) == [2, 11, 11]
 }

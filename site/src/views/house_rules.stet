@@ -11,7 +11,7 @@ pub view HouseRules() {
   <section class="panel house-rules">
     <h2>"House rules"</h2>
     <p class="muted">
-      "Each bill is spread evenly over its days, and then each day is divided like this."
+      "Each bill is spread evenly over its days, and then each day is divided like this. A usage bill can also have a standing part, another spread and meter readings."
     </p>
     <dl>
       <Rule title="Rent follows rooms held">
@@ -26,8 +26,17 @@ pub view HouseRules() {
       <Rule title="Usage follows nights at home">
         "Everyone who sleeps here that night counts once. A host pays for their guests, who count only on nights when the host has a tenancy, home or away."
       </Rule>
+      <Rule title="A standing part">
+        "It’s included in a usage bill’s amount, and divided as a standing charge for the same days. Only the rest is usage."
+      </Rule>
+      <Rule title="How usage is spread">
+        "Every day costs the same, unless the bill says that every sleeper’s night costs the same. Then each night weighs as many as sleep here, guests included, and a night with nobody weighs one."
+      </Rule>
+      <Rule title="Meter readings">
+        "A dated reading is taken in the morning, and starts a new period if it’s after the bill’s first day and no later than its last. Usage is divided among the periods by units used, and then spread within each."
+      </Rule>
       <Rule title="Odd cents">
-        "Shares are rounded down once for each bill, and the cents left over go to those who lost most by it."
+        "Shares are rounded down once for each bill, and the cents left over go to those who lost most by it. A standing part and the usage are each rounded as a bill of their own."
       </Rule>
       <Rule title="When a room is empty">
         <label>

@@ -22,3 +22,15 @@ test "the rules say when a room counts, and when a guest does" with test_tabs {
   )
   expect tab.has_text(css(".house-rules"), "only on nights when the host has a tenancy")
 }
+
+test "the rules explain a utility bill's three options" with test_tabs {
+  tab = open_april(house_with([]))
+  for rule in [
+    "divided as a standing charge for the same days",
+    "a night with nobody weighs one",
+    "among the periods by units used",
+    "each rounded as a bill of their own",
+  ] {
+    expect tab.has_text(css(".house-rules"), rule)
+  }
+}

@@ -1,8 +1,10 @@
 // Puts a stretch of days into words.
 import locale
 import ../rules/house { BillKind, House }
+import ../rules/meter { Period, Units }
 import ../rules/presence { Presence }
 import ../rules/stretches { Stretch }
+import ./wording { day_text }
 
 // Who was there, as far as this kind of bill is concerned.
 pub fn who_was_there(house: House, kind: BillKind, roll: [Presence]) -> Text {
@@ -36,6 +38,17 @@ fn guest_clauses(house: House, roll: [Presence]) -> List<Text> {
   }
 
   clauses
+}
+
+pub fn units_used(period: Period) -> Text {
+  (first, last) = (day_text(period.span.first), day_text(period.span.last))
+  days = if period.span.length() == 1 { "on {first}" } else { "from {first} to {last}" }
+  if period.used == 0 {
+    return "Nothing was used {days}, so there’s no usage to pay."
+  }
+
+  units = Units.units(period.used)
+  "{locale.number(units)} {if units == 1 { "unit was" } else { "units were" }} used {days}."
 }
 
 // The rule for an empty room or an empty house, if one was used.
