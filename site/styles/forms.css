@@ -7,6 +7,9 @@
   .segmented button { flex: 1; }
   .pair { display: grid; grid-template-columns: repeat(2, minmax(0, 1fr)); gap: 0.9rem 0.75rem; }
   .pair :is(input, select) { width: 100%; min-width: 0; }
+  .options summary { font-size: 0.9rem; }
+  .options .stack { --gap: 0.7rem; margin-top: 0.7rem; }
+  .options label + p { margin-top: -0.4rem; }
   .cancel { margin-inline-start: auto; }
 }
 

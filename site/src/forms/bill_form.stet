@@ -1,7 +1,7 @@
 import time { Date }
 import ../rules/days { date_of }
-import ../rules/entries { Mistake, entered_name, entered_span }
-import ../rules/house { Amount, Bill, BillKind, unsaved }
+import ../rules/entries { Mistake, entered_name, entered_span, entered_standing_part }
+import ../rules/house { Amount, Bill, BillKind, Spread, unsaved }
 import ../state/editor { BillDraft }
 import ../state/selection
 import ../state/store
@@ -15,6 +15,11 @@ table explanation(kind: BillKind) -> Str {
   :usage    => "A cost that comes from being here, such as electricity. Each night is shared by those who sleep here."
 }
 
+table effect_of(spread: Spread) -> Str {
+  :by_day      => "Someone who’s home alone pays for the whole day."
+  :by_sleepers => "A night costs more when more sleep here, guests included."
+}
+
 pub view BillForm(draft: BillDraft) {
   var kind = draft.kind
   var name = draft.name
@@ -22,16 +27,25 @@ pub view BillForm(draft: BillDraft) {
   var paid_by = draft.paid_by
   var first: Date? = date_of(draft.span.first)
   var last: Date? = date_of(draft.span.last)
+  var standing_part = draft.standing_part
+  var spread = draft.spread
   var advice = ""
+  live has_options = @standing_part is not none or @spread != :by_day
+  var starts_open = @has_options
 
   fn save() {
-    bill = Bill {
+    var bill = Bill {
       id: draft.id,
       kind: @kind,
       name: entered_name(@name),
       amount: @amount else fail Mistake { advice: "Enter the amount." },
       span: entered_span(@first, @last),
       paid_by: @paid_by,
+    }
+
+    if @kind == :usage {
+      bill.standing_part = entered_standing_part(@standing_part, bill.amount)
+      bill.spread = @spread
     }
 
     if not editor.submit(:put_bill(bill)) { return }
@@ -71,5 +85,32 @@ pub view BillForm(draft: BillDraft) {
         for person in store.saved.people { <option value={person.id}>{person.name}</option> }
       </select>
     </label>
+    if @kind == :usage {
+      <details class="options" open={@starts_open}>
+        <summary>"Standing part, spread and meter readings"</summary>
+        <div class="stack">
+          <AmountField
+            label="Standing part, if any"
+            name="the standing part"
+            amount={edit @standing_part}
+            on.refuse={@advice = value}
+          />
+          <p class="muted">
+            "It’s included in the amount, and the tenants share it, home or away."
+          </p>
+          <label>
+            "How usage is spread"
+            <select value={edit @spread}>
+              for choice in Spread.all { <option value={choice.name}>{choice.title}</option> }
+            </select>
+          </label>
+          <p class="muted">{effect_of(@spread)}</p>
+        </div>
+      </details>
+    } else if @has_options {
+      <p class="alert warning">
+        "Only a usage bill has a standing part, a spread or readings. Saving this drops them."
+      </p>
+    }
   </Frame>
 }

@@ -1,5 +1,5 @@
-import test_tabs { css, open_blank_tab, role }
-import ../rules/helpers { everyone, house_with }
+import test_tabs { BrowserTab, css, open_blank_tab, role }
+import ../rules/helpers { ana, everyone, house_with, trip }
 import ../views/page_helpers { open_april, open_busy_april, totals }
 
 with test_tabs
@@ -79,4 +79,54 @@ test "a bill can be corrected, repeated for the next period, and deleted" {
   tab.click("Delete")
   tab.click("Earlier")
   expect totals(tab) == ["$190.00", "$160.00", "$130.00"]
+}
+
+const options = "Standing part, spread and meter readings"
+
+// Begins a usage bill for April.
+fn add_electricity(tab: BrowserTab, amount: Str) {
+  tab.click("Add bill")
+  tab.type("Name", "Electricity")
+  tab.type("Amount", amount)
+  tab.click(options)
+}
+
+test "a plain bill takes just a name and an amount, and its options are folded away" {
+  tab = open_april(house_with(everyone()))
+  tab.click("Add bill")
+  expect not tab.is_visible("Standing part, if any")
+  tab.type("Name", "Gas")
+  tab.type("Amount", "90")
+  tab.press("enter")
+  expect totals(tab) == ["$30.00", "$30.00", "$30.00"]
+  tab.click("Edit")
+  expect not tab.is_visible("Standing part, if any")
+  tab.click(options)
+  expect tab.is_visible("Standing part, if any")
+}
+
+test "a standing part must be an amount that's less than the bill's" {
+  tab = open_april(house_with(everyone() + [trip(ana, "04-01", "04-10")]))
+  add_electricity(tab, "120")
+  (typed, advice) = each(
+    ("120.00", "must be less than the amount"),
+    ("121", "must be less than the amount"),
+    ("$30", "Type the standing part as a number"),
+  )
+  tab.type("Standing part, if any", typed)
+  tab.click("Save")
+  expect tab.has_text(role(:alert), advice) and tab.is_disabled("Undo")
+  tab.type("Standing part, if any", "30")
+  tab.press("enter")
+  expect totals(tab) == ["$30.00", "$45.00", "$45.00"]
+}
+
+test "a bill's spread can be chosen, and is there when it's edited" {
+  tab = open_april(house_with(everyone() + [trip(ana, "04-01", "04-10")]))
+  add_electricity(tab, "80")
+  tab.type("How usage is spread", "Every sleeper’s night costs the same")
+  tab.click("Save")
+  expect totals(tab) == ["$20.00", "$30.00", "$30.00"]
+  tab.click("Edit")
+  expect tab.value("How usage is spread") == "by_sleepers"
 }

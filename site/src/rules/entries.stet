@@ -2,7 +2,7 @@
 import time { Date }
 import unicode
 import ./days { Day, Span, date_of, day_of, earliest_day }
-import ./house { landlord_name }
+import ./house { Amount, landlord_name }
 
 pub data Mistake { advice: Text }
 
@@ -32,6 +32,14 @@ fn is_same_name(a: Str, b: Str) -> Bool { unicode.name_key(a) == unicode.name_ke
 pub fn amount_advice(field: Str, mark: Str) -> Text {
   "Type {field} as a number with no currency sign, such as 120 or 12{mark}50. "
     + "It can be from 0{mark}01 to 9999999{mark}99."
+}
+
+pub fn entered_standing_part(typed: Amount?, amount: Amount) -> Amount? {
+  if typed is some(part) and part >= amount {
+    fail Mistake { advice: "The standing part must be less than the amount, which includes it." }
+  }
+
+  typed
 }
 
 pub fn entered_day(date: Date?) -> Day {

@@ -1,7 +1,7 @@
 // The form that's open, if any. Each holds the values that it starts with.
 import ../rules/changes { Change }
 import ../rules/days { Day, Span }
-import ../rules/house { Amount, Bill, BillKind, House, Id, Person, Room, Stay, unsaved }
+import ../rules/house { Amount, Bill, BillKind, House, Id, Person, Room, Spread, Stay, unsaved }
 import ./store
 
 pub type Form =
@@ -22,6 +22,8 @@ pub data BillDraft {
   amount: Amount? = none,
   span: Span,
   paid_by: Id? = none,
+  standing_part: Amount? = none,
+  spread: Spread = :by_day,
 }
 
 pub var form: Form? = none
@@ -73,8 +75,8 @@ pub fn add_bill(kind: BillKind, span: Span) {
 }
 
 pub fn edit_bill(take bill: Bill) {
-  Bill { id, kind, name, amount, span, paid_by, standing_part: _, spread: _, meter: _ } = take bill
-  open(:bill(BillDraft { id, kind, name, amount, span, paid_by }))
+  Bill { id, kind, name, amount, span, paid_by, standing_part, spread, meter: _ } = take bill
+  open(:bill(BillDraft { id, kind, name, amount, span, paid_by, standing_part, spread }))
 }
 
 pub fn repeat_bill(bill: Bill) {
