@@ -7,9 +7,18 @@
   .segmented button { flex: 1; }
   .pair { display: grid; grid-template-columns: repeat(2, minmax(0, 1fr)); gap: 0.9rem 0.75rem; }
   .pair :is(input, select) { width: 100%; min-width: 0; }
-  .options summary { font-size: 0.9rem; }
+
+  /* A bill's form can be longer than the window, and a refusal has to be seen. */
+  [role="alert"] { position: sticky; bottom: 0; box-shadow: 0 0 0 0.4rem var(--sheet); }
+
+  .options { margin-block: -0.5rem; border: 0; }
+  .options summary { font-size: 0.85rem; }
   .options .stack { --gap: 0.7rem; margin-top: 0.7rem; }
-  .options label + p { margin-top: -0.4rem; }
+  .options .stack > :is(label, .pair) + p { margin-top: -0.4rem; }
+  .dated-reading { display: grid; grid-template-columns: minmax(0, 3fr) minmax(0, 2fr) auto; align-items: end; gap: 0.4rem 0.5rem; }
+  .dated-reading input { width: 100%; min-width: 0; }
+  .dated-reading p { grid-column: 1 / -1; }
+  .add-reading { align-self: start; justify-self: start; }
   .cancel { margin-inline-start: auto; }
 }
 

@@ -1,12 +1,16 @@
 import time { Date }
-import ../rules/days { date_of }
-import ../rules/entries { Mistake, entered_name, entered_span, entered_standing_part }
+import ../rules/days { Span, date_of }
+import ../rules/entries {
+  Mistake, entered_meter, entered_name, entered_span, entered_standing_part,
+}
 import ../rules/house { Amount, Bill, BillKind, Spread, unsaved }
 import ../state/editor { BillDraft }
 import ../state/selection
 import ../state/store
 import ../state/viewport
+import ../views/wording { day_text }
 import ./frame { DeleteButton, Frame }
+import ./meter_fields { MeterFields }
 import ./number_field { AmountField }
 
 table explanation(kind: BillKind) -> Str {
@@ -29,9 +33,11 @@ pub view BillForm(draft: BillDraft) {
   var last: Date? = date_of(draft.span.last)
   var standing_part = draft.standing_part
   var spread = draft.spread
+  var meter = draft.meter
   var advice = ""
-  live has_options = @standing_part is not none or @spread != :by_day
+  live has_options = @standing_part is not none or @spread != :by_day or not @meter.is_blank()
   var starts_open = @has_options
+  live dates: Span? = some(entered_span(@first, @last)) catch _ { none }
 
   fn save() {
     var bill = Bill {
@@ -46,6 +52,7 @@ pub view BillForm(draft: BillDraft) {
     if @kind == :usage {
       bill.standing_part = entered_standing_part(@standing_part, bill.amount)
       bill.spread = @spread
+      bill.meter = entered_meter(@meter, day => day_text(day))
     }
 
     if not editor.submit(:put_bill(bill)) { return }
@@ -105,6 +112,7 @@ pub view BillForm(draft: BillDraft) {
             </select>
           </label>
           <p class="muted">{effect_of(@spread)}</p>
+          <MeterFields meter={edit @meter} span={@dates} on.refuse={@advice = value}/>
         </div>
       </details>
     } else if @has_options {

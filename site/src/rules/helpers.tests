@@ -117,7 +117,7 @@ pub fn UtilitySketch.bill(self, span: Span = april_bill(:usage, 1).span) -> Bill
   }
 }
 
-fn MeterSketch.meter(self) -> Meter {
+pub fn MeterSketch.meter(self) -> Meter {
   var dated = List<DatedReading>(), total = Int(@opening)
   for (offset, used) in @steps.sorted_by(it => it.0) {
     if dated.last()?.day == day("04-01") + offset { continue }

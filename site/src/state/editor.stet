@@ -1,6 +1,7 @@
 // The form that's open, if any. Each holds the values that it starts with.
 import ../rules/changes { Change }
 import ../rules/days { Day, Span }
+import ../rules/entries { TypedMeter }
 import ../rules/house { Amount, Bill, BillKind, House, Id, Person, Room, Spread, Stay, unsaved }
 import ./store
 
@@ -24,6 +25,7 @@ pub data BillDraft {
   paid_by: Id? = none,
   standing_part: Amount? = none,
   spread: Spread = :by_day,
+  meter: TypedMeter = TypedMeter {},
 }
 
 pub var form: Form? = none
@@ -74,13 +76,19 @@ pub fn add_bill(kind: BillKind, span: Span) {
   open(:bill(BillDraft { kind, span, name: if kind == :rent { "Rent" } else { "" } }))
 }
 
-pub fn edit_bill(take bill: Bill) {
-  Bill { id, kind, name, amount, span, paid_by, standing_part, spread, meter: _ } = take bill
-  open(:bill(BillDraft { id, kind, name, amount, span, paid_by, standing_part, spread }))
+pub fn edit_bill(bill: Bill) { open(:bill(draft_of(bill))) }
+
+// The next bill's meter opens where this one's closed.
+pub fn repeat_bill(bill: Bill) {
+  draft = draft_of(bill)
+  meter = TypedMeter { opening: draft.meter.closing }
+  open(:bill(BillDraft { ..draft, id: unsaved, span: bill.span.following(), meter }))
 }
 
-pub fn repeat_bill(bill: Bill) {
-  edit_bill(Bill { ..bill, id: unsaved, span: bill.span.following() })
+fn draft_of(take bill: Bill) -> BillDraft {
+  Bill { id, kind, name, amount, span, paid_by, standing_part, spread, meter } = take bill
+  typed = meter.map(it => TypedMeter.of_meter(it)) else TypedMeter {}
+  BillDraft { id, kind, name, amount, span, paid_by, standing_part, spread, meter: typed }
 }
 
 pub fn close() { @form = none }

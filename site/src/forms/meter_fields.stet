@@ -1,0 +1,69 @@
+// The part of a bill's form that has its meter readings.
+import icons { Icon }
+import ../rules/days { Span, day_of }
+import ../rules/entries { TypedMeter, TypedReading, reading_advice }
+import ../rules/meter { is_counted }
+
+// `span` is the bill's, while both of its dates can be read.
+pub view MeterFields(edit meter: TypedMeter, span: Span?, on.refuse: Text) {
+  fn add_reading() {
+    id = (@meter.dated.last()?.id else 0) + 1
+    @meter.dated.push(TypedReading { id })
+  }
+
+  <div class="pair">
+    <ReadingField
+      label="Opening reading"
+      number={edit @meter.opening}
+      on.refuse={on.refuse(value)}
+    />
+    <ReadingField
+      label="Closing reading"
+      number={edit @meter.closing}
+      on.refuse={on.refuse(value)}
+    />
+  </div>
+  <p class="muted">
+    "With both, you can add readings that were taken in between, as when someone left. "
+    "Each is for the morning of its day."
+  </p>
+  for i, reading in @meter.dated {
+    <div class="dated-reading">
+      <label>"Day of reading {i + 1}" <input type="date" value={edit @meter.dated[i].date}/></label>
+      <ReadingField
+        label="Reading {i + 1}"
+        number={edit @meter.dated[i].value}
+        on.refuse={on.refuse(value)}
+      />
+      <button
+        type="button"
+        class="ghost icon"
+        aria-label="Remove reading {i + 1}"
+        on.click={@meter.dated.retain(it => it.id != reading.id)}
+      >
+        <Icon name={icons.x}/>
+      </button>
+      if reading.date is some(date)
+          and day_of(date) is some(day)
+          and span is some(days)
+          and not is_counted(day, days) {
+        <p class="alert warning" role="status">
+          "This reading is kept, but isn’t counted. "
+          "To count, it must be after the bill’s first day and no later than its last."
+        </p>
+      }
+    </div>
+  }
+  <button type="button" class="small add-reading" on.click={add_reading()}>
+    <Icon name={icons.plus}/>"Add a dated reading"
+  </button>
+}
+
+// The browser's own bubble stays, since it explains an entry that could be two numbers, as 1,000
+// can.
+view ReadingField(label: Str, edit number: F64?, on.refuse: Text) {
+  <label>
+    {label}
+    <input inputmode="decimal" value={edit @number} on.invalid={on.refuse(reading_advice)}/>
+  </label>
+}
