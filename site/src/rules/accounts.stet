@@ -5,7 +5,7 @@ import ./fairness { can_split }
 import ./house { Bill, BillKind, House, Id, Stay, StayKind }
 import ./presence { has_stay, roll_call, rooms_in, stays_on }
 import ./split { Split, split }
-import ./stretches { days_of }
+import ./stretches { days_of, periods_are_the_same }
 
 part proofs/accounts
 
@@ -20,7 +20,17 @@ pub type Accounts { pub readonly house: House, pub readonly splits: List<Frozen<
 pub fn Accounts.new(house: House) -> Accounts {
   claim result.house == house
 
-  Accounts { house, splits: house.bills.map(bill => Frozen.of(split(house, bill))) }
+  var splits = List<Frozen<Split>>()
+  for done, bill in house.bills {
+    invariant splits.size == done
+    invariant every i, it in house.bills[..done] {
+      can_split(house, it) and splits[i].value == split(house, it)
+    }
+
+    splits.push(Frozen.of(split(house, bill)))
+  }
+
+  Accounts { house, splits }
 }
 
 // What the page shows while a bar is held.

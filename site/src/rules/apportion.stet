@@ -134,3 +134,76 @@ pub spec fn has_moved_from(at: Int, before: [Int], after: [Int]) -> Bool {
     if i == at { after[i] <= before[i] } else { after[i] >= before[i] }
   }
 }
+
+// The same holds if the weights have another sum, so long as nobody else's part of it falls. A
+// weight times `scale` compares with a new weight times `new_scale`.
+pub proof fn smaller_part_is_no_more(
+  total: Size,
+  weights: [Int],
+  shares: [Size],
+  scale: Int,
+  new_weights: [Int],
+  new_shares: [Size],
+  new_scale: Int,
+  at: Size,
+) {
+  require at < weights.size == new_weights.size and scale > 0 and new_scale > 0
+  require is_apportioned(shares, total, weights) and is_apportioned(new_shares, total, new_weights)
+  require weights.sum() * scale == new_weights.sum() * new_scale
+  require every i in 0..weights.size { i == at or weights[i] * scale <= new_weights[i] * new_scale }
+  claim new_shares[at] <= shares[at]
+
+  (before, after) = (scaled(weights, scale), scaled(new_weights, new_scale))
+  scale_changes_nothing(total, weights, shares, scale)
+  scale_changes_nothing(total, new_weights, new_shares, new_scale)
+  others_gains_are_a_loss(at, before, after)
+  less_weight_is_no_more(total, before, shares, after, new_shares, at)
+}
+
+// Only the ratios between the weights matter.
+pub proof fn same_parts_round_alike(
+  total: Size,
+  weights: [Int],
+  shares: [Size],
+  scale: Int,
+  new_weights: [Int],
+  new_shares: [Size],
+  new_scale: Int,
+) {
+  require weights.size == new_weights.size <= Size.max_items() and scale > 0 and new_scale > 0
+  require is_apportioned(shares, total, weights) and is_apportioned(new_shares, total, new_weights)
+  require every i in 0..weights.size { weights[i] * scale == new_weights[i] * new_scale }
+  claim new_shares == shares
+
+  prove scaled(weights, scale) == scaled(new_weights, new_scale)
+  prove weights.sum() * scale == new_weights.sum() * new_scale
+  prove every i in 0..shares.size { new_shares[i] == shares[i] } by {
+    smaller_part_is_no_more(total, weights, shares, scale, new_weights, new_shares, new_scale, i)
+    smaller_part_is_no_more(total, new_weights, new_shares, new_scale, weights, shares, scale, i)
+  }
+}
+
+pub spec fn scaled(weights: [Int], scale: Int) -> [Int] {
+  claim result.sum() == weights.sum() * scale
+
+  weights.map(it => it * scale)
+}
+
+proof fn scale_changes_nothing(total: Size, weights: [Int], shares: [Size], scale: Int) {
+  require is_apportioned(shares, total, weights) and scale > 0 and weights.size > 0
+  claim is_even_handed(shares, total, scaled(weights, scale)) and scaled(weights, scale).sum() > 0
+
+  prove -weights.sum() < shortfall(shares, total, weights, 0) < weights.sum()
+  prove every i in 0..weights.size {
+    shortfall(shares, total, scaled(weights, scale), i)
+      == shortfall(shares, total, weights, i) * scale
+  }
+}
+
+// If the sum is the same, one number loses all that the others gain.
+pub proof fn others_gains_are_a_loss(at: Size, before: [Int], after: [Int]) {
+  require at < before.size == after.size and before.sum() == after.sum()
+  require every i in 0..before.size { i == at or before[i] <= after[i] }
+  claim after[at] <= before[at]
+  claim every i in 0..before.size { i == at or before[i] == after[i] or after[at] < before[at] }
+}

@@ -6,13 +6,16 @@ import ./daily { Terms }
 import ./days { Day, Span }
 import ./due {
   crowd_in, divides_exactly, due, due_for_room, due_in, due_over, dues, head_counts, one_per_holder,
-  one_per_tenant, portion, rate_for,
+  one_per_tenant, portion, rate_for, nights_in, weight_in, weight_of_night, weight_over,
 }
 import ./fairness { can_split }
-import ./house { Bill, BillKind, EmptyRoomRule, House, Id, Person, Room, Stay, total_size, unsaved }
+import ./house {
+  Bill, BillKind, EmptyRoomRule, House, Id, Person, Room, Spread, Stay, total_size, unsaved,
+}
 import ./presence { Presence, counted_rooms, roll_call, stays_on }
-import ./split { largest_crowd, split, terms_for }
-import ./stretches { Stretch, days_of, single_days }
+import ./split { a_share_is_its_parts, largest_crowd, split, terms_for }
+import ./stretches { Stretch, days_of, periods_are_the_same }
+import ./weights { nights_by_period }
 
 part proofs/arrivals
 
@@ -37,7 +40,7 @@ pub proof fn a_newcomer_leaves_earlier_bills_alone(
   claim new_cents[count] == 0 and new_cents[count + 1] == cents[count]
 
   moving_in_only_adds(before, after, newcomer, room, span, bill.span.last)
-  newcomer_is_absent_throughout(before, after, bill.kind, bill.span)
+  newcomer_is_absent_throughout(before, after, bill)
   absence_keeps_cents(before, after, bill)
 }
 
@@ -56,6 +59,7 @@ pub proof fn a_new_room_leaves_earlier_bills_alone(
 
   days = days_of(before, bill)
   new_days = days_of(after, bill)
+  periods_are_the_same(before, bill, after, bill)
   prove every i in 0..days.size { identical(days[i], new_days[i]) } by {
     same_rooms_count(before, after, bill.kind, days[i].span.first, new_days[i].roll)
   }

@@ -2,6 +2,7 @@
 // A payer is a position in the roll, and the landlord comes after the last.
 import ./daily { Terms }
 import ./house { EmptyRoomRule, Room, Spread }
+import ./meter { Period, used_in }
 import ./presence { Presence }
 import ./stretches { Stretch }
 
@@ -39,6 +40,19 @@ pub spec fn rate_of(terms: Terms, period: Int) -> Int {
 // What the nights of one period weigh together, among these single days.
 pub spec fn nights_in(spread: Spread, days: [Stretch], period: Int) -> Int {
   days.sum(it => if it.period == period { weight_of_night(spread, it.roll) } else { 0 })
+}
+
+// The nights of each period weigh just its units' part of them all.
+pub spec fn goes_by_units(terms: Terms, days: [Stretch], periods: [Period]) -> Bool {
+  used_in(periods) > 0 and weight_over(terms, days) > 0 and every at, it in periods {
+    nights = nights_in(terms.spread, days, at)
+    nights > 0
+      and rate_of(terms, at) * nights * used_in(periods) == it.used * weight_over(terms, days)
+  }
+}
+
+pub spec fn weight_of_period(terms: Terms, stretches: [Stretch], period: Int) -> Int {
+  stretches.sum(it => if it.period == period { weight_in(terms, it) } else { 0 })
 }
 
 pub spec fn weight_of_night(spread: Spread, roll: [Presence]) -> Int {
@@ -128,4 +142,44 @@ pub proof fn groups_can_share(unit: Int, roll: [Presence]) {
 pub proof fn portion_is_within_total(total: Int, heads: [Size], payer: Int) {
   require total >= 0
   claim 0 <= portion(total, heads, payer) <= total
+}
+
+// Apart from rent, a larger unit only makes everyone's parts larger in proportion.
+pub proof fn dues_follow_the_unit(
+  terms: Terms,
+  day: Stretch,
+  other_terms: Terms,
+  other_day: Stretch,
+  payer: Int,
+) {
+  require terms.kind == other_terms.kind and terms.kind != :rent
+  require one_per_tenant(day.roll) == one_per_tenant(other_day.roll)
+  require terms.kind == :standing or day.roll == other_day.roll
+  require can_be_shared(terms.unit.value(), crowd_in(day.roll))
+  require can_be_shared(other_terms.unit.value(), crowd_in(other_day.roll))
+  claim due(terms, day.rooms, day.roll, payer) * other_terms.unit.value()
+    == due(other_terms, other_day.rooms, other_day.roll, payer) * terms.unit.value()
+
+  (unit, other_unit) = (terms.unit.value(), other_terms.unit.value())
+  groups_can_share(unit, day.roll)
+  groups_can_share(other_unit, other_day.roll)
+  heads = if terms.kind == :usage and head_counts(day.roll).sum() > 0 {
+    head_counts(day.roll)
+  } else {
+    one_per_tenant(day.roll)
+  }
+
+  prove due(terms, day.rooms, day.roll, payer) == portion(unit, heads, payer)
+  prove due(other_terms, other_day.rooms, other_day.roll, payer)
+    == portion(other_unit, heads, payer)
+  portions_follow_the_total(unit, other_unit, heads, payer)
+}
+
+proof fn portions_follow_the_total(total: Int, other: Int, heads: [Size], payer: Int) {
+  require heads.sum() == 0 or (total % heads.sum() == 0 and other % heads.sum() == 0)
+  claim portion(total, heads, payer) * other == portion(other, heads, payer) * total
+
+  if heads.sum() > 0 {
+    prove total == total / heads.sum() * heads.sum() and other == other / heads.sum() * heads.sum()
+  }
 }

@@ -42,7 +42,19 @@ pub fn Meter.periods(self, span: Span) -> List<Period> {
   claim used_in(result) == @closing.units - @opening.units
 
   var periods = List<Period>(), first = span.first, from = @opening
-  for reading in @dated.filter(it => is_counted(it.day, span)) {
+  readings = @dated.filter(it => is_counted(it.day, span))
+  prove identical(readings, counted)
+  for done, reading in readings {
+    invariant periods.size == done and used_in(periods) == from.units - @opening.units
+    invariant first == (if done == 0 { span.first } else { readings[done - 1].day })
+    invariant from == (if done == 0 { @opening } else { readings[done - 1].value })
+    invariant every i, it in periods {
+      it.span.first == (if i == 0 { span.first } else { readings[i - 1].day })
+        and it.span.last == readings[i].day - 1
+        and it.used
+          == readings[i].value.units - (if i == 0 { @opening } else { readings[i - 1].value }).units
+    }
+
     days = Span { first, last: reading.day - 1 }
     periods.push(Period { span: days, used: reading.value.units - from.units })
     first = reading.day
@@ -61,4 +73,12 @@ pub spec fn are_periods_of(periods: [Period], span: Span) -> Bool {
     and periods[0].span.first == span.first
     and periods[periods.size - 1].span.last == span.last
     and every i in 1..periods.size { periods[i].span.first == periods[i - 1].span.last + 1 }
+}
+
+// So no day is in two of them.
+pub proof fn periods_are_apart(periods: [Period], span: Span, earlier: Int, later: Int) {
+  require are_periods_of(periods, span) and 0 <= earlier <= later < periods.size
+  claim earlier == later or periods[earlier].span.last < periods[later].span.first
+
+  if earlier < later { periods_are_apart(periods, span, earlier, later - 1) }
 }

@@ -5,15 +5,17 @@ import ./exact { add_each, common_multiple, multiplied, nat, sum_of, values }
 import ./daily { Terms, charge_day, unit_for }
 import ./days { Day }
 import ./due {
-  can_be_shared, crowd_in, divides_exactly, due, due_in, due_over, dues, size_of, weight_in,
-  weight_over,
+  can_be_shared, goes_by_units, weight_of_day, crowd_in, divides_exactly, due, due_in, due_over,
+  dues, size_of, weight_in, weight_over,
 }
 import ./house { Bill, House, total_size }
 import ./meter { Period }
-import ./weights { day_weight, nights_by_period, rates_for }
+import ./weights {
+  like_days_weigh_alike, rates_go_by_units, day_weight, nights_by_period, rates_for,
+}
 import ./stretches {
-  Stretch, are_single_days, covers, days_tell, is_made_of, joined, days_of, is_in_period,
-  tells_its_days,
+  Stretch, joining_keeps_sum, are_single_days, covers, days_tell, is_made_of, joined, days_of,
+  is_in_period, tells_its_days,
 }
 
 part proofs/split
@@ -57,11 +59,16 @@ pub fn split(house: House, bill: Bill) -> Split {
   claim dues(its_terms, all_days, count).sum()
     == its_terms.unit.value() * weight_over(its_terms, all_days)
 
+  claim weight_over(its_terms, all_days) > 0
+  claim if bill.kind == :usage { goes_by_units(its_terms, all_days, bill.periods()) }
+
   // Each part's shares are what the rules give for the bill's days, rounded once.
   claim is_apportioned(result.main.cents(), bill.main_cents(), dues(its_terms, all_days, count))
   claim (result.standing is none) == (bill.standing_part is none)
   claim if result.standing is some(charge) and bill.standing_part is some(amount) {
-    is_apportioned(charge.cents(), amount.units, dues(its_terms.standing(), all_days, count))
+    owed = dues(its_terms.standing(), all_days, count)
+    owed.sum() == its_terms.unit.value() * weight_over(its_terms.standing(), all_days)
+      and is_apportioned(charge.cents(), amount.units, owed)
   }
 
   // A share is the sum of its parts, and so is each of its figures.
@@ -78,8 +85,12 @@ pub fn split(house: House, bill: Bill) -> Split {
   claim every it in result.stretches { is_in_period(it, result.periods) }
 
   // Each stretch's figures go by who was there on its own days.
-  claim every it in result.stretches { tells_its_days(it, house, bill.kind) }
+  claim every it in result.stretches {
+    tells_its_days(it, house, bill.kind) and is_made_of(it, all_days)
+  }
+
   claim is_itemized(result.main, its_terms, result.stretches)
+  claim result.main.whole.value() == its_terms.unit.value() * weight_over(its_terms, all_days)
   claim if result.standing is some(charge) {
     is_itemized(charge, its_terms.standing(), result.stretches)
   }
@@ -89,6 +100,14 @@ pub fn split(house: House, bill: Bill) -> Split {
   stretches = joined(days)
   prove every it in stretches { tells_its_days(it, house, bill.kind) } by {
     days_tell(it, days, house, bill.kind)
+  }
+
+  prove every it in stretches { is_in_period(it, bill.periods()) } by {
+    joining_keeps_periods(it, days, bill.periods())
+  }
+
+  prove if bill.kind != :usage { weight_over(terms, days) > 0 } by {
+    like_days_weigh_alike(terms, days, 1)
   }
 
   proof joining_keeps_dues(terms, days, stretches, count)
@@ -102,6 +121,7 @@ pub fn split(house: House, bill: Bill) -> Split {
     standing: none,
   }
 
+  proof like_days_weigh_alike(terms.standing(), days, 1)
   proof joining_keeps_dues(terms.standing(), days, stretches, count)
   standing = charge_over(amount.units, terms.standing(), stretches, house.people.size + 1)
   Split {
@@ -173,6 +193,11 @@ pub fn terms_for(house: House, bill: Bill, days: [Stretch]) -> Terms {
     and result.spread == bill.spread
     and result.rule == house.empty_room_rule
   claim every day in days { divides_exactly(result.unit.value(), day.rooms, day.roll) }
+  claim if bill.kind == :usage
+      and are_single_days(days)
+      and every it in days { is_in_period(it, bill.periods()) } {
+    goes_by_units(result, days, bill.periods())
+  }
 
   for_people = unit_for(largest_crowd(days))
   for_rooms = common_multiple(days.map(day => total_size(day.rooms)))
@@ -183,13 +208,25 @@ pub fn terms_for(house: House, bill: Bill, days: [Stretch]) -> Terms {
   }
 
   periods = bill.periods()
-  Terms {
+  nights = nights_by_period(bill.spread, days, periods.size)
+  scale = common_multiple(nights)
+  terms = Terms {
     kind: bill.kind,
     rule: house.empty_room_rule,
     unit: for_people.mul(for_rooms),
     spread: bill.spread,
-    rates: rates_for(periods, nights_by_period(bill.spread, days, periods.size)),
+    rates: rates_for(periods, nights, scale),
   }
+
+  prove if bill.kind == :usage
+      and are_single_days(days)
+      and every it in days { it.period < periods.size } {
+    goes_by_units(terms, days, periods)
+  } by {
+    rates_go_by_units(terms, days, periods, scale.value())
+  }
+
+  terms
 }
 
 pub fn largest_crowd(days: [Stretch]) -> Size {
@@ -206,6 +243,8 @@ pub fn largest_crowd(days: [Stretch]) -> Size {
 
 fn charge_over(amount: Size, terms: Terms, stretches: [Stretch], payer_count: Size) -> Charge {
   proved require can_charge(terms, stretches, payer_count)
+  claim dues(terms, stretches, payer_count).sum()
+    == terms.unit.value() * weight_over(terms, stretches)
   claim result.amount == amount and result.shares.size == payer_count
   claim is_apportioned(result.cents(), amount, dues(terms, stretches, payer_count))
   claim is_itemized(result, terms, stretches)
@@ -238,7 +277,13 @@ fn added_shares(shares: [Share], more: [Share]) -> List<Share> {
   claim result.sum(it => it.cents) == shares.sum(it => it.cents) + more.sum(it => it.cents)
 
   var sums = List<Share>()
-  for at, share in shares { sums.push(added_share(share, more[at])) }
+  for at, share in shares {
+    invariant sums.size == at and every i, it in sums { is_sum(it, shares[i], more[i]) }
+    invariant sums.sum(it => it.cents)
+      == shares[..at].sum(it => it.cents) + more[..at].sum(it => it.cents)
+
+    sums.push(added_share(share, more[at]))
+  }
 
   sums
 }
@@ -248,7 +293,15 @@ fn added_share(a: Share, b: Share) -> Share {
   claim is_sum(result, a, b)
 
   var by_stretch = a.by_stretch
-  for at, cents in b.by_stretch { by_stretch[at] += cents }
+  for at, cents in b.by_stretch {
+    invariant by_stretch.size == a.by_stretch.size
+      and by_stretch.sum() == a.cents + b.by_stretch[..at].sum()
+    invariant every i, it in by_stretch {
+      it == a.by_stretch[i] + if i < at { b.by_stretch[i] } else { 0 }
+    }
+
+    by_stretch[at] += cents
+  }
 
   Share { cents: a.cents + b.cents, by_stretch }
 }

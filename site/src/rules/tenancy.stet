@@ -5,8 +5,8 @@ import ./due { due, due_for_room, rate_for }
 import ./fairness { can_split }
 import ./house { Bill, House, Room }
 import ./presence { Presence, has_stay }
-import ./split { split, terms_for }
-import ./stretches { days_of, tells }
+import ./split { Charge, is_itemized, split, terms_for }
+import ./stretches { Stretch, days_of, tells }
 
 // They owe nothing for the stretch that has such a day, before rounding or after. A share is just
 // the sum of its figures.
@@ -25,8 +25,30 @@ pub proof fn only_tenants_are_charged(house: House, bill: Bill, at: Size, stretc
   days = divided.stretches[stretch]
   terms = terms_for(house, bill, days_of(house, bill))
   prove tells(days, house, bill.kind, day)
-  nothing_is_due(terms, days.rooms, days.roll, at)
-  nothing_is_due(terms.standing(), days.rooms, days.roll, at)
+  prove at < days.roll.size and not days.roll[at].is_tenant
+  prove divided.main.shares.size == house.people.size + 1
+  nothing_is_charged(divided.main, terms, divided.stretches, stretch, at)
+  if divided.standing is some(standing) {
+    prove standing.shares.size == house.people.size + 1
+    nothing_is_charged(standing, terms.standing(), divided.stretches, stretch, at)
+  }
+}
+
+proof fn nothing_is_charged(
+  charge: Charge,
+  terms: Terms,
+  stretches: [Stretch],
+  stretch: Size,
+  at: Size,
+) {
+  require is_itemized(charge, terms, stretches)
+    and stretch < stretches.size
+    and at < charge.shares.size
+  require at < stretches[stretch].roll.size and not stretches[stretch].roll[at].is_tenant
+  claim charge.parts[stretch][at].value() == 0
+  claim charge.shares[at].by_stretch[stretch] == 0
+
+  nothing_is_due(terms, stretches[stretch].rooms, stretches[stretch].roll, at)
 }
 
 proof fn nothing_is_due(terms: Terms, rooms: [Room], roll: [Presence], at: Size) {

@@ -1,12 +1,17 @@
 // What each day of usage costs against the others, by its sleepers and its period's units.
 import big { Nat }
 import ./daily { Terms }
-import ./due { nights_in, weight_of_day, weight_of_night }
-import ./exact { common_multiple, nat }
+import ./due {
+  goes_by_units, nights_in, rate_of, weight_in, weight_of_day, weight_of_night, weight_of_period,
+  weight_over,
+}
+import ./exact { nat }
 import ./house { Spread }
-import ./meter { Period }
+import ./meter { Period, used_in }
 import ./presence { Presence }
-import ./stretches { Stretch }
+import ./stretches { Stretch, are_single_days }
+
+part proofs/weights
 
 pub fn day_weight(terms: Terms, stretch: Stretch) -> Nat {
   claim result.value() == weight_of_day(terms, stretch)
@@ -31,23 +36,34 @@ pub fn nights_by_period(spread: Spread, days: [Stretch], period_count: Size) -> 
   claim every at, it in result { it == nights_in(spread, days, at) }
 
   var totals = List.filled(period_count, Size(0))
-  for day in days { totals[day.period] += night_weight(spread, day.roll) }
+  for done, day in days {
+    invariant totals.size == period_count
+    invariant every at, it in totals { it == nights_in(spread, days[..done], at) }
+
+    totals[day.period] += night_weight(spread, day.roll)
+  }
 
   totals
 }
 
 // A rate for each period's nights, such that the periods cost in proportion to what they used.
-pub fn rates_for(periods: [Period], nights: [Size]) -> List<Nat> {
+pub fn rates_for(periods: [Period], nights: [Size], scale: Nat) -> List<Nat> {
   require nights.size == periods.size
+  proved require every it in nights { it == 0 or scale.value() % it == 0 }
   claim result.size == periods.size
   claim every at, it in periods {
-    result[at].value() * nights[at] == it.used * common_multiple(nights).value()
+    nights[at] > 0 and result[at].value() * nights[at] == it.used * scale.value()
   }
 
-  scale = common_multiple(nights)
   var rates = List<Nat>()
   for at, period in periods {
+    invariant rates.size == at
+    invariant every i, rate in rates {
+      nights[i] > 0 and rate.value() * nights[i] == periods[i].used * scale.value()
+    }
+
     division = scale.div_rem(nat(nights[at])) else panic("every period has a night")
+    prove division.quotient.value() * nights[at] == scale.value()
     rates.push(division.quotient.mul(nat(period.used)))
   }
 

@@ -31,6 +31,7 @@ proof fn untouched_split_is_the_same(before: House, after: House, id: Id, span: 
 
   days = days_of(before, bill)
   new_days = days_of(after, bill)
+  periods_are_the_same(before, bill, after, bill)
   prove every i in 0..days.size { identical(days[i], new_days[i]) } by {
     untouched_roll_is_the_same(before, after, id, span, bill.kind, days[i].span.first)
   }

@@ -120,23 +120,41 @@ spec fn is_absent_throughout(days: [Stretch], new_days: [Stretch], count: Size) 
     day.roll.size == count
       and new_days[i].span == day.span
       and new_days[i].rooms == day.rooms
+      and new_days[i].period == day.period
       and has_one_more_absent(day.roll, new_days[i].roll)
   }
 }
 
-proof fn newcomer_is_absent_throughout(before: House, after: House, kind: BillKind, span: Span) {
-  require before.is_sound() and has_newcomer_after(span.last, before, after)
-  require has_same_rooms_until(span.last, before, after)
-  require single_days(before, kind, span) returns _ and single_days(after, kind, span) returns _
+proof fn newcomer_is_absent_throughout(before: House, after: House, bill: Bill) {
+  require before.is_sound() and has_newcomer_after(bill.span.last, before, after)
+  require has_same_rooms_until(bill.span.last, before, after)
+  require days_of(before, bill) returns _ and days_of(after, bill) returns _
 
-  spec (days, new_days) = (single_days(before, kind, span), single_days(after, kind, span))
+  spec (days, new_days) = (days_of(before, bill), days_of(after, bill))
   claim is_absent_throughout(days, new_days, before.people.size)
 
+  periods_are_the_same(before, bill, after, bill)
   prove every i, day in days {
     has_one_more_absent(day.roll, new_days[i].roll) and new_days[i].rooms == day.rooms
   } by {
-    newcomer_is_absent(before, after, kind, day.span.first)
-    same_rooms_count(before, after, kind, day.span.first, new_days[i].roll)
+    newcomer_is_absent(before, after, bill.kind, day.span.first)
+    same_rooms_count(before, after, bill.kind, day.span.first, new_days[i].roll)
+  }
+}
+
+proof fn absence_keeps_weight(spread: Spread, roll: [Presence], new_roll: [Presence]) {
+  require has_one_more_absent(roll, new_roll)
+  claim weight_of_night(spread, new_roll) == weight_of_night(spread, roll)
+
+  prove head_counts(new_roll) == head_counts(roll) + [Size(0)]
+}
+
+proof fn absence_keeps_weights(spread: Spread, days: [Stretch], new_days: [Stretch], count: Size) {
+  require is_absent_throughout(days, new_days, count)
+  claim every i, day in days {
+    weight_of_night(spread, new_days[i].roll) == weight_of_night(spread, day.roll)
+  } by {
+    absence_keeps_weight(spread, day.roll, new_days[i].roll)
   }
 }
 
@@ -156,6 +174,17 @@ proof fn absence_keeps_terms(
   prove identical(
     days.map(day => total_size(day.rooms)),
     new_days.map(day => total_size(day.rooms)),
+  )
+
+  count = bill.periods().size
+  absence_keeps_weights(bill.spread, days, new_days, before.people.size)
+  prove every period in 0..count {
+    nights_in(bill.spread, days, period) == nights_in(bill.spread, new_days, period)
+  }
+
+  prove identical(
+    nights_by_period(bill.spread, days, count),
+    nights_by_period(bill.spread, new_days, count),
   )
 }
 
@@ -224,6 +253,7 @@ proof fn absence_keeps_dues(
     due_in(terms, new_days[i], place) == due_in(terms, day, payer)
   } by {
     absence_keeps_due(terms, day.rooms, day.roll, new_days[i].roll, payer)
+    absence_keeps_weight(terms.spread, day.roll, new_days[i].roll)
   }
 }
 
@@ -276,12 +306,64 @@ proof fn absence_keeps_cents(before: House, after: House, bill: Bill) {
 
   terms = terms_for(before, bill, days)
   absence_keeps_terms(before, after, bill, days, new_days)
-  (owed, new_owed) = (dues(terms, days, count + 1), dues(terms, new_days, count + 2))
+  (was, now) = (split(before, bill), split(after, bill))
+  absence_keeps_charge(
+    bill.main_cents(),
+    terms,
+    days,
+    was.main.cents(),
+    new_days,
+    now.main.cents(),
+    count,
+  )
+  if was.standing is some(part)
+      and now.standing is some(new_part)
+      and bill.standing_part is some(amount) {
+    absence_keeps_charge(
+      amount.units,
+      terms.standing(),
+      days,
+      part.cents(),
+      new_days,
+      new_part.cents(),
+      count,
+    )
+  }
+
+  a_share_is_its_parts(before, bill, count)
+  a_share_is_its_parts(after, bill, count)
+  a_share_is_its_parts(after, bill, count + 1)
+}
+
+proof fn absence_keeps_charge(
+  amount: Size,
+  terms: Terms,
+  days: [Stretch],
+  cents: [Size],
+  new_days: [Stretch],
+  new_cents: [Size],
+  count: Size,
+) {
+  require is_absent_throughout(days, new_days, count)
+
+  spec (owed, new_owed) = (dues(terms, days, count + 1), dues(terms, new_days, count + 2))
+
+  require is_apportioned(cents, amount, owed) and is_apportioned(new_cents, amount, new_owed)
+  require owed.sum() == terms.unit.value() * weight_over(terms, days)
+  require new_owed.sum() == terms.unit.value() * weight_over(terms, new_days)
+
+  claim every i in 0..count { new_cents[i] == cents[i] }
+  claim new_cents[count] == 0 and new_cents[count + 1] == cents[count]
+
+  absence_keeps_weights(terms.spread, days, new_days, count)
+  prove every i, day in days { weight_in(terms, new_days[i]) == weight_in(terms, day) }
+  prove weight_over(terms, new_days) == weight_over(terms, days)
+  prove -owed.sum() < shortfall(cents, amount, owed, 0) < owed.sum()
   prove every i in 0..=count { new_owed[new_place(i, count)] == owed[i] } by {
     absence_keeps_dues(terms, days, new_days, count, i)
   }
 
-  absence_keeps_rounding(bill.amount.units, owed, cents, new_owed, new_cents, count)
+  absence_keeps_rounding(amount, owed, cents, new_owed, new_cents, count)
 }
 
 proof fn moving_in_only_adds(

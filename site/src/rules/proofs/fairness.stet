@@ -32,6 +32,26 @@ proof fn roll_is_the_same(before: House, after: House, kind: BillKind, day: Day)
   same_stays_on(before, after, :tenancy, day)
 }
 
+proof fn trips_keep_tenants(before: House, after: House, bill: Bill) {
+  require differ_only_in_trips(before, after)
+  require days_of(before, bill) returns _ and days_of(after, bill) returns _
+
+  spec (days, new_days) = (days_of(before, bill), days_of(after, bill))
+  claim have_same_tenants(days, new_days)
+
+  prove every i, day in days { one_per_tenant(day.roll) == one_per_tenant(new_days[i].roll) } by {
+    roll_keeps_tenants(before, after, bill.kind, day.span.first)
+  }
+}
+
+proof fn roll_keeps_tenants(before: House, after: House, kind: BillKind, day: Day) {
+  require differ_only_in_trips(before, after)
+  require roll_call(before, kind, day) returns _ and roll_call(after, kind, day) returns _
+  claim one_per_tenant(roll_call(before, kind, day)) == one_per_tenant(roll_call(after, kind, day))
+
+  same_stays_on(before, after, :tenancy, day)
+}
+
 proof fn roll_loses_only(at: Size, before: House, after: House, day: Day) {
   require is_away_more(at, before, after)
   require roll_call(before, :usage, day) returns _ and roll_call(after, :usage, day) returns _
@@ -48,20 +68,22 @@ spec fn has_left_some(at: Size, nights: [Stretch], new_nights: [Stretch]) -> Boo
   nights.size == new_nights.size and every i, night in nights {
     night.span.first == night.span.last
       and new_nights[i].span == night.span
+      and new_nights[i].period == night.period
       and night.rooms.is_empty()
       and new_nights[i].rooms.is_empty()
       and (night.roll == new_nights[i].roll or has_left(at, night.roll, new_nights[i].roll))
   }
 }
 
-proof fn nights_lose_only(at: Size, before: House, after: House, span: Span) {
-  require is_away_more(at, before, after)
-  require single_days(before, :usage, span) returns _ and single_days(after, :usage, span) returns _
+proof fn nights_lose_only(at: Size, before: House, after: House, bill: Bill) {
+  require bill.kind == :usage and is_away_more(at, before, after)
+  require days_of(before, bill) returns _ and days_of(after, bill) returns _
 
-  spec nights = single_days(before, :usage, span)
-  spec new_nights = single_days(after, :usage, span)
+  spec nights = days_of(before, bill)
+  spec new_nights = days_of(after, bill)
   claim has_left_some(at, nights, new_nights)
 
+  periods_are_the_same(before, bill, after, bill)
   prove every i, night in nights {
     night.roll == new_nights[i].roll or has_left(at, night.roll, new_nights[i].roll)
   } by {
@@ -84,53 +106,372 @@ proof fn terms_are_the_same(
 ) {
   require differ_only_in_trips(before, after) and has_left_some(at, nights, new_nights)
   require terms_for(before, bill, nights) returns _ and terms_for(after, bill, new_nights) returns _
-  claim identical(terms_for(before, bill, nights), terms_for(after, bill, new_nights))
+
+  spec (terms, new_terms) = (terms_for(before, bill, nights), terms_for(after, bill, new_nights))
+  claim identical(terms.unit, new_terms.unit)
+  claim if bill.spread == :by_day { identical(terms, new_terms) }
 
   prove identical(
     nights.map(day => total_size(day.rooms)),
     new_nights.map(day => total_size(day.rooms)),
   )
+  prove every i, night in nights { crowd_in(night.roll) == crowd_in(new_nights[i].roll) }
+  if bill.spread == :by_day {
+    count = bill.periods().size
+    prove every period in 0..count {
+      nights_in(:by_day, nights, period) == nights_in(:by_day, new_nights, period)
+    }
+
+    prove identical(
+      nights_by_period(:by_day, nights, count),
+      nights_by_period(:by_day, new_nights, count),
+    )
+  }
 }
 
-proof fn dues_move_from(
+// A usage bill's terms and nights, before and after one housemate goes away for some of them.
+spec fn are_comparable(
   at: Size,
   terms: Terms,
   nights: [Stretch],
+  new_terms: Terms,
   new_nights: [Stretch],
+  periods: [Period],
+) -> Bool {
+  terms.kind == :usage
+    and new_terms.kind == :usage
+    and new_terms.spread == terms.spread
+    and new_terms.unit.value() == terms.unit.value()
+    and terms.unit.value() > 0
+    and has_left_some(at, nights, new_nights)
+    and goes_by_units(terms, nights, periods)
+    and goes_by_units(new_terms, new_nights, periods)
+    and every night in nights {
+      night.period < periods.size and can_be_shared(terms.unit.value(), crowd_in(night.roll))
+    }
+}
+
+spec fn is_charged_in_full(terms: Terms, nights: [Stretch], count: Int) -> Bool {
+  dues(terms, nights, count).sum() == terms.unit.value() * weight_over(terms, nights)
+}
+
+proof fn nights_compare(at: Size, before: House, after: House, bill: Bill) {
+  require is_away_more(at, before, after) and bill.kind == :usage
+  require can_split(before, bill) and can_split(after, bill)
+
+  spec (nights, new_nights) = (days_of(before, bill), days_of(after, bill))
+  spec (terms, new_terms) = (terms_for(before, bill, nights), terms_for(after, bill, new_nights))
+  claim are_comparable(at, terms, nights, new_terms, new_nights, bill.periods())
+  claim is_charged_in_full(terms, nights, before.people.size + 1)
+  claim is_charged_in_full(new_terms, new_nights, before.people.size + 1)
+  claim if bill.spread == :by_day { identical(terms, new_terms) }
+
+  nights_lose_only(at, before, after, bill)
+  terms_are_the_same(at, before, after, bill, nights, new_nights)
+  prove can_be_shared(terms.unit.value(), crowd_in(nights[0].roll))
+  prove split(before, bill).shares.size == split(after, bill).shares.size
+}
+
+proof fn trips_only_change_the_main_part(at: Size, before: House, after: House, bill: Bill) {
+  require differ_only_in_trips(before, after) and at < before.people.size
+  require can_split(before, bill) and can_split(after, bill)
+
+  spec (was, now) = (split(before, bill), split(after, bill))
+  claim was.cents()[at] - now.cents()[at] == was.main.cents()[at] - now.main.cents()[at]
+
+  trips_leave_a_standing_part_alone(before, after, bill)
+  a_share_is_its_parts(before, bill, at)
+  a_share_is_its_parts(after, bill, at)
+}
+
+// Nobody else's exact part of the usage falls, so the traveler's rounded share can't rise.
+proof fn usage_is_no_more(at: Size, before: House, after: House, bill: Bill) {
+  require at < before.people.size and is_away_more(at, before, after) and bill.kind == :usage
+  require can_split(before, bill) and can_split(after, bill)
+  claim split(after, bill).main.cents()[at] <= split(before, bill).main.cents()[at]
+
+  count = before.people.size + 1
+  (nights, new_nights) = (days_of(before, bill), days_of(after, bill))
+  (terms, new_terms) = (terms_for(before, bill, nights), terms_for(after, bill, new_nights))
+  nights_compare(at, before, after, bill)
+  others_parts_rise(at, terms, nights, new_terms, new_nights, bill.periods(), count)
+  smaller_part_is_no_more(
+    bill.main_cents(),
+    dues(terms, nights, count),
+    split(before, bill).main.cents(),
+    weight_over(new_terms, new_nights),
+    dues(new_terms, new_nights, count),
+    split(after, bill).main.cents(),
+    weight_over(terms, nights),
+    at,
+  )
+}
+
+proof fn others_parts_rise(
+  at: Size,
+  terms: Terms,
+  nights: [Stretch],
+  new_terms: Terms,
+  new_nights: [Stretch],
+  periods: [Period],
   count: Int,
 ) {
-  require terms.kind == :usage and has_left_some(at, nights, new_nights)
-  require every night in nights { can_be_shared(terms.unit.value(), crowd_in(night.roll)) }
-  claim has_moved_from(at, dues(terms, nights, count), dues(terms, new_nights, count))
+  require are_comparable(at, terms, nights, new_terms, new_nights, periods) and count > 0
+  require is_charged_in_full(terms, nights, count)
+    and is_charged_in_full(new_terms, new_nights, count)
 
-  prove every payer in 0..count {
-    moves_from(at, payer, due_over(terms, nights, payer), due_over(terms, new_nights, payer))
+  spec (owed, new_owed) = (dues(terms, nights, count), dues(new_terms, new_nights, count))
+  spec (weight, new_weight) = (weight_over(terms, nights), weight_over(new_terms, new_nights))
+  claim owed.sum() * new_weight == new_owed.sum() * weight
+  claim every i in 0..count { i == at or owed[i] * new_weight <= new_owed[i] * weight }
+
+  prove every i in 0..count {
+    if i != at { owed[i] * new_weight <= new_owed[i] * weight }
   } by {
-    nights_move_from(at, terms, nights, new_nights, payer)
+    part_rises(at, terms, nights, new_terms, new_nights, periods, i)
+  }
+}
+
+// How much more of the bill a payer owes for this night, times the weights of both.
+spec fn rise(
+  terms: Terms,
+  nights: [Stretch],
+  new_terms: Terms,
+  new_nights: [Stretch],
+  payer: Int,
+  i: Int,
+) -> Int {
+  opaque
+  if nights.get(i) is some(night) and new_nights.get(i) is some(new_night) {
+    due_in(new_terms, new_night, payer) * weight_over(terms, nights)
+      - due_in(terms, night, payer) * weight_over(new_terms, new_nights)
+  } else {
+    0
+  }
+}
+
+proof fn part_rises(
+  at: Size,
+  terms: Terms,
+  nights: [Stretch],
+  new_terms: Terms,
+  new_nights: [Stretch],
+  periods: [Period],
+  payer: Int,
+) {
+  require are_comparable(at, terms, nights, new_terms, new_nights, periods) and payer != at
+
+  spec total = due_over(new_terms, new_nights, payer) * weight_over(terms, nights)
+    - due_over(terms, nights, payer) * weight_over(new_terms, new_nights)
+  claim total >= 0
+  claim every i in 0..nights.size {
+    total >= rise(terms, nights, new_terms, new_nights, payer, i)
+  }
+
+  prove every i in 0..nights.size { rise(terms, nights, new_terms, new_nights, payer, i) >= 0 } by {
+    night_rises(at, terms, nights, new_terms, new_nights, periods, payer, i)
+  }
+
+  rises_add_up(terms, nights, new_terms, new_nights, payer, nights.size)
+}
+
+proof fn rises_add_up(
+  terms: Terms,
+  nights: [Stretch],
+  new_terms: Terms,
+  new_nights: [Stretch],
+  payer: Int,
+  count: Size,
+) {
+  require count <= nights.size == new_nights.size
+  require every i in 0..nights.size { rise(terms, nights, new_terms, new_nights, payer, i) >= 0 }
+
+  spec total = due_over(new_terms, new_nights[..count], payer) * weight_over(terms, nights)
+    - due_over(terms, nights[..count], payer) * weight_over(new_terms, new_nights)
+  claim total >= 0 and every i in 0..count {
+    total >= rise(terms, nights, new_terms, new_nights, payer, i)
+  }
+
+  if count > 0 {
+    last = count - 1
+    rises_add_up(terms, nights, new_terms, new_nights, payer, last)
+    prove due_over(terms, nights[..count], payer)
+      == due_over(terms, nights[..last], payer) + due_in(terms, nights[last], payer)
+    prove due_over(new_terms, new_nights[..count], payer)
+      == due_over(new_terms, new_nights[..last], payer) + due_in(new_terms, new_nights[last], payer)
+    prove total
+      == due_over(new_terms, new_nights[..last], payer) * weight_over(terms, nights)
+        - due_over(terms, nights[..last], payer) * weight_over(new_terms, new_nights)
+        + rise(terms, nights, new_terms, new_nights, payer, last)
+  }
+}
+
+// What a payer owes for a night, before its period's rate is applied.
+spec fn weighed_due(terms: Terms, roll: [Presence], payer: Int) -> Int {
+  due(terms, [], roll, payer) * weight_of_night(terms.spread, roll)
+}
+
+// Someone else owes more for a night if they had less of it before, or if its period's nights now
+// weigh less in all, since then each of them costs more.
+proof fn night_rises(
+  at: Size,
+  terms: Terms,
+  nights: [Stretch],
+  new_terms: Terms,
+  new_nights: [Stretch],
+  periods: [Period],
+  payer: Int,
+  i: Size,
+) {
+  require are_comparable(at, terms, nights, new_terms, new_nights, periods)
+    and payer != at
+    and i < nights.size
+
+  spec (roll, new_roll, period) = (nights[i].roll, new_nights[i].roll, nights[i].period)
+  spec (owed, new_owed) = (weighed_due(terms, roll, payer), weighed_due(terms, new_roll, payer))
+  spec is_lighter = weight_of_night(terms.spread, new_roll) < weight_of_night(terms.spread, roll)
+  claim rise(terms, nights, new_terms, new_nights, payer, i) >= 0
+  claim if periods[period].used > 0 and new_owed > 0 and (new_owed > owed or is_lighter) {
+    rise(terms, nights, new_terms, new_nights, payer, i) > 0
+  }
+
+  nights_weigh_less(at, terms.spread, nights, new_nights, period, i)
+  weighed_due_rises(at, terms, roll, new_roll, payer)
+  due_is_weighed(terms, terms, nights[i], payer)
+  due_is_weighed(terms, new_terms, new_nights[i], payer)
+  (weight, new_weight) = (weight_over(terms, nights), weight_over(new_terms, new_nights))
+  prove rise(terms, nights, new_terms, new_nights, payer, i)
+    == new_owed * rate_of(new_terms, period) * weight - owed * rate_of(terms, period) * new_weight
+  lighter_nights_cost_more(
+    rate_of(terms, period),
+    nights_in(terms.spread, nights, period),
+    weight,
+    rate_of(new_terms, period),
+    nights_in(terms.spread, new_nights, period),
+    new_weight,
+    periods[period].used,
+    used_in(periods),
+  )
+  product_rises(
+    owed,
+    rate_of(terms, period) * new_weight,
+    new_owed,
+    rate_of(new_terms, period) * weight,
+  )
+}
+
+proof fn due_is_weighed(terms: Terms, own_terms: Terms, night: Stretch, payer: Int) {
+  require terms.kind == :usage and own_terms.kind == :usage and own_terms.spread == terms.spread
+  require own_terms.unit.value() == terms.unit.value() and night.span.first == night.span.last
+  claim due_in(own_terms, night, payer)
+    == weighed_due(terms, night.roll, payer) * rate_of(own_terms, night.period)
+
+  prove due(own_terms, night.rooms, night.roll, payer) == due(terms, [], night.roll, payer)
+}
+
+// A period's rate over the bill's weight is its part of the units, over its nights.
+proof fn lighter_nights_cost_more(
+  rate: Int,
+  nights: Int,
+  weight: Int,
+  new_rate: Int,
+  new_nights: Int,
+  new_weight: Int,
+  used: Int,
+  all: Int,
+) {
+  require 0 < new_nights <= nights and used >= 0 and all > 0
+  require weight > 0 and new_weight > 0 and rate >= 0 and new_rate >= 0
+  require rate * nights * all == used * weight and new_rate * new_nights * all == used * new_weight
+
+  spec (cost, new_cost) = (rate * new_weight, new_rate * weight)
+  claim 0 <= cost <= new_cost
+  claim if used > 0 { cost > 0 and (new_nights == nights or new_cost > cost) }
+
+  prove cost * nights * all == new_cost * new_nights * all
+  prove cost * nights == new_cost * new_nights
+  prove if used > 0 { rate > 0 and cost > 0 }
+}
+
+proof fn product_rises(a: Int, b: Int, new_a: Int, new_b: Int) {
+  require 0 <= a <= new_a and 0 <= b <= new_b
+  claim a * b <= new_a * new_b
+  claim if new_a > 0 and b > 0 and (a < new_a or b < new_b) { a * b < new_a * new_b }
+}
+
+proof fn night_weighs_less(at: Size, spread: Spread, roll: [Presence], new_roll: [Presence]) {
+  require roll == new_roll or has_left(at, roll, new_roll)
+  claim weight_of_night(spread, new_roll) <= weight_of_night(spread, roll)
+
+  if roll != new_roll {
+    one_fewer_in_all(at, head_counts(roll), head_counts(new_roll))
+  }
+}
+
+// A period's nights are lighter in all by at least as much as any one of them.
+proof fn nights_weigh_less(
+  at: Size,
+  spread: Spread,
+  nights: [Stretch],
+  new_nights: [Stretch],
+  period: Int,
+  i: Int,
+) {
+  require has_left_some(at, nights, new_nights)
+  claim nights_in(spread, new_nights, period) <= nights_in(spread, nights, period)
+  claim if 0 <= i < nights.size
+      and nights[i].period == period
+      and weight_of_night(spread, new_nights[i].roll) < weight_of_night(spread, nights[i].roll) {
+    nights_in(spread, new_nights, period) < nights_in(spread, nights, period)
+  }
+
+  if not nights.is_empty() {
+    nights_weigh_less(at, spread, nights[1..], new_nights[1..], period, i - 1)
+    night_weighs_less(at, spread, nights[0].roll, new_nights[0].roll)
+  }
+}
+
+// By sleepers, a night that has any costs each of them one unit.
+proof fn sleepers_owe_a_unit_each(terms: Terms, roll: [Presence], payer: Int) {
+  require terms.kind == :usage and terms.spread == :by_sleepers and head_counts(roll).sum() > 0
+  require can_be_shared(terms.unit.value(), crowd_in(roll))
+  claim weighed_due(terms, roll, payer)
+    == terms.unit.value() * (head_counts(roll).get(payer) else 0)
+
+  (unit, heads) = (terms.unit.value(), head_counts(roll))
+  groups_can_share(unit, roll)
+  prove due(terms, [], roll, payer) == portion(unit, heads, payer)
+  prove unit / heads.sum() * heads.sum() == unit
+}
+
+proof fn weighed_due_rises(
+  at: Size,
+  terms: Terms,
+  roll: [Presence],
+  new_roll: [Presence],
+  payer: Int,
+) {
+  require terms.kind == :usage and payer != at and can_be_shared(terms.unit.value(), crowd_in(roll))
+  require roll == new_roll or has_left(at, roll, new_roll)
+  claim 0 <= weighed_due(terms, roll, payer) <= weighed_due(terms, new_roll, payer)
+
+  unit = terms.unit.value()
+  portion_is_within_total(unit, head_counts(roll), payer)
+  portion_is_within_total(unit, one_per_tenant(roll), payer)
+  prove due(terms, [], roll, payer) >= 0
+  if roll != new_roll {
+    night_moves_from(at, terms, roll, new_roll, payer)
+    one_fewer_in_all(at, head_counts(roll), head_counts(new_roll))
+    if terms.spread == :by_sleepers and head_counts(new_roll).sum() > 0 {
+      crowd_is_the_same(at, roll, new_roll)
+      sleepers_owe_a_unit_each(terms, roll, payer)
+      sleepers_owe_a_unit_each(terms, new_roll, payer)
+    }
   }
 }
 
 spec fn moves_from(at: Size, payer: Int, before: Int, after: Int) -> Bool {
   if payer == at { after <= before } else { after >= before }
-}
-
-proof fn nights_move_from(
-  at: Size,
-  terms: Terms,
-  nights: [Stretch],
-  new_nights: [Stretch],
-  payer: Int,
-) {
-  require terms.kind == :usage and has_left_some(at, nights, new_nights)
-  require every night in nights { can_be_shared(terms.unit.value(), crowd_in(night.roll)) }
-  claim moves_from(at, payer, due_over(terms, nights, payer), due_over(terms, new_nights, payer))
-
-  if not nights.is_empty() {
-    nights_move_from(at, terms, nights[1..], new_nights[1..], payer)
-    if nights[0].roll != new_nights[0].roll {
-      night_moves_from(at, terms, nights[0].roll, new_nights[0].roll, payer)
-    }
-  }
 }
 
 proof fn night_moves_from(

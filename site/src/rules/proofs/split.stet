@@ -63,49 +63,50 @@ proof fn joining_keeps_dues(terms: Terms, days: [Stretch], stretches: [Stretch],
   require every it in stretches { is_made_of(it, days) }
   claim can_charge(terms, stretches, payer_count)
   claim dues(terms, stretches, payer_count) == dues(terms, days, payer_count)
+  claim weight_over(terms, stretches) == weight_over(terms, days)
 
   prove every it in stretches { it.roll == days[it.span.first - days[0].span.first].roll }
   prove every payer in 0..payer_count {
     due_over(terms, stretches, payer) == due_over(terms, days, payer)
   } by {
-    first_days_add_up(terms, days, stretches, days.size, payer)
-  }
-}
-
-// If the stretches cover this many of the days, as much is owed for them as for those days.
-proof fn first_days_add_up(
-  terms: Terms,
-  days: [Stretch],
-  stretches: [Stretch],
-  count: Int,
-  payer: Int,
-) {
-  require are_single_days(days) and 0 < count <= days.size
-  require covers(stretches, days[0].span.first, days[count - 1].span.last)
-  require every it in stretches { is_made_of(it, days) }
-  claim due_over(terms, stretches, payer) == due_over(terms, days[..count], payer)
-
-  last = stretches[stretches.size - 1]
-  start = last.span.first - days[0].span.first
-  if stretches.size > 1 {
-    first_days_add_up(terms, days, stretches[..stretches.size - 1], start, payer)
+    joining_keeps_sum(
+      days,
+      stretches,
+      days.size,
+      it => due(terms, it.rooms, it.roll, payer) * weight_of_day(terms, it),
+      it => due_in(terms, it, payer),
+    )
   }
 
-  like_days_add_up(terms, days, start, count, due(terms, last.rooms, last.roll, payer), payer)
+  joining_keeps_sum(
+    days,
+    stretches,
+    days.size,
+    it => weight_of_day(terms, it),
+    it => weight_in(terms, it),
+  )
 }
 
-proof fn like_days_add_up(
-  terms: Terms,
-  days: [Stretch],
-  from: Int,
-  to: Int,
-  daily: Int,
-  payer: Int,
-) {
-  require 0 <= from <= to <= days.size
-  require every i in from..to { due_in(terms, days[i], payer) == daily }
-  claim due_over(terms, days[..to], payer)
-    == due_over(terms, days[..from], payer) + daily * (to - from)
+proof fn joining_keeps_periods(stretch: Stretch, days: [Stretch], periods: [Period]) {
+  require are_single_days(days) and is_made_of(stretch, days)
+  require every it in days { is_in_period(it, periods) }
+  claim is_in_period(stretch, periods)
 
-  if from < to { like_days_add_up(terms, days, from, to - 1, daily, payer) }
+  prove days[stretch.span.first - days[0].span.first].period == stretch.period
+  prove days[stretch.span.last - days[0].span.first].period == stretch.period
+}
+
+pub proof fn a_share_is_its_parts(house: House, bill: Bill, at: Size) {
+  require split(house, bill) returns _
+    and days_of(house, bill) returns _
+    and at <= house.people.size
+
+  spec divided = split(house, bill)
+  claim divided.cents().size == divided.main.cents().size == house.people.size + 1
+  claim if divided.standing is some(standing) {
+    standing.cents().size == house.people.size + 1
+      and divided.cents()[at] == divided.main.cents()[at] + standing.cents()[at]
+  } else {
+    divided.cents()[at] == divided.main.cents()[at]
+  }
 }
