@@ -23,9 +23,6 @@ pub fn Accounts.new(house: House) -> Accounts {
   var splits = List<Frozen<Split>>()
   for done, bill in house.bills {
     invariant splits.size == done
-    invariant every i, it in house.bills[..done] {
-      can_split(house, it) and splits[i].value == split(house, it)
-    }
 
     splits.push(Frozen.of(split(house, bill)))
   }

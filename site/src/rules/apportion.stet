@@ -154,7 +154,11 @@ pub proof fn smaller_part_is_no_more(
   claim new_shares[at] <= shares[at]
 
   (before, after) = (scaled(weights, scale), scaled(new_weights, new_scale))
+
+  // Scaled to the same sum, the old weights still round to the same shares.
   scale_changes_nothing(total, weights, shares, scale)
+
+  // And likewise the new ones.
   scale_changes_nothing(total, new_weights, new_shares, new_scale)
   others_gains_are_a_loss(at, before, after)
   less_weight_is_no_more(total, before, shares, after, new_shares, at)
@@ -176,7 +180,6 @@ pub proof fn same_parts_round_alike(
   claim new_shares == shares
 
   prove scaled(weights, scale) == scaled(new_weights, new_scale)
-  prove weights.sum() * scale == new_weights.sum() * new_scale
   prove every i in 0..shares.size { new_shares[i] == shares[i] } by {
     smaller_part_is_no_more(total, weights, shares, scale, new_weights, new_shares, new_scale, i)
     smaller_part_is_no_more(total, new_weights, new_shares, new_scale, weights, shares, scale, i)
@@ -193,7 +196,6 @@ proof fn scale_changes_nothing(total: Size, weights: [Int], shares: [Size], scal
   require is_apportioned(shares, total, weights) and scale > 0 and weights.size > 0
   claim is_even_handed(shares, total, scaled(weights, scale)) and scaled(weights, scale).sum() > 0
 
-  prove -weights.sum() < shortfall(shares, total, weights, 0) < weights.sum()
   prove every i in 0..weights.size {
     shortfall(shares, total, scaled(weights, scale), i)
       == shortfall(shares, total, weights, i) * scale

@@ -169,17 +169,10 @@ pub proof fn dues_follow_the_unit(
     one_per_tenant(day.roll)
   }
 
-  prove due(terms, day.rooms, day.roll, payer) == portion(unit, heads, payer)
-  prove due(other_terms, other_day.rooms, other_day.roll, payer)
-    == portion(other_unit, heads, payer)
   portions_follow_the_total(unit, other_unit, heads, payer)
 }
 
 proof fn portions_follow_the_total(total: Int, other: Int, heads: [Size], payer: Int) {
   require heads.sum() == 0 or (total % heads.sum() == 0 and other % heads.sum() == 0)
   claim portion(total, heads, payer) * other == portion(other, heads, payer) * total
-
-  if heads.sum() > 0 {
-    prove total == total / heads.sum() * heads.sum() and other == other / heads.sum() * heads.sum()
-  }
 }

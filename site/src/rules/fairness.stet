@@ -39,7 +39,6 @@ pub proof fn trips_only_change_usage(before: House, after: House, bill: Bill) {
 
   days = days_of(before, bill)
   new_days = days_of(after, bill)
-  periods_are_the_same(before, bill, after, bill)
   prove every i in 0..days.size { identical(days[i], new_days[i]) } by {
     roll_is_the_same(before, after, bill.kind, days[i].span.first)
   }

@@ -43,17 +43,9 @@ pub fn Meter.periods(self, span: Span) -> List<Period> {
 
   var periods = List<Period>(), first = span.first, from = @opening
   readings = @dated.filter(it => is_counted(it.day, span))
-  prove identical(readings, counted)
   for done, reading in readings {
     invariant periods.size == done and used_in(periods) == from.units - @opening.units
-    invariant first == (if done == 0 { span.first } else { readings[done - 1].day })
     invariant from == (if done == 0 { @opening } else { readings[done - 1].value })
-    invariant every i, it in periods {
-      it.span.first == (if i == 0 { span.first } else { readings[i - 1].day })
-        and it.span.last == readings[i].day - 1
-        and it.used
-          == readings[i].value.units - (if i == 0 { @opening } else { readings[i - 1].value }).units
-    }
 
     days = Span { first, last: reading.day - 1 }
     periods.push(Period { span: days, used: reading.value.units - from.units })

@@ -59,6 +59,7 @@ pub fn split(house: House, bill: Bill) -> Split {
   claim dues(its_terms, all_days, count).sum()
     == its_terms.unit.value() * weight_over(its_terms, all_days)
 
+  // Usage is weighed so that each period costs its units' part.
   claim weight_over(its_terms, all_days) > 0
   claim if bill.kind == :usage { goes_by_units(its_terms, all_days, bill.periods()) }
 
@@ -106,9 +107,7 @@ pub fn split(house: House, bill: Bill) -> Split {
     joining_keeps_periods(it, days, bill.periods())
   }
 
-  prove if bill.kind != :usage { weight_over(terms, days) > 0 } by {
-    like_days_weigh_alike(terms, days, 1)
-  }
+  prove if bill.kind != :usage { weight_over(terms, days) > 0 }
 
   proof joining_keeps_dues(terms, days, stretches, count)
   main = charge_over(bill.main_cents(), terms, stretches, house.people.size + 1)
@@ -121,7 +120,6 @@ pub fn split(house: House, bill: Bill) -> Split {
     standing: none,
   }
 
-  proof like_days_weigh_alike(terms.standing(), days, 1)
   proof joining_keeps_dues(terms.standing(), days, stretches, count)
   standing = charge_over(amount.units, terms.standing(), stretches, house.people.size + 1)
   Split {
@@ -277,13 +275,7 @@ fn added_shares(shares: [Share], more: [Share]) -> List<Share> {
   claim result.sum(it => it.cents) == shares.sum(it => it.cents) + more.sum(it => it.cents)
 
   var sums = List<Share>()
-  for at, share in shares {
-    invariant sums.size == at and every i, it in sums { is_sum(it, shares[i], more[i]) }
-    invariant sums.sum(it => it.cents)
-      == shares[..at].sum(it => it.cents) + more[..at].sum(it => it.cents)
-
-    sums.push(added_share(share, more[at]))
-  }
+  for at, share in shares { sums.push(added_share(share, more[at])) }
 
   sums
 }
@@ -293,15 +285,7 @@ fn added_share(a: Share, b: Share) -> Share {
   claim is_sum(result, a, b)
 
   var by_stretch = a.by_stretch
-  for at, cents in b.by_stretch {
-    invariant by_stretch.size == a.by_stretch.size
-      and by_stretch.sum() == a.cents + b.by_stretch[..at].sum()
-    invariant every i, it in by_stretch {
-      it == a.by_stretch[i] + if i < at { b.by_stretch[i] } else { 0 }
-    }
-
-    by_stretch[at] += cents
-  }
+  for at, cents in b.by_stretch { by_stretch[at] += cents }
 
   Share { cents: a.cents + b.cents, by_stretch }
 }

@@ -36,7 +36,6 @@ pub fn days_of(house: House, bill: Bill) -> List<Stretch> {
   periods = bill.periods()
   var days = single_days(house, bill.kind, bill.span), period: Size = 0
   for at, edit day in days {
-    invariant period < periods.size
     invariant periods[period].span.first <= bill.span.first + at <= periods[period].span.last + 1
 
     if day.span.first > periods[period].span.last { period += 1 }
@@ -61,7 +60,6 @@ pub proof fn periods_are_the_same(house: House, bill: Bill, other: House, other_
   spec (days, other_days) = (days_of(house, bill), days_of(other, other_bill))
   claim every i in 0..days.size { days[i].period == other_days[i].period }
 
-  prove identical(bill.periods(), other_bill.periods())
   prove every i in 0..days.size { days[i].period == other_days[i].period } by {
     (a, b) = (days[i].period, other_days[i].period)
     periods_are_apart(bill.periods(), bill.span, min(a, b), max(a, b))

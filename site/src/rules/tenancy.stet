@@ -26,10 +26,8 @@ pub proof fn only_tenants_are_charged(house: House, bill: Bill, at: Size, stretc
   terms = terms_for(house, bill, days_of(house, bill))
   prove tells(days, house, bill.kind, day)
   prove at < days.roll.size and not days.roll[at].is_tenant
-  prove divided.main.shares.size == house.people.size + 1
   nothing_is_charged(divided.main, terms, divided.stretches, stretch, at)
   if divided.standing is some(standing) {
-    prove standing.shares.size == house.people.size + 1
     nothing_is_charged(standing, terms.standing(), divided.stretches, stretch, at)
   }
 }

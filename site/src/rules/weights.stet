@@ -36,12 +36,7 @@ pub fn nights_by_period(spread: Spread, days: [Stretch], period_count: Size) -> 
   claim every at, it in result { it == nights_in(spread, days, at) }
 
   var totals = List.filled(period_count, Size(0))
-  for done, day in days {
-    invariant totals.size == period_count
-    invariant every at, it in totals { it == nights_in(spread, days[..done], at) }
-
-    totals[day.period] += night_weight(spread, day.roll)
-  }
+  for day in days { totals[day.period] += night_weight(spread, day.roll) }
 
   totals
 }
@@ -58,9 +53,6 @@ pub fn rates_for(periods: [Period], nights: [Size], scale: Nat) -> List<Nat> {
   var rates = List<Nat>()
   for at, period in periods {
     invariant rates.size == at
-    invariant every i, rate in rates {
-      nights[i] > 0 and rate.value() * nights[i] == periods[i].used * scale.value()
-    }
 
     division = scale.div_rem(nat(nights[at])) else panic("every period has a night")
     prove division.quotient.value() * nights[at] == scale.value()

@@ -142,19 +142,10 @@ proof fn newcomer_is_absent_throughout(before: House, after: House, bill: Bill) 
   }
 }
 
-proof fn absence_keeps_weight(spread: Spread, roll: [Presence], new_roll: [Presence]) {
-  require has_one_more_absent(roll, new_roll)
-  claim weight_of_night(spread, new_roll) == weight_of_night(spread, roll)
-
-  prove head_counts(new_roll) == head_counts(roll) + [Size(0)]
-}
-
 proof fn absence_keeps_weights(spread: Spread, days: [Stretch], new_days: [Stretch], count: Size) {
   require is_absent_throughout(days, new_days, count)
   claim every i, day in days {
     weight_of_night(spread, new_days[i].roll) == weight_of_night(spread, day.roll)
-  } by {
-    absence_keeps_weight(spread, day.roll, new_days[i].roll)
   }
 }
 
@@ -227,8 +218,7 @@ proof fn absence_keeps_due(
   spec place = new_place(payer, roll.size)
   claim due(terms, rooms, new_roll, place) == due(terms, rooms, roll, payer)
 
-  (unit, rate) = (terms.unit.value(), rate_for(terms.unit.value(), rooms))
-  absence_keeps_portion(unit, one_per_tenant(roll), one_per_tenant(new_roll), payer)
+  rate = rate_for(terms.unit.value(), rooms)
   prove every room in rooms {
     due_for_room(terms.rule, rate, room, new_roll, place)
       == due_for_room(terms.rule, rate, room, roll, payer)
@@ -253,7 +243,6 @@ proof fn absence_keeps_dues(
     due_in(terms, new_days[i], place) == due_in(terms, day, payer)
   } by {
     absence_keeps_due(terms, day.rooms, day.roll, new_days[i].roll, payer)
-    absence_keeps_weight(terms.spread, day.roll, new_days[i].roll)
   }
 }
 
@@ -355,10 +344,7 @@ proof fn absence_keeps_charge(
   claim every i in 0..count { new_cents[i] == cents[i] }
   claim new_cents[count] == 0 and new_cents[count + 1] == cents[count]
 
-  absence_keeps_weights(terms.spread, days, new_days, count)
   prove every i, day in days { weight_in(terms, new_days[i]) == weight_in(terms, day) }
-  prove weight_over(terms, new_days) == weight_over(terms, days)
-  prove -owed.sum() < shortfall(cents, amount, owed, 0) < owed.sum()
   prove every i in 0..=count { new_owed[new_place(i, count)] == owed[i] } by {
     absence_keeps_dues(terms, days, new_days, count, i)
   }

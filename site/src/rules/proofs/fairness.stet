@@ -295,10 +295,6 @@ proof fn rises_add_up(
   if count > 0 {
     last = count - 1
     rises_add_up(terms, nights, new_terms, new_nights, payer, last)
-    prove due_over(terms, nights[..count], payer)
-      == due_over(terms, nights[..last], payer) + due_in(terms, nights[last], payer)
-    prove due_over(new_terms, new_nights[..count], payer)
-      == due_over(new_terms, new_nights[..last], payer) + due_in(new_terms, new_nights[last], payer)
     prove total
       == due_over(new_terms, new_nights[..last], payer) * weight_over(terms, nights)
         - due_over(terms, nights[..last], payer) * weight_over(new_terms, new_nights)
@@ -352,12 +348,6 @@ proof fn night_rises(
     periods[period].used,
     used_in(periods),
   )
-  product_rises(
-    owed,
-    rate_of(terms, period) * new_weight,
-    new_owed,
-    rate_of(new_terms, period) * weight,
-  )
 }
 
 proof fn due_is_weighed(terms: Terms, own_terms: Terms, night: Stretch, payer: Int) {
@@ -365,8 +355,6 @@ proof fn due_is_weighed(terms: Terms, own_terms: Terms, night: Stretch, payer: I
   require own_terms.unit.value() == terms.unit.value() and night.span.first == night.span.last
   claim due_in(own_terms, night, payer)
     == weighed_due(terms, night.roll, payer) * rate_of(own_terms, night.period)
-
-  prove due(own_terms, night.rooms, night.roll, payer) == due(terms, [], night.roll, payer)
 }
 
 // A period's rate over the bill's weight is its part of the units, over its nights.
@@ -389,23 +377,11 @@ proof fn lighter_nights_cost_more(
   claim if used > 0 { cost > 0 and (new_nights == nights or new_cost > cost) }
 
   prove cost * nights * all == new_cost * new_nights * all
-  prove cost * nights == new_cost * new_nights
-  prove if used > 0 { rate > 0 and cost > 0 }
-}
-
-proof fn product_rises(a: Int, b: Int, new_a: Int, new_b: Int) {
-  require 0 <= a <= new_a and 0 <= b <= new_b
-  claim a * b <= new_a * new_b
-  claim if new_a > 0 and b > 0 and (a < new_a or b < new_b) { a * b < new_a * new_b }
 }
 
 proof fn night_weighs_less(at: Size, spread: Spread, roll: [Presence], new_roll: [Presence]) {
   require roll == new_roll or has_left(at, roll, new_roll)
   claim weight_of_night(spread, new_roll) <= weight_of_night(spread, roll)
-
-  if roll != new_roll {
-    one_fewer_in_all(at, head_counts(roll), head_counts(new_roll))
-  }
 }
 
 // A period's nights are lighter in all by at least as much as any one of them.
@@ -438,10 +414,7 @@ proof fn sleepers_owe_a_unit_each(terms: Terms, roll: [Presence], payer: Int) {
   claim weighed_due(terms, roll, payer)
     == terms.unit.value() * (head_counts(roll).get(payer) else 0)
 
-  (unit, heads) = (terms.unit.value(), head_counts(roll))
-  groups_can_share(unit, roll)
-  prove due(terms, [], roll, payer) == portion(unit, heads, payer)
-  prove unit / heads.sum() * heads.sum() == unit
+  groups_can_share(terms.unit.value(), roll)
 }
 
 proof fn weighed_due_rises(
@@ -455,16 +428,14 @@ proof fn weighed_due_rises(
   require roll == new_roll or has_left(at, roll, new_roll)
   claim 0 <= weighed_due(terms, roll, payer) <= weighed_due(terms, new_roll, payer)
 
-  unit = terms.unit.value()
-  portion_is_within_total(unit, head_counts(roll), payer)
-  portion_is_within_total(unit, one_per_tenant(roll), payer)
-  prove due(terms, [], roll, payer) >= 0
   if roll != new_roll {
     night_moves_from(at, terms, roll, new_roll, payer)
     one_fewer_in_all(at, head_counts(roll), head_counts(new_roll))
     if terms.spread == :by_sleepers and head_counts(new_roll).sum() > 0 {
       crowd_is_the_same(at, roll, new_roll)
       sleepers_owe_a_unit_each(terms, roll, payer)
+
+      // The others still have as many sleepers, so they owe just what they did.
       sleepers_owe_a_unit_each(terms, new_roll, payer)
     }
   }

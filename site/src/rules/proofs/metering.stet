@@ -151,8 +151,6 @@ proof fn rates_are_in_proportion(
   require nights > 0 and all > 0
   require rate * nights * all == used * weight and other_rate * nights * all == used * other_weight
   claim rate * other_weight == other_rate * weight
-
-  prove rate * other_weight * (nights * all) == other_rate * weight * (nights * all)
 }
 
 proof fn first_days_owe_alike(
@@ -189,19 +187,10 @@ proof fn first_days_owe_alike(
       payer,
       count - 1,
     )
-    one_more_day(terms, days, period, payer, count - 1)
-    one_more_day(other_terms, other_days, period, payer, count - 1)
     if day.period == period {
       day_owes_alike(terms, day, weight, other_terms, other_day, other_weight, payer)
     }
   }
-}
-
-proof fn one_more_day(terms: Terms, days: [Stretch], period: Int, payer: Int, i: Size) {
-  require i < days.size
-  claim due_for_period(terms, days[..i + 1], period, payer)
-    == due_for_period(terms, days[..i], period, payer)
-      + if days[i].period == period { due_in(terms, days[i], payer) } else { 0 }
 }
 
 proof fn day_owes_alike(
@@ -226,7 +215,5 @@ proof fn day_owes_alike(
 
   dues_follow_the_unit(terms, day, other_terms, other_day, payer)
   night = weight_of_night(terms.spread, day.roll)
-  prove weight_in(terms, day) == rate_of(terms, day.period) * night
   prove weight_in(other_terms, other_day) == rate_of(other_terms, day.period) * night
-  prove weight_in(terms, day) * other_weight == weight_in(other_terms, other_day) * weight
 }

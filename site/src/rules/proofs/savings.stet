@@ -146,10 +146,7 @@ proof fn like_nights_are_counted(
   claim saved * nights.size * most > amount * nights_left_to_others(at, nights, new_nights)
 
   weight = weight_of_day(terms, nights[0])
-  prove weight > 0 and every night in nights { weight_of_day(terms, night) == weight }
   like_nights_add_up(at, terms, nights, new_nights, weight, nights.size)
-  prove weight * (saved * nights.size * most)
-    > weight * (amount * nights_left_to_others(at, nights, new_nights))
 }
 
 proof fn like_nights_add_up(
@@ -208,8 +205,6 @@ proof fn nights_save(
     one_more_night(at, terms, nights, new_nights, count - 1)
     prove due_over(terms, nights[..count], at)
       == due_over(terms, nights[..count - 1], at) + due_in(terms, night, at)
-    prove due_over(terms, new_nights[..count], at)
-      == due_over(terms, new_nights[..count - 1], at) + due_in(terms, new_night, at)
     weighed_night_saves(at, terms, night, new_night, most)
   }
 }

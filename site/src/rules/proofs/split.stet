@@ -20,8 +20,6 @@ proof fn factor_carries_over(number: Int, factor: Int, times: Int) {
   require number > 0 and factor > 0 and times > 0 and number % factor == 0
   claim (number * times) % factor == 0 and number * times / factor == number / factor * times
   claim number / factor > 0
-
-  division_is_unique(number * times, factor, number / factor * times, 0)
 }
 
 spec fn is_charged(parts: [Nat], terms: Terms, stretch: Stretch) -> Bool {

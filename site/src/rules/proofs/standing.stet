@@ -32,8 +32,6 @@ pub proof fn same_tenants_share_alike(
 
   (unit, other_unit) = (terms.unit.value(), other_terms.unit.value())
   (owed, other_owed) = (dues(terms, days, count), dues(other_terms, other_days, count))
-  prove can_be_shared(unit, crowd_in(days[0].roll))
-    and can_be_shared(other_unit, crowd_in(other_days[0].roll))
   prove every payer in 0..count { owed[payer] * other_unit == other_owed[payer] * unit } by {
     same_tenants_owe_alike(terms, days, other_terms, other_days, payer, days.size)
   }
@@ -118,11 +116,6 @@ proof fn usage_is_as_its_own_bill(house: House, bill: Bill, usage: Bill) {
   claim split(house, bill).main.cents() == split(house, usage).cents()
 
   (days, own_days) = (days_of(house, bill), days_of(house, usage))
-  prove identical(bill.periods(), usage.periods())
-  periods_are_the_same(house, bill, house, usage)
-  prove every i in 0..days.size { identical(days[i], own_days[i]) }
-  prove identical(days, own_days)
-  prove identical(terms_for(house, bill, days), terms_for(house, usage, days))
   owed = dues(terms_for(house, bill, days), days, house.people.size + 1)
   same_parts_round_alike(
     bill.main_cents(),

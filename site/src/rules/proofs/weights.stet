@@ -14,7 +14,6 @@ pub proof fn rates_go_by_units(terms: Terms, days: [Stretch], periods: [Period],
 
   first_periods_add_up(terms, days, periods, scale, periods.size)
   prove weight_before(terms, days, periods.size) == weight_over(terms, days)
-  prove weight_over(terms, days) == used_in(periods) * scale
 }
 
 spec fn weight_before(terms: Terms, days: [Stretch], period: Int) -> Int {
@@ -34,14 +33,7 @@ proof fn first_periods_add_up(
   if count > 0 {
     first_periods_add_up(terms, days, periods, scale, count - 1)
     period_is_its_nights(terms, days, count - 1)
-    one_more_period(terms, days, count - 1)
-    prove used_in(periods[..count]) == used_in(periods[..count - 1]) + periods[count - 1].used
   }
-}
-
-proof fn one_more_period(terms: Terms, days: [Stretch], period: Int) {
-  claim weight_before(terms, days, period + 1)
-    == weight_before(terms, days, period) + weight_of_period(terms, days, period)
 }
 
 pub proof fn period_is_its_nights(terms: Terms, days: [Stretch], period: Int) {
@@ -60,6 +52,4 @@ pub proof fn period_is_its_nights(terms: Terms, days: [Stretch], period: Int) {
 pub proof fn like_days_weigh_alike(terms: Terms, days: [Stretch], weight: Int) {
   require are_single_days(days) and every it in days { weight_of_day(terms, it) == weight }
   claim weight_over(terms, days) == weight * days.size
-
-  prove every it in days { weight_in(terms, it) == weight }
 }
