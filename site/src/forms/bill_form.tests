@@ -121,6 +121,16 @@ test "a standing part must be an amount that's less than the bill's" {
   expect totals(tab) == ["$30.00", "$45.00", "$45.00"]
 }
 
+test "a standing part can't be the whole bill" {
+  tab = open_april(house_with(everyone()))
+  add_electricity(tab, "90.00")
+  tab.type("Standing part, if any", "90.00")
+  tab.click("Save")
+  expect tab.texts(role(:alert))
+    == ["The standing part must be less than the amount, which includes it."]
+  expect tab.count(css("dialog")) == 1
+}
+
 test "a bill's spread can be chosen, and is there when it's edited" {
   tab = open_april(house_with(everyone() + [trip(ana, "04-01", "04-10")]))
   add_electricity(tab, "80")
