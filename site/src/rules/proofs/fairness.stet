@@ -281,9 +281,9 @@ proof fn rises_add_up(
   new_terms: Terms,
   new_nights: [Stretch],
   payer: Int,
-  count: Size,
+  count: Int,
 ) {
-  require count <= nights.size == new_nights.size
+  require 0 <= count <= nights.size == new_nights.size
   require every i in 0..nights.size { rise(terms, nights, new_terms, new_nights, payer, i) >= 0 }
 
   spec total = due_over(new_terms, new_nights[..count], payer) * weight_over(terms, nights)
@@ -317,11 +317,11 @@ proof fn night_rises(
   new_nights: [Stretch],
   periods: [Period],
   payer: Int,
-  i: Size,
+  i: Int,
 ) {
   require are_comparable(at, terms, nights, new_terms, new_nights, periods)
     and payer != at
-    and i < nights.size
+    and 0 <= i < nights.size
 
   spec (roll, new_roll, period) = (nights[i].roll, new_nights[i].roll, nights[i].period)
   spec (owed, new_owed) = (weighed_due(terms, roll, payer), weighed_due(terms, new_roll, payer))

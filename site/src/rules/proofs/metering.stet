@@ -162,12 +162,12 @@ proof fn first_days_owe_alike(
   other_weight: Int,
   period: Size,
   payer: Int,
-  count: Size,
+  count: Int,
 ) {
   require is_usage_over(terms, days)
     and is_usage_over(other_terms, other_days)
     and terms.spread == other_terms.spread
-  require agree_on(period, days, other_days) and count <= days.size
+  require agree_on(period, days, other_days) and 0 <= count <= days.size
   require rate_of(terms, period) * other_weight == rate_of(other_terms, period) * weight
 
   spec (whole, other_whole) = (terms.unit.value() * weight, other_terms.unit.value() * other_weight)

@@ -155,9 +155,9 @@ proof fn like_nights_add_up(
   nights: [Stretch],
   new_nights: [Stretch],
   weight: Int,
-  count: Size,
+  count: Int,
 ) {
-  require count <= nights.size == new_nights.size
+  require 0 <= count <= nights.size == new_nights.size
     and every night in nights { weight_of_day(terms, night) == weight }
   claim weight_left_to_others(at, terms, nights[..count], new_nights)
     == weight * nights_left_to_others(at, nights[..count], new_nights)
@@ -233,8 +233,8 @@ proof fn weighed_night_saves(
   if is_left_to_others(at, night, new_night) { night_saves(at, terms, night, new_night, most) }
 }
 
-proof fn one_more_night(at: Size, terms: Terms, nights: [Stretch], new_nights: [Stretch], i: Size) {
-  require i < nights.size == new_nights.size
+proof fn one_more_night(at: Size, terms: Terms, nights: [Stretch], new_nights: [Stretch], i: Int) {
+  require 0 <= i < nights.size == new_nights.size
 
   spec is_left = is_left_to_others(at, nights[i], new_nights[i])
   claim nights_left_to_others(at, nights[..i + 1], new_nights)

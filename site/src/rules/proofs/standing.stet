@@ -25,7 +25,7 @@ pub proof fn same_tenants_share_alike(
   other_cents: [Size],
 ) {
   require is_standing_over(terms, days) and is_standing_over(other_terms, other_days)
-  require have_same_tenants(days, other_days)
+  require have_same_tenants(days, other_days) and cents.size <= Size.max_items()
   require is_apportioned(cents, amount, dues(terms, days, count))
   require is_apportioned(other_cents, amount, dues(other_terms, other_days, count))
   claim other_cents == cents
