@@ -8,9 +8,6 @@
   .pair { display: grid; grid-template-columns: repeat(2, minmax(0, 1fr)); gap: 0.9rem 0.75rem; }
   .pair :is(input, select) { width: 100%; min-width: 0; }
 
-  /* A bill's form can be longer than the window, and a refusal has to be seen. */
-  [role="alert"] { position: sticky; bottom: 0; box-shadow: 0 0 0 0.4rem var(--sheet); }
-
   .options { margin-block: -0.5rem; border: 0; }
   .options summary { font-size: 0.85rem; }
   .options .stack { --gap: 0.7rem; margin-top: 0.7rem; }
@@ -20,6 +17,18 @@
   .dated-reading p { grid-column: 1 / -1; }
   .add-reading { align-self: start; justify-self: start; }
   .cancel { margin-inline-start: auto; }
+}
+
+/* A bill's form can be longer than the window, so Save and a refusal stay in sight as it scrolls.
+   The scroll padding keeps the field that has the focus from going behind them. */
+.editor {
+  padding-bottom: 0;
+  scroll-padding-bottom: 5.5rem;
+
+  &:has([role="alert"]) { scroll-padding-bottom: 12rem; }
+  form, footer { background: inherit; }
+  footer { position: sticky; bottom: 0; flex-wrap: wrap; margin-inline: -4px; padding: 1rem 4px 1.5rem; }
+  [role="alert"] { flex-basis: 100%; }
 }
 
 .swatches button {

@@ -15,8 +15,8 @@ pub view Frame(
     <form on.submit={on.save()}>
       <h2>{title}</h2>
       children()
-      if not advice.is_empty() { <p class="alert danger" role="alert">{advice}</p> }
       <footer>
+        if not advice.is_empty() { <p class="alert danger" role="alert">{advice}</p> }
         more_buttons()
         <button type="button" class="cancel" on.click={editor.close()}>"Cancel"</button>
         <button class="primary">"Save"</button>

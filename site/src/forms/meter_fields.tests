@@ -1,7 +1,7 @@
 import test_tabs { BrowserTab, css, open_tab, role }
 import ../rules/helpers { everyone, house_with, metered_house, utility_house }
 import ../rules/house { Bill, House, read_house }
-import ../views/page_helpers { drag_to, open_april, totals }
+import ../views/page_helpers { drag_to, is_clear_of_footer, open_april, totals }
 
 with test_tabs
 
@@ -166,6 +166,7 @@ test "on a phone, a plain bill's form needs no scrolling, and readings fit its w
   tab.click("Add bill")
   save = tab.bounding_box("Save")
   expect save.y + save.height <= 640.0
+  expect is_clear_of_footer(tab, "Standing part, spread and meter readings")
   tab.click("Cancel")
   tab.click("Edit")
   expect tab.count(css(".dated-reading")) == 2 and not tab.overflows_horizontally(css("dialog"))

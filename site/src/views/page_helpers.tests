@@ -42,3 +42,9 @@ pub fn drag_to(tab: BrowserTab, target: Str, days: F64) {
 }
 
 pub fn totals(tab: BrowserTab) -> List<Text> { tab.texts(css(".total")) }
+
+// A form's footer stays in sight as the form scrolls, so it can cover the rest.
+pub fn is_clear_of_footer(tab: BrowserTab, target: Str) -> Bool {
+  box = tab.bounding_box(target)
+  0.0 <= box.y and box.y + box.height <= tab.bounding_box(css("dialog footer")).y
+}
