@@ -70,6 +70,11 @@ pub fn april_bill(kind: BillKind, amount: Amount, paid_by: Id? = none) -> Bill {
   }
 }
 
+// A standing bill of $30.00 that leaves out Cy.
+pub fn tv_bill(paid_by: Id? = none) -> Bill {
+  Bill { ..april_bill(:standing, 30, paid_by: paid_by), name: "TV", left_out: [cy] }
+}
+
 pub fn reading(on: Str, value: Reading) -> DatedReading { DatedReading { day: day(on), value } }
 
 // Ana leaves on April 10, when the meter has run 200 of the month's 300 units.
@@ -152,6 +157,14 @@ fn RoomSketch.span(self) -> Span {
   last = @to.map(offset => day("04-01") + offset) else latest_day
   Span.between(first, last)
 }
+
+// Leaves out the housemates at these positions, which wrap around.
+pub fn leaving_out(bill: Bill, house: House, picks: [u8]) -> Bill {
+  if house.people.is_empty() or bill.kind == :rent { return bill }
+  Bill { ..bill, left_out: picks.map(pick => house.people[pick % house.people.size].id) }
+}
+
+pub type Picks = List<u8> where it.size <= 3
 
 // One housemate: a room that they hold throughout, their other stays, and a party on April 10.
 pub data RowSketch { room: u8?, stays: List<StaySketch>, party: PartySize } where stays.size <= 4

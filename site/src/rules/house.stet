@@ -69,9 +69,12 @@ pub data Bill {
   standing_part: Amount? = none,
   spread: Spread = :by_day,
   meter: Meter? = none,
+  // The housemates who don't share it. So anyone who's added later does.
+  left_out: List<Id> = [],
 }
   where (standing_part is none or (standing_part is some(part) and part < amount))
     and (kind == :usage or (standing_part is none and spread == :by_day and meter is none))
+    and (kind != :rent or left_out.is_empty())
 
 // The cents that are divided by the bill's own kind, which are all but any standing part.
 pub fn Bill.main_cents(self) -> Size {

@@ -16,12 +16,20 @@ pub fn Presence.sleepers(self) -> Size {
 }
 
 // Each housemate's presence, with only the facts that this kind of bill goes by. So a trip can't
-// reach the rent, and doesn't cut its breakdown into more stretches.
-pub fn roll_call(house: House, kind: BillKind, day: Day) -> List<Presence> {
+// reach the rent, and doesn't cut its breakdown into more stretches. Those who are left out are
+// listed as if they didn't live here.
+pub fn roll_call(house: House, kind: BillKind, day: Day, left_out: [Id] = []) -> List<Presence> {
   claim result.size == house.people.size
-  claim every i, person in house.people { describes(result[i], house, kind, person.id, day) }
   claim every i, person in house.people {
-    if kind == :rent {
+    if left_out.has(person.id) {
+      result[i] == Presence { is_tenant: false }
+    } else {
+      describes(result[i], house, kind, person.id, day)
+    }
+  }
+
+  claim every i, person in house.people {
+    if kind == :rent and not left_out.has(person.id) {
       result[i].rooms == rooms_in(stays_on(house, :tenancy, day), person.id)
     } else {
       result[i].rooms.is_empty()
@@ -32,6 +40,7 @@ pub fn roll_call(house: House, kind: BillKind, day: Day) -> List<Presence> {
   trips = stays_on(house, :trip, day)
   guests = stays_on(house, :guest, day)
   house.people.map(person => {
+    if left_out.has(person.id) { return Presence { is_tenant: false } }
     is_tenant = tenancies.any(stay => stay.person == person.id)
     match kind {
       :rent => Presence { is_tenant, rooms: rooms_of(person.id, tenancies) }

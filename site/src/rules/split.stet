@@ -87,7 +87,7 @@ pub fn split(house: House, bill: Bill) -> Split {
 
   // Each stretch's figures go by who was there on its own days.
   claim every it in result.stretches {
-    tells_its_days(it, house, bill.kind) and is_made_of(it, all_days)
+    tells_its_days(it, house, bill.kind, bill.left_out) and is_made_of(it, all_days)
   }
 
   claim is_itemized(result.main, its_terms, result.stretches)
@@ -99,8 +99,8 @@ pub fn split(house: House, bill: Bill) -> Split {
   days = days_of(house, bill)
   terms = terms_for(house, bill, days)
   stretches = joined(days)
-  prove every it in stretches { tells_its_days(it, house, bill.kind) } by {
-    days_tell(it, days, house, bill.kind)
+  prove every it in stretches { tells_its_days(it, house, bill.kind, bill.left_out) } by {
+    days_tell(it, days, house, bill.kind, bill.left_out)
   }
 
   prove every it in stretches { is_in_period(it, bill.periods()) } by {

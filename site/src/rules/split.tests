@@ -4,7 +4,7 @@ import ./exact { sum_of }
 import ./helpers {
   HalfAmount, UtilitySketch, metered_house, utility_house, HouseSketch, Offset, ana, april_bill,
   around_april, ben, box_room, cy, everyone, guest, house_with, house_with_box, large, medium,
-  resized, small, span, tenancy, trip,
+  resized, small, span, tenancy, trip, Picks, leaving_out, tv_bill,
 }
 import ./house { Amount, BillKind, Id, Money, Person, Room, RoomSize, Stay }
 
@@ -151,18 +151,48 @@ test "a standing part, sleepers and readings work together" {
   expect divided.periods.map(it => it.used) == [100_000, 0, 60_000]
 }
 
+test "those who share a bill divide it, and its odd cent, among themselves" {
+  expect cents(everyone(), tv_bill()) == [1500, 1500, 0, 0]
+  expect cents(everyone(), Bill { ..tv_bill(), left_out: [] }) == [1000, 1000, 1000, 0]
+  expect cents(everyone(), Bill { ..tv_bill(), amount: 30.01, left_out: [ana] })
+    == [0, 1501, 1500, 0]
+}
+
+test "someone who's left out isn't counted, nor is their guest, under either spread" {
+  stays = everyone() + [trip(ana, "04-01", "04-10"), guest(cy, "04-01", "04-10")]
+  bill = Bill { ..april_bill(:usage, 90), left_out: [cy] }
+  expect cents(stays, bill) == [3000, 6000, 0, 0]
+  expect cents(stays, april_bill(:usage, 90)) == [2000, 3000, 4000, 0]
+  expect cents(stays, Bill { ..bill, amount: 130, standing_part: 30, spread: :by_sleepers })
+    == [5500, 7500, 0, 0]
+}
+
+test "a night when only someone who's left out is home is shared by the other tenants" {
+  trips = [trip(ana, "04-01", "04-20"), trip(ben, "04-01", "04-10")]
+  bill = Bill { ..april_bill(:usage, 120), left_out: [cy] }
+  expect cents(everyone() + trips, bill) == [4000, 8000, 0, 0]
+  expect cents(everyone() + trips, Bill { ..bill, spread: :by_sleepers }) == [4500, 7500, 0, 0]
+}
+
+test "a day when no one who shares a bill lives here is the landlord's" {
+  bill = Bill { ..tv_bill(), kind: each(:standing, :usage) }
+  expect cents([tenancy(ana, large, first: "04-11"), tenancy(cy, small)], bill)
+    == [2000, 0, 0, 1000]
+  expect cents(everyone(), Bill { ..bill, left_out: [ana, ben, cy] }) == [0, 0, 0, 3000]
+}
+
 // A plain model of the rules: the pots that one day is divided into, each with its size and those
 // who share it.
-fn model_day(house: House, kind: BillKind, day: Day) -> List<(Int, List<Id>)> {
-  (stays, tenants) = (model_stays(house, day), model_tenants(house, day))
+fn model_day(house: House, bill: Bill, day: Day) -> List<(Int, List<Id>)> {
+  (stays, tenants) = (model_stays(house, day), model_tenants(house, bill, day))
   rooms = house.rooms.filter(
     room => (room.span.first <= day and day <= room.span.last)
       or stays.any(it => it.room == room.id)
   )
-  match kind {
+  match bill.kind {
     :standing => [(1, tenants)]
     :usage => {
-      sleepers = model_sleepers(house, day)
+      sleepers = model_sleepers(house, bill, day)
       [(1, if sleepers.is_empty() { tenants } else { sleepers })]
     }
     :rent if rooms.is_empty() => [(1, [])]
@@ -178,16 +208,18 @@ fn model_stays(house: House, day: Day) -> List<Stay> {
   house.stays.filter(stay => stay.span.first <= day and day <= stay.span.last)
 }
 
-fn model_tenants(house: House, day: Day) -> List<Id> {
+// Only those who share the bill are counted.
+fn model_tenants(house: House, bill: Bill, day: Day) -> List<Id> {
   stays = model_stays(house, day)
   house.people
     .map(it => it.id)
+    .filter(id => bill.left_out.all(other => other != id))
     .filter(id => stays.any(it => it.kind == :tenancy and it.person == id))
 }
 
 // A host is listed once more for each guest.
-fn model_sleepers(house: House, day: Day) -> List<Id> {
-  (stays, tenants) = (model_stays(house, day), model_tenants(house, day))
+fn model_sleepers(house: House, bill: Bill, day: Day) -> List<Id> {
+  (stays, tenants) = (model_stays(house, day), model_tenants(house, bill, day))
   home = tenants.filter(id => not stays.any(it => it.kind == :trip and it.person == id))
   hosts = stays.filter(it => it.kind == :guest).map(it => it.person)
   home + hosts.filter(id => tenants.has(id))
@@ -195,7 +227,7 @@ fn model_sleepers(house: House, day: Day) -> List<Id> {
 
 // What a day weighs against the others.
 fn model_weight(house: House, bill: Bill, day: Day) -> Int {
-  if bill.spread == :by_day { 1 } else { max(model_sleepers(house, day).size, 1) }
+  if bill.spread == :by_day { 1 } else { max(model_sleepers(house, bill, day).size, 1) }
 }
 
 // A day's part of the bill is the first number over the second: its period's units, times its own
@@ -214,7 +246,7 @@ fn model_cost(house: House, bill: Bill, day: Day) -> (Int, Int) {
 
 // What each housemate and the landlord owe for each day of a bill, over one common denominator.
 fn model(house: House, bill: Bill) -> List<List<Nat>> {
-  days = List.filled_by(bill.span.length(), i => model_day(house, bill.kind, bill.span.first + i))
+  days = List.filled_by(bill.span.length(), i => model_day(house, bill, bill.span.first + i))
   var common = nat(1)
   for divisor in Set.of(days.flat_map(pots => pots.map(pot => model_divisor(pots, pot.1)))) {
     common = common.mul(nat(divisor))
@@ -293,6 +325,7 @@ fn expect_as_modeled(house: House, bill: Bill) {
     expect_charge(charge, divided.stretches, house, Bill {
       ..april_bill(:standing, amount),
       span: bill.span,
+      left_out: bill.left_out,
     })
   }
 
@@ -339,6 +372,20 @@ test "so is a utility bill, with any of a standing part, a spread and readings" 
   to: Offset,
 ) {
   expect_as_modeled(sketch.house(), utility.bill(span: around_april(from, to)))
+}
+
+test "so is a bill that leaves some out, and they pay nothing" (
+  sketch: HouseSketch,
+  amount: Amount,
+  utility: UtilitySketch,
+  picks: Picks,
+) {
+  house = sketch.house()
+  bill = leaving_out(each(april_bill(:standing, amount), utility.bill()), house, picks)
+  expect_as_modeled(house, bill)
+  for at, cents in split(house, bill).cents()[..house.people.size] {
+    expect cents == 0 or not bill.left_out.has(house.people[at].id)
+  }
 }
 
 // Generated houses seldom tie, and these often do, even between rooms of different sizes.

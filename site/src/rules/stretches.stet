@@ -1,6 +1,6 @@
 // Cuts a span into stretches of days in which nothing changes.
 import ./days { Day, Span }
-import ./house { Bill, BillKind, House, Room }
+import ./house { Bill, BillKind, House, Id, Room }
 import ./meter { Period, periods_are_apart }
 import ./presence { Presence, counted_rooms, roll_call }
 
@@ -8,15 +8,15 @@ import ./presence { Presence, counted_rooms, roll_call }
 pub data Stretch { span: Span, roll: List<Presence>, rooms: List<Room>, period: Size = 0 }
 
 // A stretch of one day for each day of the span.
-pub fn single_days(house: House, kind: BillKind, span: Span) -> List<Stretch> {
+pub fn single_days(house: House, kind: BillKind, left_out: [Id], span: Span) -> List<Stretch> {
   claim result.size == span.length()
   claim every i, it in result {
-    it.span.first == span.first + i and is_one_day(it, house, kind)
+    it.span.first == span.first + i and is_one_day(it, house, kind, left_out)
   }
 
   var days = List<Stretch>()
   for day in span.first..=span.last {
-    roll = roll_call(house, kind, day)
+    roll = roll_call(house, kind, day, left_out: left_out)
     rooms = counted_rooms(house, kind, day, roll)
     days.push(Stretch { span: Span { first: day, last: day }, roll, rooms })
   }
@@ -29,12 +29,12 @@ pub fn days_of(house: House, bill: Bill) -> List<Stretch> {
   claim result.size == bill.span.length()
   claim every i, it in result {
     it.span.first == bill.span.first + i
-      and is_one_day(it, house, bill.kind)
+      and is_one_day(it, house, bill.kind, bill.left_out)
       and is_in_period(it, bill.periods())
   }
 
   periods = bill.periods()
-  var days = single_days(house, bill.kind, bill.span), period: Size = 0
+  var days = single_days(house, bill.kind, bill.left_out, bill.span), period: Size = 0
   for at, edit day in days {
     invariant periods[period].span.first <= bill.span.first + at <= periods[period].span.last + 1
 
@@ -66,14 +66,20 @@ pub proof fn periods_are_the_same(house: House, bill: Bill, other: House, other_
   }
 }
 
-pub spec fn is_one_day(it: Stretch, house: House, kind: BillKind) -> Bool {
-  it.span.first == it.span.last and tells(it, house, kind, it.span.first)
+pub spec fn is_one_day(it: Stretch, house: House, kind: BillKind, left_out: [Id]) -> Bool {
+  it.span.first == it.span.last and tells(it, house, kind, left_out, it.span.first)
 }
 
 // The stretch has this day's roll and rooms.
-pub spec fn tells(stretch: Stretch, house: House, kind: BillKind, day: Day) -> Bool {
-  roll_call(house, kind, day) returns _
-    and stretch.roll == roll_call(house, kind, day)
+pub spec fn tells(
+  stretch: Stretch,
+  house: House,
+  kind: BillKind,
+  left_out: [Id],
+  day: Day,
+) -> Bool {
+  roll_call(house, kind, day, left_out: left_out) returns _
+    and stretch.roll == roll_call(house, kind, day, left_out: left_out)
     and stretch.rooms == counted_rooms(house, kind, day, stretch.roll)
 }
 
@@ -147,33 +153,40 @@ pub spec fn is_made_of(stretch: Stretch, days: [Stretch]) -> Bool {
     }
 }
 
+// The calendar's own rows have everyone.
 pub fn stretches_of(house: House, kind: BillKind, span: Span) -> List<Stretch> {
   claim covers(result, span.first, span.last)
-  claim every it in result { tells_its_days(it, house, kind) }
+  claim every it in result { tells_its_days(it, house, kind, []) }
 
-  days = single_days(house, kind, span)
+  days = single_days(house, kind, [], span)
   stretches = joined(days)
-  prove every it in stretches { tells_its_days(it, house, kind) } by {
-    days_tell(it, days, house, kind)
+  prove every it in stretches { tells_its_days(it, house, kind, []) } by {
+    days_tell(it, days, house, kind, [])
   }
 
   stretches
 }
 
 // The stretch's roll and rooms are those of every one of its days.
-pub spec fn tells_its_days(stretch: Stretch, house: House, kind: BillKind) -> Bool {
+pub spec fn tells_its_days(stretch: Stretch, house: House, kind: BillKind, left_out: [Id]) -> Bool {
   every day: Day {
-    if stretch.span.has(day) { tells(stretch, house, kind, day) }
+    if stretch.span.has(day) { tells(stretch, house, kind, left_out, day) }
   }
 }
 
-pub proof fn days_tell(stretch: Stretch, days: [Stretch], house: House, kind: BillKind) {
+pub proof fn days_tell(
+  stretch: Stretch,
+  days: [Stretch],
+  house: House,
+  kind: BillKind,
+  left_out: [Id],
+) {
   require are_single_days(days) and is_made_of(stretch, days)
-  require every it in days { is_one_day(it, house, kind) }
-  claim tells_its_days(stretch, house, kind)
+  require every it in days { is_one_day(it, house, kind, left_out) }
+  claim tells_its_days(stretch, house, kind, left_out)
 
   prove every day: Day {
-    if stretch.span.has(day) { tells(stretch, house, kind, day) }
+    if stretch.span.has(day) { tells(stretch, house, kind, left_out, day) }
   } by {
     prove days[day - days[0].span.first].span.first == day
   }

@@ -24,7 +24,7 @@ pub proof fn only_tenants_are_charged(house: House, bill: Bill, at: Size, stretc
 
   days = divided.stretches[stretch]
   terms = terms_for(house, bill, days_of(house, bill))
-  prove tells(days, house, bill.kind, day)
+  prove tells(days, house, bill.kind, bill.left_out, day)
   prove at < days.roll.size and not days.roll[at].is_tenant
   nothing_is_charged(divided.main, terms, divided.stretches, stretch, at)
   if divided.standing is some(standing) {

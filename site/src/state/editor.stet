@@ -86,7 +86,7 @@ pub fn repeat_bill(bill: Bill) {
 }
 
 fn draft_of(take bill: Bill) -> BillDraft {
-  Bill { id, kind, name, amount, span, paid_by, standing_part, spread, meter } = take bill
+  Bill { id, kind, name, amount, span, paid_by, standing_part, spread, meter, .. } = take bill
   typed = meter.map(it => TypedMeter.of_meter(it)) else TypedMeter {}
   BillDraft { id, kind, name, amount, span, paid_by, standing_part, spread, meter: typed }
 }
