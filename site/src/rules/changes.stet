@@ -139,7 +139,7 @@ fn set_span(edit house: House, id: Id, span: Span) {
   }
 }
 
-// A housemate or a room takes along whatever names it, except that a bill only loses its payer.
+// A housemate or a room takes along whatever names it, except that a bill only loses the name.
 fn remove(edit house: House, id: Id) {
   house.people.retain(person => person.id != id)
   house.rooms.retain(room => room.id != id)
@@ -150,5 +150,6 @@ fn remove(edit house: House, id: Id) {
   )
   for edit bill in house.bills {
     if bill.paid_by == id { bill.paid_by = none }
+    bill.left_out.retain(person => person != id)
   }
 }

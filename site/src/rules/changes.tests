@@ -1,6 +1,6 @@
 import ./helpers {
   ana, april_bill, ben, cy, day, everyone, house_with, house_with_box, large, medium, small, span,
-  tenancy, trip,
+  tenancy, trip, tv_bill,
 }
 
 fn after(house: House, change: Change) -> House {
@@ -55,6 +55,12 @@ test "removing a housemate takes their spans and repayments, but keeps the bills
   house = after(after(house, :put_repayment(repaid)), :remove(ana))
   expect house.stays.map(stay => stay.person) == [ben, cy] and house.repayments.is_empty()
   expect house.bills.size == 1 and house.bills[0].paid_by is none
+}
+
+test "removing a housemate who's left out keeps the bill, and the others who are left out" {
+  house = house_with(everyone(), bills: [Bill { ..tv_bill(paid_by: cy), left_out: [ana, cy] }])
+  expect after(house, :remove(cy)).bills == [Bill { ..tv_bill(), id: 1000, left_out: [ana] }]
+  expect after(house, :remove(ben)).bills == house.bills
 }
 
 test "removing a room takes only its tenancies" {

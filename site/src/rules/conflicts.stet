@@ -11,7 +11,7 @@ pub fn is_stale(change: Change, seen: House, newest: House) -> Bool {
     :put_person(person) => [person.id]
     :put_room(room) | :move_in(_, room, _) => [room.id]
     :put_stay(stay) => [stay.id, stay.person, stay.room]
-    :put_bill(bill) => [bill.id, bill.paid_by]
+    :put_bill(bill) => [some(bill.id), bill.paid_by] + bill.left_out.map(id => some(id))
     :change_rooms(tenancy, room, _) => [tenancy.id, tenancy.person, tenancy.room, room]
     :set_span(id, _) => [id]
     :set_empty_room_rule(_) => []

@@ -188,6 +188,7 @@ pub fn House.is_sound(self) -> Bool {
     and @stays.all(stay => @person(stay.person) is not none)
     and @stays.filter_map(stay => stay.room).all(id => @room(id) is not none)
     and @bills.filter_map(bill => bill.paid_by).all(id => @person(id) is not none)
+    and @bills.all(bill => bill.left_out.all(id => @person(id) is not none))
     and @repayments.all(paid => payers.has(paid.from) and payers.has(paid.to))
 }
 

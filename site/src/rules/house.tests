@@ -1,5 +1,6 @@
 import ./helpers {
   UtilitySketch, ana, april_bill, everyone, house_with, house_with_box, span, tenancy, trip,
+  tv_bill,
 }
 
 test "a saved house reads back" {
@@ -33,6 +34,8 @@ test "a house that names something missing, or repeats an id, is refused" {
     house_with([trip(99, "04-02", "04-05")]),
     house_with([tenancy(ana, 99)]),
     house_with([], bills: [april_bill(:rent, 1, paid_by: 99)]),
+    house_with([], bills: [Bill { ..tv_bill(), left_out: [ana, 99] }]),
+    house_with([], bills: [Bill { ..tv_bill(), left_out: [sound.rooms[0].id] }]),
     House { ..sound, people: sound.people + sound.people },
     House { ..sound, next_id: 12 },
   )
@@ -48,13 +51,19 @@ test "a file is damaged if a standing part isn't less than the amount, or isn't 
   expect read_house(text.replace(from, to)) is none
 }
 
-test "a bill that was saved before utility bills has none of their options" {
+test "a bill that was saved before utility bills has none of their options, and leaves nobody out" {
   text = """
     \{"name": "Old", "people": [], "rooms": [], "stays": [], "next_id": 2, "bills": [
     \{"id": 1, "kind": "usage", "name": "April usage", "amount": 300.00,
     "span": \{"first": 20909, "last": 20938}}]}
     """
   expect read_house(text)?.bills == [Bill { ..april_bill(:usage, 300), id: 1 }]
+}
+
+test "who's left out reads back, but a file that leaves someone out of rent is damaged" {
+  house = house_with([], bills: [tv_bill()])
+  expect read_house(json.encode(house)) == house
+  expect read_house(json.encode(house).replace(`"standing"`, `"rent"`)) is none
 }
 
 test "a utility bill reads back" (utility: UtilitySketch) {
