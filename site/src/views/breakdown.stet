@@ -1,12 +1,13 @@
 // One bill: everyone's share, and how it comes about in each stretch of days.
 import icons { Icon }
+import ../rules/house { BillKind }
 import ../rules/split { Charge, Split }
 import ../rules/stretches { Stretch }
 import ../state/editor
 import ../state/ledger
 import ../state/selection
 import ./payers { payer_color, payer_name }
-import ./story { rule_used, units_used, who_was_there }
+import ./story { rule_used, units_used, who_is_left_out, who_was_there }
 import ./wording { day_count, money, person_name, span_text }
 
 pub view Breakdown() {
@@ -50,6 +51,7 @@ view Heading(split: Split) {
     if bill.paid_by is some(person) { " · paid by {person_name(person)}" }
   </p>
   if bill.kind == :usage { <p class="muted spread">{bill.spread.title}</p> }
+  if who_is_left_out(ledger.house, bill.left_out) is some(text) { <p class="left-out">{text}</p> }
 }
 
 view Shares(split: Split) {
@@ -106,11 +108,10 @@ view StretchItem(split: Split, at: Size) {
 
 // Where nothing was used, only a standing part is left for a rule to divide.
 fn rule_for(split: Split, stretch: Stretch) -> Text? {
-  if split.periods[stretch.period].used > 0 {
-    return rule_used(ledger.house, split.bill.kind, stretch)
-  }
-
-  if split.standing is none { none } else { rule_used(ledger.house, :standing, stretch) }
+  is_unused = split.periods[stretch.period].used == 0
+  if is_unused and split.standing is none { return none }
+  kind: BillKind = if is_unused { :standing } else { split.bill.kind }
+  rule_used(ledger.house, kind, split.bill.left_out, stretch)
 }
 
 view Amounts(charge: Charge, stretch: Size, label: Str = "") {

@@ -1,7 +1,7 @@
 import test_tabs { css, role }
 import ../rules/helpers {
   ana, april_bill, ben, cy, everyone, guest, house_with, house_with_box, large, medium, resized,
-  small, tenancy, trip, utility_house, metered_house, reading,
+  small, tenancy, trip, utility_house, metered_house, reading, tv_bill,
 }
 import ../rules/house { Bill }
 import ../rules/meter { Meter }
@@ -26,7 +26,7 @@ test "a usage bill is broken down by who was home" {
     "Ana $40.00 Ben $40.00 Cy $40.00",
     "Ana $30.00 Ben $60.00 Cy $30.00",
   ]
-  expect tab.count(css(".rule, .period, .two-parts")) == 0
+  expect tab.count(css(".rule, .period, .two-parts, .left-out")) == 0
   expect tab.texts(css(".spread")) == ["Every day costs the same"]
   widths = tab.bounding_boxes(css(".shares .band")).map(box => box.width)
   expect widths.map(width => whole(70.0 * width / widths[0])) == [70, 160, 130]
@@ -153,4 +153,29 @@ test "a bar's colors are who pays for each day, of both parts together" {
   tab = open_april(house_with(everyone() + [trip(ana, "04-01", "04-10")], bills: [bill]))
   heights = tab.bounding_boxes(css(".mosaic .placed:first-child .band")).map(box => box.height)
   expect heights.map(height => whole(24.0 * height / heights.sum())) == [2, 11, 11]
+}
+
+test "those who are left out are named, and still count for other bills and for Sleeping here" {
+  stays = everyone() + [trip(ana, "04-01", "04-10"), guest(cy, "04-01", "04-10")]
+  bills = [april_bill(:usage, 90), Bill { ..april_bill(:usage, 90), left_out: [cy] }]
+  tab = open_april(house_with(stays, bills: bills))
+  expect tab.texts(css(".left-out")) == ["Cy is left out."]
+  expect tab.texts(css(".shares li")) == ["Ana $30.00", "Ben $60.00", "Total $90.00"]
+  expect tab.texts(css(".who")) == ["Ben home · Ana away", "Ana and Ben home"]
+  expect totals(tab) == ["$50.00", "$90.00", "$40.00"]
+  expect tab.is_visible(role(:img, "3 sleeping here, Apr 1 – Apr 10"))
+  expect tab.is_visible(role(:img, "3 sleeping here, Apr 11 – Apr 30"))
+}
+
+test "the house isn't called empty while someone who's left out is in it" {
+  stays = everyone()[1..] + [tenancy(ana, large, first: "04-06"), trip(ana, "04-21", "04-30")]
+  tab = open_april(house_with(stays, bills: [
+    Bill { ..tv_bill(), kind: :usage, left_out: [cy, ben] },
+  ]))
+  expect tab.texts(css(".left-out")) == ["Ben and Cy are left out."]
+  expect tab.texts(css(".shares li")) == ["Ana $25.00", "Landlord $5.00", "Total $30.00"]
+  expect tab.texts(css(".rule")) == [
+    "Nobody who shares this bill lives here, so the landlord is charged.",
+    "Nobody who shares this bill is home, so those of them who live here pay equally.",
+  ]
 }

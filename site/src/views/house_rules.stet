@@ -35,6 +35,9 @@ pub view HouseRules() {
       <Rule title="Meter readings">
         "A dated reading is taken in the morning, and starts a new period if it’s after the bill’s first day and no later than its last. Usage is divided among the periods by units used, and then spread within each."
       </Rule>
+      <Rule title="Leaving someone out">
+        "A standing or usage bill can leave housemates out. They pay nothing of it, standing part included, and they and their guests aren’t counted. The others divide it among themselves, and a day when none of those has a tenancy is the landlord’s."
+      </Rule>
       <Rule title="Odd cents">
         "Shares are rounded down once for each bill, and the cents left over go to those who lost most by it. A standing part and the usage are each rounded as a bill of their own."
       </Rule>

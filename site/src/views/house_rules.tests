@@ -34,3 +34,9 @@ test "the rules explain a utility bill's three options" with test_tabs {
     expect tab.has_text(css(".house-rules"), rule)
   }
 }
+
+test "the rules say what leaving someone out does" with test_tabs {
+  tab = open_april(house_with([]))
+  expect tab.has_text(css(".house-rules"), "They pay nothing of it, standing part included")
+  expect tab.has_text(css(".house-rules"), "none of those has a tenancy is the landlord’s")
+}

@@ -1,6 +1,6 @@
 // Puts a stretch of days into words.
 import locale
-import ../rules/house { BillKind, House }
+import ../rules/house { BillKind, House, Id }
 import ../rules/meter { Period, Units }
 import ../rules/presence { Presence }
 import ../rules/stretches { Stretch }
@@ -40,6 +40,12 @@ fn guest_clauses(house: House, roll: [Presence]) -> List<Text> {
   clauses
 }
 
+pub fn who_is_left_out(house: House, left_out: [Id]) -> Text? {
+  names = house.people.filter(it => left_out.has(it.id)).map(it => it.name)
+  if names.is_empty() { return none }
+  "{locale.list(names)} {if names.size == 1 { "is" } else { "are" }} left out."
+}
+
 pub fn units_used(period: Period) -> Text {
   (first, last) = (day_text(period.span.first), day_text(period.span.last))
   days = if period.span.length() == 1 { "on {first}" } else { "from {first} to {last}" }
@@ -51,15 +57,18 @@ pub fn units_used(period: Period) -> Text {
   "{locale.number(units)} {if units == 1 { "unit was" } else { "units were" }} used {days}."
 }
 
-// The rule for an empty room or an empty house, if one was used.
-pub fn rule_used(house: House, kind: BillKind, stretch: Stretch) -> Text? {
+// The rule for an empty room or an empty house, if one was used. The roll doesn't show those who are
+// left out, so then it can't be said that the house is empty.
+pub fn rule_used(house: House, kind: BillKind, left_out: [Id], stretch: Stretch) -> Text? {
   roll = stretch.roll
+  nobody = if left_out.is_empty() { "Nobody" } else { "Nobody who shares this bill" }
   if kind == :usage and roll.any(it => it.sleepers() > 0) { return none }
-  if not roll.any(it => it.is_tenant) { return "Nobody lives here, so the landlord is charged." }
+  if not roll.any(it => it.is_tenant) { return "{nobody} lives here, so the landlord is charged." }
   match kind {
     :rent => empty_room_rule(house, stretch)
     :standing => none
-    :usage => "Nobody is home, so the tenants share this equally."
+    :usage if left_out.is_empty() => "Nobody is home, so the tenants share this equally."
+    :usage => "{nobody} is home, so those of them who live here pay equally."
   }
 }
 
