@@ -12,6 +12,9 @@
   .options summary { font-size: 0.85rem; }
   .options .stack { --gap: 0.7rem; margin-top: 0.7rem; }
   .options .stack > :is(label, .pair) + p { margin-top: -0.4rem; }
+  .options + .options { margin-top: -0.75rem; }
+  .ticks { display: grid; grid-template-columns: repeat(auto-fill, minmax(7.5rem, 1fr)); gap: 0 0.75rem; margin-top: -0.8rem; }
+  .ticks label { padding-block: 0.35rem; overflow-wrap: anywhere; }
   .dated-reading { display: grid; grid-template-columns: minmax(0, 3fr) minmax(0, 2fr) auto; align-items: end; gap: 0.4rem 0.5rem; }
   .dated-reading input { width: 100%; min-width: 0; }
   .dated-reading p { grid-column: 1 / -1; }

@@ -12,6 +12,7 @@ import ../views/wording { day_text }
 import ./frame { DeleteButton, Frame }
 import ./meter_fields { MeterFields }
 import ./number_field { AmountField }
+import ./shared_by { SharedBy }
 
 table explanation(kind: BillKind) -> Str {
   :rent     => "The whole house’s rent, which is divided by the rooms that people hold."
@@ -34,6 +35,7 @@ pub view BillForm(draft: BillDraft) {
   var standing_part = draft.standing_part
   var spread = draft.spread
   var meter = draft.meter
+  var left_out = draft.left_out
   var advice = ""
   live has_options = @standing_part is not none or @spread != :by_day or not @meter.is_blank()
   var starts_open = @has_options
@@ -47,6 +49,7 @@ pub view BillForm(draft: BillDraft) {
       amount: @amount else fail Mistake { advice: "Enter the amount." },
       span: entered_span(@first, @last),
       paid_by: @paid_by,
+      left_out: if @kind == :rent { [] } else { @left_out.sorted() },
     }
 
     if @kind == :usage {
@@ -92,6 +95,11 @@ pub view BillForm(draft: BillDraft) {
         for person in store.saved.people { <option value={person.id}>{person.name}</option> }
       </select>
     </label>
+    if @kind != :rent {
+      <SharedBy left_out={edit @left_out}/>
+    } else if not @left_out.is_empty() {
+      <p class="alert warning">"Rent can’t leave anyone out. Saving this puts everyone back in."</p>
+    }
     if @kind == :usage {
       <details class="options" open={@starts_open}>
         <summary>"Standing part, spread and meter readings"</summary>

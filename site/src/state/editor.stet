@@ -26,6 +26,7 @@ pub data BillDraft {
   standing_part: Amount? = none,
   spread: Spread = :by_day,
   meter: TypedMeter = TypedMeter {},
+  left_out: List<Id> = [],
 }
 
 pub var form: Form? = none
@@ -86,9 +87,9 @@ pub fn repeat_bill(bill: Bill) {
 }
 
 fn draft_of(take bill: Bill) -> BillDraft {
-  Bill { id, kind, name, amount, span, paid_by, standing_part, spread, meter, .. } = take bill
+  Bill { id, kind, name, amount, span, paid_by, standing_part, spread, meter, left_out } = take bill
   typed = meter.map(it => TypedMeter.of_meter(it)) else TypedMeter {}
-  BillDraft { id, kind, name, amount, span, paid_by, standing_part, spread, meter: typed }
+  BillDraft { id, kind, name, amount, span, paid_by, standing_part, spread, meter: typed, left_out }
 }
 
 pub fn close() { @form = none }
