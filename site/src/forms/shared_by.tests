@@ -1,7 +1,7 @@
-import test_tabs { BrowserTab, css, role }
+import test_tabs { BrowserTab, css, open_tab, role }
 import ../rules/helpers { ana, cy, everyone, guest, house_with, trip, tv_bill }
-import ../rules/house { House, Person }
-import ../views/page_helpers { is_clear_of_footer, open_april, totals }
+import ../rules/house { Bill, House, Person }
+import ../views/page_helpers { drag_to, is_clear_of_footer, open_april, totals }
 
 with test_tabs
 
@@ -87,6 +87,88 @@ test "Repeat leaves out the same people, unless it's saved as rent" {
   tab.click(kind)
   tab.click("Save")
   expect tab.texts(css(".month")) == ["May"] and totals(tab).join(" ") == shares
+}
+
+fn transfers(tab: BrowserTab) -> List<Text> { tab.texts(css(".transfers li > :not(button)")) }
+
+test "someone who's left out and paid is owed it all, after a reload, from a file, or a drag" {
+  set_time_limit(120s)
+  tab = open_april(house_with(everyone()))
+  begin_bill(tab, "Standing", "30")
+  tab.click(tick("Cy"))
+  tab.type("Paid by", "Cy")
+  tab.click("Save")
+  owed: List<Text> = ["Ana pays Cy", "$15.00", "Ben pays Cy", "$15.00"]
+  expect transfers(tab) == owed
+
+  tab.reload()
+  tab.click("Month")
+  tab.click("Later")
+  expect transfers(tab) == owed
+  tab.click("More")
+  tab.click("Save to a file")
+  file = tab.downloads()[0]
+  drag_to(tab, css(".bill ~ .grip-end"), 20.0)
+  expect tab.name_of(css(".bill")) == "TV, $30.00, Apr 1 – Apr 20" and transfers(tab) == owed
+
+  other = open_tab("/", browser: "laptop")
+  other.add_file(file.name, "application/json", file.body)
+  other.type(css("input[type=file]"), file.name)
+  other.click("Open")
+  expect transfers(other) == owed
+}
+
+fn add_di(tab: BrowserTab) {
+  tab.click("Housemate")
+  tab.type("Name", "Di")
+  tab.type("First day", "2027-04-16")
+  tab.click("Save")
+}
+
+test "someone who's added later shares the bill, even if its form was open in another tab" {
+  tab = open_april(house_with(everyone(), bills: [Bill { ..tv_bill(), amount: 60 }]))
+  if each(true, false) {
+    add_di(tab)
+    tab.click("Edit")
+  } else {
+    tab.click("Edit")
+    add_di(open_tab("/"))
+  }
+
+  expect ticked(tab) == ["Ana", "Ben", "Di"]
+  tab.click("Save")
+  expect totals(tab) == ["$25.00", "$25.00", "$0.00", "$10.00"]
+}
+
+fn remove_cy(tab: BrowserTab) {
+  tab.click("Edit Cy")
+  tab.click("Remove…")
+  tab.click("Remove")
+}
+
+test "deleting a housemate who's left out keeps the bill, and Undo leaves them out again" {
+  tab = open_april(house_with(everyone(), bills: [tv_bill()]))
+  remove_cy(tab)
+  expect totals(tab) == ["$15.00", "$15.00"] and tab.count(css(".left-out")) == 0
+  tab.click("Undo")
+  expect totals(tab) == ["$15.00", "$15.00", "$0.00"] and tab.is_visible("Cy is left out.")
+  remove_cy(tab)
+  tab.reload()
+  tab.click("Later")
+  expect tab.texts(css(".shares li")) == ["Ana $15.00", "Ben $15.00", "Total $30.00"]
+  expect tab.count(css(".notice")) == 0
+}
+
+test "a bill isn't saved if another tab has deleted someone whom it leaves out" {
+  tab = open_april(house_with(everyone()))
+  begin_bill(tab, "Standing", "30")
+  tab.click(tick("Cy"))
+  other = open_tab("/")
+  remove_cy(other)
+  stored = other.stored(:local, "house")
+  tab.click("Save")
+  expect tab.has_text(css(".toast"), "changed in another tab") and tab.value("Name") == "TV"
+  expect tab.stored(:local, "house") == stored
 }
 
 fn house_of_a_dozen() -> House {
