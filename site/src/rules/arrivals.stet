@@ -61,7 +61,7 @@ pub proof fn a_new_room_leaves_earlier_bills_alone(
   new_days = days_of(after, bill)
   periods_are_the_same(before, bill, after, bill)
   prove every i in 0..days.size { identical(days[i], new_days[i]) } by {
-    same_rooms_count(before, after, bill.kind, days[i].span.first, new_days[i].roll)
+    same_rooms_count(before, after, bill.kind, bill.left_out, days[i].span.first, new_days[i].roll)
   }
 
   prove identical(days, new_days)

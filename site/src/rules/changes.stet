@@ -125,6 +125,7 @@ proof fn dates_keep_it_sound(before: House, after: House, id: Id, span: Span) {
     after.bills.filter_map(it => it.paid_by),
     before.bills.filter_map(it => it.paid_by),
   )
+  prove every i, it in after.bills { identical(it.left_out, before.bills[i].left_out) }
 }
 
 fn set_span(edit house: House, id: Id, span: Span) {

@@ -8,7 +8,7 @@ import ./due {
   weight_of_day, weight_of_night, weight_over,
 }
 import ./days { Day, Span }
-import ./house { Bill, BillKind, House, Spread, Stay, StayKind, total_size, unsaved }
+import ./house { Bill, BillKind, House, Id, Spread, Stay, StayKind, total_size, unsaved }
 import ./meter { Period, used_in }
 import ./metering { plain_days_count_equally }
 import ./standing { have_same_tenants, same_tenants_share_alike }
@@ -40,7 +40,7 @@ pub proof fn trips_only_change_usage(before: House, after: House, bill: Bill) {
   days = days_of(before, bill)
   new_days = days_of(after, bill)
   prove every i in 0..days.size { identical(days[i], new_days[i]) } by {
-    roll_is_the_same(before, after, bill.kind, days[i].span.first)
+    roll_is_the_same(before, after, bill.kind, bill.left_out, days[i].span.first)
   }
 
   prove identical(days, new_days)

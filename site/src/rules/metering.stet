@@ -79,8 +79,8 @@ pub proof fn a_period_ignores_other_days(
   require period < bill.periods().size and payer <= house.people.size == other.people.size
   require every day: Day {
     if bill.periods()[period].span.has(day)
-        and roll_call(house, :usage, day) returns roll
-        and roll_call(other, :usage, day) returns other_roll {
+        and roll_call(house, :usage, day, left_out: bill.left_out) returns roll
+        and roll_call(other, :usage, day, left_out: bill.left_out) returns other_roll {
       roll == other_roll
     }
   }

@@ -23,6 +23,7 @@ pub proof fn a_standing_part_is_a_bill_of_its_own(
   require bill.standing_part == standing.amount
   require usage.kind == :usage and usage.span == bill.span and usage.standing_part is none
   require usage.spread == bill.spread and identical(usage.meter, bill.meter)
+  require standing.left_out == bill.left_out and usage.left_out == bill.left_out
   require usage.amount.units == bill.amount.units - standing.amount.units
   require can_split(house, bill) and can_split(house, standing) and can_split(house, usage)
   claim split(house, bill).standing is some(charge)

@@ -32,7 +32,7 @@ pub proof fn only_tenants_are_charged(house: House, bill: Bill, at: Size, stretc
   }
 }
 
-proof fn nothing_is_charged(
+pub proof fn nothing_is_charged(
   charge: Charge,
   terms: Terms,
   stretches: [Stretch],

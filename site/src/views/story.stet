@@ -57,8 +57,8 @@ pub fn units_used(period: Period) -> Text {
   "{locale.number(units)} {if units == 1 { "unit was" } else { "units were" }} used {days}."
 }
 
-// The rule for an empty room or an empty house, if one was used. The roll doesn't show those who are
-// left out, so then it can't be said that the house is empty.
+// The rule for an empty room or an empty house, if one was used. The roll doesn't show those who
+// are left out, so then it can't be said that the house is empty.
 pub fn rule_used(house: House, kind: BillKind, left_out: [Id], stretch: Stretch) -> Text? {
   roll = stretch.roll
   nobody = if left_out.is_empty() { "Nobody" } else { "Nobody who shares this bill" }

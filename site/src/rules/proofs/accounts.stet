@@ -33,7 +33,15 @@ proof fn untouched_split_is_the_same(before: House, after: House, id: Id, span: 
   new_days = days_of(after, bill)
   periods_are_the_same(before, bill, after, bill)
   prove every i in 0..days.size { identical(days[i], new_days[i]) } by {
-    untouched_roll_is_the_same(before, after, id, span, bill.kind, days[i].span.first)
+    untouched_roll_is_the_same(
+      before,
+      after,
+      id,
+      span,
+      bill.kind,
+      bill.left_out,
+      days[i].span.first,
+    )
   }
 
   prove identical(days, new_days)
@@ -45,17 +53,25 @@ proof fn untouched_roll_is_the_same(
   id: Id,
   span: Span,
   kind: BillKind,
+  left_out: [Id],
   day: Day,
 ) {
   require is_span_set(before, after, id, span)
   require every it in before.stays { it.id != id or it.span.has(day) == span.has(day) }
-  require roll_call(before, kind, day) returns _ and roll_call(after, kind, day) returns _
-  claim identical(roll_call(before, kind, day), roll_call(after, kind, day))
+  require roll_call(before, kind, day, left_out: left_out) returns _
+    and roll_call(after, kind, day, left_out: left_out) returns _
+  claim identical(
+    roll_call(before, kind, day, left_out: left_out),
+    roll_call(after, kind, day, left_out: left_out),
+  )
 
   same_are_there(before.stays, after.stays, :tenancy, day)
   same_are_there(before.stays, after.stays, :guest, day)
   prove every i, person in before.people {
-    identical(roll_call(before, kind, day)[i], roll_call(after, kind, day)[i])
+    identical(
+      roll_call(before, kind, day, left_out: left_out)[i],
+      roll_call(after, kind, day, left_out: left_out)[i],
+    )
   } by {
     prove has_stay(before, :tenancy, person.id, day) == has_stay(after, :tenancy, person.id, day)
     prove has_stay(before, :trip, person.id, day) == has_stay(after, :trip, person.id, day)

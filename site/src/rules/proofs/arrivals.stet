@@ -49,10 +49,14 @@ spec fn has_one_more_absent(roll: [Presence], new_roll: [Presence]) -> Bool {
   new_roll == roll + [Presence { is_tenant: false }]
 }
 
-proof fn newcomer_is_absent(before: House, after: House, kind: BillKind, day: Day) {
+proof fn newcomer_is_absent(before: House, after: House, kind: BillKind, left_out: [Id], day: Day) {
   require before.is_sound() and has_newcomer_after(day, before, after)
-  require roll_call(before, kind, day) returns _ and roll_call(after, kind, day) returns _
-  claim has_one_more_absent(roll_call(before, kind, day), roll_call(after, kind, day))
+  require roll_call(before, kind, day, left_out: left_out) returns _
+    and roll_call(after, kind, day, left_out: left_out) returns _
+  claim has_one_more_absent(
+    roll_call(before, kind, day, left_out: left_out),
+    roll_call(after, kind, day, left_out: left_out),
+  )
 
   stays_name_only_old_ids(before)
   prove identical(stays_on(after, :tenancy, day), stays_on(before, :tenancy, day))
@@ -63,13 +67,14 @@ proof fn same_rooms_count(
   before: House,
   after: House,
   kind: BillKind,
+  left_out: [Id],
   day: Day,
   new_roll: [Presence],
 ) {
   require before.is_sound() and has_same_rooms_until(day, before, after)
-  require roll_call(before, kind, day) returns _
+  require roll_call(before, kind, day, left_out: left_out) returns _
 
-  spec roll = roll_call(before, kind, day)
+  spec roll = roll_call(before, kind, day, left_out: left_out)
 
   require new_roll == roll or has_one_more_absent(roll, new_roll)
 
@@ -137,8 +142,8 @@ proof fn newcomer_is_absent_throughout(before: House, after: House, bill: Bill) 
   prove every i, day in days {
     has_one_more_absent(day.roll, new_days[i].roll) and new_days[i].rooms == day.rooms
   } by {
-    newcomer_is_absent(before, after, bill.kind, day.span.first)
-    same_rooms_count(before, after, bill.kind, day.span.first, new_days[i].roll)
+    newcomer_is_absent(before, after, bill.kind, bill.left_out, day.span.first)
+    same_rooms_count(before, after, bill.kind, bill.left_out, day.span.first, new_days[i].roll)
   }
 }
 

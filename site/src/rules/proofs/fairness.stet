@@ -24,10 +24,14 @@ proof fn trips_are_skipped(stays: [Stay], kind: StayKind, day: Day) {
   )
 }
 
-proof fn roll_is_the_same(before: House, after: House, kind: BillKind, day: Day) {
+proof fn roll_is_the_same(before: House, after: House, kind: BillKind, left_out: [Id], day: Day) {
   require differ_only_in_trips(before, after) and kind != :usage
-  require roll_call(before, kind, day) returns _ and roll_call(after, kind, day) returns _
-  claim identical(roll_call(before, kind, day), roll_call(after, kind, day))
+  require roll_call(before, kind, day, left_out: left_out) returns _
+    and roll_call(after, kind, day, left_out: left_out) returns _
+  claim identical(
+    roll_call(before, kind, day, left_out: left_out),
+    roll_call(after, kind, day, left_out: left_out),
+  )
 
   same_stays_on(before, after, :tenancy, day)
 }
@@ -40,24 +44,27 @@ proof fn trips_keep_tenants(before: House, after: House, bill: Bill) {
   claim have_same_tenants(days, new_days)
 
   prove every i, day in days { one_per_tenant(day.roll) == one_per_tenant(new_days[i].roll) } by {
-    roll_keeps_tenants(before, after, bill.kind, day.span.first)
+    roll_keeps_tenants(before, after, bill.kind, bill.left_out, day.span.first)
   }
 }
 
-proof fn roll_keeps_tenants(before: House, after: House, kind: BillKind, day: Day) {
+proof fn roll_keeps_tenants(before: House, after: House, kind: BillKind, left_out: [Id], day: Day) {
   require differ_only_in_trips(before, after)
-  require roll_call(before, kind, day) returns _ and roll_call(after, kind, day) returns _
-  claim one_per_tenant(roll_call(before, kind, day)) == one_per_tenant(roll_call(after, kind, day))
+  require roll_call(before, kind, day, left_out: left_out) returns _
+    and roll_call(after, kind, day, left_out: left_out) returns _
+  claim one_per_tenant(roll_call(before, kind, day, left_out: left_out))
+    == one_per_tenant(roll_call(after, kind, day, left_out: left_out))
 
   same_stays_on(before, after, :tenancy, day)
 }
 
-proof fn roll_loses_only(at: Size, before: House, after: House, day: Day) {
+proof fn roll_loses_only(at: Size, before: House, after: House, left_out: [Id], day: Day) {
   require is_away_more(at, before, after)
-  require roll_call(before, :usage, day) returns _ and roll_call(after, :usage, day) returns _
+  require roll_call(before, :usage, day, left_out: left_out) returns _
+    and roll_call(after, :usage, day, left_out: left_out) returns _
 
-  spec roll = roll_call(before, :usage, day)
-  spec new_roll = roll_call(after, :usage, day)
+  spec roll = roll_call(before, :usage, day, left_out: left_out)
+  spec new_roll = roll_call(after, :usage, day, left_out: left_out)
   claim roll == new_roll or has_left(at, roll, new_roll)
 
   same_stays_on(before, after, :tenancy, day)
@@ -87,7 +94,7 @@ proof fn nights_lose_only(at: Size, before: House, after: House, bill: Bill) {
   prove every i, night in nights {
     night.roll == new_nights[i].roll or has_left(at, night.roll, new_nights[i].roll)
   } by {
-    roll_loses_only(at, before, after, night.span.first)
+    roll_loses_only(at, before, after, bill.left_out, night.span.first)
   }
 }
 

@@ -68,6 +68,7 @@ proof fn same_tenants_owe_alike(
 
 proof fn kinds_have_same_tenants(house: House, bill: Bill, other: Bill) {
   require bill.span == other.span
+    and bill.left_out == other.left_out
     and days_of(house, bill) returns _
     and days_of(house, other) returns _
 
@@ -86,6 +87,7 @@ proof fn kinds_have_same_tenants(house: House, bill: Bill, other: Bill) {
 proof fn standing_is_as_its_own_bill(house: House, bill: Bill, standing: Bill) {
   require standing.kind == :standing
     and standing.span == bill.span
+    and standing.left_out == bill.left_out
     and bill.standing_part == standing.amount
   require can_split(house, bill) and can_split(house, standing)
   claim split(house, bill).standing is some(charge)
@@ -110,6 +112,7 @@ proof fn standing_is_as_its_own_bill(house: House, bill: Bill, standing: Bill) {
 proof fn usage_is_as_its_own_bill(house: House, bill: Bill, usage: Bill) {
   require usage.kind == bill.kind and usage.span == bill.span and usage.standing_part is none
   require usage.spread == bill.spread and identical(usage.meter, bill.meter)
+  require usage.left_out == bill.left_out
   require usage.amount.units == bill.main_cents()
     and can_split(house, bill)
     and can_split(house, usage)
