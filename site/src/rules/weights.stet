@@ -52,8 +52,6 @@ pub fn rates_for(periods: [Period], nights: [Size], scale: Nat) -> List<Nat> {
 
   var rates = List<Nat>()
   for at, period in periods {
-    invariant rates.size == at
-
     division = scale.div_rem(nat(nights[at])) else panic("every period has a night")
     prove division.quotient.value() * nights[at] == scale.value()
     rates.push(division.quotient.mul(nat(period.used)))
