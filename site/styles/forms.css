@@ -32,6 +32,12 @@
   form, footer { background: inherit; }
   footer { position: sticky; bottom: 0; flex-wrap: wrap; margin-inline: -4px; padding: 1rem 4px 1.5rem; }
   [role="alert"] { flex-basis: 100%; }
+
+  /* A shadow shows that more of the form is behind the footer. */
+  footer { container-type: scroll-state; }
+  @container scroll-state(stuck: bottom) {
+    footer::before { content: ""; position: absolute; inset: auto 0 100%; height: 0.75rem; background: linear-gradient(transparent, #00000026); pointer-events: none; }
+  }
 }
 
 .swatches button {
