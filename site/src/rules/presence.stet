@@ -71,6 +71,13 @@ pub proof fn rooms_count_when_dated_or_held(house: House, day: Day) {
     room => room.span.first <= day <= room.span.last
       or any person in house.people { holds(house, person.id, room.id, day) }
   )
+
+  // The prover needs a long search without this.
+  roll = roll_call(house, :rent, day)
+  prove every room in house.rooms {
+    roll.any(it => it.rooms.has(room.id))
+      == any person in house.people { holds(house, person.id, room.id, day) }
+  }
 }
 
 pub fn stays_on(house: House, kind: StayKind, day: Day) -> List<Stay> {
