@@ -1,5 +1,6 @@
 import test_tabs { BrowserTab, css }
-import ../rules/helpers { ana, april_bill, everyone, house_with }
+import ../rules/helpers { ana, april_bill, ben, everyone, house_with, small, span, tenancy }
+import ../rules/house { Bill, Person }
 import ./page_helpers { open_april }
 
 with test_tabs
@@ -31,4 +32,52 @@ test "correcting a bill after a repayment leaves only the difference to pay" {
   tab.click("Save")
   expect tab.texts(css(".transfers li"))
     == ["Cy pays Ana $150.00 Mark paid", "Cy pays Ben $30.00 Mark paid"]
+}
+
+// Cy, Di and Ed each owe $40.00, and Ana and Ben are each owed $60.00.
+fn open_house_of_five() -> BrowserTab {
+  (di, ed) = (Person { id: 7, name: "Di" }, Person { id: 8, name: "Ed" })
+  bills = [ana, ben].map(payer => Bill {
+    ..april_bill(:standing, 100, paid_by: payer),
+    span: span("01-01", "01-30"),
+  })
+
+  var house = house_with(everyone() + [tenancy(di.id, small), tenancy(ed.id, small)], bills: bills)
+  house.people += [di, ed]
+  open_april(house)
+}
+
+fn transfers(tab: BrowserTab) -> List<Text> {
+  tab.texts(css(".transfers li")).map(it => it.replace(" Mark paid", ""))
+}
+
+fn transfers_in_summary(tab: BrowserTab) -> List<Text> {
+  tab.press_in("More", "enter")
+  tab.press_in("Copy a summary for the group chat", "enter")
+  (tab.copied() else "").lines().filter(it => it.contains(" pays ")).map(it => Text(it))
+}
+
+// "Ed pays Ana $20.00" gives "Ed pays Ana".
+fn who(transfer: Str) -> Str { transfer.cut_text(" $").0 }
+
+test "whichever transfer is marked paid, the others stay, and deleting it brings just it back" {
+  set_time_limit(120s)
+  tab = open_house_of_five()
+  listed = transfers(tab)
+  expect listed.size == 4
+  order = each([0, 2, 1, 3], [1, 0, 3, 2], [2, 3, 0, 1], [3, 1, 2, 0])
+  var unpaid = copy listed
+  for at in order {
+    tab.press_in("Mark paid: {who(listed[at])}", "enter")
+    unpaid.retain(it => it != listed[at])
+    expect transfers(tab) == unpaid
+    tab.reload()
+    expect transfers(tab) == unpaid and transfers_in_summary(tab) == unpaid
+  }
+
+  expect tab.is_visible("Nobody owes anybody.")
+  expect tab.texts(css(".repayments li")).map(it => it.replace(" Mar 1", "")).sorted()
+    == listed.map(it => it.replace("pays", "paid")).sorted()
+  tab.press_in("Delete: {who(listed[order[0]]).replace("pays", "paid")}", "enter")
+  expect transfers(tab) == [listed[order[0]]]
 }
