@@ -126,6 +126,17 @@ pub fn transfers_to_settle(balances: [Int]) -> List<Transfer> {
   transfers
 }
 
+// People pay by a list that they saw earlier, so paying any one transfer takes just that one off.
+pub proof fn paying_one_leaves_the_others(before: [Int], after: [Int], paid: Size) {
+  require before.sum() == 0 and after.sum() == 0 and after.size == before.size
+  require paid < transfers_to_settle(before).size
+  require every at, balance in before {
+    after[at] == balance + net_sent(at, [transfers_to_settle(before)[paid]])
+  }
+
+  claim transfers_to_settle(after) == transfers_to_settle(before).without(paid)
+}
+
 // The positions of the largest debt and the largest credit.
 fn extremes(balances: [Int]) -> (Size, Size) {
   require balances.sum() == 0 and balances.any(balance => balance != 0)

@@ -65,3 +65,19 @@ test "settling takes fewer transfers than there are payers" (drawn: List<i32>) {
   others = drawn.map(it => Int(it))
   expect transfers_to_settle(others + [-others.sum()]).size <= others.size
 }
+
+test "transfers can be paid in any order, and each takes just itself off the list" (
+  drawn: List<i8>,
+  picks: List<u8>,
+) {
+  var balances = drawn.map(it => Int(it))
+  balances.push(-balances.sum())
+  var unpaid = transfers_to_settle(balances)
+  for pick in picks {
+    if unpaid.is_empty() { break }
+    paid = unpaid.remove(pick % unpaid.size)
+    balances[paid.from] += paid.cents
+    balances[paid.to] -= paid.cents
+    expect transfers_to_settle(balances) == unpaid
+  }
+}
