@@ -3,6 +3,8 @@
 import ./house { House, Payer, Repayment }
 import ./split { Split }
 
+part proofs/settle
+
 pub fn balances_of(house: House, splits: [Frozen<Split>]) -> List<Int> {
   // Every cent that's owed is owed to someone.
   claim result.sum() == 0
@@ -102,22 +104,37 @@ fn position_of(payer: Payer, payers: [Payer]) -> Size {
 // `from` and `to` are positions among the balances.
 pub data Transfer { from: Size, to: Size, cents: Int }
 
-// The largest debt goes toward the largest credit each time, which keeps the transfers few.
+// The first who still owes pays the first who's still owed. Going by the size of the balances would
+// pair people differently once one transfer had been paid.
 pub fn transfers_to_settle(balances: [Int]) -> List<Transfer> {
   require balances.sum() == 0
+  claim never panics
 
   // Making these transfers leaves everyone even.
   claim every at, balance in balances { balance + net_sent(at, result) == 0 }
-  claim every it in result { it.cents > 0 and balances[it.from] < 0 < balances[it.to] }
+  claim every it in result { is_owed(balances, it) }
+  claim is_in_order(result)
+  claim result.is_empty() or result.size < balances.count(balance => balance != 0)
 
   var left: List<Int> = balances, transfers = List<Transfer>()
   while left.any(balance => balance != 0) {
+    invariant left.sum() == 0
     invariant every at, balance in balances { balance + net_sent(at, transfers) == left[at] }
     invariant every at, balance in balances { min(balance, 0) <= left[at] <= max(balance, 0) }
-    invariant every it in transfers { it.cents > 0 and balances[it.from] < 0 < balances[it.to] }
+    invariant every it in transfers { is_owed(balances, it) }
+    invariant is_in_order(transfers)
+    invariant every it in transfers {
+      (left[it.from] == 0 or left[it.to] == 0)
+        and (every at in 0..it.from { left[at] >= 0 })
+        and (every at in 0..it.to { left[at] <= 0 })
+    }
 
-    (from, to) = extremes(left)
-    cents = min(-left[from], left[to])
+    invariant transfers.is_empty()
+      or transfers.size + max(left.count(it => it != 0), 1) <= balances.count(it => it != 0)
+
+    from = left.find_where(balance => balance < 0) else panic("the balances add up to zero")
+    to = left.find_where(balance => balance > 0) else panic("the balances add up to zero")
+    cents = -max(left[from], -left[to])
     left[from] += cents
     left[to] -= cents
     transfers.push(Transfer { from, to, cents })
@@ -135,22 +152,22 @@ pub proof fn paying_one_leaves_the_others(before: [Int], after: [Int], paid: Siz
   }
 
   claim transfers_to_settle(after) == transfers_to_settle(before).without(paid)
+
+  the_rest_settle(before, after, transfers_to_settle(before), paid)
+  one_order_settles(after, transfers_to_settle(after), transfers_to_settle(before).without(paid))
 }
 
-// The positions of the largest debt and the largest credit.
-fn extremes(balances: [Int]) -> (Size, Size) {
-  require balances.sum() == 0 and balances.any(balance => balance != 0)
-  claim balances[result.0] < 0 < balances[result.1]
+pub spec fn is_owed(balances: [Int], it: Transfer) -> Bool {
+  max(it.from, it.to) < balances.size and it.cents > 0 and balances[it.from] < 0 < balances[it.to]
+}
 
-  var lowest: Size = 0, highest: Size = 0
-  for at, balance in balances {
-    invariant every earlier in balances[..at] { balances[lowest] <= earlier <= balances[highest] }
-
-    if balance < balances[lowest] { lowest = at }
-    if balance > balances[highest] { highest = at }
+// Neither those who pay nor those who are paid go backward, and no pair comes twice.
+pub spec fn is_in_order(transfers: [Transfer]) -> Bool {
+  every j, b in transfers {
+    every a in transfers[..j] {
+      a.from <= b.from and a.to <= b.to and (a.from < b.from or a.to < b.to)
+    }
   }
-
-  (lowest, highest)
 }
 
 pub spec fn net_sent(payer: Int, transfers: [Transfer]) -> Int {

@@ -59,7 +59,7 @@ test "each transfer that's recorded as repaid counts toward settling, and the la
 expect transfers_to_settle([0, 0]) == []
 
 expect transfers_to_settle([-2, 7, -8, 3]).map(it => (it.from, it.to, it.cents))
-  == [(2, 1, 7), (0, 3, 2), (2, 3, 1)]
+  == [(0, 1, 2), (2, 1, 5), (2, 3, 3)]
 
 test "settling takes fewer transfers than there are payers" (drawn: List<i32>) {
   others = drawn.map(it => Int(it))
