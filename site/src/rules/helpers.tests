@@ -58,6 +58,12 @@ pub fn everyone() -> List<Stay> {
   [tenancy(ana, large), tenancy(ben, medium), tenancy(cy, small)]
 }
 
+// Ana, Ben and Cy have lived here since 2026, in undated rooms of sizes 50, 30 and 20.
+pub fn house_since_2026(stays: List<Stay> = [], bills: List<Bill> = []) -> House {
+  tenancies = everyone().map(it => Stay { ..it, span: Span.onward(day("2026-01-01")) })
+  resized(house_with(tenancies + stays, bills: bills), [50, 30, 20])
+}
+
 // April has 30 days, which keeps the sums easy to do by hand.
 pub fn april_bill(kind: BillKind, amount: Amount, paid_by: Id? = none) -> Bill {
   Bill {

@@ -2,7 +2,8 @@
 import json
 import test_tabs { BrowserTab, css, open_blank_tab }
 import ../rules/helpers { ana, april_bill, everyone, house_with, trip }
-import ../rules/house { House }
+import ../rules/house { House, read_house }
+import ../rules/split { split }
 
 // Opens the page on this house, with just April in view.
 pub fn open_april(house: House) -> BrowserTab {
@@ -12,6 +13,26 @@ pub fn open_april(house: House) -> BrowserTab {
   tab.click("Month")
   tab.click("Later")
   tab
+}
+
+// Opens the page on a touch screen of 390 by 800, which has just March in view.
+pub fn open_phone(house: House) -> BrowserTab {
+  tab = open_blank_tab()
+  tab.add_touch_screen()
+  tab.resize(390, 800)
+  tab.store(:local, "house", json.encode(house))
+  tab.visit("/")
+  tab
+}
+
+pub fn saved_house(tab: BrowserTab) -> House {
+  read_house(tab.stored(:local, "house") else "") else panic("no house is stored")
+}
+
+// Each housemate's share of the first bill that's saved, in cents.
+pub fn saved_shares(tab: BrowserTab) -> List<Int> {
+  house = saved_house(tab)
+  split(house, house.bills[0]).cents()[..house.people.size].map(it => Int(it))
 }
 
 // Rent is $10 a day and usage is $3 a day. Ana is away for the first ten nights.
