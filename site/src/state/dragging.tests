@@ -1,5 +1,8 @@
-import test_tabs { BrowserTab, css }
-import ../rules/helpers { april_bill, ben, house_since_2026, span, trip }
+import json
+import test_tabs { BrowserTab, css, wait }
+import ../rules/helpers {
+  ana, april_bill, ben, guest, house_since_2026, house_with, large, span, tenancy, trip,
+}
 import ../rules/house { Bill, House }
 import ../views/page_helpers { open_phone, saved_house, saved_shares }
 
@@ -62,4 +65,65 @@ test "with just its end in sight, a tenancy is only dragged by that, and a trip 
   expect saved_house(tab).stays[0].span == span("2026-01-01", "03-10")
   drag_by(tab, css(".trip"), 3, is_touch: false)
   expect saved_house(tab).stays[3].span == span("02-28", "03-08")
+}
+
+type BarKind = tenancy | trip | guest | bill
+
+fn house_with_bar(kind: BarKind, first: Str, last: Str) -> House {
+  match kind {
+    :tenancy => house_with([tenancy(ana, large, first: first, last: last)])
+    :trip => house_with([trip(ana, first, last)])
+    :guest => house_with([guest(ana, first, last)])
+    :bill => house_with([], bills: [Bill { ..april_bill(:standing, 30), span: span(first, last) }])
+  }
+}
+
+fn only_span(house: House) -> Span { house.stays.first()?.span else house.bills[0].span }
+
+fn is_in_march(day: Day) -> Bool { span("03-01", "03-31").has(day) }
+
+test "a drag moves a bar just if an end is in sight, and a tenancy's first day just if that is" {
+  set_time_limit(240s)
+  kind = each(BarKind.all)
+  tab = open_phone(House("Ours"))
+  for first in ["02-28", "03-01"] {
+    for last in ["03-31", "04-01", "2099-12-31"] {
+      house = house_with_bar(kind, first, last)
+      before = only_span(house)
+      tab.store(:local, "house", json.encode(house))
+      drag_by(tab, css(".bar"), 3, is_touch: false)
+      can_see = is_in_march(before.first) or (kind != :tenancy and is_in_march(before.last))
+      expect only_span(saved_house(tab)).first == before.first + (if can_see { 3 } else { 0 })
+      expect (saved_house(tab) != house) == can_see and tab.count(css("dialog")) == 0
+    }
+  }
+}
+
+test "an arrow key gives the new dates just if it moves one from or to a day that's out of sight" {
+  set_time_limit(240s)
+  (kind, modifier) = (each(BarKind.tenancy, BarKind.bill), each("", "alt+", "shift+"))
+  tab = open_phone(House("Ours"))
+  for (first, last) in [("02-28", "03-20"), ("03-01", "03-31"), ("03-10", "04-01")] {
+    for arrow in ["left", "right"] {
+      house = house_with_bar(kind, first, last)
+      tab.store(:local, "house", json.encode(house))
+      tab.press_in(css(".bar"), "{modifier}{arrow}")
+      (before, after) = (only_span(house), only_span(saved_house(tab)))
+      is_unseen = [(before.first, after.first), (before.last, after.last)].any(
+        ((from, to)) => from != to and not (is_in_march(from) and is_in_march(to))
+      )
+      told: List<Text> = if is_unseen { [tab.name_of(css(".bar"))] } else { [] }
+      expect after != before and notices(tab).map(it => it.replace(": now", ",")) == told
+      wait(6s)
+    }
+  }
+}
+
+test "an arrow key gives the new dates of a bar that has been scrolled out of the window" {
+  tab = open_phone(house_with_bar(:tenancy, "03-10", "03-20"))
+  tab.press_in(css(".bar"), "right")
+  expect notices(tab).is_empty()
+  tab.scroll_by(css("#axis"), 0.0, 900.0)
+  tab.press("right")
+  expect notices(tab) == ["Ana in Large: now Mar 12 – Mar 22"]
 }
