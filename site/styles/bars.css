@@ -18,6 +18,9 @@
   &.cut-start { border-start-start-radius: 0; border-end-start-radius: 0; }
   &.cut-end { border-start-end-radius: 0; border-end-end-radius: 0; }
 
+  /* These can't be dragged by the middle. */
+  &.cut-start:is(.cut-end, .tenancy) { cursor: pointer; }
+
   &.tenancy { background: var(--person); color: var(--ink-on-color); box-shadow: 0 0 0 1px var(--sheet); }
 
   &.trip {

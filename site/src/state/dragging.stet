@@ -5,12 +5,14 @@ import ../rules/house { Id }
 import ./store
 import ./viewport
 
-// `grabbed` is the day that was taken hold of, which is kept in view.
+// `grabbed` is the day that was taken hold of, which is kept in view. A drag that can't move its
+// bar is still followed, so that letting go isn't taken for a click.
 data Drag {
   pointer: Int,
   id: Id,
   span: Span,
   grip: Grip,
+  can_move: Bool,
   grabbed: Day,
   start_x: F64,
   days: Int = 0,
@@ -23,11 +25,11 @@ var drag: Drag? = none
 // The browser sends a click at the end of a drag, and this tells it from a real one.
 pub var has_moved = false
 
-pub live move = @drag.map(held => Move {
-  id: held.id,
-  from: held.span,
-  to: moved(held.span, held.grip, held.days),
-})
+pub live move: Move? = if @drag is some(held) and held.can_move {
+  Move { id: held.id, from: held.span, to: moved(held.span, held.grip, held.days) }
+} else {
+  none
+}
 
 fn moved(span: Span, grip: Grip, days: Int) -> Span {
   // A tenancy with no end is given one by pulling it in from the edge of the calendar.
@@ -50,8 +52,16 @@ pub fn begin(event: PointerEvent, id: Id, grip: Grip) {
     :whole => viewport.day_at(event.client_x)
   }
 
-  @drag = Drag { pointer: event.id, id, span, grip, grabbed, start_x: event.client_x }
+  can_move = grip != :whole or can_move_whole(id, span)
+  @drag = Drag { pointer: event.id, id, span, grip, can_move, grabbed, start_x: event.client_x }
   @has_moved = false
+}
+
+// With neither end in sight, a bar would look the same afterward. And a tenancy's first day may be
+// years back, where moving it divides old bills again.
+fn can_move_whole(id: Id, span: Span) -> Bool {
+  is_tenancy = store.saved.stay(id)?.kind == :tenancy
+  viewport.days.has(span.first) or (viewport.days.has(span.last) and not is_tenancy)
 }
 
 pub fn follow(event: PointerEvent) {
@@ -67,19 +77,30 @@ pub fn follow(event: PointerEvent) {
 
 pub fn finish(event: PointerEvent) {
   if @drag?.pointer != event.id { return }
-  dropped = @move else return
+  dropped = copy @move
   @drag = none
-  if dropped.to != dropped.from { store.apply(:set_span(dropped.id, dropped.to)) }
+  if dropped is some(it) and it.to != it.from { store.apply(:set_span(it.id, it.to)) }
 }
 
 pub fn cancel() { @drag = none }
 
-// A whole drag at once, for the keyboard.
-pub fn nudge(id: Id, grip: Grip, days: Int) {
-  if @drag is not none { return }
-  span = moved(saved_span(id) else return, grip, days)
-  store.apply(:set_span(id, span))
+// A whole drag of the focused bar at once, for the keyboard. Returns its new dates if one that
+// moved was out of sight, before or after.
+pub fn nudge(id: Id, grip: Grip, days: Int) -> Span? {
+  if @drag is not none { return none }
+  (from, days_in_view) = (try saved_span(id), copy viewport.days)
+  to = moved(from, grip, days)
+  store.apply(:set_span(id, to))
 
   // The calendar follows the bar, which would otherwise lose the focus as it left.
-  if not viewport.shows(span) { viewport.step(days) }
+  if not viewport.shows(to) { viewport.step(days) }
+
+  if to == from or saved_span(id) != to { return none }
+
+  // A span with no end is pulled in from the edge of the calendar, which is in sight.
+  saw_first =
+    to.first == from.first or (days_in_view.has(from.first) and viewport.days.has(to.first))
+  saw_last = to.last == from.last
+    or ((days_in_view.has(from.last) or from.is_open()) and viewport.days.has(to.last))
+  if saw_first and saw_last and viewport.is_in_window(":focus") { none } else { to }
 }

@@ -15,7 +15,9 @@ fn house_with_old_rent() -> House {
   house_since_2026(bills: [rent])
 }
 
-fn notices(tab: BrowserTab) -> List<Text> { tab.texts(css("[data-kind]")) }
+fn notices(tab: BrowserTab) -> List<Text> {
+  tab.texts(css("[data-kind]")).map(it => it.replace(" ×", ""))
+}
 
 // Presses this many pixels from the left of something, and lets go further along.
 fn swipe(tab: BrowserTab, target: Str, from: F64, pixels: F64, is_touch: Bool = true) {

@@ -30,6 +30,13 @@ pub fn go_to(day: Day) { @last_month = month_of(day) }
 
 pub fn shows(span: Span) -> Bool { @days.overlap(span) is not none }
 
+// Something may be in the months on show, and yet have been scrolled out of sight.
+pub fn is_in_window(selector: Str) -> Bool {
+  (width, height) = Window.size()
+  page.rect(selector) is some(box)
+    and box.overlaps(page.Rect { x: 0.0, y: 0.0, width: F64(width), height: F64(height) })
+}
+
 pub fn bring_into_view(span: Span) {
   if not shows(span) { go_to(span.first) }
 }

@@ -1,4 +1,5 @@
 // The pieces that every row of the calendar is drawn with.
+import widgets/toasts
 import ../rules/days { Grip, Span }
 import ../rules/house { Id }
 import ../state/dragging
@@ -48,7 +49,7 @@ pub view Bar(item: Id, name: Str, span: Span, lane: Int, on.pick, children: view
       data-tip={@tip}
       on.pointerdown={dragging.begin(event, item, :whole)}
       on.pointermove={dragging.follow(event)}
-      on.keydown={nudge(event, item)}
+      on.keydown={nudge(event, item, name)}
       ...
     >
       children()
@@ -67,7 +68,7 @@ view Handle(item: Id, grip: Grip) {
   ></span>
 }
 
-fn nudge(key: KeyEvent, item: Id) {
+fn nudge(key: KeyEvent, item: Id, name: Str) {
   // With these, an arrow is one of the browser's own shortcuts.
   if key.ctrl or key.meta { return }
   days = match key.key {
@@ -77,5 +78,8 @@ fn nudge(key: KeyEvent, item: Id) {
   }
 
   key.prevent_default()
-  dragging.nudge(item, if key.shift { :end } else if key.alt { :start } else { :whole }, days)
+  grip: Grip = if key.shift { :end } else if key.alt { :start } else { :whole }
+  if dragging.nudge(item, grip, days) is some(unseen) {
+    toasts.show("{name}: now {span_text(unseen)}")
+  }
 }
