@@ -129,3 +129,26 @@ test "an arrow key gives the new dates of a bar that has been scrolled out of th
   tab.press("right")
   expect notices(tab) == ["Ana in Large: now Mar 12 – Mar 22"]
 }
+
+const bill_track = css("[aria-label='Standing bills'] .track")
+const empty_track = css("[aria-label='Usage bills'] .track")
+
+// Spreads two fingers from 50 pixels apart, and lifts `first_up` before the other.
+fn pinch(tab: BrowserTab, track: Str, first_up: Int) {
+  tab.finger_down(track, 140.0, 20.0, finger: 1)
+  tab.finger_down(track, 190.0, 20.0, finger: 2)
+  tab.finger_move(track, 80.0, 20.0, finger: 1)
+  tab.finger_move(track, 250.0, 20.0, finger: 2)
+  tab.finger_up(finger: first_up)
+  tab.finger_up(finger: 3 - first_up)
+}
+
+test "a pinch on a bill or an empty row does nothing, and one finger still drags afterward" {
+  set_time_limit(120s)
+  house = house_with_bar(:bill, "03-05", "03-25")
+  tab = open_phone(house)
+  pinch(tab, each(bill_track, empty_track), each(1, 2))
+  expect saved_house(tab) == house and tab.is_disabled("Undo") and tab.count(css("dialog")) == 0
+  drag_by(tab, css(".bill"), 2)
+  expect only_span(saved_house(tab)) == span("03-07", "03-27")
+}
