@@ -152,3 +152,45 @@ test "a pinch on a bill or an empty row does nothing, and one finger still drags
   drag_by(tab, css(".bill"), 2)
   expect only_span(saved_house(tab)) == span("03-07", "03-27")
 }
+
+table Spot | target: Str                                 | x: F64 {
+  middle   | "[aria-label='Standing bills'] .bill"       | 100.0
+  edge     | "[aria-label='Standing bills'] .grip-start" | 5.0
+  row      | "[aria-label='Usage bills'] .track"         | 100.0
+  outside  | ".calendar h2"                              | 5.0
+}
+
+// Puts a finger down near a spot, a little lower than those before it.
+fn touch(tab: BrowserTab, spot: Spot, finger: Int) {
+  tab.finger_down(css(spot.target), spot.x, 5.0 * F64(finger), finger: finger)
+}
+
+fn slide(tab: BrowserTab, spot: Spot, finger: Int, pixels: F64) {
+  tab.finger_move(css(spot.target), spot.x + pixels, 5.0 * F64(finger), finger: finger)
+}
+
+test "wherever two fingers land, nothing is dragged or drawn until they have all lifted" {
+  set_time_limit(240s)
+  house = house_with_bar(:bill, "03-05", "03-25")
+  first = each(Spot.all)
+  tab = open_phone(house)
+  for second in Spot.all {
+    touch(tab, first, 1)
+    if first != :outside {
+      slide(tab, first, 1, 40.0)
+      expect tab.count(css(".held, .stroke")) == 1
+    }
+
+    touch(tab, second, 2)
+    expect tab.count(css(".held, .stroke")) == 0
+
+    // One finger stays down while the other lifts, and comes back to the bar.
+    tab.finger_up(finger: 1)
+    touch(tab, :middle, 3)
+    slide(tab, :middle, 3, 40.0)
+    tab.finger_up(finger: 2)
+    slide(tab, :middle, 3, 80.0)
+    tab.finger_up(finger: 3)
+    expect saved_house(tab) == house and tab.count(css("dialog, .held, .stroke")) == 0
+  }
+}
