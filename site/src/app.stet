@@ -1,3 +1,4 @@
+import browser
 import widgets/dialog
 import widgets/shortcuts { Command }
 import widgets/toasts
@@ -63,4 +64,14 @@ task abandon_stale_gesture {
   restart on store.saved, viewport.days
 
   abandon_gesture()
+}
+
+// A finger isn't primary if it lands while another is down, anywhere on the page. Its press goes no
+// further, so it can't begin a gesture of its own.
+task abandon_gesture_at_second_finger {
+  window.on_pointerdown(press => {
+    if press.is_primary { return }
+    press.stop_propagation()
+    abandon_gesture()
+  }, capture: true)
 }

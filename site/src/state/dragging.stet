@@ -37,7 +37,7 @@ fn moved(span: Span, grip: Grip, days: Int) -> Span {
   span.dragged(grip, if is_pulled_in { viewport.days.last + days - span.last } else { days })
 }
 
-// A bar may be drawn somewhere else, if a finger is already dragging it.
+// A bar may be drawn somewhere else, if another pointer is already dragging it.
 fn saved_span(id: Id) -> Span? { store.saved.stay(id)?.span else store.saved.bill(id)?.span }
 
 pub fn begin(event: PointerEvent, id: Id, grip: Grip) {
