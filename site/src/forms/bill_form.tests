@@ -1,6 +1,9 @@
 import test_tabs { BrowserTab, css, open_blank_tab, role }
-import ../rules/helpers { ana, everyone, house_with, trip }
-import ../views/page_helpers { open_april, open_busy_april, totals }
+import ../rules/helpers { ana, april_bill, everyone, house_since_2026, house_with, span, trip }
+import ../rules/house { Bill }
+import ../views/page_helpers {
+  open_april, open_busy_april, open_phone, saved_house, saved_shares, totals,
+}
 
 with test_tabs
 
@@ -139,4 +142,47 @@ test "a bill's spread can be chosen, and is there when it's edited" {
   expect totals(tab) == ["$20.00", "$30.00", "$30.00"]
   tab.click("Edit")
   expect tab.value("How usage is spread") == "by_sleepers"
+}
+
+// Opens the form of a usage bill of $130.00, with a standing part of $10.00. Ana is away
+// throughout.
+fn edit_january_bill() -> BrowserTab {
+  bill = Bill { ..april_bill(:usage, 130), standing_part: 10, span: span("01-01", "01-30") }
+  tab = open_phone(house_since_2026(stays: [trip(ana, "01-01", "01-30")], bills: [bill]))
+  for _ in 0..2 { tab.click("Earlier") }
+  tab.press_in("Edit", "enter")
+  tab
+}
+
+test "a mistyped standing part or reading stays through other presses, and is refused" {
+  set_time_limit(120s)
+  (field, typed, advice) = each(
+    ("Standing part, if any", "$30", "Type the standing part as a number"),
+    ("Closing reading", "300 kWh", "Type each reading as a number"),
+  )
+  tab = edit_january_bill()
+  before = saved_house(tab)
+  expect saved_shares(tab) == [334, 6333, 6333]
+  tab.type(field, typed)
+  for button in ["Standing", "Usage", "Add a dated reading"] { tab.click(button) }
+  expect tab.value(field) == typed
+  tab.click("Save")
+  expect tab.has_text(role(:alert), advice) and saved_house(tab) == before
+  tab.type(field, "")
+  tab.type("Standing part, if any", "30")
+  tab.press("enter")
+  expect saved_shares(tab) == [1000, 6000, 6000]
+}
+
+test "saving as rent or standing drops a mistyped entry, and warns of it first" {
+  set_time_limit(120s)
+  tab = open_april(house_with(everyone()))
+  add_electricity(tab, "120")
+  (field, kind) = each(("Standing part, if any", "Rent"), ("Closing reading", "Standing"))
+  tab.type(field, "$30")
+  tab.click(kind)
+  expect tab.has_text(css("dialog"), "Saving this drops them.")
+  tab.click("Save")
+  expect saved_house(tab).bills.map(it => (it.kind.title, it.standing_part, it.meter))
+    == [(kind, none, none)]
 }

@@ -1,6 +1,11 @@
 import test_tabs { css, role }
-import ../rules/helpers { ana, ben, guest, house_with, medium, small, tenancy, trip }
-import ../views/page_helpers { days_under, drag_to, open_april, open_busy_april, totals }
+import ../rules/helpers {
+  ana, april_bill, ben, guest, house_since_2026, house_with, medium, small, span, tenancy, trip,
+}
+import ../rules/house { Bill }
+import ../views/page_helpers {
+  days_under, drag_to, open_april, open_busy_april, open_phone, saved_house, saved_shares, totals,
+}
 
 with test_tabs
 
@@ -129,4 +134,32 @@ test "a guest's form says how many nights aren't counted, and why" {
     == ["1 night isn’t counted, because Ana has no tenancy then."]
   tab.type("Host", "Ben")
   expect tab.count(css("dialog .warning")) == 0
+}
+
+test "Change rooms refuses a last day that can't be read, and takes a blank one as no end" {
+  set_time_limit(120s)
+  var house =
+    house_since_2026(bills: [Bill { ..april_bill(:standing, 30), span: span("03-01", "03-31") }])
+  house.stays[0].span = span("2026-01-01", "01-31")
+  tab = open_phone(house)
+  for _ in 0..2 { tab.click("Earlier") }
+  tab.click(css("[aria-label=Ana] .tenancy"))
+
+  // These make it 02/31/2027, 02/28 with no year, and 02/28/20277.
+  (keys, corrected, shares) = each(
+    ("0 2", "2027-02-28", [0, 1500, 1500]),
+    ("0 2 2 8 backspace", "2027-02-28", [0, 1500, 1500]),
+    ("0 2 2 8 2 0 2 7 7", "", [1000, 1000, 1000]),
+  )
+  tab.focus("Last day")
+  for key in keys.split(' ') { tab.press(key) }
+  tab.click("Change rooms…")
+  expect tab.texts(css("dialog h2")) == ["Edit tenancy"] and saved_house(tab) == house
+
+  tab.type("Last day", corrected)
+  tab.click("Change rooms…")
+  tab.type("New room", "Small")
+  tab.type("First day there", "2027-01-15")
+  tab.press_in("Save", "enter")
+  expect saved_house(tab).stays.size == 4 and saved_shares(tab) == shares
 }
