@@ -1,7 +1,8 @@
+import editing { Draft }
 import time { Date }
 import ../rules/days { Span, date_of }
 import ../rules/entries {
-  Mistake, entered_meter, entered_name, entered_span, entered_standing_part,
+  Mistake, entered_meter, entered_name, entered_span, entered_standing_part, reading_advice,
 }
 import ../rules/house { Amount, Bill, BillKind, Spread, unsaved }
 import ../state/editor { BillDraft }
@@ -9,9 +10,9 @@ import ../state/selection
 import ../state/store
 import ../state/viewport
 import ../views/wording { day_text }
+import ./fields { AmountField, DateField }
 import ./frame { DeleteButton, Frame }
 import ./meter_fields { MeterFields }
-import ./number_field { AmountField }
 import ./shared_by { SharedBy }
 
 table explanation(kind: BillKind) -> Str {
@@ -28,34 +29,39 @@ table effect_of(spread: Spread) -> Str {
 pub view BillForm(draft: BillDraft) {
   var kind = draft.kind
   var name = draft.name
-  var amount: Amount? = draft.amount
+  var amount = Draft.of(draft.amount)
   var paid_by = draft.paid_by
-  var first: Date? = date_of(draft.span.first)
-  var last: Date? = date_of(draft.span.last)
-  var standing_part = draft.standing_part
+  var first = Draft<Date?>.of(date_of(draft.span.first))
+  var last = Draft<Date?>.of(date_of(draft.span.last))
+  var standing_part = Draft.of(draft.standing_part)
   var spread = draft.spread
-  var meter = draft.meter
+  var meter = Draft.of(draft.meter)
   var left_out = draft.left_out
   var advice = ""
-  live has_options = @standing_part is not none or @spread != :by_day or not @meter.is_blank()
+  live has_options = @standing_part.is_on()
+    or @spread != :by_day
+    or @meter.opening.is_on()
+    or @meter.closing.is_on()
+    or not @meter.dated.is_empty()
   var starts_open = @has_options
-  live dates: Span? = some(entered_span(@first, @last)) catch _ { none }
+  live dates: Span? = some(entered_span(@first.value(), @last.value())) catch _ { none }
 
   fn save() {
     var bill = Bill {
       id: draft.id,
       kind: @kind,
       name: entered_name(@name),
-      amount: @amount else fail Mistake { advice: "Enter the amount." },
-      span: entered_span(@first, @last),
+      amount: @amount.value() else fail Mistake { advice: "Enter the amount." },
+      span: entered_span(@first.value(), @last.value()),
       paid_by: @paid_by,
       left_out: if @kind == :rent { [] } else { @left_out.sorted() },
     }
 
     if @kind == :usage {
-      bill.standing_part = entered_standing_part(@standing_part, bill.amount)
+      bill.standing_part = entered_standing_part(@standing_part.value(), bill.amount)
       bill.spread = @spread
-      bill.meter = entered_meter(@meter, day => day_text(day))
+      readings = @meter.value() else fail Mistake { advice: reading_advice }
+      bill.meter = entered_meter(readings, day => day_text(day))
     }
 
     if not editor.submit(:put_bill(bill)) { return }
@@ -85,8 +91,8 @@ pub view BillForm(draft: BillDraft) {
         amount={edit @amount}
         on.refuse={@advice = value}
       />
-      <label>"First day" <input type="date" value={edit @first}/></label>
-      <label>"Last day" <input type="date" value={edit @last}/></label>
+      <DateField label="First day" date={edit @first}/>
+      <DateField label="Last day" date={edit @last}/>
     </div>
     <label>
       "Paid by"
@@ -100,30 +106,28 @@ pub view BillForm(draft: BillDraft) {
     } else if not @left_out.is_empty() {
       <p class="alert warning">"Rent can’t leave anyone out. Saving this puts everyone back in."</p>
     }
-    if @kind == :usage {
-      <details class="options" open={@starts_open}>
-        <summary>"Standing part, spread and meter readings"</summary>
-        <div class="stack">
-          <AmountField
-            label="Standing part, if any"
-            name="the standing part"
-            amount={edit @standing_part}
-            on.refuse={@advice = value}
-          />
-          <p class="muted">
-            "It’s included in the amount, and the tenants share it, home or away."
-          </p>
-          <label>
-            "How usage is spread"
-            <select value={edit @spread}>
-              for choice in Spread.all { <option value={choice.name}>{choice.title}</option> }
-            </select>
-          </label>
-          <p class="muted">{effect_of(@spread)}</p>
-          <MeterFields meter={edit @meter} span={@dates} on.refuse={@advice = value}/>
-        </div>
-      </details>
-    } else if @has_options {
+    // These are only hidden, since a half-typed date would be lost with its field.
+    <details class="options" open={@starts_open} hidden={@kind != :usage}>
+      <summary>"Standing part, spread and meter readings"</summary>
+      <fieldset class="stack" disabled={@kind != :usage}>
+        <AmountField
+          label="Standing part, if any"
+          name="the standing part"
+          amount={edit @standing_part}
+          on.refuse={@advice = value}
+        />
+        <p class="muted">"It’s included in the amount, and the tenants share it, home or away."</p>
+        <label>
+          "How usage is spread"
+          <select value={edit @spread}>
+            for choice in Spread.all { <option value={choice.name}>{choice.title}</option> }
+          </select>
+        </label>
+        <p class="muted">{effect_of(@spread)}</p>
+        <MeterFields meter={edit @meter} span={@dates} on.refuse={@advice = value}/>
+      </fieldset>
+    </details>
+    if @kind != :usage and @has_options {
       <p class="alert warning">
         "Only a usage bill has a standing part, a spread or readings. Saving this drops them."
       </p>

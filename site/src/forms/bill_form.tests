@@ -186,3 +186,27 @@ test "saving as rent or standing drops a mistyped entry, and warns of it first" 
   expect saved_house(tab).bills.map(it => (it.kind.title, it.standing_part, it.meter))
     == [(kind, none, none)]
 }
+
+test "a mistyped entry that's folded away is refused, and is shown again" {
+  set_time_limit(120s)
+  tab = open_phone(house_with(everyone()))
+  add_electricity(tab, "120")
+  tab.click("Add a dated reading")
+  field = each("Standing part, if any", "Closing reading", "Day of reading 1")
+  if field == "Day of reading 1" { tab.press_in(field, "2") } else { tab.type(field, "$30") }
+  tab.click(options)
+  tab.click("Save")
+  expect tab.is_focused(field) and tab.is_disabled("Undo")
+}
+
+test "a reading's half-typed day doesn't stop a bill that's saved as standing" {
+  set_time_limit(120s)
+  tab = open_phone(house_with(everyone()))
+  add_electricity(tab, "120")
+  tab.click("Add a dated reading")
+  tab.press_in("Day of reading 1", "2")
+  tab.click("Standing")
+  expect tab.has_text(css("dialog"), "Saving this drops them.")
+  tab.click("Save")
+  expect saved_house(tab).bills.map(it => it.kind) == [BillKind.standing]
+}

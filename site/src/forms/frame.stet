@@ -1,4 +1,5 @@
 // What every form is drawn in. A click outside doesn't close it, since it may be half filled.
+import browser
 import widgets/dialog
 import widgets/toasts
 import ../rules/house { Id, unsaved }
@@ -23,6 +24,13 @@ pub view Frame(
       </footer>
     </form>
   </dialog.AlertDialog>
+}
+
+// Refuses an entry that can't be read, as Save does. Any other button that uses the entries has to
+// ask this first, or it would take such an entry for a blank.
+pub fn check_fields() -> Bool {
+  form = document.query_selector(".editor form")?.as<HTMLFormElement>() else panic("a form is open")
+  form.report_validity()
 }
 
 pub view DeleteButton(item: Id) {

@@ -77,7 +77,7 @@ const layouts: List<Layout> = [
   },
   Layout { openers: [bens_tenancy, "Change rooms…"], fields: ["First day there"], buttons: [] },
   Layout { openers: ["Edit Large"], fields: days + ["Size"], buttons: ["Remove…"] },
-  Layout { openers: ["Housemate"], fields: days, buttons: [] },
+  Layout { openers: ["Housemate"], fields: ["First day", "Last day, if any"], buttons: [] },
 ]
 
 test "in any form, an entry that can't be read stays through other presses, and stops the form" {

@@ -1,14 +1,16 @@
 // The part of a bill's form that has its meter readings.
+import editing { Draft }
 import icons { Icon }
 import ../rules/days { Span, day_of }
-import ../rules/entries { TypedMeter, TypedReading, reading_advice }
+import ../rules/entries { TypedMeter, TypedReading }
 import ../rules/meter { is_counted }
+import ./fields { DateField, ReadingField }
 
 // `span` is the bill's, while both of its dates can be read.
-pub view MeterFields(edit meter: TypedMeter, span: Span?, on.refuse: Text) {
+pub view MeterFields(edit meter: Draft<TypedMeter>, span: Span?, on.refuse: Text) {
   fn add_reading() {
-    id = (@meter.dated.last()?.id else 0) + 1
-    @meter.dated.push(TypedReading { id })
+    id = (@meter.dated.last()?.id.value() else 0) + 1
+    @meter.dated.push(Draft.of(TypedReading { id }))
   }
 
   <div class="pair">
@@ -29,7 +31,7 @@ pub view MeterFields(edit meter: TypedMeter, span: Span?, on.refuse: Text) {
   </p>
   for i, reading in @meter.dated {
     <div class="dated-reading">
-      <label>"Day of reading {i + 1}" <input type="date" value={edit @meter.dated[i].date}/></label>
+      <DateField label="Day of reading {i + 1}" date={edit @meter.dated[i].date}/>
       <ReadingField
         label="Reading {i + 1}"
         number={edit @meter.dated[i].value}
@@ -39,11 +41,11 @@ pub view MeterFields(edit meter: TypedMeter, span: Span?, on.refuse: Text) {
         type="button"
         class="ghost icon"
         aria-label="Remove reading {i + 1}"
-        on.click={@meter.dated.retain(it => it.id != reading.id)}
+        on.click={@meter.dated.retain(it => it.id.value() != reading.id.value())}
       >
         <Icon name={icons.x}/>
       </button>
-      if reading.date is some(date)
+      if reading.date.value() is some(date)
           and day_of(date) is some(day)
           and span is some(days)
           and not is_counted(day, days) {
@@ -57,13 +59,4 @@ pub view MeterFields(edit meter: TypedMeter, span: Span?, on.refuse: Text) {
   <button type="button" class="small add-reading" on.click={add_reading()}>
     <Icon name={icons.plus}/>"Add a dated reading"
   </button>
-}
-
-// The browser's own bubble stays, since it explains an entry that could be two numbers, as 1,000
-// can.
-view ReadingField(label: Str, edit number: F64?, on.refuse: Text) {
-  <label>
-    {label}
-    <input inputmode="decimal" value={edit @number} on.invalid={on.refuse(reading_advice)}/>
-  </label>
 }

@@ -1,6 +1,9 @@
-import test_tabs { BrowserTab, css, open_tab, role }
-import ../rules/helpers { everyone, house_with, metered_house, utility_house }
+import json
+import test_tabs { BrowserTab, css, open_blank_tab, open_tab, role }
+import ../rules/entries { reading_advice }
+import ../rules/helpers { everyone, house_with, metered_house, reading, span, utility_house }
 import ../rules/house { Bill, House, read_house }
+import ../rules/meter { Meter }
 import ../views/page_helpers { drag_to, is_clear_of_footer, open_april, totals }
 
 with test_tabs
@@ -83,6 +86,7 @@ test "readings that break a rule are refused with the reason, and the form stays
     ("1000", [], "1300 kWh", reading_advice),
     ("1000", [], "1300.0001", reading_advice),
     ("1000", [], "100000000", reading_advice),
+    ("1000", [], "1,300", "That could be two numbers. Write 1300 or 1.300."),
   ]
   (opening, dated, closing, advice) = cases[each(0..cases.size)]
   tab = begin_bill(house_with(everyone()), "90")
@@ -180,4 +184,19 @@ test "a refusal is in sight, however long the form is" {
   tab.press("enter")
   alert = tab.bounding_box(role(:alert))
   expect 0.0 <= alert.y and alert.y + alert.height <= 640.0
+}
+
+test "a utility bill that's saved as it opens is the same, in any language" {
+  set_time_limit(120s)
+  dated = [reading("03-11", 1.234), reading("03-21", 1000)]
+  meter = Meter { opening: 0.001, dated, closing: 99_999_998.999 }
+  bill = Bill { ..utility_house().bills[0], amount: 1200, span: span("03-01", "03-31"), meter }
+  tab = open_blank_tab()
+  tab.set_language(each("en", "de", "fr", "ar-EG"))
+  tab.store(:local, "house", json.encode(House { ..utility_house(), bills: [bill] }))
+  tab.visit("/")
+  tab.press_in("Edit", "enter")
+  tab.type("Name", "Gas")
+  tab.press("enter")
+  expect saved_bills(tab) == [Bill { ..bill, name: "Gas" }]
 }

@@ -1,4 +1,5 @@
 // The forms for moving someone in, and for changing or removing a housemate.
+import editing { Draft }
 import time { Date }
 import widgets/dialog
 import ../rules/days { Day, date_of }
@@ -7,6 +8,7 @@ import ../rules/house { Color, Id, Person, Room, color_count, unsaved }
 import ../state/editor
 import ../state/store
 import ../state/viewport
+import ./fields { DateField }
 import ./frame { Frame }
 
 const color_names: List<Text> = [
@@ -17,16 +19,16 @@ pub view NewcomerForm() {
   var name = ""
   var room = suggested_room(suggested_first_day())
   var has_chosen_room = false
-  var first: Date? = date_of(suggested_first_day())
-  var last: Date? = none
+  var first = Draft<Date?>.of(date_of(suggested_first_day()))
+  var last = Draft<Date?>.of(none)
   var advice = ""
 
   // The room that was suggested may be outside its dates on another first day.
   task suggest_again {
     run while not @has_chosen_room
-    restart on @first
+    restart on @first.value()
 
-    if @first is some(date) { @room = suggested_room(date.day_number()) }
+    if @first.value() is some(date) { @room = suggested_room(date.day_number()) }
   }
 
   fn save() {
@@ -36,7 +38,7 @@ pub view NewcomerForm() {
       color: least_used_color(),
     }
 
-    span = entered_span(@first, @last, may_be_open: true)
+    span = entered_span(@first.value(), @last.value(), may_be_open: true)
     if editor.submit(:move_in(person, room_for(person, @room), span)) {
       viewport.bring_into_view(span)
     }
@@ -56,8 +58,8 @@ pub view NewcomerForm() {
           for choice in store.saved.rooms { <option value={choice.id}>{choice.name}</option> }
         </select>
       </label>
-      <label>"First day" <input type="date" value={edit @first}/></label>
-      <label>"Last day, if any" <input type="date" value={edit @last}/></label>
+      <DateField label="First day" date={edit @first}/>
+      <DateField label="Last day, if any" date={edit @last}/>
     </div>
     if @room is none and store.saved.has_rent() {
       <p class="alert warning">

@@ -1,3 +1,4 @@
+import editing { Draft }
 import time { Date }
 import widgets/dialog
 import ../rules/days { Span, date_of, earliest_day }
@@ -7,23 +8,25 @@ import ../rules/presence { rooms_on }
 import ../state/editor
 import ../state/store
 import ../views/wording { day_text, rent_percent }
+import ./fields { DateField, SizeField }
 import ./frame { Frame }
 
 pub view RoomForm(room: Room) {
   var name = room.name
-  var size: RoomSize? = room.size
-  var first: Date? = if room.span.first == earliest_day { none } else { date_of(room.span.first) }
-  var last: Date? = if room.span.is_open() { none } else { date_of(room.span.last) }
+  var size = Draft<RoomSize?>.of(room.size)
+  var first =
+    Draft<Date?>.of(if room.span.first == earliest_day { none } else { date_of(room.span.first) })
+  var last = Draft<Date?>.of(if room.span.is_open() { none } else { date_of(room.span.last) })
   var advice = ""
   live others = store.saved.rooms.filter(it => it.id != room.id)
-  live dates: Span? = some(entered_room_span(@first, @last)) catch _ { none }
+  live dates: Span? = some(entered_room_span(@first.value(), @last.value())) catch _ { none }
 
   fn save() {
     entered = Room {
       id: room.id,
       name: entered_name(@name, taken: @others.map(it => it.name)),
-      size: @size else fail Mistake { advice: "Enter a size." },
-      span: entered_room_span(@first, @last),
+      size: @size.value() else fail Mistake { advice: "Enter a size." },
+      span: entered_room_span(@first.value(), @last.value()),
     }
 
     editor.submit(:put_room(entered))
@@ -41,20 +44,20 @@ pub view RoomForm(room: Room) {
     }
     <div class="pair">
       <label>"Name" <input autofocus value={edit @name}/></label>
-      <label>"Size" <input inputmode="numeric" value={edit @size}/></label>
+      <SizeField size={edit @size} on.refuse={@advice = value}/>
     </div>
     <p class="muted">
       "Rooms share the rent in proportion to their sizes, which can be floor areas or the rents that you’ve agreed. "
       "Changing a size is a correction, so earlier rent changes too."
     </p>
     <div class="pair">
-      <label>"First day" <input type="date" value={edit @first}/></label>
-      <label>"Last day" <input type="date" value={edit @last}/></label>
+      <DateField label="First day" date={edit @first}/>
+      <DateField label="Last day" date={edit @last}/>
     </div>
     <p class="muted">
       "The room counts between these days, and whenever someone holds it. Leave either blank for no limit."
     </p>
-    if @size is some(size) and @dates is some(span) {
+    if @size.value() is some(size) and @dates is some(span) {
       <p role="status">{part_of_rent(Room { ..room, size, span }, @others)}</p>
     }
   </Frame>

@@ -1,4 +1,5 @@
 // The forms for a tenancy, a trip or a guest.
+import editing { Draft }
 import time { Date }
 import ../rules/days { Span, date_of }
 import ../rules/entries { Mistake, entered_day, entered_span }
@@ -8,7 +9,8 @@ import ../state/editor
 import ../state/store
 import ../state/viewport
 import ../views/wording { person_name, span_text }
-import ./frame { DeleteButton, Frame }
+import ./fields { DateField }
+import ./frame { DeleteButton, Frame, check_fields }
 
 table explanation(kind: StayKind) -> Str {
   :tenancy => "Rent and standing charges follow these days. Leave the last day blank if there isn’t one yet."
@@ -21,20 +23,18 @@ pub view StayForm(stay: Stay) {
   var person = stay.person
   var room: Id? = if stay.room == unsaved { none } else { stay.room }
   var label = stay.label
-  var first: Date? = date_of(stay.span.first)
-  var last: Date? = if stay.kind == :tenancy and stay.span.is_open() {
-    none
-  } else {
-    date_of(stay.span.last)
-  }
+  var first = Draft<Date?>.of(date_of(stay.span.first))
+  var last = Draft<Date?>.of(
+    if stay.kind == :tenancy and stay.span.is_open() { none } else { date_of(stay.span.last) }
+  )
 
   var advice = ""
   live is_tenancy = @kind == :tenancy
   live unit = if @is_tenancy { "day" } else { "night" }
-  live nights: Span? = some(entered_span(@first, @last)) catch _ { none }
+  live nights: Span? = some(entered_span(@first.value(), @last.value())) catch _ { none }
 
   fn entered() -> Stay {
-    span = entered_span(@first, @last, may_be_open: @is_tenancy)
+    span = entered_span(@first.value(), @last.value(), may_be_open: @is_tenancy)
     if @is_tenancy {
       Stay { id: stay.id, kind: @kind, person: @person, span, room: chosen_room(@room) }
     } else {
@@ -45,6 +45,10 @@ pub view StayForm(stay: Stay) {
   fn save() {
     edited = entered()
     if editor.submit(:put_stay(edited)) { viewport.bring_into_view(edited.span) }
+  }
+
+  fn change_rooms() {
+    if check_fields() { editor.open(:room_change(entered())) }
   }
 
   <Frame
@@ -58,7 +62,7 @@ pub view StayForm(stay: Stay) {
         <button
           type="button"
           class="ghost"
-          on.click={editor.open(:room_change(entered())) catch mistake { @advice = mistake.advice }}
+          on.click={change_rooms() catch mistake { @advice = mistake.advice }}
         >
           "Change rooms…"
         </button>
@@ -88,8 +92,8 @@ pub view StayForm(stay: Stay) {
           <input autofocus placeholder="Optional" value={edit @label}/>
         </label>
       }
-      <label>"First {@unit}" <input type="date" value={edit @first}/></label>
-      <label>"Last {@unit}" <input type="date" value={edit @last}/></label>
+      <DateField label="First {@unit}" date={edit @first}/>
+      <DateField label="Last {@unit}" date={edit @last}/>
     </div>
     <p class="muted">{explanation(@kind)}</p>
     if @kind == :guest and @nights is some(nights) {
@@ -110,11 +114,11 @@ view UncountedNights(host: Id, nights: Span) {
 
 pub view RoomChangeForm(tenancy: Stay) {
   var room: Id? = none
-  var date: Date? = date_of(store.today)
+  var date = Draft<Date?>.of(date_of(store.today))
   var advice = ""
 
   fn save() {
-    day = entered_day(@date)
+    day = entered_day(@date.value())
     if not tenancy.span.first < day <= tenancy.span.last {
       fail Mistake {
         advice: "Choose a day of this tenancy ({span_text(tenancy.span)}), after its first.",
@@ -131,7 +135,7 @@ pub view RoomChangeForm(tenancy: Stay) {
   >
     <div class="pair">
       <RoomField label="New room" room={edit @room}/>
-      <label>"First day there" <input type="date" value={edit @date}/></label>
+      <DateField label="First day there" date={edit @date}/>
     </div>
     <p class="muted">"The old room is given up the day before."</p>
   </Frame>

@@ -85,6 +85,16 @@ fn as_typed(reading: Units) -> F64 { F64(reading.units) / 1000.0 }
 
 pub const reading_advice = "Type each reading as a number from 0 to 99999999, with up to three decimals, such as 1200 or 660.5."
 
+// What to say of text that isn't a number. With three decimals allowed, 1,000 could be either of two.
+pub fn unreadable_reading_advice(typed: Str, mark: Str) -> Text {
+  digits = typed.trim().replace(",", ".")
+  if digits.cut('.') is (whole, some(rest)) and rest.size == 3 and "{whole}{rest}".parse_digits(10) is not none {
+    return "That could be two numbers. Write {whole}{rest} or {whole}{mark}{rest}."
+  }
+
+  reading_advice
+}
+
 fn entered_reading(typed: F64) -> Reading {
   if Units.from_float(typed, :half_even) is some(units)
       and as_typed(units) == typed
