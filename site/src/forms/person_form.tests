@@ -1,9 +1,9 @@
-import test_tabs { css, open_tab, role }
+import test_tabs { BrowserTab, css, open_tab, role }
 import ../rules/helpers {
-  april_bill, everyone, house_with, house_with_box, box_room, resized, span,
+  april_bill, everyone, house_since_2026, house_with, house_with_box, box_room, resized, span,
 }
 import ../rules/house { Bill, House }
-import ../views/page_helpers { open_april, open_busy_april, totals }
+import ../views/page_helpers { open_april, open_busy_april, saved_house, saved_shares, totals }
 
 with test_tabs
 
@@ -149,4 +149,82 @@ test "a saved house with a housemate called Landlord still opens, and they can b
   tab.type("Name", "Ana")
   tab.click("Save")
   expect tab.texts(css(".housemate .name")) == ["Ana", "Ben", "Cy"]
+}
+
+// Rent of $900.00 is for March 1 to 30, and Di has been added in a new room from March 8.
+fn open_with_newcomer() -> BrowserTab {
+  rent = Bill { ..april_bill(:rent, 900), span: span("03-01", "03-30") }
+  tab = open_april(house_since_2026(bills: [rent]))
+  tab.click("Earlier")
+  tab.press_in("Housemate", "enter")
+  tab.type("Name", "Di")
+  tab.type("First day", "2027-03-08")
+  tab.press_in("Save", "enter")
+  expect saved_shares(tab) == [36_440, 21_864, 14_576, 17_120]
+  tab
+}
+
+fn room_names(tab: BrowserTab) -> List<Text> { tab.texts(css(".room .name")) }
+
+// Returns the question that was asked.
+fn remove_housemate(tab: BrowserTab, name: Str) -> Text {
+  tab.press_in("Edit {name}", "enter")
+  tab.press_in("Remove…", "enter")
+  question = tab.texts(css("dialog:not(.editor)")).join(" ")
+  tab.press_in("Remove", "enter")
+  question
+}
+
+test "removing a newcomer removes their own room, which the question names, and Undo restores both" {
+  tab = open_with_newcomer()
+  before = saved_house(tab)
+  expect remove_housemate(tab, "Di").contains("Their own room, Di’s room, is removed with them.")
+  expect saved_shares(tab) == [45_000, 27_000, 18_000] and room_names(tab).size == 3
+  tab.press_in("Undo", "enter")
+  expect saved_house(tab) == before
+}
+
+test "a room that has another tenancy, or no first day, stays when its tenant is removed" {
+  tab = open_with_newcomer()
+  tab.press_in("Housemate", "enter")
+  tab.type("Name", "Ed")
+  tab.type("Room", "Di’s room")
+  tab.type("First day", "2027-04-01")
+  tab.press_in("Save", "enter")
+  for name in ["Di", "Cy"] { expect not remove_housemate(tab, name).contains("room") }
+  expect saved_house(tab).people.map(it => it.name) == ["Ana", "Ben", "Ed"]
+  expect room_names(tab) == ["Large", "Medium", "Small", "Di’s room"]
+}
+
+const dis_tenancy = css("[aria-label=Di] .tenancy")
+
+test "changing a newcomer's first day in the form moves their own room's, and the form says so" {
+  tab = open_with_newcomer()
+  for (date, shown, shares) in [
+    ("2027-03-16", "Mar 16", [39_417, 23_650, 15_767, 11_166]),
+    ("2027-04-01", "Apr 1", [45_000, 27_000, 18_000, 0]),
+  ] {
+    tab.press_in(dis_tenancy, "enter")
+    expect tab.count(css("dialog .warning")) == 0
+    tab.type("First day", date)
+    expect tab.texts(css("dialog .warning"))
+      == ["The first day of Di’s room moves too, to {shown}."]
+    tab.press_in("Save", "enter")
+    expect saved_shares(tab) == shares
+  }
+}
+
+test "dragging a newcomer's first day, or an arrow key, leaves their room's" {
+  set_time_limit(120s)
+  tab = open_with_newcomer()
+  if each(true, false) {
+    tab.hover(css("[aria-label=Di] .grip-start"))
+    tab.pointer_down()
+    tab.point_at(css("#axis"), tab.bounding_box(css("#axis")).width * 15.0 / 31.0, 10.0)
+    tab.pointer_up()
+  } else {
+    for _ in 0..8 { tab.press_in(dis_tenancy, "alt+right") }
+  }
+
+  expect saved_shares(tab) == [38_425, 23_849, 16_561, 11_165]
 }
