@@ -1,6 +1,6 @@
 import ./helpers {
-  ana, april_bill, ben, cy, day, everyone, house_with, house_with_box, large, medium, small, span,
-  tenancy, trip, tv_bill,
+  HouseSketch, Offset, ana, april_bill, around_april, ben, cy, day, everyone, house_with,
+  house_with_box, large, medium, small, span, tenancy, trip, tv_bill,
 }
 
 fn after(house: House, change: Change) -> House {
@@ -77,4 +77,58 @@ test "moving in to a house from a file that has used up its ids is refused" {
   (person, room) = (Person { id: unsaved, name: "Di" }, Room { id: unsaved, name: "Loft", size: 9 })
   house = House { ..House("Ours"), next_id: Id.max_value() - 1 }
   expect changed(house, :move_in(person, room, span("04-01", "04-30"))) is none
+}
+
+fn with_newcomer(house: House, room: Room, span: Span) -> House {
+  after(house, :move_in(Person { id: unsaved, name: "Di" }, room, span))
+}
+
+test "in any house, removing a newcomer leaves it as if they had never been added" (
+  sketch: HouseSketch,
+  from: Offset,
+  to: Offset,
+) {
+  before = sketch.house(bills: [april_bill(:rent, 900)])
+  house = with_newcomer(before, before.typical_room("Loft"), around_april(from, to))
+  expect after(house, :remove(before.next_id)) == House { ..before, next_id: house.next_id }
+}
+
+test "in any house, correcting a newcomer's dates is the same as adding them with those" (
+  sketch: HouseSketch,
+  mistaken: (Offset, Offset),
+  right: (Offset, Offset),
+) {
+  (before, span) = (sketch.house(), around_april(right.0, right.1))
+  room = before.typical_room("Loft")
+  house = with_newcomer(before, room, around_april(mistaken.0, mistaken.1))
+  corrected = Stay { ..house.stays[before.stays.size], span }
+  added = with_newcomer(before, room, span)
+  expect after(house, :put_stay(corrected)) == added
+  if span.length() > 1 {
+    change = Change.change_rooms(corrected, house.rooms[0].id, span.last)
+    expect after(house, change) == after(added, change)
+  }
+}
+
+test "removing anyone takes just the rooms whose one tenancy is theirs and has the same first day" (
+  sketch: HouseSketch,
+  starts: List<u8>,
+) {
+  // Rooms are given tenancies' first days, which they would seldom have by chance.
+  var house = sketch.house()
+  for start in starts {
+    stay = copy house.stays.filter(it => it.kind == :tenancy).get(start % 8) else continue
+    for edit room in house.rooms {
+      if stay.room == room.id { room.span = Span.onward(stay.span.first) }
+    }
+  }
+
+  for person in house.people {
+    left = after(house, :remove(person.id))
+    expect left.stays == house.stays.filter(it => it.person != person.id)
+    expect left.rooms == house.rooms.filter(
+      room => house.stays.filter(it => it.room == room.id).map(it => (it.person, it.span.first))
+        != [(person.id, room.span.first)]
+    )
+  }
 }
