@@ -1,5 +1,6 @@
 // The forms for moving someone in, and for changing or removing a housemate.
 import editing { Draft }
+import locale
 import time { Date }
 import widgets/dialog
 import ../rules/days { Day, date_of }
@@ -109,6 +110,7 @@ pub view PersonForm(person: Person) {
 fn remove(person: Person) {
   detail =
     "Their spans and repayments go too, and every bill is divided as if they’d never lived here. "
+      + own_rooms_warning(person)
       + "If they’re moving out, end their tenancy instead."
   if await dialog.confirm(
     "Remove {person.name}?",
@@ -117,6 +119,14 @@ fn remove(person: Person) {
     is_destructive: true,
   ) {
     editor.submit(:remove(person.id))
+  }
+}
+
+fn own_rooms_warning(person: Person) -> Text {
+  match store.saved.own_rooms(person.id).map(it => it.name) {
+    [] => ""
+    [name] => "Their own room, {name}, is removed with them. "
+    names => "Their own rooms, {locale.list(names)}, are removed with them. "
   }
 }
 

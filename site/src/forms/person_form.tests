@@ -1,6 +1,7 @@
 import test_tabs { BrowserTab, css, open_tab, role }
 import ../rules/helpers {
-  april_bill, everyone, house_since_2026, house_with, house_with_box, box_room, resized, span,
+  ana, april_bill, everyone, house_since_2026, house_with, house_with_box, box_room, resized, small,
+  span, tenancy,
 }
 import ../rules/house { Bill, House }
 import ../views/page_helpers { open_april, open_busy_april, saved_house, saved_shares, totals }
@@ -227,4 +228,18 @@ test "dragging a newcomer's first day, or an arrow key, leaves their room's" {
   }
 
   expect saved_shares(tab) == [38_425, 23_849, 16_561, 11_165]
+}
+
+test "the question names each of someone's own rooms, and the form tells of a last day that moves" {
+  var house =
+    house_with_box([tenancy(ana, box_room, first: "04-11"), tenancy(ana, small, first: "06-01")])
+  house.rooms[2].span = span("06-01", "06-30")
+  tab = open_april(house)
+  tab.press_in(css(".tenancy"), "enter")
+  tab.type("First day", "2027-04-25")
+  expect tab.texts(css("dialog .warning"))
+    == ["The first day of Box moves too, to Apr 25. So does its last day, which would be earlier."]
+  tab.press("escape")
+  expect remove_housemate(tab, "Ana").contains("Their own rooms, Small and Box, are removed")
+  expect room_names(tab) == ["Large", "Medium"]
 }

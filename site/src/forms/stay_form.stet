@@ -8,7 +8,7 @@ import ../rules/presence { days_without_tenancy }
 import ../state/editor
 import ../state/store
 import ../state/viewport
-import ../views/wording { person_name, span_text }
+import ../views/wording { day_text, person_name, span_text }
 import ./fields { DateField }
 import ./frame { DeleteButton, Frame, check_fields }
 
@@ -32,6 +32,7 @@ pub view StayForm(stay: Stay) {
   live is_tenancy = @kind == :tenancy
   live unit = if @is_tenancy { "day" } else { "night" }
   live nights: Span? = some(entered_span(@first.value(), @last.value())) catch _ { none }
+  live edited: Stay? = some(entered()) catch _ { none }
 
   fn entered() -> Stay {
     span = entered_span(@first.value(), @last.value(), may_be_open: @is_tenancy)
@@ -43,8 +44,8 @@ pub view StayForm(stay: Stay) {
   }
 
   fn save() {
-    edited = entered()
-    if editor.submit(:put_stay(edited)) { viewport.bring_into_view(edited.span) }
+    saved = entered()
+    if editor.submit(:put_stay(saved)) { viewport.bring_into_view(saved.span) }
   }
 
   fn change_rooms() {
@@ -96,10 +97,22 @@ pub view StayForm(stay: Stay) {
       <DateField label="Last {@unit}" date={edit @last}/>
     </div>
     <p class="muted">{explanation(@kind)}</p>
+    if @edited is some(tenancy) { <MovedRoom tenancy={tenancy}/> }
     if @kind == :guest and @nights is some(nights) {
       <UncountedNights host={@person} nights={nights}/>
     }
   </Frame>
+}
+
+view MovedRoom(tenancy: Stay) {
+  room = store.saved.room_moved_by(tenancy) else return
+
+  <p class="alert warning" role="status">
+    "The first day of {room.name} moves too, to {day_text(room.span.first)}."
+    if store.saved.room(room.id)?.span.last != room.span.last {
+      " So does its last day, which would be earlier."
+    }
+  </p>
 }
 
 view UncountedNights(host: Id, nights: Span) {

@@ -30,7 +30,7 @@ pub fn changed(house: House, change: Change) -> House? {
   match change {
     :put_person(person) => _ = put_person(edit next, person)
     :put_room(room) => _ = put_room(edit next, room)
-    :put_stay(stay) => put_stay(edit next, stay)
+    :put_stay(stay) => put_stay_with_own_room(edit next, stay)
     :put_bill(bill) => {
       id = id_for(edit next, bill.id)
       put(edit next.bills, Bill { ..bill, id }, it => it.id == id)
@@ -50,7 +50,11 @@ pub fn changed(house: House, change: Change) -> House? {
         return none
       }
 
-      put_stay(edit next, Stay { ..tenancy, span: Span { ..tenancy.span, last: day - 1 } })
+      put_stay_with_own_room(edit next, Stay {
+        ..tenancy,
+        span: Span { ..tenancy.span, last: day - 1 },
+      })
+
       put_stay(edit next, Stay {
         ..tenancy,
         id: unsaved,
@@ -101,6 +105,11 @@ fn put_stay(edit house: House, stay: Stay) {
   put(edit house.stays, Stay { ..stay, id }, it => it.id == id)
 }
 
+fn put_stay_with_own_room(edit house: House, stay: Stay) {
+  if house.room_moved_by(stay) is some(room) { _ = put_room(edit house, room) }
+  put_stay(edit house, stay)
+}
+
 // The stay or the bill with this id has the new span, and nothing else is different.
 pub spec fn is_span_set(before: House, after: House, id: Id, span: Span) -> Bool {
   identical(after, House { ..before, stays: after.stays, bills: after.bills })
@@ -140,10 +149,12 @@ fn set_span(edit house: House, id: Id, span: Span) {
   }
 }
 
-// A housemate or a room takes along whatever names it, except that a bill only loses the name.
+// A housemate or a room takes along whatever names it, except that a bill only loses the name. A
+// housemate takes their own rooms too.
 fn remove(edit house: House, id: Id) {
+  own_rooms = house.own_rooms(id)
   house.people.retain(person => person.id != id)
-  house.rooms.retain(room => room.id != id)
+  house.rooms.retain(room => room.id != id and not own_rooms.has(room))
   house.stays.retain(stay => stay.id != id and stay.person != id and stay.room != id)
   house.bills.retain(bill => bill.id != id)
   house.repayments.retain(

@@ -1,5 +1,5 @@
 import ./helpers {
-  HouseSketch, Offset, ana, april_bill, around_april, ben, cy, day, everyone, house_with,
+  HouseSketch, Offset, ana, april_bill, around_april, ben, box_room, cy, day, everyone, house_with,
   house_with_box, large, medium, small, span, tenancy, trip, tv_bill,
 }
 
@@ -131,4 +131,32 @@ test "removing anyone takes just the rooms whose one tenancy is theirs and has t
         != [(person.id, room.span.first)]
     )
   }
+}
+
+test "a room stays as it is unless its one tenancy, with the same first day, keeps it and moves" {
+  own = tenancy(ana, box_room, first: "04-11")
+  later = Stay { ..tenancy(ana, box_room, first: "04-15"), id: 10 }
+  (stays, change): (List<Stay>, Change) = each(
+    ([own, tenancy(ben, box_room, first: "06-01")], :put_stay(later)),
+    ([tenancy(ana, box_room, first: "04-12")], :put_stay(later)),
+    ([own], :put_stay(Stay { ..later, room: small })),
+    ([own], :put_stay(Stay { ..later, kind: :trip, room: none })),
+    ([own], :put_stay(Stay { ..later, id: unsaved })),
+    ([own], :set_span(10, later.span)),
+    ([own], :remove(10)),
+  )
+  expect after(house_with_box(stays), change).rooms == house_with_box(stays).rooms
+}
+
+test "an own room keeps its last day, unless the new first day is after it" {
+  house = house_with_box([tenancy(ana, box_room, first: "04-11")])
+  (first, last) = each(("04-02", "04-20"), ("04-20", "04-20"), ("05-01", "05-01"))
+  edited = Stay { ..house.stays[0], span: Span.onward(day(first)) }
+  expect after(house, :put_stay(edited)).rooms[3].span == span(first, last)
+}
+
+test "an undated room is nobody's own, even for a tenancy from the calendar's first day" {
+  house = house_with([tenancy(ana, large, first: "2000-01-01")])
+  change: Change = each(:remove(ana), :put_stay(Stay { ..tenancy(ana, large), id: 10 }))
+  expect after(house, change).rooms == house.rooms
 }

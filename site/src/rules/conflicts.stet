@@ -7,6 +7,12 @@ pub fn is_stale(change: Change, seen: House, newest: House) -> Bool {
   // With only one tab, nothing is ever refused.
   claim if seen == newest { not result }
 
+  // Whether a room moves with its tenancy depends on its other tenancies, which aren't named.
+  if change is :put_stay(stay) | :change_rooms(stay, _, _)
+      and seen.room_moved_by(stay) != newest.room_moved_by(stay) {
+    return true
+  }
+
   named: List<Id?> = match change {
     :put_person(person) => [person.id]
     :put_room(room) | :move_in(_, room, _) => [room.id]
