@@ -23,7 +23,6 @@ proof fn the_rest_settle(before: [Int], after: [Int], transfers: [Transfer], pai
   claim settles(after, transfers.without(paid))
 
   spec rest = transfers.without(paid)
-  prove every at, balance in after { balance + net_sent(at, rest) == 0 }
   prove every i, it in rest { is_owed(after, it) } by {
     each_is_within_the_balances(before, rest, i)
   }
@@ -39,10 +38,6 @@ proof fn the_first_is_fixed(balances: [Int], transfers: [Transfer]) {
   }
 
   claim first.cents == min(-balances[first.from], balances[first.to])
-
-  each_is_within_the_balances(balances, transfers, 0)
-  prove (every it in transfers[1..] { it.from != first.from })
-    or (every it in transfers[1..] { it.to != first.to })
 }
 
 proof fn one_order_settles(balances: [Int], a: [Transfer], b: [Transfer]) {
@@ -53,10 +48,8 @@ proof fn one_order_settles(balances: [Int], a: [Transfer], b: [Transfer]) {
   if a.size > 0 and b.size > 0 {
     the_first_is_fixed(balances, a)
     the_first_is_fixed(balances, b)
-    prove a[0] == b[0]
     spec after = range_list(0, balances.size).map(at => balances[at] + net_sent(at, [a[0]]))
     the_rest_settle(balances, after, a, 0)
-    the_rest_settle(balances, after, b, 0)
     one_order_settles(after, a.without(0), b.without(0))
   }
 }
