@@ -13,7 +13,9 @@ import ../rules/house { Amount, RoomSize }
 
 // The browser knows of a date that's half typed or impossible, but would allow a six-digit year.
 pub view DateField(label: Str, edit date: Draft<Date?>) {
-  <label>{label} <input type="date" max="9999-12-31" value={edit @date} on.invalid={unfold(event)}/></label>
+  <label>
+    {label} <input type="date" max="9999-12-31" value={edit @date} on.invalid={unfold(event)}/>
+  </label>
 }
 
 // A number's field passes `on.refuse` what to type, when it stops its form.

@@ -85,10 +85,13 @@ fn as_typed(reading: Units) -> F64 { F64(reading.units) / 1000.0 }
 
 pub const reading_advice = "Type each reading as a number from 0 to 99999999, with up to three decimals, such as 1200 or 660.5."
 
-// What to say of text that isn't a number. With three decimals allowed, 1,000 could be either of two.
+// What to say of text that isn't a number. With three decimals allowed, 1,000 could be either of
+// two.
 pub fn unreadable_reading_advice(typed: Str, mark: Str) -> Text {
   digits = typed.trim().replace(",", ".")
-  if digits.cut('.') is (whole, some(rest)) and rest.size == 3 and "{whole}{rest}".parse_digits(10) is not none {
+  if digits.cut('.') is (whole, some(rest))
+      and rest.size == 3
+      and "{whole}{rest}".parse_digits(10) is not none {
     return "That could be two numbers. Write {whole}{rest} or {whole}{mark}{rest}."
   }
 
