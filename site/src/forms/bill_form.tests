@@ -2,7 +2,8 @@ import test_tabs { BrowserTab, css, open_blank_tab, role }
 import ../rules/helpers { ana, april_bill, everyone, house_since_2026, house_with, span, trip }
 import ../rules/house { Bill }
 import ../views/page_helpers {
-  open_april, open_busy_april, open_phone, saved_house, saved_shares, totals,
+  begin_bill, open_april, open_busy_april, open_phone, saved_house, saved_shares, totals,
+  usage_options,
 }
 
 with test_tabs
@@ -84,16 +85,6 @@ test "a bill can be corrected, repeated for the next period, and deleted" {
   expect totals(tab) == ["$190.00", "$160.00", "$130.00"]
 }
 
-const options = "Standing part, spread and meter readings"
-
-// Begins a usage bill for April.
-fn add_electricity(tab: BrowserTab, amount: Str) {
-  tab.click("Add bill")
-  tab.type("Name", "Electricity")
-  tab.type("Amount", amount)
-  tab.click(options)
-}
-
 test "a plain bill takes just a name and an amount, and its options are folded away" {
   tab = open_april(house_with(everyone()))
   tab.click("Add bill")
@@ -104,13 +95,14 @@ test "a plain bill takes just a name and an amount, and its options are folded a
   expect totals(tab) == ["$30.00", "$30.00", "$30.00"]
   tab.click("Edit")
   expect not tab.is_visible("Standing part, if any")
-  tab.click(options)
+  tab.click(usage_options)
   expect tab.is_visible("Standing part, if any")
 }
 
 test "a standing part must be an amount that's less than the bill's" {
   tab = open_april(house_with(everyone() + [trip(ana, "04-01", "04-10")]))
-  add_electricity(tab, "120")
+  begin_bill(tab, :usage, "Electricity", "120")
+  tab.click(usage_options)
   (typed, advice) = each(
     ("120.00", "must be less than the amount"),
     ("121", "must be less than the amount"),
@@ -126,7 +118,8 @@ test "a standing part must be an amount that's less than the bill's" {
 
 test "a standing part can't be the whole bill" {
   tab = open_april(house_with(everyone()))
-  add_electricity(tab, "90.00")
+  begin_bill(tab, :usage, "Electricity", "90.00")
+  tab.click(usage_options)
   tab.type("Standing part, if any", "90.00")
   tab.click("Save")
   expect tab.texts(role(:alert))
@@ -136,7 +129,8 @@ test "a standing part can't be the whole bill" {
 
 test "a bill's spread can be chosen, and is there when it's edited" {
   tab = open_april(house_with(everyone() + [trip(ana, "04-01", "04-10")]))
-  add_electricity(tab, "80")
+  begin_bill(tab, :usage, "Electricity", "80")
+  tab.click(usage_options)
   tab.type("How usage is spread", "Every sleeper’s night costs the same")
   tab.click("Save")
   expect totals(tab) == ["$20.00", "$30.00", "$30.00"]
@@ -177,7 +171,8 @@ test "a mistyped standing part or reading stays through other presses, and is re
 test "saving as rent or standing drops a mistyped entry, and warns of it first" {
   set_time_limit(120s)
   tab = open_april(house_with(everyone()))
-  add_electricity(tab, "120")
+  begin_bill(tab, :usage, "Electricity", "120")
+  tab.click(usage_options)
   (field, kind) = each(("Standing part, if any", "Rent"), ("Closing reading", "Standing"))
   tab.type(field, "$30")
   tab.click(kind)
@@ -190,11 +185,12 @@ test "saving as rent or standing drops a mistyped entry, and warns of it first" 
 test "a mistyped entry that's folded away is refused, and is shown again" {
   set_time_limit(120s)
   tab = open_phone(house_with(everyone()))
-  add_electricity(tab, "120")
+  begin_bill(tab, :usage, "Electricity", "120")
+  tab.click(usage_options)
   tab.click("Add a dated reading")
   field = each("Standing part, if any", "Closing reading", "Day of reading 1")
   if field == "Day of reading 1" { tab.press_in(field, "2") } else { tab.type(field, "$30") }
-  tab.click(options)
+  tab.click(usage_options)
   tab.click("Save")
   expect tab.is_focused(field) and tab.is_disabled("Undo")
 }
@@ -202,7 +198,8 @@ test "a mistyped entry that's folded away is refused, and is shown again" {
 test "a reading's half-typed day doesn't stop a bill that's saved as standing" {
   set_time_limit(120s)
   tab = open_phone(house_with(everyone()))
-  add_electricity(tab, "120")
+  begin_bill(tab, :usage, "Electricity", "120")
+  tab.click(usage_options)
   tab.click("Add a dated reading")
   tab.press_in("Day of reading 1", "2")
   tab.click("Standing")

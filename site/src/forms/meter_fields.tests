@@ -2,20 +2,13 @@ import json
 import test_tabs { BrowserTab, css, open_blank_tab, open_tab, role }
 import ../rules/entries { reading_advice }
 import ../rules/helpers { everyone, house_with, metered_house, reading, span, utility_house }
-import ../rules/house { Bill, House, read_house }
+import ../rules/house { Bill, House }
 import ../rules/meter { Meter }
-import ../views/page_helpers { drag_to, is_clear_of_footer, open_april, totals }
+import ../views/page_helpers {
+  begin_bill, drag_to, is_clear_of_footer, open_april, saved_house, totals, usage_options,
+}
 
 with test_tabs
-
-fn begin_bill(house: House, amount: Str) -> BrowserTab {
-  tab = open_april(House { ..house, bills: [] })
-  tab.click("Add bill")
-  tab.type("Name", "April usage")
-  tab.type("Amount", amount)
-  tab.click("Standing part, spread and meter readings")
-  tab
-}
 
 fn type_readings(tab: BrowserTab, opening: Str, dated: [(Str, Str)], closing: Str) {
   tab.type("Opening reading", opening)
@@ -27,19 +20,17 @@ fn type_readings(tab: BrowserTab, opening: Str, dated: [(Str, Str)], closing: St
   }
 }
 
-fn saved_bills(tab: BrowserTab) -> List<Bill> {
-  read_house(tab.stored(:local, "house") else "")?.bills else panic("no house is stored")
-}
-
 test "a whole utility bill is entered once, and is the same after a reload and from a file" {
   set_time_limit(120s)
-  tab = begin_bill(utility_house(), "187.45")
+  tab = open_april(House { ..utility_house(), bills: [] })
+  begin_bill(tab, :usage, "April usage", "187.45")
+  tab.click(usage_options)
   tab.type("Paid by", "Ben")
   tab.type("Standing part, if any", "27.45")
   tab.type("How usage is spread", "Every sleeper’s night costs the same")
   type_readings(tab, "500.5", [("2027-04-21", "600.5"), ("2027-04-11", "600.5")], "660.5")
   tab.click("Save")
-  expect saved_bills(tab) == [Bill { ..utility_house().bills[0], id: 2000 }]
+  expect saved_house(tab).bills == [Bill { ..utility_house().bills[0], id: 2000 }]
   expect totals(tab) == ["$43.05", "$57.20", "$87.20"]
   breakdown = tab.texts(css(".breakdown"))
 
@@ -89,15 +80,19 @@ test "readings that break a rule are refused with the reason, and the form stays
     ("1000", [], "1,300", "That could be two numbers. Write 1300 or 1.300."),
   ]
   (opening, dated, closing, advice) = cases[each(0..cases.size)]
-  tab = begin_bill(house_with(everyone()), "90")
+  tab = open_april(house_with(everyone()))
+  begin_bill(tab, :usage, "April usage", "90")
+  tab.click(usage_options)
   type_readings(tab, opening, dated, closing)
   tab.click("Save")
   expect tab.texts(role(:alert)) == [advice]
-  expect tab.count(css("dialog")) == 1 and saved_bills(tab).is_empty()
+  expect tab.count(css("dialog")) == 1 and saved_house(tab).bills.is_empty()
 }
 
 test "removing a reading leaves the others as they were typed" {
-  tab = begin_bill(metered_house(), "90")
+  tab = open_april(House { ..metered_house(), bills: [] })
+  begin_bill(tab, :usage, "April usage", "90")
+  tab.click(usage_options)
   type_readings(tab, "1000", [("2027-04-05", "5"), ("2027-04-11", "1200"), ("", "")], "1300")
   tab.click("Remove reading 1")
   expect tab.value("Day of reading 1") == "2027-04-11" and tab.value("Reading 1") == "1200"
@@ -121,7 +116,7 @@ test "dragging a bill past a reading keeps it, and the form says that it isn't c
   expect totals(tab) == ["$20.00", "$35.00", "$35.00"]
   drag_to(tab, end, 10.0)
   expect totals(tab) == ["$30.00", "$30.00", "$30.00"]
-  expect saved_bills(tab)[0].meter == metered_house().bills[0].meter
+  expect saved_house(tab).bills[0].meter == metered_house().bills[0].meter
 }
 
 test "Repeat keeps the standing part and the spread, and opens at the old closing reading" {
@@ -143,7 +138,7 @@ test "Repeat keeps the standing part and the spread, and opens at the old closin
   (label, typed, periods) = each(("Closing reading", "700", 1), ("Opening reading", "", 0))
   tab.type(label, typed)
   tab.press("enter")
-  expect saved_bills(tab).size == 2 and saved_bills(tab)[0] == utility_house().bills[0]
+  expect saved_house(tab).bills.size == 2 and saved_house(tab).bills[0] == utility_house().bills[0]
   expect tab.count(css(".period")) == periods
 }
 
@@ -154,12 +149,12 @@ test "saving a bill as rent or standing drops all three options, and only saving
   expect tab.has_text(css("dialog .warning"), "Saving this drops them.")
   tab.click("Usage")
   tab.click("Save")
-  expect saved_bills(tab) == utility_house().bills
+  expect saved_house(tab).bills == utility_house().bills
   tab.click("Edit")
   tab.type("Closing reading", "nonsense")
   tab.click(each("Rent", "Standing"))
   tab.click("Save")
-  bill = saved_bills(tab)[0]
+  bill = saved_house(tab).bills[0]
   expect bill.kind != :usage and bill.amount == 187.45
   expect bill.standing_part is none and bill.spread == :by_day and bill.meter is none
 }
@@ -170,7 +165,7 @@ test "on a phone, a plain bill's form needs no scrolling, and readings fit its w
   tab.click("Add bill")
   save = tab.bounding_box("Save")
   expect save.y + save.height <= 640.0
-  expect is_clear_of_footer(tab, "Standing part, spread and meter readings")
+  expect is_clear_of_footer(tab, usage_options)
   tab.click("Cancel")
   tab.click("Edit")
   expect tab.count(css(".dated-reading")) == 2 and not tab.overflows_horizontally(css("dialog"))
@@ -198,5 +193,5 @@ test "a utility bill that's saved as it opens is the same, in any language" {
   tab.press_in("Edit", "enter")
   tab.type("Name", "Gas")
   tab.press("enter")
-  expect saved_bills(tab) == [Bill { ..bill, name: "Gas" }]
+  expect saved_house(tab).bills == [Bill { ..bill, name: "Gas" }]
 }

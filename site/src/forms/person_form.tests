@@ -4,7 +4,9 @@ import ../rules/helpers {
   span, tenancy,
 }
 import ../rules/house { Bill, House }
-import ../views/page_helpers { open_april, open_busy_april, saved_house, saved_shares, totals }
+import ../views/page_helpers {
+  add_housemate, open_april, open_busy_april, remove_housemate, saved_house, saved_shares, totals,
+}
 
 with test_tabs
 
@@ -157,24 +159,12 @@ fn open_with_newcomer() -> BrowserTab {
   rent = Bill { ..april_bill(:rent, 900), span: span("03-01", "03-30") }
   tab = open_april(house_since_2026(bills: [rent]))
   tab.click("Earlier")
-  tab.press_in("Housemate", "enter")
-  tab.type("Name", "Di")
-  tab.type("First day", "2027-03-08")
-  tab.press_in("Save", "enter")
+  add_housemate(tab, "Di", "2027-03-08")
   expect saved_shares(tab) == [36_440, 21_864, 14_576, 17_120]
   tab
 }
 
 fn room_names(tab: BrowserTab) -> List<Text> { tab.texts(css(".room .name")) }
-
-// Returns the question that was asked.
-fn remove_housemate(tab: BrowserTab, name: Str) -> Text {
-  tab.press_in("Edit {name}", "enter")
-  tab.press_in("Remove…", "enter")
-  question = tab.texts(css("dialog:not(.editor)")).join(" ")
-  tab.press_in("Remove", "enter")
-  question
-}
 
 test "removing a newcomer removes their own room, which the question names, and Undo restores both" {
   tab = open_with_newcomer()

@@ -1,7 +1,10 @@
 import test_tabs { BrowserTab, css, open_tab, role }
 import ../rules/helpers { ana, cy, everyone, guest, house_with, trip, tv_bill }
 import ../rules/house { Bill, House, Person }
-import ../views/page_helpers { drag_to, is_clear_of_footer, open_april, totals }
+import ../views/page_helpers {
+  add_housemate, begin_bill, drag_to, is_clear_of_footer, open_april, remove_housemate, totals,
+  transfers, usage_options,
+}
 
 with test_tabs
 
@@ -11,17 +14,10 @@ fn ticked(tab: BrowserTab) -> List<Text> {
   tab.texts(css(".ticks label")).filter(name => tab.is_checked(tick(name)))
 }
 
-fn begin_bill(tab: BrowserTab, kind: Str, amount: Str) {
-  tab.click("Add bill")
-  tab.click(kind)
-  tab.type("Name", "TV")
-  tab.type("Amount", amount)
-  tab.click("Shared by everyone")
-}
-
 test "a housemate is left out by a tick, and put back by it" {
   tab = open_april(house_with(everyone()))
-  begin_bill(tab, "Standing", "30")
+  begin_bill(tab, :standing, "TV", "30")
+  tab.click("Shared by everyone")
   expect ticked(tab) == ["Ana", "Ben", "Cy"]
   tab.click(tick("Cy"))
   expect tab.is_visible("Shared by 2 of 3")
@@ -45,9 +41,10 @@ test "a housemate is left out by a tick, and put back by it" {
 test "a utility bill leaves someone out of both of its parts" {
   visits = [trip(ana, "04-01", "04-10"), guest(cy, "04-01", "04-10")]
   tab = open_april(house_with(everyone() + visits))
-  begin_bill(tab, "Usage", "130")
+  begin_bill(tab, :usage, "TV", "130")
+  tab.click("Shared by everyone")
   tab.click(tick("Cy"))
-  tab.click("Standing part, spread and meter readings")
+  tab.click(usage_options)
   tab.type("Standing part, if any", "30")
   tab.type("How usage is spread", "Every sleeper’s night costs the same")
   tab.click("Save")
@@ -60,7 +57,8 @@ test "a utility bill leaves someone out of both of its parts" {
 
 test "with nobody ticked, the form says that the landlord is charged" {
   tab = open_april(house_with(everyone()))
-  begin_bill(tab, "Standing", "30")
+  begin_bill(tab, :standing, "TV", "30")
+  tab.click("Shared by everyone")
   for name in ["Cy", "Ana", "Ben"] {
     expect tab.count(css("dialog .warning")) == 0
     tab.click(tick(name))
@@ -89,16 +87,15 @@ test "Repeat leaves out the same people, unless it's saved as rent" {
   expect tab.texts(css(".month")) == ["May"] and totals(tab).join(" ") == shares
 }
 
-fn transfers(tab: BrowserTab) -> List<Text> { tab.texts(css(".transfers li > :not(button)")) }
-
 test "someone who's left out and paid is owed it all, after a reload, from a file, or a drag" {
   set_time_limit(120s)
   tab = open_april(house_with(everyone()))
-  begin_bill(tab, "Standing", "30")
+  begin_bill(tab, :standing, "TV", "30")
+  tab.click("Shared by everyone")
   tab.click(tick("Cy"))
   tab.type("Paid by", "Cy")
   tab.click("Save")
-  owed: List<Text> = ["Ana pays Cy", "$15.00", "Ben pays Cy", "$15.00"]
+  owed: List<Text> = ["Ana pays Cy $15.00", "Ben pays Cy $15.00"]
   expect transfers(tab) == owed
 
   tab.reload()
@@ -118,21 +115,14 @@ test "someone who's left out and paid is owed it all, after a reload, from a fil
   expect transfers(other) == owed
 }
 
-fn add_di(tab: BrowserTab) {
-  tab.click("Housemate")
-  tab.type("Name", "Di")
-  tab.type("First day", "2027-04-16")
-  tab.click("Save")
-}
-
 test "someone who's added later shares the bill, even if its form was open in another tab" {
   tab = open_april(house_with(everyone(), bills: [Bill { ..tv_bill(), amount: 60 }]))
   if each(true, false) {
-    add_di(tab)
+    add_housemate(tab, "Di", "2027-04-16")
     tab.click("Edit")
   } else {
     tab.click("Edit")
-    add_di(open_tab("/"))
+    add_housemate(open_tab("/"), "Di", "2027-04-16")
   }
 
   expect ticked(tab) == ["Ana", "Ben", "Di"]
@@ -140,19 +130,13 @@ test "someone who's added later shares the bill, even if its form was open in an
   expect totals(tab) == ["$25.00", "$25.00", "$0.00", "$10.00"]
 }
 
-fn remove_cy(tab: BrowserTab) {
-  tab.click("Edit Cy")
-  tab.click("Remove…")
-  tab.click("Remove")
-}
-
 test "deleting a housemate who's left out keeps the bill, and Undo leaves them out again" {
   tab = open_april(house_with(everyone(), bills: [tv_bill()]))
-  remove_cy(tab)
+  remove_housemate(tab, "Cy")
   expect totals(tab) == ["$15.00", "$15.00"] and tab.count(css(".left-out")) == 0
   tab.click("Undo")
   expect totals(tab) == ["$15.00", "$15.00", "$0.00"] and tab.is_visible("Cy is left out.")
-  remove_cy(tab)
+  remove_housemate(tab, "Cy")
   tab.reload()
   tab.click("Later")
   expect tab.texts(css(".shares li")) == ["Ana $15.00", "Ben $15.00", "Total $30.00"]
@@ -161,10 +145,11 @@ test "deleting a housemate who's left out keeps the bill, and Undo leaves them o
 
 test "a bill isn't saved if another tab has deleted someone whom it leaves out" {
   tab = open_april(house_with(everyone()))
-  begin_bill(tab, "Standing", "30")
+  begin_bill(tab, :standing, "TV", "30")
+  tab.click("Shared by everyone")
   tab.click(tick("Cy"))
   other = open_tab("/")
-  remove_cy(other)
+  remove_housemate(other, "Cy")
   stored = other.stored(:local, "house")
   tab.click("Save")
   expect tab.has_text(css(".toast"), "changed in another tab") and tab.value("Name") == "TV"
@@ -183,7 +168,7 @@ test "on a phone, with a dozen housemates, a bill for everyone needs no scrollin
   tab.resize(360, 640)
   tab.click("Add bill")
   expect not tab.is_visible(tick("Ana"))
-  expect is_clear_of_footer(tab, "Standing part, spread and meter readings")
+  expect is_clear_of_footer(tab, usage_options)
   tab.type("Name", "Gas")
   tab.type("Amount", "90")
   tab.press("enter")

@@ -2,7 +2,7 @@ import json
 import test_tabs { BrowserTab, css, open_tab }
 import ../rules/helpers { ana, april_bill, cy, everyone, guest, house_with, small, span, trip }
 import ../rules/house { Bill, Id, Person, Room }
-import ../views/page_helpers { open_april, open_busy_april }
+import ../views/page_helpers { open_april, open_busy_april, saved_house }
 
 with test_tabs
 
@@ -65,10 +65,6 @@ fn race(tab: BrowserTab, entry: Entry, theirs: House, is_heard: Bool) {
   tab.press_in(entry.button, "enter")
 }
 
-fn stored_house(tab: BrowserTab) -> House {
-  read_house(tab.stored(:local, "house") else "") else panic("it can't be read")
-}
-
 // Everything in a house, by its id. The house's own details go under 0.
 fn contents(house: House) -> Map<Id, Text> {
   var all = Map.of(house.people, it => (it.id, it.name))
@@ -100,7 +96,7 @@ test "whichever form is open, what another tab adds, edits or removes stays so" 
   for change in their_changes {
     theirs = changed(shared_house(), change) else panic("it was refused")
     race(tab, entry, theirs, is_heard)
-    house = stored_house(tab)
+    house = saved_house(tab)
     (before, between, after) = (contents(shared_house()), contents(theirs), contents(house))
     for id in before.keys() + between.keys() {
       if between.get(id) != before.get(id) { expect after.get(id) == between.get(id) }
@@ -119,7 +115,7 @@ test "a form is saved beside another tab's change to something else" {
   tab = open_april(shared_house())
   race(tab, entry, theirs, each(true, false))
   expect tab.count(css("dialog")) == 0
-  expect stored_house(tab) != theirs and stored_house(tab).bills.last() == theirs.bills.last()
+  expect saved_house(tab) != theirs and saved_house(tab).bills.last() == theirs.bills.last()
 }
 
 test "changing rooms doesn't put back dates that another tab changed under the tenancy's form" {
@@ -131,7 +127,7 @@ test "changing rooms doesn't put back dates that another tab changed under the t
   tab.press_in("Change rooms…", "enter")
   tab.type("New room", "Large")
   tab.press_in("Save", "enter")
-  expect tab.is_visible(refusal) and stored_house(tab) == theirs
+  expect tab.is_visible(refusal) and saved_house(tab) == theirs
 }
 
 const question = "Which house do you want to keep?"
@@ -164,14 +160,14 @@ test "a tab whose save failed asks which house to keep, once another tab has sav
   other.type("Amount", "1200")
   other.click("Save")
   rename(tab, "Ben", "Benny")
-  expect names_and_rent(stored_house(tab)) == "Ana Ben Cy 1200.00"
+  expect names_and_rent(saved_house(tab)) == "Ana Ben Cy 1200.00"
   expect tab.is_visible(question)
   (answer, kept, total) = each(
     ("Keep the other tab’s", "Ana Ben Cy 1200.00", "Total $1,200.00"),
     ("Keep this tab’s", "Anna Benny Cy 1000.00", "Total $1,000.00"),
   )
   tab.press_in(answer, "enter")
-  expect names_and_rent(stored_house(tab)) == kept
+  expect names_and_rent(saved_house(tab)) == kept
   expect tab.texts(css(".shares .sum")) == [total] and tab.count(css("dialog, .notice")) == 0
   expect tab.texts(css(".shares li")) == other.texts(css(".shares li"))
 }
@@ -219,9 +215,9 @@ test "after a failed save, any way of changing the house asks first, just if ano
   tab.set_storage_full(false)
 
   if has_other_saved { tab.store(:local, "house", json.encode(their_house())) }
-  before = stored_house(tab)
+  before = saved_house(tab)
   make_change(tab, way)
-  expect (stored_house(tab) == before) == has_other_saved
+  expect (saved_house(tab) == before) == has_other_saved
   expect tab.is_visible(question) == has_other_saved
 }
 
@@ -244,7 +240,7 @@ test "dismissing the question loses neither house, and it's asked again" {
   tab.press_in("Choose which to keep", "enter")
   expect tab.is_visible(question)
   tab.reload()
-  expect tab.browser_messages().has("Leave site?") and stored_house(tab) == their_house()
+  expect tab.browser_messages().has("Leave site?") and saved_house(tab) == their_house()
 }
 
 test "keeping the other tab's takes its newest house, needs no room, and can't be undone over it" {
@@ -252,7 +248,7 @@ test "keeping the other tab's takes its newest house, needs no room, and can't b
   tab.store(:local, "house", json.encode(their_house("Newer")))
   tab.set_storage_full(each(true, false))
   tab.press_in("Keep the other tab’s", "enter")
-  expect stored_house(tab) == their_house("Newer") and tab.is_visible("Newer")
+  expect saved_house(tab) == their_house("Newer") and tab.is_visible("Newer")
   expect tab.is_disabled("Undo") and tab.count(css("dialog, .notice")) == 0
   tab.set_storage_full(false)
   tab.store(:local, "house", json.encode(their_house("Newest")))
@@ -272,7 +268,7 @@ test "if keeping this tab's house fails too, it only asks again once the other h
 
   make_change(tab, :arrow_key)
   expect tab.is_visible(question) == has_saved_again
-  expect stored_house(tab).name == if has_saved_again { "Newer" } else { "Test house" }
+  expect saved_house(tab).name == if has_saved_again { "Newer" } else { "Test house" }
 }
 
 test "if the other tab's house has gone by the time that it's chosen, this tab's isn't lost" {
@@ -281,5 +277,5 @@ test "if the other tab's house has gone by the time that it's chosen, this tab's
   tab.press_in("Keep the other tab’s", "enter")
   expect tab.is_visible("The other tab’s house is no longer there.")
   tab.press_in("Keep this tab’s", "enter")
-  expect names_and_rent(stored_house(tab)) == "Anna Benny Cy 90.00"
+  expect names_and_rent(saved_house(tab)) == "Anna Benny Cy 90.00"
 }

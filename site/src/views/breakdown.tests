@@ -5,7 +5,7 @@ import ../rules/helpers {
 }
 import ../rules/house { Bill }
 import ../rules/meter { Meter }
-import ./page_helpers { days_under, drag_to, open_april, totals, whole }
+import ./page_helpers { days_under, drag_to, open_april, totals, transfers, whole }
 
 with test_tabs
 
@@ -129,8 +129,7 @@ test "a utility bill shows each share's two parts, its spread, and each period's
 
   // Nobody is home from the 11th to the 20th, but there's no usage for the tenants to share.
   expect tab.count(css(".rule")) == 0
-  expect tab.texts(css(".transfers li > :not(button)"))
-    == ["Ana pays Ben", "$43.05", "Cy pays Ben", "$87.20"]
+  expect transfers(tab) == ["Ana pays Ben $43.05", "Cy pays Ben $87.20"]
   expect tab.count(css(".bill")) == 1 and tab.count(css("tbody tr")) == 1
 }
 

@@ -2,7 +2,7 @@
 import json
 import test_tabs { BrowserTab, css, open_blank_tab }
 import ../rules/helpers { ana, april_bill, everyone, house_with, trip }
-import ../rules/house { House, read_house }
+import ../rules/house { BillKind, House, read_house }
 import ../rules/split { split }
 
 // Opens the page on this house, with just April in view.
@@ -63,6 +63,39 @@ pub fn drag_to(tab: BrowserTab, target: Str, days: F64) {
 }
 
 pub fn totals(tab: BrowserTab) -> List<Text> { tab.texts(css(".total")) }
+
+// Each is written as "Ben pays Ana $30.00".
+pub fn transfers(tab: BrowserTab) -> List<Text> {
+  tab.texts(css(".transfers li")).map(it => it.replace(" Mark paid", ""))
+}
+
+// Clicking this unfolds the part of a bill's form that only a usage bill has.
+pub const usage_options = "Standing part, spread and meter readings"
+
+// Opens a new bill's form, which is for the last month in view, and fills in what it must have.
+pub fn begin_bill(tab: BrowserTab, kind: BillKind, name: Str, amount: Str) {
+  tab.click("Add bill")
+  tab.click(kind.title)
+  tab.type("Name", name)
+  tab.type("Amount", amount)
+}
+
+// Their room is the one that the form suggests.
+pub fn add_housemate(tab: BrowserTab, name: Str, first_day: Str) {
+  tab.press_in("Housemate", "enter")
+  tab.type("Name", name)
+  tab.type("First day", first_day)
+  tab.press_in("Save", "enter")
+}
+
+// Returns the question that was asked.
+pub fn remove_housemate(tab: BrowserTab, name: Str) -> ignorable Text {
+  tab.press_in("Edit {name}", "enter")
+  tab.press_in("Remove…", "enter")
+  question = tab.texts(css("dialog:not(.editor)")).join(" ")
+  tab.press_in("Remove", "enter")
+  question
+}
 
 // A form's footer stays in sight as the form scrolls, so it can cover the rest.
 pub fn is_clear_of_footer(tab: BrowserTab, target: Str) -> Bool {

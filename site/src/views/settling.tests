@@ -1,7 +1,7 @@
 import test_tabs { BrowserTab, css }
 import ../rules/helpers { ana, april_bill, ben, everyone, house_with, small, span, tenancy }
 import ../rules/house { Bill, Person }
-import ./page_helpers { open_april }
+import ./page_helpers { open_april, transfers }
 
 with test_tabs
 
@@ -45,10 +45,6 @@ fn open_house_of_five() -> BrowserTab {
   var house = house_with(everyone() + [tenancy(di.id, small), tenancy(ed.id, small)], bills: bills)
   house.people += [di, ed]
   open_april(house)
-}
-
-fn transfers(tab: BrowserTab) -> List<Text> {
-  tab.texts(css(".transfers li")).map(it => it.replace(" Mark paid", ""))
 }
 
 fn transfers_in_summary(tab: BrowserTab) -> List<Text> {
