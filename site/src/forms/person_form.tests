@@ -5,7 +5,8 @@ import ../rules/helpers {
 }
 import ../rules/house { Bill, House }
 import ../views/page_helpers {
-  add_housemate, open_april, open_busy_april, remove_housemate, saved_house, saved_shares, totals,
+  add_housemate, drag_to, open_april, open_busy_april, remove_housemate, saved_house, saved_shares,
+  totals,
 }
 
 with test_tabs
@@ -209,10 +210,7 @@ test "dragging a newcomer's first day, or an arrow key, leaves their room's" {
   set_time_limit(120s)
   tab = open_with_newcomer()
   if each(true, false) {
-    tab.hover(css("[aria-label=Di] .grip-start"))
-    tab.pointer_down()
-    tab.point_at(css("#axis"), tab.bounding_box(css("#axis")).width * 15.0 / 31.0, 10.0)
-    tab.pointer_up()
+    drag_to(tab, css("[aria-label=Di] .grip-start"), 15.0)
   } else {
     for _ in 0..8 { tab.press_in(dis_tenancy, "alt+right") }
   }

@@ -50,16 +50,36 @@ pub fn days_under(tab: BrowserTab, target: Str) -> (Int, Int) {
 
 pub fn whole(number: F64) -> Int { number.round().to_int() else panic("not a number") }
 
-// Moves the pointer this many days into April, so 10.0 is the line between the 10th and the 11th.
-pub fn point_at_day(tab: BrowserTab, days: F64) {
-  tab.point_at(css("#axis"), tab.bounding_box(css("#axis")).width * days / 30.0, 10.0)
+// This needs just one month to be in view.
+fn day_width(tab: BrowserTab) -> F64 {
+  tab.bounding_box(css("#axis")).width / F64(tab.count(css(".day-number")))
 }
 
-pub fn drag_to(tab: BrowserTab, target: Str, days: F64) {
-  tab.hover(target)
-  tab.pointer_down()
-  point_at_day(tab, days)
-  tab.pointer_up()
+// Moves the pointer this many days into the month, so 10.0 is between the 10th and the 11th.
+pub fn point_at_day(tab: BrowserTab, days: F64) {
+  tab.point_at(css("#axis"), day_width(tab) * days, 10.0)
+}
+
+// How many days into the month the center of something is.
+pub fn center_of(tab: BrowserTab, target: Str) -> F64 {
+  box = tab.bounding_box(target)
+  (box.x + box.width / 2.0 - tab.bounding_box(css("#axis")).x) / day_width(tab)
+}
+
+// Drags something sideways by its center, and lets go this many days into the month.
+pub fn drag_to(tab: BrowserTab, target: Str, days: F64, is_touch: Bool = false) {
+  (axis, box) = (tab.bounding_box(css("#axis")), tab.bounding_box(target))
+  (x, y) = (day_width(tab) * days, box.y + box.height / 2.0 - axis.y)
+  if is_touch {
+    tab.finger_down(target, box.width / 2.0, box.height / 2.0)
+    tab.finger_move(css("#axis"), x, y)
+    tab.finger_up()
+  } else {
+    tab.point_at(target, box.width / 2.0, box.height / 2.0)
+    tab.pointer_down()
+    tab.point_at(css("#axis"), x, y)
+    tab.pointer_up()
+  }
 }
 
 pub fn totals(tab: BrowserTab) -> List<Text> { tab.texts(css(".total")) }

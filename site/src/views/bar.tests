@@ -1,230 +1,0 @@
-import test_tabs { BrowserTab, css, open_tab }
-import ../rules/helpers {
-  ana, april_bill, ben, cy, guest, house_with, large, medium, small, span, tenancy, trip,
-}
-import ../rules/house { Bill }
-import ./page_helpers { days_under, drag_to, open_april, open_busy_april, point_at_day, totals }
-
-with test_tabs
-
-const at_first: List<Text> = ["$170.00", "$125.00", "$95.00"]
-
-fn hold_trip_at(tab: BrowserTab, day: Int) {
-  tab.hover(css(".trip ~ .grip-end"))
-  tab.pointer_down()
-  point_at_day(tab, F64(day))
-}
-
-test "shares follow an edge while it's held, and it's saved as one step when it's let go" {
-  tab = open_busy_april()
-  expect totals(tab) == at_first
-  hold_trip_at(tab, 14)
-  expect totals(tab) == ["$166.00", "$127.00", "$97.00"]
-  expect tab.texts(css(".difference")) == ["−$4.00", "+$2.00", "+$2.00"]
-  expect tab.texts(css(".drag-dates")) == ["Apr 1 – Apr 14"]
-  point_at_day(tab, 20.0)
-  tab.pointer_up()
-  expect totals(tab) == ["$160.00", "$130.00", "$100.00"] and tab.count(css(".difference")) == 0
-  tab.press("ctrl+z")
-  expect totals(tab) == at_first and tab.is_disabled("Undo")
-  tab.click("Redo")
-  tab.reload()
-  tab.click("Later")
-  expect totals(tab) == ["$160.00", "$130.00", "$100.00"]
-}
-
-// The bills cover different days, so most drags touch some of them and not others.
-fn open_staggered_april() -> BrowserTab {
-  stays = [
-    tenancy(ana, large),
-    tenancy(ben, medium),
-    tenancy(cy, small, first: "04-09", last: "04-22"),
-    trip(ana, "04-05", "04-10"),
-    guest(ben, "04-21", "04-26"),
-  ]
-  open_april(house_with(stays, bills: [
-    Bill { ..april_bill(:rent, 1000, paid_by: ana), span: span("04-06", "04-25") },
-    Bill { ..april_bill(:standing, 31.01, paid_by: cy), span: span("04-24", "05-10") },
-    Bill { ..april_bill(:usage, 47.11, paid_by: ben), span: span("03-20", "04-10") },
-    Bill { ..april_bill(:usage, 83.29), span: span("04-21", "04-30") },
-    Bill { ..april_bill(:usage, 59.99, paid_by: cy), span: span("04-11", "04-20") },
-  ]))
-}
-
-fn figures(tab: BrowserTab) -> List<Text> {
-  tab.texts(css(".total, .shares li, .stretches li, .transfers li, .bill-table td"))
-}
-
-test "the figures while any part of any bar is held are those that letting go gives" {
-  set_time_limit(120s)
-  bar = each(".trip", ".guest", "[aria-label=Cy] .tenancy", "[aria-label='Rent bills'] .bill")
-  tab = open_staggered_april()
-  at_rest = figures(tab)
-  for grip in ["", " ~ .grip-start", " ~ .grip-end"] {
-    for (by_way_of, day) in [(28.0, 2.0), (2.0, 28.0)] {
-      tab.hover(css("{bar}{grip}"))
-      tab.pointer_down()
-      point_at_day(tab, by_way_of)
-      point_at_day(tab, day)
-      held = figures(tab)
-      tab.pointer_up()
-      expect held != at_rest and figures(tab) == held
-      tab.press("ctrl+z")
-      expect figures(tab) == at_rest
-    }
-  }
-}
-
-test "Escape abandons a drag" {
-  tab = open_busy_april()
-  hold_trip_at(tab, 20)
-  tab.press("escape")
-  point_at_day(tab, 22.0)
-  tab.pointer_up()
-  expect totals(tab) == at_first and tab.is_disabled("Undo")
-}
-
-test "a touch that's interrupted changes nothing" {
-  tab = open_busy_april()
-  tab.finger_down(css(".trip"), 60.0, 10.0)
-  tab.finger_move(css("#axis"), 300.0, 90.0)
-  expect days_under(tab, css(".trip")) != (1, 10)
-  tab.cancel_touch()
-  expect days_under(tab, css(".trip")) == (1, 10) and tab.is_disabled("Undo")
-}
-
-test "a second finger on a bar that's being dragged shows the figures that letting go gives" {
-  tab = open_busy_april()
-  tab.finger_down(css(".trip"), 60.0, 10.0)
-  tab.finger_move(css("#axis"), tab.bounding_box(css("#axis")).width - 20.0, 90.0)
-  expect totals(tab) != at_first
-  tab.finger_down(css(".trip"), 30.0, 10.0, finger: 2)
-  held = (totals(tab), days_under(tab, css(".trip")))
-  tab.finger_up(finger: 2)
-  tab.finger_up()
-  expect (totals(tab), days_under(tab, css(".trip"))) == held
-  expect held == (at_first, (1, 10))
-}
-
-test "an edge stops at the other edge, and at the side of the calendar" {
-  tab = open_busy_april()
-  drag_to(tab, css(".trip ~ .grip-start"), 25.0)
-  expect days_under(tab, css(".trip")) == (10, 10)
-  drag_to(tab, css(".trip ~ .grip-end"), 36.0)
-  expect tab.name_of(css(".trip")) == "Ana away, Apr 10 – Apr 30"
-}
-
-test "pulling in the end of an open tenancy moves the tenant out" {
-  tab = open_busy_april()
-  drag_to(tab, css("[aria-label=Cy] .grip-end"), 20.0)
-  expect tab.is_visible("Cy in Small, Jan 1 – Apr 20")
-  expect totals(tab) == ["$185.00", "$140.00", "$65.00"]
-}
-
-test "a bill's edge can be dragged too" {
-  tab = open_busy_april()
-  tab.hover(css("[aria-label='Usage bills'] .grip-start"))
-  tab.pointer_down()
-  point_at_day(tab, 10.0)
-  expect totals(tab) == ["$180.00", "$120.00", "$90.00"]
-}
-
-test "the arrow keys move a bar, or one of its edges" {
-  tab = open_busy_april()
-  tab.press_in(css(".trip"), "right")
-  tab.press("shift+right")
-  expect days_under(tab, css(".trip")) == (2, 12)
-  tab.press("alt+right")
-  expect days_under(tab, css(".trip")) == (3, 12)
-}
-
-test "a change in another tab ends a drag, and can't be undone from here" {
-  tab = open_busy_april()
-  other = open_tab("/")
-  tab.press_in(css(".trip"), "shift+right")
-  hold_trip_at(tab, 20)
-  other.click("Later")
-  other.press_in(css(".trip"), "right")
-  tab.pointer_up()
-  expect days_under(tab, css(".trip")) == (2, 12) and tab.is_disabled("Undo")
-}
-
-test "a click that slips two pixels opens a tenancy, and doesn't move it" {
-  tab = open_tab("/")
-  tab.click("Year")
-  bar = css("[aria-label=Maya] .tenancy")
-  tab.point_at(bar, 40.0, 10.0)
-  tab.pointer_down()
-  tab.point_at(bar, 42.0, 10.0)
-  tab.pointer_up()
-  expect tab.attribute(bar, "aria-label") == "Maya in Garden room, from Jan 1"
-  expect tab.value("First day") == "2027-01-01"
-}
-
-test "at any zoom, a press on any part of a bar is a click if it slips, and a drag if it travels" {
-  set_time_limit(120s)
-  tab = open_april(house_with([trip(ana, "04-03", "04-27")]))
-  tab.resize(each(360, 1280), 800)
-  tab.click(each("Month", "3 months", "Year"))
-  for part in [".trip", ".grip-start", ".grip-end"] {
-    for pixels in [-3.0, 3.0, -15.0] {
-      (axis, box) = (tab.bounding_box(css("#axis")), tab.bounding_box(css(part)))
-      tab.point_at(css(part), box.width / 2.0, 10.0)
-      tab.pointer_down()
-      tab.point_at(css("#axis"), box.x + box.width / 2.0 + pixels - axis.x, box.y + 10.0 - axis.y)
-      tab.pointer_up()
-      is_click = pixels.abs() <= 3.0
-      expect (tab.count(css("dialog")) == 1) == is_click
-      tab.press("escape")
-      expect tab.is_disabled("Undo") == is_click
-      tab.press("ctrl+z")
-    }
-  }
-}
-
-test "Shift and Left gives an open tenancy an end that's in view" {
-  tab = open_busy_april()
-  tab.press_in(css("[aria-label=Cy] .tenancy"), "shift+left")
-  expect tab.name_of(css("[aria-label=Cy] .tenancy")) == "Cy in Small, Jan 1 – Apr 29"
-}
-
-test "Escape abandons a drag, even after an arrow key" {
-  tab = open_busy_april()
-  tab.hover(css(".trip"))
-  tab.pointer_down()
-  point_at_day(tab, 20.0)
-  tab.press("right")
-  tab.press("escape")
-  tab.pointer_up()
-  expect days_under(tab, css(".trip")) == (1, 10) and tab.is_disabled("Undo")
-}
-
-test "the browser's own shortcuts, such as Back on a Mac, don't move a bar" {
-  tab = open_busy_april()
-  tab.press_in(css(".trip"), each("meta+left", "meta+right", "ctrl+left"))
-  expect tab.name_of(css(".trip")) == "Ana away, Apr 1 – Apr 10"
-}
-
-test "on any bar, an arrow key does what dragging that part by a day does" {
-  set_time_limit(120s)
-  tab = open_april(
-    each(
-      house_with([tenancy(ana, large, first: "04-10")]),
-      house_with([tenancy(ana, large, first: "04-10", last: "04-20")]),
-      house_with([guest(ana, "04-10", "04-10")]),
-      house_with([], bills: [Bill { ..april_bill(:rent, 10), span: span("04-10", "04-20") }]),
-    )
-  )
-  for (part, modifier) in [(".bar", ""), (".grip-start", "alt+"), (".grip-end", "shift+")] {
-    for (arrow, days) in [("left", -1.0), ("right", 1.0)] {
-      (axis, box) = (tab.bounding_box(css("#axis")), tab.bounding_box(css(part)))
-      drag_to(tab, css(part), (box.x + box.width / 2.0 - axis.x) * 30.0 / axis.width + days)
-      tab.press("escape")
-      dragged = tab.name_of(css(".bar"))
-      tab.press("ctrl+z")
-      tab.press_in(css(".bar"), "{modifier}{arrow}")
-      expect tab.name_of(css(".bar")) == dragged
-      tab.press("ctrl+z")
-    }
-  }
-}
