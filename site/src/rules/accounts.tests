@@ -1,5 +1,6 @@
-import ./helpers { HouseSketch, Offset, UtilitySketch, april_bill, around_april }
+import ./helpers { april_bill }
 import ./house { Amount }
+import ./sketches { HouseSketch, Offset, UtilitySketch, around_april }
 
 data BillSketch { kind: BillKind, amount: Amount, from: Offset, to: Offset }
 type BillSketches = List<BillSketch> where 1 <= it.size <= 4

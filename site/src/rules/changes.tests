@@ -1,7 +1,8 @@
 import ./helpers {
-  HouseSketch, Offset, ana, april_bill, around_april, ben, box_room, cy, day, everyone, house_with,
-  house_with_box, large, medium, small, span, tenancy, trip, tv_bill,
+  ana, april_bill, ben, box_room, cy, day, everyone, house_with, house_with_box, large, medium,
+  small, span, tenancy, trip, tv_bill,
 }
+import ./sketches { HouseSketch, Offset, around_april }
 
 fn after(house: House, change: Change) -> House {
   changed(house, change) else panic("it was refused")

@@ -1,4 +1,5 @@
-import ./helpers { MeterSketch, day, reading }
+import ./helpers { day, reading }
+import ./sketches { MeterSketch }
 
 fn entered(typed: TypedMeter) -> Meter? { entered_meter(typed, on => "{date_of(on)}") }
 

@@ -1,21 +1,6 @@
-import ./helpers {
-  HouseSketch, Offset, Sketch, UtilitySketch, ana, april_bill, around_april, ben, cy, everyone,
-  guest, house_with, large, tenancy, trip,
-}
+import ./helpers { ana, april_bill, ben, cy, everyone, guest, house_with, large, tenancy, trip }
 import ./house { Amount, Money }
-
-test "a trip never raises the traveler's usage, and never changes rent" (
-  sketches: List<Sketch>,
-  journey: Sketch,
-  amount: Amount,
-) {
-  stays = sketches.map(it => it.stay())
-  before = house_with(stays)
-  after = house_with(stays + [Sketch { ..journey, kind: :trip }.stay()])
-  (rent, usage) = (april_bill(:rent, amount), april_bill(:usage, amount))
-  expect split(after, rent).cents() == split(before, rent).cents()
-  expect split(after, usage).cents()[journey.person] <= split(before, usage).cents()[journey.person]
-}
+import ./sketches { HouseSketch, Offset, UtilitySketch, around_april }
 
 test "in any house, a trip changes no figure of rent or standing charges, and never raises usage" (
   sketch: HouseSketch,

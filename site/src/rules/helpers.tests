@@ -1,10 +1,11 @@
+// Houses that are written out by hand, for tests whose answers are too. Generated ones are in
+// sketches.tests.
 import time { Date }
-import ./days { Day, Span, day_of, earliest_day, latest_day }
+import ./days { Day, Span, day_of }
 import ./house {
-  Amount, Bill, BillKind, EmptyRoomRule, House, Id, Money, Person, Room, RoomSize, Spread, Stay,
-  StayKind, unsaved,
+  Amount, Bill, BillKind, EmptyRoomRule, House, Id, Person, Room, RoomSize, Stay, unsaved,
 }
-import ./meter { DatedReading, Meter, Reading, Units }
+import ./meter { DatedReading, Meter, Reading }
 
 // Reads "2026-12-31", or "03-01" for a day in 2027.
 pub fn day(text: Str) -> Day {
@@ -102,119 +103,6 @@ pub fn utility_house() -> House {
 
   visits = [trip(ben, "04-06", "04-20"), trip(cy, "04-11", "04-20"), guest(cy, "04-21", "04-24")]
   house_with(metered_house().stays + visits, bills: [bill])
-}
-
-// Any two of these add up to an amount.
-pub type HalfAmount = Money where 0.01 <= it <= 4_999_999.99
-
-// A usage bill for a generated test, with or without each of its three options.
-pub data UtilitySketch {
-  usage: HalfAmount,
-  standing: HalfAmount?,
-  spread: Spread,
-  meter: MeterSketch?,
-}
-
-// Each dated reading has a day, and what was used before it. Often that's nothing.
-pub data MeterSketch { opening: u32, steps: List<(Offset, u32?)>, rest: u32? } where steps.size <= 5
-
-pub fn UtilitySketch.bill(self, span: Span = april_bill(:usage, 1).span) -> Bill {
-  Bill {
-    ..april_bill(:usage, @usage + (@standing else 0)),
-    span,
-    standing_part: @standing.map(it => Amount(it)),
-    spread: @spread,
-    meter: @meter.map(it => it.meter()),
-  }
-}
-
-pub fn MeterSketch.meter(self) -> Meter {
-  var dated = List<DatedReading>(), total = Int(@opening)
-  for (offset, used) in @steps.sorted_by(it => it.0) {
-    if dated.last()?.day == day("04-01") + offset { continue }
-    total += used else 0
-    dated.push(DatedReading { day: day("04-01") + offset, value: Units.units(total) })
-  }
-
-  closing = max(total + (@rest else 0), Int(@opening) + 1)
-  Meter { opening: Units.units(@opening), dated, closing: Units.units(closing) }
-}
-
-// A stay for a generated test. There are few people, rooms and days, so that stays often overlap.
-pub type Third = Int where 0 <= it < 3
-pub type Offset = Int where -3 <= it <= 33
-pub data Sketch { kind: StayKind, person: Third, room: Third, from: Offset, to: Offset }
-
-pub fn Sketch.stay(self) -> Stay {
-  room: Id? = if @kind == :tenancy { Id(large + @room) } else { none }
-  days = around_april(@from, @to)
-  Stay { id: unsaved, kind: @kind, person: Id(ana + @person), room, span: days }
-}
-
-// A whole house for a generated test, with up to six housemates and five rooms.
-pub data HouseSketch { rows: List<RowSketch>, rooms: List<RoomSketch>, rule: EmptyRoomRule }
-  where rows.size <= 6 and rooms.size <= 5
-
-// A room of any size, which may have either of its dates, or both.
-pub data RoomSketch { size: RoomSize, from: Offset?, to: Offset? }
-
-fn RoomSketch.span(self) -> Span {
-  first = @from.map(offset => day("04-01") + offset) else earliest_day
-  last = @to.map(offset => day("04-01") + offset) else latest_day
-  Span.between(first, last)
-}
-
-// Leaves out the housemates at these positions, which wrap around.
-pub fn leaving_out(bill: Bill, house: House, picks: [u8]) -> Bill {
-  if house.people.is_empty() or bill.kind == :rent { return bill }
-  Bill { ..bill, left_out: picks.map(pick => house.people[pick % house.people.size].id) }
-}
-
-pub type Picks = List<u8> where it.size <= 3
-
-// One housemate: a room that they hold throughout, their other stays, and a party on April 10.
-pub data RowSketch { room: u8?, stays: List<StaySketch>, party: PartySize } where stays.size <= 4
-pub data StaySketch { kind: StayKind, room: u8, from: Offset, to: Offset }
-pub type PartySize = Int where 0 <= it <= 20
-
-pub fn HouseSketch.house(self, bills: List<Bill> = []) -> House {
-  people = List.filled_by(@rows.size, i => Person { id: Id(1100 + i), name: "Housemate {i}" })
-  rooms = List.filled_by(@rooms.size, i => Room {
-    id: Id(1200 + i),
-    name: "Room {i}",
-    size: @rooms[i].size,
-    span: @rooms[i].span(),
-  })
-
-  var stays = List<Stay>()
-  for i, row in @rows { stays += row.stays_of(people[i].id, rooms) }
-
-  House { ..house_with(stays, bills: bills), people, rooms, empty_room_rule: @rule }
-}
-
-fn RowSketch.stays_of(self, person: Id, rooms: [Room]) -> List<Stay> {
-  var stays = List.filled(@party, guest(person, "04-10", "04-10"))
-  if @room is some(room) and not rooms.is_empty() {
-    stays.push(tenancy(person, rooms[room % rooms.size].id))
-  }
-
-  for it in @stays {
-    if it.kind == :tenancy and rooms.is_empty() { continue }
-    room: Id? = if it.kind == :tenancy { rooms[it.room % rooms.size].id } else { none }
-    stays.push(Stay {
-      id: unsaved,
-      kind: it.kind,
-      person,
-      room,
-      span: around_april(it.from, it.to),
-    })
-  }
-
-  stays
-}
-
-pub fn around_april(from: Offset, to: Offset) -> Span {
-  Span.between(day("04-01") + from, day("04-01") + to)
 }
 
 // The rooms get these sizes, in the order that they were added.

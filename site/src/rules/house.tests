@@ -1,7 +1,7 @@
 import ./helpers {
-  UtilitySketch, ana, april_bill, everyone, house_with, house_with_box, span, tenancy, trip,
-  tv_bill,
+  ana, april_bill, everyone, house_with, house_with_box, span, tenancy, trip, tv_bill,
 }
+import ./sketches { UtilitySketch }
 
 test "a saved house reads back" {
   house = house_with(everyone() + [trip(ana, "04-02", "04-05")], bills: [

@@ -1,8 +1,7 @@
 import big { Nat }
 import ./exact { nat, sum_of }
-import ./helpers {
-  HouseSketch, MeterSketch, Sketch, UtilitySketch, house_with, metered_house, span,
-}
+import ./helpers { metered_house, span }
+import ./sketches { HouseSketch, MeterSketch, StaySketch, UtilitySketch }
 import ./split { Split, split }
 
 test "a reading on the first day isn't counted, and one on the last day is" {
@@ -40,14 +39,15 @@ test "before rounding, a period costs exactly its units' part" (
 }
 
 test "who was there outside a period never changes who pays for it" (
-  sketches: List<Sketch>,
-  other: Sketch,
+  sketch: HouseSketch,
+  other: StaySketch,
   utility: UtilitySketch,
   meter: MeterSketch,
 ) {
-  (stays, bill) = (sketches.map(it => it.stay()), UtilitySketch { ..utility, meter }.bill())
-  (was, now) = (split(house_with(stays), bill), split(house_with(stays + [other.stay()]), bill))
-  for period in was.periods.filter(it => it.span.overlap(other.stay().span) is none) {
+  bill = UtilitySketch { ..utility, meter }.bill()
+  with_other = HouseSketch { ..sketch, stays: sketch.stays + [other] }
+  (was, now) = (split(sketch.house(), bill), split(with_other.house(), bill))
+  for period in was.periods.filter(it => it.span.overlap(other.span()) is none) {
     expect owed_for(was, period).map(it => it.mul(now.main.whole))
       == owed_for(now, period).map(it => it.mul(was.main.whole))
   }

@@ -1,7 +1,6 @@
-import ./helpers {
-  Sketch, Third, ana, april_bill, ben, cy, day, everyone, house_with, large, tenancy,
-}
-import ./house { Amount, BillKind, Id, Money, unsaved }
+import ./helpers { ana, april_bill, ben, cy, day, everyone, house_with, large, tenancy }
+import ./house { Amount, BillKind, Money, unsaved }
+import ./sketches { HouseSketch }
 import ./split { split }
 
 fn balances_in(house: House) -> List<Int> {
@@ -34,11 +33,15 @@ test "the landlord owes for the days before anyone moved in" {
 }
 
 test "each transfer that's recorded as repaid counts toward settling, and the last leaves all even" (
-  sketches: List<Sketch>,
-  paid: List<(BillKind, Amount, Third)>,
+  sketch: HouseSketch,
+  paid: List<(BillKind, Amount, u8)>,
 ) {
-  bills = paid.map(((kind, amount, person)) => april_bill(kind, amount, paid_by: Id(ana + person)))
-  var house = house_with(sketches.map(it => it.stay()), bills: bills)
+  people = sketch.house().people
+  if people.is_empty() { return }
+  bills = paid.map(
+    ((kind, amount, person)) => april_bill(kind, amount, paid_by: people[person % people.size].id)
+  )
+  var house = sketch.house(bills: bills)
   var owed = balances_in(house).sum(balance => max(balance, 0))
   for transfer in transfers_to_settle(balances_in(house)) {
     house.repayments.push(Repayment {
@@ -53,7 +56,7 @@ test "each transfer that's recorded as repaid counts toward settling, and the la
     expect balances_in(house).sum(balance => max(balance, 0)) == owed
   }
 
-  expect balances_in(house) == [0, 0, 0, 0]
+  expect balances_in(house) == List.filled(people.size + 1, 0)
 }
 
 expect transfers_to_settle([0, 0]) == []

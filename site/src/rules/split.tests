@@ -2,11 +2,13 @@ import big { NatDivision }
 import ./days { Day, Span, earliest_day }
 import ./exact { sum_of }
 import ./helpers {
-  HalfAmount, UtilitySketch, metered_house, utility_house, HouseSketch, Offset, ana, april_bill,
-  around_april, ben, box_room, cy, everyone, guest, house_with, house_with_box, large, medium,
-  resized, small, span, tenancy, trip, Picks, leaving_out, tv_bill,
+  ana, april_bill, ben, box_room, cy, everyone, guest, house_with, house_with_box, large, medium,
+  metered_house, resized, small, span, tenancy, trip, tv_bill, utility_house,
 }
 import ./house { Amount, BillKind, Id, Money, Person, Room, RoomSize, Stay }
+import ./sketches {
+  HalfAmount, HouseSketch, Offset, Picks, UtilitySketch, around_april, leaving_out,
+}
 
 fn cents(stays: [Stay], bill: Bill) -> List<Size> { split(house_with(stays), bill).cents() }
 
