@@ -1,5 +1,5 @@
 import test_tabs { becomes_true, css, open_blank_tab, open_tab }
-import ./views/page_helpers { open_busy_april, totals }
+import ./views/page_helpers { add_housemate, open_busy_april, totals, transfers }
 
 with test_tabs
 
@@ -25,6 +25,44 @@ test "someone sets up their own house, and finds it again" {
   expect tab.texts(css(".shares li")) == ["Ida €450.01", "Max €450.00", "Total €900.01"]
   expect tab.texts(css(".room .name")) == ["Ida’s room", "Max’s room"]
     and tab.count(css(".notice")) == 0
+}
+
+test "the example in README.md runs as shown" {
+  set_time_limit(120s)
+  tab = open_tab("/")
+  tab.click("Start your own")
+  tab.type("House name", "Our house")
+  tab.click("Save")
+  for name in ["Ana", "Ben", "Cy"] { add_housemate(tab, name, "2027-03-01") }
+  expect tab.texts(css(".room .name")) == ["Ana’s room", "Ben’s room", "Cy’s room"]
+
+  tab.press_in("Trip or guest", "enter")
+  tab.type("Who", "Ana")
+  tab.type("First night", "2027-03-01")
+  tab.type("Last night", "2027-03-10")
+  tab.press_in("Save", "enter")
+
+  tab.press_in("Trip or guest", "enter")
+  tab.click("Guest")
+  tab.type("Host", "Cy")
+  tab.type("First night", "2027-03-21")
+  tab.type("Last night", "2027-03-30")
+  tab.press_in("Save", "enter")
+
+  tab.press_in("Add bill", "enter")
+  tab.type("Name", "Electricity")
+  tab.type("Amount", "90")
+  tab.type("First day", "2027-03-01")
+  tab.type("Last day", "2027-03-30")
+  tab.type("Paid by", "Ben")
+  tab.press_in("Save", "enter")
+  expect tab.texts(css(".shares li")) == ["Ana $17.50", "Ben $32.50", "Cy $40.00", "Total $90.00"]
+  expect tab.texts(css(".amounts"))
+    == ["Ben $15.00 Cy $15.00", "Ana $10.00 Ben $10.00 Cy $10.00", "Ana $7.50 Ben $7.50 Cy $15.00"]
+  expect transfers(tab) == ["Ana pays Ben $17.50", "Cy pays Ben $40.00"]
+
+  for name in ["Ana", "Cy"] { tab.press_in("Mark paid: {name} pays Ben", "enter") }
+  expect tab.is_visible("Nobody owes anybody.")
 }
 
 test "a saved house that can't be read is reported, and is kept aside" {

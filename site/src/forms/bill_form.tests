@@ -2,8 +2,8 @@ import test_tabs { BrowserTab, css, open_blank_tab, role }
 import ../rules/helpers { ana, april_bill, everyone, house_since_2026, house_with, span, trip }
 import ../rules/house { Bill }
 import ../views/page_helpers {
-  begin_bill, open_april, open_busy_april, open_phone, saved_house, saved_shares, totals,
-  usage_options,
+  begin_bill, open_april, open_busy_april, open_march, open_phone, saved_house, saved_shares,
+  totals, usage_options,
 }
 
 with test_tabs
@@ -83,6 +83,19 @@ test "a bill can be corrected, repeated for the next period, and deleted" {
   tab.click("Delete")
   tab.click("Earlier")
   expect totals(tab) == ["$190.00", "$160.00", "$130.00"]
+}
+
+test "Repeat drifts after February, from a bill that starts on the 30th" {
+  rent = Bill { ..april_bill(:rent, 900), span: span("2026-12-30", "01-29") }
+  tab = open_march(house_since_2026(bills: [rent]))
+  tab.click("3 months")
+  for _ in 0..3 {
+    tab.press_in("Repeat", "enter")
+    tab.press_in("Save", "enter")
+  }
+
+  expect saved_house(tab).bills.map(it => it.span)
+    == [rent.span, span("01-30", "02-27"), span("02-28", "03-28"), span("03-29", "04-26")]
 }
 
 test "a plain bill takes just a name and an amount, and its options are folded away" {

@@ -1,12 +1,12 @@
 import test_tabs { BrowserTab, css, open_tab, role }
 import ../rules/helpers {
-  ana, april_bill, everyone, house_since_2026, house_with, house_with_box, box_room, resized, small,
-  span, tenancy,
+  ana, april_bill, everyone, house_since_2026, house_with, house_with_box, box_room, large,
+  march_bill, resized, small, span, tenancy,
 }
 import ../rules/house { Bill, House }
 import ../views/page_helpers {
-  add_housemate, drag_to, open_april, open_busy_april, remove_housemate, saved_house, saved_shares,
-  totals,
+  add_housemate, drag_to, open_april, open_busy_april, open_march, remove_housemate, saved_house,
+  saved_shares, totals,
 }
 
 with test_tabs
@@ -86,6 +86,13 @@ test "a newcomer isn't offered a room that has ended" {
   expect tab.value("Room") == ""
 }
 
+test "a newcomer is offered a room that's taken today, if it's empty in the month in view" {
+  tab = open_march(house_with(everyone(), bills: [march_bill(:rent, 900)]))
+  for _ in 0..3 { tab.click("Earlier") }
+  tab.click("Housemate")
+  expect tab.value("First day") == "2027-03-01" and tab.value("Room") == "{large}"
+}
+
 test "a housemate can be renamed, and is only removed once that's confirmed" {
   tab = open_busy_april()
   tab.click("Edit Ana")
@@ -157,9 +164,7 @@ test "a saved house with a housemate called Landlord still opens, and they can b
 
 // Rent of $900.00 is for March 1 to 30, and Di has been added in a new room from March 8.
 fn open_with_newcomer() -> BrowserTab {
-  rent = Bill { ..april_bill(:rent, 900), span: span("03-01", "03-30") }
-  tab = open_april(house_since_2026(bills: [rent]))
-  tab.click("Earlier")
+  tab = open_march(house_since_2026(bills: [march_bill(:rent, 900)]))
   add_housemate(tab, "Di", "2027-03-08")
   expect saved_shares(tab) == [36_440, 21_864, 14_576, 17_120]
   tab
@@ -204,6 +209,27 @@ test "changing a newcomer's first day in the form moves their own room's, and th
     tab.press_in("Save", "enter")
     expect saved_shares(tab) == shares
   }
+}
+
+test "a first day that's changed on the way to Change rooms moves their own room's too" {
+  tab = open_with_newcomer()
+  tab.press_in(dis_tenancy, "enter")
+  tab.type("First day", "2027-03-16")
+  tab.press_in("Change rooms…", "enter")
+  tab.type("New room", "Small")
+  tab.type("First day there", "2027-03-21")
+  tab.press_in("Save", "enter")
+  expect saved_house(tab).rooms[3].span == span("03-16", "2099-12-31")
+  expect saved_shares(tab) == [41_278, 25_511, 15_372, 7839]
+}
+
+test "a newcomer's room stays once their tenancy is deleted, even if they're then removed" {
+  tab = open_with_newcomer()
+  tab.press_in(dis_tenancy, "enter")
+  tab.press_in("Delete", "enter")
+  expect saved_shares(tab) == [42_146, 27_571, 20_283, 0]
+  expect not remove_housemate(tab, "Di").contains("room")
+  expect saved_shares(tab) == [42_146, 27_571, 20_283] and room_names(tab).has("Di’s room")
 }
 
 test "dragging a newcomer's first day, or an arrow key, leaves their room's" {

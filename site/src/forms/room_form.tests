@@ -1,7 +1,9 @@
 import test_tabs { css, role }
-import ../rules/helpers { april_bill, everyone, house_with, house_with_box }
+import ../rules/helpers {
+  april_bill, everyone, house_since_2026, house_with, house_with_box, march_bill,
+}
 import ../rules/house { BillKind, House }
-import ../views/page_helpers { open_april, open_busy_april, totals }
+import ../views/page_helpers { open_april, open_busy_april, open_march, totals }
 
 with test_tabs
 
@@ -78,4 +80,24 @@ test "once any room has dates, a form's percentage says which day it's for" {
   expect tab.is_visible("This room takes 50% of the rent on Mar 1.")
   tab.type("First day", "2027-04-20")
   expect tab.is_visible("This room takes 40% of the rent on Apr 20.")
+}
+
+test "a size that's blank, out of range or not whole is refused, and can then be corrected" {
+  tab = open_march(house_since_2026(bills: [march_bill(:rent, 900)]))
+  tab.click("Edit Large")
+  for typed in ["12.5", "", "0", "", "1000000"] {
+    tab.type("Size", typed)
+    tab.press_in("Save", "enter")
+    advice = if typed.is_empty() {
+      "Enter a size."
+    } else {
+      "Enter a whole number from 1 to 999,999."
+    }
+
+    expect tab.texts(role(:alert)) == [advice]
+  }
+
+  tab.type("Size", "150")
+  tab.press_in("Save", "enter")
+  expect totals(tab) == ["$675.00", "$135.00", "$90.00"]
 }

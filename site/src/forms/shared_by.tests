@@ -1,9 +1,11 @@
 import test_tabs { BrowserTab, css, open_tab, role }
-import ../rules/helpers { ana, cy, everyone, guest, house_with, trip, tv_bill }
+import ../rules/helpers {
+  ana, cy, everyone, guest, house_since_2026, house_with, march_bill, trip, tv_bill,
+}
 import ../rules/house { Bill, House, Person }
 import ../views/page_helpers {
-  add_housemate, begin_bill, drag_to, is_clear_of_footer, open_april, remove_housemate, totals,
-  transfers, usage_options,
+  add_housemate, begin_bill, drag_to, is_clear_of_footer, open_april, open_march, remove_housemate,
+  totals, transfers, usage_options,
 }
 
 with test_tabs
@@ -141,6 +143,14 @@ test "deleting a housemate who's left out keeps the bill, and Undo leaves them o
   tab.click("Later")
   expect tab.texts(css(".shares li")) == ["Ana $15.00", "Ben $15.00", "Total $30.00"]
   expect tab.count(css(".notice")) == 0
+}
+
+test "removing someone who paid a bill cancels what's owed for it" {
+  bill = Bill { ..march_bill(:standing, 30, paid_by: cy), left_out: [cy] }
+  tab = open_march(house_since_2026(bills: [bill]))
+  expect transfers(tab) == ["Ana pays Cy $15.00", "Ben pays Cy $15.00"]
+  remove_housemate(tab, "Cy")
+  expect totals(tab) == ["$15.00", "$15.00"] and tab.is_visible("Nobody owes anybody.")
 }
 
 test "a bill isn't saved if another tab has deleted someone whom it leaves out" {

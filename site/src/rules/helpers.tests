@@ -77,6 +77,11 @@ pub fn april_bill(kind: BillKind, amount: Amount, paid_by: Id? = none) -> Bill {
   }
 }
 
+// This is for March 1 to 30, which is 30 days too.
+pub fn march_bill(kind: BillKind, amount: Amount, paid_by: Id? = none) -> Bill {
+  Bill { id: unsaved, kind, name: "March {kind.name}", amount, span: span("03-01", "03-30"), paid_by }
+}
+
 // A standing bill of $30.00 that leaves out Cy.
 pub fn tv_bill(paid_by: Id? = none) -> Bill {
   Bill { ..april_bill(:standing, 30, paid_by: paid_by), name: "TV", left_out: [cy] }

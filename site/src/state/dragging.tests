@@ -376,6 +376,12 @@ test "an arrow key that moves last year's first day says so" {
   expect notices(tab) == ["Ana in Large: now from Jan 2, 2026"]
 }
 
+test "pulling in an open tenancy's end by an arrow key needs no notice" {
+  tab = open_phone(house_since_2026())
+  tab.press_in(anas_tenancy, "shift+left")
+  expect saved_house(tab).stays[0].span == span("2026-01-01", "03-30") and notices(tab).is_empty()
+}
+
 test "an arrow key gives the new dates just if it moves one from or to a day that's out of sight" {
   set_time_limit(240s)
   (kind, modifier) = (each(BarKind.tenancy, BarKind.bill), each("", "alt+", "shift+"))

@@ -5,12 +5,17 @@ import ../rules/helpers { ana, april_bill, everyone, house_with, trip }
 import ../rules/house { BillKind, House, read_house }
 import ../rules/split { split }
 
-// Opens the page on this house, with just April in view.
-pub fn open_april(house: House) -> BrowserTab {
+// Opens the page on this house, with just March in view.
+pub fn open_march(house: House) -> BrowserTab {
   tab = open_blank_tab()
   tab.store(:local, "house", json.encode(house))
   tab.visit("/")
   tab.click("Month")
+  tab
+}
+
+pub fn open_april(house: House) -> BrowserTab {
+  tab = open_march(house)
   tab.click("Later")
   tab
 }

@@ -1,7 +1,10 @@
 import test_tabs { BrowserTab, css }
-import ../rules/helpers { ana, april_bill, ben, everyone, house_with, small, span, tenancy }
-import ../rules/house { Bill, Person }
-import ./page_helpers { open_april, transfers }
+import ../rules/days { Span }
+import ../rules/helpers {
+  ana, april_bill, ben, day, everyone, house_with, march_bill, small, span, tenancy,
+}
+import ../rules/house { Bill, Person, Stay }
+import ./page_helpers { open_april, open_march, transfers }
 
 with test_tabs
 
@@ -76,4 +79,15 @@ test "whichever transfer is marked paid, the others stay, and deleting it brings
     == listed.map(it => it.replace("pays", "paid")).sorted()
   tab.press_in("Delete: {who(listed[order[0]]).replace("pays", "paid")}", "enter")
   expect transfers(tab) == [listed[order[0]]]
+}
+
+test "the landlord pays last, and can be marked paid like anyone" {
+  stays = everyone().map(it => Stay { ..it, span: Span.onward(day("03-11")) })
+  bills = [ana, ben].map(payer => march_bill(:standing, 90, paid_by: payer))
+  tab = open_march(house_with(stays, bills: bills))
+  expect transfers(tab)
+    == ["Cy pays Ana $40.00", "Landlord pays Ana $10.00", "Landlord pays Ben $50.00"]
+  tab.click("Mark paid: Landlord pays Ben")
+  expect transfers(tab) == ["Cy pays Ana $40.00", "Landlord pays Ana $10.00"]
+  expect tab.texts(css(".repayments li")) == ["Landlord paid Ben Mar 1 $50.00"]
 }
