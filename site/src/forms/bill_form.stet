@@ -37,7 +37,6 @@ pub view BillForm(draft: BillDraft) {
   var spread = draft.spread
   var meter = Draft.of(draft.meter)
   var left_out = draft.left_out
-  var advice = ""
   live has_options = @standing_part.is_on()
     or @spread != :by_day
     or @meter.opening.is_on()
@@ -69,11 +68,7 @@ pub view BillForm(draft: BillDraft) {
     viewport.bring_into_view(bill.span)
   }
 
-  <Frame
-    title={if draft.id == unsaved { "Add a bill" } else { "Edit bill" }}
-    advice={@advice}
-    on.save={save() catch mistake { @advice = mistake.advice }}
-  >
+  <Frame title={if draft.id == unsaved { "Add a bill" } else { "Edit bill" }} save={save}>
     view more_buttons() { <DeleteButton item={draft.id}/> }
     <div class="segmented" role="group" aria-label="Kind">
       for choice in BillKind.all {
@@ -85,12 +80,7 @@ pub view BillForm(draft: BillDraft) {
     <p class="muted">{explanation(@kind)}</p>
     <div class="pair">
       <label>"Name" <input autofocus value={edit @name}/></label>
-      <AmountField
-        label="Amount"
-        name="the amount"
-        amount={edit @amount}
-        on.refuse={@advice = value}
-      />
+      <AmountField label="Amount" name="the amount" amount={edit @amount}/>
       <DateField label="First day" date={edit @first}/>
       <DateField label="Last day" date={edit @last}/>
     </div>
@@ -114,7 +104,6 @@ pub view BillForm(draft: BillDraft) {
           label="Standing part, if any"
           name="the standing part"
           amount={edit @standing_part}
-          on.refuse={@advice = value}
         />
         <p class="muted">"It’s included in the amount, and the tenants share it, home or away."</p>
         <label>
@@ -124,7 +113,7 @@ pub view BillForm(draft: BillDraft) {
           </select>
         </label>
         <p class="muted">{effect_of(@spread)}</p>
-        <MeterFields meter={edit @meter} span={@dates} on.refuse={@advice = value}/>
+        <MeterFields meter={edit @meter} span={@dates}/>
       </fieldset>
     </details>
     if @kind != :usage and @has_options {

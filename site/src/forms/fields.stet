@@ -10,6 +10,7 @@ import page { Window }
 import time { Date }
 import ../rules/entries { amount_advice, unreadable_reading_advice }
 import ../rules/house { Amount, RoomSize }
+import ../state/editor
 
 // The browser knows of a date that's half typed or impossible, but would allow a six-digit year.
 pub view DateField(label: Str, edit date: Draft<Date?>) {
@@ -18,8 +19,8 @@ pub view DateField(label: Str, edit date: Draft<Date?>) {
   </label>
 }
 
-// A number's field passes `on.refuse` what to type, when it stops its form.
-pub view AmountField(label: Str, name: Str, edit amount: Draft<Amount?>, on.refuse: Text) {
+// A number's field says what to type, when it stops its form.
+pub view AmountField(label: Str, name: Str, edit amount: Draft<Amount?>) {
   var id = page.uuid()
 
   <label>
@@ -31,13 +32,13 @@ pub view AmountField(label: Str, name: Str, edit amount: Draft<Amount?>, on.refu
       pattern={blank_unless(@amount.value() is not none)}
       on.invalid={
         focus_refused(event, @id)
-        on.refuse(amount_advice(name, locale.decimal_mark()))
+        editor.refuse(amount_advice(name, locale.decimal_mark()))
       }
     />
   </label>
 }
 
-pub view ReadingField(label: Str, edit number: Draft<F64?>, on.refuse: Text) {
+pub view ReadingField(label: Str, edit number: Draft<F64?>) {
   var id = page.uuid()
 
   <label>
@@ -49,13 +50,13 @@ pub view ReadingField(label: Str, edit number: Draft<F64?>, on.refuse: Text) {
       pattern={blank_unless(@number.value() is not none)}
       on.invalid={
         focus_refused(event, @id)
-        on.refuse(unreadable_reading_advice(@number.text(), locale.decimal_mark()))
+        editor.refuse(unreadable_reading_advice(@number.text(), locale.decimal_mark()))
       }
     />
   </label>
 }
 
-pub view SizeField(edit size: Draft<RoomSize?>, on.refuse: Text) {
+pub view SizeField(edit size: Draft<RoomSize?>) {
   var id = page.uuid()
 
   <label>
@@ -67,7 +68,7 @@ pub view SizeField(edit size: Draft<RoomSize?>, on.refuse: Text) {
       pattern={blank_unless(@size.value() is not none)}
       on.invalid={
         focus_refused(event, @id)
-        on.refuse("Enter a whole number from 1 to 999,999.")
+        editor.refuse("Enter a whole number from 1 to 999,999.")
       }
     />
   </label>

@@ -2,22 +2,23 @@
 import browser
 import widgets/dialog
 import widgets/toasts
+import ../rules/entries { Mistake }
 import ../rules/house { Id, unsaved }
 import ../state/editor
 
+// If `save` fails, the form stays open and shows the mistake's advice.
 pub view Frame(
   title: Str,
-  advice: Str,
-  on.save,
+  save: later nonblocking fn() fails Mistake,
   children: view(),
   more_buttons: view() = view() {},
 ) {
   <dialog.AlertDialog class="editor" aria-label={title} on.close={editor.close()}>
-    <form on.submit={on.save()}>
+    <form on.submit={attempt(save)}>
       <h2>{title}</h2>
       children()
       <footer>
-        if not advice.is_empty() { <p class="alert danger" role="alert">{advice}</p> }
+        if not editor.advice.is_empty() { <p class="alert danger" role="alert">{editor.advice}</p> }
         more_buttons()
         <button type="button" class="cancel" on.click={editor.close()}>"Cancel"</button>
         <button class="primary">"Save"</button>
@@ -26,9 +27,19 @@ pub view Frame(
   </dialog.AlertDialog>
 }
 
-// Refuses an entry that can't be read, as Save does. Any other button that uses the entries has to
-// ask this first, or it would take such an entry for a blank.
-pub fn check_fields() -> Bool {
+// Any other button that uses the entries has to be one of these. Like Save, it refuses an entry
+// that can't be read, which `send` would take for a blank.
+pub view SendButton(label: Str, send: later nonblocking fn() fails Mistake) {
+  <button type="button" class="ghost" on.click={if check_fields() { attempt(send) }}>
+    {label}
+  </button>
+}
+
+fn attempt(send: fn() fails Mistake) {
+  send() catch mistake { editor.refuse(mistake.advice) }
+}
+
+fn check_fields() -> Bool {
   form = document.query_selector(".editor form")?.as<HTMLFormElement>() else panic("a form is open")
   form.report_validity()
 }

@@ -111,3 +111,19 @@ test "in any form, an entry that can't be read stays through other presses, and 
     tab.press_in("Cancel", "enter")
   }
 }
+
+test "a refusal stays with its form, and isn't shown in the next" {
+  tab = open_april(utility_house())
+  tab.press_in(bens_tenancy, "enter")
+  tab.type("Last day", "2026-12-31")
+  tab.press_in(each("Save", "Change rooms…"), "enter")
+  expect tab.texts(role(:alert)) == ["It can’t end before it starts."]
+  tab.type("Last day", "")
+  tab.press_in("Change rooms…", "enter")
+  expect tab.is_visible("Ben changes rooms") and tab.texts(role(:alert)).is_empty()
+  tab.press_in("Save", "enter")
+  expect tab.texts(role(:alert)) == ["Choose a room."]
+  tab.press("escape")
+  tab.press_in("Edit Large", "enter")
+  expect tab.is_visible("Edit room") and tab.texts(role(:alert)).is_empty()
+}

@@ -9,7 +9,6 @@ import ./frame { Frame }
 pub view HouseForm(is_new: Bool) {
   var name: Text = if is_new { "" } else { store.saved.name }
   var currency = store.saved.currency
-  var advice = ""
 
   fn save() {
     if is_new {
@@ -20,11 +19,7 @@ pub view HouseForm(is_new: Bool) {
     }
   }
 
-  <Frame
-    title={if is_new { "Start a new house" } else { "Name and currency" }}
-    advice={@advice}
-    on.save={save() catch mistake { @advice = mistake.advice }}
-  >
+  <Frame title={if is_new { "Start a new house" } else { "Name and currency" }} save={save}>
     <div class="pair">
       <label>"House name" <input autofocus value={edit @name}/></label>
       <label>

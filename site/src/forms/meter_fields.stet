@@ -7,23 +7,15 @@ import ../rules/meter { is_counted }
 import ./fields { DateField, ReadingField }
 
 // `span` is the bill's, while both of its dates can be read.
-pub view MeterFields(edit meter: Draft<TypedMeter>, span: Span?, on.refuse: Text) {
+pub view MeterFields(edit meter: Draft<TypedMeter>, span: Span?) {
   fn add_reading() {
     id = (@meter.dated.last()?.id.value() else 0) + 1
     @meter.dated.push(Draft.of(TypedReading { id }))
   }
 
   <div class="pair">
-    <ReadingField
-      label="Opening reading"
-      number={edit @meter.opening}
-      on.refuse={on.refuse(value)}
-    />
-    <ReadingField
-      label="Closing reading"
-      number={edit @meter.closing}
-      on.refuse={on.refuse(value)}
-    />
+    <ReadingField label="Opening reading" number={edit @meter.opening}/>
+    <ReadingField label="Closing reading" number={edit @meter.closing}/>
   </div>
   <p class="muted">
     "With both, you can add readings that were taken in between, as when someone left. "
@@ -32,11 +24,7 @@ pub view MeterFields(edit meter: Draft<TypedMeter>, span: Span?, on.refuse: Text
   for i, reading in @meter.dated {
     <div class="dated-reading">
       <DateField label="Day of reading {i + 1}" date={edit @meter.dated[i].date}/>
-      <ReadingField
-        label="Reading {i + 1}"
-        number={edit @meter.dated[i].value}
-        on.refuse={on.refuse(value)}
-      />
+      <ReadingField label="Reading {i + 1}" number={edit @meter.dated[i].value}/>
       <button
         type="button"
         class="ghost icon"

@@ -22,7 +22,6 @@ pub view NewcomerForm() {
   var has_chosen_room = false
   var first = Draft<Date?>.of(date_of(suggested_first_day()))
   var last = Draft<Date?>.of(none)
-  var advice = ""
 
   // The room that was suggested may be outside its dates on another first day.
   task suggest_again {
@@ -45,11 +44,7 @@ pub view NewcomerForm() {
     }
   }
 
-  <Frame
-    title="Add a housemate"
-    advice={@advice}
-    on.save={save() catch mistake { @advice = mistake.advice }}
-  >
+  <Frame title="Add a housemate" save={save}>
     <div class="pair">
       <label>"Name" <input autofocus value={edit @name}/></label>
       <label>
@@ -74,7 +69,6 @@ pub view NewcomerForm() {
 pub view PersonForm(person: Person) {
   var name = person.name
   var color = person.color
-  var advice = ""
 
   fn save() {
     editor.submit(:put_person(Person {
@@ -84,11 +78,7 @@ pub view PersonForm(person: Person) {
     }))
   }
 
-  <Frame
-    title="Edit housemate"
-    advice={@advice}
-    on.save={save() catch mistake { @advice = mistake.advice }}
-  >
+  <Frame title="Edit housemate" save={save}>
     view more_buttons() {
       <button type="button" class="ghost danger" on.click={await remove(person)}>"Remove…"</button>
     }

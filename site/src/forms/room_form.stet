@@ -17,7 +17,6 @@ pub view RoomForm(room: Room) {
   var first =
     Draft<Date?>.of(if room.span.first == earliest_day { none } else { date_of(room.span.first) })
   var last = Draft<Date?>.of(if room.span.is_open() { none } else { date_of(room.span.last) })
-  var advice = ""
   live others = store.saved.rooms.filter(it => it.id != room.id)
   live dates: Span? = some(entered_room_span(@first.value(), @last.value())) catch _ { none }
 
@@ -32,11 +31,7 @@ pub view RoomForm(room: Room) {
     editor.submit(:put_room(entered))
   }
 
-  <Frame
-    title={if room.id == unsaved { "Add a room" } else { "Edit room" }}
-    advice={@advice}
-    on.save={save() catch mistake { @advice = mistake.advice }}
-  >
+  <Frame title={if room.id == unsaved { "Add a room" } else { "Edit room" }} save={save}>
     view more_buttons() {
       if room.id != unsaved {
         <button type="button" class="ghost danger" on.click={await remove(room)}>"Remove…"</button>
@@ -44,7 +39,7 @@ pub view RoomForm(room: Room) {
     }
     <div class="pair">
       <label>"Name" <input autofocus value={edit @name}/></label>
-      <SizeField size={edit @size} on.refuse={@advice = value}/>
+      <SizeField size={edit @size}/>
     </div>
     <p class="muted">
       "Rooms share the rent in proportion to their sizes, which can be floor areas or the rents that you’ve agreed. "

@@ -10,7 +10,7 @@ import ../state/store
 import ../state/viewport
 import ../views/wording { day_text, person_name, span_text }
 import ./fields { DateField }
-import ./frame { DeleteButton, Frame, check_fields }
+import ./frame { DeleteButton, Frame, SendButton }
 
 table explanation(kind: StayKind) -> Str {
   :tenancy => "Rent and standing charges follow these days. Leave the last day blank if there isn’t one yet."
@@ -28,7 +28,6 @@ pub view StayForm(stay: Stay) {
     if stay.kind == :tenancy and stay.span.is_open() { none } else { date_of(stay.span.last) }
   )
 
-  var advice = ""
   live is_tenancy = @kind == :tenancy
   live unit = if @is_tenancy { "day" } else { "night" }
   live nights: Span? = some(entered_span(@first.value(), @last.value())) catch _ { none }
@@ -48,25 +47,13 @@ pub view StayForm(stay: Stay) {
     if editor.submit(:put_stay(saved)) { viewport.bring_into_view(saved.span) }
   }
 
-  fn change_rooms() {
-    if check_fields() { editor.open(:room_change(entered())) }
-  }
+  fn change_rooms() { editor.open(:room_change(entered())) }
 
-  <Frame
-    title="{if stay.id == unsaved { "Add a" } else { "Edit" }} {@kind.name}"
-    advice={@advice}
-    on.save={save() catch mistake { @advice = mistake.advice }}
-  >
+  <Frame title="{if stay.id == unsaved { "Add a" } else { "Edit" }} {@kind.name}" save={save}>
     view more_buttons() {
       <DeleteButton item={stay.id}/>
       if stay.id != unsaved and @is_tenancy {
-        <button
-          type="button"
-          class="ghost"
-          on.click={change_rooms() catch mistake { @advice = mistake.advice }}
-        >
-          "Change rooms…"
-        </button>
+        <SendButton label="Change rooms…" send={change_rooms}/>
       }
     }
     <div class="segmented" role="group" aria-label="Kind">
@@ -128,7 +115,6 @@ view UncountedNights(host: Id, nights: Span) {
 pub view RoomChangeForm(tenancy: Stay) {
   var room: Id? = none
   var date = Draft<Date?>.of(date_of(store.today))
-  var advice = ""
 
   fn save() {
     day = entered_day(@date.value())
@@ -141,11 +127,7 @@ pub view RoomChangeForm(tenancy: Stay) {
     editor.submit(:change_rooms(tenancy, chosen_room(@room), day))
   }
 
-  <Frame
-    title="{person_name(tenancy.person)} changes rooms"
-    advice={@advice}
-    on.save={save() catch mistake { @advice = mistake.advice }}
-  >
+  <Frame title="{person_name(tenancy.person)} changes rooms" save={save}>
     <div class="pair">
       <RoomField label="New room" room={edit @room}/>
       <DateField label="First day there" date={edit @date}/>

@@ -79,7 +79,14 @@ pub fn april_bill(kind: BillKind, amount: Amount, paid_by: Id? = none) -> Bill {
 
 // This is for March 1 to 30, which is 30 days too.
 pub fn march_bill(kind: BillKind, amount: Amount, paid_by: Id? = none) -> Bill {
-  Bill { id: unsaved, kind, name: "March {kind.name}", amount, span: span("03-01", "03-30"), paid_by }
+  Bill {
+    id: unsaved,
+    kind,
+    name: "March {kind.name}",
+    amount,
+    span: span("03-01", "03-30"),
+    paid_by,
+  }
 }
 
 // A standing bill of $30.00 that leaves out Cy.

@@ -31,13 +31,19 @@ pub data BillDraft {
 
 pub var form: Form? = none
 
+// Why the open form last refused what was entered. It's empty until then.
+pub var advice = ""
+
 // The house as it was when the form opened, or the form that led to it.
 var seen = House("")
 
 pub fn open(chosen: Form) {
   if @form is none { @seen = store.saved }
   @form = chosen
+  @advice = ""
 }
+
+pub fn refuse(advice: Str) { @advice = advice }
 
 // A new span is most likely a trip if they live here at the time, and otherwise a tenancy.
 pub fn add_stay(person: Id, span: Span) {
