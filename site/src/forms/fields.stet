@@ -8,7 +8,7 @@ import editing { Draft }
 import locale
 import page { Window }
 import time { Date }
-import ../rules/entries { amount_advice, unreadable_reading_advice }
+import ../rules/entries { amount_advice, size_advice, unreadable_reading_advice }
 import ../rules/house { Amount, RoomSize }
 import ../state/editor
 
@@ -19,71 +19,56 @@ pub view DateField(label: Str, edit date: Draft<Date?>) {
   </label>
 }
 
-// A number's field says what to type, when it stops its form.
 pub view AmountField(label: Str, name: Str, edit amount: Draft<Amount?>) {
-  var id = page.uuid()
-
-  <label>
-    {label}
-    <input
-      id="field-{@id}"
-      inputmode="decimal"
-      value={edit @amount}
-      pattern={blank_unless(@amount.value() is not none)}
-      on.invalid={
-        focus_refused(event, @id)
-        editor.refuse(amount_advice(name, locale.decimal_mark()))
-      }
-    />
-  </label>
+  <NumberField
+    label={label}
+    has_value={@amount.value() is not none}
+    advice={amount_advice(name, locale.decimal_mark())}
+    inputmode="decimal"
+    value={edit @amount}
+  />
 }
 
 pub view ReadingField(label: Str, edit number: Draft<F64?>) {
-  var id = page.uuid()
-
-  <label>
-    {label}
-    <input
-      id="field-{@id}"
-      inputmode="decimal"
-      value={edit @number}
-      pattern={blank_unless(@number.value() is not none)}
-      on.invalid={
-        focus_refused(event, @id)
-        editor.refuse(unreadable_reading_advice(@number.text(), locale.decimal_mark()))
-      }
-    />
-  </label>
+  <NumberField
+    label={label}
+    has_value={@number.value() is not none}
+    advice={unreadable_reading_advice(@number.text(), locale.decimal_mark())}
+    inputmode="decimal"
+    value={edit @number}
+  />
 }
 
 pub view SizeField(edit size: Draft<RoomSize?>) {
+  <NumberField
+    label="Size"
+    has_value={@size.value() is not none}
+    advice={size_advice}
+    inputmode="numeric"
+    value={edit @size}
+  />
+}
+
+// `advice` says what to type, and is shown when the field stops its form. A Draft can't be generic,
+// so the caller ties the field.
+view NumberField(label: Str, has_value: Bool, advice: Str, ...input) {
   var id = page.uuid()
 
+  // A field that has no value is only valid if it's blank.
+  live pattern: Text? = if has_value { none } else { `\s*` }
+
+  // This takes the place of the browser's own bubble, which would also have moved the focus.
+  fn refuse(invalid: BasicEvent) {
+    invalid.prevent_default()
+    unfold(invalid)
+    Window.focus("field-{@id}")
+    editor.refuse(advice)
+  }
+
   <label>
-    "Size"
-    <input
-      id="field-{@id}"
-      inputmode="numeric"
-      value={edit @size}
-      pattern={blank_unless(@size.value() is not none)}
-      on.invalid={
-        focus_refused(event, @id)
-        editor.refuse("Enter a whole number from 1 to 999,999.")
-      }
-    />
+    {label}
+    <input id="field-{@id}" pattern={@pattern} on.invalid={refuse(event)} .../>
   </label>
-}
-
-// A field that has no value is only valid if it's blank.
-fn blank_unless(has_value: Bool) -> Text? {
-  if has_value { none } else { `\s*` }
-}
-
-// This takes the place of the browser's own bubble, which would also have moved the focus.
-fn focus_refused(invalid: BasicEvent, id: Str) {
-  invalid.prevent_default()
-  unfold(invalid)
-  Window.focus("field-{id}")
 }
 
 // A field that's folded away can't take the focus.

@@ -1,8 +1,9 @@
 // Checks what's entered in a form.
+import json
 import time { Date }
 import unicode
 import ./days { Day, Span, date_of, day_of, earliest_day }
-import ./house { Amount, landlord_name }
+import ./house { Amount, RoomSize, landlord_name }
 import ./meter { DatedReading, Meter, Reading, Units }
 
 pub data Mistake { advice: Text }
@@ -33,6 +34,15 @@ fn is_same_name(a: Str, b: Str) -> Bool { unicode.name_key(a) == unicode.name_ke
 pub fn amount_advice(field: Str, mark: Str) -> Text {
   "Type {field} as a number with no currency sign, such as 120 or 12{mark}50. "
     + "It can be from 0{mark}01 to 9999999{mark}99."
+}
+
+// What to say of text that isn't a size. This is the message on RoomSize, which only reading a
+// wrong one gives.
+pub const size_advice: Text = {
+  _ = json.decode<RoomSize>("0")
+  panic("no room has a size of 0")
+} catch refusal {
+  "{refusal.reason}"
 }
 
 pub fn entered_standing_part(typed: Amount?, amount: Amount) -> Amount? {
