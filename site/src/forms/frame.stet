@@ -53,3 +53,21 @@ pub view DeleteButton(item: Id) {
     <button type="button" class="ghost danger" on.click={delete()}>"Delete"</button>
   }
 }
+
+// A housemate or a room takes other things with it, so this asks first. `warning` says what goes.
+pub view RemoveButton(item: Id, name: Str, warning: Str) {
+  fn remove() {
+    if await dialog.confirm(
+      "Remove {name}?",
+      detail: warning,
+      accept: "Remove",
+      is_destructive: true,
+    ) {
+      editor.submit(:remove(item))
+    }
+  }
+
+  if item != unsaved {
+    <button type="button" class="ghost danger" on.click={await remove()}>"Remove…"</button>
+  }
+}

@@ -2,7 +2,6 @@
 import editing { Draft }
 import locale
 import time { Date }
-import widgets/dialog
 import ../rules/days { Day, date_of }
 import ../rules/entries { Mistake, entered_housemate_name, entered_span }
 import ../rules/house { Color, Id, Person, Room, color_count, unsaved }
@@ -10,7 +9,7 @@ import ../state/editor
 import ../state/store
 import ../state/viewport
 import ./fields { DateField }
-import ./frame { Frame }
+import ./frame { Frame, RemoveButton }
 
 const color_names: List<Text> = [
   "Coral", "Teal", "Gold", "Indigo", "Pink", "Green", "Blue", "Tan", "Violet", "Red",
@@ -80,7 +79,7 @@ pub view PersonForm(person: Person) {
 
   <Frame title="Edit housemate" save={save}>
     view more_buttons() {
-      <button type="button" class="ghost danger" on.click={await remove(person)}>"Remove…"</button>
+      <RemoveButton item={person.id} name={person.name} warning={removal_warning(person)}/>
     }
     <label>"Name" <input autofocus value={edit @name}/></label>
     <div class="row swatches" role="group" aria-label="Color">
@@ -97,19 +96,10 @@ pub view PersonForm(person: Person) {
   </Frame>
 }
 
-fn remove(person: Person) {
-  detail =
-    "Their spans and repayments go too, and every bill is divided as if they’d never lived here. "
-      + own_rooms_warning(person)
-      + "If they’re moving out, end their tenancy instead."
-  if await dialog.confirm(
-    "Remove {person.name}?",
-    detail: detail,
-    accept: "Remove",
-    is_destructive: true,
-  ) {
-    editor.submit(:remove(person.id))
-  }
+fn removal_warning(person: Person) -> Text {
+  "Their spans and repayments go too, and every bill is divided as if they’d never lived here. "
+    + own_rooms_warning(person)
+    + "If they’re moving out, end their tenancy instead."
 }
 
 fn own_rooms_warning(person: Person) -> Text {

@@ -1,6 +1,5 @@
 import editing { Draft }
 import time { Date }
-import widgets/dialog
 import ../rules/days { Span, date_of, earliest_day }
 import ../rules/entries { Mistake, entered_name, entered_room_span }
 import ../rules/house { Room, RoomSize, unsaved }
@@ -9,7 +8,10 @@ import ../state/editor
 import ../state/store
 import ../views/wording { day_text, rent_percent }
 import ./fields { DateField, SizeField }
-import ./frame { Frame }
+import ./frame { Frame, RemoveButton }
+
+const removal_warning = "Its tenancies go too, and every bill is divided again without them. "
+  + "If it’s no longer in use, give it a last day instead."
 
 pub view RoomForm(room: Room) {
   var name = room.name
@@ -33,9 +35,7 @@ pub view RoomForm(room: Room) {
 
   <Frame title={if room.id == unsaved { "Add a room" } else { "Edit room" }} save={save}>
     view more_buttons() {
-      if room.id != unsaved {
-        <button type="button" class="ghost danger" on.click={await remove(room)}>"Remove…"</button>
-      }
+      <RemoveButton item={room.id} name={room.name} warning={removal_warning}/>
     }
     <div class="pair">
       <label>"Name" <input autofocus value={edit @name}/></label>
@@ -66,18 +66,5 @@ fn part_of_rent(room: Room, others: [Room]) -> Text {
     "This room takes {percent} of the rent on {day_text(day)}."
   } else {
     "This room takes {percent} of every rent bill, past and future."
-  }
-}
-
-fn remove(room: Room) {
-  detail = "Its tenancies go too, and every bill is divided again without them. "
-    + "If it’s no longer in use, give it a last day instead."
-  if await dialog.confirm(
-    "Remove {room.name}?",
-    detail: detail,
-    accept: "Remove",
-    is_destructive: true,
-  ) {
-    editor.submit(:remove(room.id))
   }
 }

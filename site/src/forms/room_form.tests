@@ -23,12 +23,15 @@ test "a room's size sets its part of the rent" {
 test "a spare room's rent is shared, until the room is removed" {
   tab = open_busy_april()
   tab.click("Add room")
+  expect not tab.is_visible("Remove…")
   tab.type("Name", "Spare")
   tab.type("Size", "10")
   tab.click("Save")
   expect totals(tab) == ["$145.00", "$130.00", "$115.00"]
   tab.click("Edit Spare")
   tab.click("Remove…")
+  expect tab.is_visible("Remove Spare?")
+  expect tab.has_text(css("dialog:not(.editor)"), "Its tenancies go too")
   tab.click("Remove")
   expect tab.texts(css(".room .name")) == ["Large", "Medium", "Small"]
 }
