@@ -5,7 +5,8 @@ import ../rules/entries {
   Mistake, entered_meter, entered_name, entered_span, entered_standing_part, reading_advice,
 }
 import ../rules/house { Amount, Bill, BillKind, Spread, unsaved }
-import ../state/editor { BillDraft }
+import ../state/drafts { BillDraft }
+import ../state/editor
 import ../state/selection
 import ../state/store
 import ../state/viewport

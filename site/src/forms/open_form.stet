@@ -9,7 +9,7 @@ pub view OpenForm() {
   form = editor.form else return
 
   match form {
-    :stay(stay) => <StayForm key={stay.id} stay={stay}/>
+    :stay(draft) => <StayForm key={draft.id} draft={draft}/>
     :room_change(tenancy) => <RoomChangeForm tenancy={tenancy}/>
     :bill(draft) => <BillForm key={draft.id} draft={draft}/>
     :newcomer => <NewcomerForm/>

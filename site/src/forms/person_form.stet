@@ -2,9 +2,10 @@
 import editing { Draft }
 import locale
 import time { Date }
-import ../rules/days { Day, date_of }
+import ../rules/days { date_of }
 import ../rules/entries { Mistake, entered_housemate_name, entered_span }
 import ../rules/house { Color, Id, Person, Room, color_count, unsaved }
+import ../state/drafts
 import ../state/editor
 import ../state/store
 import ../state/viewport
@@ -17,9 +18,9 @@ const color_names: List<Text> = [
 
 pub view NewcomerForm() {
   var name = ""
-  var room = suggested_room(suggested_first_day())
+  var room = drafts.room_for_newcomer(drafts.newcomer_first_day())
   var has_chosen_room = false
-  var first = Draft<Date?>.of(date_of(suggested_first_day()))
+  var first = Draft<Date?>.of(date_of(drafts.newcomer_first_day()))
   var last = Draft<Date?>.of(none)
 
   // The room that was suggested may be outside its dates on another first day.
@@ -27,7 +28,7 @@ pub view NewcomerForm() {
     run while not @has_chosen_room
     restart on @first.value()
 
-    if @first.value() is some(date) { @room = suggested_room(date.day_number()) }
+    if @first.value() is some(date) { @room = drafts.room_for_newcomer(date.day_number()) }
   }
 
   fn save() {
@@ -38,7 +39,7 @@ pub view NewcomerForm() {
     }
 
     span = entered_span(@first.value(), @last.value(), may_be_open: true)
-    if editor.submit(:move_in(person, room_for(person, @room), span)) {
+    if editor.submit(:move_in(person, chosen_or_new_room(person, @room), span)) {
       viewport.bring_into_view(span)
     }
   }
@@ -119,16 +120,7 @@ fn least_used_color() -> Color {
   colors.min_by(color => store.saved.people.count(it => it.color == color)) else 0
 }
 
-// An earlier day could change bills that have been settled.
-fn suggested_first_day() -> Day {
-  if store.saved.bills.is_empty() { viewport.days.first } else { store.today }
-}
-
-fn suggested_room(first_day: Int) -> Id? {
-  store.saved.free_room(viewport.last_month.last, first_day)
-}
-
-fn room_for(person: Person, chosen: Id?) -> Room {
+fn chosen_or_new_room(person: Person, chosen: Id?) -> Room {
   id = chosen else return store.saved.typical_room("{person.name}’s room")
   store.saved.room(id) else fail Mistake { advice: "That room has been removed. Choose another." }
 }

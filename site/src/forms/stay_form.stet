@@ -5,6 +5,7 @@ import ../rules/days { Span, date_of }
 import ../rules/entries { Mistake, entered_day, entered_span }
 import ../rules/house { Id, Stay, StayKind, unsaved }
 import ../rules/presence { days_without_tenancy }
+import ../state/drafts { StayDraft }
 import ../state/editor
 import ../state/store
 import ../state/viewport
@@ -18,14 +19,14 @@ table explanation(kind: StayKind) -> Str {
   :guest   => "While the host has a tenancy, each night counts toward their usage, as one more person at home."
 }
 
-pub view StayForm(stay: Stay) {
-  var kind = stay.kind
-  var person = stay.person
-  var room: Id? = if stay.room == unsaved { none } else { stay.room }
-  var label = stay.label
-  var first = Draft<Date?>.of(date_of(stay.span.first))
+pub view StayForm(draft: StayDraft) {
+  var kind = draft.kind
+  var person = draft.person
+  var room = draft.room
+  var label = draft.label
+  var first = Draft<Date?>.of(date_of(draft.span.first))
   var last = Draft<Date?>.of(
-    if stay.kind == :tenancy and stay.span.is_open() { none } else { date_of(stay.span.last) }
+    if draft.kind == :tenancy and draft.span.is_open() { none } else { date_of(draft.span.last) }
   )
 
   live is_tenancy = @kind == :tenancy
@@ -36,9 +37,9 @@ pub view StayForm(stay: Stay) {
   fn entered() -> Stay {
     span = entered_span(@first.value(), @last.value(), may_be_open: @is_tenancy)
     if @is_tenancy {
-      Stay { id: stay.id, kind: @kind, person: @person, span, room: chosen_room(@room) }
+      Stay { id: draft.id, kind: @kind, person: @person, span, room: chosen_room(@room) }
     } else {
-      Stay { id: stay.id, kind: @kind, person: @person, span, label: @label.trim() }
+      Stay { id: draft.id, kind: @kind, person: @person, span, label: @label.trim() }
     }
   }
 
@@ -49,10 +50,10 @@ pub view StayForm(stay: Stay) {
 
   fn change_rooms() { editor.open(:room_change(entered())) }
 
-  <Frame title="{if stay.id == unsaved { "Add a" } else { "Edit" }} {@kind.name}" save={save}>
+  <Frame title="{if draft.id == unsaved { "Add a" } else { "Edit" }} {@kind.name}" save={save}>
     view more_buttons() {
-      <DeleteButton item={stay.id}/>
-      if stay.id != unsaved and @is_tenancy {
+      <DeleteButton item={draft.id}/>
+      if draft.id != unsaved and @is_tenancy {
         <SendButton label="Change rooms…" send={change_rooms}/>
       }
     }
@@ -114,7 +115,7 @@ view UncountedNights(host: Id, nights: Span) {
 
 pub view RoomChangeForm(tenancy: Stay) {
   var room: Id? = none
-  var date = Draft<Date?>.of(date_of(store.today))
+  var date = Draft<Date?>.of(date_of(drafts.room_change_day()))
 
   fn save() {
     day = entered_day(@date.value())

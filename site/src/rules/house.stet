@@ -148,13 +148,9 @@ pub fn House.bill(self, id: Id) -> read Bill? { @bills.first_where(bill => bill.
 
 pub fn House.has_rent(self) -> Bool { @bills.any(bill => bill.kind == :rent) }
 
-// A room that stands empty on this day, and whose dates also have a tenancy's first day.
-pub fn House.free_room(self, day: Day, first_day: Int) -> Id? {
-  @rooms.first_where(
-    room => room.span.has(day)
-      and room.span.has(first_day)
-      and not @stays.any(it => it.room == room.id and it.span.has(day))
-  )?.id
+// The day is between the room's dates, and nobody holds it then.
+pub fn House.stands_empty(self, room: Room, day: Day) -> Bool {
+  room.span.has(day) and not @stays.any(it => it.room == room.id and it.span.has(day))
 }
 
 // A room is someone's own while it has just one tenancy, and both have the same first day. One

@@ -4,6 +4,7 @@ import ../rules/apportion { apportion }
 import ../rules/house { BillKind, Id }
 import ../rules/lanes { lane_count, lanes_for }
 import ../rules/split { Split }
+import ../state/drafts
 import ../state/editor
 import ../state/ledger
 import ../state/selection
@@ -30,7 +31,11 @@ view BillRow(kind: BillKind) {
     <div class="row-label">
       <span class="name">{kind.title}</span><small>"by {kind.follows}"</small>
     </div>
-    <Track row={:bills(kind)} lanes={lane_count(@lanes)} on.draw={editor.add_bill(kind, value)}>
+    <Track
+      row={:bills(kind)}
+      lanes={lane_count(@lanes)}
+      on.draw={editor.open(:bill(drafts.drawn_bill(kind, value)))}
+    >
       for i, bill in @bills {
         split = ledger.splits.first_where(it => it.bill.id == bill.id) else continue
         <BillBar split={split.value} lane={@lanes[i]}/>

@@ -3,6 +3,7 @@ import icons { Icon }
 import ../rules/house { BillKind }
 import ../rules/split { Charge, Split }
 import ../rules/stretches { Stretch }
+import ../state/drafts
 import ../state/editor
 import ../state/ledger
 import ../state/selection
@@ -36,11 +37,11 @@ view Heading(split: Split) {
     <button
       class="ghost small"
       data-tip="Add this bill for the next period"
-      on.click={editor.repeat_bill(bill)}
+      on.click={editor.open(:bill(drafts.repeated_bill(bill)))}
     >
       <Icon name={icons.repeat}/>"Repeat"
     </button>
-    <button class="ghost small" on.click={editor.edit_bill(bill)}>
+    <button class="ghost small" on.click={editor.open(:bill(drafts.of_bill(bill)))}>
       <Icon name={icons.pencil}/>"Edit"
     </button>
   </header>

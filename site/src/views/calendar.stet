@@ -1,6 +1,7 @@
 import icons { Icon }
 import locale
 import ../rules/days { date_of }
+import ../state/drafts
 import ../state/dragging
 import ../state/editor
 import ../state/store
@@ -25,7 +26,7 @@ pub view Calendar() {
       <HouseRows/>
     </div>
     <footer>
-      <button class="ghost small" on.click={editor.add_room()}>
+      <button class="ghost small" on.click={editor.open(:room(drafts.new_room()))}>
         <Icon name={icons.plus}/>"Add room"
       </button>
       <p class="muted">

@@ -2,6 +2,7 @@
 import icons { Icon }
 import ../rules/house { Id, Person }
 import ../rules/lanes { lane_count, lanes_for }
+import ../state/drafts
 import ../state/editor
 import ../state/ledger
 import ../state/store
@@ -45,7 +46,7 @@ view HousemateRow(person: Person, payer: Size) {
     <Track
       row={:housemate(person.id)}
       lanes={lane_count(@upper) + lane_count(@lower)}
-      on.draw={editor.add_stay(person.id, value)}
+      on.draw={editor.open(:stay(drafts.drawn_stay(person.id, value)))}
     >
       for i, stay in @tenancies { <StayBar id={stay.id} lane={@upper[i]}/> }
       for i, stay in @others {
@@ -78,7 +79,7 @@ view StayBar(id: Id, lane: Int) {
     span={stay.span}
     lane={lane}
     class={stay.kind.name}
-    on.pick={editor.open(:stay(stay))}
+    on.pick={editor.open(:stay(drafts.of_stay(stay)))}
   >
     <span class="bar-title">
       match stay.kind {

@@ -1,9 +1,7 @@
 import icons { Icon }
-import ../rules/days { Span, nearest_day }
-import ../rules/house { Stay, unsaved }
+import ../state/drafts
 import ../state/editor
 import ../state/store
-import ../state/viewport
 import ./house_menu { HouseMenu }
 
 pub view TopBar() {
@@ -36,17 +34,14 @@ pub view TopBar() {
       <button disabled={store.saved.people.is_empty()} on.click={add_trip()}>
         <Icon name={icons.plus}/>"Trip or guest"
       </button>
-      <button class="primary" on.click={editor.add_bill(:usage, viewport.last_month)}>
+      <button class="primary" on.click={editor.open(:bill(drafts.new_bill()))}>
         <Icon name={icons.receipt}/>"Add bill"
       </button>
     </div>
   </header>
 }
 
-// The form starts with a long weekend, as near to today as the calendar shows.
 fn add_trip() {
   person = store.saved.people.first() else return
-  first = viewport.nearest_in_view(store.today)
-  span = Span { first, last: nearest_day(first + 2) }
-  editor.open(:stay(Stay { id: unsaved, kind: :trip, person: person.id, span }))
+  editor.open(:stay(drafts.new_trip(person.id)))
 }
