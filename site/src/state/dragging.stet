@@ -37,7 +37,6 @@ fn moved(span: Span, grip: Grip, days: Int) -> Span {
   span.dragged(grip, if is_pulled_in { viewport.days.last + days - span.last } else { days })
 }
 
-// A bar may be drawn somewhere else, if another pointer is already dragging it.
 fn saved_span(id: Id) -> Span? { store.saved.stay(id)?.span else store.saved.bill(id)?.span }
 
 pub fn begin(event: PointerEvent, id: Id, grip: Grip) {
@@ -60,8 +59,9 @@ pub fn begin(event: PointerEvent, id: Id, grip: Grip) {
 // With neither end in sight, a bar would look the same afterward. And a tenancy's first day may be
 // years back, where moving it divides old bills again.
 fn can_move_whole(id: Id, span: Span) -> Bool {
+  sight = viewport.sight_of(span)
   is_tenancy = store.saved.stay(id)?.kind == :tenancy
-  viewport.days.has(span.first) or (viewport.days.has(span.last) and not is_tenancy)
+  sight.has_first_day or (sight.has_last_day and not is_tenancy)
 }
 
 pub fn follow(event: PointerEvent) {
@@ -79,28 +79,20 @@ pub fn finish(event: PointerEvent) {
   if @drag?.pointer != event.id { return }
   dropped = copy @move
   @drag = none
-  if dropped is some(it) and it.to != it.from { store.apply(:set_span(it.id, it.to)) }
+  if dropped is some(it) and it.to != it.from { save(it) }
 }
 
 pub fn cancel() { @drag = none }
 
-// A whole drag of the focused bar at once, for the keyboard. Returns its new dates if one that
-// moved was out of sight, before or after.
-pub fn nudge(id: Id, grip: Grip, days: Int) -> Span? {
+// What a whole drag of this many days would do, for the keyboard. It's none while a bar is held.
+pub fn planned_move(id: Id, grip: Grip, days: Int) -> Move? {
   if @drag is not none { return none }
-  (from, days_in_view) = (try saved_span(id), copy viewport.days)
-  to = moved(from, grip, days)
-  store.apply(:set_span(id, to))
+  from = try saved_span(id)
+  Move { id, from, to: moved(from, grip, days) }
+}
 
-  // The calendar follows the bar, which would otherwise lose the focus as it left.
-  if not viewport.shows(to) { viewport.step(days) }
-
-  if to == from or saved_span(id) != to { return none }
-
-  // A span with no end is pulled in from the edge of the calendar, which is in sight.
-  saw_first =
-    to.first == from.first or (days_in_view.has(from.first) and viewport.days.has(to.first))
-  saw_last = to.last == from.last
-    or ((days_in_view.has(from.last) or from.is_open()) and viewport.days.has(to.last))
-  if saw_first and saw_last and viewport.is_in_window(":focus") { none } else { to }
+// Returns whether the bar now has those dates. It may not, if another tab has changed it.
+pub fn save(move: Move) -> ignorable Bool {
+  store.apply(:set_span(move.id, move.to))
+  saved_span(move.id) == move.to
 }

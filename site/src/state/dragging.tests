@@ -410,3 +410,25 @@ test "an arrow key gives the new dates of a bar that has been scrolled out of th
   tab.press("right")
   expect notices(tab) == ["Ana in Large: now Mar 12 – Mar 22"]
 }
+
+test "the calendar follows a bar that an arrow key takes out of the month, with no notice" {
+  tab = open_phone(house_with_bar(:trip, "03-31", "03-31"))
+  tab.press_in(css(".bar"), "right")
+  expect tab.texts(css(".month")) == ["April"] and notices(tab).is_empty()
+  expect only_span(saved_house(tab)) == span("04-01", "04-01") and tab.is_focused(css(".bar"))
+}
+
+test "an arrow key that moves nothing, or is refused, gives no new dates" {
+  tab = open_phone(house_with_bar(:trip, "03-10", "03-10"))
+  tab.focus(css(".bar"))
+  tab.scroll_by(css("#axis"), 0.0, 900.0)
+  tab.press("shift+left")
+  expect notices(tab).is_empty()
+
+  theirs = house_with_bar(:trip, "03-20", "03-25")
+  tab.store(:local, "house", json.encode(theirs), is_heard: false)
+  tab.press("right")
+  expect saved_house(tab) == theirs
+  expect notices(tab)
+    == ["That wasn’t saved, because the house has changed in another tab. Please start again."]
+}

@@ -30,6 +30,19 @@ pub fn go_to(day: Day) { @last_month = month_of(day) }
 
 pub fn shows(span: Span) -> Bool { @days.overlap(span) is not none }
 
+// Which parts of a bar are in the months on show. A span with no end has no last day to see, but
+// it has an edge at the side of the calendar, where it can be pulled in.
+pub data Sight { has_first_day: Bool, has_last_day: Bool, has_end_edge: Bool }
+
+pub fn sight_of(span: Span) -> Sight {
+  has_last_day = @days.has(span.last)
+  Sight {
+    has_first_day: @days.has(span.first),
+    has_last_day,
+    has_end_edge: has_last_day or span.is_open(),
+  }
+}
+
 // Something may be in the months on show, and yet have been scrolled out of sight.
 pub fn is_in_window(selector: Str) -> Bool {
   (width, height) = Window.size()

@@ -1,9 +1,9 @@
 // The pieces that every row of the calendar is drawn with.
-import widgets/toasts
 import ../rules/days { Grip, Span }
 import ../rules/house { Id }
 import ../state/dragging
 import ../state/viewport
+import ./arrow_keys { move_by_key }
 import ./wording { span_text }
 
 // A box over these days, in a parent that covers the days of `frame`.
@@ -24,8 +24,7 @@ pub view Placed(span: Span, frame: Span, children: view() = view() {}, ...div) {
 // click counts there too.
 pub view Bar(item: Id, name: Str, span: Span, lane: Int, on.pick, children: view(), ...button) {
   live description = "{name}, {span_text(span)}"
-  live is_cut_at_start = span.first < viewport.days.first
-  live is_cut_at_end = span.last > viewport.days.last
+  live sight = viewport.sight_of(span)
   live is_held = dragging.move?.id == item
 
   // A tooltip would take the Escape that's meant to abandon the drag.
@@ -43,19 +42,19 @@ pub view Bar(item: Id, name: Str, span: Span, lane: Int, on.pick, children: view
     <button
       type="button"
       class="plain bar"
-      class.cut-start={@is_cut_at_start}
-      class.cut-end={@is_cut_at_end}
+      class.cut-start={not @sight.has_first_day}
+      class.cut-end={not @sight.has_last_day}
       aria-label={@description}
       data-tip={@tip}
       on.pointerdown={dragging.begin(event, item, :whole)}
       on.pointermove={dragging.follow(event)}
-      on.keydown={nudge(event, item, name)}
+      on.keydown={move_by_key(event, item, name)}
       ...
     >
       children()
     </button>
-    if not @is_cut_at_start { <Handle item={item} grip={:start}/> }
-    if not @is_cut_at_end or span.is_open() { <Handle item={item} grip={:end}/> }
+    if @sight.has_first_day { <Handle item={item} grip={:start}/> }
+    if @sight.has_end_edge { <Handle item={item} grip={:end}/> }
     if @is_held and dragging.has_moved { <span class="drag-dates">{span_text(span)}</span> }
   </Placed>
 }
@@ -66,20 +65,4 @@ view Handle(item: Id, grip: Grip) {
     on.pointerdown={dragging.begin(event, item, grip)}
     on.pointermove={dragging.follow(event)}
   ></span>
-}
-
-fn nudge(key: KeyEvent, item: Id, name: Str) {
-  // With these, an arrow is one of the browser's own shortcuts.
-  if key.ctrl or key.meta { return }
-  days = match key.key {
-    "ArrowLeft" => -1
-    "ArrowRight" => 1
-    else => return
-  }
-
-  key.prevent_default()
-  grip: Grip = if key.shift { :end } else if key.alt { :start } else { :whole }
-  if dragging.nudge(item, grip, days) is some(unseen) {
-    toasts.show("{name}: now {span_text(unseen)}")
-  }
 }
