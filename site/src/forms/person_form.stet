@@ -5,6 +5,7 @@ import time { Date }
 import ../rules/days { date_of }
 import ../rules/entries { Mistake, entered_housemate_name, entered_span }
 import ../rules/house { Color, Id, Person, Room, color_count, unsaved }
+import ../rules/own_rooms { rooms_removed_with }
 import ../state/drafts
 import ../state/editor
 import ../state/store
@@ -104,7 +105,7 @@ fn removal_warning(person: Person) -> Text {
 }
 
 fn own_rooms_warning(person: Person) -> Text {
-  match store.saved.own_rooms(person.id).map(it => it.name) {
+  match rooms_removed_with(store.saved, person.id).map(it => it.name) {
     [] => ""
     [name] => "Their own room, {name}, is removed with them. "
     names => "Their own rooms, {locale.list(names)}, are removed with them. "

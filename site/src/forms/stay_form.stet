@@ -4,6 +4,7 @@ import time { Date }
 import ../rules/days { Span, date_of }
 import ../rules/entries { Mistake, entered_day, entered_span }
 import ../rules/house { Id, Stay, StayKind, unsaved }
+import ../rules/own_rooms { room_moved_by }
 import ../rules/presence { days_without_tenancy }
 import ../state/drafts { StayDraft }
 import ../state/editor
@@ -93,7 +94,7 @@ pub view StayForm(draft: StayDraft) {
 }
 
 view MovedRoom(tenancy: Stay) {
-  room = store.saved.room_moved_by(tenancy) else return
+  room = room_moved_by(store.saved, tenancy) else return
 
   <p class="alert warning" role="status">
     "The first day of {room.name} moves too, to {day_text(room.span.first)}."

@@ -1,6 +1,7 @@
 // The changes that can be made to a house.
 import ./days { Day, Span }
 import ./house { Bill, Currency, EmptyRoomRule, House, Id, Person, Repayment, Room, Stay, unsaved }
+import ./own_rooms { room_moved_by, rooms_removed_with }
 
 // A `put` replaces the thing that has the same id, or else adds it.
 pub type Change =
@@ -28,39 +29,15 @@ pub fn changed(house: House, change: Change) -> House? {
 
   var next = house
   match change {
-    :put_person(person) => _ = put_person(edit next, person)
-    :put_room(room) => _ = put_room(edit next, room)
-    :put_stay(stay) => put_stay_with_own_room(edit next, stay)
-    :put_bill(bill) => {
-      id = id_for(edit next, bill.id)
-      put(edit next.bills, Bill { ..bill, id }, it => it.id == id)
-    }
-    :put_repayment(repayment) => {
-      id = id_for(edit next, repayment.id)
-      put(edit next.repayments, Repayment { ..repayment, id }, it => it.id == id)
-    }
-    :move_in(newcomer, their_room, span) => {
-      person = put_person(edit next, newcomer)
-      dates = if their_room.id == unsaved { Span.onward(span.first) } else { their_room.span }
-      room = put_room(edit next, Room { ..their_room, span: dates })
-      put_stay(edit next, Stay { id: unsaved, kind: :tenancy, person, room, span })
-    }
+    :put_person(person) => put_person(edit next, person)
+    :put_room(room) => put_room(edit next, room)
+    :put_stay(stay) => put_stay(edit next, stay)
+    :put_bill(bill) => put_bill(edit next, bill)
+    :put_repayment(repayment) => put_repayment(edit next, repayment)
+    :move_in(newcomer, room, span) => move_in(edit next, newcomer, room, span)
     :change_rooms(tenancy, room, day) => {
-      if tenancy.kind != :tenancy or not tenancy.span.first < day <= tenancy.span.last {
-        return none
-      }
-
-      put_stay_with_own_room(edit next, Stay {
-        ..tenancy,
-        span: Span { ..tenancy.span, last: day - 1 },
-      })
-
-      put_stay(edit next, Stay {
-        ..tenancy,
-        id: unsaved,
-        room,
-        span: Span { ..tenancy.span, first: day },
-      })
+      if not can_change_rooms(tenancy, day) { return none }
+      change_rooms(edit next, tenancy, room, day)
     }
     :set_span(id, span) => {
       set_span(edit next, id, span)
@@ -76,38 +53,78 @@ pub fn changed(house: House, change: Change) -> House? {
   if next.is_sound() { next } else { none }
 }
 
-fn id_for(edit house: House, id: Id) -> Id {
-  if id != unsaved { return id }
+// Returns the id that the item is put under, which is the next one if `given` is `unsaved`.
+fn put<T>(
+  edit items: List<T>,
+  edit next_id: Id,
+  given: Id,
+  id_of: fn(T) -> Id,
+  with_id: fn(Id) -> T,
+) -> ignorable Id {
+  id = if given == unsaved { next_id } else { given }
 
   // A house that reaches the last id isn't sound, so its change is refused.
-  house.next_id = house.next_id.saturating_add(1)
-  house.newest_id()
-}
+  if given == unsaved { next_id = next_id.saturating_add(1) }
+  item = with_id(id)
+  if items.find_where(it => id_of(it) == id) is some(at) {
+    items[at] = item
+  } else {
+    items.push(item)
+  }
 
-fn put<T>(edit items: List<T>, take item: T, is_same: fn(T) -> Bool) {
-  if items.find_where(is_same) is some(at) { items[at] = item } else { items.push(item) }
-}
-
-fn put_person(edit house: House, person: Person) -> Id {
-  id = id_for(edit house, person.id)
-  put(edit house.people, Person { ..person, id }, it => it.id == id)
   id
 }
 
-fn put_room(edit house: House, room: Room) -> Id {
-  id = id_for(edit house, room.id)
-  put(edit house.rooms, Room { ..room, id }, it => it.id == id)
-  id
+fn put_person(edit house: House, person: Person) -> ignorable Id {
+  put(edit house.people, edit house.next_id, person.id, it => it.id, id => Person { ..person, id })
+}
+
+fn put_room(edit house: House, room: Room) -> ignorable Id {
+  put(edit house.rooms, edit house.next_id, room.id, it => it.id, id => Room { ..room, id })
 }
 
 fn put_stay(edit house: House, stay: Stay) {
-  id = id_for(edit house, stay.id)
-  put(edit house.stays, Stay { ..stay, id }, it => it.id == id)
+  if room_moved_by(house, stay) is some(room) { put_room(edit house, room) }
+  put(edit house.stays, edit house.next_id, stay.id, it => it.id, id => Stay { ..stay, id })
 }
 
-fn put_stay_with_own_room(edit house: House, stay: Stay) {
-  if house.room_moved_by(stay) is some(room) { _ = put_room(edit house, room) }
-  put_stay(edit house, stay)
+fn put_bill(edit house: House, bill: Bill) {
+  put(edit house.bills, edit house.next_id, bill.id, it => it.id, id => Bill { ..bill, id })
+}
+
+fn put_repayment(edit house: House, paid: Repayment) {
+  put(
+    edit house.repayments,
+    edit house.next_id,
+    paid.id,
+    it => it.id,
+    id => Repayment { ..paid, id },
+  )
+}
+
+// A room that's new starts on their first day, which makes it their own.
+fn move_in(edit house: House, newcomer: Person, their_room: Room, span: Span) {
+  person = put_person(edit house, newcomer)
+  dates = if their_room.id == unsaved { Span.onward(span.first) } else { their_room.span }
+  room = put_room(edit house, Room { ..their_room, span: dates })
+  put_stay(edit house, Stay { id: unsaved, kind: :tenancy, person, room, span })
+}
+
+fn can_change_rooms(tenancy: Stay, day: Day) -> Bool {
+  tenancy.kind == :tenancy and tenancy.span.first < day <= tenancy.span.last
+}
+
+// The tenancy is as its form had it, so this saves any other edit to it too.
+fn change_rooms(edit house: House, tenancy: Stay, room: Id, day: Day) {
+  require can_change_rooms(tenancy, day)
+
+  put_stay(edit house, Stay { ..tenancy, span: Span { ..tenancy.span, last: day - 1 } })
+  put_stay(edit house, Stay {
+    ..tenancy,
+    id: unsaved,
+    room,
+    span: Span { ..tenancy.span, first: day },
+  })
 }
 
 // The stay or the bill with this id has the new span, and nothing else is different.
@@ -152,7 +169,7 @@ fn set_span(edit house: House, id: Id, span: Span) {
 // A housemate or a room takes along whatever names it, except that a bill only loses the name. A
 // housemate takes their own rooms too.
 fn remove(edit house: House, id: Id) {
-  own_rooms = house.own_rooms(id)
+  own_rooms = rooms_removed_with(house, id)
   house.people.retain(person => person.id != id)
   house.rooms.retain(room => room.id != id and not own_rooms.has(room))
   house.stays.retain(stay => stay.id != id and stay.person != id and stay.room != id)

@@ -1,32 +1,41 @@
 // Another tab may change the house between someone's looking at it and their saving a change.
 import ./changes { Change }
-import ./house { House, Id }
+import ./house { Bill, House, Id, Stay }
+import ./own_rooms { room_moved_by }
 
 // Whether a change that was made while looking at `seen` relies on something that's different now.
 pub fn is_stale(change: Change, seen: House, newest: House) -> Bool {
   // With only one tab, nothing is ever refused.
   claim if seen == newest { not result }
 
-  // Whether a room moves with its tenancy depends on its other tenancies, which aren't named.
-  if change is :put_stay(stay) | :change_rooms(stay, _, _)
-      and seen.room_moved_by(stay) != newest.room_moved_by(stay) {
-    return true
-  }
-
-  named: List<Id?> = match change {
-    :put_person(person) => [person.id]
-    :put_room(room) | :move_in(_, room, _) => [room.id]
-    :put_stay(stay) => [stay.id, stay.person, stay.room]
-    :put_bill(bill) => [some(bill.id), bill.paid_by] + bill.left_out.map(id => some(id))
-    :change_rooms(tenancy, room, _) => [tenancy.id, tenancy.person, tenancy.room, room]
-    :set_span(id, _) => [id]
-    :set_empty_room_rule(_) => []
-    :set_details(_, _) => return seen.name != newest.name or seen.currency != newest.currency
+  match change {
+    :put_person(person) => has_changed(person.id, seen, newest)
+    :put_room(room) | :move_in(_, room, _) => has_changed(room.id, seen, newest)
+    :put_stay(stay) => is_stay_stale(stay, seen, newest)
+    :put_bill(bill) => is_bill_stale(bill, seen, newest)
+    :change_rooms(tenancy, room, _) =>
+      is_stay_stale(tenancy, seen, newest) or has_changed(room, seen, newest)
+    :set_span(id, _) => has_changed(id, seen, newest)
+    :set_empty_room_rule(_) => false
+    :set_details(_, _) => seen.name != newest.name or seen.currency != newest.currency
     // A repayment's amount comes from the whole house, and the others may take anything with them.
-    :put_repayment(_) | :remove(_) | :replace(_) => return seen != newest
+    :put_repayment(_) | :remove(_) | :replace(_) => seen != newest
   }
+}
 
-  named.any(it => it is some(id) and has_changed(id, seen, newest))
+// Whether a room moves with its tenancy depends on its other tenancies, which the stay doesn't
+// name.
+fn is_stay_stale(stay: Stay, seen: House, newest: House) -> Bool {
+  has_changed(stay.id, seen, newest)
+    or has_changed(stay.person, seen, newest)
+    or (stay.room is some(room) and has_changed(room, seen, newest))
+    or room_moved_by(seen, stay) != room_moved_by(newest, stay)
+}
+
+fn is_bill_stale(bill: Bill, seen: House, newest: House) -> Bool {
+  has_changed(bill.id, seen, newest)
+    or (bill.paid_by is some(person) and has_changed(person, seen, newest))
+    or bill.left_out.any(person => has_changed(person, seen, newest))
 }
 
 // Undo and a new house give ids out again, so something that differs at all may be another thing.

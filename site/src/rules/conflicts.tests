@@ -1,7 +1,7 @@
 import ./helpers {
   ana, ben, box_room, cy, everyone, house_with, house_with_box, span, tenancy, tv_bill,
 }
-import ./house { Person, Stay }
+import ./house { Person }
 
 test "a bill is stale if someone whom it leaves out may now be somebody else" {
   seen = house_with(everyone())

@@ -1,6 +1,7 @@
 // Houses that are written out by hand, for tests whose answers are too. Generated ones are in
 // sketches.tests.
 import time { Date }
+import ./changes { Change, changed }
 import ./days { Day, Span, day_of }
 import ./house {
   Amount, Bill, BillKind, EmptyRoomRule, House, Id, Person, Room, RoomSize, Stay, unsaved,
@@ -133,4 +134,8 @@ pub fn house_with_box(stays: [Stay], rule: EmptyRoomRule = :tenants_pay) -> Hous
   house = resized(house_with(stays, bills: [april_bill(:rent, 900)]), [50, 30, 20])
   room = Room { id: box_room, name: "Box", size: 25, span: span("04-11", "04-20") }
   House { ..house, rooms: house.rooms + [room], empty_room_rule: rule }
+}
+
+pub fn after(house: House, change: Change) -> House {
+  changed(house, change) else panic("it was refused")
 }

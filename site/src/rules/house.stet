@@ -1,6 +1,6 @@
 // Everything that the housemates have entered. All the shares are worked out from one of these.
 import json { Json }
-import ./days { Day, Span, earliest_day, whole_calendar }
+import ./days { Day, Span, whole_calendar }
 import ./meter { Meter, Period, are_periods_of, used_in }
 
 pub type Id = u32
@@ -151,28 +151,6 @@ pub fn House.has_rent(self) -> Bool { @bills.any(bill => bill.kind == :rent) }
 // The day is between the room's dates, and nobody holds it then.
 pub fn House.stands_empty(self, room: Room, day: Day) -> Bool {
   room.span.has(day) and not @stays.any(it => it.room == room.id and it.span.has(day))
-}
-
-// A room is someone's own while it has just one tenancy, and both have the same first day. One
-// whose first day is blank is nobody's. This says whether `tenancy` is that one.
-fn House.is_own(self, room: Room, tenancy: Stay) -> Bool {
-  tenancy.room == room.id
-    and tenancy.span.first == room.span.first
-    and room.span.first != earliest_day
-    and @stays.all(it => it.room != room.id or it.id == tenancy.id)
-}
-
-pub fn House.own_rooms(self, person: Id) -> List<Room> {
-  @rooms.filter(room => @stays.any(it => it.person == person and @is_own(room, it)))
-}
-
-// The own room whose first day follows this edit of its tenancy, as the room will then be. Its last
-// day only moves if it would come before the first.
-pub fn House.room_moved_by(self, edited: Stay) -> Room? {
-  (saved, room) = (try @stay(edited.id), try @room(try edited.room))
-  first = edited.span.first
-  if first == saved.span.first or not @is_own(room, saved) { return none }
-  Room { ..room, span: Span { first, last: max(first, room.span.last) } }
 }
 
 // A new room, of the average size.
