@@ -1,10 +1,9 @@
 // A house together with the split of each of its bills.
 import ./changes { changed, is_span_set }
 import ./days { Day, Span }
-import ./fairness { can_split }
 import ./house { Bill, BillKind, House, Id, Stay, StayKind }
 import ./presence { has_stay, roll_call, rooms_in, stays_on }
-import ./split { Split, split }
+import ./split { Split, can_split, split }
 import ./stretches { days_of, periods_are_the_same }
 
 part proofs/accounts

@@ -1,12 +1,12 @@
 // The house rules: who is charged for one day of a bill.
 import big { Nat }
 import ./exact { add_each, multiplied, nat, values }
-import ./due {
+import ./house { BillKind, EmptyRoomRule, Room, Spread, total_size }
+import ./presence { Presence }
+import ./promises/due {
   can_be_shared, crowd_in, due, due_for_room, head_counts, one_per_holder, one_per_tenant, portion,
   divides_exactly, groups_can_share, multiple_can_be_shared,
 }
-import ./house { BillKind, EmptyRoomRule, Room, Spread, total_size }
-import ./presence { Presence }
 
 // How a bill's days are charged. They're counted in exact parts, so that cents are only rounded
 // once. A day is `unit` parts, times its weight. For usage, that goes by the spread, and by the

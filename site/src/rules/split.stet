@@ -1,21 +1,21 @@
 // Divides a bill into cents for each payer, and then for each stretch of days.
 import big { Nat }
 import ./apportion { apportion, is_apportioned }
-import ./exact { add_each, common_multiple, multiplied, nat, sum_of, values }
 import ./daily { Terms, charge_day, unit_for }
 import ./days { Day }
-import ./due {
-  can_be_shared, goes_by_units, weight_of_day, crowd_in, divides_exactly, due, due_in, due_over,
-  dues, size_of, weight_in, weight_over,
-}
+import ./exact { add_each, common_multiple, multiplied, nat, sum_of, values }
 import ./house { Bill, House, total_size }
 import ./meter { Period }
-import ./weights {
-  like_days_weigh_alike, rates_go_by_units, day_weight, nights_by_period, rates_for,
+import ./promises/due {
+  can_be_shared, goes_by_units, weight_of_day, crowd_in, divides_exactly, due, due_in, due_over,
+  dues, size_of, weight_in, weight_over,
 }
 import ./stretches {
   Stretch, joining_keeps_sum, are_single_days, covers, days_tell, is_made_of, joined, days_of,
   is_in_period, tells_its_days,
+}
+import ./weights {
+  like_days_weigh_alike, rates_go_by_units, day_weight, nights_by_period, rates_for,
 }
 
 part proofs/split
@@ -320,4 +320,9 @@ fn broken_down(cents: Size, parts: [Nat]) -> Share {
   }
 
   Share { cents, by_stretch: apportion(cents, parts) }
+}
+
+// Splitting this bill doesn't panic, as it would if the house were too large for memory.
+pub spec fn can_split(house: House, bill: Bill) -> Bool {
+  split(house, bill) returns _ and days_of(house, bill) returns _
 }

@@ -1,14 +1,14 @@
 // What each day of usage costs against the others, by its sleepers and its period's units.
 import big { Nat }
 import ./daily { Terms }
-import ./due {
-  goes_by_units, nights_in, rate_of, weight_in, weight_of_day, weight_of_night, weight_of_period,
-  weight_over,
-}
 import ./exact { nat }
 import ./house { Spread }
 import ./meter { Period, used_in }
 import ./presence { Presence }
+import ./promises/due {
+  goes_by_units, nights_in, rate_of, weight_in, weight_of_day, weight_of_night, weight_of_period,
+  weight_over,
+}
 import ./stretches { Stretch, are_single_days }
 
 part proofs/weights

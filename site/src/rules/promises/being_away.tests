@@ -1,6 +1,6 @@
-import ./helpers { ana, april_bill, ben, cy, everyone, guest, house_with, large, tenancy, trip }
-import ./house { Amount, Money }
-import ./sketches { HouseSketch, Offset, UtilitySketch, around_april }
+import ../helpers { ana, april_bill, ben, cy, everyone, guest, house_with, large, tenancy, trip }
+import ../house { Amount, Money }
+import ../sketches { HouseSketch, Offset, UtilitySketch, around_april }
 
 test "in any house, a trip changes no figure of rent or standing charges, and never raises usage" (
   sketch: HouseSketch,

@@ -1,12 +1,11 @@
 // No housemate is charged, on any kind of bill, for a day when they have no tenancy.
-import ./daily { Terms }
-import ./days { Day }
+import ../daily { Terms }
+import ../days { Day }
+import ../house { Bill, House, Room }
+import ../presence { Presence, has_stay }
+import ../split { Charge, can_split, is_itemized, split, terms_for }
+import ../stretches { Stretch, days_of, tells }
 import ./due { due, due_for_room, rate_for }
-import ./fairness { can_split }
-import ./house { Bill, House, Room }
-import ./presence { Presence, has_stay }
-import ./split { Charge, is_itemized, split, terms_for }
-import ./stretches { Stretch, days_of, tells }
 
 // They owe nothing for the stretch that has such a day, before rounding or after. A share is just
 // the sum of its figures.

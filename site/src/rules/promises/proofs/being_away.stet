@@ -1,4 +1,4 @@
-part of fairness
+part of being_away
 
 // The rolls are the same, except that one housemate who was home has gone away.
 spec fn has_left(at: Size, roll: [Presence], new_roll: [Presence]) -> Bool {

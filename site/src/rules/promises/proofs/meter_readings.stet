@@ -1,4 +1,4 @@
-part of metering
+part of meter_readings
 
 spec fn due_for_period(terms: Terms, stretches: [Stretch], period: Int, payer: Int) -> Int {
   stretches.sum(it => if it.period == period { due_in(terms, it, payer) } else { 0 })

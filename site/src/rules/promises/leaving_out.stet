@@ -1,11 +1,10 @@
 // What leaving a housemate out of a bill does, to them and to the others.
-import ./days { Day }
-import ./fairness { can_split }
-import ./house { Bill, House }
-import ./presence { describes, has_stay, roll_call, stays_on }
-import ./split { split, terms_for }
-import ./stretches { days_of, periods_are_the_same, tells }
-import ./tenancy { nothing_is_charged }
+import ../days { Day }
+import ../house { Bill, House }
+import ../presence { describes, has_stay, roll_call, stays_on }
+import ../split { can_split, split, terms_for }
+import ../stretches { days_of, periods_are_the_same, tells }
+import ./only_tenants_pay { nothing_is_charged }
 
 // They pay nothing, not even an odd cent, of either part or for any stretch.
 pub proof fn whoever_is_left_out_pays_nothing(house: House, bill: Bill, at: Size) {

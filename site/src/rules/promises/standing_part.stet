@@ -1,16 +1,15 @@
 // A standing part is a standing bill, in all but how it's entered.
-import ./apportion { is_apportioned, same_parts_round_alike }
-import ./daily { Terms }
+import ../apportion { is_apportioned, same_parts_round_alike }
+import ../daily { Terms }
+import ../house { Bill, House }
+import ../presence { has_stay }
+import ../split { a_share_is_its_parts, can_split, split, terms_for }
+import ../stretches { Stretch, days_of, periods_are_the_same }
 import ./due {
   can_be_shared, crowd_in, due, due_in, due_over, dues, dues_follow_the_unit, one_per_tenant,
 }
-import ./fairness { can_split }
-import ./house { Bill, House }
-import ./presence { has_stay }
-import ./split { a_share_is_its_parts, split, terms_for }
-import ./stretches { Stretch, days_of, periods_are_the_same }
 
-part proofs/standing
+part proofs/standing_part
 
 // Everyone is charged exactly what they would be if the two parts were entered as two bills.
 pub proof fn a_standing_part_is_a_bill_of_its_own(

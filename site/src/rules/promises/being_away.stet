@@ -1,34 +1,29 @@
 // What going away can and can't do to a share. These compare two houses, down to the rounded cent.
-import ./apportion { is_apportioned, others_gains_are_a_loss, scaled, smaller_part_is_no_more }
-import ./changes { changed }
-import ./daily { Terms }
+import ../apportion { is_apportioned, others_gains_are_a_loss, scaled, smaller_part_is_no_more }
+import ../changes { changed }
+import ../daily { Terms }
+import ../days { Day, Span }
+import ../house { Bill, BillKind, House, Id, Spread, Stay, StayKind, total_size, unsaved }
+import ../meter { Period, used_in }
+import ../presence { Presence, has_stay, roll_call, stays_on }
+import ../split { a_share_is_its_parts, can_split, largest_crowd, split, terms_for }
+import ../stretches { Stretch, days_of, periods_are_the_same }
+import ../weights { nights_by_period }
 import ./due {
   can_be_shared, crowd_in, due, due_in, due_over, dues, groups_can_share, head_counts,
   one_per_tenant, portion, portion_is_within_total, goes_by_units, nights_in, rate_of, weight_in,
   weight_of_day, weight_of_night, weight_over,
 }
-import ./days { Day, Span }
-import ./house { Bill, BillKind, House, Id, Spread, Stay, StayKind, total_size, unsaved }
-import ./meter { Period, used_in }
-import ./metering { plain_days_count_equally }
-import ./standing { have_same_tenants, same_tenants_share_alike }
-import ./weights { nights_by_period }
-import ./presence { Presence, has_stay, roll_call, stays_on }
-import ./split { a_share_is_its_parts, largest_crowd, split, terms_for }
-import ./stretches { Stretch, days_of, periods_are_the_same }
+import ./meter_readings { plain_days_count_equally }
+import ./standing_part { have_same_tenants, same_tenants_share_alike }
 
-part proofs/fairness
-part proofs/savings
+part proofs/being_away
+part proofs/being_away_savings
 
 // A new trip uses up an id.
 pub spec fn differ_only_in_trips(a: House, b: House) -> Bool {
   identical(a, House { ..b, stays: a.stays, next_id: a.next_id })
     and identical(a.stays.filter(it => it.kind != :trip), b.stays.filter(it => it.kind != :trip))
-}
-
-// Splitting this bill doesn't panic, as it would if the house were too large for memory.
-pub spec fn can_split(house: House, bill: Bill) -> Bool {
-  split(house, bill) returns _ and days_of(house, bill) returns _
 }
 
 // Adding, moving or removing anyone's trips leaves every share of rent and standing charges alone.

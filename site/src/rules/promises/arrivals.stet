@@ -1,21 +1,20 @@
 // What's added from a given day leaves earlier bills alone. These compare two houses, down to the
 // rounded cent.
-import ./apportion { is_apportioned, is_even_handed, less_weight_is_no_more, shortfall }
-import ./changes { changed }
-import ./daily { Terms }
-import ./days { Day, Span }
+import ../apportion { is_apportioned, is_even_handed, less_weight_is_no_more, shortfall }
+import ../changes { changed }
+import ../daily { Terms }
+import ../days { Day, Span }
+import ../house {
+  Bill, BillKind, EmptyRoomRule, House, Id, Person, Room, Spread, Stay, total_size, unsaved,
+}
+import ../presence { Presence, counted_rooms, roll_call, stays_on }
+import ../split { a_share_is_its_parts, can_split, largest_crowd, split, terms_for }
+import ../stretches { Stretch, days_of, periods_are_the_same }
+import ../weights { nights_by_period }
 import ./due {
   crowd_in, divides_exactly, due, due_for_room, due_in, due_over, dues, head_counts, one_per_holder,
   one_per_tenant, portion, rate_for, nights_in, weight_in, weight_of_night, weight_over,
 }
-import ./fairness { can_split }
-import ./house {
-  Bill, BillKind, EmptyRoomRule, House, Id, Person, Room, Spread, Stay, total_size, unsaved,
-}
-import ./presence { Presence, counted_rooms, roll_call, stays_on }
-import ./split { a_share_is_its_parts, largest_crowd, split, terms_for }
-import ./stretches { Stretch, days_of, periods_are_the_same }
-import ./weights { nights_by_period }
 
 part proofs/arrivals
 

@@ -1,4 +1,4 @@
-part of standing
+part of standing_part
 
 // The same days with the same tenants, whoever is away or has guests.
 pub spec fn have_same_tenants(days: [Stretch], other_days: [Stretch]) -> Bool {

@@ -1,6 +1,6 @@
-import ./helpers { april_bill }
-import ./house { Amount }
-import ./sketches { HouseSketch, Offset, UtilitySketch, around_april }
+import ../helpers { april_bill }
+import ../house { Amount }
+import ../sketches { HouseSketch, Offset, UtilitySketch, around_april }
 
 test "in any house, a newcomer to any room changes no share of a bill that ended the day before" (
   sketch: HouseSketch,

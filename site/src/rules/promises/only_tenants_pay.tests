@@ -1,6 +1,6 @@
-import ./helpers { april_bill }
-import ./house { Amount, BillKind }
-import ./sketches { HouseSketch, UtilitySketch }
+import ../helpers { april_bill }
+import ../house { Amount, BillKind }
+import ../sketches { HouseSketch, UtilitySketch }
 
 test "in any house, whoever is charged for a stretch has a tenancy on each of its days" (
   sketch: HouseSketch,

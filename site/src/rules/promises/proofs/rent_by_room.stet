@@ -1,4 +1,4 @@
-part of rent
+part of rent_by_room
 
 proof fn room_charges_housemate(
   terms: Terms,

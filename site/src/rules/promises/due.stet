@@ -1,10 +1,10 @@
 // README.md's table of rules, as formulas. They never run, and the code is proved to match them.
 // A payer is a position in the roll, and the landlord comes after the last.
-import ./daily { Terms }
-import ./house { EmptyRoomRule, Room, Spread }
-import ./meter { Period, used_in }
-import ./presence { Presence }
-import ./stretches { Stretch }
+import ../daily { Terms }
+import ../house { EmptyRoomRule, Room, Spread }
+import ../meter { Period, used_in }
+import ../presence { Presence }
+import ../stretches { Stretch }
 
 // What each of this many payers owes for all of these days.
 pub spec fn dues(terms: Terms, stretches: [Stretch], payer_count: Int) -> [Int] {

@@ -1,22 +1,21 @@
 // What meter readings promise about the exact figures behind a breakdown, before any rounding.
-import ./daily { Terms }
-import ./days { Day, Span }
+import ../daily { Terms }
+import ../days { Day, Span }
+import ../exact { values }
+import ../house { Bill, House, Stay, StayKind }
+import ../meter { Period, used_in }
+import ../presence { roll_call, stays_on }
+import ../split { Split, can_split, is_itemized, split, terms_for }
+import ../stretches {
+  Stretch, are_single_days, covers, days_of, is_made_of, joining_keeps_sum, periods_are_the_same,
+}
+import ../weights { like_days_weigh_alike, period_is_its_nights }
 import ./due {
   can_be_shared, crowd_in, due, due_in, dues_follow_the_unit, goes_by_units, nights_in, rate_of,
   weight_in, weight_of_day, weight_of_night, weight_of_period, weight_over,
 }
-import ./exact { values }
-import ./fairness { can_split }
-import ./house { Bill, House, Stay, StayKind }
-import ./meter { Period, used_in }
-import ./presence { roll_call, stays_on }
-import ./split { Split, is_itemized, split, terms_for }
-import ./stretches {
-  Stretch, are_single_days, covers, days_of, is_made_of, joining_keeps_sum, periods_are_the_same,
-}
-import ./weights { like_days_weigh_alike, period_is_its_nights }
 
-part proofs/metering
+part proofs/meter_readings
 
 // What all the payers owe for a period's usage, out of `divided.main.whole`.
 pub spec fn cost_of_period(divided: Split, period: Int) -> Int {

@@ -1,14 +1,14 @@
 // What a day's rent must never do to anyone. These don't use the formulas in due.stet, so a mistake
 // that got into both the formulas and the code would still be caught.
-import ./daily { Terms, charge_day }
+import ../daily { Terms, charge_day }
+import ../house { Room }
+import ../presence { Presence }
 import ./due {
   divides_exactly, due, due_for_room, one_per_holder, one_per_tenant, portion_is_within_total,
   rate_for,
 }
-import ./house { Room }
-import ./presence { Presence }
 
-part proofs/rent
+part proofs/rent_by_room
 
 pub spec fn is_rent_day(terms: Terms, rooms: [Room], roll: [Presence]) -> Bool {
   terms.kind == :rent

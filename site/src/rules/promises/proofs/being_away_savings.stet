@@ -1,4 +1,4 @@
-part of fairness
+part of being_away
 
 // This payer sleeps here, or is a tenant when nobody does.
 spec fn pays_for(roll: [Presence], payer: Int) -> Bool {
