@@ -3,6 +3,8 @@ import ./days { Day, Span }
 import ./house { Bill, Currency, EmptyRoomRule, House, Id, Person, Repayment, Room, Stay, unsaved }
 import ./own_rooms { room_moved_by, rooms_removed_with }
 
+part proofs/changes
+
 // A `put` replaces the thing that has the same id, or else adds it.
 pub type Change =
   | put_person(Person)
@@ -138,20 +140,6 @@ pub spec fn is_span_set(before: House, after: House, id: Id, span: Span) -> Bool
     and (every i, it in before.bills {
       identical(after.bills[i], if it.id == id { Bill { ..it, span } } else { it })
     })
-}
-
-proof fn dates_keep_it_sound(before: House, after: House, id: Id, span: Span) {
-  require is_span_set(before, after, id, span)
-  claim if before.is_sound() { after.is_sound() }
-
-  prove identical(after.stays.map(it => it.id), before.stays.map(it => it.id))
-  prove identical(after.bills.map(it => it.id), before.bills.map(it => it.id))
-  prove identical(after.stays.filter_map(it => it.room), before.stays.filter_map(it => it.room))
-  prove identical(
-    after.bills.filter_map(it => it.paid_by),
-    before.bills.filter_map(it => it.paid_by),
-  )
-  prove every i, it in after.bills { identical(it.left_out, before.bills[i].left_out) }
 }
 
 fn set_span(edit house: House, id: Id, span: Span) {

@@ -1,6 +1,8 @@
 // A bill's meter readings, and the periods that they cut it into.
 import ./days { Day, Span }
 
+part proofs/meter
+
 pub type Units = Decimal(3)
 pub type Reading = Units where 0 <= it <= 99_999_999
 
@@ -65,12 +67,4 @@ pub spec fn are_periods_of(periods: [Period], span: Span) -> Bool {
     and periods[0].span.first == span.first
     and periods[periods.size - 1].span.last == span.last
     and every i in 1..periods.size { periods[i].span.first == periods[i - 1].span.last + 1 }
-}
-
-// So no day is in two of them.
-pub proof fn periods_are_apart(periods: [Period], span: Span, earlier: Int, later: Int) {
-  require are_periods_of(periods, span) and 0 <= earlier <= later < periods.size
-  claim earlier == later or periods[earlier].span.last < periods[later].span.first
-
-  if earlier < later { periods_are_apart(periods, span, earlier, later - 1) }
 }

@@ -54,6 +54,7 @@ pub proof fn a_new_room_leaves_earlier_bills_alone(
   require bill.span.last < room.span.first and can_split(before, bill) and can_split(after, bill)
   claim split(after, bill).cents() == split(before, bill).cents()
 
+  rooms_have_old_ids(before)
   prove identical(after.rooms, before.rooms + [Room { ..room, id: before.next_id }])
 
   days = days_of(before, bill)

@@ -6,6 +6,8 @@ import ../split { can_split, split, terms_for }
 import ../stretches { days_of, periods_are_the_same, tells }
 import ./only_tenants_pay { nothing_is_charged }
 
+part proofs/leaving_out
+
 // They pay nothing, not even an odd cent, of either part or for any stretch.
 pub proof fn whoever_is_left_out_pays_nothing(house: House, bill: Bill, at: Size) {
   require can_split(house, bill) and at < house.people.size
@@ -52,14 +54,4 @@ pub proof fn the_others_divide_it_alone(house: House, bill: Bill, without: House
   }
 
   prove identical(days, plain_days)
-}
-
-proof fn roll_is_as_without_them(house: House, without: House, bill: Bill, day: Day) {
-  require identical(without.people, house.people) and bill.kind != :rent
-  require identical(without.stays, house.stays.filter(it => not bill.left_out.has(it.person)))
-  require roll_call(house, bill.kind, day, left_out: bill.left_out) returns _
-  require roll_call(without, bill.kind, day) returns _
-
-  spec roll = roll_call(house, bill.kind, day, left_out: bill.left_out)
-  claim identical(roll, roll_call(without, bill.kind, day))
 }

@@ -19,6 +19,11 @@ spec fn has_newcomer_after(last: Day, before: House, after: House) -> Bool {
     and last < stay.span.first
 }
 
+proof fn rooms_have_old_ids(house: House) {
+  require house.is_sound()
+  claim every room in house.rooms { room.id < house.next_id }
+}
+
 proof fn stays_name_only_old_ids(house: House) {
   require house.is_sound()
   claim every stay in house.stays { stay.person < house.next_id }
@@ -26,7 +31,7 @@ proof fn stays_name_only_old_ids(house: House) {
     if stay.room is some(id) { id < house.next_id }
   }
 
-  prove every room in house.rooms { room.id < house.next_id }
+  rooms_have_old_ids(house)
 
   named = house.stays.filter_map(stay => stay.room)
   prove every id in named { id < house.next_id }
@@ -374,5 +379,5 @@ proof fn moving_in_only_adds(
 
   rooms_are_distinct(before)
   prove every it in before.people { it.id < before.next_id }
-  prove every it in before.rooms { it.id < before.next_id }
+  rooms_have_old_ids(before)
 }
