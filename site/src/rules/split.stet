@@ -2,7 +2,6 @@
 import big { Nat }
 import ./apportion { apportion, is_apportioned }
 import ./daily { Terms, charge_day, unit_for }
-import ./days { Day }
 import ./exact { add_each, common_multiple, multiplied, nat, sum_of, values }
 import ./house { Bill, House, total_size }
 import ./meter { Period }
